@@ -1,0 +1,35 @@
+# Notes
+
+## Open questions
+- **"The last" months, counted from when?** We count back from the last month that had ended when the household applied. If they rolled on with the calendar, a slow review would cost a household its result on the first of each month. An applicant can apply again in a later month, to count newer months. An application never expires by itself. Should it, each heating season?
+- **Who checks a household's size?** The brief has caseworkers check only months, but the size moves the band too. So they're shown it as they accept a month, and once a household has a result, only they can change it.
+- **Do new bands apply to households that already have a result?** Here they do, at once. The app works out the help, and doesn't record payments.
+- **Can a month's income be a loss?** Not here. It's from $0 to $1,000,000, in US dollars.
+
+## Rules that always hold
+Who may see and do what:
+- A visitor can only join, sign in or reset a password.
+- An applicant sees the bands and their own household, and nothing of any other.
+- Only a household's own applicant applies, hands in its months and attaches documents.
+- A caseworker sees every household, and accepts or returns its months. Nobody decides on their own household.
+- An admin is a caseworker who also sets the bands and gives out roles. Nobody else can.
+
+The result:
+- A period is the last one, three or twelve months. It counts only when all of its months are accepted.
+- A blank month is never read as zero. A month with no income is handed in as $0, and accepted like any other.
+- A period's yearly figure is its total times 12, 4 or 1, to the cent.
+- The lowest yearly figure decides the band, and a tie goes to the shorter period.
+- A lower yearly figure never gets less help, and having another month accepted never makes the figure higher.
+- For each period that doesn't count yet, the applicant is told exactly which months it's missing.
+
+The records:
+- A caseworker never changes an amount, and decides only on what they were shown.
+- An accepted month and its documents stay as they are, unless a caseworker returns it.
+- A returned month always says why.
+- Only the twelve months of the application can be handed in or decided, and all of them have ended.
+- Once a household has a result, only a caseworker can change its size.
+- Every change to a household's details or to a month's income or status is in its history, which is never rewritten.
+
+## Other rules
+- An account has one household.
+- A yearly figure that's exactly on a band's limit is inside that band.
