@@ -1,0 +1,34 @@
+// The forms for a household's address and size.
+import editing { Draft }
+import ../../share/household { Details }
+import ../../src/households
+import ./layout { Field }
+
+pub view ApplyForm() {
+  var draft = Draft<Details>.blank()
+
+  <form
+    class="card apply"
+    edits={edit @draft}
+    key={1}
+    on.submit={await Server.households.apply(form)}
+  >
+    <hgroup>
+      <h1>"Apply for help with heating"</h1>
+      <p>"Start with your home. Next you'll hand in your income, one month at a time."</p>
+    </hgroup>
+    <DetailsFields details={edit @draft}/>
+    <button class="primary">"Start my application"</button>
+  </form>
+}
+
+view DetailsFields(edit details: Draft<Details>) {
+  <Field label="Home address" value={edit @details.address} required autocomplete="street-address"/>
+  <Field
+    label="People in the household"
+    hint="Count everyone who lives there, including children."
+    inputmode="numeric"
+    value={edit @details.size}
+    required
+  />
+}
