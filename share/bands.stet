@@ -1,0 +1,113 @@
+// The office's income bands, and which one a yearly figure falls in.
+import ./household { HouseholdSize }
+import ./money { Amount, Usd }
+
+pub const listed_sizes = 6
+pub const max_bands = 8
+
+// The most yearly income that's in a band, for a household of one, of two, and so on.
+pub type Limits = List<Amount> where it.size == listed_sizes
+
+// A larger household's limit goes up by `per_extra_person`. The id only tells a form's rows apart,
+// and people know a band by its place in the list.
+pub data Band { key id: Int, help: Amount, limits: Limits, per_extra_person: Amount }
+
+pub fn Band.limit(self, size: HouseholdSize) -> Usd {
+  listed = min(size, listed_sizes)
+  @limits[listed - 1] + @per_extra_person * (size - listed)
+}
+
+pub fn band_name(position: Int) -> Text { "Band {position + 1}" }
+
+// Returns the position of the first band that the figure fits, or none if it's over them all.
+pub fn find_band(bands: [Band], size: HouseholdSize, yearly: Usd) -> Size? {
+  claim if result is some(found) { found < bands.size and yearly <= bands[found].limit(size) }
+  claim every i in 0..(result else bands.size) { yearly > bands[i].limit(size) }
+
+  bands.find_where(band => yearly <= band.limit(size))
+}
+
+// Without this, the lowest figure might not be the most favorable.
+pub fn help_falls(bands: [Band]) -> Bool {
+  claim result == (every j in 0..bands.size {
+    every i in 0..j { bands[i].help > bands[j].help }
+  })
+
+  for j, band in bands {
+    if bands[..j].any(lower => lower.help <= band.help) { return false }
+  }
+
+  true
+}
+
+// Nobody gets less help for earning less.
+pub proof fn a_lower_figure_never_gets_less(
+  bands: [Band],
+  size: HouseholdSize,
+  low: Usd,
+  high: Usd,
+) {
+  require help_falls(bands) and low <= high
+  claim if find_band(bands, size, high) is some(richer) {
+    find_band(bands, size, low) is some(poorer) and bands[poorer].help >= bands[richer].help
+  }
+}
+
+// Says what's wrong with a list of bands, or returns none if it can be used.
+pub fn problem(bands: [Band]) -> Text? {
+  if not (1 <= bands.size <= max_bands) { return "Set from 1 to {max_bands} bands." }
+  if Set.of(bands.map(band => band.id)).size < bands.size { return "A band is listed twice." }
+
+  for position, band in bands {
+    name = band_name(position)
+    if band.help == 0 { return "{name} has to give some help." }
+    for i in 1..listed_sizes {
+      if band.limits[i] < band.limits[i - 1] {
+        return "{name}'s limit for {i + 1} people can't be lower than its limit for {i}."
+      }
+    }
+
+    if position > 0 and problem_above(bands[position - 1], band) is some(fault) {
+      return "{name} {fault} than {band_name(position - 1)}."
+    }
+  }
+
+  none
+}
+
+fn problem_above(lower: Band, band: Band) -> Text? {
+  if band.help >= lower.help { return "has to give less help" }
+  for i in 0..listed_sizes {
+    if band.limits[i] <= lower.limits[i] {
+      return "needs a higher limit for {(i + 1).with_noun("person", "people")}"
+    }
+  }
+
+  if band.per_extra_person < lower.per_extra_person {
+    return "can't add less for each extra person"
+  }
+
+  none
+}
+
+// Made-up figures, for a new office to start from.
+pub const example_bands: List<Band> = [
+  Band {
+    id: 1,
+    help: 900,
+    limits: [12_000, 16_000, 20_000, 24_000, 28_000, 32_000],
+    per_extra_person: 4000,
+  },
+  Band {
+    id: 2,
+    help: 600,
+    limits: [18_000, 24_000, 30_000, 36_000, 42_000, 48_000],
+    per_extra_person: 5000,
+  },
+  Band {
+    id: 3,
+    help: 350,
+    limits: [24_000, 32_000, 40_000, 48_000, 56_000, 64_000],
+    per_extra_person: 6000,
+  },
+]
