@@ -1,4 +1,5 @@
 // The office's income bands, and which one a yearly figure falls in.
+import json { Json }
 import ./household { HouseholdSize }
 import ./money { Amount, Usd }
 
@@ -11,6 +12,8 @@ pub type Limits = List<Amount> where it.size == listed_sizes
 // A larger household's limit goes up by `per_extra_person`. The id only tells a form's rows apart,
 // and people know a band by its place in the list.
 pub data Band { key id: Int, help: Amount, limits: Limits, per_extra_person: Amount }
+
+pub Band is Json
 
 pub fn Band.limit(self, size: HouseholdSize) -> Usd {
   listed = min(size, listed_sizes)

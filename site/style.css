@@ -12,6 +12,20 @@
 .account { display: flex; align-items: center; gap: .5rem; color: inherit; text-decoration: none }
 .field { display: grid; gap: .25rem; align-content: start }
 .apply { width: 100%; max-width: 34rem; margin: 2rem auto }
+.ember { color: var(--ember) }
+.money::before { content: "$"; color: var(--muted-foreground) }
+
+.bands-form { max-width: none }
+.band-fields { display: grid; gap: 1rem; grid-template-columns: repeat(auto-fill, minmax(max(8.5rem, 22%), 1fr)) }
+
+.steps { display: grid; gap: 1.5rem; grid-template-columns: repeat(auto-fit, minmax(16rem, 1fr)); padding: 0; counter-reset: step }
+.steps li { display: block; position: relative; margin: 0; padding-inline-start: 2.75rem; color: var(--muted-foreground) }
+.steps strong { display: block; color: var(--foreground) }
+.steps li::before {
+  counter-increment: step; content: counter(step);
+  position: absolute; inset-inline-start: 0; display: grid; place-items: center; width: 2rem; height: 2rem;
+  border-radius: 50%; background: var(--primary); color: var(--primary-foreground); font-weight: 600;
+}
 
 .sign-in { width: 100%; max-width: 24rem; margin-inline: auto }
 .signed-out { visibility: hidden }

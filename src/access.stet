@@ -1,7 +1,7 @@
 // Who may see and do what. Queries and mutations get their rows from these functions, and don't
 // test the user themselves.
 import calls
-import server/backend { User }
+import server/backend { Tx, User }
 import server/private_rows { Private }
 import ./roles { Role }
 import ./state { Household, State }
@@ -21,4 +21,8 @@ pub fn open<T>(user: User, stored: Private<T>) -> read T? {
 pub fn find_household(db: State, user: User, id: Str) -> Household? {
   stored = try db.households.get(id)
   copy try open(user, stored)
+}
+
+pub fn check_may_set_bands(tx: Tx) {
+  if tx.role < Role.admin.rank() { fail calls.forbidden("Only an admin can set the bands.") }
 }

@@ -1,5 +1,6 @@
 // These tests break each rule in `State.rules` on purpose. The mutations never do, so nothing else
 // would notice if a rule were weakened or removed. The same works for a rule that you add.
+import ../share/bands { example_bands }
 
 // Returns whether the rules let `user_id` make this edit.
 fn is_allowed(user_id: Str, role: Int = 0, make_edit: fn(edit State)) -> Bool {
@@ -25,4 +26,11 @@ test "a household belongs to its applicant" {
 
   expect is_allowed("ann", current => current.households.put("ann", Private("ann", household)))
   expect not is_allowed("ann", current => current.households.put("ann", Private("bo", household)))
+}
+
+test "only an admin sets the bands, and a lower one gives more help" {
+  admin = Role.admin.rank()
+  expect is_allowed("ada", admin, current => current.bands = example_bands)
+  expect not is_allowed("cara", Role.caseworker.rank(), current => current.bands = example_bands)
+  expect not is_allowed("ada", admin, current => current.bands = example_bands.reversed())
 }

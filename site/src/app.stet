@@ -6,6 +6,8 @@ import site
 import ../../src/account
 import ./layout { Layout, Shell }
 import ./account_screen
+import ./bands_editor
+import ./bands_screen
 import ./household_screen
 import ./people_screen
 import ./reset_screens

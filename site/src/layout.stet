@@ -41,6 +41,7 @@ pub view Shell(children: view()) in Layout {
           <NavLink section="people"><Icon name={icons.users}/>"People"</NavLink>
         }
         <NavLink section="household"><Icon name={icons.house}/>"My household"</NavLink>
+        <NavLink section="bands"><Icon name={icons.layers}/>"Income bands"</NavLink>
       </nav>
       <div class="row">
         <a class="account" href="/account" aria-label="Your account">
@@ -66,5 +67,14 @@ pub view Field(label: Str, hint: Str = "", ...input) {
   <div class="field">
     <label>{label} <input .../></label>
     if not hint.is_empty() { <small class="muted">{hint}</small> }
+  </div>
+}
+
+pub view MoneyField(label: Str, ...input) {
+  <div class="field">
+    <label>
+      {label}
+      <span class="input money"><input inputmode="decimal" autocomplete="off" .../></span>
+    </label>
   </div>
 }
