@@ -1,10 +1,11 @@
 // Who may see and do what. Queries and mutations get their rows from these functions, and don't
 // test the user themselves.
 import calls
+import time { YearMonth }
 import server/backend { Tx, User }
 import server/private_rows { Private }
 import ./roles { Role }
-import ./state { Household, State }
+import ./state { Entry, Household, State }
 
 pub fn is_staff(user: User) -> Bool { user.role >= Role.caseworker.rank() }
 
@@ -21,6 +22,35 @@ pub fn open<T>(user: User, stored: Private<T>) -> read T? {
 pub fn find_household(db: State, user: User, id: Str) -> Household? {
   stored = try db.households.get(id)
   copy try open(user, stored)
+}
+
+// Someone else's household gets the same answer as one that doesn't exist.
+pub fn household(db: State, user: User, id: Str) -> Household {
+  find_household(db, user, id) else fail calls.not_found("We can't find that household.")
+}
+
+// Returns none for a blank month.
+pub fn entry(db: State, user: User, id: Str, date: YearMonth) -> Entry? {
+  stored = try db.entries.get((id, date))
+  copy try open(user, stored)
+}
+
+// Returns one of the caller's own months, if they may still change it.
+pub fn entry_to_hand_in(db: State, user: User, tx: Tx, date: YearMonth) -> Entry? {
+  check_covers(household(db, user, tx.user_id), date)
+  stored = try db.entries.get((tx.user_id, date))
+  saved = open(user, stored) else fail calls.not_found()
+  if saved.status is :accepted {
+    fail calls.invalid("That month has been accepted. To change it, ask the office to return it.")
+  }
+
+  copy saved
+}
+
+fn check_covers(applied: Household, date: YearMonth) {
+  if not applied.covers(date) {
+    fail calls.invalid("That month isn't one of this application's twelve.")
+  }
 }
 
 pub fn check_may_set_bands(tx: Tx) {

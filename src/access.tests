@@ -2,7 +2,9 @@ import server/access_test { Customer }
 import server/scenarios { anonymous }
 import server/two_worlds
 import ./account { joined, signed_in }
+import ./households { applicant }
 import ./main { play }
+import ./months { hand_in_latest }
 import ./office { set_example_bands }
 import ./people { invited }
 
@@ -42,11 +44,12 @@ const only_for_admins = """
 // This is called for each of two users, on one server. If the test can't make an export work, it
 // prints a line to add here, and a release waits for that.
 fn set_up_users(name: Str) -> Customer {
-  (user, signed_out, admin) = (joined(name), joined("old-{name}"), signed_in("admin"))
+  (user, signed_out, admin) = (applicant(name), joined("old-{name}"), signed_in("admin"))
   expect signed_out.post("/_calls/sign_out", "").status() == 204
   ((clerk, _), (leaver, leaver_id)) =
     (invited("clerk-{name}", :caseworker), invited("left-{name}", :caseworker))
   set_example_bands()
+  hand_in_latest(user, [700, 800])
   Customer {
     people: [user],
     staff: [copy admin, copy clerk],  // They may see every user's data.

@@ -4,11 +4,19 @@ import time { YearMonth }
 import server/backend { Now, ServerZone, Tx, User }
 import server/private_rows { Private }
 import ../share/household { Details }
+import ../share/month { Month }
 import ./access
 import ./account
+import ./months
 import ./state { Household, State }
 
-pub data Application { id: Text, name: Text, details: Details, applied_at: Moment }
+pub data Application {
+  id: Text,
+  name: Text,
+  details: Details,
+  applied_at: Moment,
+  months: List<Month>,
+}
 
 // Gives none until the user has applied.
 export query mine(user: User, db: State) -> Application? {
@@ -18,6 +26,7 @@ export query mine(user: User, db: State) -> Application? {
     name: account.name_of(db, user.id),
     details: household.details,
     applied_at: household.applied_at,
+    months: months.all_shown(db, user, user.id, household),
   }
 }
 

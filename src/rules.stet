@@ -9,7 +9,7 @@ pub State is saved_state.Stored {
 
   fn rules(before: State, after: State, edit tx: saved_state.Tx) {
     // A new table won't compile until it's listed here.
-    State { names, bands: _, households } = after
+    State { names, bands: _, households, entries } = after
 
     only_own_name = names.all_changes(before.names, (member_id, _, _) => member_id == tx.user_id)
     tx.guard_rule(
@@ -18,9 +18,13 @@ pub State is saved_state.Stored {
     )
 
     is_filed = households.all_changes(before.households, (id, _, row) => row?.owner == id)
-    tx.guard_rule("a household belongs to its applicant, and isn't removed", is_filed)
+      and entries.all_changes(before.entries, ((id, _), _, row) => row?.owner == id)
+    kept_filed =
+      tx.keeps_rule("a household's rows belong to its applicant, and aren't removed", is_filed)
+    proved require kept_filed
 
     guard_bands(before, after, edit tx)
+    guard_months(before, after, edit tx)
   }
 }
 
@@ -31,4 +35,43 @@ fn guard_bands(before: State, after: State, edit tx: saved_state.Tx) {
   proved require kept_admin
 
   tx.guard_rule("a lower band gives more help", is_same or help_falls(after.bands))
+}
+
+fn guard_months(before: State, after: State, edit tx: saved_state.Tx) {
+  by_caseworker = after.entries.all_changes(before.entries, ((id, _), _, row) => {
+    inside(row)?.status == :waiting or (tx.role >= Role.caseworker.rank() and id != tx.user_id)
+  })
+
+  kept_decider =
+    tx.keeps_rule("only a caseworker decides on a month, and never their own", by_caseworker)
+  proved require kept_decider
+
+  by_applicant = after.entries.all_changes(before.entries, ((id, _), old_row, row) => {
+    id == tx.user_id
+      or (inside(row)?.report == inside(old_row)?.report and inside(row)?.status != :waiting)
+  })
+
+  kept_author =
+    tx.keeps_rule("only its applicant hands in a month or sets its amount", by_applicant)
+  proved require kept_author
+
+  stays_accepted = after.entries.all_changes(before.entries, (_, old_row, row) => {
+    inside(old_row)?.status != :accepted or inside(row)?.status is some(:returned(_))
+  })
+
+  kept_accepted =
+    tx.keeps_rule("an accepted month stays as it is until it's returned", stays_accepted)
+  proved require kept_accepted
+
+  is_covered = after.entries.all_changes(before.entries, ((id, date), _, _) => {
+    inside(after.households.get(id)) is some(household) and household.covers(date)
+  })
+
+  kept_covered = tx.keeps_rule("only an application's twelve months change", is_covered)
+  proved require kept_covered
+}
+
+fn inside<T: Copy + Owned>(row: Private<T>?) -> T? {
+  stored = try row
+  copy try stored.read(private_rows.read_as(stored.owner))
 }

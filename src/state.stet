@@ -9,6 +9,7 @@ import server/saved_state
 import server/store
 import ../share/bands { Band, help_falls }
 import ../share/household { Details }
+import ../share/month { Reason, Report }
 import ./roles { Role }
 
 // A form shows the message that follows each `where`.
@@ -18,11 +19,23 @@ pub type UserName = Text
 // Every period ends with `last_month`, which is the last that had ended when they applied.
 pub data Household { details: Details, applied_at: Moment, last_month: YearMonth }
 
+pub fn Household.month_before(self, count: Int) -> YearMonth {
+  @last_month.plus_months(-count) else panic("nobody applied in the year 0")
+}
+
+pub fn Household.covers(self, date: YearMonth) -> Bool { 0 <= date.months_until(@last_month) < 12 }
+
+pub type Status = waiting | accepted | returned(Reason)
+
+// A month that has been handed in. A blank month has no entry.
+pub data Entry { report: Report, status: Status, handed_in_at: Moment, revision: Int }
+
 // A household's id is its applicant's user id, and that's the owner of each of its private rows.
 pub type State {
   pub names: store.Table<Text, UserName> = store.Table(),  // by user id
   pub bands: List<Band> = [],
   pub households: store.Table<Text, Private<Household>> = store.Table(),
+  pub entries: store.Table<(Text, YearMonth), Private<Entry>> = store.Table(),
 }
 
 pub State is store.Tables
