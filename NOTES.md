@@ -33,3 +33,5 @@ The records:
 ## Other rules
 - An account has one household.
 - A yearly figure that's exactly on a band's limit is inside that band.
+- An applicant can correct a month while it waits, or hand a returned one in again, even unchanged. It can't be made blank again.
+- A returned month can't be accepted until it's handed in again.

@@ -47,9 +47,30 @@ pub fn entry_to_hand_in(db: State, user: User, tx: Tx, date: YearMonth) -> Entry
   copy saved
 }
 
+// Returns a month that's waiting or accepted.
+pub fn entry_to_review(db: State, user: User, id: Str, date: YearMonth) -> Entry {
+  check_covers(household(db, user, id), date)
+  saved = entry(db, user, id, date) else fail calls.invalid("That month hasn't been handed in.")
+  if saved.status is :returned(_) {
+    fail calls.invalid("That month has been returned, and has to be handed in again.")
+  }
+
+  saved
+}
+
 fn check_covers(applied: Household, date: YearMonth) {
   if not applied.covers(date) {
     fail calls.invalid("That month isn't one of this application's twelve.")
+  }
+}
+
+pub fn check_may_review(tx: Tx, id: Str) {
+  if tx.role < Role.caseworker.rank() {
+    fail calls.forbidden("Only a caseworker can accept or return a month.")
+  }
+
+  if tx.user_id == id {
+    fail calls.forbidden("Another caseworker has to review your own household.")
   }
 }
 

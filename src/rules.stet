@@ -71,7 +71,8 @@ fn guard_months(before: State, after: State, edit tx: saved_state.Tx) {
   proved require kept_covered
 }
 
-fn inside<T: Copy + Owned>(row: Private<T>?) -> T? {
+// For rules and proofs. The claim in main.stet stops a query or a mutation from calling it.
+pub fn inside<T: Copy + Owned>(row: Private<T>?) -> T? {
   stored = try row
   copy try stored.read(private_rows.read_as(stored.owner))
 }

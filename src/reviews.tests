@@ -1,0 +1,106 @@
+import calls { Edit }
+import tasks
+import server/scenarios { TestClient }
+import ../share/month { Report }
+import ../share/household { Details }
+import ./households { applicant, application_of }
+import ./main { play }
+import ./months { february, hand_in_latest, month_of }
+import ./people { invited }
+
+with scenarios
+
+pub fn caseworker(name: Str = "cara") -> TestClient { invited(name, :caseworker).0 }
+
+// What a caseworker would see now of one of the owner's months.
+pub fn seen_month(owner: TestClient, back: Int = 0) -> Seen<Review> {
+  shown = application_of(owner)
+  Seen.of(Review { household_id: shown.id, size: shown.details.size, months: [shown.months[back]] })
+}
+
+pub fn accept_waiting(staff: TestClient, owner: TestClient) {
+  waiting = application_of(owner).months.filter(month => month.standing is :waiting(_))
+  staff.send(Server.reviews.accept(Seen.of(Review { ..seen_month(owner).value, months: waiting })))
+}
+
+test "an accepted month is locked until it's returned, and then waits again" {
+  play(() => {
+    (ann, cara) = (applicant("ann"), caseworker())
+    hand_in_latest(ann, [700])
+    accept_waiting(cara, ann)
+    expect hand_in_latest(ann, [1]) fails e and e.message.contains("ask the office to return it")
+
+    cara.send(Server.reviews.send_back(seen_month(ann), "Tips are missing."))
+    expect month_of(ann).standing == :returned(700) and month_of(ann).reason == "Tips are missing."
+    expect cara.send(Server.reviews.accept(seen_month(ann))) fails e
+      and e.message == "That month has been returned, and has to be handed in again."
+
+    hand_in_latest(ann, [750])
+    expect month_of(ann).standing == :waiting(750) and month_of(ann).reason == ""
+  })
+}
+
+test "a blank month can't be accepted" {
+  play(() => {
+    expect caseworker().send(Server.reviews.accept(seen_month(applicant("ann")))) fails e
+      and e.message == "That month hasn't been handed in."
+  })
+}
+
+test "an applicant can't decide on a month, and nor can a caseworker on their own" {
+  play(() => {
+    (ann, bo, cara) = (applicant("ann"), applicant("bo"), caseworker())
+    cara.send(Server.households.apply(Details { address: "9 Oak Street", size: 1 }))
+    hand_in_latest(ann, [700])
+    hand_in_latest(cara, [700])
+    for (caller, owner) in [(ann, ann), (bo, ann), (cara, cara)] {
+      expect caller.send(Server.reviews.accept(seen_month(owner))) fails e and e.kind is :forbidden
+      expect caller.send(Server.reviews.send_back(seen_month(owner), "No")) fails e
+        and e.kind is :forbidden
+    }
+  })
+}
+
+test "nothing is accepted if one amount has changed since the caseworker saw it" {
+  play(() => {
+    ann = applicant("ann")
+    hand_in_latest(ann, [700, 800])
+    both = Review { ..seen_month(ann).value, months: [month_of(ann, 0), month_of(ann, 1)] }
+    hand_in_latest(ann, [700, 8])
+    expect caseworker().send(Server.reviews.accept(Seen.of(both))) fails e
+      and e.code == "changed_elsewhere"
+    expect month_of(ann).standing == :waiting(700)
+  })
+}
+
+test "a late Return doesn't undo a month that was handed in again as it was" {
+  play(() => {
+    (ann, cara) = (applicant("ann"), caseworker())
+    hand_in_latest(ann, [700])
+    returning = Server.reviews.send_back(seen_month(ann), "Is that all?")
+    cara.send(returning)
+    hand_in_latest(ann, [700])
+    expect cara.send(returning) fails e and e.code == "changed_elsewhere"
+  })
+}
+
+test "of an acceptance, a return and a correction at once, no unseen amount is accepted" {
+  play(() => {
+    (ann, cara, dev) = (applicant("ann"), caseworker(), caseworker("dev"))
+    hand_in_latest(ann, [700])
+    (seen, correction) = (seen_month(ann), Edit.of(month_of(ann).report(), Report { amount: 1 }))
+    simulate(only: [], () => {
+      is_saved = tasks.map_index(3, i => match i {
+        0 => cara.post_call(Server.reviews.accept(seen)).status() == 200
+        1 => dev.post_call(Server.reviews.send_back(seen, "Why?")).status() == 200
+        else => ann.post_call(Server.months.hand_in(february, correction)).status() == 200
+      })
+
+      match month_of(ann).standing {
+        :accepted(amount) => expect amount == 700 and is_saved == [true, false, false]
+        :waiting(amount) => expect amount == 1 and is_saved[2] and not is_saved[0]
+        else => panic("the correction is only refused by an acceptance")
+      }
+    })
+  })
+}
