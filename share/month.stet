@@ -30,3 +30,9 @@ pub fn Month.amount(self) -> Amount? {
 }
 
 pub fn Month.report(self) -> Report? { Report { amount: try @amount(), note: @note } }
+
+// Whether the applicant still has to hand it in.
+pub fn Month.is_missing(self) -> Bool { @standing is :blank | :returned(_) }
+
+pub fn Month.is_waiting(self) -> Bool { @standing is :waiting(_) }
+pub fn Month.is_accepted(self) -> Bool { @standing is :accepted(_) }
