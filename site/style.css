@@ -13,7 +13,13 @@
 .field { display: grid; gap: .25rem; align-content: start }
 .apply { width: 100%; max-width: 34rem; margin: 2rem auto }
 .ember { color: var(--ember) }
-.money::before { content: "$"; color: var(--muted-foreground) }
+.form-dialog { width: 32rem }
+
+/* Whatever shows a month takes its color from that month's standing. */
+.blank { --standing: var(--muted-foreground) }
+.waiting { --standing: light-dark(#8a5a00, #f0c05a) }
+.returned { --standing: light-dark(#b3261e, #ff9c94) }
+.accepted { --standing: light-dark(#1b6e46, #6fd3a0) }
 
 .bands-form { max-width: none }
 .band-fields { display: grid; gap: 1rem; grid-template-columns: repeat(auto-fill, minmax(max(8.5rem, 22%), 1fr)) }

@@ -1,8 +1,10 @@
-import server/scenarios { TestClient, kill, start }
+import test_tabs { css }
+import server/scenarios { TestClient, kill, start, wait }
 import ../share/money { Amount }
 import ./account { joined }
 import ./households { applicant, application_of }
 import ./main { play }
+import ./reviews { accept_waiting, caseworker, seen_month }
 
 pub const february = YearMonth { year: 2027, month: 2 }
 
@@ -71,5 +73,83 @@ test "a month outlasts a restart, and saving it unchanged keeps its place" with 
     start([])
     hand_in_latest(ann, [700])
     expect month_of(ann) == as_it_was
+  })
+}
+
+// ## Through the page
+
+test "an amount, no income and a blank month each show as what they are" with scenarios, test_tabs {
+  play(() => {
+    tab = applicant("ann").open_tab("/household")
+    tab.click("Enter income for February 2027")
+    tab.type("Income before tax", "1,250.50")
+    tab.type("Note for the caseworker (optional)", "Snow clearing")
+    tab.click("Hand in")
+    tab.click("No income in January 2027")
+
+    expect tab.texts(css(".months .income"))[..3] == ["$1,250.50", "No income", "—"]
+    expect tab.texts(css(".months .standing"))[1..3] == ["Waiting for review", "Not handed in"]
+    expect tab.texts(css(".months .name")).last() == "March 2026"
+    expect tab.is_visible("Snow clearing")
+  })
+}
+
+test "an amount that's blank or makes no sense isn't handed in" with scenarios, test_tabs {
+  play(() => {
+    ann = applicant("ann")
+    tab = ann.open_tab("/household")
+    tab.click("Enter income for February 2027")
+    tab.type("Note for the caseworker (optional)", "Not sure")
+    for typed in ["", " ", "lots", "1.005", "-5"] {
+      tab.type("Income before tax", typed)
+      tab.click("Hand in")
+      expect tab.count(css(".field-error")) == 1 and month_of(ann).standing is :blank
+    }
+
+    expect tab.is_visible("Enter an amount from $0 to $1,000,000.")
+  })
+}
+
+test "a month is handed in once, whatever the network does" with scenarios, test_tabs {
+  play(() => {
+    ann = applicant("ann")
+    tab = ann.open_tab("/household")
+    tab.click("Enter income for February 2027")
+    tab.type("Income before tax", "700")
+    tab.set_network(each(:lost_request(1), :lost_reply(1), :repeat(5s)))
+    tab.click("Hand in")
+    wait(45s)
+    expect month_of(ann).standing == :waiting(700) and month_of(ann).revision == 1
+    expect not tab.is_visible("Hand in")
+  })
+}
+
+test "an applicant reads why a month was returned, and fixes it" with scenarios, test_tabs {
+  play(() => {
+    ann = applicant("ann")
+    hand_in_latest(ann, [700])
+    caseworker().send(Server.reviews.send_back(seen_month(ann), "Tips are missing."))
+    tab = ann.open_tab("/household")
+    expect tab.is_visible("To fix: Tips are missing.")
+    tab.click("Fix February 2027")
+    tab.type("Income before tax", "760")
+    tab.click("Hand in")
+    expect month_of(ann).standing == :waiting(760)
+  })
+}
+
+test "a month that's accepted while it's being corrected stays, and the form says so"
+    with scenarios, test_tabs {
+  play(() => {
+    ann = applicant("ann")
+    hand_in_latest(ann, [700])
+    tab = ann.open_tab("/household")
+    tab.click("Change February 2027")
+    tab.type("Income before tax", "70")
+    accept_waiting(caseworker(), ann)
+    wait(2s)
+    tab.click("Hand in")
+    expect tab.has_text(css("dialog"), "That month has been accepted.")
+    expect month_of(ann).standing == :accepted(700)
   })
 }

@@ -1,22 +1,43 @@
 // An applicant's own household, or the form that starts their application.
 import locale
-import ../../src/households
+import time { YearMonth }
+import ../../src/households { Application }
 import ./details_forms { ApplyForm }
+import ./hand_in { HandInButtons, HandInDialog }
 import ./layout { Shell }
+import ./month_list { MonthList }
+import ./words { people_count }
 
 view HouseholdScreen() at "/household" in Shell {
   live mine = await Server.households.mine()
 
   <title>"My household"</title>
-  if @mine is some(application) {
-    details = application.details
-    <hgroup>
-      <h1>"My household"</h1>
-      <p>
-        "{details.address} · {details.size.with_noun("person", "people")} · Applied {locale.moment_date(application.applied_at)}"
-      </p>
-    </hgroup>
-  } else {
-    <ApplyForm/>
+  if @mine is some(application) { <OwnHousehold application={application}/> } else { <ApplyForm/> }
+}
+
+view OwnHousehold(application: Application) {
+  var open_date: YearMonth? = none
+
+  <HouseholdHeader title="My household" application={application}/>
+  <h2>"Your months"</h2>
+  <MonthList months={application.months}>
+    view buttons(month) {
+      <HandInButtons month={month} on.open={@open_date = month.date}/>
+    }
+  </MonthList>
+  for month in application.months if month.date == @open_date {
+    <HandInDialog month={month} on.close={@open_date = none}/>
   }
+}
+
+pub view HouseholdHeader(title: Str, application: Application) {
+  live details = application.details
+  live applied_on = locale.moment_date(application.applied_at)
+
+  <header>
+    <hgroup>
+      <h1>{title}</h1>
+      <p>"{@details.address} · {people_count(@details.size)} · Applied {@applied_on}"</p>
+    </hgroup>
+  </header>
 }

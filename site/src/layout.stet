@@ -74,7 +74,9 @@ pub view MoneyField(label: Str, ...input) {
   <div class="field">
     <label>
       {label}
-      <span class="input money"><input inputmode="decimal" autocomplete="off" .../></span>
+      <span class="input">
+        <span aria-hidden="true">"$"</span><input inputmode="decimal" autocomplete="off" .../>
+      </span>
     </label>
   </div>
 }

@@ -1,6 +1,9 @@
 // How figures and months are written.
 import locale
+import time { YearMonth }
 import ../../share/money { Usd }
+import ../../share/month { Month }
+import ../../share/periods { Standing }
 
 // Cents are shown only if there are some.
 pub fn dollars(amount: Usd) -> Text {
@@ -8,3 +11,29 @@ pub fn dollars(amount: Usd) -> Text {
 }
 
 pub fn people_count(size: Int) -> Text { size.with_noun("person", "people") }
+
+pub fn month_name(date: YearMonth) -> Text { "{locale.month_name(date.month)} {date.year}" }
+
+pub fn short_month_name(date: YearMonth) -> Text {
+  "{locale.month_name(date.month, short: true)} {date.year}"
+}
+
+// A month's standing as a class, which gives it its color, and as a label.
+pub table standing_class(standing: Standing) -> Literal {
+  :blank       => "blank"
+  :waiting(_)  => "waiting"
+  :returned(_) => "returned"
+  :accepted(_) => "accepted"
+}
+
+pub table standing_label(standing: Standing) -> Str {
+  :blank       => "Not handed in"
+  :waiting(_)  => "Waiting for review"
+  :returned(_) => "Returned"
+  :accepted(_) => "Accepted"
+}
+
+pub fn income_text(month: Month) -> Text {
+  amount = month.amount() else return "—"
+  if amount == 0 { "No income" } else { dollars(amount) }
+}

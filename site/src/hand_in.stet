@@ -1,0 +1,72 @@
+// How an applicant hands in a month, or corrects one.
+import calls { Edit }
+import editing { Draft }
+import widgets/dialog
+import widgets/toasts
+import ../../share/month { Month, Report }
+import ../../src/months
+import ./layout { MoneyField }
+import ./words { month_name }
+
+pub view HandInButtons(month: Month, on.open) {
+  live name = month_name(month.date)
+
+  match month.standing {
+    :blank => {
+      <button
+        class="ghost small"
+        aria-label="No income in {@name}"
+        on.click={await Server.months.hand_in(month.date, Edit<Report?>.of(none, Report {
+          amount: 0,
+        }))}
+      >
+        "No income"
+      </button>
+      <button class="small" aria-label="Enter income for {@name}" on.click={on.open()}>
+        "Enter income"
+      </button>
+    }
+    :waiting(_) => <button class="ghost small" aria-label="Change {@name}" on.click={on.open()}>
+      "Change"
+    </button>
+    :returned(_) => <button class="primary small" aria-label="Fix {@name}" on.click={on.open()}>
+      "Fix"
+    </button>
+    :accepted(_) => {}
+  }
+}
+
+pub view HandInDialog(month: Month, on.close) {
+  live name = month_name(month.date)
+  var draft = Draft.of(month.report())
+
+  <dialog.AlertDialog class="form-dialog" aria-label="Income for {@name}" on.close={on.close()}>
+    <form
+      edits={edit @draft}
+      key={month.date}
+      on.submit={
+        await Server.months.hand_in(month.date, form)
+        toasts.show("{@name} is handed in.", kind: :success)
+        on.close()
+      }
+    >
+      <hgroup>
+        <h2>{@name}</h2>
+        <p>"Add up what everyone in your household was paid. If it was nothing, enter 0."</p>
+      </hgroup>
+      if not month.reason.is_empty() { <p class="alert danger">"To fix: {month.reason}"</p> }
+      <MoneyField label="Income before tax" value={edit @draft.amount} required autofocus/>
+      <label>
+        "Note for the caseworker (optional)"
+        <textarea
+          value={edit @draft.note}
+          placeholder="Where it came from, or why it was unusual"
+        ></textarea>
+      </label>
+      <footer>
+        <button type="button" on.click={on.close()}>"Cancel"</button>
+        <button class="primary">"Hand in"</button>
+      </footer>
+    </form>
+  </dialog.AlertDialog>
+}
