@@ -35,3 +35,4 @@ The records:
 - A yearly figure that's exactly on a band's limit is inside that band.
 - An applicant can correct a month while it waits, or hand a returned one in again, even unchanged. It can't be made blank again.
 - A returned month can't be accepted until it's handed in again.
+- A period that doesn't count yet says how much its missing months could add up to and still reach the next better band. That supposes that its waiting months are accepted as they are.

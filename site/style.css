@@ -6,6 +6,11 @@
   --font-size: 16px;
   --radius: 10px;
   --ember: light-dark(#c2540a, #fba55c);
+  --glow: light-dark(#ffe8cf, #3d2814);
+  --faint-glow: light-dark(#fff7ec, #28211b);
+  --waiting: light-dark(#8a5a00, #f0c05a);
+  --returned: light-dark(#b3261e, #ff9c94);
+  --accepted: light-dark(#1b6e46, #6fd3a0);
 }
 
 .brand svg { color: var(--ember) }
@@ -17,9 +22,9 @@
 
 /* Whatever shows a month takes its color from that month's standing. */
 .blank { --standing: var(--muted-foreground) }
-.waiting { --standing: light-dark(#8a5a00, #f0c05a) }
-.returned { --standing: light-dark(#b3261e, #ff9c94) }
-.accepted { --standing: light-dark(#1b6e46, #6fd3a0) }
+.waiting { --standing: var(--waiting) }
+.returned { --standing: var(--returned) }
+.accepted { --standing: var(--accepted) }
 
 .bands-form { max-width: none }
 .band-fields { display: grid; gap: 1rem; grid-template-columns: repeat(auto-fill, minmax(max(8.5rem, 22%), 1fr)) }

@@ -1,34 +1,10 @@
-// Applying for help, and what's shown of one household.
+// Applying for help.
 import calls
 import time { YearMonth }
 import server/backend { Now, ServerZone, Tx, User }
 import server/private_rows { Private }
 import ../share/household { Details }
-import ../share/month { Month }
-import ./access
-import ./account
-import ./months
 import ./state { Household, State }
-
-pub data Application {
-  id: Text,
-  name: Text,
-  details: Details,
-  applied_at: Moment,
-  months: List<Month>,
-}
-
-// Gives none until the user has applied.
-export query mine(user: User, db: State) -> Application? {
-  household = try access.find_household(db, user, user.id)
-  Application {
-    id: user.id,
-    name: account.name_of(db, user.id),
-    details: household.details,
-    applied_at: household.applied_at,
-    months: months.all_shown(db, user, user.id, household),
-  }
-}
 
 export mutation apply(edit db: State, edit tx: Tx, zone: ServerZone, details: Details) {
   if db.households.has(tx.user_id) { fail calls.invalid("You've already applied.") }

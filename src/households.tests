@@ -2,6 +2,7 @@ import test_tabs { css, open_tab }
 import server/scenarios { TestClient, anonymous }
 import ./account { join_by_form, joined }
 import ./main { play }
+import ./results { Application }
 
 // Returns someone who has joined and applied. A scene starts on March 1, 2027, so their last month
 // is February.
@@ -12,7 +13,7 @@ pub fn applicant(name: Str, size: Int = 2) -> TestClient {
 }
 
 pub fn application_of(client: TestClient) -> Application {
-  client.send(Server.households.mine()) else panic("they haven't applied")
+  client.send(Server.results.mine()) else panic("they haven't applied")
 }
 
 test "a newcomer joins and applies, after a mistake is explained" with scenarios, test_tabs {
@@ -35,7 +36,7 @@ test "an account has one household, which is its own" with scenarios {
     expect ann.send(Server.households.apply(Details { address: "Elsewhere", size: 9 })) fails e
       and e.message == "You've already applied."
     expect application_of(ann).details.size == 3
-    expect joined("bo").send(Server.households.mine()) is none
-    expect anonymous().send(Server.households.mine()) fails e and e.kind is :signed_out
+    expect joined("bo").send(Server.results.mine()) is none
+    expect anonymous().send(Server.results.mine()) fails e and e.kind is :signed_out
   })
 }

@@ -120,7 +120,7 @@ test "a month is handed in once, whatever the network does" with scenarios, test
     tab.click("Hand in")
     wait(45s)
     expect month_of(ann).standing == :waiting(700) and month_of(ann).revision == 1
-    expect not tab.is_visible("Hand in")
+    expect tab.count(css("dialog")) == 0
   })
 }
 

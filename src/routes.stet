@@ -8,6 +8,7 @@ import ./months
 import ./office
 import ./people
 import ./reset
+import ./results
 import ./reviews
 import ./state { database }
 
@@ -26,6 +27,7 @@ pub fn add(edit router: backend.Router) {
   office.add_routes(edit router)
   people.add_routes(edit router)
   reset.add_routes(edit router)
+  results.add_routes(edit router)
   reviews.add_routes(edit router)
   backend.add_sign_out(edit router, database)
   router.background(() => account_mail.send_codes(database))

@@ -1,15 +1,17 @@
 // An applicant's own household, or the form that starts their application.
 import locale
 import time { YearMonth }
-import ../../src/households { Application }
+import ../../src/results { Application }
 import ./details_forms { ApplyForm }
 import ./hand_in { HandInButtons, HandInDialog }
 import ./layout { Shell }
 import ./month_list { MonthList }
-import ./words { people_count }
+import ./period_cards { PeriodCards }
+import ./result { NextStep, ResultPanel }
+import ./words { people_count, short_month_name }
 
 view HouseholdScreen() at "/household" in Shell {
-  live mine = await Server.households.mine()
+  live mine = await Server.results.mine()
 
   <title>"My household"</title>
   if @mine is some(application) { <OwnHousehold application={application}/> } else { <ApplyForm/> }
@@ -19,6 +21,14 @@ view OwnHousehold(application: Application) {
   var open_date: YearMonth? = none
 
   <HouseholdHeader title="My household" application={application}/>
+  <ResultPanel application={application}>
+    <NextStep application={application} on.open={@open_date = value}/>
+  </ResultPanel>
+  <PeriodCards assessment={application.assessment}>
+    view missing_month(date) {
+      <button class="small" on.click={@open_date = date}>{short_month_name(date)}</button>
+    }
+  </PeriodCards>
   <h2>"Your months"</h2>
   <MonthList months={application.months}>
     view buttons(month) {

@@ -11,6 +11,7 @@ pub fn dollars(amount: Usd) -> Text {
 }
 
 pub fn people_count(size: Int) -> Text { size.with_noun("person", "people") }
+pub fn month_count(count: Int) -> Text { count.with_noun("month", "months") }
 
 pub fn month_name(date: YearMonth) -> Text { "{locale.month_name(date.month)} {date.year}" }
 

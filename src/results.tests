@@ -1,0 +1,109 @@
+// These scenes read back what a household is told. Each answer was worked out by hand, for two
+// people, who get $900 up to $16,000, $600 up to $24,000 and $350 up to $32,000.
+import test_tabs { BrowserTab, css }
+import server/scenarios { becomes_true }
+import ../share/money { Amount }
+import ./households { applicant }
+import ./main { play }
+import ./months { hand_in_latest, hand_in_month }
+import ./office { set_example_bands }
+import ./reviews { accept_waiting, caseworker, seen_month }
+
+with scenarios, test_tabs
+
+// Opens the page of someone whose latest months are accepted, with some waiting before those.
+fn page_with(accepted: [Amount], waiting: [Amount] = []) -> BrowserTab {
+  set_example_bands()
+  ann = applicant("ann")
+  hand_in_latest(ann, accepted)
+  accept_waiting(caseworker(), ann)
+  for i, amount in waiting { hand_in_month(ann, accepted.size + i, amount) }
+  ann.open_tab("/household")
+}
+
+fn verdict(tab: BrowserTab) -> List<Text> { tab.texts(css(".verdict h2, .why, .advice")) }
+
+test "three lean months beat a busy last one, and the year's missing months are named" {
+  play(() => {
+    tab = page_with([3000, 0, 2000.25], waiting: [1000])
+    expect verdict(tab) == [
+      "$600 Band 2",
+      "The lowest yearly figure is $20,001, from the last 3 months. Band 2 goes up to $24,000 for 2 people.",
+      "Hand in 8 months to open up the 12-month period.",
+    ]
+    expect tab.texts(css(".best h3")) == ["Last 3 months"]
+    expect tab.texts(css(".period.one_month p")) == ["$36,000 a year", "$3,000 in 1 month × 12"]
+    expect tab.texts(css(".period.three_months p"))
+      == ["$20,001 a year", "$5,000.25 in 3 months × 4"]
+    expect tab.texts(css(".period.twelve_months p")) == [
+      "Doesn't count yet",
+      "3 of 12 accepted, 1 waiting for review",
+      "If the missing months add up to $9,999.75 or less, the help rises to at least $900.",
+    ]
+    expect tab.texts(css(".missing button")).join(", ")
+      == "Oct 2026, Sep 2026, Aug 2026, Jul 2026, Jun 2026, May 2026, Apr 2026, Mar 2026"
+    tab.click("Aug 2026")
+    expect tab.texts(css("dialog h2")) == ["August 2026"]
+  })
+}
+
+test "a steady income is a tie, which the last month wins" {
+  play(() => {
+    tab = page_with([2000; 12])
+    expect tab.texts(css(".figure")) == ["$24,000 a year", "$24,000 a year", "$24,000 a year"]
+    expect tab.texts(css(".best h3")) == ["Last month"] and verdict(tab)[0] == "$600 Band 2"
+    expect verdict(tab)[2] == "Nothing more is needed. No other period could get you more help."
+  })
+}
+
+test "twelve blank months give no result, where one month of nothing gives the most help" {
+  play(() => {
+    tab = page_with([])
+    expect verdict(tab) == [
+      "No result yet",
+      "Every period includes February 2027, so that month has to be accepted first.",
+      "Hand in 1 month to open up the 1-month period.",
+    ]
+    tab.click("Hand in February 2027")
+    expect tab.texts(css("dialog h2")) == ["February 2027"]
+  })
+
+  play(() => {
+    tab = page_with([0])
+    expect verdict(tab)[0] == "$900 Band 1"
+      and verdict(tab)[2].contains("already get the most help")
+  })
+}
+
+test "someone who is over the limit is told what their waiting months would do" {
+  play(() => {
+    tab = page_with([5000], waiting: [1500, 1500, 24_000.01])
+    expect verdict(tab) == [
+      "Over the income limit",
+      "The lowest yearly figure is $60,000, from the last month. The highest band ends at $32,000 for 2 people.",
+      "Nothing for now. A caseworker has 3 months to review.",
+    ]
+    expect tab.texts(css(".prospect")) == [
+      "If what's waiting is accepted, the help rises to at least $350.",
+      "On the amounts so far, this period wouldn't raise the help.",
+    ]
+  })
+}
+
+test "an open page follows new bands, and a month that's returned stops counting" {
+  play(() => {
+    (ann, cara) = (applicant("ann"), caseworker())
+    hand_in_latest(ann, [2500, 0, 0])
+    accept_waiting(cara, ann)
+    tab = ann.open_tab("/household")
+    expect verdict(tab)[1].ends_with("The office hasn't set its bands yet.")
+    set_example_bands()
+    expect becomes_true(5s, () => verdict(tab)[0] == "$900 Band 1")
+    cara.send(Server.reviews.send_back(seen_month(ann, 2), "Your employer reports pay."))
+    expect becomes_true(5s, () => verdict(tab)[0] == "$350 Band 3")
+    expect tab.texts(css(".three_months .missing button")) == ["Dec 2026"]
+    expect tab.is_visible(
+      "If the missing month comes to $3,500 or less, the help rises to at least $600."
+    )
+  })
+}
