@@ -13,7 +13,7 @@
   --accepted: light-dark(#1b6e46, #6fd3a0);
 }
 
-.brand svg { color: var(--ember) }
+.brand svg { color: white; background: #d4600f }
 .account { display: flex; align-items: center; gap: .5rem; color: inherit; text-decoration: none }
 .field { display: grid; gap: .25rem; align-content: start }
 .apply { width: 100%; max-width: 34rem; margin: 2rem auto }

@@ -107,3 +107,19 @@ test "an open page follows new bands, and a month that's returned stops counting
     )
   })
 }
+
+test "the chart draws each month to scale, and tells a blank one from one with no income" {
+  play(() => {
+    tab = page_with([2000, 0, 500], waiting: [1500])
+    expect tab.texts(css(".column .label")).join(" ")
+      == "Mar Apr May Jun Jul Aug Sep Oct Nov Dec Jan Feb"
+    expect tab.texts(css(".plot")).join(" ") == "? ? ? ? ? ? ? ? $1,500 $500 $0 $2,000"
+    for (column, percent) in [(9, 75), (10, 25), (11, 0), (12, 100)] {
+      style = tab.attribute(css(".column:nth-child({column}) .bar"), "style") else ""
+      expect style.contains(" {percent}%")
+    }
+
+    expect tab.texts(css(".column.waiting .label")) == ["Nov"]
+    expect tab.texts(css(".bracket.chosen")) == ["Last 3 months"]
+  })
+}

@@ -26,7 +26,7 @@ pub view HandInButtons(month: Month, on.open) {
         "Enter income"
       </button>
     }
-    :waiting(_) => <button class="ghost small" aria-label="Change {@name}" on.click={on.open()}>
+    :waiting(_) => <button class="small" aria-label="Change {@name}" on.click={on.open()}>
       "Change"
     </button>
     :returned(_) => <button class="primary small" aria-label="Fix {@name}" on.click={on.open()}>

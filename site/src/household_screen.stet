@@ -4,6 +4,7 @@ import time { YearMonth }
 import ../../src/results { Application }
 import ./details_forms { ApplyForm }
 import ./hand_in { HandInButtons, HandInDialog }
+import ./income_chart { IncomeChart }
 import ./layout { Shell }
 import ./month_list { MonthList }
 import ./period_cards { PeriodCards }
@@ -30,6 +31,7 @@ view OwnHousehold(application: Application) {
     }
   </PeriodCards>
   <h2>"Your months"</h2>
+  <IncomeChart months={application.months} best={application.assessment.best?.period}/>
   <MonthList months={application.months}>
     view buttons(month) {
       <HandInButtons month={month} on.open={@open_date = month.date}/>

@@ -1,8 +1,10 @@
-.periods { display: grid; gap: 1rem; grid-template-columns: repeat(auto-fit, minmax(15rem, 1fr)) }
+.periods { display: flex; flex-wrap: wrap; gap: 1rem }
 .period {
-  display: flex; flex-direction: column; gap: .35rem; padding: 1.1rem 1.25rem;
+  flex: 1 1 16.5rem; display: flex; flex-direction: column; gap: .35rem; padding: 1.1rem 1.25rem;
   border: 1px solid var(--border); border-radius: var(--radius); background: var(--card);
 }
+.period.roomy { flex-basis: 32rem }
+.period > .row { --gap: .25rem; min-height: 1.75rem }
 .period.best { border-color: var(--accepted); box-shadow: 0 0 0 1px var(--accepted) }
 h3, p { margin: 0 }
 h3 { font-size: 1rem }
