@@ -9,6 +9,12 @@ import ./state { Entry, Household, State }
 
 pub fn is_staff(user: User) -> Bool { user.role >= Role.caseworker.rank() }
 
+pub fn check_is_staff(user: User) {
+  if not is_staff(user) {
+    fail calls.forbidden("That's only for the office's caseworkers.")
+  }
+}
+
 // This is the only way for a query or a mutation to look inside one of a household's rows.
 pub fn open<T>(user: User, stored: Private<T>) -> read T? {
   from stored
@@ -63,6 +69,8 @@ fn check_covers(applied: Household, date: YearMonth) {
     fail calls.invalid("That month isn't one of this application's twelve.")
   }
 }
+
+pub fn may_review(user: User, id: Str) -> Bool { is_staff(user) and user.id != id }
 
 pub fn check_may_review(tx: Tx, id: Str) {
   if tx.role < Role.caseworker.rank() {

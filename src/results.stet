@@ -22,6 +22,16 @@ export query mine(user: User, db: State) -> Application? {
   application(db, user, user.id, try access.find_household(db, user, user.id))
 }
 
+pub data Case { application: Application, may_review: Bool }
+
+export query for_review(user: User, db: State, id: Text) -> Case {
+  access.check_is_staff(user)
+  Case {
+    application: application(db, user, id, access.household(db, user, id)),
+    may_review: access.may_review(user, id),
+  }
+}
+
 pub fn application(db: State, user: User, id: Str, household: Household) -> Application {
   shown = months.all_shown(db, user, id, household)
   Application {

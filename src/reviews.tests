@@ -1,11 +1,13 @@
 import calls { Edit }
 import tasks
-import server/scenarios { TestClient }
+import test_tabs { BrowserTab, css }
+import server/scenarios { TestClient, wait }
 import ../share/month { Report }
 import ../share/household { Details }
 import ./households { applicant, application_of }
 import ./main { play }
 import ./months { february, hand_in_latest, month_of }
+import ./office { set_example_bands }
 import ./people { invited }
 
 with scenarios
@@ -102,5 +104,75 @@ test "of an acceptance, a return and a correction at once, no unseen amount is a
         else => panic("the correction is only refused by an acceptance")
       }
     })
+  })
+}
+
+// ## Through the page
+
+pub fn open_case(staff: TestClient, owner: TestClient) -> BrowserTab {
+  staff.open_tab("/caseload/{application_of(owner).id}")
+}
+
+test "a caseworker accepts one month, returns another, and accepts the rest" with test_tabs {
+  play(() => {
+    set_example_bands()
+    ann = applicant("ann")
+    hand_in_latest(ann, [2500, 0, 100, 40])
+    tab = open_case(caseworker(), ann)
+    tab.click("Accept February 2027")
+    expect tab.texts(css(".verdict h2")) == ["$350 Band 3"]
+
+    tab.click("Return November 2026")
+    tab.type("What should they fix?", " ")
+    tab.click("Return the month")
+    expect tab.is_visible("Say what to fix, in up to 500 characters.")
+    tab.type("What should they fix?", "Did you mean $400?")
+    tab.click("Return the month")
+
+    tab.click("Accept all 2 waiting months")
+    expect tab.is_visible("Jan 2027: No income · Dec 2026: $100")
+    tab.click("Accept them")
+    expect tab.texts(css(".verdict h2")) == ["$900 Band 1"]
+    expect tab.texts(css(".months .standing"))[..5]
+      == ["Accepted", "Accepted", "Accepted", "Returned", "Not handed in"]
+  })
+}
+
+test "Accept is stopped once if the amount changes on the screen" with test_tabs {
+  play(() => {
+    ann = applicant("ann")
+    hand_in_latest(ann, [2500])
+    tab = open_case(caseworker(), ann)
+    hand_in_latest(ann, [25])
+    wait(3s)
+    tab.click("Accept February 2027")
+    expect tab.has_text(css("body"), "has changed since") and month_of(ann).is_waiting()
+    tab.click("Accept February 2027")
+    expect month_of(ann).standing == :accepted(25)
+  })
+}
+
+test "Accept all is refused if an amount changes behind its question" with test_tabs {
+  play(() => {
+    ann = applicant("ann")
+    hand_in_latest(ann, [2500, 900])
+    tab = open_case(caseworker(), ann)
+    tab.click("Accept all 2 waiting months")
+    hand_in_latest(ann, [25])
+    wait(3s)
+    tab.click("Accept them")
+    expect tab.has_text(css("body"), "changed since") and month_of(ann).is_waiting()
+  })
+}
+
+test "an applicant can't open a case, and a caseworker has no buttons on their own" with test_tabs {
+  play(() => {
+    cara = caseworker()
+    cara.send(Server.households.apply(Details { address: "9 Oak Street", size: 1 }))
+    hand_in_latest(cara, [700, 800])
+    own = open_case(cara, cara)
+    expect own.is_visible("Another caseworker has to review your own household.")
+    expect own.count(css(".months button, .result button")) == 0
+    expect open_case(applicant("ann"), cara).is_visible("That's only for the office's caseworkers.")
   })
 }

@@ -11,6 +11,7 @@ import ./bands_screen
 import ./household_screen
 import ./people_screen
 import ./reset_screens
+import ./review_screen
 import ./sign_in { SignInForm }
 
 // The next person at a shared computer mustn't find anything that was left unsent.

@@ -16,12 +16,16 @@ pub view IncomeChart(months: List<Month>, best: Period?) {
     </div>
     <div class="brackets">
       for period in Period.all {
-        <div class="bracket {period.name}" class.chosen={best == period}><span>{period.title}</span></div>
+        <div class="bracket {period.name}" class.chosen={best == period}>
+          <span>{period.title}</span>
+        </div>
       }
     </div>
     <figcaption>
       for i, standing in legend key i {
-        <span class={standing_class(standing)}><i class="swatch"></i>{standing_label(standing)}</span>
+        <span class={standing_class(standing)}>
+          <i class="swatch"></i>{standing_label(standing)}
+        </span>
       }
     </figcaption>
   </figure>
@@ -29,7 +33,10 @@ pub view IncomeChart(months: List<Month>, best: Period?) {
 
 // A blank month is a box with a question mark, so that it can't be taken for one with no income.
 view Column(month: Month, highest: Usd) {
-  <div class="column {standing_class(month.standing)}" title="{month_name(month.date)}: {income_text(month)}">
+  <div
+    class="column {standing_class(month.standing)}"
+    title="{month_name(month.date)}: {income_text(month)}"
+  >
     <div class="plot">
       if month.amount() is some(amount) {
         <span class="value">{dollars(amount)}</span>

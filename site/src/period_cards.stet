@@ -9,7 +9,11 @@ pub view PeriodCards(assessment: Assessment, missing_month: view(YearMonth)) {
     for measured in assessment.periods {
       period = measured.period
       is_best = assessment.best?.period == period
-      <article class="period {period.name}" class.best={is_best} class.roomy={measured.missing.size > 3}>
+      <article
+        class="period {period.name}"
+        class.best={is_best}
+        class.roomy={measured.missing.size > 3}
+      >
         <div class="row">
           <h3>{period.title}</h3>
           if is_best { <span class="badge success end">"Most favorable"</span> }

@@ -1,0 +1,80 @@
+// A caseworker's decisions. Each sends what was on the screen, so that none can land on an amount
+// that has changed since.
+import calls
+import icons { Icon }
+import widgets/dialog
+import ../../share/month { Month }
+import ../../src/results { Application }
+import ../../src/reviews { Review }
+import ./words { income_text, month_name, short_month_name }
+
+fn review_of(application: Application, months: List<Month>) -> Review {
+  Review { household_id: application.id, size: application.details.size, months }
+}
+
+pub view ReviewButtons(application: Application, month: Month) {
+  live name = month_name(month.date)
+  live decision = calls.deciding_on(review_of(application, [month]))
+  var is_returning = false
+
+  if not month.is_missing() {
+    <button class="ghost small" aria-label="Return {@name}" on.click={@is_returning = true}>
+      "Return"
+    </button>
+  }
+  if month.is_waiting() {
+    <button
+      class="primary small"
+      aria-label="Accept {@name}"
+      on.click={await Server.reviews.accept(@decision.seen)}
+    >
+      <Icon name={icons.check}/>"Accept"
+    </button>
+  }
+  if @is_returning {
+    <dialog.AlertDialog
+      class="form-dialog"
+      aria-label="Returning {@name}"
+      on.close={@is_returning = false}
+    >
+      <form
+        on.submit={
+          await Server.reviews.send_back(@decision.seen, form)
+          @is_returning = false
+        }
+      >
+        <hgroup>
+          <h2>"Return {@name} ({income_text(month)})"</h2>
+          <p>"No period with this month in it counts until it's handed in again and accepted."</p>
+        </hgroup>
+        <label>
+          "What should they fix?" <textarea name="reason" required autofocus></textarea>
+        </label>
+        <footer>
+          <button type="button" on.click={@is_returning = false}>"Cancel"</button>
+          <button class="primary">"Return the month"</button>
+        </footer>
+      </form>
+    </dialog.AlertDialog>
+  }
+}
+
+pub view AcceptAll(application: Application) {
+  live waiting = application.months.filter(month => month.is_waiting())
+
+  // The question lists the amounts, so those are what they've seen, whatever changes behind it.
+  fn accept_all() {
+    seen = calls.Seen.of(review_of(application, @waiting))
+    amounts = @waiting.map(month => "{short_month_name(month.date)}: {income_text(month)}")
+    question = "Accept these {@waiting.size} months?"
+    if await dialog.confirm(question, detail: amounts.join(" · "), accept: "Accept them") {
+      await Server.reviews.accept(seen)
+    }
+  }
+
+  if @waiting.size > 1 {
+    <button class="primary" on.click={await accept_all()}>
+      <Icon name={icons.check_check}/>"Accept all {@waiting.size} waiting months"
+    </button>
+  }
+}
