@@ -18,6 +18,8 @@
 .field { display: grid; gap: .25rem; align-content: start }
 .apply { width: 100%; max-width: 34rem; margin: 2rem auto }
 .ember { color: var(--ember) }
+.under { display: block }
+.back { display: inline-flex; align-items: center; gap: .35rem; width: fit-content; text-decoration: none }
 .form-dialog { width: 32rem }
 
 /* Whatever shows a month takes its color from that month's standing. */

@@ -25,6 +25,11 @@ pub fn open<T>(user: User, stored: Private<T>) -> read T? {
   stored.read(private_rows.read_as(stored.owner))
 }
 
+pub fn household_ids(db: State, user: User) -> List<Text> {
+  check_is_staff(user)
+  db.households.all().keys()
+}
+
 pub fn find_household(db: State, user: User, id: Str) -> Household? {
   stored = try db.households.get(id)
   copy try open(user, stored)

@@ -1,8 +1,10 @@
 // The server's routes.
 import server/backend
 import server/http
+import server/verbs { Verbs }
 import ./account
 import ./account_mail
+import ./caseload
 import ./households
 import ./months
 import ./office
@@ -22,6 +24,7 @@ pub fn config() -> http.Config {
 // A file's add_routes serves its queries and mutations.
 pub fn add(edit router: backend.Router) {
   account.add_routes(edit router)
+  caseload.add_routes(edit router)
   households.add_routes(edit router)
   months.add_routes(edit router)
   office.add_routes(edit router)
@@ -29,6 +32,7 @@ pub fn add(edit router: backend.Router) {
   reset.add_routes(edit router)
   results.add_routes(edit router)
   reviews.add_routes(edit router)
+  router.read("GET /households.csv", caseload.download)
   backend.add_sign_out(edit router, database)
   router.background(() => account_mail.send_codes(database))
   router.background(() => account_mail.send_links(database))

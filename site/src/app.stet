@@ -8,6 +8,7 @@ import ./layout { Layout, Shell }
 import ./account_screen
 import ./bands_editor
 import ./bands_screen
+import ./caseload_screen
 import ./household_screen
 import ./people_screen
 import ./reset_screens
@@ -19,7 +20,11 @@ const config = site.Config { erase_unsent_at_sign_out: true }
 
 // Sends each person to the screen where their work is.
 view Home() at "/" in Shell {
-  task go_to_work { router.replace("/household") }
+  live is_staff = await Server.account.is_staff()
+
+  task go_to_work {
+    router.replace(if @is_staff { "/caseload" } else { "/household" })
+  }
 }
 
 // This takes a screen's place if there's no such address, or if a query that the screen awaits is

@@ -38,6 +38,7 @@ pub view Shell(children: view()) in Layout {
       <a class="brand" href="/"><Icon name={icons.flame}/>"Heating Help"</a>
       <nav>
         if @is_staff {
+          <NavLink section="caseload"><Icon name={icons.inbox}/>"Households"</NavLink>
           <NavLink section="people"><Icon name={icons.users}/>"People"</NavLink>
         }
         <NavLink section="household"><Icon name={icons.house}/>"My household"</NavLink>

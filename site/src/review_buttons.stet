@@ -62,8 +62,8 @@ pub view ReviewButtons(application: Application, month: Month) {
 pub view AcceptAll(application: Application) {
   live waiting = application.months.filter(month => month.is_waiting())
 
-  // The question lists the amounts, so those are what they've seen, whatever changes behind it.
   fn accept_all() {
+    // allow(unchecked-edit): the question lists these very amounts, whatever changes behind it.
     seen = calls.Seen.of(review_of(application, @waiting))
     amounts = @waiting.map(month => "{short_month_name(month.date)}: {income_text(month)}")
     question = "Accept these {@waiting.size} months?"

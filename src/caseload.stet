@@ -1,0 +1,68 @@
+// The office's list of every household, on the screen and as a spreadsheet.
+import csv
+import error
+import server/backend { Request, Staff, User }
+import server/http
+import server/sheets
+import ../share/bands { band_name }
+import ../share/summary { Summary }
+import ./access
+import ./results { Application }
+import ./state { State, database }
+
+// Those who have waited longest for a caseworker come first.
+export query list(user: User, db: State) -> List<Summary> {
+  summaries = access.household_ids(db, user).map(id => {
+    summarize(results.application(db, user, id, access.household(db, user, id)))
+  })
+
+  summaries.sorted_by(it => (it.waiting == 0, it.waiting_since else Moment.epoch()))
+}
+
+fn summarize(application: Application) -> Summary {
+  waiting = application.months.filter(month => month.is_waiting())
+  (best, outcome) = (application.assessment.best, application.assessment.outcome)
+  Summary {
+    id: application.id,
+    name: application.name,
+    address: application.details.address,
+    size: application.details.size,
+    waiting: waiting.size,
+    waiting_since: waiting.filter_map(month => month.handed_in_at).min(),
+    period: best?.period.title else "",
+    yearly: best?.yearly,
+    outcome: match outcome {
+      :awarded(award) => band_name(award.band)
+      :over_limit(_) => "Over the limit"
+      :no_period | :no_bands => "No result yet"
+    },
+    help: outcome.award()?.help,
+  }
+}
+
+pub fn download(staff: Staff, request: Request) -> http.Response {
+  database.read(request, db => {
+    summaries = list(User.of_staff(staff), db) catch refusal { fail error.other("{refusal}") }
+    var sheet = csv.Writer.for_people(',', [:words, :words])
+    sheet.write_row([
+      "Applicant", "Address", "People", "Months waiting", "Period", "Yearly figure", "Result",
+      "Help",
+    ])
+    for summary in summaries { sheet.write_row(cells(summary)) }
+    sheets.download("households.csv", sheet)
+  })
+}
+
+// A figure that isn't known is left empty, so that a spreadsheet doesn't take it for zero.
+fn cells(summary: Summary) -> List<Text> {
+  [
+    summary.name,
+    summary.address,
+    "{summary.size}",
+    "{summary.waiting}",
+    summary.period,
+    summary.yearly?.text() else "",
+    summary.outcome,
+    summary.help?.text() else "",
+  ]
+}
