@@ -36,3 +36,4 @@ The records:
 - An applicant can correct a month while it waits, or hand a returned one in again, even unchanged. It can't be made blank again.
 - A returned month can't be accepted until it's handed in again.
 - A period that doesn't count yet says how much its missing months could add up to and still reach the next better band. That supposes that its waiting months are accepted as they are.
+- Applying again replaces the result, even if the new one is lower, and the applicant is asked first. Months that are still among the twelve keep their status.

@@ -20,6 +20,8 @@
 .ember { color: var(--ember) }
 .under { display: block }
 .back { display: inline-flex; align-items: center; gap: .35rem; width: fit-content; text-decoration: none }
+.renewal { display: flex; flex-wrap: wrap; align-items: center; gap: .5rem 1rem }
+.renewal p { flex: 1 1 18rem; margin: 0 }
 .form-dialog { width: 32rem }
 
 /* Whatever shows a month takes its color from that month's standing. */

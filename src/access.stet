@@ -1,5 +1,5 @@
 // Who may see and do what. Queries and mutations get their rows from these functions, and don't
-// test the user themselves.
+// test the user themselves. A change is checked against `tx`, since that's who the rules see.
 import calls
 import time { YearMonth }
 import server/backend { Tx, User }
@@ -36,26 +36,44 @@ pub fn find_household(db: State, user: User, id: Str) -> Household? {
 }
 
 // Someone else's household gets the same answer as one that doesn't exist.
+const no_household = "We can't find that household."
+
 pub fn household(db: State, user: User, id: Str) -> Household {
-  find_household(db, user, id) else fail calls.not_found("We can't find that household.")
+  find_household(db, user, id) else fail calls.not_found(no_household)
+}
+
+pub fn household_to_change(db: State, user: User, tx: Tx, id: Str) -> Household {
+  if id != tx.user_id and tx.role < Role.caseworker.rank() { fail calls.not_found(no_household) }
+  household(db, user, id)
+}
+
+// Every period has the last month in it, so a household has a result just when that's accepted.
+pub fn check_may_resize(db: State, user: User, tx: Tx, id: Str, applied: Household) {
+  if id != tx.user_id { return }
+  if entry(db, user, id, applied.last_month)?.status == :accepted {
+    fail calls.invalid(
+      "Your result depends on this number, so ask the office to change it.",
+      field: "size",
+    )
+  }
 }
 
 // Returns none for a blank month.
 pub fn entry(db: State, user: User, id: Str, date: YearMonth) -> Entry? {
   stored = try db.entries.get((id, date))
-  copy try open(user, stored)
+  saved = open(user, stored) else fail calls.not_found(no_household)
+  copy saved
 }
 
 // Returns one of the caller's own months, if they may still change it.
 pub fn entry_to_hand_in(db: State, user: User, tx: Tx, date: YearMonth) -> Entry? {
   check_covers(household(db, user, tx.user_id), date)
-  stored = try db.entries.get((tx.user_id, date))
-  saved = open(user, stored) else fail calls.not_found()
+  saved = try entry(db, user, tx.user_id, date)
   if saved.status is :accepted {
     fail calls.invalid("That month has been accepted. To change it, ask the office to return it.")
   }
 
-  copy saved
+  saved
 }
 
 // Returns a month that's waiting or accepted.

@@ -1,8 +1,11 @@
 import test_tabs { css, open_tab }
-import server/scenarios { TestClient, anonymous }
-import ./account { join_by_form, joined }
+import server/scenarios { TestClient, anonymous, kill, start, wait }
+import ./account { join_by_form, joined, signed_in }
 import ./main { play }
+import ./months { february, hand_in_latest, month_of }
+import ./office { set_example_bands }
 import ./results { Application }
+import ./reviews { accept_waiting, caseworker, open_case, seen_month }
 
 // Returns someone who has joined and applied. A scene starts on March 1, 2027, so their last month
 // is February.
@@ -38,5 +41,97 @@ test "an account has one household, which is its own" with scenarios {
     expect application_of(ann).details.size == 3
     expect joined("bo").send(Server.results.mine()) is none
     expect anonymous().send(Server.results.mine()) fails e and e.kind is :signed_out
+  })
+}
+
+fn resize(caller: TestClient, owner: TestClient, size: Int) {
+  shown = application_of(owner)
+  change = Edit.of(shown.details, Details { ..shown.details, size })
+  _ = caller.send(Server.households.update(shown.id, change))
+}
+
+test "once there's a result, only a caseworker changes the size, which moves the band"
+    with scenarios, test_tabs {
+  play(() => {
+    set_example_bands()
+    (ann, cara) = (applicant("ann"), caseworker())
+    hand_in_latest(ann, [1500])
+    accept_waiting(cara, ann)
+    own = ann.open_tab("/household")
+    own.click("Edit details")
+    own.type("People in the household", "3")
+    own.click("Save")
+    expect own.has_text(css("dialog"), "so ask the office to change it.")
+    own.type("People in the household", "2")
+    own.type("Home address", "8 New Road")
+    own.click("Save")
+    expect application_of(ann).details == Details { address: "8 New Road", size: 2 }
+    expect resize(applicant("bo"), ann, 3) fails e and e.kind is :not_found
+
+    office = open_case(cara, ann)
+    expect office.texts(css(".verdict h2")) == ["$600 Band 2"]
+    office.click("Edit details")
+    office.type("People in the household", "3")
+    office.click("Save")
+    expect office.texts(css(".verdict h2")) == ["$900 Band 1"]
+  })
+}
+
+test "a size can't be slipped past a caseworker who is about to accept" with scenarios {
+  play(() => {
+    ann = applicant("ann")
+    hand_in_latest(ann, [1500])
+    seen = seen_month(ann)
+    resize(ann, ann, 12)
+    expect caseworker().send(Server.reviews.accept(seen)) fails e and e.code == "changed_elsewhere"
+  })
+}
+
+// The server is stopped meanwhile, which makes the wait cheap to simulate.
+fn skip_days(days: Int) {
+  kill()
+  wait(24h * days)
+  start([])
+}
+
+test "a result stays as the months go by, until its applicant applies again"
+    with scenarios, test_tabs {
+  play(() => {
+    set_example_bands()
+    ann = applicant("ann")
+    hand_in_latest(ann, [1500])
+    accept_waiting(caseworker(), ann)
+    skip_days(61)
+
+    tab = signed_in("ann").open_tab("/household")
+    expect tab.texts(css(".verdict h2")) == ["$600 Band 2"]
+    tab.click("Apply again")
+    expect tab.has_text(css("dialog"), "Your periods will end with April 2027.")
+    tab.click("Replace it")
+    expect tab.texts(css(".verdict h2")) == ["No result yet"] and tab.count(css(".renewal")) == 0
+    expect tab.texts(css(".three_months .missing button")) == ["Apr 2027", "Mar 2027"]
+    expect month_of(signed_in("ann"), 2).standing == :accepted(1500)
+  })
+}
+
+test "nobody applies again for a month of their own choosing" with scenarios {
+  play(() => {
+    _ = applicant("ann")
+    skip_days(61)
+    ann = signed_in("ann")
+    for month in [1, 2, 3, 5] {
+      expect ann.send(Server.households.apply_again(YearMonth { year: 2027, month })) fails e
+        and e.kind is :invalid
+    }
+
+    expect month_of(ann).date == february
+  })
+}
+
+test "a month ends by the office's clock" with scenarios {
+  play(() => {
+    kill()
+    start(["TZ=HST10"])  // It's still February 28 in Hawaii.
+    expect month_of(applicant("ann")).date == YearMonth { year: 2027, month: 1 }
   })
 }

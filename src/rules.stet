@@ -24,6 +24,7 @@ pub State is saved_state.Stored {
     proved require kept_filed
 
     guard_bands(before, after, edit tx)
+    guard_households(before, after, edit tx)
     guard_months(before, after, edit tx)
   }
 }
@@ -35,6 +36,40 @@ fn guard_bands(before: State, after: State, edit tx: saved_state.Tx) {
   proved require kept_admin
 
   tx.guard_rule("a lower band gives more help", is_same or help_falls(after.bands))
+}
+
+fn guard_households(before: State, after: State, edit tx: saved_state.Tx) {
+  by_applicant = after.households.all_changes(before.households, (id, old_row, row) => {
+    id == tx.user_id
+      or (tx.role >= Role.caseworker.rank()
+        and inside(row)?.last_month == inside(old_row)?.last_month)
+  })
+
+  kept_applicant = tx.keeps_rule(
+    "only its applicant applies for a household, though staff may correct it",
+    by_applicant,
+  )
+  proved require kept_applicant
+
+  size_is_kept = after.households.all_changes(before.households, (id, old_row, row) => {
+    was = inside(old_row) else return true
+    id != tx.user_id
+      or inside(row)?.details.size == was.details.size
+      or inside(before.entries.get((id, was.last_month)))?.status != :accepted
+  })
+
+  kept_size = tx.keeps_rule("nobody resizes their own household once it has a result", size_is_kept)
+  proved require kept_size
+
+  // A rule doesn't know the office's time zone, which may be up to a day ahead of UTC.
+  has_ended = after.households.all_new_values(
+    before.households,
+    row => inside(some(copy row))?.last_month,
+    last => {
+      last is some(month) and month < time.date(tx.now + 24h).year_month()
+    },
+  )
+  tx.guard_rule("an application's months have ended", has_ended)
 }
 
 fn guard_months(before: State, after: State, edit tx: saved_state.Tx) {

@@ -85,3 +85,20 @@ test "only an application's twelve months change" {
   expect not is_allowed("ann", db => put_entry(edit db, "ann", outside, :waiting))
   expect not is_allowed("bo", db => put_entry(edit db, "bo", last, :waiting))
 }
+
+test "only its applicant applies for a household, though staff may correct it" {
+  expect is_allowed("cara", db => put_household(edit db, "ann", size: 5))
+  expect not is_allowed("bo", db => put_household(edit db, "ann", size: 5))
+  expect not is_allowed("cara", db => put_household(edit db, "bo"))
+  expect not is_allowed("cara", db => put_household(edit db, "ann", last_month: earlier))
+}
+
+test "nobody resizes their own household once it has a result" {
+  owner = each("ann", "cara")
+  expect not is_allowed(owner, db => put_household(edit db, owner, size: 5))
+}
+
+test "an application's months have ended" {
+  this_month = YearMonth { year: 1970, month: 1 }
+  expect not is_allowed("ann", db => put_household(edit db, "ann", last_month: this_month))
+}

@@ -1,5 +1,6 @@
 // The forms for a household's address and size.
 import editing { Draft }
+import widgets/dialog
 import ../../share/household { Details }
 import ../../src/households
 import ./layout { Field }
@@ -20,6 +21,28 @@ pub view ApplyForm() {
     <DetailsFields details={edit @draft}/>
     <button class="primary">"Start my application"</button>
   </form>
+}
+
+pub view DetailsDialog(id: Text, details: Details, on.close) {
+  var draft = Draft.of(details)
+
+  <dialog.AlertDialog class="form-dialog" aria-label="Household details" on.close={on.close()}>
+    <form
+      edits={edit @draft}
+      key={id}
+      on.submit={
+        await Server.households.update(id, form)
+        on.close()
+      }
+    >
+      <h2>"Household details"</h2>
+      <DetailsFields details={edit @draft}/>
+      <footer>
+        <button type="button" on.click={on.close()}>"Cancel"</button>
+        <button class="primary">"Save"</button>
+      </footer>
+    </form>
+  </dialog.AlertDialog>
 }
 
 view DetailsFields(edit details: Draft<Details>) {

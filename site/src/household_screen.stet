@@ -1,24 +1,31 @@
 // An applicant's own household, or the form that starts their application.
-import locale
 import time { YearMonth }
+import widgets/dialog
+import ../../src/households
 import ../../src/results { Application }
 import ./details_forms { ApplyForm }
 import ./hand_in { HandInButtons, HandInDialog }
+import ./household_header { HouseholdHeader }
 import ./income_chart { IncomeChart }
 import ./layout { Shell }
 import ./month_list { MonthList }
 import ./period_cards { PeriodCards }
 import ./result { NextStep, ResultPanel }
-import ./words { people_count, short_month_name }
+import ./words { month_name, short_month_name }
 
 view HouseholdScreen() at "/household" in Shell {
   live mine = await Server.results.mine()
+  live newer_month = await Server.households.newer_month()
 
   <title>"My household"</title>
-  if @mine is some(application) { <OwnHousehold application={application}/> } else { <ApplyForm/> }
+  if @mine is some(application) {
+    <OwnHousehold application={application} newer_month={@newer_month}/>
+  } else {
+    <ApplyForm/>
+  }
 }
 
-view OwnHousehold(application: Application) {
+view OwnHousehold(application: Application, newer_month: YearMonth?) {
   var open_date: YearMonth? = none
 
   <HouseholdHeader title="My household" application={application}/>
@@ -30,6 +37,9 @@ view OwnHousehold(application: Application) {
       <button class="small" on.click={@open_date = date}>{short_month_name(date)}</button>
     }
   </PeriodCards>
+  if newer_month is some(newest) {
+    <ApplyAgain last_month={application.months[0].date} newest={newest}/>
+  }
   <h2>"Your months"</h2>
   <IncomeChart months={application.months} best={application.assessment.best?.period}/>
   <MonthList months={application.months}>
@@ -42,14 +52,18 @@ view OwnHousehold(application: Application) {
   }
 }
 
-pub view HouseholdHeader(title: Str, application: Application) {
-  live details = application.details
-  live applied_on = locale.moment_date(application.applied_at)
+view ApplyAgain(last_month: YearMonth, newest: YearMonth) {
+  fn ask_and_apply(offered: YearMonth) {
+    detail = "Your periods will end with {month_name(offered)}. You'll have no result until that month is accepted, and the new one may be lower. This can't be undone."
+    if await dialog.confirm("Replace your application?", detail: detail, accept: "Replace it") {
+      await Server.households.apply_again(offered)
+    }
+  }
 
-  <header>
-    <hgroup>
-      <h1>{title}</h1>
-      <p>"{@details.address} · {people_count(@details.size)} · Applied {@applied_on}"</p>
-    </hgroup>
-  </header>
+  <div class="alert renewal">
+    <p>
+      "Your periods end with {month_name(last_month)}. If your income has dropped since, apply again to count newer months."
+    </p>
+    <button on.click={await ask_and_apply(newest)}>"Apply again"</button>
+  </div>
 }

@@ -1,7 +1,7 @@
 // One household as a caseworker sees it.
 import icons { Icon }
 import ../../src/results
-import ./household_screen { HouseholdHeader }
+import ./household_header { HouseholdHeader }
 import ./income_chart { IncomeChart }
 import ./layout { Shell }
 import ./month_list { MonthList }
