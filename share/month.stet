@@ -11,6 +11,8 @@ pub type Reason = Text
 // The amount has no default, so a form that's left blank can't become a month with no income.
 pub data Report { amount: Amount, note: Note = "" }
 
+pub data Attachment { key id: Int, name: Text }
+
 // `reason` is why it was returned. `revision` goes up with each change, so that a month that was
 // changed and changed back can be told from the one that someone saw.
 pub data Month {
@@ -18,6 +20,7 @@ pub data Month {
   standing: Standing = :blank,
   note: Note = "",
   reason: Text = "",
+  attachments: List<Attachment> = [],
   handed_in_at: Moment? = none,
   revision: Int = 0,
 }

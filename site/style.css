@@ -22,6 +22,8 @@
 .back { display: inline-flex; align-items: center; gap: .35rem; width: fit-content; text-decoration: none }
 .renewal { display: flex; flex-wrap: wrap; align-items: center; gap: .5rem 1rem }
 .renewal p { flex: 1 1 18rem; margin: 0 }
+.attachment { display: inline-flex; align-items: center; gap: .25rem; margin-inline-end: .75rem; overflow-wrap: anywhere }
+.attachments { display: grid; gap: .5rem; padding: .85rem; border: 1px dashed var(--input); border-radius: var(--radius) }
 .form-dialog { width: 32rem }
 
 /* Whatever shows a month takes its color from that month's standing. */

@@ -5,7 +5,7 @@ import time { YearMonth }
 import server/backend { Tx, User }
 import server/private_rows { Private }
 import ./roles { Role }
-import ./state { Entry, Household, State }
+import ./state { Entry, Folder, Household, State }
 
 pub fn is_staff(user: User) -> Bool { user.role >= Role.caseworker.rank() }
 
@@ -85,6 +85,19 @@ pub fn entry_to_review(db: State, user: User, id: Str, date: YearMonth) -> Entry
   }
 
   saved
+}
+
+// Someone else's folder looks empty, so a stranger can't tell whether there's anything in it.
+pub fn folder(db: State, user: User, id: Str, date: YearMonth) -> Folder {
+  stored = db.folders.get((id, date)) else return Folder {}
+  saved = open(user, stored) else return Folder {}
+  copy saved
+}
+
+// A month's documents can change just when its income can.
+pub fn folder_to_change(db: State, user: User, tx: Tx, date: YearMonth) -> Folder {
+  _ = entry_to_hand_in(db, user, tx, date)
+  folder(db, user, tx.user_id, date)
 }
 
 fn check_covers(applied: Household, date: YearMonth) {

@@ -3,7 +3,7 @@ import calls { Edit }
 import time { YearMonth }
 import server/backend { Tx, User }
 import server/private_rows { Private }
-import ../share/month { Month, Report }
+import ../share/month { Attachment, Month, Report }
 import ./access
 import ./state { Entry, Household, State }
 
@@ -13,7 +13,14 @@ pub fn all_shown(db: State, user: User, id: Str, household: Household) -> List<M
 }
 
 pub fn shown(db: State, user: User, id: Str, date: YearMonth) -> Month {
-  describe(date, access.entry(db, user, id, date))
+  documents = access.folder(db, user, id, date).documents
+  Month {
+    ..describe(date, access.entry(db, user, id, date)),
+    attachments: documents.map(document => Attachment {
+      id: document.id,
+      name: document.file.name,
+    }),
+  }
 }
 
 fn describe(date: YearMonth, saved: Entry?) -> Month {

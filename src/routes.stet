@@ -5,6 +5,7 @@ import server/verbs { Verbs }
 import ./account
 import ./account_mail
 import ./caseload
+import ./documents
 import ./households
 import ./months
 import ./office
@@ -25,6 +26,7 @@ pub fn config() -> http.Config {
 pub fn add(edit router: backend.Router) {
   account.add_routes(edit router)
   caseload.add_routes(edit router)
+  documents.add_routes(edit router)
   households.add_routes(edit router)
   months.add_routes(edit router)
   office.add_routes(edit router)
@@ -33,6 +35,7 @@ pub fn add(edit router: backend.Router) {
   results.add_routes(edit router)
   reviews.add_routes(edit router)
   router.read("GET /households.csv", caseload.download)
+  router.stream("GET /documents/:household/:date/:id", documents.send)
   backend.add_sign_out(edit router, database)
   router.background(() => account_mail.send_codes(database))
   router.background(() => account_mail.send_links(database))

@@ -5,11 +5,12 @@ part of state
 pub State is saved_state.Stored {
   keeps_members = true
   keeps_jobs = true
+  keeps_files = true
   staff_role = Role.caseworker.rank()  // The lowest rank for an export that takes `Staff`.
 
   fn rules(before: State, after: State, edit tx: saved_state.Tx) {
     // A new table won't compile until it's listed here.
-    State { names, bands: _, households, entries } = after
+    State { names, bands: _, households, entries, folders } = after
 
     only_own_name = names.all_changes(before.names, (member_id, _, _) => member_id == tx.user_id)
     tx.guard_rule(
@@ -19,6 +20,7 @@ pub State is saved_state.Stored {
 
     is_filed = households.all_changes(before.households, (id, _, row) => row?.owner == id)
       and entries.all_changes(before.entries, ((id, _), _, row) => row?.owner == id)
+      and folders.all_changes(before.folders, ((id, _), _, row) => row?.owner == id)
     kept_filed =
       tx.keeps_rule("a household's rows belong to its applicant, and aren't removed", is_filed)
     proved require kept_filed
@@ -26,6 +28,7 @@ pub State is saved_state.Stored {
     guard_bands(before, after, edit tx)
     guard_households(before, after, edit tx)
     guard_months(before, after, edit tx)
+    guard_documents(before, after, edit tx)
   }
 }
 
@@ -104,6 +107,16 @@ fn guard_months(before: State, after: State, edit tx: saved_state.Tx) {
 
   kept_covered = tx.keeps_rule("only an application's twelve months change", is_covered)
   proved require kept_covered
+}
+
+fn guard_documents(before: State, after: State, edit tx: saved_state.Tx) {
+  may_change = after.folders.all_changes(before.folders, (key, _, _) => {
+    key.0 == tx.user_id and inside(before.entries.get(key))?.status != :accepted
+  })
+
+  kept_documents =
+    tx.keeps_rule("only its applicant changes a month's documents, until it's accepted", may_change)
+  proved require kept_documents
 }
 
 // For rules and proofs. The claim in main.stet stops a query or a mutation from calling it.

@@ -3,6 +3,8 @@
 part rules
 
 import time { YearMonth }
+import server/attachments
+import server/backend_uploads { SavedFile }
 import server/members
 import server/private_rows { Private }
 import server/saved_state
@@ -30,12 +32,18 @@ pub type Status = waiting | accepted | returned(Reason)
 // A month that has been handed in. A blank month has no entry.
 pub data Entry { report: Report, status: Status, handed_in_at: Moment, revision: Int }
 
+pub data Document { id: Int, file: SavedFile }
+
+// One month's documents, which may come before its entry does.
+pub data Folder { documents: List<Document> = [], last_id: Int = 0 }
+
 // A household's id is its applicant's user id, and that's the owner of each of its private rows.
 pub type State {
   pub names: store.Table<Text, UserName> = store.Table(),  // by user id
   pub bands: List<Band> = [],
   pub households: store.Table<Text, Private<Household>> = store.Table(),
   pub entries: store.Table<(Text, YearMonth), Private<Entry>> = store.Table(),
+  pub folders: store.Table<(Text, YearMonth), Private<Folder>> = store.Table(),
 }
 
 pub State is store.Tables
@@ -51,4 +59,6 @@ pub const store_options: saved_state.Options = saved_state.Options {
     // the rest, so say that in your README.
     top_role: Role.admin.rank(),
   },
+  // Anyone can join, so nobody may fill the disk.
+  files: attachments.Options { max_bytes_per_owner: 500_000_000, max_files_per_owner: 1000 },
 }

@@ -102,3 +102,10 @@ test "an application's months have ended" {
   this_month = YearMonth { year: 1970, month: 1 }
   expect not is_allowed("ann", db => put_household(edit db, "ann", last_month: this_month))
 }
+
+test "only its applicant changes a month's documents, until it's accepted" {
+  folder = Private("ann", Folder {})
+  expect is_allowed("ann", db => db.folders.put(("ann", earlier), folder))
+  expect not is_allowed(each("bo", "cara"), db => db.folders.put(("ann", earlier), folder))
+  expect not is_allowed("ann", db => db.folders.put(("ann", last), folder))
+}

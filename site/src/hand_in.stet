@@ -1,10 +1,12 @@
 // How an applicant hands in a month, or corrects one.
 import calls { Edit }
 import editing { Draft }
+import uploads
 import widgets/dialog
 import widgets/toasts
 import ../../share/month { Month, Report }
 import ../../src/months
+import ./attachments { AttachmentsField }
 import ./layout { MoneyField }
 import ./words { month_name }
 
@@ -36,7 +38,7 @@ pub view HandInButtons(month: Month, on.open) {
   }
 }
 
-pub view HandInDialog(month: Month, on.close) {
+pub view HandInDialog(household_id: Str, month: Month, on.close) {
   live name = month_name(month.date)
   var draft = Draft.of(month.report())
 
@@ -63,9 +65,10 @@ pub view HandInDialog(month: Month, on.close) {
           placeholder="Where it came from, or why it was unusual"
         ></textarea>
       </label>
+      <AttachmentsField household_id={household_id} month={month}/>
       <footer>
         <button type="button" on.click={on.close()}>"Cancel"</button>
-        <button class="primary">"Hand in"</button>
+        <button class="primary" disabled={uploads.is_sending("{month.date}")}>"Hand in"</button>
       </footer>
     </form>
   </dialog.AlertDialog>

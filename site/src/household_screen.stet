@@ -42,13 +42,13 @@ view OwnHousehold(application: Application, newer_month: YearMonth?) {
   }
   <h2>"Your months"</h2>
   <IncomeChart months={application.months} best={application.assessment.best?.period}/>
-  <MonthList months={application.months}>
+  <MonthList household_id={application.id} months={application.months}>
     view buttons(month) {
       <HandInButtons month={month} on.open={@open_date = month.date}/>
     }
   </MonthList>
   for month in application.months if month.date == @open_date {
-    <HandInDialog month={month} on.close={@open_date = none}/>
+    <HandInDialog household_id={application.id} month={month} on.close={@open_date = none}/>
   }
 }
 

@@ -28,7 +28,7 @@ view ReviewScreen(id: Text) at "/caseload/{id}" in Shell {
   </PeriodCards>
   <h2>"Months"</h2>
   <IncomeChart months={@application.months} best={@application.assessment.best?.period}/>
-  <MonthList months={@application.months}>
+  <MonthList household_id={id} months={@application.months}>
     view buttons(month) {
       if @case.may_review {
         <ReviewButtons application={@application} month={month}/>

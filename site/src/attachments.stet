@@ -1,0 +1,53 @@
+// A month's documents: the links that open them, and the applicant's way to add and remove them.
+import icons { Icon }
+import time { YearMonth }
+import uploads
+import ../../share/month { Attachment, Month }
+import ../../src/documents
+
+pub view AttachmentLink(household_id: Str, date: YearMonth, attachment: Attachment) {
+  <a
+    class="attachment"
+    href="/documents/{household_id}/{date}/{attachment.id}"
+    target="_blank"
+    rel="external"
+  >
+    <Icon name={icons.paperclip}/>{attachment.name}
+  </a>
+}
+
+action attach(file: File, date: YearMonth) {
+  overlap if running
+
+  _ = await uploads.send(file, () => await Server.documents.attach(date, file), group: "{date}")
+}
+
+pub view AttachmentsField(household_id: Str, month: Month) {
+  <uploads.DropZone class="attachments" on.files={for file in value { attach(file, month.date) }}>
+    for attachment in month.attachments {
+      <div class="row">
+        <AttachmentLink household_id={household_id} date={month.date} attachment={attachment}/>
+        <button
+          type="button"
+          class="ghost small end"
+          aria-label="Remove {attachment.name}"
+          on.click={await Server.documents.remove(month.date, attachment.id)}
+        >
+          "Remove"
+        </button>
+      </div>
+    }
+    <uploads.UploadList group="{month.date}"/>
+    <div class="row">
+      <uploads.FileButton
+        accept="image/jpeg,image/png,image/webp,application/pdf"
+        on.files={for file in value { attach(file, month.date) }}
+      >
+        "Attach pay stubs"
+      </uploads.FileButton>
+    </div>
+    <small class="muted">
+      "Photos or PDFs of up to 10 MB. Each is saved as soon as you add it."
+    </small>
+  </uploads.DropZone>
+}

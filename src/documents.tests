@@ -1,0 +1,79 @@
+import test_tabs { css }
+import server/scenarios { TestClient, anonymous, kill, start, wait }
+import ./households { applicant, application_of }
+import ./main { play }
+import ./months { february, hand_in_latest, month_of }
+import ./reviews { accept_waiting, caseworker, open_case, seen_month }
+
+with scenarios
+
+const pdf = "%PDF-1.4 A pay stub"
+
+pub fn attach_stub(client: TestClient, contents: Str = pdf) {
+  file = calls.Upload<10_000_000> {
+    client_file_name: "stub.pdf",
+    client_content_type: "application/pdf",
+    bytes: contents.bytes,
+  }
+
+  client.send(Server.documents.attach(february, file))
+}
+
+test "an applicant attaches two stubs and removes one, and a caseworker opens the other"
+    with test_tabs {
+  play(() => {
+    (ann, cara) = (applicant("ann"), caseworker())
+    tab = ann.open_tab("/household")
+    tab.click("Enter income for January 2027")
+    for name in ["wrong.pdf", "right.pdf"] { tab.add_file(name, "application/pdf", "{pdf} {name}") }
+    tab.drop_files(css(".attachments"), ["wrong.pdf", "right.pdf"])
+    wait(5s)
+    tab.click("Remove wrong.pdf")
+
+    office = open_case(cara, ann)
+    expect office.texts(css(".months li:nth-child(2) .attachment")) == ["right.pdf"]
+    link = office.attribute(css(".attachment"), "href") else ""
+    expect cara.get(link).body == "{pdf} right.pdf"
+  })
+}
+
+test "a document outlasts a restart, and a stranger can't tell that it's there" {
+  play(() => {
+    (ann, bo) = (applicant("ann"), applicant("bo"))
+    link: Text = "/documents/{application_of(ann).id}/2027-02/1"
+    with_none = bo.get(link).body
+    attach_stub(ann)
+    kill()
+    start([])
+    expect ann.get(link).body == pdf
+    expect bo.get(link).status() == 404 and bo.get(link).body == with_none
+    expect anonymous().get(link).status() == 401
+  })
+}
+
+test "only photos and PDFs are taken, and only ten for a month" {
+  play(() => {
+    ann = applicant("ann")
+    expect attach_stub(ann, "<script>") fails e and e.message == "Choose a photo or a PDF."
+    for _ in 0..10 { attach_stub(ann) }
+    expect attach_stub(ann) fails e and e.message == "A month can have up to 10 documents."
+  })
+}
+
+test "the proof can't be swapped while a caseworker decides, or afterward" {
+  play(() => {
+    (ann, cara) = (applicant("ann"), caseworker())
+    hand_in_latest(ann, [700])
+    attach_stub(ann)
+    seen = seen_month(ann)
+    ann.send(Server.documents.remove(february, 1))
+    attach_stub(ann)
+    expect cara.send(Server.reviews.accept(seen)) fails e and e.code == "changed_elsewhere"
+
+    accept_waiting(cara, ann)
+    expect attach_stub(ann) fails e and e.message.contains("has been accepted")
+    expect ann.send(Server.documents.remove(february, 2)) fails e
+      and e.message.contains("has been accepted")
+    expect month_of(ann).attachments.size == 1
+  })
+}
