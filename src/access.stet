@@ -5,7 +5,7 @@ import time { YearMonth }
 import server/backend { Tx, User }
 import server/private_rows { Private }
 import ./roles { Role }
-import ./state { Entry, Folder, Household, State }
+import ./state { Entry, Event, Folder, Household, State }
 
 pub fn is_staff(user: User) -> Bool { user.role >= Role.caseworker.rank() }
 
@@ -98,6 +98,13 @@ pub fn folder(db: State, user: User, id: Str, date: YearMonth) -> Folder {
 pub fn folder_to_change(db: State, user: User, tx: Tx, date: YearMonth) -> Folder {
   _ = entry_to_hand_in(db, user, tx, date)
   folder(db, user, tx.user_id, date)
+}
+
+// Returns a household's newest events, each with its number.
+pub fn events(db: State, user: User, id: Str, count: Size) -> List<(Int, Event)> {
+  _ = household(db, user, id)
+  rows = db.events.all().under(id).reversed().limit(count).to_list()
+  rows.filter_map(((key, stored)) => (key.1, copy try open(user, stored)))
 }
 
 fn check_covers(applied: Household, date: YearMonth) {

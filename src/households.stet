@@ -5,12 +5,14 @@ import server/backend { Now, ServerZone, Tx, User }
 import server/private_rows { Private }
 import ../share/household { Details }
 import ./access
+import ./history
 import ./state { Household, State }
 
 export mutation apply(edit db: State, edit tx: Tx, zone: ServerZone, details: Details) {
   if db.households.has(tx.user_id) { fail calls.invalid("You've already applied.") }
   household = Household { details, applied_at: tx.now, last_month: last_full_month(tx.now, zone) }
   db.households.insert(tx.user_id, Private(tx.user_id, household))
+  history.record(edit db, tx, tx.user_id, :applied(details, household.last_month))
 }
 
 export mutation update(
@@ -25,6 +27,7 @@ export mutation update(
   if details == saved.details { return details }
   if details.size != saved.details.size { access.check_may_resize(db, user, tx, id, saved) }
   db.households.put(id, Private(id, Household { ..saved, details }))
+  history.record(edit db, tx, id, :changed_details(details))
   details
 }
 
@@ -56,6 +59,7 @@ export mutation apply_again(
   }
 
   db.households.put(id, Private(id, Household { ..saved, applied_at: tx.now, last_month }))
+  history.record(edit db, tx, id, :applied(saved.details, last_month))
 }
 
 // The latest month that has ended where the office is.

@@ -44,7 +44,7 @@ test "an account has one household, which is its own" with scenarios {
   })
 }
 
-fn resize(caller: TestClient, owner: TestClient, size: Int) {
+pub fn resize(caller: TestClient, owner: TestClient, size: Int) {
   shown = application_of(owner)
   change = Edit.of(shown.details, Details { ..shown.details, size })
   _ = caller.send(Server.households.update(shown.id, change))

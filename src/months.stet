@@ -5,6 +5,7 @@ import server/backend { Tx, User }
 import server/private_rows { Private }
 import ../share/month { Attachment, Month, Report }
 import ./access
+import ./history
 import ./state { Entry, Household, State }
 
 // The application's twelve months, with the latest first.
@@ -61,5 +62,6 @@ export mutation hand_in(
   revision = (saved?.revision else 0) + 1
   handed_in = Entry { report, status: :waiting, handed_in_at: tx.now, revision }
   db.entries.put((tx.user_id, date), Private(tx.user_id, handed_in))
+  history.record(edit db, tx, tx.user_id, :handed_in(date, report.amount))
   report
 }

@@ -3,8 +3,10 @@ import calls { Seen }
 import time { YearMonth }
 import server/backend { Tx, User }
 import server/private_rows { Private }
+import ../share/happening { Happening }
 import ../share/month { Month, Reason }
 import ./access
+import ./history
 import ./months
 import ./state { Entry, State, Status, inside }
 
@@ -31,11 +33,25 @@ fn decide(user: User, edit db: State, edit tx: Tx, seen: Seen<Review>, status: S
   id = seen.value.household_id
   access.check_may_review(tx, id)
   seen.check_unchanged(as_it_stands(db, user, seen.value))
-  set_status(user, edit db, id, seen.value.months.map(month => month.date), status)
+
+  dates = seen.value.months.map(month => month.date)
+  if dates.is_empty() or Set.of(dates).size < dates.size {
+    fail calls.invalid("Choose at least one month, and each only once.")
+  }
+
+  set_status(user, edit db, id, dates, status)
+  for date in dates {
+    what: Happening = if status is :returned(reason) {
+      :returned(date, reason)
+    } else {
+      :accepted(date)
+    }
+
+    history.record(edit db, tx, id, what)
+  }
 }
 
 fn set_status(user: User, edit db: State, id: Str, dates: [YearMonth], status: Status) {
-  // Each month is read as it was before this change, so one that's listed twice is decided once.
   before = copy db
   for date in dates {
     invariant every key: (Text, YearMonth) {
@@ -44,7 +60,7 @@ fn set_status(user: User, edit db: State, id: Str, dates: [YearMonth], status: S
     }
 
     entry = access.entry_to_review(before, user, id, date)
-    if entry.status == status { continue }
+    if entry.status == status { fail calls.invalid("That month has been accepted already.") }
     decided = Entry { ..entry, status, revision: entry.revision + 1 }
     db.entries.put((id, date), Private(id, decided))
   }

@@ -22,6 +22,7 @@ pub fn seen_month(owner: TestClient, back: Int = 0) -> Seen<Review> {
 
 pub fn accept_waiting(staff: TestClient, owner: TestClient) {
   waiting = application_of(owner).months.filter(month => month.standing is :waiting(_))
+  if waiting.is_empty() { return }
   staff.send(Server.reviews.accept(Seen.of(Review { ..seen_month(owner).value, months: waiting })))
 }
 
@@ -46,6 +47,21 @@ test "a blank month can't be accepted" {
   play(() => {
     expect caseworker().send(Server.reviews.accept(seen_month(applicant("ann")))) fails e
       and e.message == "That month hasn't been handed in."
+  })
+}
+
+test "a decision can't be about no month, or about one twice" {
+  play(() => {
+    (ann, cara) = (applicant("ann"), caseworker())
+    hand_in_latest(ann, [700])
+    for count in [0, 2] {
+      review = Review { ..seen_month(ann).value, months: List.filled(count, month_of(ann)) }
+      expect cara.send(Server.reviews.accept(Seen.of(review))) fails e and e.kind is :invalid
+    }
+
+    accept_waiting(cara, ann)
+    expect cara.send(Server.reviews.accept(seen_month(ann))) fails e
+      and e.message == "That month has been accepted already."
   })
 }
 

@@ -6,6 +6,7 @@ import ./account
 import ./account_mail
 import ./caseload
 import ./documents
+import ./history
 import ./households
 import ./months
 import ./office
@@ -27,6 +28,7 @@ pub fn add(edit router: backend.Router) {
   account.add_routes(edit router)
   caseload.add_routes(edit router)
   documents.add_routes(edit router)
+  history.add_routes(edit router)
   households.add_routes(edit router)
   months.add_routes(edit router)
   office.add_routes(edit router)

@@ -10,7 +10,7 @@ pub State is saved_state.Stored {
 
   fn rules(before: State, after: State, edit tx: saved_state.Tx) {
     // A new table won't compile until it's listed here.
-    State { names, bands: _, households, entries, folders } = after
+    State { names, bands: _, households, entries, folders, events } = after
 
     only_own_name = names.all_changes(before.names, (member_id, _, _) => member_id == tx.user_id)
     tx.guard_rule(
@@ -21,6 +21,7 @@ pub State is saved_state.Stored {
     is_filed = households.all_changes(before.households, (id, _, row) => row?.owner == id)
       and entries.all_changes(before.entries, ((id, _), _, row) => row?.owner == id)
       and folders.all_changes(before.folders, ((id, _), _, row) => row?.owner == id)
+      and events.all_changes(before.events, ((id, _), _, row) => row?.owner == id)
     kept_filed =
       tx.keeps_rule("a household's rows belong to its applicant, and aren't removed", is_filed)
     proved require kept_filed
@@ -29,6 +30,7 @@ pub State is saved_state.Stored {
     guard_households(before, after, edit tx)
     guard_months(before, after, edit tx)
     guard_documents(before, after, edit tx)
+    guard_history(before, after, edit tx)
   }
 }
 
@@ -117,6 +119,27 @@ fn guard_documents(before: State, after: State, edit tx: saved_state.Tx) {
   kept_documents =
     tx.keeps_rule("only its applicant changes a month's documents, until it's accepted", may_change)
   proved require kept_documents
+}
+
+fn guard_history(before: State, after: State, edit tx: saved_state.Tx) {
+  tx.guard_rule(
+    "the history is never rewritten",
+    after.events.all_old_rows(before.events, _ => false),
+  )
+
+  is_recorded = after.households.all_changes(
+    before.households,
+    (id, _, _) => has_new_event(before, after, id),
+  )
+    and after.entries.all_changes(
+      before.entries,
+      ((id, _), _, _) => has_new_event(before, after, id),
+    )
+  tx.guard_rule("each change to a household or a month is in its history", is_recorded)
+}
+
+fn has_new_event(before: State, after: State, id: Str) -> Bool {
+  after.events.count_under(id) > before.events.count_under(id)
 }
 
 // For rules and proofs. The claim in main.stet stops a query or a mutation from calling it.

@@ -10,6 +10,7 @@ import server/private_rows { Private }
 import server/saved_state
 import server/store
 import ../share/bands { Band, help_falls }
+import ../share/happening { Happening }
 import ../share/household { Details }
 import ../share/month { Reason, Report }
 import ./roles { Role }
@@ -37,6 +38,8 @@ pub data Document { id: Int, file: SavedFile }
 // One month's documents, which may come before its entry does.
 pub data Folder { documents: List<Document> = [], last_id: Int = 0 }
 
+pub data Event { at: Moment, user_id: Text, what: Happening }
+
 // A household's id is its applicant's user id, and that's the owner of each of its private rows.
 pub type State {
   pub names: store.Table<Text, UserName> = store.Table(),  // by user id
@@ -44,6 +47,7 @@ pub type State {
   pub households: store.Table<Text, Private<Household>> = store.Table(),
   pub entries: store.Table<(Text, YearMonth), Private<Entry>> = store.Table(),
   pub folders: store.Table<(Text, YearMonth), Private<Folder>> = store.Table(),
+  pub events: store.Table<(Text, Int), Private<Event>> = store.Table(),  // numbered from 1
 }
 
 pub State is store.Tables

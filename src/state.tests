@@ -13,14 +13,21 @@ table role_of(user_id: Str) -> Role {
   else   => :applicant
 }
 
+fn put_event(edit db: State, id: Str, number: Int, date: YearMonth = last) {
+  event = Event { at: Moment.epoch(), user_id: id, what: :accepted(date) }
+  db.events.put((id, number), Private(id, event))
+}
+
 fn put_household(edit db: State, id: Str, size: Int = 2, last_month: YearMonth = last) {
   details = Details { address: "4 Elm Street", size }
   db.households.put(id, Private(id, Household { details, applied_at: Moment.epoch(), last_month }))
+  put_event(edit db, id, db.events.count_under(id) + 1)
 }
 
 fn put_entry(edit db: State, id: Str, date: YearMonth, status: Status, amount: Amount = 100) {
   entry = Entry { report: Report { amount }, status, handed_in_at: Moment.epoch(), revision: 1 }
   db.entries.put((id, date), Private(id, entry))
+  put_event(edit db, id, db.events.count_under(id) + 1)
 }
 
 // Returns whether the rules let `user_id` make this edit, on January 1, 1970. Ann and Cara each
@@ -108,4 +115,18 @@ test "only its applicant changes a month's documents, until it's accepted" {
   expect is_allowed("ann", db => db.folders.put(("ann", earlier), folder))
   expect not is_allowed(each("bo", "cara"), db => db.folders.put(("ann", earlier), folder))
   expect not is_allowed("ann", db => db.folders.put(("ann", last), folder))
+}
+
+test "the history has each change, and is never rewritten" {
+  expect not is_allowed("ada", db => put_event(edit db, "ann", 1, date: earlier))
+  is_month = each(true, false)
+  expect not is_allowed("cara", db => {
+    if is_month {
+      put_entry(edit db, "ann", earlier, :accepted)
+    } else {
+      put_household(edit db, "ann", size: 5)
+    }
+
+    db.events.remove(("ann", db.events.count_under("ann")))
+  })
 }

@@ -6,10 +6,9 @@ import ../../src/results { Application }
 import ./details_forms { ApplyForm }
 import ./hand_in { HandInButtons, HandInDialog }
 import ./household_header { HouseholdHeader }
-import ./income_chart { IncomeChart }
 import ./layout { Shell }
-import ./month_list { MonthList }
 import ./period_cards { PeriodCards }
+import ./records { Records }
 import ./result { NextStep, ResultPanel }
 import ./words { month_name, short_month_name }
 
@@ -40,13 +39,11 @@ view OwnHousehold(application: Application, newer_month: YearMonth?) {
   if newer_month is some(newest) {
     <ApplyAgain last_month={application.months[0].date} newest={newest}/>
   }
-  <h2>"Your months"</h2>
-  <IncomeChart months={application.months} best={application.assessment.best?.period}/>
-  <MonthList household_id={application.id} months={application.months}>
+  <Records application={application}>
     view buttons(month) {
       <HandInButtons month={month} on.open={@open_date = month.date}/>
     }
-  </MonthList>
+  </Records>
   for month in application.months if month.date == @open_date {
     <HandInDialog household_id={application.id} month={month} on.close={@open_date = none}/>
   }

@@ -2,10 +2,9 @@
 import icons { Icon }
 import ../../src/results
 import ./household_header { HouseholdHeader }
-import ./income_chart { IncomeChart }
 import ./layout { Shell }
-import ./month_list { MonthList }
 import ./period_cards { PeriodCards }
+import ./records { Records }
 import ./result { ResultPanel }
 import ./review_buttons { AcceptAll, ReviewButtons }
 import ./words { short_month_name }
@@ -26,13 +25,11 @@ view ReviewScreen(id: Text) at "/caseload/{id}" in Shell {
   <PeriodCards assessment={@application.assessment}>
     view missing_month(date) { <span class="badge">{short_month_name(date)}</span> }
   </PeriodCards>
-  <h2>"Months"</h2>
-  <IncomeChart months={@application.months} best={@application.assessment.best?.period}/>
-  <MonthList household_id={id} months={@application.months}>
+  <Records application={@application}>
     view buttons(month) {
       if @case.may_review {
         <ReviewButtons application={@application} month={month}/>
       }
     }
-  </MonthList>
+  </Records>
 }

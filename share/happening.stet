@@ -1,0 +1,11 @@
+import time { YearMonth }
+import ./household { Details }
+import ./money { Amount }
+
+// What one line of a household's history is about.
+pub type Happening =
+  | applied(details: Details, last_month: YearMonth)
+  | changed_details(Details)
+  | handed_in(date: YearMonth, amount: Amount)
+  | accepted(YearMonth)
+  | returned(date: YearMonth, reason: Text)

@@ -1,0 +1,71 @@
+// The lower half of a household's screen, which has its months and its history.
+import locale
+import widgets/tabs
+import ../../share/happening { Happening }
+import ../../share/month { Month }
+import ../../src/history
+import ../../src/results { Application }
+import ./income_chart { IncomeChart }
+import ./month_list { MonthList }
+import ./words { dollars, month_name, people_count }
+
+table Tab | title: Str {
+  months  | "Months"
+  history | "History"
+}
+
+pub view Records(application: Application, buttons: view(Month)) {
+  var selected = Tab.months
+
+  <tabs.Tabs
+    id="records"
+    aria-label="Records"
+    items={Tab.all}
+    selected={@selected}
+    on.select={@selected = value}
+  >
+    view label(item) { {item.title} }
+  </tabs.Tabs>
+  <tabs.Panel id="records">
+    if @selected is :months {
+      <IncomeChart months={application.months} best={application.assessment.best?.period}/>
+      <MonthList household_id={application.id} months={application.months} buttons={buttons}/>
+    } else {
+      <History id={application.id}/>
+    }
+  </tabs.Panel>
+}
+
+const lines_at_a_time = 100
+
+view History(id: Text) {
+  var count = lines_at_a_time
+  live lines = Server.history.latest(id, @count)
+
+  if @lines is some(lines) {
+    <ul class="list history">
+      for line in lines {
+        <li>
+          <div>
+            <span>"{line.who} {phrase(line.what)}"</span><small>{locale.date_time(line.at)}</small>
+          </div>
+        </li>
+      }
+    </ul>
+    if lines.last() is some(oldest) and oldest.number > 1 {
+      <button on.click={@count += lines_at_a_time}>"Show older"</button>
+    }
+  }
+}
+
+fn phrase(what: Happening) -> Text {
+  match what {
+    :applied(details, last_month) =>
+      "applied for {people_count(details.size)}, with income up to {month_name(last_month)}."
+    :changed_details(details) =>
+      "changed the household to {people_count(details.size)} at {details.address}."
+    :handed_in(date, amount) => "handed in {dollars(amount)} for {month_name(date)}."
+    :accepted(date) => "accepted {month_name(date)}."
+    :returned(date, reason) => "returned {month_name(date)}: “{reason}”"
+  }
+}

@@ -1,0 +1,44 @@
+import test_tabs { css }
+import server/scenarios
+import ./households { applicant, application_of, resize }
+import ./main { play }
+import ./months { hand_in_latest }
+import ./reviews { accept_waiting, caseworker, seen_month }
+
+with scenarios, test_tabs
+
+test "the history says who did what, newest first, and only to those who may see it" {
+  play(() => {
+    (ann, bo, cara) = (applicant("ann"), applicant("bo"), caseworker())
+    hand_in_latest(ann, [700])
+    cara.send(Server.reviews.send_back(seen_month(ann), "Add your tips."))
+    hand_in_latest(ann, [760])
+    accept_waiting(cara, ann)
+    resize(cara, ann, 3)
+
+    tab = ann.open_tab("/household")
+    tab.click("History")
+    expect tab.texts(css(".history span")) == [
+      "cara changed the household to 3 people at 1 ann Street.",
+      "cara accepted February 2027.",
+      "ann handed in $760 for February 2027.",
+      "cara returned February 2027: “Add your tips.”",
+      "ann handed in $700 for February 2027.",
+      "ann applied for 2 people, with income up to February 2027.",
+    ]
+    expect bo.send(Server.history.latest(application_of(ann).id, 9)) fails e
+      and e.kind is :not_found
+  })
+}
+
+test "a long history is shown a hundred lines at a time" {
+  play(() => {
+    ann = applicant("ann")
+    for i in 0..100 { resize(ann, ann, 3 + i % 2) }
+    tab = ann.open_tab("/household")
+    tab.click("History")
+    expect tab.count(css(".history li")) == 100
+    tab.click("Show older")
+    expect tab.count(css(".history li")) == 101 and not tab.is_visible("Show older")
+  })
+}
