@@ -8,6 +8,7 @@ import ../share/month { Month, Reason }
 import ./access
 import ./history
 import ./months
+import ./review_mail
 import ./state { Entry, State, Status, inside }
 
 // What a caseworker had in front of them as they decided. The size is here because it moves the
@@ -49,6 +50,8 @@ fn decide(user: User, edit db: State, edit tx: Tx, seen: Seen<Review>, status: S
 
     history.record(edit db, tx, id, what)
   }
+
+  review_mail.notify(edit tx, id)
 }
 
 fn set_status(user: User, edit db: State, id: Str, dates: [YearMonth], status: Status) {

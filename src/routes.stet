@@ -13,6 +13,7 @@ import ./office
 import ./people
 import ./reset
 import ./results
+import ./review_mail
 import ./reviews
 import ./state { database }
 
@@ -41,6 +42,7 @@ pub fn add(edit router: backend.Router) {
   backend.add_sign_out(edit router, database)
   router.background(() => account_mail.send_codes(database))
   router.background(() => account_mail.send_links(database))
+  router.background(() => review_mail.send_notices())
 }
 
 // Says who sent each request.
