@@ -44,6 +44,19 @@
   border-radius: 50%; background: var(--primary); color: var(--primary-foreground); font-weight: 600;
 }
 
+.welcome {
+  display: grid; align-content: center; gap: 2rem 4rem; min-height: 100dvh; padding: 2rem max(1.25rem, 50% - 31rem);
+  background: linear-gradient(150deg, var(--glow), var(--background) 70%);
+}
+.welcome h1 { margin-block: .75rem; font-size: clamp(1.9rem, 4vw, 2.75rem); line-height: 1.1 }
+.welcome .steps { grid-template-columns: 1fr; gap: 1rem }
+.wordmark { display: flex; align-items: center; gap: .4rem; font-size: 1.2rem; font-weight: 700 }
+
+@media (min-width: 55rem) {
+  .welcome { grid-template-columns: 1fr 24rem }
+  .welcome .sign-in { grid-area: 1 / 2 / span 2; align-self: center }
+}
+
 .sign-in { width: 100%; max-width: 24rem; margin-inline: auto }
 .signed-out { visibility: hidden }
 .sign-in-again { width: 26rem; border: 0; background: none; box-shadow: none }

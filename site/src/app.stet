@@ -13,7 +13,7 @@ import ./household_screen
 import ./people_screen
 import ./reset_screens
 import ./review_screen
-import ./sign_in { SignInForm }
+import ./welcome { Welcome }
 
 // The next person at a shared computer mustn't find anything that was left unsent.
 const config = site.Config { erase_unsent_at_sign_out: true }
@@ -32,7 +32,7 @@ view Home() at "/" in Shell {
 view ErrorPage(error: CallError) at else in Layout {
   // If a session has just ended, the layout is already offering a sign-in.
   if error.kind is :signed_out and not Server.session_ended {
-    <SignInForm/>
+    <Welcome/>
   } else {
     <main class="flow narrow">
       <h1>{error.message}</h1>

@@ -5,6 +5,7 @@ import ../../share/bands { Band, band_name, listed_sizes }
 import ../../src/account
 import ../../src/office
 import ./layout { Shell }
+import ./welcome { HowItWorks }
 import ./words { dollars, people_count }
 
 view BandsScreen() at "/bands" in Shell {
@@ -64,21 +65,4 @@ fn columns() -> List<data_table.Column> {
 
 fn money_column(field: Str, label: Str) -> data_table.Column {
   data_table.column(field, label, numeric: true, has_data: false)
-}
-
-pub view HowItWorks() {
-  <ol class="steps">
-    <li>
-      <strong>"Hand in each month"</strong>
-      "Tell us what your household earned, even when it was nothing. A blank month is never read as zero."
-    </li>
-    <li>
-      <strong>"A caseworker checks it"</strong>
-      "Your last 1, 3 or 12 months count as a period once every month in them is accepted."
-    </li>
-    <li>
-      <strong>"Your best period is used"</strong>
-      "Each period becomes a yearly figure, and the lowest decides your band. A tie goes to the shorter."
-    </li>
-  </ol>
 }
