@@ -24,6 +24,9 @@
 .renewal p { flex: 1 1 18rem; margin: 0 }
 .attachment { display: inline-flex; align-items: center; gap: .25rem; margin-inline-end: .75rem; overflow-wrap: anywhere }
 .attachments { display: grid; gap: .5rem; padding: .85rem; border: 1px dashed var(--input); border-radius: var(--radius) }
+.stats, .to-review { margin-bottom: 2rem }
+hgroup, .history, .alert { min-width: 0; overflow-wrap: anywhere }
+.form-dialog .alert, .attachments ul { margin: 0 }
 .form-dialog { width: 32rem }
 
 /* Whatever shows a month takes its color from that month's standing. */

@@ -85,7 +85,7 @@ test "an amount, no income and a blank month each show as what they are" with sc
     tab.type("Income before tax", "1,250.50")
     tab.type("Note for the caseworker (optional)", "Snow clearing")
     tab.click("Hand in")
-    tab.click("No income in January 2027")
+    tab.click("I had none in January 2027")
 
     expect tab.texts(css(".months .income"))[..3] == ["$1,250.50", "No income", "—"]
     expect tab.texts(css(".months .standing"))[1..3] == ["Waiting for review", "Not handed in"]

@@ -137,6 +137,7 @@ test "a caseworker accepts one month, returns another, and accepts the rest" wit
     tab = open_case(caseworker(), ann)
     tab.click("Accept February 2027")
     expect tab.texts(css(".verdict h2")) == ["$350 Band 3"]
+    expect tab.has_text(css(".toasts"), "February 2027 is accepted.")
 
     tab.click("Return November 2026")
     tab.type("What should they fix?", " ")

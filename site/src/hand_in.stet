@@ -16,13 +16,13 @@ pub view HandInButtons(month: Month, on.open) {
   match month.standing {
     :blank => {
       <button
-        class="ghost small"
-        aria-label="No income in {@name}"
+        class="small"
+        aria-label="I had none in {@name}"
         on.click={await Server.months.hand_in(month.date, Edit<Report?>.of(none, Report {
           amount: 0,
         }))}
       >
-        "No income"
+        "I had none"
       </button>
       <button class="small" aria-label="Enter income for {@name}" on.click={on.open()}>
         "Enter income"

@@ -2,6 +2,7 @@ figure { --gutter: clamp(3px, 1vw, 12px); display: grid; gap: .5rem; margin: 0 0
 .bars, .brackets { display: grid; grid-template-columns: repeat(12, minmax(0, 1fr)); gap: 0 var(--gutter) }
 .column { display: grid; grid-template-columns: minmax(0, 1fr); gap: .3rem; text-align: center; font-size: .8rem }
 .plot { display: flex; flex-direction: column; justify-content: end; height: 7.5rem; margin-top: 1.4rem }
+.flat .plot { height: 2.25rem; margin-top: 0 }
 .value { font-weight: 600; white-space: nowrap; overflow: hidden; text-overflow: ellipsis; flex: none }
 .label { color: var(--muted-foreground) }
 

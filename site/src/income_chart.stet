@@ -11,7 +11,7 @@ pub view IncomeChart(months: List<Month>, best: Period?) {
   live highest: Usd = months.filter_map(month => month.amount()).max() else 0
 
   <figure role="img" aria-label="A chart of the months that are listed below">
-    <div class="bars">
+    <div class="bars" class.flat={@highest == 0}>
       for month in months.reversed() { <Column month={month} highest={@highest}/> }
     </div>
     <div class="brackets">

@@ -20,6 +20,10 @@
   .standing { grid-area: 2 / 1; margin-top: .4rem }
   .buttons { grid-area: 2 / 2; margin-top: .4rem }
   .remarks { grid-area: 3 / 1 / auto / -1 }
+  .name { white-space: nowrap }
+  .blank .income { display: none }
+  .blank .standing { grid-area: 1 / 2; margin: 0 }
+  .blank .buttons { grid-column: 1 / -1; margin-top: .6rem }
 }
 
 @media print { .buttons { display: none } }

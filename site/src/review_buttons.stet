@@ -3,6 +3,7 @@
 import calls
 import icons { Icon }
 import widgets/dialog
+import widgets/toasts
 import ../../share/month { Month }
 import ../../src/results { Application }
 import ../../src/reviews { Review }
@@ -26,7 +27,10 @@ pub view ReviewButtons(application: Application, month: Month) {
     <button
       class="primary small"
       aria-label="Accept {@name}"
-      on.click={await Server.reviews.accept(@decision.seen)}
+      on.click={
+        await Server.reviews.accept(@decision.seen)
+        toasts.show("{@name} is accepted.", kind: :success)
+      }
     >
       <Icon name={icons.check}/>"Accept"
     </button>
@@ -40,6 +44,7 @@ pub view ReviewButtons(application: Application, month: Month) {
       <form
         on.submit={
           await Server.reviews.send_back(@decision.seen, form)
+          toasts.show("{@name} is returned.")
           @is_returning = false
         }
       >
@@ -59,22 +64,20 @@ pub view ReviewButtons(application: Application, month: Month) {
   }
 }
 
-pub view AcceptAll(application: Application) {
-  live waiting = application.months.filter(month => month.is_waiting())
-
+pub view AcceptAll(application: Application, waiting: List<Month>) {
   fn accept_all() {
     // allow(unchecked-edit): the question lists these very amounts, whatever changes behind it.
-    seen = calls.Seen.of(review_of(application, @waiting))
-    amounts = @waiting.map(month => "{short_month_name(month.date)}: {income_text(month)}")
-    question = "Accept these {@waiting.size} months?"
+    seen = calls.Seen.of(review_of(application, waiting))
+    amounts = waiting.map(month => "{short_month_name(month.date)}: {income_text(month)}")
+    question = "Accept these {waiting.size} months?"
     if await dialog.confirm(question, detail: amounts.join(" · "), accept: "Accept them") {
       await Server.reviews.accept(seen)
     }
   }
 
-  if @waiting.size > 1 {
-    <button class="primary" on.click={await accept_all()}>
-      <Icon name={icons.check_check}/>"Accept all {@waiting.size} waiting months"
+  if waiting.size > 1 {
+    <button class="end" on.click={await accept_all()}>
+      <Icon name={icons.check_check}/>"Accept all {waiting.size} waiting months"
     </button>
   }
 }

@@ -1,8 +1,9 @@
 // One household as a caseworker sees it.
 import icons { Icon }
-import ../../src/results
+import ../../src/results { Application }
 import ./household_header { HouseholdHeader }
 import ./layout { Shell }
+import ./month_list { MonthList }
 import ./period_cards { PeriodCards }
 import ./records { Records }
 import ./result { ResultPanel }
@@ -19,17 +20,31 @@ view ReviewScreen(id: Text) at "/caseload/{id}" in Shell {
   if not @case.may_review {
     <p class="alert warning">"Another caseworker has to review your own household."</p>
   }
-  <ResultPanel application={@application}>
-    if @case.may_review { <AcceptAll application={@application}/> }
-  </ResultPanel>
+  if @case.may_review { <WaitingMonths application={@application}/> }
+  <ResultPanel application={@application}/>
   <PeriodCards assessment={@application.assessment}>
     view missing_month(date) { <span class="badge">{short_month_name(date)}</span> }
   </PeriodCards>
   <Records application={@application}>
     view buttons(month) {
-      if @case.may_review {
+      if @case.may_review and month.is_accepted() {
         <ReviewButtons application={@application} month={month}/>
       }
     }
   </Records>
+}
+
+view WaitingMonths(application: Application) {
+  live waiting = application.months.filter(month => month.is_waiting())
+
+  if not @waiting.is_empty() {
+    <div class="stack to-review" tabindex="-1">
+      <div class="row">
+        <h2>"To review"</h2><AcceptAll application={application} waiting={@waiting}/>
+      </div>
+      <MonthList household_id={application.id} months={@waiting}>
+        view buttons(month) { <ReviewButtons application={application} month={month}/> }
+      </MonthList>
+    </div>
+  }
 }
