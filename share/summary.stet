@@ -1,4 +1,5 @@
 import fields
+import time { YearMonth }
 import ./money { Usd }
 
 // One household's line in the office's list. `waiting` counts the months that need a review.
@@ -9,6 +10,7 @@ pub data Summary {
   size: Int,
   waiting: Int,
   waiting_since: Moment?,
+  last_month: YearMonth,
   period: Text,
   yearly: Usd?,
   outcome: Text,

@@ -29,6 +29,7 @@ fn summarize(application: Application) -> Summary {
     size: application.details.size,
     waiting: waiting.size,
     waiting_since: waiting.filter_map(month => month.handed_in_at).min(),
+    last_month: application.months[0].date,
     period: best?.period.title else "",
     yearly: best?.yearly,
     outcome: match outcome {
@@ -45,8 +46,8 @@ pub fn download(staff: Staff, request: Request) -> http.Response {
     summaries = list(User.of_staff(staff), db) catch refusal { fail error.other("{refusal}") }
     var sheet = csv.Writer.for_people(',', [:words, :words])
     sheet.write_row([
-      "Applicant", "Address", "People", "Months waiting", "Period", "Yearly figure", "Result",
-      "Help",
+      "Applicant", "Address", "People", "Months waiting", "Income up to", "Period", "Yearly figure",
+      "Result", "Help",
     ])
     for summary in summaries { sheet.write_row(cells(summary)) }
     sheets.download("households.csv", sheet)
@@ -60,6 +61,7 @@ fn cells(summary: Summary) -> List<Text> {
     summary.address,
     "{summary.size}",
     "{summary.waiting}",
+    "{summary.last_month}",
     summary.period,
     summary.yearly?.text() else "",
     summary.outcome,

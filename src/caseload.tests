@@ -35,10 +35,10 @@ test "a caseworker lands on every household, with the longest wait first" with t
     expect tab.texts(css(".stats dd")) == ["3", "4", "2", "$1,500"]
     expect tab.texts(css(".row-link")) == ["di", "bo", "ann", "cy"]
     expect tab.texts(css("tbody td:not(:first-child)")).join("|")
-      == "2 months, since Mar 1|2|||No result yet||"
-        + "1 month, since Mar 2|7|Last month|$36,000|Band 1|$900|"
-        + "|2|Last 3 months|$20,000|Band 2|$600|"
-        + "|2|Last month|$36,000|Over the limit|"
+      == "2 months, since Mar 1|2|Feb 2027|||No result yet||"
+        + "1 month, since Mar 2|7|Feb 2027|Last month|$36,000|Band 1|$900|"
+        + "|2|Feb 2027|Last 3 months|$20,000|Band 2|$600|"
+        + "|2|Feb 2027|Last month|$36,000|Over the limit|"
 
     tab.type("Search", "1 bo street")
     wait(1s)
@@ -60,10 +60,10 @@ test "a new office is told what it lacks" with test_tabs {
 test "the spreadsheet has the same figures, and only staff get either" {
   play(() => {
     expect busy_caseworker().get("/households.csv").body.lines()[1..].join("\n") == """
-      di,1 di Street,2,2,,,No result yet,
-      bo,1 bo Street,7,1,Last month,36000.00,Band 1,900.00
-      ann,1 ann Street,2,0,Last 3 months,20000.00,Band 2,600.00
-      cy,1 cy Street,2,0,Last month,36000.00,Over the limit,
+      di,1 di Street,2,2,2027-02,,,No result yet,
+      bo,1 bo Street,7,1,2027-02,Last month,36000.00,Band 1,900.00
+      ann,1 ann Street,2,0,2027-02,Last 3 months,20000.00,Band 2,600.00
+      cy,1 cy Street,2,0,2027-02,Last month,36000.00,Over the limit,
       """
 
     eve = applicant("eve")

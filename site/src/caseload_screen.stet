@@ -6,7 +6,7 @@ import ../../share/summary { Summary }
 import ../../src/caseload
 import ../../src/office
 import ./layout { Shell }
-import ./words { dollars, month_count }
+import ./words { dollars, month_count, short_month_name }
 
 view CaseloadScreen() at "/caseload" in Shell {
   live households = await Server.caseload.list()
@@ -44,6 +44,7 @@ view HouseholdsTable(households: List<Summary>) {
     data_table.column("name", "Applicant", cell_class: "wrap", also_shows: ["address"]),
     data_table.column("waiting_since", "To review"),
     data_table.column("size", "People"),
+    data_table.column("last_month", "Income up to"),
     data_table.column("period", "Best period"),
     data_table.column("yearly", "Yearly figure"),
     data_table.column("outcome", "Result", filter: true),
@@ -66,6 +67,7 @@ view Cell(household: Summary, field: Text) {
       </span>
     }
     "size" => "{household.size}"
+    "last_month" => "{short_month_name(household.last_month)}"
     "period" => "{household.period}"
     "yearly" => if household.yearly is some(yearly) { "{dollars(yearly)}" }
     "help" => if household.help is some(help) { <strong>{dollars(help)}</strong> }
