@@ -35,6 +35,8 @@ pub data PeriodResult {
 pub data Assessment { periods: List<PeriodResult>, best: Figure?, outcome: Outcome }
 
 pub fn assess(months: Months, size: HouseholdSize, bands: [Band]) -> Assessment {
+  claim result.periods.size == 3
+  claim every shown in result.periods { shown.missing == measure(months, shown.period).missing }
   claim result.best == most_favorable(standings(months))
   claim if result.best is some(best) and find_band(bands, size, best.yearly) is some(band) {
     result.outcome is :awarded(award) and award.band == band and award.help == bands[band].help
@@ -44,17 +46,20 @@ pub fn assess(months: Months, size: HouseholdSize, bands: [Band]) -> Assessment 
 
   best = most_favorable(standings(months))
   outcome = outcome_of(best, size, bands)
-  var results = Period.all.map(period => measure(months, period))
-  if next_better(outcome, bands) is some(better) {
-    for edit measured in results {
-      measured.chance = chance(months, measured.period, better, size)
-    }
-  }
+  better = next_better(outcome, bands)
+  results = Period.all.map(period => PeriodResult {
+    ..measure(months, period),
+    chance: if better is some(band) { chance(months, period, band, size) } else { none },
+  })
 
   Assessment { periods: results, best, outcome }
 }
 
-fn standings(months: Months) -> TwelveMonths { months.map(month => month.standing) }
+fn standings(months: Months) -> TwelveMonths {
+  claim every i in 0..12 { result[i] == months[i].standing }
+
+  months.map(month => month.standing)
+}
 
 fn outcome_of(best: Figure?, size: HouseholdSize, bands: [Band]) -> Outcome {
   figure = best else return :no_period

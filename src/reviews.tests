@@ -123,6 +123,21 @@ test "of an acceptance, a return and a correction at once, no unseen amount is a
   })
 }
 
+test "a decision is saved whole and once, even if the server crashes or its disk fails" {
+  set_time_limit(5m)
+  play(() => {
+    (ann, cara) = (applicant("ann"), caseworker())
+    hand_in_latest(ann, [700, 800])
+    both = Review { ..seen_month(ann).value, months: [month_of(ann, 0), month_of(ann, 1)] }
+    same_call = cara.with_header("idempotency-key", "accept-both")
+    _ = simulate(() => same_call.post_call(Server.reviews.accept(Seen.of(both))))
+    same_call.send(Server.reviews.accept(Seen.of(both)))
+    expect month_of(ann, 0).standing == :accepted(700)
+      and month_of(ann, 1).standing == :accepted(800)
+    expect ann.send(Server.history.latest(both.household_id, 9)).size == 5
+  })
+}
+
 // ## Through the page
 
 pub fn open_case(staff: TestClient, owner: TestClient) -> BrowserTab {
