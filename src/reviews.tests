@@ -170,6 +170,19 @@ test "a caseworker accepts one month, returns another, and accepts the rest" wit
   })
 }
 
+test "a caseworker reopens a month that they accepted by mistake" with test_tabs {
+  play(() => {
+    (ann, cara) = (applicant("ann"), caseworker())
+    hand_in_latest(ann, [2500])
+    accept_waiting(cara, ann)
+    tab = open_case(cara, ann)
+    tab.click("Return February 2027")
+    tab.type("What should they fix?", "That was January's pay.")
+    tab.click("Return the month")
+    expect tab.is_visible("To fix: That was January's pay.") and tab.count(css(".best")) == 0
+  })
+}
+
 test "Accept is stopped once if the amount changes on the screen" with test_tabs {
   play(() => {
     ann = applicant("ann")
