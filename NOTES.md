@@ -4,6 +4,7 @@
 - **"The last" months, counted from when?** We count back from the last month that had ended when the household applied. If they rolled on with the calendar, a slow review would cost a household its result on the first of each month. An applicant can apply again in a later month, to count newer months. An application never expires by itself. Should it, each heating season?
 - **Who checks a household's size?** The brief has caseworkers check only months, but the size moves the band too. So they're shown it as they accept a month, and once a household has a result, only they can change it.
 - **Do new bands apply to households that already have a result?** Here they do, at once. The app works out the help, and doesn't record payments.
+- **What stops one home from applying twice, or a case from being kept forever?** Nothing yet. A caseworker can search by address, and return a duplicate's last month. No household is ever deleted.
 - **Can a month's income be a loss?** Not here. It's from $0 to $1,000,000, in US dollars.
 
 ## Rules that always hold
@@ -39,3 +40,5 @@ The records:
 - Applying again replaces the result, even if the new one is lower, and the applicant is asked first. Months that are still among the twelve keep their status.
 - Documents are optional. A month takes up to ten photos or PDFs of 10 MB each, and an account up to 500 MB or 1,000 files. They're saved as they're added, even if the form is then canceled.
 - Ten minutes after a caseworker's first decision, the applicant gets one mail for all of them. It has no figures or reasons.
+- There are one to eight bands. Each has higher limits and gives less help than the one before, and its limit never falls as a household grows.
+- Disabling an account stops its sign-in and its mail. Its household and its result stay in the office's list.
