@@ -16,6 +16,12 @@ pub data Band { key id: Int, help: Amount, limits: Limits, per_extra_person: Amo
 pub Band is Json
 
 pub fn Band.limit(self, size: HouseholdSize) -> Usd {
+  claim if size <= 6 {
+    result == @limits[size - 1]
+  } else {
+    result == @limits[5] + @per_extra_person * (size - 6)
+  }
+
   listed = min(size, listed_sizes)
   @limits[listed - 1] + @per_extra_person * (size - listed)
 }
@@ -31,16 +37,17 @@ pub fn find_band(bands: [Band], size: HouseholdSize, yearly: Usd) -> Size? {
 }
 
 // Without this, the lowest figure might not be the most favorable.
-pub fn help_falls(bands: [Band]) -> Bool {
-  claim result == (every j in 0..bands.size {
+pub spec fn help_falls(bands: [Band]) -> Bool {
+  every j in 0..bands.size {
     every i in 0..j { bands[i].help > bands[j].help }
-  })
-
-  for j, band in bands {
-    if bands[..j].any(lower => lower.help <= band.help) { return false }
   }
+}
 
-  true
+// Without this, a figure that's over one band's limit might be within a better one's.
+pub spec fn limits_rise(bands: [Band], size: HouseholdSize) -> Bool {
+  every j in 0..bands.size {
+    every i in 0..j { bands[i].limit(size) < bands[j].limit(size) }
+  }
 }
 
 // Nobody gets less help for earning less.
@@ -56,8 +63,51 @@ pub proof fn a_lower_figure_never_gets_less(
   }
 }
 
+// Nobody gets less help for having more people to keep on the same income.
+pub proof fn a_larger_household_never_gets_less(
+  bands: [Band],
+  small: HouseholdSize,
+  large: HouseholdSize,
+  yearly: Usd,
+) {
+  require are_usable(bands) and small <= large
+  claim if find_band(bands, small, yearly) is some(was) {
+    find_band(bands, large, yearly) is some(now) and bands[now].help >= bands[was].help
+  }
+
+  usable_bands_are_in_order(bands, small)
+}
+
+// What an admin may save, in terms of the figures that they type.
+pub spec fn are_usable(bands: [Band]) -> Bool {
+  1 <= bands.size <= 8
+    and Set.of(bands.map(band => band.id)).size == bands.size
+    and (every band in bands { band.help > 0 and grows_with_size(band) })
+    and (every i in 1..bands.size { is_step_up(bands[i - 1], bands[i]) })
+}
+
+spec fn grows_with_size(band: Band) -> Bool {
+  every i in 1..6 { band.limits[i - 1] <= band.limits[i] }
+}
+
+spec fn is_step_up(lower: Band, band: Band) -> Bool {
+  lower.help > band.help
+    and lower.per_extra_person <= band.per_extra_person
+    and every i in 0..6 { lower.limits[i] < band.limits[i] }
+}
+
+// Comparing each band with the one before is enough, even for a size that isn't listed.
+pub proof fn usable_bands_are_in_order(bands: [Band], size: HouseholdSize) {
+  require are_usable(bands)
+  claim help_falls(bands) and limits_rise(bands, size)
+
+  prove every i in 1..bands.size { bands[i - 1].limit(size) < bands[i].limit(size) }
+}
+
 // Says what's wrong with a list of bands, or returns none if it can be used.
 pub fn problem(bands: [Band]) -> Text? {
+  claim (result is none) == are_usable(bands)
+
   if not (1 <= bands.size <= max_bands) { return "Set from 1 to {max_bands} bands." }
   if Set.of(bands.map(band => band.id)).size < bands.size { return "A band is listed twice." }
 
@@ -79,6 +129,8 @@ pub fn problem(bands: [Band]) -> Text? {
 }
 
 fn problem_above(lower: Band, band: Band) -> Text? {
+  claim (result is none) == is_step_up(lower, band)
+
   if band.help >= lower.help { return "has to give less help" }
   for i in 0..listed_sizes {
     if band.limits[i] <= lower.limits[i] {

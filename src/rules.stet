@@ -40,7 +40,11 @@ fn guard_bands(before: State, after: State, edit tx: saved_state.Tx) {
     tx.keeps_rule("only an admin sets the bands", is_same or tx.role >= Role.admin.rank())
   proved require kept_admin
 
-  tx.guard_rule("a lower band gives more help", is_same or help_falls(after.bands))
+  kept_order = tx.keeps_rule(
+    "each band has higher limits and gives less help than the one before",
+    is_same or bands.problem(after.bands) is none,
+  )
+  proved require kept_order
 }
 
 fn guard_households(before: State, after: State, edit tx: saved_state.Tx) {

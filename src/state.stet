@@ -9,7 +9,7 @@ import server/members
 import server/private_rows { Private }
 import server/saved_state
 import server/store
-import ../share/bands { Band, help_falls }
+import ../share/bands { Band }
 import ../share/happening { Happening }
 import ../share/household { Details }
 import ../share/month { Reason, Report }

@@ -52,10 +52,14 @@ test "only staff can set someone else's name" {
   expect not is_allowed("bo", db => db.names.put("ann", "Ann"))
 }
 
-test "only an admin sets the bands, and a lower one gives more help" {
+test "only an admin sets the bands, and a lower one has lower limits and gives more help" {
   expect is_allowed("ada", db => db.bands = example_bands)
   expect not is_allowed(each("ann", "cara"), db => db.bands = example_bands)
   expect not is_allowed("ada", db => db.bands = example_bands.reversed())
+  expect not is_allowed("ada", db => {
+    db.bands = example_bands
+    db.bands[1].limits = example_bands[0].limits
+  })
 }
 
 test "a household's rows belong to its applicant, and aren't removed" {
