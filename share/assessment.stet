@@ -35,13 +35,28 @@ pub data PeriodResult {
 pub data Assessment { periods: List<PeriodResult>, best: Figure?, outcome: Outcome }
 
 pub fn assess(months: Months, size: HouseholdSize, bands: [Band]) -> Assessment {
-  claim result.periods.size == 3
-  claim every shown in result.periods { shown.missing == measure(months, shown.period).missing }
+  claim result.periods is [one, three, twelve]
+    and one.period == :one_month
+    and three.period == :three_months
+    and twelve.period == :twelve_months
+  claim every shown in result.periods { is_true_of(shown, months) }
+
+  // Nobody is left with a period that doesn't count, and no month to blame for it.
+  claim every shown in result.periods {
+    (shown.yearly is none) == (shown.missing.size + shown.waiting.size > 0)
+  }
+
   claim result.best == most_favorable(standings(months))
-  claim if result.best is some(best) and find_band(bands, size, best.yearly) is some(band) {
-    result.outcome is :awarded(award) and award.band == band and award.help == bands[band].help
-  } else {
-    result.outcome is not :awarded(_)
+  claim match result.outcome {
+    :no_period => result.best is none
+    :no_bands => result.best is not none and bands.is_empty()
+    :over_limit(limit) => result.best is some(best)
+      and find_band(bands, size, best.yearly) is none
+      and bands.last()?.limit(size) == limit
+    :awarded(award) => result.best is some(best)
+      and find_band(bands, size, best.yearly) == award.band
+      and award.help == bands[award.band].help
+      and award.limit == bands[award.band].limit(size)
   }
 
   best = most_favorable(standings(months))
@@ -55,7 +70,19 @@ pub fn assess(months: Months, size: HouseholdSize, bands: [Band]) -> Assessment 
   Assessment { periods: results, best, outcome }
 }
 
-fn standings(months: Months) -> TwelveMonths {
+// What a period's card has to say: its figure, and its months that aren't accepted, latest first.
+pub spec fn is_true_of(shown: PeriodResult, months: Months) -> Bool {
+  within = months[..shown.period.months]
+  shown.yearly == yearly_figure(standings(months), shown.period)
+    and (if shown.yearly is some(yearly) {
+      yearly == shown.accepted_total * shown.period.times_a_year
+    })
+    and shown.missing
+      == within.filter(it => it.standing is :blank | :returned(_)).map(it => it.date)
+    and shown.waiting == within.filter(it => it.standing is :waiting(_)).map(it => it.date)
+}
+
+pub fn standings(months: Months) -> TwelveMonths {
   claim every i in 0..12 { result[i] == months[i].standing }
 
   months.map(month => month.standing)
@@ -69,6 +96,7 @@ fn outcome_of(best: Figure?, size: HouseholdSize, bands: [Band]) -> Outcome {
 }
 
 fn measure(months: Months, period: Period) -> PeriodResult {
+  claim result.period == period and is_true_of(result, months)
   claim every date: YearMonth {
     result.missing.has(date) == (any month in months[..period.months] {
       month.date == date and month.standing is :blank | :returned(_)
