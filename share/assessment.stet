@@ -1,10 +1,14 @@
 // A household's result: its periods, its band, and what its missing months could change.
+part promises
+
 import time { YearMonth }
-import ./bands { Band, find_band }
+import ./bands { Band, are_usable, find_band, usable_bands_are_in_order }
 import ./household { HouseholdSize }
 import ./money { Amount, Usd }
 import ./month { Month }
-import ./periods { Figure, Period, TwelveMonths, accepted_total, most_favorable, yearly_figure }
+import ./periods {
+  Figure, Period, Standing, TwelveMonths, accepted_total, most_favorable, yearly_figure,
+}
 
 // An application's months, with the latest first.
 pub type Months = List<Month> where it.size == 12
@@ -123,8 +127,26 @@ fn next_better(outcome: Outcome, bands: [Band]) -> Band? {
 
 // This supposes that the waiting months are accepted as they are, so that it gives no false hope.
 fn chance(months: Months, period: Period, better: Band, size: HouseholdSize) -> Chance? {
-  handed_in = months[..period.months].filter(month => not month.is_missing())
-  total = handed_in.filter_map(month => month.amount()).sum(amount => amount)
-  room = better.limit(size).div(period.times_a_year, :down) - total
+  spec so_far = months[..period.months].sum(it => handed_in_cents(it.standing))
+  spec limit = better.limit(size).units
+  claim (result is none) == (so_far * period.times_a_year > limit)
+  claim if result is some(offer) {
+    offer.help == better.help
+      and (so_far + offer.room.units) * period.times_a_year <= limit
+      and (so_far + offer.room.units + 1) * period.times_a_year > limit
+  }
+
+  total = months[..period.months].sum(month => handed_in(month.standing))
+  most = better.limit(size).div(period.times_a_year, :down)
+  prove total.units == so_far
+  prove most.units * period.times_a_year <= limit < (most.units + 1) * period.times_a_year by {
+    cases period
+  }
+
+  room = most - total
   if room >= 0 { Chance { room, help: better.help } } else { none }
+}
+
+fn handed_in(standing: Standing) -> Usd {
+  if standing is :waiting(amount) | :accepted(amount) { amount } else { 0 }
 }

@@ -1,5 +1,5 @@
 import ./bands { example_bands }
-import ./periods { Standing, accepted, starting_with }
+import ./periods { accepted, starting_with }
 
 // These are the months of 2026, so the latest is month 12.
 fn dated(latest_first: TwelveMonths) -> Months {
@@ -41,14 +41,31 @@ test "the room in a period leaves out what's waiting, but not what was returned"
   expect for_two(accepted([100])).periods.all(it => it.chance is none)
 }
 
+fn help_of(amounts: [Amount], size: HouseholdSize) -> Usd {
+  assess(dated(accepted(amounts)), size, example_bands).outcome.award()?.help else 0
+}
+
 test "using all the room gets the help that was held out, and a cent more doesn't" (
   size: HouseholdSize,
   dimes: u16,
 ) {
   latest = Usd.units(Int(dimes) * 10)
-  offered = assess(dated(accepted([latest])), size, example_bands).periods[1].chance else return
-  at_limit = assess(dated(accepted([latest, offered.room, 0])), size, example_bands)
-  over = assess(dated(accepted([latest, offered.room, 0.01])), size, example_bands)
-  expect at_limit.outcome.award()?.help == offered.help
-  expect (over.outcome.award()?.help else 0) < offered.help
+  shown = assess(dated(accepted([latest])), size, example_bands).periods[each(1, 2)]
+  var amounts = List<Amount>.filled(shown.period.months, 0)
+  amounts[0] = latest
+  if shown.chance is some(offered) {
+    amounts[1] = offered.room
+    expect help_of(amounts, size) == offered.help
+    amounts[2] = 0.01
+    expect help_of(amounts, size) < offered.help
+  } else {
+    expect help_of(amounts, size) == help_of([latest], size)
+  }
+}
+
+test "a limit that doesn't divide by four leaves its odd cents out of the room" {
+  var bands = copy example_bands
+  bands[1].limits[1] = 24_000.03
+  expect assess(dated(accepted([2500])), 2, bands).periods.map(it => it.chance?.room)
+    == [none, 3500, 21_500.03]
 }
