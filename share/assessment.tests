@@ -2,7 +2,7 @@ import ./bands { example_bands }
 import ./periods { accepted, starting_with }
 
 // These are the months of 2026, so the latest is month 12.
-fn dated(latest_first: TwelveMonths) -> Months {
+pub fn dated(latest_first: TwelveMonths) -> Months {
   List.filled_by(12, i => Month {
     date: YearMonth { year: 2026, month: 12 - i },
     standing: latest_first[i],

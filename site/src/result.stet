@@ -1,6 +1,6 @@
 // The help that a household gets and why, and what its applicant should do next.
 import time { YearMonth }
-import ../../share/assessment { Assessment }
+import ../../share/advice { Advice, advise }
 import ../../share/bands { band_name }
 import ../../src/results { Application }
 import ./words { dollars, month_count, month_name, people_count }
@@ -37,50 +37,25 @@ fn explanation(application: Application) -> Text {
   "The lowest yearly figure is {dollars(best.yearly)}, from the {best.period.title.lower_ascii()}. {conclusion}"
 }
 
-// `month` is the one to open, if there's one to hand in.
-data Advice { text: Text, month: YearMonth? = none }
-
 pub view NextStep(application: Application, on.open: YearMonth) {
-  live advice = advise(application)
+  live advice = advise(application.assessment, application.months)
 
   <div class="next">
     <p class="eyebrow">"What's next"</p>
-    <p class="advice">{@advice.text}</p>
-    if @advice.month is some(date) {
+    <p class="advice">{advice_text(@advice)}</p>
+    if @advice is :hand_in(_, missing) and missing.first() is some(date) {
       <button class="primary" on.click={on.open(date)}>"Hand in {month_name(date)}"</button>
     }
   </div>
 }
 
-fn advise(application: Application) -> Advice {
-  assessment = application.assessment
-  if assessment.outcome.award()?.band == 0 {
-    return Advice {
-      text: "Nothing more is needed. You already get the most help that the office gives.",
-    }
-  }
-
-  if advise_opening(assessment) is some(advice) { return advice }
-  waiting = application.months.count(month => month.is_waiting())
-  if waiting > 0 {
-    return Advice { text: "Nothing for now. A caseworker has {month_count(waiting)} to review." }
-  }
-
-  if assessment.outcome is :no_bands {
-    return Advice { text: "Nothing for now. The rest is up to the office." }
-  }
-
-  Advice { text: "Nothing more is needed. No other period could get you more help." }
-}
-
-// Picks the shortest period that's worth the trouble. Until there's a result, any of them may be.
-fn advise_opening(assessment: Assessment) -> Advice? {
-  is_undecided = assessment.outcome is :no_period | :no_bands
-  next = try assessment.periods.first_where(
-    it => not it.missing.is_empty() and (is_undecided or it.chance is not none)
-  )
-  Advice {
-    text: "Hand in {month_count(next.missing.size)} to open up the {next.period.months}-month period.",
-    month: next.missing[0],
+fn advice_text(advice: Advice) -> Text {
+  match advice {
+    :has_most_help => "Nothing more is needed. You already get the most help that the office gives."
+    :hand_in(period, missing) =>
+      "Hand in {month_count(missing.size)} to open up the {period.months}-month period."
+    :wait_for_review(count) => "Nothing for now. A caseworker has {month_count(count)} to review."
+    :wait_for_bands => "Nothing for now. The rest is up to the office."
+    :nothing_would_help => "Nothing more is needed. No other period could get you more help."
   }
 }
