@@ -19,7 +19,7 @@ pub fn check_is_staff(user: User) {
 pub fn open<T>(user: User, stored: Private<T>) -> read T? {
   from stored
 
-  claim if user.role == Role.applicant.rank() { (result is not none) == (stored.owner == user.id) }
+  claim (result is not none) == (stored.owner == user.id or user.role >= Role.caseworker.rank())
 
   if stored.owner != user.id and not is_staff(user) { return none }
   stored.read(private_rows.read_as(stored.owner))

@@ -12,14 +12,22 @@ import ./state { State, database }
 
 // Those who have waited longest for a caseworker come first.
 export query list(user: User, db: State) -> List<Summary> {
-  summaries = access.household_ids(db, user).map(id => {
-    summarize(results.application(db, user, id, access.household(db, user, id)))
-  })
+  claim if succeeds {
+    every summary in result {
+      summary == summarize(results.application(db, user, summary.id))
+    }
+  }
 
+  summaries = access.household_ids(db, user).map(id => summarize(results.application(db, user, id)))
   summaries.sorted_by(it => (it.waiting == 0, it.waiting_since else Moment.epoch()))
 }
 
 fn summarize(application: Application) -> Summary {
+  claim result.id == application.id and result.size == application.details.size
+  claim result.yearly == application.assessment.best?.yearly
+  claim result.help
+    == if application.assessment.outcome is :awarded(award) { some(award.help) } else { none }
+
   waiting = application.months.filter(month => month.is_waiting())
   (best, outcome) = (application.assessment.best, application.assessment.outcome)
   Summary {

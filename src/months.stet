@@ -6,14 +6,43 @@ import server/private_rows { Private }
 import ../share/month { Attachment, Month, Report }
 import ./access
 import ./history
-import ./state { Entry, Household, State }
+import ./state { Entry, Household, State, inside }
+
+// Whether these are the twelve months that end with the household's last, latest first, each as
+// it's saved under that household's id.
+pub spec fn are_months_of(months: [Month], db: State, id: Str, household: Household) -> Bool {
+  months.size == 12 and every back, month in months {
+    month.date.months_until(household.last_month) == back
+      and tells(month, inside(db.entries.row((id, month.date))))
+  }
+}
+
+// Whether a month says just what its entry does. With no entry it's blank, and not zero.
+pub spec fn tells(month: Month, saved: Entry?) -> Bool {
+  entry = saved else return month.standing is :blank and month.reason == ""
+  amount = entry.report.amount
+  month.note == entry.report.note
+    and month.handed_in_at == entry.handed_in_at
+    and month.revision == entry.revision
+    and match entry.status {
+      :waiting => month.standing == :waiting(amount) and month.reason == ""
+      :accepted => month.standing == :accepted(amount) and month.reason == ""
+      :returned(reason) => month.standing == :returned(amount) and month.reason == reason
+    }
+}
 
 // The application's twelve months, with the latest first.
 pub fn all_shown(db: State, user: User, id: Str, household: Household) -> List<Month> {
+  claim if succeeds { are_months_of(result, db, id, household) }
+
   List.filled_by(12, back => shown(db, user, id, household.month_before(back)))
 }
 
 pub fn shown(db: State, user: User, id: Str, date: YearMonth) -> Month {
+  claim if succeeds {
+    result.date == date and tells(result, inside(db.entries.row((id, date))))
+  }
+
   documents = access.folder(db, user, id, date).documents
   Month {
     ..describe(date, access.entry(db, user, id, date)),
@@ -25,8 +54,7 @@ pub fn shown(db: State, user: User, id: Str, date: YearMonth) -> Month {
 }
 
 fn describe(date: YearMonth, saved: Entry?) -> Month {
-  claim (result.standing is :blank) == (saved is none)
-  claim (result.standing is :accepted(_)) == (saved?.status == :accepted)
+  claim result.date == date and tells(result, saved)
   claim result.amount() == saved?.report.amount
 
   entry = saved else return Month { date }

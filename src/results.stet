@@ -1,12 +1,13 @@
 // All that's shown of one household. Its result is worked out each time, and never saved, so it
 // can't fall behind its months or the bands.
+import time { YearMonth }
 import server/backend { User }
 import ../share/assessment { Assessment, Months, assess }
 import ../share/household { Details }
 import ./access
 import ./account
 import ./months
-import ./state { Household, State }
+import ./state { State, inside }
 
 pub data Application {
   id: Text,
@@ -17,22 +18,47 @@ pub data Application {
   assessment: Assessment,
 }
 
+// Whether it's worked out from the size and months that are saved under `id`, and the saved bands.
+pub spec fn is_application_of(shown: Application, db: State, id: Str) -> Bool {
+  household = inside(db.households.row(id)) else return false
+  shown.id == id
+    and shown.details == household.details
+    and months.are_months_of(shown.months, db, id, household)
+    and shown.assessment == assess(shown.months, household.details.size, db.bands)
+}
+
+// Whether the rows under this id belong to that user. A rule lets no others be saved.
+spec fn owns_rows(db: State, id: Str) -> Bool {
+  (if db.households.row(id) is some(household) { household.owner == id })
+    and every date: YearMonth {
+      if db.entries.row((id, date)) is some(entry) { entry.owner == id }
+    }
+}
+
 // Gives none until the user has applied.
 export query mine(user: User, db: State) -> Application? {
-  application(db, user, user.id, try access.find_household(db, user, user.id))
+  claim if succeeds and result is some(shown) { is_application_of(shown, db, user.id) }
+  claim if owns_rows(db, user.id) {
+    succeeds and (result is none) == (db.households.row(user.id) is none)
+  }
+
+  _ = try access.find_household(db, user, user.id)
+  application(db, user, user.id)
 }
 
 pub data Case { application: Application, may_review: Bool }
 
 export query for_review(user: User, db: State, id: Text) -> Case {
+  claim if succeeds { is_application_of(result.application, db, id) }
+
   access.check_is_staff(user)
-  Case {
-    application: application(db, user, id, access.household(db, user, id)),
-    may_review: access.may_review(user, id),
-  }
+  Case { application: application(db, user, id), may_review: access.may_review(user, id) }
 }
 
-pub fn application(db: State, user: User, id: Str, household: Household) -> Application {
+pub fn application(db: State, user: User, id: Str) -> Application {
+  claim if succeeds { is_application_of(result, db, id) }
+
+  household = access.household(db, user, id)
   shown = months.all_shown(db, user, id, household)
   Application {
     id,

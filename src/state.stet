@@ -23,10 +23,17 @@ pub type UserName = Text
 pub data Household { details: Details, applied_at: Moment, last_month: YearMonth }
 
 pub fn Household.month_before(self, count: Int) -> YearMonth {
+  claim result.months_until(@last_month) == count
+
   @last_month.plus_months(-count) else panic("nobody applied in the year 0")
 }
 
-pub fn Household.covers(self, date: YearMonth) -> Bool { 0 <= date.months_until(@last_month) < 12 }
+pub fn Household.covers(self, date: YearMonth) -> Bool {
+  claim result
+    == (date <= @last_month and (date.year + 1, date.month) > (@last_month.year, @last_month.month))
+
+  0 <= date.months_until(@last_month) < 12
+}
 
 pub type Status = waiting | accepted | returned(Reason)
 
