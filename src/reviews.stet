@@ -78,7 +78,9 @@ spec fn is_decided(before: State, after: State, key: (Text, YearMonth), status: 
     and inside(after.entries.row(key)) is some(now)
     and now.report == was.report
     and now.status == status
+    and now.revision > was.revision
     and was.status != status
+    and was.status is not :returned(_)
 }
 
 fn as_it_stands(db: State, user: User, review: Review) -> Review {

@@ -60,6 +60,17 @@ fn guard_households(before: State, after: State, edit tx: saved_state.Tx) {
   )
   proved require kept_applicant
 
+  // Otherwise an applicant could go back to a leaner month, or to an accepted one with a new size.
+  moves_forward = after.households.all_changes(before.households, (_, old_row, row) => {
+    was = inside(old_row) else return true
+    inside(row) is some(now)
+      and (now.last_month > was.last_month
+        or (now.last_month == was.last_month and now.applied_at == was.applied_at))
+  })
+
+  kept_forward = tx.keeps_rule("a household only applies again for a later month", moves_forward)
+  proved require kept_forward
+
   size_is_kept = after.households.all_changes(before.households, (id, old_row, row) => {
     was = inside(old_row) else return true
     id != tx.user_id
@@ -107,6 +118,23 @@ fn guard_months(before: State, after: State, edit tx: saved_state.Tx) {
     tx.keeps_rule("an accepted month stays as it is until it's returned", stays_accepted)
   proved require kept_accepted
 
+  stays_returned = after.entries.all_changes(before.entries, (_, old_row, row) => {
+    inside(old_row)?.status is not some(:returned(_)) or inside(row)?.status == :waiting
+  })
+
+  kept_returned =
+    tx.keeps_rule("a returned month stays as it is until it's handed in again", stays_returned)
+  proved require kept_returned
+
+  // A decision from an out-of-date screen is recognized by this.
+  is_revised = after.entries.all_changes(before.entries, (_, old_row, row) => {
+    was = inside(old_row) else return true
+    inside(row) is some(now) and now.revision > was.revision
+  })
+
+  kept_revised = tx.keeps_rule("each change to a month raises its revision", is_revised)
+  proved require kept_revised
+
   is_covered = after.entries.all_changes(before.entries, ((id, date), _, _) => {
     inside(after.households.get(id)) is some(household) and household.covers(date)
   })
@@ -123,6 +151,13 @@ fn guard_documents(before: State, after: State, edit tx: saved_state.Tx) {
   kept_documents =
     tx.keeps_rule("only its applicant changes a month's documents, until it's accepted", may_change)
   proved require kept_documents
+
+  is_covered = after.folders.all_changes(before.folders, ((id, date), _, _) => {
+    inside(after.households.get(id)) is some(household) and household.covers(date)
+  })
+
+  kept_covered = tx.keeps_rule("only an application's twelve months take documents", is_covered)
+  proved require kept_covered
 }
 
 fn guard_history(before: State, after: State, edit tx: saved_state.Tx) {

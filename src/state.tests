@@ -1,11 +1,14 @@
 // These tests break each rule in rules.stet on purpose. The mutations never do, so nothing else
-// would notice if a rule were weakened or removed.
+// would notice if a rule were weakened or removed. Each names the rule that refuses, so that
+// another can't stand in for it.
 import time
 import ../share/bands { example_bands }
 import ../share/money { Amount }
 
-const last = YearMonth { year: 1969, month: 12 }
-const earlier = YearMonth { year: 1969, month: 11 }
+const now = Moment.epoch()
+const last = YearMonth { year: 1969, month: 11 }
+const earlier = YearMonth { year: 1969, month: 10 }
+const returned = YearMonth { year: 1969, month: 9 }
 
 table role_of(user_id: Str) -> Role {
   "ada"  => :admin
@@ -14,117 +17,174 @@ table role_of(user_id: Str) -> Role {
 }
 
 fn put_event(edit db: State, id: Str, number: Int, date: YearMonth = last) {
-  event = Event { at: Moment.epoch(), user_id: id, what: :accepted(date) }
+  event = Event { at: now, user_id: id, what: :accepted(date) }
   db.events.put((id, number), Private(id, event))
 }
 
 fn put_household(edit db: State, id: Str, size: Int = 2, last_month: YearMonth = last) {
   details = Details { address: "4 Elm Street", size }
-  db.households.put(id, Private(id, Household { details, applied_at: Moment.epoch(), last_month }))
+  db.households.put(id, Private(id, Household { details, applied_at: now, last_month }))
   put_event(edit db, id, db.events.count_under(id) + 1)
 }
 
-fn put_entry(edit db: State, id: Str, date: YearMonth, status: Status, amount: Amount = 100) {
-  entry = Entry { report: Report { amount }, status, handed_in_at: Moment.epoch(), revision: 1 }
+fn put_entry(
+  edit db: State,
+  id: Str,
+  date: YearMonth,
+  status: Status,
+  amount: Amount = 100,
+  step: Int = 1,
+) {
+  revision = (inside(db.entries.get((id, date)))?.revision else 0) + step
+  entry = Entry { report: Report { amount }, status, handed_in_at: now, revision }
   db.entries.put((id, date), Private(id, entry))
   put_event(edit db, id, db.events.count_under(id) + 1)
 }
 
-// Returns whether the rules let `user_id` make this edit, on January 1, 1970. Ann and Cara each
-// have a household, whose last month is accepted and whose earlier one is waiting.
-fn is_allowed(user_id: Str, make_edit: fn(edit State)) -> Bool {
+// Returns the first rule that `user_id` would break by this edit, on January 1, 1970. Ann and Cara
+// each have a household, with a month that's accepted, one that's waiting and one that's returned.
+fn broken_by(user_id: Str, make_edit: fn(edit State)) -> Text? {
   var before = State {}
   for id in ["ann", "cara"] {
     put_household(edit before, id)
     put_entry(edit before, id, last, :accepted)
     put_entry(edit before, id, earlier, :waiting)
+    put_entry(edit before, id, returned, :returned("Why"))
   }
 
   var after = copy before
-  var tx = saved_state.fake_tx(user_id, Moment.epoch(), role_of(user_id).rank())
+  var tx = saved_state.fake_tx(user_id, now, role_of(user_id).rank())
   make_edit(edit after)
   saved_state.run_rules(before, after, edit tx)
-  tx.broken_rule is none
+  tx.broken_rule.map(rule => "{rule.text()}")
 }
 
 test "only staff can set someone else's name" {
-  expect is_allowed(each("ann", "cara"), db => db.names.put("ann", "Ann"))
-  expect not is_allowed("bo", db => db.names.put("ann", "Ann"))
+  expect broken_by(each("ann", "cara"), db => db.names.put("ann", "Ann")) is none
+  expect broken_by("bo", db => db.names.put("ann", "Ann"))
+    == "only staff can set someone else's name"
 }
 
-test "only an admin sets the bands, and a lower one has lower limits and gives more help" {
-  expect is_allowed("ada", db => db.bands = example_bands)
-  expect not is_allowed(each("ann", "cara"), db => db.bands = example_bands)
-  expect not is_allowed("ada", db => db.bands = example_bands.reversed())
-  expect not is_allowed("ada", db => {
-    db.bands = example_bands
-    db.bands[1].limits = example_bands[0].limits
-  })
+test "only an admin sets the bands, and only in order" {
+  expect broken_by("ada", db => db.bands = example_bands) is none
+  expect broken_by(each("ann", "cara"), db => db.bands = example_bands)
+    == "only an admin sets the bands"
+
+  rule = "each band has higher limits and gives less help than the one before"
+  expect broken_by("ada", db => db.bands = example_bands.reversed()) == rule
+  var overlapping = copy example_bands
+  overlapping[1].limits = example_bands[0].limits
+  expect broken_by("ada", db => db.bands = overlapping) == rule
 }
 
 test "a household's rows belong to its applicant, and aren't removed" {
-  expect is_allowed("bo", db => put_household(edit db, "bo"))
-  expect not is_allowed("bo", db => db.households.put("bo", db.households.get("ann") else never))
-  expect not is_allowed(
+  rule = "a household's rows belong to its applicant, and aren't removed"
+  expect broken_by("bo", db => put_household(edit db, "bo")) is none
+  expect broken_by("bo", db => db.households.put("bo", db.households.get("ann") else never)) == rule
+  expect broken_by(
     "ann",
     db => db.entries.put(("ann", earlier), db.entries.get(("cara", earlier)) else never),
-  )
-  expect not is_allowed(each("ann", "ada"), db => db.households.remove("ann"))
-  expect not is_allowed(each("ann", "ada"), db => db.entries.remove(("ann", earlier)))
+  ) == rule
+  expect broken_by("ann", db => db.folders.put(("ann", earlier), Private("bo", Folder {}))) == rule
+  remover = each("ann", "ada")
+  expect broken_by(remover, db => db.households.remove("ann")) == rule
+  expect broken_by(remover, db => db.entries.remove(("ann", earlier))) == rule
+  expect broken_by(remover, db => db.events.remove(("ann", 1))) == rule
 }
 
 test "only a caseworker decides on a month, and never their own" {
+  rule = "only a caseworker decides on a month, and never their own"
   decided = each(Status.accepted, Status.returned("Why"))
-  expect is_allowed("cara", db => put_entry(edit db, "ann", earlier, decided))
-  expect not is_allowed(each("ann", "bo"), db => put_entry(edit db, "ann", earlier, decided))
-  expect not is_allowed("cara", db => put_entry(edit db, "cara", earlier, decided))
+  expect broken_by("cara", db => put_entry(edit db, "ann", earlier, decided)) is none
+  expect broken_by(each("ann", "bo"), db => put_entry(edit db, "ann", earlier, decided)) == rule
+  expect broken_by("cara", db => put_entry(edit db, "cara", earlier, decided)) == rule
 }
 
 test "only its applicant sets a month's amount" {
-  expect is_allowed("ann", db => put_entry(edit db, "ann", earlier, :waiting, amount: 5))
-  expect not is_allowed("bo", db => put_entry(edit db, "ann", earlier, :waiting, amount: 5))
-  expect not is_allowed("cara", db => put_entry(edit db, "ann", earlier, :accepted, amount: 5))
+  rule = "only its applicant hands in a month or sets its amount"
+  expect broken_by("ann", db => put_entry(edit db, "ann", earlier, :waiting, amount: 5)) is none
+  expect broken_by("bo", db => put_entry(edit db, "ann", earlier, :waiting, amount: 5)) == rule
+  expect broken_by("cara", db => put_entry(edit db, "ann", earlier, :accepted, amount: 5)) == rule
+  expect broken_by("cara", db => put_entry(edit db, "ann", returned, :waiting)) == rule
+
+  blank = YearMonth { year: 1969, month: 1 }
+  expect broken_by("cara", db => put_entry(edit db, "ann", blank, :accepted, amount: 0)) == rule
 }
 
 test "an accepted month stays as it is until it's returned" {
-  expect is_allowed("cara", db => put_entry(edit db, "ann", last, :returned("Why")))
-  expect not is_allowed(each("ann", "cara"), db => put_entry(edit db, "ann", last, :waiting))
+  expect broken_by("cara", db => put_entry(edit db, "ann", last, :returned("Why"))) is none
+  expect broken_by("ann", db => put_entry(edit db, "ann", last, :waiting))
+    == "an accepted month stays as it is until it's returned"
+  expect broken_by("cara", db => put_entry(edit db, "ann", last, :waiting))
+    == "only its applicant hands in a month or sets its amount"
+}
+
+test "a returned month stays as it is until it's handed in again" {
+  expect broken_by("ann", db => put_entry(edit db, "ann", returned, :waiting)) is none
+  decided = each(Status.accepted, Status.returned("Another reason"))
+  expect broken_by("cara", db => put_entry(edit db, "ann", returned, decided))
+    == "a returned month stays as it is until it's handed in again"
+}
+
+test "each change to a month raises its revision" {
+  step = each(0, -1)
+  expect broken_by("ann", db => put_entry(edit db, "ann", returned, :waiting, step: step))
+    == "each change to a month raises its revision"
 }
 
 test "only an application's twelve months change" {
-  outside = each(YearMonth { year: 1970, month: 1 }, YearMonth { year: 1968, month: 12 })
-  expect not is_allowed("ann", db => put_entry(edit db, "ann", outside, :waiting))
-  expect not is_allowed("bo", db => put_entry(edit db, "bo", last, :waiting))
+  rule = "only an application's twelve months change"
+  outside = each(YearMonth { year: 1969, month: 12 }, YearMonth { year: 1968, month: 11 })
+  expect broken_by("ann", db => put_entry(edit db, "ann", outside, :waiting)) == rule
+  expect broken_by("bo", db => put_entry(edit db, "bo", last, :waiting)) == rule
+  expect broken_by("ann", db => db.folders.put(("ann", outside), Private("ann", Folder {})))
+    == "only an application's twelve months take documents"
 }
 
 test "only its applicant applies for a household, though staff may correct it" {
-  expect is_allowed("cara", db => put_household(edit db, "ann", size: 5))
-  expect not is_allowed("bo", db => put_household(edit db, "ann", size: 5))
-  expect not is_allowed("cara", db => put_household(edit db, "bo"))
-  expect not is_allowed("cara", db => put_household(edit db, "ann", last_month: earlier))
+  rule = "only its applicant applies for a household, though staff may correct it"
+  expect broken_by("cara", db => put_household(edit db, "ann", size: 5)) is none
+  expect broken_by("bo", db => put_household(edit db, "ann", size: 5)) == rule
+  expect broken_by("cara", db => put_household(edit db, "bo")) == rule
+  expect broken_by("cara", db => put_household(edit db, "ann", last_month: earlier)) == rule
+}
+
+test "a household only applies again for a later month" {
+  rule = "a household only applies again for a later month"
+  later = YearMonth { year: 1969, month: 12 }
+  expect broken_by("ann", db => put_household(edit db, "ann", last_month: later)) is none
+  expect broken_by("ann", db => put_household(edit db, "ann", last_month: earlier)) == rule
+  expect broken_by("ann", db => {
+    was = inside(db.households.get("ann")) else never
+    db.households.put("ann", Private("ann", Household { ..was, applied_at: now - 24h }))
+  }) == rule
 }
 
 test "nobody resizes their own household once it has a result" {
   owner = each("ann", "cara")
-  expect not is_allowed(owner, db => put_household(edit db, owner, size: 5))
+  expect broken_by(owner, db => put_household(edit db, owner, size: 5))
+    == "nobody resizes their own household once it has a result"
 }
 
 test "an application's months have ended" {
   this_month = YearMonth { year: 1970, month: 1 }
-  expect not is_allowed("ann", db => put_household(edit db, "ann", last_month: this_month))
+  expect broken_by("ann", db => put_household(edit db, "ann", last_month: this_month))
+    == "an application's months have ended"
 }
 
 test "only its applicant changes a month's documents, until it's accepted" {
+  rule = "only its applicant changes a month's documents, until it's accepted"
   folder = Private("ann", Folder {})
-  expect is_allowed("ann", db => db.folders.put(("ann", earlier), folder))
-  expect not is_allowed(each("bo", "cara"), db => db.folders.put(("ann", earlier), folder))
-  expect not is_allowed("ann", db => db.folders.put(("ann", last), folder))
+  expect broken_by("ann", db => db.folders.put(("ann", earlier), folder)) is none
+  expect broken_by(each("bo", "cara"), db => db.folders.put(("ann", earlier), folder)) == rule
+  expect broken_by("ann", db => db.folders.put(("ann", last), folder)) == rule
 }
 
 test "the history has each change, and is never rewritten" {
-  expect not is_allowed("ada", db => put_event(edit db, "ann", 1, date: earlier))
+  expect broken_by("ada", db => put_event(edit db, "ann", 1, date: earlier))
+    == "the history is never rewritten"
   is_month = each(true, false)
-  expect not is_allowed("cara", db => {
+  expect broken_by("cara", db => {
     if is_month {
       put_entry(edit db, "ann", earlier, :accepted)
     } else {
@@ -132,5 +192,5 @@ test "the history has each change, and is never rewritten" {
     }
 
     db.events.remove(("ann", db.events.count_under("ann")))
-  })
+  }) == "each change to a household or a month is in its history"
 }
