@@ -4,7 +4,7 @@ import server/private_rows { Private }
 import ../share/happening { Happening }
 import ./access
 import ./account
-import ./state { Event, State }
+import ./state { Event, State, inside }
 
 pub data Line { key number: Int, at: Moment, who: Text, what: Happening }
 
@@ -21,4 +21,34 @@ export query latest(user: User, db: State, id: Text, count: Size) -> List<Line> 
 pub fn record(edit db: State, tx: Tx, id: Str, what: Happening) {
   number = db.events.count_under(id) + 1
   db.events.insert((id, number), Private(id, Event { at: tx.now, user_id: tx.user_id, what }))
+}
+
+pub fn record_each(edit db: State, tx: Tx, id: Str, lines: [Happening]) {
+  claim has_added(old db, db, tx, id, lines)
+
+  spec before = db
+  for done, what in lines {
+    invariant has_added(before, db, tx, id, lines[..done])
+
+    record(edit db, tx, id, what)
+  }
+}
+
+// Whether the history has gained just these lines, at the end of this household's.
+pub spec fn has_added(before: State, after: State, tx: Tx, id: Str, lines: [Happening]) -> Bool {
+  count = before.events.count_in(:under(id))
+  after.events.count_in(:under(id)) == count + lines.size
+    and (lines.is_empty() or count + lines.size <= Int.max_value())
+    and every key: (Text, Int) {
+      if key.0 == id and count < key.1 <= count + lines.size {
+        before.events.row(key) is none
+          and after.events.row(key)?.owner == id
+          and inside(after.events.row(key)) is some(event)
+          and event.at == tx.now
+          and event.user_id == tx.user_id
+          and event.what == lines[key.1 - count - 1]
+      } else {
+        identical(after.events.row(key), before.events.row(key))
+      }
+    }
 }

@@ -1,4 +1,6 @@
 // A caseworker accepts or returns the months that were handed in.
+part decided
+
 import calls { Seen }
 import time { YearMonth }
 import server/backend { Tx, User }
@@ -31,6 +33,8 @@ export mutation send_back(
 }
 
 fn decide(user: User, edit db: State, edit tx: Tx, seen: Seen<Review>, status: Status) {
+  proved require status is not :waiting
+
   id = seen.value.household_id
   access.check_may_review(tx, id)
   seen.check_unchanged(as_it_stands(db, user, seen.value))
@@ -40,47 +44,31 @@ fn decide(user: User, edit db: State, edit tx: Tx, seen: Seen<Review>, status: S
     fail calls.invalid("Choose at least one month, and each only once.")
   }
 
+  spec before = db
   set_status(user, edit db, id, dates, status)
-  for date in dates {
-    what: Happening = if status is :returned(reason) {
-      :returned(date, reason)
-    } else {
-      :accepted(date)
-    }
-
-    history.record(edit db, tx, id, what)
-  }
-
+  lines = dates.map(date => line_for(date, status))
+  history.record_each(edit db, tx, id, lines)
+  proof the_history_tells_it(before, db, tx, id, dates, status, lines)
   review_mail.notify(edit tx, id)
 }
 
+fn line_for(date: YearMonth, status: Status) -> Happening {
+  if status is :returned(reason) { :returned(date, reason) } else { :accepted(date) }
+}
+
 fn set_status(user: User, edit db: State, id: Str, dates: [YearMonth], status: Status) {
+  claim if succeeds { are_decided(old db, db, id, dates, status) }
+  claim identical(db, State { ..old db, entries: db.entries })
+
   before = copy db
-  for date in dates {
-    invariant every key: (Text, YearMonth) {
-      identical(db.entries.row(key), before.entries.row(key))
-        or (key.0 == id and is_decided(before, db, key, status))
-    }
+  for done, date in dates {
+    invariant are_decided(before, db, id, dates[..done], status)
 
     entry = access.entry_to_review(before, user, id, date)
     if entry.status == status { fail calls.invalid("That month has been accepted already.") }
     decided = Entry { ..entry, status, revision: entry.revision + 1 }
     db.entries.put((id, date), Private(id, decided))
   }
-}
-
-// Whether one of an application's months has been given a new status, and kept its report.
-spec fn is_decided(before: State, after: State, key: (Text, YearMonth), status: Status) -> Bool {
-  inside(before.households.row(key.0)) is some(household)
-    and household.covers(key.1)
-    and after.entries.row(key)?.owner == key.0
-    and inside(before.entries.row(key)) is some(was)
-    and inside(after.entries.row(key)) is some(now)
-    and now.report == was.report
-    and now.status == status
-    and now.revision > was.revision
-    and was.status != status
-    and was.status is not :returned(_)
 }
 
 fn as_it_stands(db: State, user: User, review: Review) -> Review {

@@ -161,24 +161,82 @@ fn guard_documents(before: State, after: State, edit tx: saved_state.Tx) {
 }
 
 fn guard_history(before: State, after: State, edit tx: saved_state.Tx) {
-  tx.guard_rule(
+  kept_fixed = tx.keeps_rule(
     "the history is never rewritten",
     after.events.all_old_rows(before.events, _ => false),
   )
+  proved require kept_fixed
 
-  is_recorded = after.households.all_changes(
-    before.households,
-    (id, _, _) => has_new_event(before, after, id),
-  )
-    and after.entries.all_changes(
-      before.entries,
-      ((id, _), _, _) => has_new_event(before, after, id),
-    )
-  tx.guard_rule("each change to a household or a month is in its history", is_recorded)
+  is_true = after.events.all_changes(before.events, ((id, number), _, row) => {
+    inside(row) is some(event)
+      and event.user_id == tx.user_id
+      and event.at == tx.now
+      and before.events.count_under(id) < number <= after.events.count_under(id)
+      and has_happened(before, after, id, event.what)
+  })
+
+  kept_true =
+    tx.keeps_rule("a new line of history comes last, and says who did what and when", is_true)
+  proved require kept_true
+
+  is_recorded = after.households.all_changes(before.households, (id, old_row, row) => {
+    inside(row) is some(now)
+      and has_new_line(before, after, id, line_for_household(inside(old_row), now))
+  })
+    and after.entries.all_changes(before.entries, ((id, date), _, row) => {
+      inside(row) is some(entry) and has_new_line(before, after, id, line_for_month(date, entry))
+    })
+
+  kept_recorded =
+    tx.keeps_rule("each change to a household or a month has its own line of history", is_recorded)
+  proved require kept_recorded
 }
 
-fn has_new_event(before: State, after: State, id: Str) -> Bool {
-  after.events.count_under(id) > before.events.count_under(id)
+fn line_for_household(was: Household?, now: Household) -> Happening {
+  if was?.last_month == now.last_month {
+    :changed_details(now.details)
+  } else {
+    :applied(now.details, now.last_month)
+  }
+}
+
+pub fn line_for_month(date: YearMonth, entry: Entry) -> Happening {
+  match entry.status {
+    :waiting => :handed_in(date, entry.report.amount)
+    :accepted => :accepted(date)
+    :returned(reason) => :returned(date, reason)
+  }
+}
+
+// Whether this change did what the line says.
+pub fn has_happened(before: State, after: State, id: Str, what: Happening) -> Bool {
+  match what {
+    :applied(_, _) | :changed_details(_) => {
+      was = inside(before.households.get(id))
+      inside(after.households.get(id)) is some(now)
+        and was != now
+        and what == line_for_household(was, now)
+    }
+    :handed_in(date, _) | :accepted(date) | :returned(date, _) => {
+      was = inside(before.entries.get((id, date)))
+      inside(after.entries.get((id, date))) is some(now)
+        and was != now
+        and what == line_for_month(date, now)
+    }
+  }
+}
+
+pub fn has_new_line(before: State, after: State, id: Str, what: Happening) -> Bool {
+  claim result
+    == any number in before.events.count_in(:under(id)) + 1..after.events.count_in(:under(id)) + 1 {
+      inside(after.events.row((id, number)))?.what == what
+    }
+
+  for number in before.events.count_under(id) + 1..after.events.count_under(id) + 1 {
+    if inside(after.events.get((id, number)))?.what == what { return true }
+  }
+
+  false
 }
 
 // For rules and proofs. The claim in main.stet stops a query or a mutation from calling it.

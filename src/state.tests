@@ -16,15 +16,17 @@ table role_of(user_id: Str) -> Role {
   else   => :applicant
 }
 
-fn put_event(edit db: State, id: Str, number: Int, date: YearMonth = last) {
-  event = Event { at: now, user_id: id, what: :accepted(date) }
-  db.events.put((id, number), Private(id, event))
+fn details_for(size: Int) -> Details { Details { address: "4 Elm Street", size } }
+
+// Adds a line to a household's history, at its end unless `skip` moves it.
+fn tell(edit db: State, id: Str, who: Str, what: Happening, at: Moment = now, skip: Int = 0) {
+  number = db.events.count_under(id) + 1 + skip
+  db.events.put((id, number), Private(id, Event { at, user_id: who, what }))
 }
 
 fn put_household(edit db: State, id: Str, size: Int = 2, last_month: YearMonth = last) {
-  details = Details { address: "4 Elm Street", size }
+  details = details_for(size)
   db.households.put(id, Private(id, Household { details, applied_at: now, last_month }))
-  put_event(edit db, id, db.events.count_under(id) + 1)
 }
 
 fn put_entry(
@@ -38,15 +40,16 @@ fn put_entry(
   revision = (inside(db.entries.get((id, date)))?.revision else 0) + step
   entry = Entry { report: Report { amount }, status, handed_in_at: now, revision }
   db.entries.put((id, date), Private(id, entry))
-  put_event(edit db, id, db.events.count_under(id) + 1)
 }
 
 // Returns the first rule that `user_id` would break by this edit, on January 1, 1970. Ann and Cara
 // each have a household, with a month that's accepted, one that's waiting and one that's returned.
-fn broken_by(user_id: Str, make_edit: fn(edit State)) -> Text? {
+// The `lines` are added to Ann's history, in the user's name.
+fn broken_by(user_id: Str, make_edit: fn(edit State), lines: [Happening] = []) -> Text? {
   var before = State {}
   for id in ["ann", "cara"] {
     put_household(edit before, id)
+    tell(edit before, id, id, :applied(details_for(2), last))
     put_entry(edit before, id, last, :accepted)
     put_entry(edit before, id, earlier, :waiting)
     put_entry(edit before, id, returned, :returned("Why"))
@@ -55,6 +58,7 @@ fn broken_by(user_id: Str, make_edit: fn(edit State)) -> Text? {
   var after = copy before
   var tx = saved_state.fake_tx(user_id, now, role_of(user_id).rank())
   make_edit(edit after)
+  for what in lines { tell(edit after, "ann", user_id, what) }
   saved_state.run_rules(before, after, edit tx)
   tx.broken_rule.map(rule => "{rule.text()}")
 }
@@ -79,7 +83,11 @@ test "only an admin sets the bands, and only in order" {
 
 test "a household's rows belong to its applicant, and aren't removed" {
   rule = "a household's rows belong to its applicant, and aren't removed"
-  expect broken_by("bo", db => put_household(edit db, "bo")) is none
+  expect broken_by("bo", db => {
+    put_household(edit db, "bo")
+    tell(edit db, "bo", "bo", :applied(details_for(2), last))
+  }) is none
+
   expect broken_by("bo", db => db.households.put("bo", db.households.get("ann") else never)) == rule
   expect broken_by(
     "ann",
@@ -94,15 +102,20 @@ test "a household's rows belong to its applicant, and aren't removed" {
 
 test "only a caseworker decides on a month, and never their own" {
   rule = "only a caseworker decides on a month, and never their own"
-  decided = each(Status.accepted, Status.returned("Why"))
-  expect broken_by("cara", db => put_entry(edit db, "ann", earlier, decided)) is none
+  (decided, line) = each(
+    (Status.accepted, Happening.accepted(earlier)),
+    (Status.returned("Why"), Happening.returned(earlier, "Why")),
+  )
+  expect broken_by("cara", db => put_entry(edit db, "ann", earlier, decided), lines: [line]) is none
   expect broken_by(each("ann", "bo"), db => put_entry(edit db, "ann", earlier, decided)) == rule
   expect broken_by("cara", db => put_entry(edit db, "cara", earlier, decided)) == rule
 }
 
 test "only its applicant sets a month's amount" {
   rule = "only its applicant hands in a month or sets its amount"
-  expect broken_by("ann", db => put_entry(edit db, "ann", earlier, :waiting, amount: 5)) is none
+  expect broken_by("ann", db => put_entry(edit db, "ann", earlier, :waiting, amount: 5), lines: [
+    :handed_in(earlier, 5),
+  ]) is none
   expect broken_by("bo", db => put_entry(edit db, "ann", earlier, :waiting, amount: 5)) == rule
   expect broken_by("cara", db => put_entry(edit db, "ann", earlier, :accepted, amount: 5)) == rule
   expect broken_by("cara", db => put_entry(edit db, "ann", returned, :waiting)) == rule
@@ -112,7 +125,9 @@ test "only its applicant sets a month's amount" {
 }
 
 test "an accepted month stays as it is until it's returned" {
-  expect broken_by("cara", db => put_entry(edit db, "ann", last, :returned("Why"))) is none
+  expect broken_by("cara", db => put_entry(edit db, "ann", last, :returned("Why")), lines: [
+    :returned(last, "Why"),
+  ]) is none
   expect broken_by("ann", db => put_entry(edit db, "ann", last, :waiting))
     == "an accepted month stays as it is until it's returned"
   expect broken_by("cara", db => put_entry(edit db, "ann", last, :waiting))
@@ -120,7 +135,9 @@ test "an accepted month stays as it is until it's returned" {
 }
 
 test "a returned month stays as it is until it's handed in again" {
-  expect broken_by("ann", db => put_entry(edit db, "ann", returned, :waiting)) is none
+  expect broken_by("ann", db => put_entry(edit db, "ann", returned, :waiting), lines: [
+    :handed_in(returned, 100),
+  ]) is none
   decided = each(Status.accepted, Status.returned("Another reason"))
   expect broken_by("cara", db => put_entry(edit db, "ann", returned, decided))
     == "a returned month stays as it is until it's handed in again"
@@ -143,7 +160,9 @@ test "only an application's twelve months change" {
 
 test "only its applicant applies for a household, though staff may correct it" {
   rule = "only its applicant applies for a household, though staff may correct it"
-  expect broken_by("cara", db => put_household(edit db, "ann", size: 5)) is none
+  expect broken_by("cara", db => put_household(edit db, "ann", size: 5), lines: [
+    :changed_details(details_for(5)),
+  ]) is none
   expect broken_by("bo", db => put_household(edit db, "ann", size: 5)) == rule
   expect broken_by("cara", db => put_household(edit db, "bo")) == rule
   expect broken_by("cara", db => put_household(edit db, "ann", last_month: earlier)) == rule
@@ -152,7 +171,9 @@ test "only its applicant applies for a household, though staff may correct it" {
 test "a household only applies again for a later month" {
   rule = "a household only applies again for a later month"
   later = YearMonth { year: 1969, month: 12 }
-  expect broken_by("ann", db => put_household(edit db, "ann", last_month: later)) is none
+  expect broken_by("ann", db => put_household(edit db, "ann", last_month: later), lines: [
+    :applied(details_for(2), later),
+  ]) is none
   expect broken_by("ann", db => put_household(edit db, "ann", last_month: earlier)) == rule
   expect broken_by("ann", db => {
     was = inside(db.households.get("ann")) else never
@@ -180,17 +201,60 @@ test "only its applicant changes a month's documents, until it's accepted" {
   expect broken_by("ann", db => db.folders.put(("ann", last), folder)) == rule
 }
 
-test "the history has each change, and is never rewritten" {
-  expect broken_by("ada", db => put_event(edit db, "ann", 1, date: earlier))
+test "the history is never rewritten" {
+  expect broken_by("ada", db => tell(edit db, "ann", "ada", :accepted(last), skip: -1))
     == "the history is never rewritten"
-  is_month = each(true, false)
-  expect broken_by("cara", db => {
-    if is_month {
-      put_entry(edit db, "ann", earlier, :accepted)
-    } else {
-      put_household(edit db, "ann", size: 5)
-    }
+}
 
-    db.events.remove(("ann", db.events.count_under("ann")))
-  }) == "each change to a household or a month is in its history"
+const line_is_true = "a new line of history comes last, and says who did what and when"
+
+fn accept_earlier(edit db: State) { put_entry(edit db, "ann", earlier, :accepted) }
+
+test "a new line of history can't name someone else or another time, or be out of its place" {
+  (who, at, skip) =
+    each(("ann", now, 0), ("cara", now - 1s, 0), ("cara", now, 1), ("cara", now, -2))
+  expect broken_by("cara", db => {
+    accept_earlier(edit db)
+    tell(edit db, "ann", who, :accepted(earlier), at: at, skip: skip)
+  }) == line_is_true
+}
+
+test "a new line of history can't tell of something that didn't happen" {
+  invented = each(
+    Happening.accepted(last),
+    Happening.returned(earlier, "Why"),
+    Happening.changed_details(details_for(2)),
+    Happening.applied(details_for(2), last),
+  )
+  expect broken_by("cara", db => accept_earlier(edit db), lines: [:accepted(earlier), invented])
+    == line_is_true
+  expect broken_by("ann", db => put_entry(edit db, "ann", earlier, :waiting, amount: 5), lines: [
+    :handed_in(earlier, 6),
+  ]) == line_is_true
+  expect broken_by("cara", db => put_entry(edit db, "ann", last, :returned("Why")), lines: [
+    :returned(last, "Why not"),
+  ]) == line_is_true
+  expect broken_by("cara", db => put_household(edit db, "ann", size: 5), lines: [
+    :changed_details(details_for(4)),
+  ]) == line_is_true
+}
+
+fn decide_two(edit db: State) {
+  accept_earlier(edit db)
+  put_entry(edit db, "ann", last, :returned("Why"))
+}
+
+test "each change to a household or a month has its own line of history" {
+  rule = "each change to a household or a month has its own line of history"
+  expect broken_by("cara", db => put_household(edit db, "ann", size: 5)) == rule
+  expect broken_by("cara", db => accept_earlier(edit db)) == rule
+  expect broken_by("cara", db => decide_two(edit db), lines: [:accepted(earlier)]) == rule
+  expect broken_by("cara", db => decide_two(edit db), lines: [
+    :accepted(earlier),
+    :accepted(earlier),
+  ]) == rule
+  expect broken_by("cara", db => decide_two(edit db), lines: [
+    :accepted(earlier),
+    :returned(last, "Why"),
+  ]) is none
 }
