@@ -25,6 +25,14 @@ pub fn open<T>(user: User, stored: Private<T>) -> read T? {
   stored.read(private_rows.read_as(stored.owner))
 }
 
+// Whether the rows under this id belong to that user. A rule lets no others be saved.
+pub spec fn owns_rows(db: State, id: Str) -> Bool {
+  (if db.households.row(id) is some(household) { household.owner == id })
+    and every date: YearMonth {
+      if db.entries.row((id, date)) is some(entry) { entry.owner == id }
+    }
+}
+
 pub fn household_ids(db: State, user: User) -> List<Text> {
   check_is_staff(user)
   db.households.all().keys()

@@ -33,6 +33,14 @@ spec fn is_decided(before: State, after: State, key: (Text, YearMonth), status: 
 }
 
 // The rules ask for a line for each decision, and a decision for each line.
+spec fn is_told(before: State, after: State, id: Str, dates: [YearMonth], status: Status) -> Bool {
+  every date in dates {
+    state.has_happened(before, after, id, line_for(date, status))
+      and inside(after.entries.row((id, date))) is some(entry)
+      and state.is_among_new_lines(before, after, id, state.line_for_month(date, entry))
+  }
+}
+
 proof fn the_history_tells_it(
   before: State,
   after: State,
@@ -45,11 +53,7 @@ proof fn the_history_tells_it(
   require status is not :waiting and are_decided(before, after, id, dates, status)
   require lines == dates.map(date => line_for(date, status))
     and history.has_added(before, after, tx, id, lines)
-  claim every what in lines { state.has_happened(before, after, id, what) }
-  claim every date in dates {
-    inside(after.entries.row((id, date))) is some(entry)
-      and state.has_new_line(before, after, id, state.line_for_month(date, entry))
-  }
+  claim is_told(before, after, id, dates, status)
 
   spec count = before.events.count_in(:under(id))
   prove every i in 0..dates.size { is_decided(before, after, (id, dates[i]), status) }
@@ -58,5 +62,5 @@ proof fn the_history_tells_it(
     inside(after.events.row((id, count + i + 1)))?.what == lines[i]
   }
 
-  prove every i in 0..dates.size { state.has_new_line(before, after, id, lines[i]) }
+  prove every i in 0..dates.size { state.is_among_new_lines(before, after, id, lines[i]) }
 }

@@ -19,8 +19,12 @@ export query latest(user: User, db: State, id: Text, count: Size) -> List<Line> 
 }
 
 pub fn record(edit db: State, tx: Tx, id: Str, what: Happening) {
+  claim has_added(old db, db, tx, id, [what]) and state.is_among_new_lines(old db, db, id, what)
+  claim identical(db, State { ..old db, events: db.events })
+
   number = db.events.count_under(id) + 1
   db.events.insert((id, number), Private(id, Event { at: tx.now, user_id: tx.user_id, what }))
+  prove inside(db.events.row((id, number)))?.what == what
 }
 
 pub fn record_each(edit db: State, tx: Tx, id: Str, lines: [Happening]) {

@@ -6,9 +6,12 @@ import server/private_rows { Private }
 import ../share/household { Details }
 import ./access
 import ./history
-import ./state { Household, State }
+import ./state { Household, State, inside }
 
 export mutation apply(edit db: State, edit tx: Tx, zone: ServerZone, details: Details) {
+  claim succeeds == (old db.households.row(tx.user_id) is none)
+  claim if succeeds { inside(db.households.row(tx.user_id))?.details == details }
+
   if db.households.has(tx.user_id) { fail calls.invalid("You've already applied.") }
   household = Household { details, applied_at: tx.now, last_month: last_full_month(tx.now, zone) }
   db.households.insert(tx.user_id, Private(tx.user_id, household))
@@ -22,6 +25,12 @@ export mutation update(
   id: Text,
   change: Edit<Details>,
 ) -> Details {
+  claim if succeeds {
+    inside(old db.households.row(id)) is some(was)
+      and result == change.over(was.details)
+      and inside(db.households.row(id)) == Household { ..was, details: result }
+  }
+
   saved = access.household_to_change(db, user, tx, id)
   details = change.over(saved.details)
   if details == saved.details { return details }

@@ -80,6 +80,28 @@ export mutation hand_in(
   date: YearMonth,
   change: Edit<Report?>,
 ) -> Report? {
+  spec key = (Text((old tx).user_id), date)
+  spec was = inside((old db).entries.row(key))
+  claim if succeeds {
+    result is some(report)
+      and change.over(was?.report) == report
+      and inside(db.entries.row(key)) is some(entry)
+      and entry.report == report
+      and entry.status is :waiting
+  }
+
+  claim db.entries.differs_only_at(old db.entries, key)
+
+  // An applicant can always hand in one of their twelve months that isn't accepted.
+  claim if user.id == tx.user_id
+      and access.owns_rows(old db, user.id)
+      and inside(old db.households.row(user.id)) is some(household)
+      and household.covers(date)
+      and was?.status != :accepted
+      and change.over(was?.report) returns some(_) {
+    succeeds
+  }
+
   saved = access.entry_to_hand_in(db, user, tx, date)
   report = change.over(saved?.report)
     else fail calls.invalid("Enter this month's income. If there was none, enter 0.")

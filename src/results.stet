@@ -1,6 +1,5 @@
 // All that's shown of one household. Its result is worked out each time, and never saved, so it
 // can't fall behind its months or the bands.
-import time { YearMonth }
 import server/backend { User }
 import ../share/assessment { Assessment, Months, assess }
 import ../share/household { Details }
@@ -27,18 +26,10 @@ pub spec fn is_application_of(shown: Application, db: State, id: Str) -> Bool {
     and shown.assessment == assess(shown.months, household.details.size, db.bands)
 }
 
-// Whether the rows under this id belong to that user. A rule lets no others be saved.
-spec fn owns_rows(db: State, id: Str) -> Bool {
-  (if db.households.row(id) is some(household) { household.owner == id })
-    and every date: YearMonth {
-      if db.entries.row((id, date)) is some(entry) { entry.owner == id }
-    }
-}
-
 // Gives none until the user has applied.
 export query mine(user: User, db: State) -> Application? {
   claim if succeeds and result is some(shown) { is_application_of(shown, db, user.id) }
-  claim if owns_rows(db, user.id) {
+  claim if access.owns_rows(db, user.id) {
     succeeds and (result is none) == (db.households.row(user.id) is none)
   }
 

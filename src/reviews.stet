@@ -11,6 +11,7 @@ import ./access
 import ./history
 import ./months
 import ./review_mail
+import ./roles { Role }
 import ./state { Entry, State, Status, inside }
 
 // What a caseworker had in front of them as they decided. The size is here because it moves the
@@ -34,6 +35,26 @@ export mutation send_back(
 
 fn decide(user: User, edit db: State, edit tx: Tx, seen: Seen<Review>, status: Status) {
   proved require status is not :waiting
+  spec review = seen.value
+  spec chosen = review.months.map(month => month.date)
+  claim if succeeds { is_current(review, old db) }
+  claim if succeeds { are_decided(old db, db, review.household_id, chosen, status) }
+
+  // The proofs of the rules know only what's claimed here.
+  claim if succeeds {
+    tx.role >= Role.caseworker.rank()
+      and tx.user_id != review.household_id
+      and history.has_added(
+        old db,
+        db,
+        tx,
+        review.household_id,
+        chosen.map(date => line_for(date, status)),
+      )
+      and is_told(old db, db, review.household_id, chosen, status)
+  }
+
+  claim identical(db, State { ..old db, entries: db.entries, events: db.events })
 
   id = seen.value.household_id
   access.check_may_review(tx, id)
@@ -50,6 +71,14 @@ fn decide(user: User, edit db: State, edit tx: Tx, seen: Seen<Review>, status: S
   history.record_each(edit db, tx, id, lines)
   proof the_history_tells_it(before, db, tx, id, dates, status, lines)
   review_mail.notify(edit tx, id)
+}
+
+// Whether the size and the months are still as the caseworker saw them.
+spec fn is_current(review: Review, db: State) -> Bool {
+  id = review.household_id
+  inside(db.households.row(id))?.details.size == review.size and every month in review.months {
+    months.tells(month, inside(db.entries.row((id, month.date))))
+  }
 }
 
 fn line_for(date: YearMonth, status: Status) -> Happening {

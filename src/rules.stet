@@ -226,17 +226,21 @@ pub fn has_happened(before: State, after: State, id: Str, what: Happening) -> Bo
   }
 }
 
-pub fn has_new_line(before: State, after: State, id: Str, what: Happening) -> Bool {
-  claim result
-    == any number in before.events.count_in(:under(id)) + 1..after.events.count_in(:under(id)) + 1 {
-      inside(after.events.row((id, number)))?.what == what
-    }
+fn has_new_line(before: State, after: State, id: Str, what: Happening) -> Bool {
+  claim result == is_among_new_lines(before, after, id, what)
 
   for number in before.events.count_under(id) + 1..after.events.count_under(id) + 1 {
     if inside(after.events.get((id, number)))?.what == what { return true }
   }
 
   false
+}
+
+pub spec fn is_among_new_lines(before: State, after: State, id: Str, what: Happening) -> Bool {
+  count = before.events.count_in(:under(id))
+  any number in count + 1..after.events.count_in(:under(id)) + 1 {
+    number <= Int.max_value() and inside(after.events.row((id, number)))?.what == what
+  }
 }
 
 // For rules and proofs. The claim in main.stet stops a query or a mutation from calling it.
