@@ -10,6 +10,15 @@ pub data Line { key number: Int, at: Moment, who: Text, what: Happening }
 
 // Gives the newest first.
 export query latest(user: User, db: State, id: Text, count: Size) -> List<Line> {
+  claim if succeeds {
+    every line in result {
+      inside(db.events.row((id, line.number))) is some(event)
+        and line.what == event.what
+        and line.at == event.at
+        and line.who == account.name_of(db, event.user_id)
+    }
+  }
+
   access.events(db, user, id, count).map(((number, event)) => Line {
     number,
     at: event.at,

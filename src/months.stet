@@ -19,7 +19,7 @@ pub spec fn are_months_of(months: [Month], db: State, id: Str, household: Househ
 
 // Whether a month says just what its entry does. With no entry it's blank, and not zero.
 pub spec fn tells(month: Month, saved: Entry?) -> Bool {
-  entry = saved else return month.standing is :blank and month.reason == ""
+  entry = saved else return month == Month { date: month.date, attachments: month.attachments }
   amount = entry.report.amount
   month.note == entry.report.note
     and month.handed_in_at == entry.handed_in_at
@@ -31,9 +31,23 @@ pub spec fn tells(month: Month, saved: Entry?) -> Bool {
     }
 }
 
+// Whether the applicant is shown just the documents that are saved for this month of theirs.
+pub spec fn lists_documents(month: Month, db: State, user: User, id: Str) -> Bool {
+  stored = db.folders.row((id, month.date))
+  folder = inside(stored) else return month.attachments.is_empty()
+  if stored?.owner == user.id {
+    month.attachments.size == folder.documents.size and every i, document in folder.documents {
+      month.attachments[i] == Attachment { id: document.id, name: document.file.name }
+    }
+  }
+}
+
 // The application's twelve months, with the latest first.
 pub fn all_shown(db: State, user: User, id: Str, household: Household) -> List<Month> {
   claim if succeeds { are_months_of(result, db, id, household) }
+  claim if succeeds {
+    every month in result { lists_documents(month, db, user, id) }
+  }
 
   List.filled_by(12, back => shown(db, user, id, household.month_before(back)))
 }
@@ -42,6 +56,8 @@ pub fn shown(db: State, user: User, id: Str, date: YearMonth) -> Month {
   claim if succeeds {
     result.date == date and tells(result, inside(db.entries.row((id, date))))
   }
+
+  claim if succeeds { lists_documents(result, db, user, id) }
 
   documents = access.folder(db, user, id, date).documents
   Month {

@@ -29,6 +29,10 @@ pub spec fn is_application_of(shown: Application, db: State, id: Str) -> Bool {
 // Gives none until the user has applied.
 export query mine(user: User, db: State) -> Application? {
   claim if succeeds and result is some(shown) { is_application_of(shown, db, user.id) }
+  claim if succeeds and result is some(shown) {
+    every month in shown.months { months.lists_documents(month, db, user, user.id) }
+  }
+
   claim if access.owns_rows(db, user.id) {
     succeeds and (result is none) == (db.households.row(user.id) is none)
   }
