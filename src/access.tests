@@ -5,23 +5,30 @@ import server/two_worlds
 import ../share/household { Details }
 import ./account { joined, signed_in }
 import ./documents { attach_stub }
-import ./households { applicant, application_of }
+import ./households { applicant, application_of, apply_early }
 import ./main { play }
 import ./months { february, hand_in_latest }
 import ./office { set_example_bands }
 import ./people { invited }
-import ./reviews { Review, seen_month }
+import ./reviews { Review, caseworker, seen_month }
+import ./history
+import ./results
 
 // This fails if a user can see or change what's another's, or use what's only for staff. It finds
 // each export by itself.
 test "each route keeps users apart" with scenarios {
   set_time_limit(5m)
-  access_test.run(play, set_up_users, [
+  access_test.run(play_with_early_applicants, set_up_users, [
     :shared("/_calls/account/join"),
     :shared("/_calls/reset/*"),
-    // This only works a month later, and takes no household's id. households.tests covers it.
-    :untested("POST /_calls/households/apply_again"),
   ])
+}
+
+fn play_with_early_applicants(scene: fn()) {
+  play(() => {
+    apply_early(access_test.names.map(name => "early-{name}"))
+    scene()
+  })
 }
 
 // These play a scene twice, changing only a secret, and fail if any route then sends an outsider
@@ -30,9 +37,11 @@ test "an applicant can't tell anything about another household" with scenarios {
   set_time_limit(5m)
   two_worlds.run(play, worlds => {
     set_example_bands()
-    (ann, bo) = (applicant("ann"), applicant("bo"))
+    apply_early(["ann", "bo"])
+    (ann, bo) = (signed_in("ann"), signed_in("bo"))
     hers = application_of(ann)
     _ = worlds.secretly(owner: ann, outsiders: [bo, anonymous()], () => {
+      ann.send(Server.households.apply_again(february))
       hand_in_latest(ann, [4321])
       attach_stub(ann)
       ann.post_call(Server.households.update(hers.id, Edit.of(hers.details, Details {
@@ -47,9 +56,45 @@ test "an applicant can't tell anything about another household" with scenarios {
     _ = bo.post_call(Server.reviews.accept(guess))
     _ = bo.post_call(Server.reviews.send_back(guess, "No"))
     _ = bo.get("/documents/{hers.id}/2027-02/1")
+    bo.send(Server.households.apply_again(february))
     hand_in_latest(bo, [10])
     attach_stub(bo)
     bo.send(Server.documents.remove(february, 1))
+  })
+}
+
+test "an applicant can't tell what was decided for another, or why" with scenarios {
+  set_time_limit(5m)
+  is_accepted = each(true, false)
+  two_worlds.run(play, worlds => {
+    set_example_bands()
+    apply_early(["ann", "bo"])
+    (ann, bo, cara) = (signed_in("ann"), signed_in("bo"), caseworker())
+    hand_in_latest(ann, [4321])
+    hand_in_latest(bo, [10])
+    (id, seen) = (application_of(ann).id, seen_month(ann))
+    _ = worlds.secretly_either(
+      owner: ann,
+      outsiders: [bo, anonymous()],
+      () => cara.post_call(Server.reviews.send_back(seen, "We found a second job.")),
+      () => if is_accepted {
+        cara.post_call(Server.reviews.accept(seen))
+      } else {
+        cara.post_call(Server.reviews.send_back(seen, "The stub is blurred."))
+      },
+    )
+
+    // Whether her size is locked would show whether her month was accepted.
+    hers = application_of(ann).details
+    _ = bo.post_call(Server.households.update(id, Edit.of(hers, Details { ..hers, size: 3 })))
+    _ = bo.post_call(Server.reviews.accept(seen))
+    _ = bo.post_call(Server.reviews.send_back(seen, "No"))
+    _ = bo.get("/documents/{id}/2027-01/1")
+    _ = bo.post_call(Server.history.latest(id, 9))
+    _ = bo.post_call(Server.results.for_review(id))
+    bo.send(Server.households.apply_again(february))
+    hand_in_latest(bo, [20])
+    attach_stub(bo)
   })
 }
 
@@ -79,14 +124,17 @@ fn set_up_users(name: Str) -> Customer {
   expect signed_out.post("/_calls/sign_out", "").status() == 204
   ((clerk, _), (leaver, leaver_id)) =
     (invited("clerk-{name}", :caseworker), invited("left-{name}", :caseworker))
-  set_example_bands()
+  early = signed_in("early-{name}")
+  early.send(Server.households.apply_again(february))
   hand_in_latest(user, [700, 800, 900])
   attach_stub(user)
   expect user.get("/documents/{application_of(user).id}/2027-02/1").status() == 200
-  clerk.send(Server.reviews.accept(seen_month(user, 1)))
-  clerk.send(Server.reviews.send_back(seen_month(user, 2), "Is that all, {name}?"))
+  (second, third) = (seen_month(user, 1), seen_month(user, 2))
+  clerk.send(Server.reviews.accept(second))
+  clerk.send(Server.reviews.send_back(third, "Is that all, {name}?"))
+  set_example_bands()
   Customer {
-    people: [user],
+    people: [user, early],
     staff: [copy admin, copy clerk],  // They may see every user's data.
     staff_only: [
       "/_calls/people/*", "/_calls/office/set_bands", "/_calls/reviews/*",

@@ -15,6 +15,16 @@ pub fn applicant(name: Str, size: Int = 2) -> TestClient {
   client
 }
 
+// Has these people apply with January as their last month, so they can apply again for February.
+// They do it in a time zone where it's still February 28, so no time has to pass.
+pub fn apply_early(names: [Text]) {
+  kill()
+  start(["TZ=AOE12"])
+  for name in names { _ = applicant(name) }
+  kill()
+  start(["TZ=UTC0"])
+}
+
 pub fn application_of(client: TestClient) -> Application {
   client.send(Server.results.mine()) else panic("they haven't applied")
 }
