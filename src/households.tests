@@ -98,7 +98,7 @@ test "a size can't be slipped past a caseworker who is about to accept" with sce
 }
 
 // The server is stopped meanwhile, which makes the wait cheap to simulate.
-fn skip_days(days: Int) {
+pub fn skip_days(days: Int) {
   kill()
   wait(24h * days)
   start([])

@@ -1,0 +1,211 @@
+// Two households take generated steps on the real server and in a plain model, which is written
+// from SPEC.md and NOTES.md and shares no code with the calculation. They're compared after each.
+import time { YearMonth }
+import server/scenarios { TestClient }
+import ../share/money { Usd }
+import ../share/periods { Standing }
+import ./account { signed_in }
+import ./households { applicant, application_of, resize, skip_days }
+import ./main { play }
+import ./months { hand_in_month }
+import ./office { set_example_bands }
+import ./reviews { accept_waiting, caseworker, seen_month }
+import ./history
+import ./results
+import ./caseload
+
+type Back = Int where 0 <= it < 4
+type People = Int where 1 <= it <= 8
+
+// With few amounts, periods often tie, and figures often land on a limit or a cent over it.
+table Income | cents: Int {
+  nothing    | 0
+  low        | 100_000
+  middle     | 200_000
+  a_cent_up  | 200_001
+  high       | 600_000
+}
+
+type Step =
+  | hand_in(Back, Income)
+  | hand_in_the_rest(Income)
+  | accept(Back)
+  | accept_all
+  | send_back(Back)
+  | resize_own(People)
+  | resize_by_staff(People)
+  | apply_a_month_later
+
+type Steps = List<(Bool, Step)> where it.size <= 12
+
+type Mark = waiting | returned | accepted
+
+// Months are counted from January of the year 0.
+data Home {
+  size: Int = 2,
+  last: Int = 2027 * 12 + 1,
+  months: Map<Int, (Mark, Int)> = Map(),
+  lines: Int = 1,
+}
+
+fn date_of(month: Int) -> YearMonth { YearMonth { year: month / 12, month: month % 12 + 1 } }
+
+fn Home.mark(self, back: Int) -> Mark? { @months.get(@last - back)?.0 }
+fn Home.cents(self, back: Int) -> Int { @months.get(@last - back)?.1 else panic("it's blank") }
+
+fn Home.set(edit self, back: Int, mark: Mark, cents: Int) {
+  if @months.get(@last - back) != (mark, cents) { @lines += 1 }
+  @months[@last - back] = (mark, cents)
+}
+
+// Takes a step, or returns false if it should be refused.
+fn Home.take_step(edit self, step: Step, newest: Int) -> Bool {
+  match step {
+    :hand_in(back, income) => {
+      if @mark(back) == :accepted { return false }
+      @set(back, :waiting, income.cents)
+    }
+    :hand_in_the_rest(income) => for back in 0..12 {
+      if @mark(back) is none { @set(back, :waiting, income.cents) }
+    }
+    :accept(back) => {
+      if @mark(back) != :waiting { return false }
+      @set(back, :accepted, @cents(back))
+    }
+    :accept_all => for back in 0..12 {
+      if @mark(back) == :waiting { @set(back, :accepted, @cents(back)) }
+    }
+    :send_back(back) => {
+      if @mark(back) is none | some(:returned) { return false }
+      @set(back, :returned, @cents(back))
+    }
+    :resize_own(size) | :resize_by_staff(size) => if size != @size {
+      if step is :resize_own(_) and @best() is not none { return false }
+      @size = size
+      @lines += 1
+    }
+    :apply_a_month_later => {
+      @last = newest
+      @lines += 1
+    }
+  }
+
+  true
+}
+
+fn Home.yearly(self, length: Int) -> Int? {
+  var total = 0
+  for back in 0..length {
+    if @mark(back) != :accepted { return none }
+    total += @cents(back)
+  }
+
+  total * 12 / length
+}
+
+// Returns the period's length and its yearly figure.
+fn Home.best(self) -> (Int, Int)? {
+  var best: (Int, Int)? = none
+  for length in [1, 3, 12] {
+    yearly = @yearly(length) else continue
+    if best is some((_, lowest)) and lowest <= yearly { continue }
+    best = (length, yearly)
+  }
+
+  best
+}
+
+// By the example bands, in dollars.
+fn Home.help(self) -> Int? {
+  (_, yearly) = try @best()
+  (listed, extra) = (min(@size, 6), max(@size - 6, 0))
+  for (help, step, per_extra) in [(900, 4000, 4000), (600, 6000, 5000), (350, 8000, 6000)] {
+    if yearly <= (step * (listed + 2) + per_extra * extra) * 100 { return help }
+  }
+
+  none
+}
+
+fn Home.dates(self, length: Int, marks: [Mark?]) -> List<YearMonth> {
+  var dates = List<YearMonth>()
+  for back in 0..length {
+    if marks.has(@mark(back)) { dates.push(date_of(@last - back)) }
+  }
+
+  dates
+}
+
+fn send(step: Step, owner: TestClient, staff: TestClient, newest: Int) {
+  match step {
+    :hand_in(back, income) => hand_in_month(owner, back, Usd.units(income.cents))
+    :hand_in_the_rest(income) => for back, month in application_of(owner).months {
+      if month.standing is :blank { hand_in_month(owner, back, Usd.units(income.cents)) }
+    }
+    :accept(back) => staff.send(Server.reviews.accept(seen_month(owner, back)))
+    :accept_all => accept_waiting(staff, owner)
+    :send_back(back) => staff.send(Server.reviews.send_back(seen_month(owner, back), "Why?"))
+    :resize_own(size) => resize(owner, owner, size)
+    :resize_by_staff(size) => resize(staff, owner, size)
+    :apply_a_month_later => owner.send(Server.households.apply_again(date_of(newest)))
+  }
+}
+
+fn compare(home: Home, owner: TestClient, staff: TestClient) {
+  shown = application_of(owner)
+  assessment = shown.assessment
+  expect shown.details.size == home.size and shown.months[0].date == date_of(home.last)
+  for i, length in [1, 3, 12] {
+    expect assessment.periods[i].yearly?.units == home.yearly(length)
+    expect assessment.periods[i].missing == home.dates(length, [none, some(:returned)])
+    expect assessment.periods[i].waiting == home.dates(length, [some(:waiting)])
+  }
+
+  expect assessment.best.map(best => (best.period.months, best.yearly.units)) == home.best()
+  expect assessment.outcome.award()?.help.units == home.help().map(dollars => dollars * 100)
+  expect owner.send(Server.history.latest(shown.id, 999)).size == home.lines
+
+  expect staff.send(Server.results.for_review(shown.id)).application == shown
+  listed = staff.send(Server.caseload.list()).filter(summary => summary.id == shown.id)
+  expect listed.map(it => (it.help?.units, it.waiting))
+    == [(home.help().map(dollars => dollars * 100), home.dates(12, [some(:waiting)]).size)]
+}
+
+fn play_steps(steps: [(Bool, Step)]) {
+  play(() => {
+    set_example_bands()
+    var owners = [applicant("ann"), applicant("bo")], staff = caseworker()
+    var homes = [Home {}, Home {}], newest = Home {}.last
+    for (is_bo, step) in steps {
+      if step is :apply_a_month_later {
+        skip_days(31)
+        newest += 1
+        owners = [signed_in("ann"), signed_in("bo")]
+        staff = signed_in("cara")
+      }
+
+      who = if is_bo { 1 } else { 0 }
+      if homes[who].take_step(step, newest) {
+        send(step, owners[who], staff, newest)
+      } else {
+        expect send(step, owners[who], staff, newest) fails e and e.kind is :invalid
+      }
+
+      for i, home in homes { compare(home, owners[i], staff) }
+    }
+  })
+}
+
+test "the server agrees with a plain model" (steps: Steps) with scenarios {
+  set_time_limit(5m)
+  play_steps(steps)
+}
+
+// Generated steps seldom get this far.
+test "a whole year agrees with the model, as it's reopened and moves on" with scenarios {
+  year: List<Step> = [
+    :hand_in(0, :high), :hand_in(1, :a_cent_up), :hand_in_the_rest(:low), :accept_all,
+    :resize_own(7), :send_back(3), :accept(3), :hand_in(3, :nothing), :accept(3),
+    :apply_a_month_later, :resize_own(1), :hand_in(0, :middle), :accept(0), :resize_by_staff(8),
+  ]
+  play_steps(year.flat_map(step => [(false, step), (true, Step.hand_in(0, :middle))]))
+}
