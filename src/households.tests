@@ -1,3 +1,4 @@
+import tasks
 import test_tabs { css, open_tab }
 import server/scenarios { TestClient, anonymous, kill, start, wait }
 import ./account { join_by_form, joined, signed_in }
@@ -94,6 +95,25 @@ test "a size can't be slipped past a caseworker who is about to accept" with sce
     seen = seen_month(ann)
     resize(ann, ann, 12)
     expect caseworker().send(Server.reviews.accept(seen)) fails e and e.code == "changed_elsewhere"
+  })
+}
+
+test "of an acceptance and a new size at once, just one is saved" with scenarios {
+  play(() => {
+    (ann, cara) = (applicant("ann"), caseworker())
+    hand_in_latest(ann, [1500])
+    (seen, shown) = (seen_month(ann), application_of(ann))
+    change = Edit.of(shown.details, Details { ..shown.details, size: 12 })
+    simulate(only: [], () => {
+      is_saved = tasks.map_index(2, i => match i {
+        0 => cara.post_call(Server.reviews.accept(seen)).status() == 200
+        else => ann.post_call(Server.households.update(shown.id, change)).status() == 200
+      })
+
+      after = application_of(ann)
+      expect is_saved == [after.months[0].is_accepted(), after.details.size == 12]
+      expect is_saved[0] != is_saved[1]
+    })
   })
 }
 
