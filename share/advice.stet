@@ -72,6 +72,7 @@ pub proof fn nobody_stops_too_soon(
     prove shown.period == best.period
     prove completes(months, later, best.period)
     if shown.missing.is_empty() {
+      // That period counts already, so its figure stays as it is.
       prove shown.waiting.is_empty()
       prove shown.yearly is not none
       prove every i in 0..best.period.months { later[i] == standings(months)[i] }

@@ -3,7 +3,6 @@
 import time { YearMonth }
 import server/scenarios { TestClient }
 import ../share/money { Usd }
-import ../share/periods { Standing }
 import ./account { signed_in }
 import ./households { applicant, application_of, resize, skip_days }
 import ./main { play }

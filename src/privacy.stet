@@ -4,7 +4,6 @@
 import calls { Edit, Seen }
 import time { YearMonth }
 import server/backend { Now, ServerZone, Tx, User }
-import ../share/month { Reason }
 import ../share/household { Details }
 import ../share/month { Reason, Report }
 import ./caseload
@@ -14,7 +13,7 @@ import ./households
 import ./months
 import ./results
 import ./reviews { Review }
-import ./reviews { Review }
+import ./roles { Role }
 import ./state { State }
 
 type Outcome<T, E> = replied(T) | refused(E)
@@ -38,7 +37,7 @@ spec fn is_filed(db: State) -> Bool {
 
 // Other households may be there or not, with any details, months, decisions, documents and history.
 spec fn look_alike(user: User, one: State, other: State) -> Bool {
-  user.role == 0
+  user.role == Role.applicant.rank()
     and is_filed(one)
     and is_filed(other)
     and identical(one.bands, other.bands)
@@ -112,7 +111,8 @@ pub fn anothers_history_is_alike(
   proof_only(if look_alike(user, one, other) and id != user.id { identical(first, second) })
 }
 
-// Each mutation that an applicant might send about a household, their own or another's.
+// Each mutation that an applicant might send about a household, their own or another's. An upload
+// goes through the library, so it's left to access.tests.
 pub type Change =
   | apply(Details)
   | update(id: Text, change: Edit<Details>)
@@ -155,9 +155,10 @@ pub fn a_change_is_alike(
     and tx.role == user.role
   first = outcome(() => reply_to(user, edit one, edit tx, zone, sent))
   second = outcome(() => reply_to(user, edit other, edit other_tx, zone, sent))
+  prove if is_alike { identical(first, second) } by { cases sent }
+  prove if is_alike and first is :replied(_) { look_alike(user, one, other) } by { cases sent }
 
-  // A change that's saved leaves them alike, so it hasn't copied anything into the applicant's
-  // rows.
+  // A saved change leaves them alike, so it hasn't copied another's data into the applicant's rows.
   proof_only(
     if is_alike {
       identical(first, second) and (first is :refused(_) or look_alike(user, one, other))
