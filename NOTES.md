@@ -22,20 +22,21 @@ The result:
 - The lowest yearly figure decides the band, and a tie goes to the shorter period.
 - A lower yearly figure never gets less help, and having another month accepted never makes the figure higher.
 - For each period that doesn't count yet, the applicant is told exactly which months it's missing.
+- Nobody is told that nothing more is needed while another of their twelve months could get them more help.
 
 The records:
 - A caseworker never changes an amount, and decides only on what they were shown.
 - An accepted month and its documents stay as they are, unless a caseworker returns it.
-- A returned month always says why.
-- Only the twelve months of the application can be handed in or decided, and all of them have ended.
+- A returned month always says why, and stays as it is until it's handed in again.
+- Only the twelve months of the application can be handed in, decided or given documents, and all of them have ended.
+- An application's last month never moves back.
 - Once a household has a result, only a caseworker can change its size.
-- Every change to a household's details or to a month's income or status is in its history, which is never rewritten.
+- Every change to a household's details or to a month's income or status has its own line in the history, which says who made it and when. No line tells of something that didn't happen, and none is ever rewritten.
 
 ## Other rules
 - An account has one household.
 - A yearly figure that's exactly on a band's limit is inside that band.
 - An applicant can correct a month while it waits, or hand a returned one in again, even unchanged. It can't be made blank again.
-- A returned month can't be accepted until it's handed in again.
 - A period that doesn't count yet says how much its missing months could add up to and still reach the next better band. That supposes that its waiting months are accepted as they are.
 - Applying again replaces the result, even if the new one is lower, and the applicant is asked first. Months that are still among the twelve keep their status.
 - Documents are optional. A month takes up to ten photos or PDFs of 10 MB each, and an account up to 500 MB or 1,000 files. They're saved as they're added, even if the form is then canceled.

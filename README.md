@@ -9,28 +9,41 @@ That needs Node 22.15 or later. Open http://127.0.0.1:8081, sign in, set the **I
 share/ works out a result, beginning with periods.stet. src/ is the server: state.stet has what's saved, rules.stet what no change may break, and access.stet who may see what. site/ is the page. To check it all, run `stet prove --thorough` and `stet test --thorough --scripts`.
 
 ## What's proved
-Of the calculation, for any twelve months:
+Of the calculation, for any twelve months and any bands that can be saved (share/):
 - A period counts exactly when all its months are accepted, so a blank month is never part of a result. Its yearly figure is its total times 12, 4 or 1.
 - The lowest figure is chosen, and a tie goes to the shorter period. Another accepted month never raises it.
-- The help is that of the first band whose limit the figure is within. If each band gives less than the one before, a lower figure never gets less.
-- A period's missing months are exactly its blank and returned ones.
+- The help is that of the first band whose limit, for the household's size, the figure is within. A lower figure or a larger household never gets less.
+- A result has each of the three periods once, with its own figure. Its missing months are exactly its blank and returned ones, and its waiting months exactly those that wait.
+- Once there's a result, the room that a period's missing months are given is exact to the cent. If its waiting months are accepted as they are, staying within the room gets at least the help that was held out. Going over it, or completing a period that was given none, gains nothing by that period.
+- The advice is only that nothing more is needed if no amounts for the rest of the twelve months could get more help. That says nothing about applying again.
 
-Fetching a household's twelve months and size for that, and working out a band's limit for its size, are only tested.
+Of what the server works out and saves (the claims in src/):
+- What an applicant or a caseworker is sent about a household comes from its own saved size and twelve months, latest first, and the saved bands. Each month has its saved amount, status and reason. The office's list has the same yearly figure and help, though its order and that it misses nobody are only tested.
+- The details and the amounts that are saved are the ones that were sent.
+- A decision only goes through if the household's size and those months' amounts, notes and statuses are still as the caseworker saw them, and it changes no other month. That their documents are still the same, and that Accept accepts and Return returns, are only tested.
+- Someone who hasn't applied can apply, and an applicant can read their household and hand in any of its months that isn't accepted, from a screen that's up to date. That other valid requests go through is only tested.
 
-Of every change that the server can save:
+Of every change that the server can save (src/rules.stet):
 - Only its applicant applies for a household, sets a month's amount or changes its documents.
-- Only a caseworker or an admin accepts or returns a month, and never their own. Only an admin sets the bands.
-- An accepted month and its documents don't change until it's returned, and no month outside the application is handed in or decided.
+- Only a caseworker or an admin accepts or returns a month, and never their own.
+- Only an admin sets the bands. There are one to eight, each with higher limits and less help than the one before.
+- An accepted month and its documents don't change until it's returned, and a returned month isn't decided until it's handed in again.
+- No month outside the application is handed in, decided or given documents, and an application's last month never moves back.
 - Nobody changes the size of their own household while its last month is accepted.
+- Each change to a household or to a month's income or status adds a line to the history, which says what changed, who changed it and when. No line is added for something that didn't happen, and none is rewritten. That no line comes twice is only tested.
 
-That the right person's change does go through is only tested.
+These rules are about changes, so they say nothing of rows that another release saved.
 
-Of privacy: a query can only look inside a household's details, months, documents or history through one function, which opens them for an applicant only if they're theirs. That nothing leaks another way, as by a count or a refusal, is only tested.
+Of privacy (src/privacy.stet):
+- A query can only look inside a household's details, months, documents or history through one function, which opens them just for their applicant and for staff.
+- No other household makes any difference to the reply or the refusal that an applicant gets when they read their own household or ask for a case, the office's list or another's history. Nor does it when they apply, apply again, change details, hand in a month, remove a document or try to decide on a month. The lines in their own history are all their household's.
+
+That trusts sign-in to say who is calling, and says nothing of how long a reply takes. Uploads, downloads, the spreadsheet, the accounts' routes and any export that's added later are only tested for leaks, by src/access.tests.
 
 ## What isn't proved
-These are checked on every save: each band gives less help than the one before, an application's months have ended (to within a day, for time zones), and the history gains a line for each change to a household or its income and is never rewritten.
+These are checked on every save: an application's months have ended (to within a day, for time zones), and only staff set someone else's name.
 
-The rest is only tested. That includes all that the page shows, how much room the missing months have, the refusal of a decision from an out-of-date screen, people acting at once, lost replies and crashes, the spreadsheet, and the mail.
+The rest is only tested. That includes all that the page shows and how it words the advice, which month an application ends with, people acting at once, lost replies and crashes, the spreadsheet, and the mail. src/model.tests also compares the running server with a plain model, on generated steps.
 
 ## Limits
 - The office's list is worked out whole and paged in the browser. With 1,000 households that took 23 ms and 210 KB. Past a few thousand, page it on the server.
