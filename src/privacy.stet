@@ -155,7 +155,15 @@ pub fn a_change_is_alike(
     and tx.role == user.role
   first = outcome(() => reply_to(user, edit one, edit tx, zone, sent))
   second = outcome(() => reply_to(user, edit other, edit other_tx, zone, sent))
+  prove if is_alike and sent is :update(_, _) { identical(first, second) }
+  prove if is_alike and sent is :hand_in(_, _) { identical(first, second) }
+  prove if is_alike and sent is :accept(_) | :send_back(_, _) { identical(first, second) }
   prove if is_alike { identical(first, second) } by { cases sent }
+  prove if is_alike and first is :replied(_) { is_filed(one) and is_filed(other) } by { cases sent }
+  prove if is_alike and first is :replied(_) and sent is :hand_in(_, _) {
+    look_alike(user, one, other)
+  }
+
   prove if is_alike and first is :replied(_) { look_alike(user, one, other) } by { cases sent }
 
   // A saved change leaves them alike, so it hasn't copied another's data into the applicant's rows.
