@@ -9,11 +9,11 @@ with scenarios
 
 const pdf = "%PDF-1.4 A pay stub"
 
-pub fn attach_stub(client: TestClient, contents: Str = pdf) {
+pub fn attach_stub(client: TestClient, contents: [u8] = pdf.bytes, name: Str = "stub.pdf") {
   file = calls.Upload<10_000_000> {
-    client_file_name: "stub.pdf",
+    client_file_name: name,
     client_content_type: "application/pdf",
-    bytes: contents.bytes,
+    bytes: contents,
   }
 
   client.send(Server.documents.attach(february, file))
@@ -57,6 +57,21 @@ test "only photos and PDFs are taken, and only ten for a month" {
     expect attach_stub(ann, "<script>") fails e and e.message == "Choose a photo or a PDF."
     for _ in 0..10 { attach_stub(ann) }
     expect attach_stub(ann) fails e and e.message == "A month can have up to 10 documents."
+  })
+}
+
+// Returns the name that a caseworker's browser would save the owner's first document under.
+fn saved_as(owner: TestClient) -> Text {
+  reply = caseworker().get("/documents/{application_of(owner).id}/2027-02/1")
+  disposition = reply.header("content-disposition")
+  Text(disposition.cut_text("filename*=UTF-8''").1 else panic("it has no name"))
+}
+
+test "a program that begins like a PDF doesn't reach a caseworker as a program" {
+  play(() => {
+    ann = applicant("ann")
+    attach_stub(ann, "%PDF-1.4\r\nstart calc.exe", name: "stub.pdf.bat")
+    expect saved_as(ann) == "stub.pdf.bat.pdf"
   })
 }
 
