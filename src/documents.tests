@@ -1,3 +1,4 @@
+import codec
 import test_tabs { css }
 import server/scenarios { TestClient, anonymous, kill, start, wait }
 import ./households { applicant, application_of }
@@ -72,6 +73,45 @@ test "a program that begins like a PDF doesn't reach a caseworker as a program" 
     ann = applicant("ann")
     attach_stub(ann, "%PDF-1.4\r\nstart calc.exe", name: "stub.pdf.bat")
     expect saved_as(ann) == "stub.pdf.bat.pdf"
+  })
+}
+
+type Kind = pdf | png | jpeg | gif | webp
+
+table first_bytes(kind: Kind) -> Str {
+  :pdf  => "255044462d312e34"
+  :png  => "89504e470d0a1a0a0000000d49484452"
+  :jpeg => "ffd8ffe000104a464946"
+  :gif  => "474946383961"
+  :webp => "524946462400000057454250565038"
+}
+
+table NamePart | text: Str {
+  word         | "Stub"
+  accented     | "né"
+  pdf          | ".pdf"
+  capitals     | ".PDF"
+  png          | ".png"
+  jpg          | ".jpg"
+  program      | ".exe"
+  page         | ".html"
+  dot          | "."
+  space        | " "
+  semicolon    | ";"
+  reversal     | "\u{202e}"
+  long         | "a name that goes on and on, so that a few of them come to more than a file's name may have"
+}
+
+test "whatever a document is called, it's saved as the kind of file that it is" (
+  kind: Kind,
+  parts: List<NamePart>,
+) {
+  play(() => {
+    ann = applicant("ann")
+    contents = codec.from_hex(first_bytes(kind)) else panic("that's hex")
+    attach_stub(ann, contents, name: "a{parts.map(part => part.text).join("")}")
+    ending = saved_as(ann).lower_ascii().cut_last('.').1
+    expect ending == kind.name or (kind is :jpeg and ending == "jpg")
   })
 }
 
