@@ -10,6 +10,16 @@ import ./state { Document, State, database }
 
 const max_per_month = 10
 
+// The kinds of file that are taken, and how the name of each should end.
+table ending_for(media_type: Str) -> Str? {
+  "application/pdf" => ".pdf"
+  "image/jpeg"      => ".jpg"
+  "image/png"       => ".png"
+  "image/gif"       => ".gif"
+  "image/webp"      => ".webp"
+  else              => none
+}
+
 export mutation attach(
   _user: User,
   date: YearMonth,
@@ -25,10 +35,7 @@ data NewDocument { date: YearMonth, file: calls.Upload<10_000_000> }
 NewDocument is backend_uploads.Change {
   fn save(self, user: User, edit db: State, edit tx: Tx, file: SavedFile) {
     var folder = access.folder_to_change(db, user, tx, @date)
-    if not file.is_picture() and file.media_type != "application/pdf" {
-      fail calls.invalid("Choose a photo or a PDF.")
-    }
-
+    if ending_for(file.media_type) is none { fail calls.invalid("Choose a photo or a PDF.") }
     if folder.documents.size >= max_per_month {
       fail calls.invalid("A month can have up to {max_per_month} documents.")
     }
@@ -62,7 +69,16 @@ pub fn send(
     edit out,
     (db, user) => {
       documents = access.folder(db, user, household, date).documents
-      documents.first_where(document => document.id == id)?.file else fail calls.not_found()
+      file = documents.first_where(document => document.id == id)?.file else fail calls.not_found()
+      SavedFile { ..file, name: name_to_save_as(file) }
     },
   )
+}
+
+// A computer opens a download by how its name ends. The applicant chose the name, and a script can
+// begin like a PDF.
+fn name_to_save_as(file: SavedFile) -> Text {
+  ending = ending_for(file.media_type) else panic("no other kind is taken")
+  name = file.name.first_bytes(200)  // A name that's too long for a disk might lose its ending.
+  if name.lower_ascii().ends_with(ending) { name } else { "{name}{ending}" }
 }

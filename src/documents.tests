@@ -68,6 +68,14 @@ fn saved_as(owner: TestClient) -> Text {
   Text(disposition.cut_text("filename*=UTF-8''").1 else panic("it has no name"))
 }
 
+test "a document with a fitting name keeps it" {
+  play(() => {
+    ann = applicant("ann")
+    attach_stub(ann, name: "February.PDF")
+    expect saved_as(ann) == "February.PDF"
+  })
+}
+
 test "a program that begins like a PDF doesn't reach a caseworker as a program" {
   play(() => {
     ann = applicant("ann")
