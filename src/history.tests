@@ -42,3 +42,14 @@ test "a long history is shown a hundred lines at a time" {
     expect tab.count(css(".history li")) == 101 and not tab.is_visible("Show older")
   })
 }
+
+test "one applicant can't fill the server with history" {
+  set_time_limit(5m)
+  play(() => {
+    ann = applicant("ann")
+    for i in 1..200 { resize(ann, ann, 3 + i % 2) }
+    expect resize(ann, ann, 5) fails e and e.message.contains("Try again tomorrow")
+    expect hand_in_latest(ann, [700]) fails e and e.message.contains("Try again tomorrow")
+    expect ann.send(Server.history.latest(application_of(ann).id, 999)).size == 200
+  })
+}
