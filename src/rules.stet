@@ -190,6 +190,23 @@ fn guard_history(before: State, after: State, edit tx: saved_state.Tx) {
   kept_recorded =
     tx.keeps_rule("each change to a household or a month has its own line of history", is_recorded)
   proved require kept_recorded
+
+  // Anyone can join, and no line is ever removed. Nobody can apply more than once a month.
+  is_paced = after.events.all_changes(before.events, ((id, number), _, row) => {
+    id != tx.user_id
+      or inside(row)?.what is some(:applied(_, _))
+      or not is_one_too_many(after, id, number, tx.now)
+  })
+
+  kept_pace = tx.keeps_rule("an applicant can't add to their history without limit", is_paced)
+  proved require kept_pace
+}
+
+// Whether a day's worth of lines came before this one in under a day.
+pub fn is_one_too_many(db: State, id: Str, number: Int, now: Moment) -> Bool {
+  number > max_lines_a_day
+    and inside(db.events.get((id, number - max_lines_a_day))) is some(earlier)
+    and now - earlier.at < 24h
 }
 
 fn line_for_household(was: Household?, now: Household) -> Happening {

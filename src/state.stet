@@ -47,6 +47,9 @@ pub data Folder { documents: List<Document> = [], last_id: Int = 0 }
 
 pub data Event { at: Moment, user_id: Text, what: Happening }
 
+// Twelve months that are each returned five times, and then accepted, take 144.
+pub const max_lines_a_day = 200
+
 // A household's id is its applicant's user id, and that's the owner of each of its private rows.
 pub type State {
   pub names: store.Table<Text, UserName> = store.Table(),  // by user id

@@ -258,3 +258,27 @@ test "each change to a household or a month has its own line of history" {
     :returned(last, "Why"),
   ]) is none
 }
+
+// Has `who` resize Ann's household, when her history has this many lines, all of that age.
+fn broken_by_resizing(who: Str, lines: Int, age: Duration) -> Text? {
+  var before = State {}
+  put_household(edit before, "ann")
+  for _ in 0..lines {
+    tell(edit before, "ann", "ann", :changed_details(details_for(2)), at: now - age)
+  }
+
+  var after = copy before
+  var tx = saved_state.fake_tx(who, now, role_of(who).rank())
+  put_household(edit after, "ann", size: 5)
+  tell(edit after, "ann", who, :changed_details(details_for(5)))
+  saved_state.run_rules(before, after, edit tx)
+  tx.broken_rule.map(rule => "{rule.text()}")
+}
+
+test "an applicant can't add to their history without limit" {
+  expect broken_by_resizing("ann", each(200, 500), each(0s, 24h - 1ms))
+    == "an applicant can't add to their history without limit"
+  expect broken_by_resizing("ann", 199, 0s) is none
+  expect broken_by_resizing("ann", 200, 24h) is none
+  expect broken_by_resizing("cara", 200, 0s) is none
+}
