@@ -32,6 +32,7 @@ The records:
 - An application's last month never moves back.
 - Once a household has a result, only a caseworker can change its size.
 - Every change to a household's details or to a month's income or status has its own line in the history, which says who made it and when. No line tells of something that didn't happen, and none is ever rewritten.
+- Once a household's history has gained 200 lines in 24 hours, its applicant has to wait to hand in a month or change its details. Caseworkers don't.
 
 ## Other rules
 - An account has one household.

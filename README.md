@@ -21,7 +21,7 @@ Of what the server works out and saves (the claims in src/):
 - What an applicant or a caseworker is sent about a household comes from its own saved size and twelve months, latest first, and the saved bands. Each month has its saved amount, status and reason. The office's list has the same yearly figure and help, though its order and that it misses nobody are only tested.
 - The details and the amounts that are saved are the ones that were sent.
 - A decision only goes through if the household's size and those months' amounts, notes and statuses are still as the caseworker saw them, and it changes no other month. That their documents are still the same, and that Accept accepts and Return returns, are only tested.
-- Someone who hasn't applied can apply, and an applicant can read their household and hand in any of its months that isn't accepted, from a screen that's up to date. That other valid requests go through is only tested.
+- Someone who hasn't applied can apply, and an applicant can read their household and hand in any of its months that isn't accepted, from a screen that's up to date and within the daily limit below. That other valid requests go through is only tested.
 
 Of every change that the server can save (src/rules.stet):
 - Only its applicant applies for a household, sets a month's amount or changes its documents.
@@ -31,6 +31,7 @@ Of every change that the server can save (src/rules.stet):
 - No month outside the application is handed in, decided or given documents, and an application's last month never moves back.
 - Nobody changes the size of their own household while its last month is accepted.
 - Each change to a household or to a month's income or status adds a line to the history, which says what changed, who changed it and when. No line is added for something that didn't happen, and none is rewritten. That no line comes twice is only tested.
+- An applicant can't hand in a month or change their details while their history has gained 200 lines in the last 24 hours.
 
 These rules are about changes, so they say nothing of rows that another release saved.
 

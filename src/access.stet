@@ -5,7 +5,7 @@ import time { YearMonth }
 import server/backend { Tx, User }
 import server/private_rows { Private }
 import ./roles { Role }
-import ./state { Entry, Event, Folder, Household, State }
+import ./state { Entry, Event, Folder, Household, State, max_lines_a_day }
 
 pub fn is_staff(user: User) -> Bool { user.role >= Role.caseworker.rank() }
 
@@ -28,8 +28,11 @@ pub fn open<T>(user: User, stored: Private<T>) -> read T? {
 // Whether the rows under this id belong to that user. A rule lets no others be saved.
 pub spec fn owns_rows(db: State, id: Str) -> Bool {
   (if db.households.row(id) is some(household) { household.owner == id })
-    and every date: YearMonth {
+    and (every date: YearMonth {
       if db.entries.row((id, date)) is some(entry) { entry.owner == id }
+    })
+    and every number: Int {
+      if db.events.row((id, number)) is some(event) { event.owner == id }
     }
 }
 
@@ -113,6 +116,18 @@ pub fn events(db: State, user: User, id: Str, count: Size) -> List<(Int, Event)>
   _ = household(db, user, id)
   rows = db.events.all().under(id).reversed().limit(count).to_list()
   rows.filter_map(((key, stored)) => (key.1, copy try open(user, stored)))
+}
+
+// Each change is kept forever in the history, so an applicant may only make so many in a day.
+pub fn check_may_add_line(db: State, user: User, tx: Tx, id: Str) {
+  if id != tx.user_id { return }
+  number = db.events.count_under(id) + 1 - max_lines_a_day
+  if number < 1 { return }
+  stored = db.events.get((id, number)) else return
+  earlier = open(user, stored) else fail calls.not_found(no_household)
+  if tx.now - earlier.at < 24h {
+    fail calls.invalid("Your household has had too many changes in one day. Try again tomorrow.")
+  }
 }
 
 fn check_covers(applied: Household, date: YearMonth) {

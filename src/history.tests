@@ -1,6 +1,7 @@
 import test_tabs { css }
 import server/scenarios
-import ./households { applicant, application_of, resize }
+import ./account { signed_in }
+import ./households { applicant, application_of, resize, skip_days }
 import ./main { play }
 import ./months { hand_in_latest }
 import ./reviews { accept_waiting, caseworker, seen_month }
@@ -51,5 +52,28 @@ test "one applicant can't fill the server with history" {
     expect resize(ann, ann, 5) fails e and e.message.contains("Try again tomorrow")
     expect hand_in_latest(ann, [700]) fails e and e.message.contains("Try again tomorrow")
     expect ann.send(Server.history.latest(application_of(ann).id, 999)).size == 200
+
+    // That holds up nobody else, and only lasts a day.
+    hand_in_latest(applicant("bo"), [700])
+    resize(caseworker(), ann, 5)
+    skip_days(1)
+    hand_in_latest(signed_in("ann"), [700])
+  })
+}
+
+test "a whole year can be returned five times and then accepted, all in one day" {
+  set_time_limit(5m)
+  play(() => {
+    (ann, cara) = (applicant("ann"), caseworker())
+    for _ in 0..5 {
+      hand_in_latest(ann, [700; 12])
+      for back in 0..12 {
+        cara.send(Server.reviews.send_back(seen_month(ann, back), "Why?"))
+      }
+    }
+
+    hand_in_latest(ann, [700; 12])
+    accept_waiting(cara, ann)
+    expect application_of(ann).months.all(month => month.is_accepted())
   })
 }

@@ -108,12 +108,19 @@ export mutation hand_in(
 
   claim db.entries.differs_only_at(old db.entries, key)
 
-  // An applicant can always hand in one of their twelve months that isn't accepted.
+  // An applicant can always hand in one of their twelve months that isn't accepted, unless the
+  // day's changes are used up.
   claim if user.id == tx.user_id
       and access.owns_rows(old db, user.id)
       and inside(old db.households.row(user.id)) is some(household)
       and household.covers(date)
       and was?.status != :accepted
+      and not state.is_one_too_many(
+        old db,
+        user.id,
+        (old db).events.count_under(user.id) + 1,
+        tx.now,
+      )
       and change.over(was?.report) returns some(_) {
     succeeds
   }
@@ -125,6 +132,7 @@ export mutation hand_in(
   // Saving the form as it was mustn't cost the month its place in the queue.
   if saved is some(entry) and entry.status is :waiting and entry.report == report { return report }
 
+  access.check_may_add_line(db, user, tx, tx.user_id)
   revision = (saved?.revision else 0) + 1
   handed_in = Entry { report, status: :waiting, handed_in_at: tx.now, revision }
   db.entries.put((tx.user_id, date), Private(tx.user_id, handed_in))

@@ -14,7 +14,7 @@ import ./months
 import ./results
 import ./reviews { Review }
 import ./roles { Role }
-import ./state { State }
+import ./state { State, inside }
 
 type Outcome<T, E> = replied(T) | refused(E)
 
@@ -33,6 +33,9 @@ spec fn is_filed(db: State) -> Bool {
     and (every key: (Text, YearMonth) {
       if db.folders.row(key) is some(row) { row.owner == key.0 }
     })
+    and (every key: (Text, Int) {
+      if db.events.row(key) is some(row) { row.owner == key.0 }
+    })
 }
 
 // Other households may be there or not, with any details, months, decisions, documents and history.
@@ -43,6 +46,10 @@ spec fn look_alike(user: User, one: State, other: State) -> Bool {
     and identical(one.bands, other.bands)
     and identical(one.names.row(user.id), other.names.row(user.id))
     and identical(one.households.row(user.id), other.households.row(user.id))
+    and one.events.count_in(:under(user.id)) == other.events.count_in(:under(user.id))
+    and (every number: Int {
+      inside(one.events.row((user.id, number))) == inside(other.events.row((user.id, number)))
+    })
     and every date: YearMonth {
       identical(one.entries.row((user.id, date)), other.entries.row((user.id, date)))
         and identical(one.folders.row((user.id, date)), other.folders.row((user.id, date)))
