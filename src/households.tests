@@ -117,6 +117,24 @@ test "of an acceptance and a new size at once, just one is saved" with scenarios
   })
 }
 
+// The server keeps each reply for a day, in case the page has to ask again.
+test "one account can't fill the server with replies to saves that change nothing" with scenarios {
+  set_time_limit(5m)
+  play(() => {
+    ann = applicant("ann")
+    shown = application_of(ann)
+    same = Server.households.update(shown.id, Edit.of(shown.details, shown.details))
+    var saved = 0
+    while saved < 6000
+        and ann.with_header("idempotency-key", "try-{saved}").post_call(same).status() == 200 {
+      saved += 1
+    }
+
+    expect 4990 <= saved <= 5000
+    hand_in_latest(applicant("bo"), [700])
+  })
+}
+
 // The server is stopped meanwhile, which makes the wait cheap to simulate.
 pub fn skip_days(days: Int) {
   kill()
