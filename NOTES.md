@@ -42,6 +42,7 @@ The records:
 - Applying again replaces the result, even if the new one is lower, and the applicant is asked first. Months that are still among the twelve keep their status.
 - Documents are optional. A month takes up to ten photos or PDFs of 10 MB each, and an account up to 500 MB or 1,000 files. They're saved as they're added, even if the form is then canceled.
 - A downloaded document's name always ends as its kind should, so a PDF that was called stub.bat is saved as stub.bat.pdf.
+- An account can save up to 5,000 times in a day.
 - Ten minutes after a caseworker's first decision, the applicant gets one mail for all of them. It has no figures or reasons.
 - There are one to eight bands. Each has higher limits and gives less help than the one before, and its limit never falls as a household grows.
 - Disabling an account stops its sign-in and its mail. Its household and its result stay in the office's list.

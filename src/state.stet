@@ -75,4 +75,7 @@ pub const store_options: saved_state.Options = saved_state.Options {
   },
   // Anyone can join, so nobody may fill the disk.
   files: attachments.Options { max_bytes_per_owner: 500_000_000, max_files_per_owner: 1000 },
+  // Nor the memory, where each save's reply is kept for a day. This lets a caseworker save every
+  // six seconds for eight hours.
+  max_idempotency_keys_per_caller: 5000,
 }
