@@ -4,7 +4,7 @@ import test_tabs { BrowserTab, css }
 import server/scenarios { TestClient, wait }
 import ../share/month { Report }
 import ../share/household { Details }
-import ./households { applicant, application_of }
+import ./households { applicant, application_of, resize }
 import ./main { play }
 import ./months { february, hand_in_latest, month_of }
 import ./office { set_example_bands }
@@ -208,6 +208,26 @@ test "Accept all is refused if an amount changes behind its question" with test_
     tab.click("Accept them")
     expect tab.has_text(css("body"), "changed since") and month_of(ann).is_waiting()
   })
+}
+
+test "Accept all is stopped once if the size has changed on the screen" with test_tabs {
+  play(() => {
+    set_example_bands()
+    ann = applicant("ann")
+    hand_in_latest(ann, [2500, 2500])
+    tab = open_case(caseworker(), ann)
+    resize(ann, ann, 12)
+    wait(3s)
+    press_accept_all(tab)
+    expect tab.has_text(css("body"), "has changed since") and month_of(ann).is_waiting()
+    press_accept_all(tab)
+    expect tab.texts(css(".verdict h2")) == ["$900 Band 1"]
+  })
+}
+
+fn press_accept_all(tab: BrowserTab) {
+  tab.click(css(".to-review > .row button"))
+  tab.click("Accept them")
 }
 
 test "an applicant can't open a case, and a caseworker has no buttons on their own" with test_tabs {
