@@ -4,9 +4,10 @@ import test_tabs { BrowserTab, css }
 import server/scenarios { TestClient, wait }
 import ../share/month { Report }
 import ../share/household { Details }
+import ./documents { attach_stub }
 import ./households { applicant, application_of, resize }
 import ./main { play }
-import ./months { february, hand_in_latest, month_of }
+import ./months { february, hand_in_latest, hand_in_month, month_of }
 import ./office { set_example_bands }
 import ./people { invited }
 
@@ -228,6 +229,74 @@ test "Accept all is stopped once if the size has changed on the screen" with tes
 fn press_accept_all(tab: BrowserTab) {
   tab.click(css(".to-review > .row button"))
   tab.click("Accept them")
+}
+
+type Switch = size | amount | note | document
+type Button = accept | accept_all | send_back
+
+fn make_switch(ann: TestClient, switch: Switch) {
+  match switch {
+    :size => resize(ann, ann, 12)
+    :amount => hand_in_latest(ann, [25])
+    :note => _ = ann.send(Server.months.hand_in(february, Edit.of(month_of(ann).report(), Report {
+      amount: 2500,
+      note: "Half is a loan",
+    })))
+    :document => {
+      ann.send(Server.documents.remove(february, 1))
+      attach_stub(ann)
+    }
+  }
+}
+
+fn decide_february(tab: BrowserTab, button: Button) {
+  match button {
+    :accept => tab.click("Accept February 2027")
+    :accept_all => press_accept_all(tab)
+    :send_back => {
+      if tab.count(css("dialog")) == 0 { tab.click("Return February 2027") }
+      tab.type("What should they fix?", "Why?")
+      tab.click("Return the month")
+    }
+  }
+}
+
+// Another month may come with the switch, and that changes which buttons there are.
+test "whatever is switched on a caseworker's screen, each button is stopped once" with test_tabs {
+  set_time_limit(5m)
+  (switch, button) = (each(Switch.all), each(Button.all))
+  (months_before, months_after) = each((2, 2), (2, 3), (1, 2))
+  play(() => {
+    ann = applicant("ann")
+    for back in 0..months_before { hand_in_month(ann, back, 2500) }
+    attach_stub(ann)
+    tab = open_case(caseworker(), ann)
+    make_switch(ann, switch)
+    for back in months_before..months_after { hand_in_month(ann, back, 2500) }
+    wait(3s)
+    decide_february(tab, button)
+    expect month_of(ann).is_waiting()
+    wait(1s)
+    decide_february(tab, button)
+    expect if button is :send_back {
+      month_of(ann).is_missing()
+    } else {
+      month_of(ann).is_accepted()
+    }
+  })
+}
+
+// A month that has just come in has new buttons, which nothing stops.
+test "a caseworker is told beside the buttons if the size has changed" with test_tabs {
+  play(() => {
+    ann = applicant("ann")
+    tab = open_case(caseworker(), ann)
+    resize(ann, ann, 12)
+    hand_in_latest(ann, [2500])
+    wait(3s)
+    expect tab.texts(css(".to-review .alert"))
+      == ["Since you opened this household, it has changed from 2 people to 12."]
+  })
 }
 
 test "an applicant can't open a case, and a caseworker has no buttons on their own" with test_tabs {
