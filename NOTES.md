@@ -40,6 +40,7 @@ The records:
 - An applicant can correct a month while it waits, or hand a returned one in again, even unchanged. It can't be made blank again.
 - A period that doesn't count yet says how much its missing months could add up to and still reach the next better band. That supposes that its waiting months are accepted as they are.
 - Applying again replaces the result, even if the new one is lower, and the applicant is asked first. Months that are still among the twelve keep their status.
+- If a month or the size changes on a caseworker's screen, their next decision on it is stopped once, so that they look again. A new size is also pointed out above the months to review.
 - Documents are optional. A month takes up to ten photos or PDFs of 10 MB each, and an account up to 500 MB or 1,000 files. They're saved as they're added, even if the form is then canceled.
 - A downloaded document's name always ends as its kind should, so a PDF that was called stub.bat is saved as stub.bat.pdf.
 - An account can save up to 5,000 times in a day.

@@ -10,7 +10,7 @@ import ./main { play }
 import ./months { february, hand_in_latest }
 import ./office { set_example_bands }
 import ./people { invited }
-import ./reviews { Review, caseworker, seen_month }
+import ./reviews { AllWaiting, Review, caseworker, seen_month }
 import ./history
 import ./results
 
@@ -54,6 +54,7 @@ test "an applicant can't tell anything about another household" with scenarios {
     _ = bo.post_call(Server.households.update(hers.id, Edit.of(hers.details, hers.details)))
     guess = Seen.of(Review { household_id: hers.id, size: 2, months: [hers.months[0]] })
     _ = bo.post_call(Server.reviews.accept(guess))
+    _ = bo.post_call(Server.reviews.accept_all(Seen.of(AllWaiting { review: guess.value })))
     _ = bo.post_call(Server.reviews.send_back(guess, "No"))
     _ = bo.get("/documents/{hers.id}/2027-02/1")
     bo.send(Server.households.apply_again(february))
@@ -88,6 +89,7 @@ test "an applicant can't tell what was decided for another, or why" with scenari
     hers = application_of(ann).details
     _ = bo.post_call(Server.households.update(id, Edit.of(hers, Details { ..hers, size: 3 })))
     _ = bo.post_call(Server.reviews.accept(seen))
+    _ = bo.post_call(Server.reviews.accept_all(Seen.of(AllWaiting { review: seen.value })))
     _ = bo.post_call(Server.reviews.send_back(seen, "No"))
     _ = bo.get("/documents/{id}/2027-01/1")
     _ = bo.post_call(Server.history.latest(id, 9))
@@ -126,12 +128,13 @@ fn set_up_users(name: Str) -> Customer {
     (invited("clerk-{name}", :caseworker), invited("left-{name}", :caseworker))
   early = signed_in("early-{name}")
   early.send(Server.households.apply_again(february))
-  hand_in_latest(user, [700, 800, 900])
+  hand_in_latest(user, [700, 800, 900, 950])
   attach_stub(user)
   expect user.get("/documents/{application_of(user).id}/2027-02/1").status() == 200
-  (second, third) = (seen_month(user, 1), seen_month(user, 2))
+  (second, third, fourth) = (seen_month(user, 1), seen_month(user, 2), seen_month(user, 3))
   clerk.send(Server.reviews.accept(second))
   clerk.send(Server.reviews.send_back(third, "Is that all, {name}?"))
+  clerk.send(Server.reviews.accept_all(Seen.of(AllWaiting { review: fourth.value })))
   set_example_bands()
   Customer {
     people: [user, early],

@@ -12,7 +12,7 @@ import ./history
 import ./households
 import ./months
 import ./results
-import ./reviews { Review }
+import ./reviews { AllWaiting, Review }
 import ./roles { Role }
 import ./state { State, inside }
 
@@ -127,6 +127,7 @@ pub type Change =
   | hand_in(date: YearMonth, change: Edit<Report?>)
   | remove_document(date: YearMonth, id: Int)
   | accept(Seen<Review>)
+  | accept_all(Seen<AllWaiting>)
   | send_back(seen: Seen<Review>, reason: Reason)
 
 type Reply = nothing | details(Details) | report(Report?)
@@ -139,6 +140,7 @@ fn reply_to(user: User, edit db: State, edit tx: Tx, zone: ServerZone, sent: Cha
     :hand_in(date, change) => return :report(months.hand_in(user, edit db, edit tx, date, change))
     :remove_document(date, id) => documents.remove(user, edit db, edit tx, date, id)
     :accept(seen) => reviews.accept(user, edit db, edit tx, seen)
+    :accept_all(seen) => reviews.accept_all(user, edit db, edit tx, seen)
     :send_back(seen, reason) => reviews.send_back(user, edit db, edit tx, seen, reason)
   }
 
@@ -164,7 +166,7 @@ pub fn a_change_is_alike(
   second = outcome(() => reply_to(user, edit other, edit other_tx, zone, sent))
   prove if is_alike and sent is :update(_, _) { identical(first, second) }
   prove if is_alike and sent is :hand_in(_, _) { identical(first, second) }
-  prove if is_alike and sent is :accept(_) | :send_back(_, _) { identical(first, second) }
+  prove if is_alike and sent is :accept(_) | :accept_all(_) | :send_back(_, _) { identical(first, second) }
   prove if is_alike { identical(first, second) } by { cases sent }
   prove if is_alike and first is :replied(_) { is_filed(one) and is_filed(other) } by { cases sent }
   prove if is_alike and first is :replied(_) and sent is :hand_in(_, _) {

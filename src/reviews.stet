@@ -22,6 +22,14 @@ export mutation accept(user: User, edit db: State, edit tx: Tx, seen: Seen<Revie
   decide(user, edit db, edit tx, seen, :accepted)
 }
 
+// All the months that were waiting. If this were a Review too, the page would take it for one more
+// row of the list, and stop a caseworker because of their own decisions on the other rows.
+pub data AllWaiting { review: Review }
+
+export mutation accept_all(user: User, edit db: State, edit tx: Tx, seen: Seen<AllWaiting>) {
+  decide(user, edit db, edit tx, Seen.of(seen.value.review), :accepted)
+}
+
 // This also reopens a month that was accepted by mistake.
 export mutation send_back(
   user: User,

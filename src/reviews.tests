@@ -74,6 +74,8 @@ test "an applicant can't decide on a month, and nor can a caseworker on their ow
     hand_in_latest(cara, [700])
     for (caller, owner) in [(ann, ann), (bo, ann), (cara, cara)] {
       expect caller.send(Server.reviews.accept(seen_month(owner))) fails e and e.kind is :forbidden
+      all = Seen.of(AllWaiting { review: seen_month(owner).value })
+      expect caller.send(Server.reviews.accept_all(all)) fails e and e.kind is :forbidden
       expect caller.send(Server.reviews.send_back(seen_month(owner), "No")) fails e
         and e.kind is :forbidden
     }
@@ -163,6 +165,7 @@ test "a caseworker accepts one month, returns another, and accepts the rest" wit
     tab.click("Return the month")
 
     tab.click("Accept all 2 waiting months")
+    expect tab.is_visible("Accept these 2 months, for 2 people?")
     expect tab.is_visible("Jan 2027: No income · Dec 2026: $100")
     tab.click("Accept them")
     expect tab.texts(css(".verdict h2")) == ["$900 Band 1"]
@@ -294,6 +297,7 @@ test "a caseworker is told beside the buttons if the size has changed" with test
     resize(ann, ann, 12)
     hand_in_latest(ann, [2500])
     wait(3s)
+    expect not tab.is_visible("Accept all 1 waiting months")
     expect tab.texts(css(".to-review .alert"))
       == ["Since you opened this household, it has changed from 2 people to 12."]
   })

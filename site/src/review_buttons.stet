@@ -6,8 +6,8 @@ import widgets/dialog
 import widgets/toasts
 import ../../share/month { Month }
 import ../../src/results { Application }
-import ../../src/reviews { Review }
-import ./words { income_text, month_name, short_month_name }
+import ../../src/reviews { AllWaiting, Review }
+import ./words { income_text, month_name, people_count, short_month_name }
 
 fn review_of(application: Application, months: List<Month>) -> Review {
   Review { household_id: application.id, size: application.details.size, months }
@@ -65,19 +65,18 @@ pub view ReviewButtons(application: Application, month: Month) {
 }
 
 pub view AcceptAll(application: Application, waiting: List<Month>) {
+  live decision = calls.deciding_on(AllWaiting { review: review_of(application, waiting) })
+
   fn accept_all() {
-    // allow(unchecked-edit): the question lists these very amounts, whatever changes behind it.
-    seen = calls.Seen.of(review_of(application, waiting))
     amounts = waiting.map(month => "{short_month_name(month.date)}: {income_text(month)}")
-    question = "Accept these {waiting.size} months?"
+    question = "Accept these {waiting.size} months, for {people_count(application.details.size)}?"
     if await dialog.confirm(question, detail: amounts.join(" · "), accept: "Accept them") {
-      await Server.reviews.accept(seen)
+      await Server.reviews.accept_all(@decision.seen)
     }
   }
 
-  if waiting.size > 1 {
-    <button class="end" on.click={await accept_all()}>
-      <Icon name={icons.check_check}/>"Accept all {waiting.size} waiting months"
-    </button>
-  }
+  // It's hidden and not left out, since a button that a change has brought isn't stopped by it.
+  <button class="end" hidden={waiting.size < 2} on.click={await accept_all()}>
+    <Icon name={icons.check_check}/>"Accept all {waiting.size} waiting months"
+  </button>
 }

@@ -8,7 +8,7 @@ import ./period_cards { PeriodCards }
 import ./records { Records }
 import ./result { ResultPanel }
 import ./review_buttons { AcceptAll, ReviewButtons }
-import ./words { short_month_name }
+import ./words { people_count, short_month_name }
 
 view ReviewScreen(id: Text) at "/caseload/{id}" in Shell {
   live case = await Server.results.for_review(id)
@@ -36,12 +36,20 @@ view ReviewScreen(id: Text) at "/caseload/{id}" in Shell {
 
 view WaitingMonths(application: Application) {
   live waiting = application.months.filter(month => month.is_waiting())
+  live size = application.details.size
+  var size_when_opened = application.details.size
 
   if not @waiting.is_empty() {
     <div class="stack to-review" tabindex="-1">
       <div class="row">
         <h2>"To review"</h2><AcceptAll application={application} waiting={@waiting}/>
       </div>
+      // A month that has just come in has new buttons, which an earlier change doesn't stop.
+      if @size != @size_when_opened {
+        <p class="alert warning">
+          "Since you opened this household, it has changed from {people_count(@size_when_opened)} to {@size}."
+        </p>
+      }
       <MonthList household_id={application.id} months={@waiting}>
         view buttons(month) { <ReviewButtons application={application} month={month}/> }
       </MonthList>
