@@ -18,6 +18,7 @@
 .field { display: grid; gap: .25rem; align-content: start }
 .apply { width: 100%; max-width: 34rem; margin: 2rem auto }
 .ember { color: var(--ember) }
+bdi { display: inline-block } /* A box of its own, which no mark in a name can reach out of. */
 .under { display: block }
 .back { display: inline-flex; align-items: center; gap: .35rem; width: fit-content; text-decoration: none }
 .renewal { display: flex; flex-wrap: wrap; align-items: center; gap: .5rem 1rem }

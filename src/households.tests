@@ -43,7 +43,7 @@ test "a newcomer joins and applies, after a mistake is explained" with scenarios
     expect tab.is_visible("Enter a number from 1 to 30, counting the applicant.")
     tab.type("People in the household", "3")
     tab.click("Start my application")
-    expect tab.is_visible("4 Elm Street · 3 people · Applied Mar 1, 2027")
+    expect tab.is_visible("3 people · Applied Mar 1, 2027 · 4 Elm Street")
   })
 }
 
@@ -214,7 +214,7 @@ test "a name or an address can't garble the size, the history or a question"
     expect tab.count(css(".history li")) == 2 and not is_garbled(tab)
     tab.click("Households")
     expect not is_garbled(tab)
-    tab.click("People")
+    tab.visit("/people")
     tab.click("Change ann@example.com")
     tab.click("Make caseworker")
     expect not tab.texts(css("dialog")).join("").contains(reversal)

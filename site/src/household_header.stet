@@ -13,7 +13,8 @@ pub view HouseholdHeader(title: Str, application: Application) {
   <header>
     <hgroup>
       <h1>{title}</h1>
-      <p>"{@details.address} · {people_count(@details.size)} · Applied {@applied_on}"</p>
+      // The address is last, since what's typed in it could reverse or imitate what follows.
+      <p>"{people_count(@details.size)} · Applied {@applied_on} · {@details.address}"</p>
     </hgroup>
     <button on.click={@is_editing = true}><Icon name={icons.pencil}/>"Edit details"</button>
   </header>

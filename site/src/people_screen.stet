@@ -97,7 +97,7 @@ action give_role(person: Person, role: Role) {
   queue if running
 
   if await dialog.confirm(
-    "Change {person.name}'s role to {role.name}?",
+    "Change the role of {person.email} to {role.name}?",
     detail: powers(role),
     accept: "Change it",
   ) {

@@ -47,7 +47,8 @@ view History(id: Text) {
       for line in lines {
         <li>
           <div>
-            <span>"{line.who} {phrase(line.what)}"</span><small>{locale.date_time(line.at)}</small>
+            <span><bdi>{line.who}</bdi>" {phrase(line.what)}"</span>
+            <small>{locale.date_time(line.at)}</small>
           </div>
         </li>
       }
