@@ -6,6 +6,11 @@
 - **Do new bands apply to households that already have a result?** Here they do, at once. The app works out the help, and doesn't record payments.
 - **What stops one home from applying twice, or a case from being kept forever?** Nothing yet. A caseworker can search by address, and return a duplicate's last month. No household is ever deleted.
 - **Can a month's income be a loss?** Not here. It's from $0 to $1,000,000, in US dollars.
+- **Should a document be kept once a caseworker has seen it?** If an accepted month is returned as suspect, its applicant can delete the pay stubs and rewrite the note, and the history shows neither.
+- **What becomes of the documents of a month that's no longer among the twelve?** They're kept, but no screen lists them and nobody can remove them. They still count toward the account's 500 MB, so someone who applies for years could run out.
+- **Should a change to the bands be recorded?** It changes every result at once, and the app doesn't show who made it or what the bands were.
+- **Is an email address enough to join?** Every rule and limit goes by account. So a caseworker with a second account can accept their own months, and a stranger with many can still fill the server.
+- **Should a photo lose the place where it was taken?** It's kept as it came, so a caseworker could find that out.
 
 ## Rules that always hold
 Who may see and do what:
@@ -46,4 +51,4 @@ The records:
 - An account can save up to 5,000 times in a day.
 - Ten minutes after a caseworker's first decision, the applicant gets one mail for all of them. It has no figures or reasons.
 - There are one to eight bands. Each has higher limits and gives less help than the one before, and its limit never falls as a household grows.
-- Disabling an account stops its sign-in and its mail. Its household and its result stay in the office's list.
+- Disabling an account stops its sign-in, its reset links and its mail about decisions. Its household and its result stay in the office's list.

@@ -20,7 +20,7 @@ Of the calculation, for any twelve months and any bands that can be saved (share
 Of what the server works out and saves (the claims in src/):
 - What an applicant or a caseworker is sent about a household comes from its own saved size and twelve months, latest first, and the saved bands. Each month has its saved amount, status and reason. The office's list has the same yearly figure and help, though its order and that it misses nobody are only tested.
 - The details and the amounts that are saved are the ones that were sent.
-- A decision only goes through if the household's size and those months' amounts, notes and statuses are still as the caseworker saw them, and it changes no other month. That their documents are still the same, and that Accept accepts and Return returns, are only tested.
+- A decision only goes through if the household's size and those months' amounts, notes and statuses are still as the caseworker's page sent them, and it changes no other month. That the page sends what the caseworker had seen, that the documents are still the same, and that Accept accepts and Return returns, are only tested.
 - Someone who hasn't applied can apply, and an applicant can read their household and hand in any of its months that isn't accepted, from a screen that's up to date and within the daily limit below. That other valid requests go through is only tested.
 
 Of every change that the server can save (src/rules.stet):
@@ -44,10 +44,10 @@ That trusts sign-in to say who is calling, and says nothing of how long a reply 
 ## What isn't proved
 These are checked on every save: an application's months have ended (to within a day, for time zones), and only staff set someone else's name.
 
-The rest is only tested. That includes all that the page shows and how it words the advice, which month an application ends with, people acting at once, lost replies and crashes, the spreadsheet, and the mail. src/model.tests also compares the running server with a plain model, on generated steps.
+The rest is only tested. That includes all that the page shows and how it words the advice, which month an application ends with, people acting at once, lost replies and crashes, the spreadsheet, a download's name, the limit on saves, and the mail. src/model.tests also compares the running server with a plain model, on generated steps.
 
 ## Limits
-- The office's list is worked out whole and paged in the browser. With 1,000 households that took 23 ms and 210 KB. Past a few thousand, page it on the server.
+- The office's list is worked out whole and paged in the browser. With 1,000 households that took 23 ms and 210 KB. The time grows in step with the list, which each change works out again for every caseworker who has it open. Past a few thousand, page it on the server.
 - A photo is kept as it came, so a caseworker may be able to tell where it was taken.
 
 ## Stet's parts

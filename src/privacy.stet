@@ -166,7 +166,10 @@ pub fn a_change_is_alike(
   second = outcome(() => reply_to(user, edit other, edit other_tx, zone, sent))
   prove if is_alike and sent is :update(_, _) { identical(first, second) }
   prove if is_alike and sent is :hand_in(_, _) { identical(first, second) }
-  prove if is_alike and sent is :accept(_) | :accept_all(_) | :send_back(_, _) { identical(first, second) }
+  prove if is_alike and sent is :accept(_) | :accept_all(_) | :send_back(_, _) {
+    identical(first, second)
+  }
+
   prove if is_alike { identical(first, second) } by { cases sent }
   prove if is_alike and first is :replied(_) { is_filed(one) and is_filed(other) } by { cases sent }
   prove if is_alike and first is :replied(_) and sent is :hand_in(_, _) {
