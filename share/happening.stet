@@ -9,3 +9,10 @@ pub type Happening =
   | handed_in(date: YearMonth, amount: Amount)
   | accepted(YearMonth)
   | returned(date: YearMonth, reason: Text)
+
+pub fn Happening.month(self) -> YearMonth? {
+  match self {
+    :handed_in(date, _) | :accepted(date) | :returned(date, _) => date
+    :applied(_, _) | :changed_details(_) => none
+  }
+}

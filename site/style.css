@@ -25,6 +25,8 @@ bdi { display: inline-block } /* A box of its own, which no mark in a name can r
 .renewal p { flex: 1 1 18rem; margin: 0 }
 .attachment { display: inline-flex; align-items: center; gap: .25rem; margin-inline-end: .75rem; overflow-wrap: anywhere }
 .attachments { display: grid; gap: .5rem; padding: .85rem; border: 1px dashed var(--input); border-radius: var(--radius) }
+.evidence { margin-block: .35rem; padding-inline-start: .75rem; border-inline-start: 2px solid var(--border); font-size: .9rem }
+.evidence p { margin: .15rem 0; white-space: pre-line }
 .stats, .to-review { margin-bottom: 2rem }
 hgroup, .history, .alert { min-width: 0; overflow-wrap: anywhere }
 .form-dialog .alert, .attachments ul { margin: 0 }

@@ -5,7 +5,7 @@ import time { YearMonth }
 import server/backend { Tx, User }
 import server/private_rows { Private }
 import ./roles { Role }
-import ./state { Entry, Event, Folder, Household, State, max_lines_a_day }
+import ./state { Document, Entry, Event, Folder, Household, State, max_lines_a_day }
 
 pub fn is_staff(user: User) -> Bool { user.role >= Role.caseworker.rank() }
 
@@ -98,10 +98,10 @@ pub fn entry_to_review(db: State, user: User, id: Str, date: YearMonth) -> Entry
   saved
 }
 
-// Someone else's folder looks empty, so a stranger can't tell whether there's anything in it.
+// Get the household first, or a stranger could tell from the refusal that there's a folder.
 pub fn folder(db: State, user: User, id: Str, date: YearMonth) -> Folder {
   stored = db.folders.get((id, date)) else return Folder {}
-  saved = open(user, stored) else return Folder {}
+  saved = open(user, stored) else fail calls.not_found(no_household)
   copy saved
 }
 
@@ -109,6 +109,28 @@ pub fn folder(db: State, user: User, id: Str, date: YearMonth) -> Folder {
 pub fn folder_to_change(db: State, user: User, tx: Tx, date: YearMonth) -> Folder {
   _ = entry_to_hand_in(db, user, tx, date)
   folder(db, user, tx.user_id, date)
+}
+
+// Returns a document that's in a month, or that the history has kept. Someone else's gets the same
+// answer as one that never existed.
+pub fn document(db: State, user: User, id: Str, date: YearMonth, document_id: Int) -> Document? {
+  _ = try find_household(db, user, id)
+  listed = folder(db, user, id, date).documents
+  if listed.first_where(it => it.id == document_id) is some(found) { return found }
+
+  for number in reverse 1..db.events.count_under(id) + 1 {
+    line = event(db, user, id, number) else continue
+    if line.what.month() != date { continue }
+    if line.evidence.documents.first_where(it => it.id == document_id) is some(kept) { return kept }
+  }
+
+  none
+}
+
+fn event(db: State, user: User, id: Str, number: Int) -> Event? {
+  stored = try db.events.get((id, number))
+  saved = open(user, stored) else fail calls.not_found(no_household)
+  copy saved
 }
 
 // Returns a household's newest events, each with its number.
@@ -123,8 +145,7 @@ pub fn check_may_add_line(db: State, user: User, tx: Tx, id: Str) {
   if id != tx.user_id { return }
   number = db.events.count_under(id) + 1 - max_lines_a_day
   if number < 1 { return }
-  stored = db.events.get((id, number)) else return
-  earlier = open(user, stored) else fail calls.not_found(no_household)
+  earlier = event(db, user, id, number) else return
   if tx.now - earlier.at < 24h {
     fail calls.invalid("Your household has had too many changes in one day. Try again tomorrow.")
   }

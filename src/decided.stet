@@ -32,6 +32,15 @@ spec fn is_decided(before: State, after: State, key: (Text, YearMonth), status: 
     and was.status is not :returned(_)
 }
 
+spec fn lines_for(
+  before: State,
+  id: Str,
+  dates: [YearMonth],
+  status: Status,
+) -> [(Happening, Evidence)] {
+  dates.map(date => (line_for(date, status), state.month_as_saved(before, id, date)))
+}
+
 // The rules ask for a line for each decision, and a decision for each line.
 spec fn is_told(before: State, after: State, id: Str, dates: [YearMonth], status: Status) -> Bool {
   every date in dates {
@@ -48,19 +57,19 @@ proof fn the_history_tells_it(
   id: Str,
   dates: [YearMonth],
   status: Status,
-  lines: [Happening],
+  lines: [(Happening, Evidence)],
 ) {
   require status is not :waiting and are_decided(before, after, id, dates, status)
-  require lines == dates.map(date => line_for(date, status))
+  require lines == lines_for(before, id, dates, status)
     and history.has_added(before, after, tx, id, lines)
   claim is_told(before, after, id, dates, status)
 
   spec count = before.events.count_in(:under(id))
   prove every i in 0..dates.size { is_decided(before, after, (id, dates[i]), status) }
-  prove every i in 0..dates.size { state.has_happened(before, after, id, lines[i]) }
+  prove every i in 0..dates.size { state.has_happened(before, after, id, lines[i].0) }
   prove every i in 0..dates.size {
-    inside(after.events.row((id, count + i + 1)))?.what == lines[i]
+    inside(after.events.row((id, count + i + 1)))?.what == lines[i].0
   }
 
-  prove every i in 0..dates.size { state.is_among_new_lines(before, after, id, lines[i]) }
+  prove every i in 0..dates.size { state.is_among_new_lines(before, after, id, lines[i].0) }
 }

@@ -68,8 +68,7 @@ pub fn send(
     database.upload_folder(),
     edit out,
     (db, user) => {
-      documents = access.folder(db, user, household, date).documents
-      file = documents.first_where(document => document.id == id)?.file else fail calls.not_found()
+      file = access.document(db, user, household, date, id)?.file else fail calls.not_found()
       SavedFile { ..file, name: name_to_save_as(file) }
     },
   )

@@ -10,15 +10,27 @@ with scenarios
 
 const pdf = "%PDF-1.4 A pay stub"
 
-pub fn attach_stub(client: TestClient, contents: [u8] = pdf.bytes, name: Str = "stub.pdf") {
+pub fn attach_stub(
+  client: TestClient,
+  contents: [u8] = pdf.bytes,
+  name: Str = "stub.pdf",
+  date: YearMonth = february,
+) {
   file = calls.Upload<10_000_000> {
     client_file_name: name,
     client_content_type: "application/pdf",
     bytes: contents,
   }
 
-  client.send(Server.documents.attach(february, file))
+  client.send(Server.documents.attach(date, file))
 }
+
+// Each has its own contents, so that one can't be taken for another.
+pub fn attach_named(client: TestClient, name: Str, date: YearMonth = february) {
+  attach_stub(client, contents_of(name), name: name, date: date)
+}
+
+pub fn contents_of(name: Str) -> Text { "{pdf} {name}" }
 
 test "an applicant attaches two stubs and removes one, and a caseworker opens the other"
     with test_tabs {

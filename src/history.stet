@@ -2,11 +2,20 @@
 import server/backend { Tx, User }
 import server/private_rows { Private }
 import ../share/happening { Happening }
+import ../share/month { Attachment, Report }
 import ./access
 import ./account
-import ./state { Event, State, inside }
+import ./state { Event, Evidence, State, inside }
 
-pub data Line { key number: Int, at: Moment, who: Text, what: Happening }
+// A decision's `report` and `attachments` are the month's, as they were then.
+pub data Line {
+  key number: Int,
+  at: Moment,
+  who: Text,
+  what: Happening,
+  report: Report?,
+  attachments: List<Attachment>,
+}
 
 // Gives the newest first.
 export query latest(user: User, db: State, id: Text, count: Size) -> List<Line> {
@@ -16,6 +25,9 @@ export query latest(user: User, db: State, id: Text, count: Size) -> List<Line> 
         and line.what == event.what
         and line.at == event.at
         and line.who == account.name_of(db, event.user_id)
+        and line.report == event.evidence.report
+        and line.attachments
+          == event.evidence.documents.map(it => Attachment { id: it.id, name: it.file.name })
     }
   }
 
@@ -24,31 +36,46 @@ export query latest(user: User, db: State, id: Text, count: Size) -> List<Line> 
     at: event.at,
     who: account.name_of(db, event.user_id),
     what: event.what,
+    report: event.evidence.report,
+    attachments: event.evidence.documents.map(document => document.attachment()),
   })
 }
 
-pub fn record(edit db: State, tx: Tx, id: Str, what: Happening) {
-  claim has_added(old db, db, tx, id, [what]) and state.is_among_new_lines(old db, db, id, what)
+pub fn record(edit db: State, tx: Tx, id: Str, what: Happening, evidence: Evidence = Evidence {}) {
+  claim has_added(old db, db, tx, id, [(what, evidence)])
+    and state.is_among_new_lines(old db, db, id, what)
   claim identical(db, State { ..old db, events: db.events })
 
   number = db.events.count_under(id) + 1
-  db.events.insert((id, number), Private(id, Event { at: tx.now, user_id: tx.user_id, what }))
+  db.events.insert((id, number), Private(id, Event {
+    at: tx.now,
+    user_id: tx.user_id,
+    what,
+    evidence,
+  }))
+
   prove inside(db.events.row((id, number)))?.what == what
 }
 
-pub fn record_each(edit db: State, tx: Tx, id: Str, lines: [Happening]) {
+pub fn record_each(edit db: State, tx: Tx, id: Str, lines: [(Happening, Evidence)]) {
   claim has_added(old db, db, tx, id, lines)
 
   spec before = db
-  for done, what in lines {
+  for done, (what, evidence) in lines {
     invariant has_added(before, db, tx, id, lines[..done])
 
-    record(edit db, tx, id, what)
+    record(edit db, tx, id, what, evidence: evidence)
   }
 }
 
 // Whether the history has gained just these lines, at the end of this household's.
-pub spec fn has_added(before: State, after: State, tx: Tx, id: Str, lines: [Happening]) -> Bool {
+pub spec fn has_added(
+  before: State,
+  after: State,
+  tx: Tx,
+  id: Str,
+  lines: [(Happening, Evidence)],
+) -> Bool {
   count = before.events.count_in(:under(id))
   after.events.count_in(:under(id)) == count + lines.size
     and (lines.is_empty() or count + lines.size <= Int.max_value())
@@ -59,7 +86,7 @@ pub spec fn has_added(before: State, after: State, tx: Tx, id: Str, lines: [Happ
           and inside(after.events.row(key)) is some(event)
           and event.at == tx.now
           and event.user_id == tx.user_id
-          and event.what == lines[key.1 - count - 1]
+          and (event.what, event.evidence) == lines[key.1 - count - 1]
       } else {
         identical(after.events.row(key), before.events.row(key))
       }

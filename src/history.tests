@@ -1,10 +1,12 @@
-import test_tabs { css }
-import server/scenarios
+import test_tabs { BrowserTab, css }
+import time { YearMonth }
+import server/scenarios { TestClient }
 import ./account { signed_in }
+import ./documents { attach_named, contents_of }
 import ./households { applicant, application_of, resize, skip_days }
 import ./main { play }
-import ./months { hand_in_latest }
-import ./reviews { accept_waiting, caseworker, seen_month }
+import ./months { february, hand_in_latest, hand_in_month, month_of }
+import ./reviews { accept_waiting, caseworker, open_case, seen_month }
 
 with scenarios, test_tabs
 
@@ -29,6 +31,68 @@ test "the history says who did what, newest first, and only to those who may see
     ]
     expect bo.send(Server.history.latest(application_of(ann).id, 9)) fails e
       and e.kind is :not_found
+  })
+}
+
+// Rows are counted from 1, at the top.
+fn evidence(tab: BrowserTab, row: Int) -> List<Text> {
+  tab.texts(css(".history li:nth-child({row}) .evidence > *"))
+}
+
+// Follows a row's link to a document, and returns what the reader gets.
+fn opened(reader: TestClient, tab: BrowserTab, row: Int, name: Str) -> Text {
+  link = tab.attribute(css(".history li:nth-child({row}) a", text: name), "href")
+  reader.get(link else panic("it isn't a link")).body
+}
+
+test "Accept all keeps each month's own proof, which outlasts the twelve months" {
+  play(() => {
+    ann = applicant("ann")
+    hand_in_month(ann, 11, 0)
+    attach_named(ann, "old.pdf", date: YearMonth { year: 2026, month: 3 })
+    hand_in_latest(ann, [700])
+    office = open_case(caseworker(), ann)
+    office.click("Accept all 2 waiting months")
+    office.click("Accept them")
+    office.click("History")
+    expect office.texts(css(".history span"))[..2]
+      == ["cara accepted March 2026.", "cara accepted February 2027."]
+    expect evidence(office, 1) == ["$0", "old.pdf"]
+      and evidence(office, 2) == ["$700", "No documents"]
+    expect office.count(css(".evidence")) == 2
+    office.close()
+
+    skip_days(31)
+    (owner, staff) = (signed_in("ann"), signed_in("cara"))
+    owner.send(Server.households.apply_again(YearMonth { year: 2027, month: 3 }))
+    tab = owner.open_tab("/household")
+    expect tab.texts(css(".months .name")).last() == "April 2026"
+    tab.click("History")
+    expect evidence(tab, 2) == ["$0", "old.pdf"]
+    for reader in [owner, staff] {
+      expect opened(reader, tab, 2, "old.pdf") == contents_of("old.pdf")
+    }
+  })
+}
+
+test "a return's line opens all ten of its documents, after one has made room for another" {
+  play(() => {
+    (ann, cara) = (applicant("ann"), caseworker())
+    hand_in_latest(ann, [700])
+    names = List.filled_by(10, i => "week-{i}.pdf")
+    for name in names { attach_named(ann, name) }
+    cara.send(Server.reviews.send_back(seen_month(ann), "One is blurred."))
+
+    ann.send(Server.documents.remove(february, 10))
+    attach_named(ann, "clear.pdf")
+    expect attach_named(ann, "more.pdf") fails e
+      and e.message == "A month can have up to 10 documents."
+    expect month_of(ann).attachments.map(it => it.name) == names[..9] + ["clear.pdf"]
+
+    tab = open_case(cara, ann)
+    tab.click("History")
+    expect evidence(tab, 1)[1..] == names
+    for name in names { expect opened(cara, tab, 1, name) == contents_of(name) }
   })
 }
 

@@ -62,10 +62,7 @@ pub fn shown(db: State, user: User, id: Str, date: YearMonth) -> Month {
   documents = access.folder(db, user, id, date).documents
   Month {
     ..describe(date, access.entry(db, user, id, date)),
-    attachments: documents.map(document => Attachment {
-      id: document.id,
-      name: document.file.name,
-    }),
+    attachments: documents.map(document => document.attachment()),
   }
 }
 

@@ -12,7 +12,7 @@ import ./history
 import ./months
 import ./review_mail
 import ./roles { Role }
-import ./state { Entry, State, Status, inside }
+import ./state { Entry, Evidence, State, Status, inside }
 
 // What a caseworker had in front of them as they decided. The size is here because it moves the
 // band just as the income does.
@@ -57,7 +57,7 @@ fn decide(user: User, edit db: State, edit tx: Tx, seen: Seen<Review>, status: S
         db,
         tx,
         review.household_id,
-        chosen.map(date => line_for(date, status)),
+        lines_for(old db, review.household_id, chosen, status),
       )
       and is_told(old db, db, review.household_id, chosen, status)
   }
@@ -74,8 +74,8 @@ fn decide(user: User, edit db: State, edit tx: Tx, seen: Seen<Review>, status: S
   }
 
   spec before = db
+  lines = dates.map(date => (line_for(date, status), evidence_of(db, user, id, date)))
   set_status(user, edit db, id, dates, status)
-  lines = dates.map(date => line_for(date, status))
   history.record_each(edit db, tx, id, lines)
   proof the_history_tells_it(before, db, tx, id, dates, status, lines)
   review_mail.notify(edit tx, id)
@@ -91,6 +91,15 @@ spec fn is_current(review: Review, db: State) -> Bool {
 
 fn line_for(date: YearMonth, status: Status) -> Happening {
   if status is :returned(reason) { :returned(date, reason) } else { :accepted(date) }
+}
+
+fn evidence_of(db: State, user: User, id: Str, date: YearMonth) -> Evidence {
+  claim if succeeds { result == state.month_as_saved(db, id, date) }
+
+  Evidence {
+    report: access.entry(db, user, id, date)?.report,
+    documents: access.folder(db, user, id, date).documents,
+  }
 }
 
 fn set_status(user: User, edit db: State, id: Str, dates: [YearMonth], status: Status) {

@@ -179,6 +179,14 @@ fn guard_history(before: State, after: State, edit tx: saved_state.Tx) {
     tx.keeps_rule("a new line of history comes last, and says who did what and when", is_true)
   proved require kept_true
 
+  shows_evidence = after.events.all_changes(before.events, ((id, _), _, row) => {
+    inside(row) is some(event) and event.evidence == evidence_for(before, id, event.what)
+  })
+
+  kept_evidence =
+    tx.keeps_rule("a new line of history keeps just what it rested on", shows_evidence)
+  proved require kept_evidence
+
   is_recorded = after.households.all_changes(before.households, (id, old_row, row) => {
     inside(row) is some(now)
       and has_new_line(before, after, id, line_for_household(inside(old_row), now))
@@ -223,6 +231,24 @@ pub fn line_for_month(date: YearMonth, entry: Entry) -> Happening {
     :accepted => :accepted(date)
     :returned(reason) => :returned(date, reason)
   }
+}
+
+fn evidence_for(before: State, id: Str, what: Happening) -> Evidence {
+  match what {
+    :accepted(date) | :returned(date, _) => month_as_saved(before, id, date)
+    :applied(_, _) | :changed_details(_) | :handed_in(_, _) => Evidence {}
+  }
+}
+
+pub fn month_as_saved(db: State, id: Str, date: YearMonth) -> Evidence {
+  Evidence {
+    report: inside(db.entries.get((id, date)))?.report,
+    documents: folder_of(db, id, date).documents,
+  }
+}
+
+fn folder_of(db: State, id: Str, date: YearMonth) -> Folder {
+  inside(db.folders.get((id, date))) else Folder {}
 }
 
 // Whether this change did what the line says.

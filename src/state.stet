@@ -12,7 +12,7 @@ import server/store
 import ../share/bands { Band }
 import ../share/happening { Happening }
 import ../share/household { Details }
-import ../share/month { Reason, Report }
+import ../share/month { Attachment, Reason, Report }
 import ./roles { Role }
 
 // A form shows the message that follows each `where`.
@@ -42,10 +42,17 @@ pub data Entry { report: Report, status: Status, handed_in_at: Moment, revision:
 
 pub data Document { id: Int, file: SavedFile }
 
+pub fn Document.attachment(self) -> Attachment { Attachment { id: @id, name: @file.name } }
+
 // One month's documents, which may come before its entry does.
 pub data Folder { documents: List<Document> = [], last_id: Int = 0 }
 
-pub data Event { at: Moment, user_id: Text, what: Happening }
+// What a decision rested on. A file stays on disk for as long as any row holds it, and no line of
+// history is removed, so these are kept for good. Decisions that an earlier release saved have
+// none.
+pub data Evidence { report: Report? = none, documents: List<Document> = [] }
+
+pub data Event { at: Moment, user_id: Text, what: Happening, evidence: Evidence = Evidence {} }
 
 // Twelve months that are each returned five times, and then accepted, take 144.
 pub const max_lines_a_day = 200

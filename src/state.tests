@@ -18,10 +18,29 @@ table role_of(user_id: Str) -> Role {
 
 fn details_for(size: Int) -> Details { Details { address: "4 Elm Street", size } }
 
-// Adds a line to a household's history, at its end unless `skip` moves it.
-fn tell(edit db: State, id: Str, who: Str, what: Happening, at: Moment = now, skip: Int = 0) {
+// Adds a line to a household's history, at its end unless `skip` moves it. A decision's line keeps
+// the month as it is, unless `keeps` says otherwise.
+fn tell(
+  edit db: State,
+  id: Str,
+  who: Str,
+  what: Happening,
+  at: Moment = now,
+  skip: Int = 0,
+  keeps: Evidence? = none,
+) {
   number = db.events.count_under(id) + 1 + skip
-  db.events.put((id, number), Private(id, Event { at, user_id: who, what }))
+  evidence = keeps else evidence_for(db, id, what)
+  db.events.put((id, number), Private(id, Event { at, user_id: who, what, evidence }))
+}
+
+fn stub(id: Int, contents: Str = "pay") -> Document {
+  file = attachments.fake_file(contents)
+  Document { id, file: SavedFile { file, name: "stub.pdf", media_type: "application/pdf" } }
+}
+
+fn put_folder(edit db: State, date: YearMonth, documents: [Document], last_id: Int = 2) {
+  db.folders.put(("ann", date), Private("ann", Folder { documents, last_id }))
 }
 
 fn put_household(edit db: State, id: Str, size: Int = 2, last_month: YearMonth = last) {
@@ -44,7 +63,8 @@ fn put_entry(
 
 // Returns the first rule that `user_id` would break by this edit, on January 1, 1970. Ann and Cara
 // each have a household, with a month that's accepted, one that's waiting and one that's returned.
-// The `lines` are added to Ann's history, in the user's name.
+// Ann's waiting month has two documents. The `lines` are added to Ann's history, in the user's
+// name.
 fn broken_by(user_id: Str, make_edit: fn(edit State), lines: [Happening] = []) -> Text? {
   var before = State {}
   for id in ["ann", "cara"] {
@@ -55,6 +75,7 @@ fn broken_by(user_id: Str, make_edit: fn(edit State), lines: [Happening] = []) -
     put_entry(edit before, id, returned, :returned("Why"))
   }
 
+  put_folder(edit before, earlier, [stub(1), stub(2)])
   var after = copy before
   var tx = saved_state.fake_tx(user_id, now, role_of(user_id).rank())
   make_edit(edit after)
@@ -237,6 +258,31 @@ test "a new line of history can't tell of something that didn't happen" {
   expect broken_by("cara", db => put_household(edit db, "ann", size: 5), lines: [
     :changed_details(details_for(4)),
   ]) == line_is_true
+}
+
+fn broken_by_deciding(keeps: Evidence) -> Text? {
+  (status, what) = each(
+    (Status.accepted, Happening.accepted(earlier)),
+    (Status.returned("Why"), Happening.returned(earlier, "Why")),
+  )
+  broken_by("cara", db => {
+    put_entry(edit db, "ann", earlier, status)
+    tell(edit db, "ann", "cara", what, keeps: keeps)
+  })
+}
+
+test "a decision's line keeps the month's amount, note and documents, and no others" {
+  whole = Evidence { report: Report { amount: 100 }, documents: [stub(1), stub(2)] }
+  expect broken_by_deciding(whole) is none
+  untrue = each(
+    Evidence { ..whole, report: none },
+    Evidence { ..whole, report: Report { amount: 101 } },
+    Evidence { ..whole, report: Report { amount: 100, note: "Made up" } },
+    Evidence { ..whole, documents: [stub(1)] },
+    Evidence { ..whole, documents: [stub(1), stub(2, contents: "altered")] },
+    Evidence { ..whole, documents: [stub(1), stub(2), stub(3)] },
+  )
+  expect broken_by_deciding(untrue) == "a new line of history keeps just what it rested on"
 }
 
 fn decide_two(edit db: State) {

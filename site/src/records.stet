@@ -3,8 +3,9 @@ import locale
 import widgets/tabs
 import ../../share/happening { Happening }
 import ../../share/month { Month }
-import ../../src/history
+import ../../src/history { Line }
 import ../../src/results { Application }
+import ./attachments { AttachmentLink }
 import ./income_chart { IncomeChart }
 import ./month_list { MonthList }
 import ./words { dollars, month_name, people_count }
@@ -48,6 +49,7 @@ view History(id: Text) {
         <li>
           <div>
             <span><bdi>{line.who}</bdi>" {phrase(line.what)}"</span>
+            <Evidence household_id={id} line={line}/>
             <small>{locale.date_time(line.at)}</small>
           </div>
         </li>
@@ -57,6 +59,21 @@ view History(id: Text) {
       <button on.click={@count += lines_at_a_time}>"Show older"</button>
     }
   }
+}
+
+// The month as it was when a caseworker decided on it.
+view Evidence(household_id: Str, line: Line) {
+  date = line.what.month() else return
+  report = line.report else return
+
+  <div class="evidence">
+    <p><strong>{dollars(report.amount)}</strong></p>
+    if not report.note.is_blank() { <p class="muted">{report.note}</p> }
+    if line.attachments.is_empty() { <p class="muted">"No documents"</p> }
+    for attachment in line.attachments {
+      <AttachmentLink household_id={household_id} date={date} attachment={attachment}/>
+    }
+  </div>
 }
 
 fn phrase(what: Happening) -> Text {
