@@ -9,10 +9,15 @@ pub type Happening =
   | handed_in(date: YearMonth, amount: Amount)
   | accepted(YearMonth)
   | returned(date: YearMonth, reason: Text)
+  | removed_document(date: YearMonth, document_id: Int)
 
 pub fn Happening.month(self) -> YearMonth? {
   match self {
-    :handed_in(date, _) | :accepted(date) | :returned(date, _) => date
+    :handed_in(date, _) | :accepted(date) | :returned(date, _) | :removed_document(date, _) => date
     :applied(_, _) | :changed_details(_) => none
   }
+}
+
+pub fn Happening.decides_on(self, date: YearMonth) -> Bool {
+  self is :accepted(decided) | :returned(decided, _) and decided == date
 }

@@ -24,6 +24,7 @@ bdi { display: inline-block } /* A box of its own, which no mark in a name can r
 .renewal { display: flex; flex-wrap: wrap; align-items: center; gap: .5rem 1rem }
 .renewal p { flex: 1 1 18rem; margin: 0 }
 .attachment { display: inline-flex; align-items: center; gap: .25rem; margin-inline-end: .75rem; overflow-wrap: anywhere }
+bdi > .attachment { margin: 0 }
 .attachments { display: grid; gap: .5rem; padding: .85rem; border: 1px dashed var(--input); border-radius: var(--radius) }
 .evidence { margin-block: .35rem; padding-inline-start: .75rem; border-inline-start: 2px solid var(--border); font-size: .9rem }
 .evidence p { margin: .15rem 0; white-space: pre-line }

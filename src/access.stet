@@ -127,6 +127,19 @@ pub fn document(db: State, user: User, id: Str, date: YearMonth, document_id: In
   none
 }
 
+// Whether a caseworker has decided on the month since this document of it was attached.
+pub fn is_kept(db: State, user: User, id: Str, date: YearMonth, attached: Document) -> Bool {
+  claim if succeeds {
+    result == state.has_decision_since(db, id, date, attached.lines_before)
+  }
+
+  for before in attached.lines_before..db.events.count_under(id) {
+    if event(db, user, id, before + 1) is some(line) and line.what.decides_on(date) { return true }
+  }
+
+  false
+}
+
 fn event(db: State, user: User, id: Str, number: Int) -> Event? {
   stored = try db.events.get((id, number))
   saved = open(user, stored) else fail calls.not_found(no_household)

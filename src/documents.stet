@@ -6,7 +6,8 @@ import server/backend_uploads { SavedFile }
 import server/http
 import server/private_rows { Private }
 import ./access
-import ./state { Document, State, database }
+import ./history
+import ./state { Document, Evidence, State, database }
 
 const max_per_month = 10
 
@@ -41,7 +42,8 @@ NewDocument is backend_uploads.Change {
     }
 
     folder.last_id += 1
-    folder.documents.push(Document { id: folder.last_id, file })
+    lines_before = db.events.count_under(tx.user_id)
+    folder.documents.push(Document { id: folder.last_id, file, lines_before })
     db.folders.put((tx.user_id, @date), Private(tx.user_id, folder))
   }
 }
@@ -49,6 +51,13 @@ NewDocument is backend_uploads.Change {
 // A document never changes and its id is never used again, so the id says all that was seen.
 export mutation remove(user: User, edit db: State, edit tx: Tx, date: YearMonth, id: Int) {
   var folder = access.folder_to_change(db, user, tx, date)
+  removed = folder.documents.filter(document => document.id == id)
+  if removed.any(document => access.is_kept(db, user, tx.user_id, date, document)) {
+    access.check_may_add_line(db, user, tx, tx.user_id)
+    evidence = Evidence { documents: removed }
+    history.record(edit db, tx, tx.user_id, :removed_document(date, id), evidence: evidence)
+  }
+
   folder.documents.retain(document => document.id != id)
   db.folders.put((tx.user_id, date), Private(tx.user_id, folder))
 }

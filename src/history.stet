@@ -7,7 +7,8 @@ import ./access
 import ./account
 import ./state { Event, Evidence, State, inside }
 
-// A decision's `report` and `attachments` are the month's, as they were then.
+// A decision's `report` and `attachments` are the month's, as they were then. A removal's one
+// attachment is the document that was removed.
 pub data Line {
   key number: Int,
   at: Moment,

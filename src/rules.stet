@@ -158,6 +158,32 @@ fn guard_documents(before: State, after: State, edit tx: saved_state.Tx) {
 
   kept_covered = tx.keeps_rule("only an application's twelve months take documents", is_covered)
   proved require kept_covered
+
+  // A line's link goes by the id, so another file mustn't take it.
+  is_fixed = after.folders.all_changes(before.folders, ((id, date), _, _) => {
+    (was, now) = (folder_of(before, id, date), folder_of(after, id, date))
+    now.last_id >= was.last_id and now.documents.all(it => {
+      was.documents.has(it)
+        or (was.last_id < it.id <= now.last_id and it.lines_before == before.events.count_under(id))
+    })
+  })
+
+  kept_fixed = tx.keeps_rule(
+    "a document never changes, and a new one has a new id and says when it came",
+    is_fixed,
+  )
+  proved require kept_fixed
+
+  is_told = after.folders.all_changes(before.folders, ((id, date), _, _) => {
+    folder_of(before, id, date).documents.all(it => {
+      folder_of(after, id, date).documents.has(it)
+        or not was_decided_on(before, id, date, it)
+        or has_new_line(before, after, id, :removed_document(date, it.id))
+    })
+  })
+
+  kept_told = tx.keeps_rule("removing a kept document has its own line of history", is_told)
+  proved require kept_told
 }
 
 fn guard_history(before: State, after: State, edit tx: saved_state.Tx) {
@@ -236,6 +262,9 @@ pub fn line_for_month(date: YearMonth, entry: Entry) -> Happening {
 fn evidence_for(before: State, id: Str, what: Happening) -> Evidence {
   match what {
     :accepted(date) | :returned(date, _) => month_as_saved(before, id, date)
+    :removed_document(date, document_id) => Evidence {
+      documents: folder_of(before, id, date).documents.filter(it => it.id == document_id),
+    }
     :applied(_, _) | :changed_details(_) | :handed_in(_, _) => Evidence {}
   }
 }
@@ -266,6 +295,32 @@ pub fn has_happened(before: State, after: State, id: Str, what: Happening) -> Bo
         and was != now
         and what == line_for_month(date, now)
     }
+    :removed_document(date, document_id) => {
+      was = folder_of(before, id, date).documents
+      was.any(it => it.id == document_id and was_decided_on(before, id, date, it))
+        and folder_of(after, id, date).documents.all(it => it.id != document_id)
+    }
+  }
+}
+
+fn was_decided_on(db: State, id: Str, date: YearMonth, document: Document) -> Bool {
+  claim result == has_decision_since(db, id, date, document.lines_before)
+
+  for before in document.lines_before..db.events.count_under(id) {
+    if inside(db.events.get((id, before + 1))) is some(event) and event.what.decides_on(date) {
+      return true
+    }
+  }
+
+  false
+}
+
+// Whether a month was accepted or returned after the history had that many lines.
+pub spec fn has_decision_since(db: State, id: Str, date: YearMonth, lines: Size) -> Bool {
+  any number in lines + 1..db.events.count_in(:under(id)) + 1 {
+    number <= Int.max_value()
+      and inside(db.events.row((id, number))) is some(event)
+      and event.what.decides_on(date)
   }
 }
 

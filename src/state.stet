@@ -40,16 +40,18 @@ pub type Status = waiting | accepted | returned(Reason)
 // A month that has been handed in. A blank month has no entry.
 pub data Entry { report: Report, status: Status, handed_in_at: Moment, revision: Int }
 
-pub data Document { id: Int, file: SavedFile }
+// `lines_before` is how long the history was when it was attached, so it was part of each later
+// decision on its month. An earlier release didn't save that, and then any decision counts.
+pub data Document { id: Int, file: SavedFile, lines_before: Size = 0 }
 
 pub fn Document.attachment(self) -> Attachment { Attachment { id: @id, name: @file.name } }
 
 // One month's documents, which may come before its entry does.
 pub data Folder { documents: List<Document> = [], last_id: Int = 0 }
 
-// What a decision rested on. A file stays on disk for as long as any row holds it, and no line of
-// history is removed, so these are kept for good. Decisions that an earlier release saved have
-// none.
+// What a decision rested on, or the document that was removed. A file stays on disk for as long as
+// any row holds it, and no line of history is removed, so these are kept for good. Decisions that
+// an earlier release saved have none.
 pub data Evidence { report: Report? = none, documents: List<Document> = [] }
 
 pub data Event { at: Moment, user_id: Text, what: Happening, evidence: Evidence = Evidence {} }

@@ -216,10 +216,56 @@ test "an application's months have ended" {
 
 test "only its applicant changes a month's documents, until it's accepted" {
   rule = "only its applicant changes a month's documents, until it's accepted"
-  folder = Private("ann", Folder {})
+  folder = Private("ann", Folder { documents: [stub(1)], last_id: 2 })
   expect broken_by("ann", db => db.folders.put(("ann", earlier), folder)) is none
   expect broken_by(each("bo", "cara"), db => db.folders.put(("ann", earlier), folder)) == rule
   expect broken_by("ann", db => db.folders.put(("ann", last), folder)) == rule
+}
+
+test "a document never changes, and a new one has a new id and says when it came" {
+  rule = "a document never changes, and a new one has a new id and says when it came"
+  third = Document { ..stub(3), lines_before: 1 }
+  expect broken_by("ann", db => put_folder(edit db, earlier, [stub(1), third], last_id: 3)) is none
+  (added, last_id) = each(
+    (Document { ..stub(2, contents: "altered"), lines_before: 1 }, 3),
+    (Document { ..stub(2), lines_before: 1 }, 2),
+    (Document { ..third, lines_before: 2 }, 3),
+    (third, 2),
+    (stub(2), 1),
+  )
+  expect broken_by("ann", db => put_folder(edit db, earlier, [stub(1), added], last_id: last_id))
+    == rule
+}
+
+// Ann's month was returned with its first document, and the second came later. She leaves it with
+// the documents `left`, and adds a line for each id that's `told`.
+fn broken_by_removing(left: [Int], told: [Int], keeps: Evidence? = none) -> Text? {
+  documents = [Document { ..stub(1), lines_before: 0 }, Document { ..stub(2), lines_before: 1 }]
+  var before = State {}
+  put_household(edit before, "ann")
+  put_entry(edit before, "ann", last, :returned("Why"))
+  tell(edit before, "ann", "cara", :returned(last, "Why"))
+  tell(edit before, "ann", "cara", :accepted(earlier))
+  put_folder(edit before, last, documents)
+
+  var after = copy before
+  var tx = saved_state.fake_tx("ann", now, Role.applicant.rank())
+  for id in told {
+    tell(edit after, "ann", "ann", :removed_document(last, id), keeps: keeps)
+  }
+
+  put_folder(edit after, last, documents.filter(it => left.has(it.id)))
+  saved_state.run_rules(before, after, edit tx)
+  tx.broken_rule.map(rule => "{rule.text()}")
+}
+
+test "removing a kept document has its own line of history, and no other removal has" {
+  expect broken_by_removing([2], [1]) is none and broken_by_removing([1], []) is none
+  expect broken_by_removing([2], []) == "removing a kept document has its own line of history"
+  expect broken_by_removing([1], [2]) == line_is_true
+  expect broken_by_removing([1, 2], [each(1, 3)]) == line_is_true
+  expect broken_by_removing([2], [1], keeps: Evidence {})
+    == "a new line of history keeps just what it rested on"
 }
 
 test "the history is never rewritten" {

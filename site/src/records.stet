@@ -1,7 +1,6 @@
 // The lower half of a household's screen, which has its months and its history.
 import locale
 import widgets/tabs
-import ../../share/happening { Happening }
 import ../../share/month { Month }
 import ../../src/history { Line }
 import ../../src/results { Application }
@@ -48,7 +47,7 @@ view History(id: Text) {
       for line in lines {
         <li>
           <div>
-            <span><bdi>{line.who}</bdi>" {phrase(line.what)}"</span>
+            <span><bdi>{line.who}</bdi>" "<Phrase household_id={id} line={line}/></span>
             <Evidence household_id={id} line={line}/>
             <small>{locale.date_time(line.at)}</small>
           </div>
@@ -76,14 +75,23 @@ view Evidence(household_id: Str, line: Line) {
   </div>
 }
 
-fn phrase(what: Happening) -> Text {
-  match what {
-    :applied(details, last_month) =>
-      "applied for {people_count(details.size)}, with income up to {month_name(last_month)}."
-    :changed_details(details) =>
-      "changed the household to {people_count(details.size)} at {details.address}."
+view Phrase(household_id: Str, line: Line) {
+  match line.what {
+    :applied(
+      details, last_month,
+    ) => "applied for {people_count(details.size)}, with income up to {month_name(last_month)}."
+    :changed_details(
+      details
+    ) => "changed the household to {people_count(details.size)} at {details.address}."
     :handed_in(date, amount) => "handed in {dollars(amount)} for {month_name(date)}."
     :accepted(date) => "accepted {month_name(date)}."
     :returned(date, reason) => "returned {month_name(date)}: “{reason}”"
+    :removed_document(date, _) => {
+      "removed "
+      for attachment in line.attachments {
+        <bdi><AttachmentLink household_id={household_id} date={date} attachment={attachment}/></bdi>
+      }
+      " from {month_name(date)}."
+    }
   }
 }
