@@ -1,13 +1,13 @@
 import calls { Edit, Seen }
 import server/access_test { Customer }
-import server/scenarios { anonymous }
+import server/scenarios { TestClient, anonymous }
 import server/two_worlds
 import ../share/household { Details }
 import ./account { joined, signed_in }
-import ./documents { attach_stub }
+import ./documents { attach_named, attach_stub }
 import ./households { applicant, application_of, apply_early }
 import ./main { play }
-import ./months { february, hand_in_latest }
+import ./months { february, hand_in_latest, hand_in_month, month_of }
 import ./office { set_example_bands }
 import ./people { invited }
 import ./reviews { AllWaiting, Review, caseworker, seen_month }
@@ -31,6 +31,16 @@ fn play_with_early_applicants(scene: fn()) {
   })
 }
 
+// Leaves January returned, with a document that only the history has.
+fn keep_a_removed_stub(owner: TestClient, staff: TestClient) {
+  january = month_of(owner, 1).date
+  hand_in_month(owner, 1, 990)
+  attach_named(owner, "kept.pdf", date: january)
+  staff.send(Server.reviews.send_back(seen_month(owner, 1), "This stub looks altered"))
+  owner.send(Server.documents.remove(january, 1))
+  expect owner.get("/documents/{application_of(owner).id}/{january}/1").status() == 200
+}
+
 // These play a scene twice, changing only a secret, and fail if any route then sends an outsider
 // something different.
 test "an applicant can't tell anything about another household" with scenarios {
@@ -38,12 +48,17 @@ test "an applicant can't tell anything about another household" with scenarios {
   two_worlds.run(play, worlds => {
     set_example_bands()
     apply_early(["ann", "bo"])
-    (ann, bo) = (signed_in("ann"), signed_in("bo"))
+    (ann, bo, cara) = (signed_in("ann"), signed_in("bo"), caseworker())
+
+    // A mail that waited in just one world would shift the simulated random numbers there.
+    hand_in_month(ann, 5, 100)
+    cara.send(Server.reviews.accept(seen_month(ann, 5)))
     hers = application_of(ann)
     _ = worlds.secretly(owner: ann, outsiders: [bo, anonymous()], () => {
       ann.send(Server.households.apply_again(february))
       hand_in_latest(ann, [4321])
       attach_stub(ann)
+      keep_a_removed_stub(ann, cara)
       ann.post_call(Server.households.update(hers.id, Edit.of(hers.details, Details {
         address: "A shelter",
         size: 5,
@@ -57,6 +72,7 @@ test "an applicant can't tell anything about another household" with scenarios {
     _ = bo.post_call(Server.reviews.accept_all(Seen.of(AllWaiting { review: guess.value })))
     _ = bo.post_call(Server.reviews.send_back(guess, "No"))
     _ = bo.get("/documents/{hers.id}/2027-02/1")
+    _ = bo.get("/documents/{hers.id}/2027-01/1")
     bo.send(Server.households.apply_again(february))
     hand_in_latest(bo, [10])
     attach_stub(bo)
@@ -131,6 +147,7 @@ fn set_up_users(name: Str) -> Customer {
   hand_in_latest(user, [700, 800, 900, 950])
   attach_stub(user)
   expect user.get("/documents/{application_of(user).id}/2027-02/1").status() == 200
+  attach_named(user, "kept-for-{name}.pdf", date: month_of(user, 2).date)
   (second, third, fourth) = (seen_month(user, 1), seen_month(user, 2), seen_month(user, 3))
   clerk.send(Server.reviews.accept(second))
   clerk.send(Server.reviews.send_back(third, "Is that all, {name}?"))

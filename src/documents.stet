@@ -48,6 +48,13 @@ NewDocument is backend_uploads.Change {
   }
 }
 
+// Whether the office would keep its copy if the user removed this document of theirs.
+export query is_kept(user: User, db: State, date: YearMonth, id: Int) -> Bool {
+  _ = access.household(db, user, user.id)
+  listed = access.folder(db, user, user.id, date).documents
+  listed.any(document => document.id == id and access.is_kept(db, user, user.id, date, document))
+}
+
 // A document never changes and its id is never used again, so the id says all that was seen.
 export mutation remove(user: User, edit db: State, edit tx: Tx, date: YearMonth, id: Int) {
   var folder = access.folder_to_change(db, user, tx, date)

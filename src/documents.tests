@@ -1,7 +1,13 @@
 import codec
 import test_tabs { css }
+import server/attachments
+import server/saved_state
 import server/scenarios { TestClient, anonymous, kill, start, wait }
-import ./households { applicant, application_of }
+import ../share/household { Details }
+import ../share/month { Report }
+import ./state { Entry, Event, Folder, Household }
+import ./account { signed_in }
+import ./households { applicant, application_of, skip_days }
 import ./main { play }
 import ./months { february, hand_in_latest, month_of }
 import ./reviews { accept_waiting, caseworker, open_case, seen_month }
@@ -38,6 +44,7 @@ test "an applicant attaches two stubs and removes one, and a caseworker opens th
     (ann, cara) = (applicant("ann"), caseworker())
     tab = ann.open_tab("/household")
     tab.click("Enter income for January 2027")
+    expect tab.is_visible("A photo may show where it was taken.")
     for name in ["wrong.pdf", "right.pdf"] { tab.add_file(name, "application/pdf", "{pdf} {name}") }
     tab.drop_files(css(".attachments"), ["wrong.pdf", "right.pdf"])
     wait(5s)
@@ -47,6 +54,98 @@ test "an applicant attaches two stubs and removes one, and a caseworker opens th
     expect office.texts(css(".months li:nth-child(2) .attachment")) == ["right.pdf"]
     link = office.attribute(css(".attachment"), "href") else ""
     expect cara.get(link).body == "{pdf} right.pdf"
+  })
+}
+
+test "an applicant is told that the office keeps its copy, before a kept document is removed"
+    with test_tabs {
+  play(() => {
+    ann = applicant("ann")
+    hand_in_latest(ann, [700])
+    attach_named(ann, "a.pdf")
+    tab = ann.open_tab("/household")
+    tab.click("Change February 2027")
+    caseworker().send(Server.reviews.send_back(seen_month(ann), "This stub looks altered"))
+    attach_named(ann, "wrong.pdf")
+    wait(3s)
+    tab.click("Remove wrong.pdf")
+    expect tab.count(css("dialog.confirm")) == 0
+
+    tab.click("Remove a.pdf")
+    expect tab.has_text(css("dialog.confirm"), "The office keeps its copy")
+    tab.click(css("dialog.confirm button", text: "Cancel"))
+    expect month_of(ann).attachments.map(it => it.name) == ["a.pdf"]
+    tab.click("Remove a.pdf")
+    tab.click("Remove it")
+    expect month_of(ann).attachments.is_empty() and tab.count(css(".attachment")) == 0
+  })
+}
+
+// These rows have only the fields that the first release saved.
+fn returned_by_the_first_release(file: SavedFile) -> State {
+  (at, details) = (Moment.epoch(), Details { address: "4 Elm Street", size: 2 })
+  entry = Entry {
+    report: Report { amount: 700 },
+    status: :returned("Why?"),
+    handed_in_at: at,
+    revision: 2,
+  }
+
+  folder = Folder { documents: [Document { id: 1, file }], last_id: 1 }
+  var db = State {}
+  db.households.put("ann", Private("ann", Household {
+    details,
+    applied_at: at,
+    last_month: february,
+  }))
+
+  db.entries.put(("ann", february), Private("ann", entry))
+  db.folders.put(("ann", february), Private("ann", folder))
+  db.events.put(("ann", 1), Private("ann", Event {
+    at,
+    user_id: "cara",
+    what: :returned(february, "Why?"),
+  }))
+
+  db
+}
+
+test "a document is kept even if its month was returned before lines had any proof" {
+  file = SavedFile {
+    file: attachments.fake_file(pdf),
+    name: "a.pdf",
+    media_type: "application/pdf",
+  }
+
+  var db = returned_by_the_first_release(file), tx = saved_state.fake_tx("ann", Moment.epoch(), 0)
+  ann = backend.fake_user("ann")
+  expect is_kept(ann, db, february, 1)
+  remove(ann, edit db, edit tx, february, 1)
+  expect history.latest(ann, db, "ann", 9)
+      .map(line => (line.what, line.report, line.attachments.size))
+    == [(:removed_document(february, 1), none, 1), (:returned(february, "Why?"), none, 0)]
+  expect access.document(db, ann, "ann", february, 1)?.file == file
+}
+
+test "kept documents count toward an account's 1,000 files, and deleted ones don't" {
+  set_time_limit(5m)
+  play(() => {
+    var ann = applicant("ann"), cara = caseworker()
+    attach_stub(ann)
+    ann.send(Server.documents.remove(february, 1))
+    for round in 0..100 {
+      if round % 15 == 14 {
+        skip_days(1)
+        (ann, cara) = (signed_in("ann"), signed_in("cara"))
+      }
+
+      for _ in 0..10 { attach_stub(ann) }
+      hand_in_latest(ann, [700])
+      cara.send(Server.reviews.send_back(seen_month(ann), "Why?"))
+      for kept in month_of(ann).attachments { ann.send(Server.documents.remove(february, kept.id)) }
+    }
+
+    expect attach_stub(ann) fails e and e.code == "too_many_files"
   })
 }
 

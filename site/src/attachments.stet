@@ -2,6 +2,7 @@
 import icons { Icon }
 import time { YearMonth }
 import uploads
+import widgets/dialog
 import ../../share/month { Attachment, Month }
 import ../../src/documents
 
@@ -22,6 +23,17 @@ action attach(file: File, date: YearMonth) {
   _ = await uploads.send(file, () => await Server.documents.attach(date, file), group: "{date}")
 }
 
+fn remove(date: YearMonth, attachment: Attachment) {
+  if await Server.documents.is_kept(date, attachment.id) {
+    detail = "The office keeps its copy, since a caseworker has decided on this month. Your history will show that you removed it."
+    if not await dialog.confirm("Remove {attachment.name}?", detail: detail, accept: "Remove it") {
+      return
+    }
+  }
+
+  await Server.documents.remove(date, attachment.id)
+}
+
 pub view AttachmentsField(household_id: Str, month: Month) {
   <uploads.DropZone class="attachments" on.files={for file in value { attach(file, month.date) }}>
     for attachment in month.attachments {
@@ -31,7 +43,7 @@ pub view AttachmentsField(household_id: Str, month: Month) {
           type="button"
           class="ghost small end"
           aria-label="Remove {attachment.name}"
-          on.click={await Server.documents.remove(month.date, attachment.id)}
+          on.click={await remove(month.date, attachment)}
         >
           "Remove"
         </button>
@@ -47,7 +59,8 @@ pub view AttachmentsField(household_id: Str, month: Month) {
       </uploads.FileButton>
     </div>
     <small class="muted">
-      "Photos or PDFs of up to 10 MB. Each is saved as soon as you add it."
+      "Photos or PDFs of up to 10 MB. Each is saved as soon as you add it, and the office keeps it once a caseworker accepts or returns the month."
     </small>
+    <small class="warning">"A photo may show where it was taken."</small>
   </uploads.DropZone>
 }
