@@ -26,6 +26,11 @@ pub fn Band.limit(self, size: HouseholdSize) -> Usd {
   @limits[listed - 1] + @per_extra_person * (size - listed)
 }
 
+// Whether people would see no difference, as when a band is removed and typed in again.
+pub fn have_same_figures(some_bands: [Band], others: [Band]) -> Bool {
+  some_bands.map(band => Band { ..band, id: 0 }) == others.map(band => Band { ..band, id: 0 })
+}
+
 pub fn band_name(position: Int) -> Text { "Band {position + 1}" }
 
 // Returns the position of the first band that the figure fits, or none if it's over them all.

@@ -5,7 +5,7 @@ import time { YearMonth }
 import server/backend { Tx, User }
 import server/private_rows { Private }
 import ./roles { Role }
-import ./state { Document, Entry, Event, Folder, Household, State, max_lines_a_day }
+import ./state { BandChange, Document, Entry, Event, Folder, Household, State, max_lines_a_day }
 
 pub fn is_staff(user: User) -> Bool { user.role >= Role.caseworker.rank() }
 
@@ -180,6 +180,12 @@ pub fn check_may_review(tx: Tx, id: Str) {
   if tx.user_id == id {
     fail calls.forbidden("Another caseworker has to review your own household.")
   }
+}
+
+// Returns the newest changes to the bands, each with its number.
+pub fn band_changes(db: State, user: User, count: Size) -> List<(Int, BandChange)> {
+  check_is_staff(user)
+  db.band_changes.all().reversed().limit(count).to_list()
 }
 
 pub fn check_may_set_bands(tx: Tx) {

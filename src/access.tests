@@ -132,7 +132,7 @@ test "only staff can tell what a member's email address is" with scenarios {
 // List what a lower role may use after `except`, so that a route that's added later is refused too.
 const only_for_admins = """
   /_calls/office/* /_calls/people/* except /_calls/office/income_bands /_calls/people/list
-  /_calls/people/invite /_calls/people/withdraw /_calls/people/set_disabled
+  /_calls/office/band_records /_calls/people/invite /_calls/people/withdraw /_calls/people/set_disabled
   """
 
 // This is called for each of two users, on one server. If the test can't make an export work, it
@@ -157,8 +157,8 @@ fn set_up_users(name: Str) -> Customer {
     people: [user, early],
     staff: [copy admin, copy clerk],  // They may see every user's data.
     staff_only: [
-      "/_calls/people/*", "/_calls/office/set_bands", "/_calls/reviews/*",
-      "/_calls/results/for_review", "/_calls/caseload/*", "/households.csv",
+      "/_calls/people/*", "/_calls/office/set_bands", "/_calls/office/band_records",
+      "/_calls/reviews/*", "/_calls/results/for_review", "/_calls/caseload/*", "/households.csv",
     ],
     refused: [(signed_out, "/_calls/account/my_name"), (clerk, only_for_admins)],
     leavers: [(leaver, admin.new_call(Server.people.set_disabled(leaver_id, true)))],

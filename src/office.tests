@@ -1,16 +1,25 @@
+import tasks
 import test_tabs { css }
-import server/scenarios
+import server/scenarios { TestClient, anonymous, kill, start, wait }
+import ../share/money { Amount }
 import ../share/bands { example_bands }
 import ./account { joined, signed_in }
+import ./households { applicant, application_of }
 import ./main { play }
+import ./months { hand_in_latest }
 import ./people { invited }
+import ./reviews { accept_waiting, caseworker }
 
 // For two people, these give $900 up to $16,000, $600 up to $24,000 and $350 up to $32,000.
-pub fn set_example_bands() {
-  admin = signed_in("admin")
-  change = Edit.of(admin.send(Server.office.income_bands()), example_bands)
+pub fn set_example_bands() { save_bands(signed_in("admin"), example_bands) }
+
+fn save_bands(admin: TestClient, wanted: List<Band>) {
+  change = Edit.of(admin.send(Server.office.income_bands()), wanted)
   _ = admin.send(Server.office.set_bands(change))
 }
+
+// The example, with other help for Band 1.
+fn helping(help: Amount) -> List<Band> { [Band { ..example_bands[0], help }] + example_bands[1..] }
 
 test "an admin adapts the example, and an applicant reads the bands" with scenarios, test_tabs {
   play(() => {
@@ -56,5 +65,65 @@ test "only an admin sets the bands, and not over a change that they haven't seen
 
     set_example_bands()
     expect signed_in("admin").send(setting) fails e and e.code == "changed_elsewhere"
+  })
+}
+
+test "only a save that changes the bands is recorded, and only staff get the records"
+    with scenarios {
+  play(() => {
+    set_example_bands()
+    (ann, cara, admin) = (applicant("ann"), caseworker(), signed_in("admin"))
+    hand_in_latest(ann, [700])
+    accept_waiting(cara, ann)
+    expect application_of(ann).assessment.outcome.award()?.help == 900
+
+    wait(1h)
+    save_bands(admin, helping(950))
+    save_bands(admin, helping(950))
+    save_bands(admin, helping(950).map(band => Band { ..band, id: band.id + 10 }))
+    expect save_bands(admin, helping(500)) fails e and e.kind is :invalid
+    kill()
+    start([])
+
+    expect application_of(ann).assessment.outcome.award()?.help == 950
+    records = cara.send(Server.office.band_records(9))
+    expect records.map(it => (it.who, it.before, it.after))
+      == [("Admin", example_bands, helping(950)), ("Admin", [], example_bands)]
+    expect 1h <= records[0].at - records[1].at < 61m
+    expect ann.send(Server.office.band_records(9)) fails e and e.kind is :forbidden
+    expect anonymous().send(Server.office.band_records(9)) fails e and e.kind is :signed_out
+  })
+}
+
+test "of two admins who save at once, the one whose bands stand has the record" with scenarios {
+  play(() => {
+    set_example_bands()
+    admins = [signed_in("admin"), invited("ada", :admin).0]
+    wanted = [helping(950), helping(990)]
+    simulate(only: [], () => {
+      is_saved = tasks.map_index(2, i => {
+        admins[i].post_call(Server.office.set_bands(Edit.of(example_bands, wanted[i]))).status()
+          == 200
+      })
+
+      expect is_saved[0] != is_saved[1]
+      (who, saved) = if is_saved[0] { ("Admin", wanted[0]) } else { ("ada", wanted[1]) }
+      expect admins[0].send(Server.office.income_bands()) == saved
+      expect admins[0].send(Server.office.band_records(9)).map(it => (it.who, it.after))
+        == [(who, saved), ("Admin", example_bands)]
+    })
+  })
+}
+
+test "new bands and their record are saved together and once, even if the server crashes"
+    with scenarios {
+  set_time_limit(5m)
+  play(() => {
+    admin = signed_in("admin")
+    same_call = admin.with_header("idempotency-key", "first-bands")
+    setting = Server.office.set_bands(Edit.of(List<Band>(), example_bands))
+    _ = simulate(() => same_call.post_call(setting))
+    _ = same_call.send(setting)
+    expect admin.send(Server.office.band_records(9)).map(it => it.after) == [example_bands]
   })
 }

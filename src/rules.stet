@@ -10,7 +10,7 @@ pub State is saved_state.Stored {
 
   fn rules(before: State, after: State, edit tx: saved_state.Tx) {
     // A new table won't compile until it's listed here.
-    State { names, bands: _, households, entries, folders, events } = after
+    State { names, bands: _, band_changes: _, households, entries, folders, events } = after
 
     only_own_name = names.all_changes(before.names, (member_id, _, _) => member_id == tx.user_id)
     tx.guard_rule(
@@ -45,6 +45,32 @@ fn guard_bands(before: State, after: State, edit tx: saved_state.Tx) {
     is_same or bands.problem(after.bands) is none,
   )
   proved require kept_order
+
+  kept_fixed = tx.keeps_rule(
+    "a record of the bands is never rewritten",
+    after.band_changes.all_old_rows(before.band_changes, _ => false),
+  )
+  proved require kept_fixed
+
+  count = before.band_changes.size()
+  is_true = after.band_changes.all_changes(before.band_changes, (number, _, row) => {
+    number - 1 == count
+      and row
+        == BandChange { at: tx.now, user_id: tx.user_id, before: before.bands, after: after.bands }
+      and not bands.have_same_figures(before.bands, after.bands)
+  })
+
+  kept_true = tx.keeps_rule(
+    "a new record of the bands comes last, and says who changed what and when",
+    is_true,
+  )
+  proved require kept_true
+
+  kept_recorded = tx.keeps_rule(
+    "each change to the bands is recorded",
+    is_same or after.band_changes.size() > count,
+  )
+  proved require kept_recorded
 }
 
 fn guard_households(before: State, after: State, edit tx: saved_state.Tx) {

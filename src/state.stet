@@ -56,6 +56,8 @@ pub data Evidence { report: Report? = none, documents: List<Document> = [] }
 
 pub data Event { at: Moment, user_id: Text, what: Happening, evidence: Evidence = Evidence {} }
 
+pub data BandChange { at: Moment, user_id: Text, before: List<Band>, after: List<Band> }
+
 // Twelve months that are each returned five times, and then accepted, take 144.
 pub const max_lines_a_day = 200
 
@@ -63,6 +65,7 @@ pub const max_lines_a_day = 200
 pub type State {
   pub names: store.Table<Text, UserName> = store.Table(),  // by user id
   pub bands: List<Band> = [],
+  pub band_changes: store.Table<Int, BandChange> = store.Table(),  // numbered from 1
   pub households: store.Table<Text, Private<Household>> = store.Table(),
   pub entries: store.Table<(Text, YearMonth), Private<Entry>> = store.Table(),
   pub folders: store.Table<(Text, YearMonth), Private<Folder>> = store.Table(),

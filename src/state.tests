@@ -90,8 +90,15 @@ test "only staff can set someone else's name" {
     == "only staff can set someone else's name"
 }
 
+const first_bands = BandChange { at: now, user_id: "ada", before: [], after: example_bands }
+
+fn set_first_bands(edit db: State, record: BandChange = first_bands, number: Int = 1) {
+  db.bands = example_bands
+  db.band_changes.put(number, record)
+}
+
 test "only an admin sets the bands, and only in order" {
-  expect broken_by("ada", db => db.bands = example_bands) is none
+  expect broken_by("ada", db => set_first_bands(edit db)) is none
   expect broken_by(each("ann", "cara"), db => db.bands = example_bands)
     == "only an admin sets the bands"
 
@@ -100,6 +107,40 @@ test "only an admin sets the bands, and only in order" {
   var overlapping = copy example_bands
   overlapping[1].limits = example_bands[0].limits
   expect broken_by("ada", db => db.bands = overlapping) == rule
+}
+
+const record_is_true = "a new record of the bands comes last, and says who changed what and when"
+
+test "the bands never change without a true record" {
+  expect broken_by("ada", db => db.bands = example_bands) == "each change to the bands is recorded"
+  for number in [0, 2] {
+    expect broken_by("ada", db => set_first_bands(edit db, number: number)) == record_is_true
+  }
+
+  untrue = each(
+    BandChange { ..first_bands, at: now - 1s },
+    BandChange { ..first_bands, user_id: "cara" },
+    BandChange { ..first_bands, before: example_bands[..1] },
+    BandChange { ..first_bands, after: example_bands[..2] },
+  )
+  expect broken_by("ada", db => set_first_bands(edit db, record: untrue)) == record_is_true
+  expect broken_by("ada", db => db.band_changes.put(1, BandChange { ..first_bands, after: [] }))
+    == record_is_true
+}
+
+test "a record of the bands is never rewritten" {
+  var before = State {}
+  set_first_bands(edit before)
+  var after = copy before
+  if each(true, false) {
+    after.band_changes.put(1, BandChange { ..first_bands, user_id: "cara" })
+  } else {
+    after.band_changes.remove(1)
+  }
+
+  var tx = saved_state.fake_tx("ada", now, Role.admin.rank())
+  saved_state.run_rules(before, after, edit tx)
+  expect tx.broken_rule.map(rule => "{rule.text()}") == "a record of the bands is never rewritten"
 }
 
 test "a household's rows belong to its applicant, and aren't removed" {
