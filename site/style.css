@@ -41,6 +41,10 @@ hgroup, .history, .alert { min-width: 0; overflow-wrap: anywhere }
 
 .bands-form { max-width: none }
 .band-fields { display: grid; gap: 1rem; grid-template-columns: repeat(auto-fill, minmax(max(8.5rem, 22%), 1fr)) }
+.band-records article { margin-block: 1.5rem 2rem }
+.changed { display: inline-grid; justify-items: end }
+.changed del { color: var(--returned) }
+.changed ins { margin-inline: -.25rem; padding-inline: .25rem; border-radius: 4px; background: var(--glow); font-weight: 700; text-decoration: none }
 
 .steps { display: grid; gap: 1.5rem; grid-template-columns: repeat(auto-fit, minmax(16rem, 1fr)); padding: 0; counter-reset: step }
 .steps li { display: block; position: relative; margin: 0; padding-inline-start: 2.75rem; color: var(--muted-foreground) }

@@ -1,7 +1,7 @@
 import tasks
-import test_tabs { css }
+import test_tabs { BrowserTab, css }
 import server/scenarios { TestClient, anonymous, kill, start, wait }
-import ../share/money { Amount }
+import ../share/money { Amount, Usd }
 import ../share/bands { example_bands }
 import ./account { joined, signed_in }
 import ./households { applicant, application_of }
@@ -51,7 +51,7 @@ test "an admin types a band from scratch" with scenarios, test_tabs {
     for size in 2..=6 { tab.type("Band 1: Limit for {size} people", "{size}000") }
     tab.type("Band 1: Each extra person", "700")
     tab.click("Save the bands")
-    expect tab.texts(css("tbody td")).join(" ")
+    expect tab.texts(css("table[aria-label='Income bands'] tbody td")).join(" ")
       == "Band 1 $500 $1,000 $2,000 $3,000 $4,000 $5,000 $6,000 +$700"
   })
 }
@@ -125,5 +125,63 @@ test "new bands and their record are saved together and once, even if the server
     _ = simulate(() => same_call.post_call(setting))
     _ = same_call.send(setting)
     expect admin.send(Server.office.band_records(9)).map(it => it.after) == [example_bands]
+  })
+}
+
+// Records are counted from 1, at the top.
+fn in_record(tab: BrowserTab, place: Int, selector: Str) -> List<Text> {
+  tab.texts(css(".band-records article:nth-of-type({place}) {selector}"))
+}
+
+test "a caseworker sees which figures changed, and an applicant only the present bands"
+    with scenarios, test_tabs {
+  play(() => {
+    tab = caseworker().open_tab("/bands")
+    expect tab.is_visible("No change has been recorded yet.")
+    set_example_bands()
+    save_bands(signed_in("admin"), helping(950))
+    wait(3s)
+    expect tab.texts(css(".band-records h3"))
+      == ["Admin changed the bands", "Admin set the first bands"]
+    expect in_record(tab, 1, "hgroup p")[0].starts_with("Mar 1, 2027")
+    expect in_record(tab, 1, "tbody td").join(" ")
+      == "Band 1 was $900 now $950 $12,000 $16,000 $20,000 $24,000 $28,000 $32,000 +$4,000 "
+        + "Band 2 $600 $18,000 $24,000 $30,000 $36,000 $42,000 $48,000 +$5,000 "
+        + "Band 3 $350 $24,000 $32,000 $40,000 $48,000 $56,000 $64,000 +$6,000"
+    expect in_record(tab, 1, "del") == ["was $900"] and in_record(tab, 1, "ins") == ["now $950"]
+    expect in_record(tab, 2, "hgroup p")[0].ends_with("There were none before.")
+    expect in_record(tab, 2, "del").is_empty() and in_record(tab, 2, "ins").size == 24
+    expect in_record(tab, 2, "ins")[0] == "now $900"
+
+    page = joined("ann").open_tab("/bands").screen()
+    expect page.contains("$950") and not page.contains("$900") and not page.contains("Changes")
+  })
+}
+
+test "a record shows a changed limit, and the whole of a band that was removed"
+    with scenarios, test_tabs {
+  play(() => {
+    set_example_bands()
+    var fewer = example_bands[..2].list()
+    fewer[1].limits[2] = 30_000.01
+    fewer[1].per_extra_person = 5500
+    admin = signed_in("admin")
+    save_bands(admin, fewer)
+    tab = admin.open_tab("/bands")
+    expect in_record(tab, 1, "ins") == ["now $30,000.01", "now +$5,500"]
+    expect in_record(tab, 1, "tbody tr:nth-child(3) td").join(" ").replace("was ", "")
+      == "Band 3 Removed $350 $24,000 $32,000 $40,000 $48,000 $56,000 $64,000 +$6,000"
+  })
+}
+
+test "the records are shown ten at a time" with scenarios, test_tabs {
+  play(() => {
+    admin = signed_in("admin")
+    for i in 0..11 { save_bands(admin, helping(Usd.units(90_000 + i * 100))) }
+    tab = admin.open_tab("/bands")
+    expect tab.count(css(".band-records article")) == 10
+      and in_record(tab, 1, "ins") == ["now $910"]
+    tab.click("Show older")
+    expect tab.count(css(".band-records article")) == 11 and not tab.is_visible("Show older")
   })
 }
