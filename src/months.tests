@@ -125,13 +125,14 @@ test "a month is handed in once, whatever the network does" with scenarios, test
 }
 
 test "an applicant reads why a month was returned, and fixes it" with scenarios, test_tabs {
+  button = each(css(".months [aria-label='Fix February 2027']"), css(".next button"))
   play(() => {
     ann = applicant("ann")
     hand_in_latest(ann, [700])
     caseworker().send(Server.reviews.send_back(seen_month(ann), "Tips are missing."))
     tab = ann.open_tab("/household")
     expect tab.is_visible("To fix: Tips are missing.")
-    tab.click("Fix February 2027")
+    tab.click(button)
     tab.type("Income before tax", "760")
     tab.click("Hand in")
     expect month_of(ann).standing == :waiting(760)

@@ -75,6 +75,45 @@ test "twelve blank months give no result, where one month of nothing gives the m
   })
 }
 
+fn next_step(tab: BrowserTab) -> List<Text> { tab.texts(css(".next > :not(.eyebrow)")) }
+
+test "a next step that was returned says so and why, and a blank one doesn't" {
+  play(() => {
+    set_example_bands()
+    (ann, bo) = (applicant("ann"), applicant("bo"))
+    hand_in_latest(ann, [700])
+    caseworker().send(Server.reviews.send_back(seen_month(ann), "Send the stub"))
+    expect next_step(ann.open_tab("/household")) == [
+      "February 2027 was returned: “Send the stub”",
+      "Fix it to open up the 1-month period.",
+      "Fix February 2027",
+    ]
+    expect next_step(bo.open_tab("/household"))
+      == ["Hand in 1 month to open up the 1-month period.", "Hand in February 2027"]
+  })
+}
+
+test "of a blank month and a returned one, the later is the next step" {
+  play(() => {
+    set_example_bands()
+    (ann, bo, cara) = (applicant("ann"), applicant("bo"), caseworker())
+    for (owner, back) in [(ann, 1), (bo, 2)] {
+      hand_in_latest(owner, [2500])
+      accept_waiting(cara, owner)
+      hand_in_month(owner, back, 0)
+      cara.send(Server.reviews.send_back(seen_month(owner, back), "Nothing at all?"))
+    }
+
+    expect next_step(ann.open_tab("/household")) == [
+      "January 2027 was returned: “Nothing at all?”",
+      "It's one of 2 months that the 3-month period still needs.",
+      "Fix January 2027",
+    ]
+    expect next_step(bo.open_tab("/household"))
+      == ["Hand in 2 months to open up the 3-month period.", "Hand in January 2027"]
+  })
+}
+
 test "someone who is over the limit is told what their waiting months would do" {
   play(() => {
     tab = page_with([5000], waiting: [1500, 1500, 24_000.01])

@@ -11,5 +11,6 @@ p { margin: 0 }
 .why { max-width: 36rem }
 .eyebrow { font-size: .8rem; font-weight: 600; letter-spacing: .05em; text-transform: uppercase; color: var(--muted-foreground) }
 .next { flex: 1 1 16rem; display: grid; justify-items: start; gap: .5rem; padding: 1.1rem 1.25rem; border-radius: var(--radius); background: var(--card) }
+.advice { overflow-wrap: anywhere }
 
 @media print { .next { display: none } }

@@ -2,6 +2,8 @@
 import time { YearMonth }
 import ../../share/advice { Advice, advise }
 import ../../share/bands { band_name }
+import ../../share/month { Month }
+import ../../share/periods { Period }
 import ../../src/results { Application }
 import ./words { dollars, month_count, month_name, people_count }
 
@@ -39,14 +41,35 @@ fn explanation(application: Application) -> Text {
 
 pub view NextStep(application: Application, on.open: YearMonth) {
   live advice = advise(application.assessment, application.months)
+  live next = next_month(@advice, application.months)
 
   <div class="next">
     <p class="eyebrow">"What's next"</p>
-    <p class="advice">{advice_text(@advice)}</p>
-    if @advice is :hand_in(_, missing) and missing.first() is some(date) {
-      <button class="primary" on.click={on.open(date)}>"Hand in {month_name(date)}"</button>
+    if @advice is :hand_in(period, missing)
+        and @next is some(month)
+        and month.standing is :returned(_) {
+      <p class="advice">"{month_name(month.date)} was returned: “{month.reason}”"</p>
+      <p class="muted">{why_to_fix(period, missing.size)}</p>
+      <button class="primary" on.click={on.open(month.date)}>"Fix {month_name(month.date)}"</button>
+    } else {
+      <p class="advice">{advice_text(@advice)}</p>
+      if @next is some(month) {
+        <button class="primary" on.click={on.open(month.date)}>
+          "Hand in {month_name(month.date)}"
+        </button>
+      }
     }
   </div>
+}
+
+fn next_month(advice: Advice, months: [Month]) -> Month? {
+  :hand_in(_, missing) = advice else return none
+  months.first_where(month => month.date == missing.first())
+}
+
+fn why_to_fix(period: Period, missing: Size) -> Text {
+  if missing == 1 { return "Fix it to open up the {period.months}-month period." }
+  "It's one of {month_count(missing)} that the {period.months}-month period still needs."
 }
 
 fn advice_text(advice: Advice) -> Text {
