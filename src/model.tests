@@ -4,9 +4,10 @@ import time { YearMonth }
 import server/scenarios { TestClient }
 import ../share/money { Usd }
 import ./account { signed_in }
+import ./documents { attach_named, contents_of }
 import ./households { applicant, application_of, resize, skip_days }
 import ./main { play }
-import ./months { hand_in_month }
+import ./months { hand_in_month, month_of }
 import ./office { set_example_bands }
 import ./reviews { accept_waiting, caseworker, seen_month }
 import ./history
@@ -31,6 +32,9 @@ type Step =
   | accept(Back)
   | accept_all
   | send_back(Back)
+  | attach(Back)
+  | remove_oldest(Back)
+  | remove_newest(Back)
   | resize_own(People)
   | resize_by_staff(People)
   | apply_a_month_later
@@ -39,12 +43,19 @@ type Steps = List<(Bool, Step)> where it.size <= 12
 
 type Mark = waiting | returned | accepted
 
+// A month's documents are numbered from 1, and no number is used twice.
+data Stub { month: Int, number: Int, is_listed: Bool = true, is_kept: Bool = false }
+
+fn Stub.name(self) -> Text { "{@month}-{@number}.pdf" }
+
 // Months are counted from January of the year 0.
 data Home {
   size: Int = 2,
   last: Int = 2027 * 12 + 1,
   months: Map<Int, (Mark, Int)> = Map(),
   lines: Int = 1,
+  stubs: List<Stub> = [],
+  evidence: List<(Int?, List<Text>)> = [],  // of each decision and each line about a removal
 }
 
 fn date_of(month: Int) -> YearMonth { YearMonth { year: month / 12, month: month % 12 + 1 } }
@@ -55,6 +66,26 @@ fn Home.cents(self, back: Int) -> Int { @months.get(@last - back)?.1 else panic(
 fn Home.set(edit self, back: Int, mark: Mark, cents: Int) {
   if @months.get(@last - back) != (mark, cents) { @lines += 1 }
   @months[@last - back] = (mark, cents)
+  if mark is :waiting { return }
+
+  @evidence.push((cents, @listed(back)))
+  month = @last - back
+  for edit stub in @stubs {
+    if stub.month == month and stub.is_listed { stub.is_kept = true }
+  }
+}
+
+fn Home.listed(self, back: Int) -> List<Text> {
+  @stubs.filter(it => it.month == @last - back and it.is_listed).map(it => it.name())
+}
+
+fn Home.remove(edit self, name: Str) {
+  at = @stubs.find_where(it => it.name() == name) else panic("it's listed")
+  @stubs[at].is_listed = false
+  if @stubs[at].is_kept {
+    @lines += 1
+    @evidence.push((none, [name]))
+  }
 }
 
 // Takes a step, or returns false if it should be refused.
@@ -77,6 +108,17 @@ fn Home.take_step(edit self, step: Step, newest: Int) -> Bool {
     :send_back(back) => {
       if @mark(back) is none | some(:returned) { return false }
       @set(back, :returned, @cents(back))
+    }
+    :attach(back) => {
+      if @mark(back) == :accepted or @listed(back).size == 10 { return false }
+      month = @last - back
+      @stubs.push(Stub { month, number: @stubs.count(it => it.month == month) + 1 })
+    }
+    :remove_oldest(back) | :remove_newest(back) => {
+      if @mark(back) == :accepted { return false }
+      names = @listed(back)
+      chosen = if step is :remove_oldest(_) { names.first() } else { names.last() }
+      if chosen is some(name) { @remove(name) }
     }
     :resize_own(size) | :resize_by_staff(size) => if size != @size {
       if step is :resize_own(_) and @best() is not none { return false }
@@ -134,7 +176,8 @@ fn Home.dates(self, length: Int, marks: [Mark?]) -> List<YearMonth> {
   dates
 }
 
-fn send(step: Step, owner: TestClient, staff: TestClient, newest: Int) {
+// The model has taken the step already.
+fn send(step: Step, home: Home, owner: TestClient, staff: TestClient, newest: Int) {
   match step {
     :hand_in(back, income) => hand_in_month(owner, back, Usd.units(income.cents))
     :hand_in_the_rest(income) => for back, month in application_of(owner).months {
@@ -143,6 +186,21 @@ fn send(step: Step, owner: TestClient, staff: TestClient, newest: Int) {
     :accept(back) => staff.send(Server.reviews.accept(seen_month(owner, back)))
     :accept_all => accept_waiting(staff, owner)
     :send_back(back) => staff.send(Server.reviews.send_back(seen_month(owner, back), "Why?"))
+    :attach(back) => attach_named(
+      owner,
+      home.stubs.last()?.name() else "refused.pdf",
+      date: date_of(home.last - back),
+    )
+    :remove_oldest(back) | :remove_newest(back) => {
+      month = month_of(owner, back)
+      chosen = if step is :remove_oldest(_) {
+        month.attachments.first()
+      } else {
+        month.attachments.last()
+      }
+
+      owner.send(Server.documents.remove(month.date, chosen?.id else 1))
+    }
     :resize_own(size) => resize(owner, owner, size)
     :resize_by_staff(size) => resize(staff, owner, size)
     :apply_a_month_later => owner.send(Server.households.apply_again(date_of(newest)))
@@ -161,7 +219,27 @@ fn compare(home: Home, owner: TestClient, staff: TestClient) {
 
   expect assessment.best.map(best => (best.period.months, best.yearly.units)) == home.best()
   expect assessment.outcome.award()?.help.units == home.help().map(dollars => dollars * 100)
-  expect owner.send(Server.history.latest(shown.id, 999)).size == home.lines
+  lines = owner.send(Server.history.latest(shown.id, 999)).reversed()
+  expect lines.size == home.lines
+  evidence = lines.map(line => (line.report?.amount.units, line.attachments.map(it => it.name)))
+  expect evidence.filter(((cents, names)) => cents is not none or not names.is_empty())
+    == home.evidence
+  for back, month in shown.months {
+    expect month.attachments.map(it => it.name) == home.listed(back)
+  }
+
+  for stub in home.stubs {
+    date = date_of(stub.month)
+    reply = staff.get("/documents/{shown.id}/{date}/{stub.number}")
+    expect if stub.is_listed or stub.is_kept {
+      reply.body == contents_of(stub.name())
+    } else {
+      reply.status() == 404
+    }
+
+    expect owner.send(Server.documents.is_kept(date, stub.number))
+      == (stub.is_listed and stub.is_kept)
+  }
 
   expect staff.send(Server.results.for_review(shown.id)).application == shown
   listed = staff.send(Server.caseload.list()).filter(summary => summary.id == shown.id)
@@ -184,9 +262,9 @@ fn play_steps(steps: [(Bool, Step)]) {
 
       who = if is_bo { 1 } else { 0 }
       if homes[who].take_step(step, newest) {
-        send(step, owners[who], staff, newest)
+        send(step, homes[who], owners[who], staff, newest)
       } else {
-        expect send(step, owners[who], staff, newest) fails e and e.kind is :invalid
+        expect send(step, homes[who], owners[who], staff, newest) fails e and e.kind is :invalid
       }
 
       for i, home in homes { compare(home, owners[i], staff) }
@@ -197,6 +275,25 @@ fn play_steps(steps: [(Bool, Step)]) {
 test "the server agrees with a plain model" (steps: Steps) with scenarios {
   set_time_limit(5m)
   play_steps(steps)
+}
+
+// These all come to one month, so that its documents meet its decisions.
+table StubStep  | step: Step {
+  hand_in       | :hand_in(0, :low)
+  correct       | :hand_in(0, :high)
+  accept        | :accept(0)
+  send_back     | :send_back(0)
+  attach        | :attach(0)
+  remove_oldest | :remove_oldest(0)
+  remove_newest | :remove_newest(0)
+}
+
+type StubSteps = List<StubStep> where it.size <= 12
+
+test "one month's documents agree with the model" (steps: StubSteps) with scenarios {
+  set_time_limit(5m)
+  first: List<Step> = [:attach(0), :hand_in(0, :low)]
+  play_steps((first + steps.map(it => it.step)).map(step => (false, step)))
 }
 
 // Generated steps seldom get this far.
