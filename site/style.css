@@ -24,7 +24,7 @@ bdi { display: inline-block } /* A box of its own, which no mark in a name can r
 .renewal { display: flex; flex-wrap: wrap; align-items: center; gap: .5rem 1rem }
 .renewal p { flex: 1 1 18rem; margin: 0 }
 .attachment { display: inline-flex; align-items: center; gap: .25rem; margin-inline-end: .75rem; overflow-wrap: anywhere }
-bdi > .attachment { margin: 0 }
+bdi > .attachment { margin: 0; vertical-align: top }
 .attachments { display: grid; gap: .5rem; padding: .85rem; border: 1px dashed var(--input); border-radius: var(--radius) }
 .evidence { margin-block: .35rem; padding-inline-start: .75rem; border-inline-start: 2px solid var(--border); font-size: .9rem }
 .evidence p { margin: .15rem 0; white-space: pre-line }
@@ -42,9 +42,8 @@ hgroup, .history, .alert { min-width: 0; overflow-wrap: anywhere }
 .bands-form { max-width: none }
 .band-fields { display: grid; gap: 1rem; grid-template-columns: repeat(auto-fill, minmax(max(8.5rem, 22%), 1fr)) }
 .band-records article { margin-block: 1.5rem 2rem }
-.changed { display: inline-grid; justify-items: end }
-.changed del { color: var(--returned) }
-.changed ins { margin-inline: -.25rem; padding-inline: .25rem; border-radius: 4px; background: var(--glow); font-weight: 700; text-decoration: none }
+.changed del { display: block; color: var(--returned) }
+.changed ins { background: var(--glow); box-shadow: 0 0 0 2px var(--glow); font-weight: 700; text-decoration: none }
 
 .steps { display: grid; gap: 1.5rem; grid-template-columns: repeat(auto-fit, minmax(16rem, 1fr)); padding: 0; counter-reset: step }
 .steps li { display: block; position: relative; margin: 0; padding-inline-start: 2.75rem; color: var(--muted-foreground) }

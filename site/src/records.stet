@@ -67,7 +67,7 @@ view Evidence(household_id: Str, line: Line) {
 
   <div class="evidence">
     <p><strong>{dollars(report.amount)}</strong></p>
-    if not report.note.is_blank() { <p class="muted">{report.note}</p> }
+    if not report.note.is_blank() { <p>{report.note}</p> }
     if line.attachments.is_empty() { <p class="muted">"No documents"</p> }
     for attachment in line.attachments {
       <AttachmentLink household_id={household_id} date={date} attachment={attachment}/>
