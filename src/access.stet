@@ -36,6 +36,10 @@ pub spec fn owns_rows(db: State, id: Str) -> Bool {
     }
 }
 
+spec fn owns_folder(db: State, id: Str, date: YearMonth) -> Bool {
+  if db.folders.row((id, date)) is some(stored) { stored.owner == id }
+}
+
 pub fn household_ids(db: State, user: User) -> List<Text> {
   check_is_staff(user)
   db.households.all().keys()
@@ -98,8 +102,13 @@ pub fn entry_to_review(db: State, user: User, id: Str, date: YearMonth) -> Entry
   saved
 }
 
-// Get the household first, or a stranger could tell from the refusal that there's a folder.
+// Someone else's folder looks empty, so a stranger can't tell whether there's anything in it.
 pub fn folder(db: State, user: User, id: Str, date: YearMonth) -> Folder {
+  whole_folder(db, user, id, date) catch _ { Folder {} }
+}
+
+// For a change, which would lose documents if it took a folder that it can't open for an empty one.
+pub fn whole_folder(db: State, user: User, id: Str, date: YearMonth) -> Folder {
   stored = db.folders.get((id, date)) else return Folder {}
   saved = open(user, stored) else fail calls.not_found(no_household)
   copy saved
@@ -108,12 +117,29 @@ pub fn folder(db: State, user: User, id: Str, date: YearMonth) -> Folder {
 // A month's documents can change just when its income can.
 pub fn folder_to_change(db: State, user: User, tx: Tx, date: YearMonth) -> Folder {
   _ = entry_to_hand_in(db, user, tx, date)
-  folder(db, user, tx.user_id, date)
+  whole_folder(db, user, tx.user_id, date)
 }
 
 // Returns a document that's in a month, or that the history has kept. Someone else's gets the same
 // answer as one that never existed.
 pub fn document(db: State, user: User, id: Str, date: YearMonth, document_id: Int) -> Document? {
+  claim if succeeds and result is some(found) {
+    found.id == document_id
+      and (state.folder_of(db, id, date).documents.has(found)
+        or any number: Int { kept_by_line(db, id, date, number).has(found) })
+  }
+
+  // Whatever a line keeps is found for its applicant and for staff, whatever became of its month.
+  claim if owns_rows(db, id)
+      and db.households.row(id) is not none
+      and (id == user.id or user.role >= Role.caseworker.rank()) {
+    succeeds and every number in 1..db.events.count_in(:under(id)) + 1 {
+      every kept in kept_by_line(db, id, date, number) {
+        kept.id != document_id or result is not none
+      }
+    }
+  }
+
   _ = try find_household(db, user, id)
   listed = folder(db, user, id, date).documents
   if listed.first_where(it => it.id == document_id) is some(found) { return found }
@@ -127,8 +153,26 @@ pub fn document(db: State, user: User, id: Str, date: YearMonth, document_id: In
   none
 }
 
-// Whether a caseworker has decided on the month since this document of it was attached.
-pub fn is_kept(db: State, user: User, id: Str, date: YearMonth, attached: Document) -> Bool {
+spec fn kept_by_line(db: State, id: Str, date: YearMonth, number: Int) -> [Document] {
+  if number > Int.max_value() { return [] }
+  line = state.inside(db.events.row((id, number))) else return []
+  if line.what.month() == date { line.evidence.documents } else { [] }
+}
+
+// Whether the month has this document, and a caseworker has decided on it since that was attached.
+pub fn is_kept(db: State, user: User, id: Str, date: YearMonth, document_id: Int) -> Bool {
+  claim if owns_folder(db, id, date) and owns_rows(db, id) and id == user.id { succeeds }
+  claim if succeeds { result == state.has_kept_document(db, id, date, document_id) }
+
+  for listed in whole_folder(db, user, id, date).documents {
+    if listed.id == document_id and is_decided_since(db, user, id, date, listed) { return true }
+  }
+
+  false
+}
+
+fn is_decided_since(db: State, user: User, id: Str, date: YearMonth, attached: Document) -> Bool {
+  claim if owns_rows(db, id) and id == user.id { succeeds }
   claim if succeeds {
     result == state.has_decision_since(db, id, date, attached.lines_before)
   }
@@ -158,7 +202,8 @@ pub fn check_may_add_line(db: State, user: User, tx: Tx, id: Str) {
   if id != tx.user_id { return }
   number = db.events.count_under(id) + 1 - max_lines_a_day
   if number < 1 { return }
-  earlier = event(db, user, id, number) else return
+  stored = db.events.get((id, number)) else return
+  earlier = open(user, stored) else fail calls.not_found(no_household)
   if tx.now - earlier.at < 24h {
     fail calls.invalid("Your household has had too many changes in one day. Try again tomorrow.")
   }

@@ -51,22 +51,29 @@ NewDocument is backend_uploads.Change {
 // Whether the office would keep its copy if the user removed this document of theirs.
 export query is_kept(user: User, db: State, date: YearMonth, id: Int) -> Bool {
   _ = access.household(db, user, user.id)
-  listed = access.folder(db, user, user.id, date).documents
-  listed.any(document => document.id == id and access.is_kept(db, user, user.id, date, document))
+  access.is_kept(db, user, user.id, date, id)
 }
 
 // A document never changes and its id is never used again, so the id says all that was seen.
 export mutation remove(user: User, edit db: State, edit tx: Tx, date: YearMonth, id: Int) {
+  claim if succeeds {
+    state.folder_of(db, tx.user_id, date).documents
+      == state.folder_of(old db, tx.user_id, date).documents.filter(it => it.id != id)
+  }
+
   var folder = access.folder_to_change(db, user, tx, date)
-  removed = folder.documents.filter(document => document.id == id)
-  if removed.any(document => access.is_kept(db, user, tx.user_id, date, document)) {
+  adds_line = access.is_kept(db, user, tx.user_id, date, id)
+  if adds_line {
     access.check_may_add_line(db, user, tx, tx.user_id)
-    evidence = Evidence { documents: removed }
+    evidence = Evidence { documents: folder.documents.filter(document => document.id == id) }
     history.record(edit db, tx, tx.user_id, :removed_document(date, id), evidence: evidence)
   }
 
   folder.documents.retain(document => document.id != id)
   db.folders.put((tx.user_id, date), Private(tx.user_id, folder))
+  prove if adds_line {
+    state.has_happened(old db, db, tx.user_id, :removed_document(date, id))
+  }
 }
 
 pub fn send(

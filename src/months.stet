@@ -6,6 +6,7 @@ import server/private_rows { Private }
 import ../share/month { Attachment, Month, Report }
 import ./access
 import ./history
+import ./roles { Role }
 import ./state { Entry, Household, State, inside }
 
 // Whether these are the twelve months that end with the household's last, latest first, each as
@@ -31,11 +32,11 @@ pub spec fn tells(month: Month, saved: Entry?) -> Bool {
     }
 }
 
-// Whether the applicant is shown just the documents that are saved for this month of theirs.
+// Whether its applicant, or staff, are shown just the documents that are saved for this month.
 pub spec fn lists_documents(month: Month, db: State, user: User, id: Str) -> Bool {
   stored = db.folders.row((id, month.date))
   folder = inside(stored) else return month.attachments.is_empty()
-  if stored?.owner == user.id {
+  if stored?.owner == user.id or user.role >= Role.caseworker.rank() {
     month.attachments.size == folder.documents.size and every i, document in folder.documents {
       month.attachments[i] == Attachment { id: document.id, name: document.file.name }
     }

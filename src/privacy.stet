@@ -6,11 +6,13 @@ import time { YearMonth }
 import server/backend { Now, ServerZone, Tx, User }
 import ../share/household { Details }
 import ../share/month { Reason, Report }
+import ./access
 import ./caseload
 import ./documents
 import ./history
 import ./households
 import ./months
+import ./office
 import ./results
 import ./reviews { AllWaiting, Review }
 import ./roles { Role }
@@ -39,6 +41,7 @@ spec fn is_filed(db: State) -> Bool {
 }
 
 // Other households may be there or not, with any details, months, decisions, documents and history.
+// The bands may have come about by any changes.
 spec fn look_alike(user: User, one: State, other: State) -> Bool {
   user.role == Role.applicant.rank()
     and is_filed(one)
@@ -118,70 +121,221 @@ pub fn anothers_history_is_alike(
   proof_only(if look_alike(user, one, other) and id != user.id { identical(first, second) })
 }
 
-// Each mutation that an applicant might send about a household, their own or another's. An upload
-// goes through the library, so it's left to access.tests.
-pub type Change =
-  | apply(Details)
-  | update(id: Text, change: Edit<Details>)
-  | apply_again(YearMonth)
-  | hand_in(date: YearMonth, change: Edit<Report?>)
-  | remove_document(date: YearMonth, id: Int)
-  | accept(Seen<Review>)
-  | accept_all(Seen<AllWaiting>)
-  | send_back(seen: Seen<Review>, reason: Reason)
+pub fn the_bands_are_alike(user: User, one: State, other: State, count: Size) -> ProofOnly<Bool>
+    fails nothing {
+  claim result
 
-type Reply = nothing | details(Details) | report(Report?)
-
-fn reply_to(user: User, edit db: State, edit tx: Tx, zone: ServerZone, sent: Change) -> Reply {
-  match sent {
-    :apply(details) => households.apply(edit db, edit tx, zone, details)
-    :update(id, change) => return :details(households.update(user, edit db, edit tx, id, change))
-    :apply_again(date) => households.apply_again(user, edit db, edit tx, zone, date)
-    :hand_in(date, change) => return :report(months.hand_in(user, edit db, edit tx, date, change))
-    :remove_document(date, id) => documents.remove(user, edit db, edit tx, date, id)
-    :accept(seen) => reviews.accept(user, edit db, edit tx, seen)
-    :accept_all(seen) => reviews.accept_all(user, edit db, edit tx, seen)
-    :send_back(seen, reason) => reviews.send_back(user, edit db, edit tx, seen, reason)
-  }
-
-  :nothing
+  first = (
+    outcome(() => office.income_bands(user, one)),
+    outcome(() => office.band_records(user, one, count)),
+  )
+  second = (
+    outcome(() => office.income_bands(user, other)),
+    outcome(() => office.band_records(user, other, count)),
+  )
+  proof_only(if look_alike(user, one, other) { identical(first, second) })
 }
 
-pub fn a_change_is_alike(
+pub fn anothers_document_is_alike(
   user: User,
-  edit one: State,
-  edit other: State,
-  edit tx: Tx,
-  edit other_tx: Tx,
-  zone: ServerZone,
-  sent: Change,
+  one: State,
+  other: State,
+  id: Text,
+  date: YearMonth,
+  document_id: Int,
 ) -> ProofOnly<Bool> fails nothing {
   claim result
 
-  spec is_alike = look_alike(user, one, other)
-    and identical(tx, other_tx)
-    and tx.user_id == user.id
-    and tx.role == user.role
-  first = outcome(() => reply_to(user, edit one, edit tx, zone, sent))
-  second = outcome(() => reply_to(user, edit other, edit other_tx, zone, sent))
-  prove if is_alike and sent is :update(_, _) { identical(first, second) }
-  prove if is_alike and sent is :hand_in(_, _) { identical(first, second) }
-  prove if is_alike and sent is :accept(_) | :accept_all(_) | :send_back(_, _) {
-    identical(first, second)
+  first = outcome(() => access.document(one, user, id, date, document_id))
+  second = outcome(() => access.document(other, user, id, date, document_id))
+  proof_only(if look_alike(user, one, other) and id != user.id { identical(first, second) })
+}
+
+pub fn what_is_kept_is_alike(
+  user: User,
+  one: State,
+  other: State,
+  date: YearMonth,
+  id: Int,
+) -> ProofOnly<Bool> fails nothing {
+  claim result
+
+  proof kept_documents_are_alike(user, one, other, date, id)
+  first = outcome(() => documents.is_kept(user, one, date, id))
+  second = outcome(() => documents.is_kept(user, other, date, id))
+  proof_only(if look_alike(user, one, other) { identical(first, second) })
+}
+
+proof fn kept_documents_are_alike(user: User, one: State, other: State, date: YearMonth, id: Int) {
+  claim if look_alike(user, one, other) {
+    state.has_kept_document(one, user.id, date, id)
+      == state.has_kept_document(other, user.id, date, id)
   }
 
-  prove if is_alike { identical(first, second) } by { cases sent }
-  prove if is_alike and first is :replied(_) { is_filed(one) and is_filed(other) } by { cases sent }
-  prove if is_alike and first is :replied(_) and sent is :hand_in(_, _) {
-    look_alike(user, one, other)
+  prove if look_alike(user, one, other) {
+    every lines: Size {
+      state.has_decision_since(one, user.id, date, lines)
+        == state.has_decision_since(other, user.id, date, lines)
+    }
   }
+}
 
-  prove if is_alike and first is :replied(_) { look_alike(user, one, other) } by { cases sent }
+// The rest are the mutations that an applicant might send about a household, their own or
+// another's. An upload goes through the library, so it's left to access.tests.
+pub data World { db: State, tx: Tx }
+
+fn is_change_alike<T, E>(
+  user: User,
+  edit one: World,
+  edit other: World,
+  change: fn(edit State, edit Tx) -> T fails E,
+) -> ProofOnly<Bool> {
+  spec is_alike = look_alike(user, one.db, other.db)
+    and identical(one.tx, other.tx)
+    and one.tx.user_id == user.id
+    and one.tx.role == user.role
+  first = outcome(() => change(edit one.db, edit one.tx))
+  second = outcome(() => change(edit other.db, edit other.tx))
 
   // A saved change leaves them alike, so it hasn't copied another's data into the applicant's rows.
   proof_only(
     if is_alike {
-      identical(first, second) and (first is :refused(_) or look_alike(user, one, other))
+      identical(first, second) and (first is :refused(_) or look_alike(user, one.db, other.db))
     }
+  )
+}
+
+pub fn applying_is_alike(
+  user: User,
+  edit one: World,
+  edit other: World,
+  zone: ServerZone,
+  details: Details,
+) -> ProofOnly<Bool> fails nothing {
+  claim result
+
+  is_change_alike(
+    user,
+    edit one,
+    edit other,
+    (db, tx) => households.apply(edit db, edit tx, zone, details),
+  )
+}
+
+pub fn applying_again_is_alike(
+  user: User,
+  edit one: World,
+  edit other: World,
+  zone: ServerZone,
+  date: YearMonth,
+) -> ProofOnly<Bool> fails nothing {
+  claim result
+
+  is_change_alike(
+    user,
+    edit one,
+    edit other,
+    (db, tx) => households.apply_again(user, edit db, edit tx, zone, date),
+  )
+}
+
+pub fn updating_is_alike(
+  user: User,
+  edit one: World,
+  edit other: World,
+  id: Text,
+  change: Edit<Details>,
+) -> ProofOnly<Bool> fails nothing {
+  claim result
+
+  is_change_alike(
+    user,
+    edit one,
+    edit other,
+    (db, tx) => households.update(user, edit db, edit tx, id, change),
+  )
+}
+
+pub fn handing_in_is_alike(
+  user: User,
+  edit one: World,
+  edit other: World,
+  date: YearMonth,
+  change: Edit<Report?>,
+) -> ProofOnly<Bool> fails nothing {
+  claim result
+
+  is_change_alike(
+    user,
+    edit one,
+    edit other,
+    (db, tx) => months.hand_in(user, edit db, edit tx, date, change),
+  )
+}
+
+pub fn a_removal_is_alike(
+  user: User,
+  edit one: World,
+  edit other: World,
+  date: YearMonth,
+  id: Int,
+) -> ProofOnly<Bool> fails nothing {
+  claim result
+
+  proof kept_documents_are_alike(user, one.db, other.db, date, id)
+  is_change_alike(
+    user,
+    edit one,
+    edit other,
+    (db, tx) => documents.remove(user, edit db, edit tx, date, id),
+  )
+}
+
+pub fn accepting_is_alike(
+  user: User,
+  edit one: World,
+  edit other: World,
+  seen: Seen<Review>,
+) -> ProofOnly<Bool> fails nothing {
+  claim result
+
+  is_change_alike(
+    user,
+    edit one,
+    edit other,
+    (db, tx) => reviews.accept(user, edit db, edit tx, seen),
+  )
+}
+
+pub fn accepting_all_is_alike(
+  user: User,
+  edit one: World,
+  edit other: World,
+  seen: Seen<AllWaiting>,
+) -> ProofOnly<Bool> fails nothing {
+  claim result
+
+  is_change_alike(
+    user,
+    edit one,
+    edit other,
+    (db, tx) => reviews.accept_all(user, edit db, edit tx, seen),
+  )
+}
+
+pub fn returning_is_alike(
+  user: User,
+  edit one: World,
+  edit other: World,
+  seen: Seen<Review>,
+  reason: Reason,
+) -> ProofOnly<Bool> fails nothing {
+  claim result
+
+  is_change_alike(
+    user,
+    edit one,
+    edit other,
+    (db, tx) => reviews.send_back(user, edit db, edit tx, seen, reason),
   )
 }

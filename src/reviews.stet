@@ -46,6 +46,12 @@ fn decide(user: User, edit db: State, edit tx: Tx, seen: Seen<Review>, status: S
   spec review = seen.value
   spec chosen = review.months.map(month => month.date)
   claim if succeeds { is_current(review, old db) }
+  claim if succeeds and user.role == tx.role {
+    every month in review.months {
+      months.lists_documents(month, old db, user, review.household_id)
+    }
+  }
+
   claim if succeeds { are_decided(old db, db, review.household_id, chosen, status) }
 
   // The proofs of the rules know only what's claimed here.
@@ -98,7 +104,7 @@ fn evidence_of(db: State, user: User, id: Str, date: YearMonth) -> Evidence {
 
   Evidence {
     report: access.entry(db, user, id, date)?.report,
-    documents: access.folder(db, user, id, date).documents,
+    documents: access.whole_folder(db, user, id, date).documents,
   }
 }
 

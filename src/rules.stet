@@ -203,7 +203,7 @@ fn guard_documents(before: State, after: State, edit tx: saved_state.Tx) {
   is_told = after.folders.all_changes(before.folders, ((id, date), _, _) => {
     folder_of(before, id, date).documents.all(it => {
       folder_of(after, id, date).documents.has(it)
-        or not was_decided_on(before, id, date, it)
+        or not lists_kept_document(before, id, date, it.id)
         or has_new_line(before, after, id, :removed_document(date, it.id))
     })
   })
@@ -302,7 +302,7 @@ pub fn month_as_saved(db: State, id: Str, date: YearMonth) -> Evidence {
   }
 }
 
-fn folder_of(db: State, id: Str, date: YearMonth) -> Folder {
+pub fn folder_of(db: State, id: Str, date: YearMonth) -> Folder {
   inside(db.folders.get((id, date))) else Folder {}
 }
 
@@ -322,11 +322,20 @@ pub fn has_happened(before: State, after: State, id: Str, what: Happening) -> Bo
         and what == line_for_month(date, now)
     }
     :removed_document(date, document_id) => {
-      was = folder_of(before, id, date).documents
-      was.any(it => it.id == document_id and was_decided_on(before, id, date, it))
+      lists_kept_document(before, id, date, document_id)
         and folder_of(after, id, date).documents.all(it => it.id != document_id)
     }
   }
+}
+
+fn lists_kept_document(db: State, id: Str, date: YearMonth, document_id: Int) -> Bool {
+  claim result == has_kept_document(db, id, date, document_id)
+
+  for listed in folder_of(db, id, date).documents {
+    if listed.id == document_id and was_decided_on(db, id, date, listed) { return true }
+  }
+
+  false
 }
 
 fn was_decided_on(db: State, id: Str, date: YearMonth, document: Document) -> Bool {
@@ -339,6 +348,13 @@ fn was_decided_on(db: State, id: Str, date: YearMonth, document: Document) -> Bo
   }
 
   false
+}
+
+// Whether a month lists this document, and has been decided on since it was attached.
+pub spec fn has_kept_document(db: State, id: Str, date: YearMonth, document_id: Int) -> Bool {
+  any listed in folder_of(db, id, date).documents {
+    listed.id == document_id and has_decision_since(db, id, date, listed.lines_before)
+  }
 }
 
 // Whether a month was accepted or returned after the history had that many lines.
