@@ -28,6 +28,13 @@ pub fn Band.limit(self, size: HouseholdSize) -> Usd {
 
 // Whether people would see no difference, as when a band is removed and typed in again.
 pub fn have_same_figures(some_bands: [Band], others: [Band]) -> Bool {
+  claim result
+    == (some_bands.size == others.size and every i, band in some_bands {
+      band.help == others[i].help
+        and band.limits == others[i].limits
+        and band.per_extra_person == others[i].per_extra_person
+    })
+
   some_bands.map(band => Band { ..band, id: 0 }) == others.map(band => Band { ..band, id: 0 })
 }
 
