@@ -1,6 +1,6 @@
 # Income for Heating Help
 
-Households hand in irregular earnings a month at a time, with pay stubs if they have them, and a caseworker accepts or returns each month. The app turns the last 1, 3 and 12 months into yearly figures, and uses the one that gets the household the most help with heating. It names the missing months that would open up another period, and says how little they'd have to come to for the help to rise. NOTES.md has the rules and the open questions.
+Households hand in irregular earnings a month at a time, with pay stubs if they have them, and a caseworker accepts or returns each month. The app turns the last 1, 3 and 12 months into yearly figures, and uses the one that gets the household the most help with heating. It names the missing months that would open up another period, and says how little they'd have to come to for the help to rise. For an auditor, the history keeps each decision's amount, note and documents, and staff can read every change to the bands. NOTES.md has the rules and an open question.
 
     ADMIN_EMAIL=you@example.com ADMIN_PASSWORD=a-long-password stet run --watch
 
@@ -20,46 +20,59 @@ Of the calculation, for any twelve months and any bands that can be saved (share
 Of what the server works out and saves (the claims in src/):
 - What an applicant or a caseworker is sent about a household comes from its own saved size and twelve months, latest first, and the saved bands. Each month has its saved amount, status and reason. The office's list has the same yearly figure and help, though its order and that it misses nobody are only tested.
 - The details and the amounts that are saved are the ones that were sent.
-- A decision only goes through if the household's size and those months' amounts, notes and statuses are still as the caseworker's page sent them, and it changes no other month. That the page sends what the caseworker had seen, that the documents are still the same, and that Accept accepts and Return returns, are only tested.
+- A decision only goes through if the household's size and those months' amounts, notes, statuses and documents are still as the caseworker's page sent them, and it changes no other month. That the page sends what the caseworker had seen, and that Accept accepts and Return returns, are only tested.
+- Each line of history that's sent has the amount, note and document names that were saved on it. Each record of the bands that's sent is as it was saved, and goes only to staff. Their order, and that none is left out, are only tested.
+- Any document that a line keeps is found by its month and number, for the applicant and for staff, whatever has become of the month. That its file stays on disk and is sent unchanged is only tested.
 - Someone who hasn't applied can apply, and an applicant can read their household and hand in any of its months that isn't accepted, from a screen that's up to date and within the daily limit below. That other valid requests go through is only tested.
 
 Of every change that the server can save (src/rules.stet):
 - Only its applicant applies for a household, sets a month's amount or changes its documents.
 - Only a caseworker or an admin accepts or returns a month, and never their own.
 - Only an admin sets the bands. There are one to eight, each with higher limits and less help than the one before.
+- Each change to the bands adds one record of who made it, when, and the whole bands before and after. There's no record unless a figure changed, and none is rewritten or removed.
 - An accepted month and its documents don't change until it's returned, and a returned month isn't decided until it's handed in again.
 - No month outside the application is handed in, decided or given documents, and an application's last month never moves back.
 - Nobody changes the size of their own household while its last month is accepted.
 - Each change to a household or to a month's income or status adds a line to the history, which says what changed, who changed it and when. No line is added for something that didn't happen, and none is rewritten. That no line comes twice is only tested.
-- An applicant can't hand in a month or change their details while their history has gained 200 lines in the last 24 hours.
+- Each new acceptance or return keeps the month's amount, note and documents as they were. A document never changes, and a new one's number is higher than the last that its month gave out.
+- Removing a document adds a line, which keeps it, just when its month has been decided on since it was attached. That other documents are deleted is only tested.
+- An applicant can't hand in a month, change their details or remove a kept document while their history has gained 200 lines in the last 24 hours.
 
 These rules are about changes, so they say nothing of rows that another release saved.
 
 Of privacy (src/privacy.stet):
 - A query can only look inside a household's details, months, documents or history through one function, which opens them just for their applicant and for staff.
-- No other household makes any difference to the reply or the refusal that an applicant gets when they read their own household or ask for a case, the office's list or another's history. Nor does it when they apply, apply again, change details, hand in a month, remove a document or try to decide on a month. The lines in their own history are all their household's.
+- No other household makes any difference to the reply or the refusal that an applicant gets when they read their own household or ask for a case, the office's list, another's history or document, or whether a document of their own is kept. Nor does it when they apply, apply again, change details, hand in a month, remove a document or try to decide on a month. The lines in their own history are all their household's.
+- An applicant's reply about the bands or their records depends only on the present bands.
 
-That trusts sign-in to say who is calling, and says nothing of how long a reply takes. Uploads, downloads, the spreadsheet, the accounts' routes and any export that's added later are only tested for leaks, by src/access.tests.
+That trusts sign-in to say who is calling, and says nothing of how long a reply takes. Uploads, the sending of a document, the spreadsheet, the accounts' routes and any export that's added later are only tested for leaks, by src/access.tests.
 
 ## What isn't proved
 These are checked on every save: an application's months have ended (to within a day, for time zones), and only staff set someone else's name.
 
-The rest is only tested. That includes all that the page shows and how it words the advice, which month an application ends with, people acting at once, lost replies and crashes, the spreadsheet, a download's name, the limit on saves, and the mail. src/model.tests also compares the running server with a plain model, on generated steps.
+The rest is only tested. That includes all that the page shows and how it words the advice, which month an application ends with, people acting at once, lost replies and crashes, the spreadsheet, a download's name, the limits on saves and files, and the mail. src/model.tests also compares the running server with a plain model, on generated steps.
 
 ## Limits
 - The office's list is worked out whole and paged in the browser. With 1,000 households that took 23 ms and 210 KB. The time grows in step with the list, which each change works out again for every caseworker who has it open. Past a few thousand, page it on the server.
-- A photo is kept as it came, so a caseworker may be able to tell where it was taken.
+- An account has 500 MB or 1,000 files. Kept documents count toward that for good, once each, even after they're removed from their month. So do all the documents of a month that has left the twelve. Nobody can free that room, so an account that fills it can attach no more.
+- Decisions and bands from before they were kept can't be shown as they were. NOTES.md says what happens to those decisions' documents.
+- Removing a document, or opening one that was removed, searches the household's history. With 73,000 lines, which is a year at the daily limit, that took up to 43 ms.
+- An email address is enough to join, and every rule and limit goes by account. So the office has to see to it that its staff have one account each, or a caseworker could accept their own months. A stranger with many accounts could still fill the server.
+- The history and the records of the bands show people by name, and each admin that ADMIN_EMAIL adds is called Admin. So invite admins under their own names.
+- Nothing stops one home from applying twice. A caseworker can search by address, and return a duplicate's last month.
+- A photo is kept as it came, so a caseworker may be able to tell where it was taken. The form says so.
 
 ## Stet's parts
 The page uses the starter's look, data_table, dialog, menus, tabs, toasts, uploads, avatar and icons. There's no part for charts. It leaves:
 - data_table for the twelve months, which are a fixed list with notes, links and forms in its rows, and nothing to sort or search.
 - data_table's grid for editing the bands, which are only valid together, and so are one form.
+- diff_view for the changes to the bands. It compares lines or paragraphs, and these are figures in a table, so they're marked in data_table's cells.
 - tooltips for the chart, whose figures are all in the list below it.
 - zoomable for pay stubs. Many are PDFs, so all are left to the browser.
 - relative_time, since a case's history needs exact dates.
 
 ## Putting it online
-Stet's pages are experimental. After changing a saved type, run `stet accept`.
+Stet's pages are experimental. After changing a saved type, run `stet accept`. Back up the data before an upgrade, since an earlier release refuses data that has a newer one's fields.
 
 For a hosting service, run `stet release --verify --target x86_64-linux-gnu` and then `stet deploy docker`, which adds a Dockerfile and out/backup. Ship everything in out/, and give it these settings. `stet doc DEPLOY BACKUPS` has the rest.
 - HOST=0.0.0.0 serves other machines, and PORT is 8080 by default. HOSTS lists the names that people call it by, separated by commas, such as notes.example.com or a router's nas.lan or nas.fritz.box. The server refuses any other, apart from an address or a local name such as localhost.
