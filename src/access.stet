@@ -192,6 +192,10 @@ fn event(db: State, user: User, id: Str, number: Int) -> Event? {
 
 // Returns a household's newest events, each with its number.
 pub fn events(db: State, user: User, id: Str, count: Size) -> List<(Int, Event)> {
+  claim if succeeds {
+    every found in result { state.inside(db.events.row((id, found.0))) == found.1 }
+  }
+
   _ = household(db, user, id)
   rows = db.events.all().under(id).reversed().limit(count).to_list()
   rows.filter_map(((key, stored)) => (key.1, copy try open(user, stored)))
