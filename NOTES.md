@@ -1,15 +1,16 @@
 # Notes
 
 ## Open questions
-- **What should an auditor be shown of a decision from before the history kept its proof?** Its line stays as it was, with no amount, note or documents. Nothing says which documents it covered, so all that its month had at the upgrade count as kept, even one that came after the decision. If one is removed, it opens from the line that says so. Once such a month has left the twelve, no screen lists the rest.
+- **Should a lowered award come back under To grant?** Lowering doesn't change the result, so by the ticket's rule it does, and any caseworker can grant it again. The reason, such as "Moved away", is in the history.
+- **Is an award that was lowered to $0 still an award?** It's treated as one. It keeps its season's months fixed, it's 0.00 in the spreadsheet, and with no result it stays under Above result until the application expires.
 
 ## Rules that always hold
 Who may see and do what:
 - A visitor can only join, sign in or reset a password.
-- An applicant sees the present bands and their own household, and nothing of any other, kept documents included.
+- An applicant sees the present bands, the seasons' months and their own household, and nothing of any other, kept documents included. They never see a fund, its totals or its records.
 - Only a household's own applicant applies, hands in its months and attaches documents.
-- A caseworker sees every household and every change to the bands, and accepts or returns months. Nobody decides on their own household.
-- An admin is a caseworker who also sets the bands and gives out roles. Nobody else can.
+- A caseworker sees every household, each fund, and every change to the bands and the seasons. They accept or return months, grant and lower awards, and record and void payments. Nobody does any of those for their own household.
+- An admin is a caseworker who also sets the bands and the seasons, and gives out roles. Nobody else can.
 
 The result:
 - A period is the last one, three or twelve months, counted back from the last that had ended when the household applied. It counts only when all of its months are accepted.
@@ -20,12 +21,24 @@ The result:
 - For each period that doesn't count yet, the applicant is told exactly which months it's missing.
 - Nobody is told that nothing more is needed while another of their twelve months could get them more help.
 
+The money:
+- Payments never exceed their award, and a season's awards never exceed its fund, even when people act at once.
+- A household has one award per season, which changes only by a caseworker's recorded decision. New bands, a returned month, a new size and applying again change only the result.
+- A grant is exactly the help that the accepted months gave, and more than the award was. It takes the whole rise from the fund, or is refused.
+- A grant is for the season in which the application was made, by the office's clock. An application that's outside every season can't be granted, and nor can one once the month after its season's last has ended.
+- Lowering an award takes a reason, and gives the difference back to the fund.
+- A payment is above $0, and is never changed or removed. A voided one says why, stays listed and no longer counts.
+- Paying, voiding and lowering still work after the application has expired or been replaced.
+- Seasons never overlap, and a fund is at most $100,000,000. Once a season has an award, its months can only be extended at the end.
+
 The records:
 - A caseworker never changes an amount, and decides only on what they were shown.
 - An accepted month and its documents stay as they are, unless a caseworker returns it.
 - Whatever a caseworker accepted or returned can always be seen again, just as it was. Each decision's line shows the month's amount, note and documents, which open for the applicant and for staff, even after the month has left the twelve.
 - Removing a kept document adds a line that names it. A document that was never part of a decision is deleted when it's removed, with no line.
 - The bands never change without a true record of who changed them, when, and the whole bands before and after. No record is rewritten, and a save that's refused or changes nothing has none.
+- Nor is a season added or changed without such a record.
+- Each grant, lowering, payment and voiding has its own line in the history. A grant's keeps the size, the period, its months' amounts, the yearly figure, the band and its limit.
 - A returned month always says why, and stays as it is until it's handed in again.
 - Only the twelve months of the application can be handed in, decided or given documents, and all of them have ended.
 - An application's last month never moves back.
@@ -35,8 +48,16 @@ The records:
 
 ## Other rules
 - An account has one household. No household is deleted, and caseworkers look out for duplicates.
-- An application doesn't expire. Its applicant can apply again in a later month, to count newer months.
-- New bands apply at once, to households that have a result too. The app works out the help, and doesn't record payments.
+- Until there's a season, no application expires, nothing is called an estimate, and the list and the spreadsheet have no awards.
+- A season can't be removed, and may be in the past. Adding or changing one takes in the applications that were already made in its months, so extending it can revive those that had expired.
+- A season is open from its first month to its last. If an application has expired or is outside every season, the next step says so in place of any other, and to apply again if a season is open.
+- An applicant can apply again in a later month, to count newer months. The question warns if that would leave the application's season, or if no season is open.
+- New bands apply at once to every result, even one that has been granted.
+- A result is called an estimate while it gives more than the award for the application's season.
+- A grant is refused if its season, its figures, any month of its period or the present award has changed since the caseworker saw it. A lowering is refused if the award has. A payment that came in meanwhile stops neither, unless the award would fall below what's paid.
+- A payment has to say who was paid and give a reference, and two may have the same reference. Those and the reasons take up to 500 characters, as a note does. A voiding can't be undone, so record the payment again.
+- The office's list is for a chosen season, at first the latest that has begun, or else the next. Its awards, payments and filters follow that season, but its results are always the present ones.
+- To grant and Above result take only that season's unexpired applications. A result that's over the limit gives $0. To pay takes any award that isn't fully paid.
 - A month's income is from $0 to $1,000,000, in US dollars. There are no losses.
 - A yearly figure that's exactly on a band's limit is inside that band.
 - An applicant can correct a month while it waits, or hand a returned one in again, even unchanged. It can't be made blank again.
@@ -49,7 +70,7 @@ The records:
 - The form for attaching warns that a photo may show where it was taken.
 - A downloaded document's name always ends as its kind should, so a PDF that was called stub.bat is saved as stub.bat.pdf.
 - An account can save up to 5,000 times in a day.
-- Ten minutes after a caseworker's first decision, the applicant gets one mail for all of them. It has no figures or reasons.
+- Ten minutes after a caseworker's first decision, the applicant gets one mail for all of them. It has no figures or reasons. A grant or a lowering counts as a decision, and a payment or a voiding sends no mail.
 - There are one to eight bands. Each has higher limits and gives less help than the one before, and its limit never falls as a household grows.
 - Staff read the changes to the bands under Income bands, newest first, with the figures that changed marked. Bands are compared by their place in the list, so removing one and typing it in again as it was is no change.
 - Disabling an account stops its sign-in, its reset links and its mail about decisions. Its household and its result stay in the office's list.

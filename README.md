@@ -1,6 +1,6 @@
 # Income for Heating Help
 
-Households hand in irregular earnings a month at a time, with pay stubs if they have them, and a caseworker accepts or returns each month. The app turns the last 1, 3 and 12 months into yearly figures, and uses the one that gets the household the most help with heating. It names the missing months that would open up another period, and says how little they'd have to come to for the help to rise. For an auditor, the history keeps each decision's amount, note and documents, and staff can read every change to the bands. NOTES.md has the rules and an open question.
+Households hand in irregular earnings a month at a time, with pay stubs if they have them, and a caseworker accepts or returns each month. The app turns the last 1, 3 and 12 months into yearly figures, and uses the one that gets the household the most help with heating. It names the missing months that would open up another period, and says how little they'd have to come to for the help to rise. For an auditor, the history keeps each decision's amount, note and documents, and staff can read every change to the bands. NOTES.md has the rules and the open questions.
 
     ADMIN_EMAIL=you@example.com ADMIN_PASSWORD=a-long-password stet run --watch
 
@@ -55,7 +55,7 @@ The rest is only tested. That includes all that the page shows and how it words 
 ## Limits
 - The office's list is worked out whole and paged in the browser. With 1,000 households that took 23 ms and 210 KB. The time grows in step with the list, which each change works out again for every caseworker who has it open. Past a few thousand, page it on the server.
 - An account has 500 MB or 1,000 files. Kept documents count toward that for good, once each, even after they're removed from their month. So do all the documents of a month that has left the twelve. Nobody can free that room, so an account that fills it can attach no more.
-- Decisions and bands from before they were kept can't be shown as they were. NOTES.md says what happens to those decisions' documents.
+- Decisions and bands from before they were kept can't be shown as they were. Such a decision's line has no amount, note or documents. All the documents that its month had at the upgrade count as kept, even one that came after the decision. If one is removed, it opens from the line that says so, and once the month has left the twelve, no screen lists the rest.
 - Removing a document, or opening one that was removed, searches the household's history. With 73,000 lines, which is a year at the daily limit, that took up to 43 ms.
 - An email address is enough to join, and every rule and limit goes by account. So the office has to see to it that its staff have one account each, or a caseworker could accept their own months. A stranger with many accounts could still fill the server.
 - The history and the records of the bands show people by name, and each admin that ADMIN_EMAIL adds is called Admin. So invite admins under their own names.
