@@ -24,13 +24,14 @@ pub fn advise(assessment: Assessment, months: Months) -> Advice {
     }
   }
 
-  claim (result is :has_most_help) == (assessment.outcome is :awarded(award) and award.band == 0)
+  claim (result is :has_most_help)
+    == (assessment.outcome is :in_band(estimate) and estimate.band == 0)
   claim if result is :wait_for_bands { assessment.outcome is :no_bands }
   claim if result is :wait_for_review(count) {
     count > 0 and count == months.count(month => month.standing is :waiting(_))
   }
 
-  if assessment.outcome.award()?.band == 0 { return :has_most_help }
+  if assessment.outcome.estimate()?.band == 0 { return :has_most_help }
   if worth_opening(assessment) is some(next) { return :hand_in(next.period, next.missing) }
   waiting = months.count(month => month.is_waiting())
   if waiting > 0 { return :wait_for_review(waiting) }

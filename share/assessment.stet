@@ -14,12 +14,12 @@ import ./periods {
 pub type Months = List<Month> where it.size == 12
 
 // `band` is the band's position, and `limit` is its limit for this household.
-pub data Award { band: Size, help: Amount, limit: Usd }
+pub data Estimate { band: Size, help: Amount, limit: Usd }
 
-pub type Outcome = no_period | no_bands | over_limit(Usd) | awarded(Award)
+pub type Outcome = no_period | no_bands | over_limit(Usd) | in_band(Estimate)
 
-pub fn Outcome.award(self) -> Award? {
-  if self is :awarded(award) { award } else { none }
+pub fn Outcome.estimate(self) -> Estimate? {
+  if self is :in_band(estimate) { estimate } else { none }
 }
 
 // The household would get at least `help` if the period's missing months came to `room` or less.
@@ -57,10 +57,10 @@ pub fn assess(months: Months, size: HouseholdSize, bands: [Band]) -> Assessment 
     :over_limit(limit) => result.best is some(best)
       and find_band(bands, size, best.yearly) is none
       and bands.last()?.limit(size) == limit
-    :awarded(award) => result.best is some(best)
-      and find_band(bands, size, best.yearly) == award.band
-      and award.help == bands[award.band].help
-      and award.limit == bands[award.band].limit(size)
+    :in_band(estimate) => result.best is some(best)
+      and find_band(bands, size, best.yearly) == estimate.band
+      and estimate.help == bands[estimate.band].help
+      and estimate.limit == bands[estimate.band].limit(size)
   }
 
   best = most_favorable(standings(months))
@@ -96,7 +96,7 @@ fn outcome_of(best: Figure?, size: HouseholdSize, bands: [Band]) -> Outcome {
   figure = best else return :no_period
   highest = bands.last() else return :no_bands
   band = find_band(bands, size, figure.yearly) else return :over_limit(highest.limit(size))
-  :awarded(Award { band, help: bands[band].help, limit: bands[band].limit(size) })
+  :in_band(Estimate { band, help: bands[band].help, limit: bands[band].limit(size) })
 }
 
 fn measure(months: Months, period: Period) -> PeriodResult {
@@ -119,7 +119,7 @@ fn measure(months: Months, period: Period) -> PeriodResult {
 
 fn next_better(outcome: Outcome, bands: [Band]) -> Band? {
   match outcome {
-    :awarded(award) if award.band > 0 => bands[award.band - 1]
+    :in_band(estimate) if estimate.band > 0 => bands[estimate.band - 1]
     :over_limit(_) => bands.last()
     else => none
   }

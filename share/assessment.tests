@@ -15,8 +15,8 @@ fn for_two(latest_first: TwelveMonths) -> Assessment {
 
 test "the lowest figure decides the band, by the household's size" {
   months = accepted([3000, 1000, 1000])  // $36,000 by one month, and $20,000 by three
-  expect for_two(months).outcome == :awarded(Award { band: 1, help: 600, limit: 24_000 })
-  expect assess(dated(months), 3, example_bands).outcome.award()?.help == 900
+  expect for_two(months).outcome == :in_band(Estimate { band: 1, help: 600, limit: 24_000 })
+  expect assess(dated(months), 3, example_bands).outcome.estimate()?.help == 900
 }
 
 test "it says why there's no help" {
@@ -42,7 +42,7 @@ test "the room in a period leaves out what's waiting, but not what was returned"
 }
 
 fn help_of(amounts: [Amount], size: HouseholdSize) -> Usd {
-  assess(dated(accepted(amounts)), size, example_bands).outcome.award()?.help else 0
+  assess(dated(accepted(amounts)), size, example_bands).outcome.estimate()?.help else 0
 }
 
 test "using all the room gets the help that was held out, and a cent more doesn't" (

@@ -26,7 +26,7 @@ fn summarize(application: Application) -> Summary {
   claim result.id == application.id and result.size == application.details.size
   claim result.yearly == application.assessment.best?.yearly
   claim result.help
-    == if application.assessment.outcome is :awarded(award) { some(award.help) } else { none }
+    == if application.assessment.outcome is :in_band(estimate) { some(estimate.help) } else { none }
 
   waiting = application.months.filter(month => month.is_waiting())
   (best, outcome) = (application.assessment.best, application.assessment.outcome)
@@ -41,11 +41,11 @@ fn summarize(application: Application) -> Summary {
     period: best?.period.title else "",
     yearly: best?.yearly,
     outcome: match outcome {
-      :awarded(award) => band_name(award.band)
+      :in_band(estimate) => band_name(estimate.band)
       :over_limit(_) => "Over the limit"
       :no_period | :no_bands => "No result yet"
     },
-    help: outcome.award()?.help,
+    help: outcome.estimate()?.help,
   }
 }
 

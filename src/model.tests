@@ -218,7 +218,7 @@ fn compare(home: Home, owner: TestClient, staff: TestClient) {
   }
 
   expect assessment.best.map(best => (best.period.months, best.yearly.units)) == home.best()
-  expect assessment.outcome.award()?.help.units == home.help().map(dollars => dollars * 100)
+  expect assessment.outcome.estimate()?.help.units == home.help().map(dollars => dollars * 100)
   lines = owner.send(Server.history.latest(shown.id, 999)).reversed()
   expect lines.size == home.lines
   evidence = lines.map(line => (line.report?.amount.units, line.attachments.map(it => it.name)))

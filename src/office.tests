@@ -75,7 +75,7 @@ test "only a save that changes the bands is recorded, and only staff get the rec
     (ann, cara, admin) = (applicant("ann"), caseworker(), signed_in("admin"))
     hand_in_latest(ann, [700])
     accept_waiting(cara, ann)
-    expect application_of(ann).assessment.outcome.award()?.help == 900
+    expect application_of(ann).assessment.outcome.estimate()?.help == 900
 
     wait(1h)
     save_bands(admin, helping(950))
@@ -85,7 +85,7 @@ test "only a save that changes the bands is recorded, and only staff get the rec
     kill()
     start([])
 
-    expect application_of(ann).assessment.outcome.award()?.help == 950
+    expect application_of(ann).assessment.outcome.estimate()?.help == 950
     records = cara.send(Server.office.band_records(9))
     expect records.map(it => (it.who, it.before, it.after))
       == [("Admin", example_bands, helping(950)), ("Admin", [], example_bands)]

@@ -29,13 +29,13 @@ view CaseloadScreen() at "/caseload" in Shell {
 }
 
 view Totals(households: List<Summary>) {
-  live awards = households.filter_map(it => it.help)
+  live estimates = households.filter_map(it => it.help)
 
   <dl class="stats">
     <div><dt>"Months to review"</dt><dd>{households.sum(it => it.waiting).with_commas()}</dd></div>
     <div><dt>"Households"</dt><dd>{households.size.with_commas()}</dd></div>
-    <div><dt>"Getting help"</dt><dd>{@awards.size.with_commas()}</dd></div>
-    <div><dt>"Help in all"</dt><dd class="ember">{dollars(@awards.sum(help => help))}</dd></div>
+    <div><dt>"Getting help"</dt><dd>{@estimates.size.with_commas()}</dd></div>
+    <div><dt>"Help in all"</dt><dd class="ember">{dollars(@estimates.sum(help => help))}</dd></div>
   </dl>
 }
 

@@ -14,8 +14,8 @@ pub view ResultPanel(application: Application, children: view()) {
     <div class="verdict" role="status">
       <p class="eyebrow">"Heating help"</p>
       match @assessment.outcome {
-        :awarded(award) => <h2 class="help">
-          "{dollars(award.help)} "<small>{band_name(award.band)}</small>
+        :in_band(estimate) => <h2 class="help">
+          "{dollars(estimate.help)} "<small>{band_name(estimate.band)}</small>
         </h2>
         :over_limit(_) => <h2>"Over the income limit"</h2>
         :no_period | :no_bands => <h2>"No result yet"</h2>
@@ -29,7 +29,8 @@ pub view ResultPanel(application: Application, children: view()) {
 fn explanation(application: Application) -> Text {
   household = people_count(application.details.size)
   conclusion: Text = match application.assessment.outcome {
-    :awarded(award) => "{band_name(award.band)} goes up to {dollars(award.limit)} for {household}."
+    :in_band(estimate) =>
+      "{band_name(estimate.band)} goes up to {dollars(estimate.limit)} for {household}."
     :over_limit(limit) => "The highest band ends at {dollars(limit)} for {household}."
     :no_bands => "The office hasn't set its bands yet."
     :no_period => "Every period includes {month_name(application.months[0].date)}, so that month has to be accepted first."
