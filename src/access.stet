@@ -4,8 +4,9 @@ import calls
 import time { YearMonth }
 import server/backend { Tx, User }
 import server/private_rows { Private }
+import ../share/season { Season }
 import ./roles { Role }
-import ./state { BandChange, Document, Entry, Event, Folder, Household, State, max_lines_a_day }
+import ./state { BandChange, Document, Entry, Event, Folder, Household, SavedSeason, SeasonChange, State, max_lines_a_day }
 
 pub fn is_staff(user: User) -> Bool { user.role >= Role.caseworker.rank() }
 
@@ -239,4 +240,27 @@ pub fn band_changes(db: State, user: User, count: Size) -> List<(Int, BandChange
 
 pub fn check_may_set_bands(tx: Tx) {
   if tx.role < Role.admin.rank() { fail calls.forbidden("Only an admin can set the bands.") }
+}
+
+// All that an applicant may know of the seasons, with the earliest first.
+pub fn calendar(db: State) -> List<Season> {
+  rows = db.seasons.all().to_list()
+  seasons = rows.map(((id, saved)) => Season { id, first: saved.terms.first, last: saved.terms.last })
+  seasons.sorted_by(it => it.first)
+}
+
+// Returns a season with its fund.
+pub fn season(db: State, user: User, id: Int) -> SavedSeason {
+  check_is_staff(user)
+  db.seasons.get(id) else fail calls.not_found("We can't find that season.")
+}
+
+// Returns the newest changes to the seasons, each with its number.
+pub fn season_changes(db: State, user: User, count: Size) -> List<(Int, SeasonChange)> {
+  check_is_staff(user)
+  db.season_changes.all().reversed().limit(count).to_list()
+}
+
+pub fn check_may_set_seasons(tx: Tx) {
+  if tx.role < Role.admin.rank() { fail calls.forbidden("Only an admin can set the seasons.") }
 }

@@ -11,6 +11,7 @@ import ./months { february, hand_in_latest, hand_in_month, month_of }
 import ./office { set_example_bands }
 import ./people { invited }
 import ./reviews { AllWaiting, Review, caseworker, seen_month }
+import ./seasons { add_season, winter }
 import ./history
 import ./results
 
@@ -26,6 +27,7 @@ test "each route keeps users apart" with scenarios {
 
 fn play_with_early_applicants(scene: fn()) {
   play(() => {
+    add_season(winter)
     apply_early(access_test.names.map(name => "early-{name}"))
     scene()
   })
@@ -131,8 +133,9 @@ test "only staff can tell what a member's email address is" with scenarios {
 
 // List what a lower role may use after `except`, so that a route that's added later is refused too.
 const only_for_admins = """
-  /_calls/office/* /_calls/people/* except /_calls/office/income_bands /_calls/people/list
+  /_calls/office/* /_calls/people/* /_calls/seasons/* except /_calls/office/income_bands /_calls/people/list
   /_calls/office/band_records /_calls/people/invite /_calls/people/withdraw /_calls/people/set_disabled
+  /_calls/seasons/calendar /_calls/seasons/budgets /_calls/seasons/records
   """
 
 // This is called for each of two users, on one server. If the test can't make an export work, it
@@ -159,6 +162,7 @@ fn set_up_users(name: Str) -> Customer {
     staff_only: [
       "/_calls/people/*", "/_calls/office/set_bands", "/_calls/office/band_records",
       "/_calls/reviews/*", "/_calls/results/for_review", "/_calls/caseload/*", "/households.csv",
+      "/_calls/seasons/* except /_calls/seasons/calendar",
     ],
     refused: [(signed_out, "/_calls/account/my_name"), (clerk, only_for_admins)],
     leavers: [(leaver, admin.new_call(Server.people.set_disabled(leaver_id, true)))],

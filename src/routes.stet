@@ -15,6 +15,7 @@ import ./reset
 import ./results
 import ./review_mail
 import ./reviews
+import ./seasons
 import ./state { database }
 
 // To keep one user from filling the server, add `calls_per_tenant` (`stet doc OVERLOAD`).
@@ -37,6 +38,7 @@ pub fn add(edit router: backend.Router) {
   reset.add_routes(edit router)
   results.add_routes(edit router)
   reviews.add_routes(edit router)
+  seasons.add_routes(edit router)
   router.read("GET /households.csv", caseload.download)
   router.stream("GET /documents/:household/:date/:id", documents.send)
   backend.add_sign_out(edit router, database)

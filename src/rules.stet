@@ -10,7 +10,17 @@ pub State is saved_state.Stored {
 
   fn rules(before: State, after: State, edit tx: saved_state.Tx) {
     // A new table won't compile until it's listed here.
-    State { names, bands: _, band_changes: _, households, entries, folders, events } = after
+    State {
+      names,
+      bands: _,
+      band_changes: _,
+      seasons: _,
+      season_changes: _,
+      households,
+      entries,
+      folders,
+      events,
+    } = after
 
     only_own_name = names.all_changes(before.names, (member_id, _, _) => member_id == tx.user_id)
     tx.guard_rule(
@@ -27,6 +37,7 @@ pub State is saved_state.Stored {
     proved require kept_filed
 
     guard_bands(before, after, edit tx)
+    guard_seasons(before, after, edit tx)
     guard_households(before, after, edit tx)
     guard_months(before, after, edit tx)
     guard_documents(before, after, edit tx)
@@ -71,6 +82,63 @@ fn guard_bands(before: State, after: State, edit tx: saved_state.Tx) {
     is_same or after.band_changes.size() > count,
   )
   proved require kept_recorded
+}
+
+fn guard_seasons(before: State, after: State, edit tx: saved_state.Tx) {
+  by_admin = after.seasons.all_changes(before.seasons, (_, was, now) => {
+    now is some(season) and (season.terms == was?.terms or tx.role >= Role.admin.rank())
+  })
+
+  kept_admin = tx.keeps_rule("only an admin sets a season, and none is removed", by_admin)
+  proved require kept_admin
+
+  are_apart = after.seasons.all_changes(before.seasons, (id, was, now) => {
+    terms = now?.terms else return true
+    terms == was?.terms or (terms.first <= terms.last and not overlaps_another(after, id, terms))
+  })
+
+  kept_apart = tx.keeps_rule("a season's months are in order, and in no other season", are_apart)
+  proved require kept_apart
+
+  kept_fixed = tx.keeps_rule(
+    "a record of a season is never rewritten",
+    after.season_changes.all_old_rows(before.season_changes, _ => false),
+  )
+  proved require kept_fixed
+
+  count = before.season_changes.size()
+  is_true = after.season_changes.all_changes(before.season_changes, (number, _, row) => {
+    number - 1 == count
+      and row is some(record)
+      and record.at == tx.now
+      and record.user_id == tx.user_id
+      and record.before == before.seasons.get(record.season_id)?.terms
+      and record.after == after.seasons.get(record.season_id)?.terms
+      and record.after != record.before
+  })
+
+  kept_true = tx.keeps_rule(
+    "a new record of a season comes last, and says who changed what and when",
+    is_true,
+  )
+  proved require kept_true
+
+  is_recorded = after.seasons.all_changes(before.seasons, (id, was, now) => {
+    now?.terms == was?.terms
+      or (after.season_changes.size() > count
+        and after.season_changes.get(count + 1)?.season_id == id)
+  })
+
+  kept_recorded = tx.keeps_rule("each change to a season is recorded", is_recorded)
+  proved require kept_recorded
+}
+
+pub fn overlaps_another(db: State, id: Int, terms: Terms) -> Bool {
+  claim result == (any other: Int {
+    other != id and db.seasons.row(other) is some(season) and season.terms.overlaps(terms)
+  })
+
+  db.seasons.all().to_list().any(((other, season)) => other != id and season.terms.overlaps(terms))
 }
 
 fn guard_households(before: State, after: State, edit tx: saved_state.Tx) {

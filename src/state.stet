@@ -12,7 +12,9 @@ import server/store
 import ../share/bands { Band }
 import ../share/happening { Happening }
 import ../share/household { Details }
+import ../share/money { Usd }
 import ../share/month { Attachment, Reason, Report }
+import ../share/season { Terms }
 import ./roles { Role }
 
 // A form shows the message that follows each `where`.
@@ -58,6 +60,12 @@ pub data Event { at: Moment, user_id: Text, what: Happening, evidence: Evidence 
 
 pub data BandChange { at: Moment, user_id: Text, before: List<Band>, after: List<Band> }
 
+// `awarded` is what the season's awards add up to.
+pub data SavedSeason { terms: Terms, awarded: Usd = 0 }
+
+// A season that was added has no `before`.
+pub data SeasonChange { at: Moment, user_id: Text, season_id: Int, before: Terms?, after: Terms }
+
 // Twelve months that are each returned five times, and then accepted, take 144.
 pub const max_lines_a_day = 200
 
@@ -65,7 +73,9 @@ pub const max_lines_a_day = 200
 pub type State {
   pub names: store.Table<Text, UserName> = store.Table(),  // by user id
   pub bands: List<Band> = [],
-  pub band_changes: store.Table<Int, BandChange> = store.Table(),  // numbered from 1
+  pub band_changes: store.Table<Int, BandChange> = store.Table(),      // numbered from 1
+  pub seasons: store.Table<Int, SavedSeason> = store.Table(),          // numbered from 1
+  pub season_changes: store.Table<Int, SeasonChange> = store.Table(),  // numbered from 1
   pub households: store.Table<Text, Private<Household>> = store.Table(),
   pub entries: store.Table<(Text, YearMonth), Private<Entry>> = store.Table(),
   pub folders: store.Table<(Text, YearMonth), Private<Folder>> = store.Table(),

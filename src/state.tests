@@ -4,6 +4,7 @@
 import time
 import ../share/bands { example_bands }
 import ../share/money { Amount }
+import ./seasons { terms_of }
 
 const now = Moment.epoch()
 const last = YearMonth { year: 1969, month: 11 }
@@ -141,6 +142,71 @@ test "a record of the bands is never rewritten" {
   var tx = saved_state.fake_tx("ada", now, Role.admin.rank())
   saved_state.run_rules(before, after, edit tx)
   expect tx.broken_rule.map(rule => "{rule.text()}") == "a record of the bands is never rewritten"
+}
+
+// Returns the first rule that `user_id` would break by this edit of `before`.
+fn broken_from(before: State, user_id: Str, make_edit: fn(edit State)) -> Text? {
+  var after = copy before
+  var tx = saved_state.fake_tx(user_id, now, role_of(user_id).rank())
+  make_edit(edit after)
+  saved_state.run_rules(before, after, edit tx)
+  tx.broken_rule.map(rule => "{rule.text()}")
+}
+
+const winter = terms_of("1969-10", "1970-04", 2000)
+const summer = terms_of("1970-05", "1970-09", 100)
+
+fn set_season(edit db: State, id: Int, terms: Terms, who: Str = "ada") {
+  saved = db.seasons.get(id)
+  record = SeasonChange { at: now, user_id: who, season_id: id, before: saved?.terms, after: terms }
+  db.seasons.put(id, SavedSeason { terms, awarded: saved?.awarded else 0 })
+  db.season_changes.put(db.season_changes.size() + 1, record)
+}
+
+fn in_winter() -> State {
+  var db = State {}
+  set_season(edit db, 1, winter)
+  db
+}
+
+test "only an admin sets a season, and its months are its own" {
+  id = each(1, 2)
+  expect broken_from(in_winter(), "ada", db => set_season(edit db, id, summer)) is none
+  rule = "only an admin sets a season, and none is removed"
+  expect broken_from(in_winter(), "cara", db => set_season(edit db, id, summer, who: "cara"))
+    == rule
+  expect broken_from(in_winter(), "ada", db => db.seasons.remove(1)) == rule
+
+  wrong = each(Terms { ..summer, first: winter.last }, terms_of("1971-02", "1971-01", 5))
+  expect broken_from(in_winter(), "ada", db => set_season(edit db, 2, wrong))
+    == "a season's months are in order, and in no other season"
+}
+
+test "a season never changes without a true record, which is never rewritten" {
+  record = SeasonChange { at: now, user_id: "ada", season_id: 1, before: winter, after: summer }
+  (number, untrue) = each(
+    (3, record),
+    (2, SeasonChange { ..record, at: now - 1s }),
+    (2, SeasonChange { ..record, user_id: "cara" }),
+    (2, SeasonChange { ..record, season_id: 2 }),
+    (2, SeasonChange { ..record, before: none }),
+    (2, SeasonChange { ..record, after: Terms { ..summer, fund: 101 } }),
+  )
+  rule = "a new record of a season comes last, and says who changed what and when"
+  expect broken_from(in_winter(), "ada", db => {
+    db.seasons.put(1, SavedSeason { terms: summer })
+    db.season_changes.put(number, untrue)
+  }) == rule
+
+  expect broken_from(in_winter(), "ada", db => set_season(edit db, 1, winter)) == rule
+
+  expect broken_from(in_winter(), "ada", db => {
+    set_season(edit db, 2, summer)
+    db.seasons.put(1, SavedSeason { terms: Terms { ..winter, fund: 1 } })
+  }) == "each change to a season is recorded"
+
+  expect broken_from(in_winter(), "ada", db => db.season_changes.put(1, record))
+    == "a record of a season is never rewritten"
 }
 
 test "a household's rows belong to its applicant, and aren't removed" {

@@ -1,0 +1,88 @@
+// The seasons that an admin has set, their funds, and the record of each change to them.
+import calls { Edit }
+import server/backend { Tx, User }
+import ../share/money { Usd }
+import ../share/season { Season, Terms }
+import ./access
+import ./account
+import ./roles { Role }
+import ./state { SavedSeason, SeasonChange, State }
+
+// Gives the earliest first.
+export query calendar(_user: User, db: State) -> List<Season> { access.calendar(db) }
+
+pub data Budget { key id: Int, terms: Terms, awarded: Usd }
+
+export query budgets(user: User, db: State) -> List<Budget> {
+  access.check_is_staff(user)
+  access.calendar(db).map(listed => {
+    saved = access.season(db, user, listed.id)
+    Budget { id: listed.id, terms: saved.terms, awarded: saved.awarded }
+  })
+}
+
+// allow(mass-assignment): all of a season's terms are the admin's to set.
+export mutation add(edit db: State, edit tx: Tx, terms: Terms) {
+  access.check_may_set_seasons(tx)
+  id = db.seasons.size() + 1
+  check_months(db, id, terms)
+  db.seasons.insert(id, SavedSeason { terms })
+  record(edit db, tx, id, none, terms)
+}
+
+// allow(mass-assignment): all of a season's terms are the admin's to set.
+export mutation update(
+  user: User,
+  edit db: State,
+  edit tx: Tx,
+  id: Int,
+  change: Edit<Terms>,
+) -> Terms {
+  access.check_may_set_seasons(tx)
+  saved = access.season(db, user, id)
+  terms = change.over(saved.terms)
+  if terms == saved.terms { return terms }
+  check_months(db, id, terms)
+  db.seasons.put(id, SavedSeason { ..saved, terms })
+  record(edit db, tx, id, saved.terms, terms)
+  terms
+}
+
+fn check_months(db: State, id: Int, terms: Terms) {
+  if terms.last < terms.first {
+    fail calls.invalid("The last month can't be before the first.", field: "last")
+  }
+
+  if state.overlaps_another(db, id, terms) {
+    fail calls.invalid("Those months overlap another season's.")
+  }
+}
+
+fn record(edit db: State, tx: Tx, season_id: Int, before: Terms?, after: Terms) {
+  change = SeasonChange { at: tx.now, user_id: tx.user_id, season_id, before, after }
+  db.season_changes.insert(db.season_changes.size() + 1, change)
+}
+
+pub data SeasonRecord { key number: Int, at: Moment, who: Text, before: Terms?, after: Terms }
+
+// Gives the newest first.
+export query records(user: User, db: State, count: Size) -> List<SeasonRecord> {
+  claim if succeeds { user.role >= Role.caseworker.rank() }
+  claim if succeeds {
+    every shown in result {
+      db.season_changes.row(shown.number) is some(saved)
+        and shown.at == saved.at
+        and shown.who == account.name_of(db, saved.user_id)
+        and shown.before == saved.before
+        and shown.after == saved.after
+    }
+  }
+
+  access.season_changes(db, user, count).map(((number, saved)) => SeasonRecord {
+    number,
+    at: saved.at,
+    who: account.name_of(db, saved.user_id),
+    before: saved.before,
+    after: saved.after,
+  })
+}

@@ -1,0 +1,111 @@
+import tasks
+import time { YearMonth }
+import server/scenarios { TestClient, anonymous, kill, start }
+import ../share/season { Fund }
+import ./account { joined, signed_in }
+import ./main { play }
+import ./people { invited }
+import ./reviews { caseworker }
+
+with scenarios
+
+pub fn terms_of(first: Str, last: Str, fund: Fund) -> Terms {
+  Terms {
+    first: YearMonth.parse(first) else panic("that isn't a month"),
+    last: YearMonth.parse(last) else panic("that isn't a month"),
+    fund,
+  }
+}
+
+// A scene starts in this season, which gets the id 1 if it's added first.
+pub const winter = terms_of("2026-10", "2027-04", 2000)
+pub const next_winter = terms_of("2027-10", "2028-04", 5000)
+
+pub fn add_season(terms: Terms) { signed_in("admin").send(Server.seasons.add(terms)) }
+
+pub fn budget_of(staff: TestClient, id: Int = 1) -> Budget {
+  staff.send(Server.seasons.budgets()).first_where(it => it.id == id) else panic("it isn't listed")
+}
+
+pub fn change_season(terms: Terms, id: Int = 1) {
+  admin = signed_in("admin")
+  _ = admin.send(Server.seasons.update(id, Edit.of(budget_of(admin, id: id).terms, terms)))
+}
+
+test "seasons may touch, but never overlap or run backward" {
+  play(() => {
+    add_season(next_winter)
+    add_season(winter)
+    overlap = "Those months overlap another season's."
+    for (first, last) in [
+      ("2027-04", "2027-09"), ("2026-01", "2026-10"), ("2026-12", "2026-12"),
+      ("2020-01", "9999-12"),
+    ] {
+      expect add_season(terms_of(first, last, 1)) fails e and e.message == overlap
+    }
+
+    expect change_season(terms_of("2026-10", "2027-10", 2000), id: 2) fails e
+      and e.message == overlap
+    expect add_season(terms_of("2027-07", "2027-06", 1)) fails e
+      and e.message == "The last month can't be before the first."
+
+    add_season(terms_of("2027-05", "2027-09", 100_000_000))
+    change_season(terms_of("2027-04", "2027-04", 0), id: 2)
+    expect joined("ann").send(Server.seasons.calendar()).map(it => "{it.first} {it.last}")
+      == ["2027-04 2027-04", "2027-05 2027-09", "2027-10 2028-04"]
+  })
+}
+
+test "only an admin sets a season, and not over a change that they haven't seen" {
+  play(() => {
+    add_season(winter)
+    changing = Server.seasons.update(1, Edit.of(winter, Terms { ..winter, fund: 1 }))
+    for other in [joined("ann"), caseworker()] {
+      expect other.send(Server.seasons.add(next_winter)) fails e and e.kind is :forbidden
+      expect other.send(changing) fails e and e.message == "Only an admin can set the seasons."
+    }
+
+    change_season(Terms { ..winter, fund: 3000 })
+    admin = signed_in("admin")
+    expect admin.send(changing) fails e and e.code == "changed_elsewhere"
+    expect admin.send(Server.seasons.update(2, Edit.of(winter, winter))) fails e
+      and e.kind is :not_found
+  })
+}
+
+test "only a save that changes a season is recorded, and only staff get funds or records" {
+  play(() => {
+    (ann, cara, richer) = (joined("ann"), caseworker(), Terms { ..winter, fund: 2150 })
+    expect ann.send(Server.seasons.budgets()) fails e and e.kind is :forbidden
+    add_season(winter)
+    change_season(richer)
+    change_season(richer)
+    expect add_season(winter) fails e and e.kind is :invalid
+    kill()
+    start([])
+
+    expect budget_of(cara).terms == richer
+    expect cara.send(Server.seasons.records(9)).map(it => (it.who, it.before, it.after))
+      == [("Admin", some(winter), richer), ("Admin", none, winter)]
+    expect ann.send(Server.seasons.budgets()) fails e and e.kind is :forbidden
+    expect ann.send(Server.seasons.records(9)) fails e and e.kind is :forbidden
+    expect anonymous().send(Server.seasons.calendar()) fails e and e.kind is :signed_out
+  })
+}
+
+test "of two overlapping seasons that are added at once, just one is saved" {
+  play(() => {
+    admins = [signed_in("admin"), invited("ada", :admin).0]
+    wanted = [winter, terms_of("2027-04", "2027-09", 10)]
+    simulate(only: [], () => {
+      is_saved = tasks.map_index(2, i => {
+        admins[i].post_call(Server.seasons.add(wanted[i])).status() == 200
+      })
+
+      expect is_saved[0] != is_saved[1]
+      saved = wanted[if is_saved[0] { 0 } else { 1 }]
+      expect admins[0].send(Server.seasons.budgets()).map(it => it.terms) == [saved]
+      expect admins[0].send(Server.seasons.records(9)).map(it => it.after) == [saved]
+    })
+  })
+}
