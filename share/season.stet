@@ -1,4 +1,5 @@
 // A heating season: its months, which anyone may see, and its fund, which only staff may.
+import fields
 import time { YearMonth }
 import ./money { Usd }
 
@@ -15,3 +16,8 @@ pub fn Terms.overlaps(self, other: Terms) -> Bool {
 }
 
 pub data Season { key id: Int, first: YearMonth, last: YearMonth }
+
+// A season as staff see it.
+pub data Budget { key id: Int, terms: Terms, awarded: Usd }
+
+pub Budget is fields.Fields

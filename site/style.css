@@ -41,7 +41,10 @@ hgroup, .history, .alert { min-width: 0; overflow-wrap: anywhere }
 
 .bands-form { max-width: none }
 .band-fields { display: grid; gap: 1rem; grid-template-columns: repeat(auto-fill, minmax(max(8.5rem, 22%), 1fr)) }
-.band-records article { margin-block: 1.5rem 2rem }
+.terms { display: flex; flex-wrap: wrap; gap: .5rem 2.5rem; margin: 0 }
+.terms dt { font-size: .85rem; font-weight: 400; color: var(--muted-foreground) }
+.terms dd { margin: 0 }
+.band-records article, .season-records article { margin-block: 1.5rem 2rem }
 .changed del { display: block; color: var(--returned) }
 .changed ins { background: var(--glow); box-shadow: 0 0 0 2px var(--glow); font-weight: 700; text-decoration: none }
 

@@ -1,8 +1,7 @@
 // The seasons that an admin has set, their funds, and the record of each change to them.
 import calls { Edit }
 import server/backend { Tx, User }
-import ../share/money { Usd }
-import ../share/season { Season, Terms }
+import ../share/season { Budget, Season, Terms }
 import ./access
 import ./account
 import ./roles { Role }
@@ -10,8 +9,6 @@ import ./state { SavedSeason, SeasonChange, State }
 
 // Gives the earliest first.
 export query calendar(_user: User, db: State) -> List<Season> { access.calendar(db) }
-
-pub data Budget { key id: Int, terms: Terms, awarded: Usd }
 
 export query budgets(user: User, db: State) -> List<Budget> {
   access.check_is_staff(user)

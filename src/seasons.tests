@@ -1,4 +1,5 @@
 import tasks
+import test_tabs { css }
 import time { YearMonth }
 import server/scenarios { TestClient, anonymous, kill, start }
 import ../share/season { Fund }
@@ -107,5 +108,52 @@ test "of two overlapping seasons that are added at once, just one is saved" {
       expect admins[0].send(Server.seasons.budgets()).map(it => it.terms) == [saved]
       expect admins[0].send(Server.seasons.records(9)).map(it => it.after) == [saved]
     })
+  })
+}
+
+test "an admin adds and changes a season, staff see what changed, and an applicant its months"
+    with test_tabs {
+  play(() => {
+    (ann, cara) = (joined("ann"), caseworker())
+    expect not ann.open_tab("/").is_visible("Seasons")
+    tab = signed_in("admin").open_tab("/")
+    tab.click("Seasons")
+    expect tab.is_visible("The office hasn't set a season yet.")
+    tab.click("Add a season")
+    tab.type("First month", "2026-10")
+    tab.type("Last month", "2027-03")
+    tab.type("Fund", "100,000,000.01")
+    tab.click("Save the season")
+    expect tab.is_visible("Enter a fund from $0 to $100,000,000.")
+    tab.type("Fund", "100,000,000")
+    tab.click("Save the season")
+    tab.click("Change October 2026 to March 2027")
+    tab.type("Last month", "2027-04")
+    tab.type("Fund", "2150")
+    tab.click("Save the season")
+
+    office = cara.open_tab("/seasons")
+    expect office.texts(css("tbody td")) == ["October 2026 to April 2027", "$2,150", "$0", "$2,150"]
+    expect not office.is_visible("Add a season")
+    expect office.texts(css("h3")) == ["Admin changed a season", "Admin added a season"]
+    expect office.texts(css(".terms dd")) == [
+      "October 2026", "was March 2027 now April 2027", "was $100,000,000 now $2,150",
+      "now October 2026", "now March 2027", "now $100,000,000",
+    ]
+
+    own = ann.open_tab("/")
+    own.click("Seasons")
+    expect own.texts(css("main li")) == ["October 2026 to April 2027"]
+    expect not own.screen().contains("$") and not own.screen().contains("Changes")
+  })
+}
+
+test "the seasons' records are shown ten at a time" with test_tabs {
+  play(() => {
+    for year in 2030..=2040 { add_season(terms_of("{year}-01", "{year}-02", 5)) }
+    tab = signed_in("admin").open_tab("/seasons")
+    expect tab.count(css(".season-records article")) == 10
+    tab.click("Show older")
+    expect tab.count(css(".season-records article")) == 11 and not tab.is_visible("Show older")
   })
 }

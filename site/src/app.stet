@@ -13,6 +13,7 @@ import ./household_screen
 import ./people_screen
 import ./reset_screens
 import ./review_screen
+import ./seasons_screen
 import ./welcome { Welcome }
 
 // The next person at a shared computer mustn't find anything that was left unsent.

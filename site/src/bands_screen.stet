@@ -37,7 +37,7 @@ view BandsScreen() at "/bands" in Shell {
   if @is_staff { <BandRecords/> }
 }
 
-const records_at_a_time = 10
+pub const records_at_a_time = 10
 
 view BandRecords() {
   var count = records_at_a_time
@@ -98,7 +98,7 @@ view BandsTable(label: Str, before: List<Band>, after: List<Band>) {
   </data_table.Table>
 }
 
-view Figure(is_help: Bool, was: Text?, now: Text?) {
+pub view Figure(was: Text?, now: Text?, is_help: Bool = false) {
   if was != now {
     <span class="changed">
       if was is some(text) { <del><span class="sr-only">"was "</span>{text}</del> }

@@ -5,6 +5,7 @@ import router
 import widgets/dialog
 import widgets/toasts
 import ../../src/account
+import ../../src/seasons
 import ./sign_in { SignInAgain }
 
 // Goes around every screen, including the sign-in form.
@@ -30,6 +31,8 @@ pub view Lobby(children: view()) in Layout { <main class="flow narrow">children(
 pub view Shell(children: view()) in Layout {
   live name = await Server.account.my_name()
   live is_staff = await Server.account.is_staff()
+  live is_admin = await Server.account.is_admin()
+  live calendar = await Server.seasons.calendar()
 
   task live { await Server.follow_changes() }
 
@@ -43,6 +46,9 @@ pub view Shell(children: view()) in Layout {
         }
         <NavLink section="household"><Icon name={icons.house}/>"My household"</NavLink>
         <NavLink section="bands"><Icon name={icons.layers}/>"Income bands"</NavLink>
+        if @is_admin or not @calendar.is_empty() {
+          <NavLink section="seasons"><Icon name={icons.calendar_range}/>"Seasons"</NavLink>
+        }
       </nav>
       <div class="row">
         <a class="account" href="/account" aria-label="Your account">

@@ -72,7 +72,7 @@ view InviteForm(is_admin: Bool) {
 table powers(role: Role) -> Str {
   :applicant  => "An applicant sees only their own household."
   :caseworker => "A caseworker sees every household's income."
-  :admin      => "An admin sees every household, sets the bands, and can demote or disable you."
+  :admin      => "An admin sees every household, sets the bands and the seasons, and can demote or disable you."
 }
 
 view PersonMenu(person: Person, is_admin: Bool) {

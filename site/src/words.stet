@@ -19,6 +19,10 @@ pub fn short_month_name(date: YearMonth) -> Text {
   "{locale.month_name(date.month, short: true)} {date.year}"
 }
 
+pub fn months_from(first: YearMonth, last: YearMonth) -> Text {
+  if first == last { month_name(first) } else { "{month_name(first)} to {month_name(last)}" }
+}
+
 // A month's standing as a class, which gives it its color, and as a label.
 pub table standing_class(standing: Standing) -> Literal {
   :blank       => "blank"

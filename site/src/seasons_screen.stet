@@ -1,0 +1,178 @@
+// The seasons. Everyone who is signed in can read their months, and staff their funds and changes.
+import editing { Draft }
+import icons { Icon }
+import locale
+import extra/data_table
+import widgets/dialog
+import widgets/toasts
+import ../../share/season { Budget, Terms }
+import ../../src/account
+import ../../src/seasons
+import ./bands_screen { Figure, records_at_a_time }
+import ./layout { Field, MoneyField, Shell }
+import ./words { dollars, month_name, months_from }
+
+view SeasonsScreen() at "/seasons" in Shell {
+  live calendar = await Server.seasons.calendar()
+  live is_admin = await Server.account.is_admin()
+  live is_staff = await Server.account.is_staff()
+  var is_adding = false
+
+  <title>"Seasons"</title>
+  <header>
+    <hgroup>
+      <h1>"Seasons"</h1>
+      <p>
+        "An application belongs to the season in which it was made, and expires a month after that season ends."
+      </p>
+    </hgroup>
+    if @is_admin {
+      <button class="primary" on.click={@is_adding = true}>
+        <Icon name={icons.plus}/>"Add a season"
+      </button>
+    }
+  </header>
+  if @calendar.is_empty() {
+    <p class="empty">"The office hasn't set a season yet."</p>
+  } else if @is_staff {
+    <Budgets is_admin={@is_admin}/>
+  } else {
+    <ul class="list">
+      for season in @calendar { <li>{months_from(season.first, season.last)}</li> }
+    </ul>
+  }
+  if @is_staff { <SeasonRecords/> }
+  if @is_adding { <AddSeason on.close={@is_adding = false}/> }
+}
+
+view Budgets(is_admin: Bool) {
+  live budgets = Server.seasons.budgets()
+  live columns = budget_columns(is_admin)
+  live table = data_table.table(@budgets, it => "{it.id}", @columns)
+  var changing: Int? = none
+
+  <data_table.Table table={@table} label="Seasons">
+    view cell(budget, field) {
+      name = months_from(budget.terms.first, budget.terms.last)
+      match field {
+        "terms.first" => <strong>{name}</strong>
+        "terms.fund" => "{dollars(budget.terms.fund)}"
+        "awarded" => "{dollars(budget.awarded)}"
+        "left" => "{dollars(budget.terms.fund - budget.awarded)}"
+        else => <button class="small" aria-label="Change {name}" on.click={@changing = budget.id}>
+          "Change"
+        </button>
+      }
+    }
+  </data_table.Table>
+  for budget in @budgets else [] if budget.id == @changing {
+    <ChangeSeason budget={budget} on.close={@changing = none}/>
+  }
+}
+
+fn budget_columns(is_admin: Bool) -> List<data_table.Column> {
+  var all: List<data_table.Column> = [
+    data_table.column("terms.first", "Season"),
+    data_table.column("terms.fund", "Fund"),
+    data_table.column("awarded", "Awarded"),
+    data_table.column("left", "Left to award", numeric: true, has_data: false),
+  ]
+  if is_admin { all.push(data_table.actions_column("Changes", width: 110)) }
+  all
+}
+
+view AddSeason(on.close) {
+  var draft = Draft<Terms>.blank()
+
+  <dialog.AlertDialog class="form-dialog" aria-label="New season" on.close={on.close()}>
+    <form
+      edits={edit @draft}
+      key={0}
+      on.submit={
+        await Server.seasons.add(form)
+        toasts.show("The season is added.", kind: :success)
+        on.close()
+      }
+    >
+      <h2>"New season"</h2>
+      <TermsFields terms={edit @draft} on.cancel={on.close()}/>
+    </form>
+  </dialog.AlertDialog>
+}
+
+view ChangeSeason(budget: Budget, on.close) {
+  var draft = Draft.of(budget.terms)
+
+  <dialog.AlertDialog class="form-dialog" aria-label="Change the season" on.close={on.close()}>
+    <form
+      edits={edit @draft}
+      key={budget.id}
+      on.submit={
+        await Server.seasons.update(budget.id, form)
+        toasts.show("The season is saved.", kind: :success)
+        on.close()
+      }
+    >
+      <hgroup>
+        <h2>"Change the season"</h2>
+        <p>"Once a season has an award, its months can only be extended at the end."</p>
+      </hgroup>
+      <TermsFields terms={edit @draft} on.cancel={on.close()}/>
+    </form>
+  </dialog.AlertDialog>
+}
+
+// The placeholder is for the browsers that have no picker for a month.
+view TermsFields(edit terms: Draft<Terms>, on.cancel) {
+  <Field label="First month" type="month" placeholder="YYYY-MM" value={edit @terms.first} required/>
+  <Field label="Last month" type="month" placeholder="YYYY-MM" value={edit @terms.last} required/>
+  <MoneyField label="Fund" value={edit @terms.fund} required/>
+  <footer>
+    <button type="button" on.click={on.cancel()}>"Cancel"</button>
+    <button class="primary">"Save the season"</button>
+  </footer>
+}
+
+view SeasonRecords() {
+  var count = records_at_a_time
+  live records = Server.seasons.records(@count)
+
+  <section class="season-records">
+    <h2>"Changes to the seasons"</h2>
+    if @records is some(records) {
+      if records.is_empty() { <p class="empty">"No change has been recorded yet."</p> }
+      for record in records {
+        <article class="stack">
+          <hgroup>
+            <h3>
+              <bdi>{record.who}</bdi>
+              if record.before is none { " added a season" } else { " changed a season" }
+            </h3>
+            <p>{locale.date_time(record.at)}</p>
+          </hgroup>
+          <ChangedTerms was={record.before} now={record.after}/>
+        </article>
+      }
+      if records.last() is some(oldest) and oldest.number > 1 {
+        <button on.click={@count += records_at_a_time}>"Show older"</button>
+      }
+    }
+  </section>
+}
+
+view ChangedTerms(was: Terms?, now: Terms) {
+  <dl class="terms">
+    <div>
+      <dt>"First month"</dt>
+      <dd><Figure was={was.map(it => month_name(it.first))} now={month_name(now.first)}/></dd>
+    </div>
+    <div>
+      <dt>"Last month"</dt>
+      <dd><Figure was={was.map(it => month_name(it.last))} now={month_name(now.last)}/></dd>
+    </div>
+    <div>
+      <dt>"Fund"</dt>
+      <dd><Figure was={was.map(it => dollars(it.fund))} now={dollars(now.fund)}/></dd>
+    </div>
+  </dl>
+}
