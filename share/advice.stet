@@ -6,15 +6,21 @@ import ./assessment {
 import ./bands { Band, are_usable, usable_bands_are_in_order }
 import ./household { HouseholdSize }
 import ./periods { Period, TwelveMonths, most_favorable }
+import ./timing { Timing }
 
 pub type Advice =
+  | has_expired
+  | is_outside_seasons
   | has_most_help
   | hand_in(period: Period, missing: List<YearMonth>)
   | wait_for_review(months: Int)
   | wait_for_bands
   | nothing_would_help
 
-pub fn advise(assessment: Assessment, months: Months) -> Advice {
+pub fn advise(assessment: Assessment, months: Months, timing: Timing) -> Advice {
+  claim (result is :has_expired) == (timing is :expired(_))
+  claim (result is :is_outside_seasons) == (timing is :outside)
+
   // Once there's a result, nobody is sent to gather months that couldn't raise it.
   claim if result is :hand_in(period, missing) {
     not missing.is_empty() and any shown in assessment.periods {
@@ -25,12 +31,16 @@ pub fn advise(assessment: Assessment, months: Months) -> Advice {
   }
 
   claim (result is :has_most_help)
-    == (assessment.outcome is :in_band(estimate) and estimate.band == 0)
+    == (timing is :no_seasons | :in_time(_)
+      and assessment.outcome is :in_band(estimate)
+      and estimate.band == 0)
   claim if result is :wait_for_bands { assessment.outcome is :no_bands }
   claim if result is :wait_for_review(count) {
     count > 0 and count == months.count(month => month.standing is :waiting(_))
   }
 
+  if timing is :expired(_) { return :has_expired }
+  if timing is :outside { return :is_outside_seasons }
   if assessment.outcome.estimate()?.band == 0 { return :has_most_help }
   if worth_opening(assessment) is some(next) { return :hand_in(next.period, next.missing) }
   waiting = months.count(month => month.is_waiting())
@@ -52,6 +62,7 @@ pub proof fn nobody_stops_too_soon(
   months: Months,
   size: HouseholdSize,
   bands: [Band],
+  timing: Timing,
   later: TwelveMonths,
 ) {
   require bands.is_empty() or are_usable(bands)
@@ -59,14 +70,16 @@ pub proof fn nobody_stops_too_soon(
     if months[i].standing is :accepted(_) { later[i] == months[i].standing }
   }
 
-  claim if advise(assess(months, size, bands), months) is :has_most_help | :nothing_would_help {
+  claim if advise(assess(months, size, bands), months, timing) is :has_most_help
+      | :nothing_would_help {
     help_with(later, size, bands) <= help_with(standings(months), size, bands)
   }
 
   if bands.is_empty() { return }
   usable_bands_are_in_order(bands, size)
   spec assessment = assess(months, size, bands)
-  if advise(assessment, months) is :nothing_would_help and most_favorable(later) is some(best) {
+  if advise(assessment, months, timing) is :nothing_would_help
+      and most_favorable(later) is some(best) {
     prove every i in 0..12 { months[i].standing is not :waiting(_) }
     prove assessment.best is not none
     spec shown = assessment.periods[Int(best.period)]

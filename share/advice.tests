@@ -4,7 +4,7 @@ import ./periods { accepted, starting_with }
 
 // Two people get $900 up to $16,000, $600 up to $24,000 and $350 up to $32,000.
 fn for_two(latest_first: TwelveMonths, bands: [Band] = example_bands) -> Advice {
-  advise(assess(dated(latest_first), 2, bands), dated(latest_first))
+  advise(assess(dated(latest_first), 2, bands), dated(latest_first), :no_seasons)
 }
 
 fn period_to_open(latest_first: TwelveMonths) -> Period? {

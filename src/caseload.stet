@@ -1,24 +1,27 @@
 // The office's list of every household, on the screen and as a spreadsheet.
 import csv
 import error
-import server/backend { Request, Staff, User }
+import server/backend { Now, Request, ServerZone, Staff, User }
 import server/http
 import server/sheets
 import ../share/bands { band_name }
 import ../share/summary { Summary }
 import ./access
+import ./households { month_at }
 import ./results { Application }
 import ./state { State, database }
 
 // Those who have waited longest for a caseworker come first.
-export query list(user: User, db: State) -> List<Summary> {
+export query list(user: User, db: State, now: Now, zone: ServerZone) -> List<Summary> {
   claim if succeeds {
     every summary in result {
-      summary == summarize(results.application(db, user, summary.id))
+      summary == summarize(results.application(db, user, summary.id, month_at(now, zone)))
     }
   }
 
-  summaries = access.household_ids(db, user).map(id => summarize(results.application(db, user, id)))
+  this_month = month_at(now, zone)
+  summaries = access.household_ids(db, user)
+    .map(id => summarize(results.application(db, user, id, this_month)))
   summaries.sorted_by(it => (it.waiting == 0, it.waiting_since else Moment.epoch()))
 }
 
@@ -49,9 +52,12 @@ fn summarize(application: Application) -> Summary {
   }
 }
 
-pub fn download(staff: Staff, request: Request) -> http.Response {
+pub fn download(staff: Staff, request: Request, now: Now, zone: ServerZone) -> http.Response {
   database.read(request, db => {
-    summaries = list(User.of_staff(staff), db) catch refusal { fail error.other("{refusal}") }
+    summaries = list(User.of_staff(staff), db, now, zone) catch refusal {
+      fail error.other("{refusal}")
+    }
+
     var sheet = csv.Writer.for_people(',', [:words, :words])
     sheet.write_row([
       "Applicant", "Address", "People", "Months waiting", "Income up to", "Period", "Yearly figure",

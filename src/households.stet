@@ -72,7 +72,9 @@ export mutation apply_again(
   history.record(edit db, tx, id, :applied(saved.details, last_month))
 }
 
-// The latest month that has ended where the office is.
+// The month that it is where the office is.
+pub fn month_at(now: Moment, zone: ServerZone) -> YearMonth { zone.to_local(now).date.year_month() }
+
 fn last_full_month(now: Moment, zone: ServerZone) -> YearMonth {
-  zone.to_local(now).date.year_month().plus_months(-1) else panic("the clock is in the year 0")
+  month_at(now, zone).plus_months(-1) else panic("the clock is in the year 0")
 }

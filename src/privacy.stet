@@ -59,11 +59,11 @@ spec fn look_alike(user: User, one: State, other: State) -> Bool {
     }
 }
 
-pub fn own_page_is_alike(user: User, one: State, other: State) -> ProofOnly<Bool> fails nothing {
+pub fn own_page_is_alike(user: User, one: State, other: State, now: Now, zone: ServerZone) -> ProofOnly<Bool> fails nothing {
   claim result
 
-  first = outcome(() => results.mine(user, one))
-  second = outcome(() => results.mine(user, other))
+  first = outcome(() => results.mine(user, one, now, zone))
+  second = outcome(() => results.mine(user, other, now, zone))
   prove if look_alike(user, one, other) { first is :replied(_) and second is :replied(_) }
   if first is :replied(some(a)) and second is :replied(some(b)) {
     prove if look_alike(user, one, other) { identical(a.months, b.months) } by {
@@ -90,20 +90,20 @@ pub fn newer_month_is_alike(
   proof_only(if look_alike(user, one, other) { identical(first, second) })
 }
 
-pub fn a_case_is_alike(user: User, one: State, other: State, id: Text) -> ProofOnly<Bool>
+pub fn a_case_is_alike(user: User, one: State, other: State, now: Now, zone: ServerZone, id: Text) -> ProofOnly<Bool>
     fails nothing {
   claim result
 
-  first = outcome(() => results.for_review(user, one, id))
-  second = outcome(() => results.for_review(user, other, id))
+  first = outcome(() => results.for_review(user, one, now, zone, id))
+  second = outcome(() => results.for_review(user, other, now, zone, id))
   proof_only(if look_alike(user, one, other) { identical(first, second) })
 }
 
-pub fn the_list_is_alike(user: User, one: State, other: State) -> ProofOnly<Bool> fails nothing {
+pub fn the_list_is_alike(user: User, one: State, other: State, now: Now, zone: ServerZone) -> ProofOnly<Bool> fails nothing {
   claim result
 
-  first = outcome(() => caseload.list(user, one))
-  second = outcome(() => caseload.list(user, other))
+  first = outcome(() => caseload.list(user, one, now, zone))
+  second = outcome(() => caseload.list(user, other, now, zone))
   proof_only(if look_alike(user, one, other) { identical(first, second) })
 }
 

@@ -1,10 +1,14 @@
 // All that's shown of one household. Its result is worked out each time, and never saved, so it
 // can't fall behind its months or the bands.
-import server/backend { User }
+import time { YearMonth }
+import server/backend { Now, ServerZone, User }
 import ../share/assessment { Assessment, Months, assess }
 import ../share/household { Details }
+import ../share/season { Season }
+import ../share/timing { Timing, season_in, timing_of }
 import ./access
 import ./account
+import ./households { month_at }
 import ./months
 import ./state { State, inside }
 
@@ -15,6 +19,8 @@ pub data Application {
   applied_at: Moment,
   months: Months,
   assessment: Assessment,
+  timing: Timing,
+  open_season: Season?,
 }
 
 // Whether it's worked out from the size and months that are saved under `id`, and the saved bands.
@@ -27,7 +33,7 @@ pub spec fn is_application_of(shown: Application, db: State, id: Str) -> Bool {
 }
 
 // Gives none until the user has applied.
-export query mine(user: User, db: State) -> Application? {
+export query mine(user: User, db: State, now: Now, zone: ServerZone) -> Application? {
   claim if succeeds and result is some(shown) { is_application_of(shown, db, user.id) }
   claim if succeeds and result is some(shown) {
     every month in shown.months { months.lists_documents(month, db, user, user.id) }
@@ -38,23 +44,27 @@ export query mine(user: User, db: State) -> Application? {
   }
 
   _ = try access.find_household(db, user, user.id)
-  application(db, user, user.id)
+  application(db, user, user.id, month_at(now, zone))
 }
 
 pub data Case { application: Application, may_review: Bool }
 
-export query for_review(user: User, db: State, id: Text) -> Case {
+export query for_review(user: User, db: State, now: Now, zone: ServerZone, id: Text) -> Case {
   claim if succeeds { is_application_of(result.application, db, id) }
 
   access.check_is_staff(user)
-  Case { application: application(db, user, id), may_review: access.may_review(user, id) }
+  Case {
+    application: application(db, user, id, month_at(now, zone)),
+    may_review: access.may_review(user, id),
+  }
 }
 
-pub fn application(db: State, user: User, id: Str) -> Application {
+pub fn application(db: State, user: User, id: Str, this_month: YearMonth) -> Application {
   claim if succeeds { is_application_of(result, db, id) }
 
   household = access.household(db, user, id)
   shown = months.all_shown(db, user, id, household)
+  seasons = access.calendar(db)
   Application {
     id,
     name: account.name_of(db, id),
@@ -62,5 +72,7 @@ pub fn application(db: State, user: User, id: Str) -> Application {
     applied_at: household.applied_at,
     months: shown,
     assessment: assess(shown, household.details.size, db.bands),
+    timing: timing_of(seasons, household.applied_in(), this_month),
+    open_season: season_in(seasons, this_month),
   }
 }

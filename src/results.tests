@@ -1,13 +1,15 @@
 // These scenes read back what a household is told. Each answer was worked out by hand, for two
 // people, who get $900 up to $16,000, $600 up to $24,000 and $350 up to $32,000.
 import test_tabs { BrowserTab, css }
-import server/scenarios { becomes_true }
+import server/scenarios { becomes_true, kill, start }
 import ../share/money { Amount }
-import ./households { applicant }
+import ./account { signed_in }
+import ./households { applicant, application_of, skip_days }
 import ./main { play }
 import ./months { hand_in_latest, hand_in_month }
 import ./office { set_example_bands }
 import ./reviews { accept_waiting, caseworker, seen_month }
+import ./seasons { add_season, change_season, next_winter, terms_of, winter }
 
 with scenarios, test_tabs
 
@@ -75,7 +77,7 @@ test "twelve blank months give no result, where one month of nothing gives the m
   })
 }
 
-fn next_step(tab: BrowserTab) -> List<Text> { tab.texts(css(".next > :not(.eyebrow)")) }
+pub fn next_step(tab: BrowserTab) -> List<Text> { tab.texts(css(".next > :not(.eyebrow)")) }
 
 test "a next step that was returned says so and why, and a blank one doesn't" {
   play(() => {
@@ -160,5 +162,74 @@ test "the chart draws each month to scale, and tells a blank one from one with n
 
     expect tab.texts(css(".column.waiting .label")) == ["Nov"]
     expect tab.texts(css(".bracket.chosen")) == ["Last 3 months"]
+  })
+}
+
+pub fn own_page(name: Str) -> BrowserTab { signed_in(name).open_tab("/household") }
+
+test "an application keeps its result when it expires, by the office's clock" {
+  play(() => {
+    add_season(winter)
+    in_march = page_with([700])
+    expect in_march.texts(css(".season")) == ["Season: October 2026 to April 2027"]
+    in_march.close()  // or it would call the stopped server all through the wait
+    skip_days(92)     // to June 1
+    tab = own_page("ann")
+    expect verdict(tab)[0] == "$900 Band 1"
+    expect next_step(tab) == [
+      "Your application has expired, so it can't be granted any more.",
+      "No season is open now.",
+    ]
+
+    kill()
+    start(["TZ=HST10"])  // It's still May 31 in Hawaii.
+    expect next_step(own_page("ann"))[0].starts_with("Nothing more is needed.")
+    kill()
+    start(["TZ=UTC0"])
+    change_season(terms_of("2026-10", "2027-05", 2000))
+    expect application_of(signed_in("ann")).timing is :in_time(_)
+  })
+}
+
+test "someone who applied outside a season is told so, and to apply again once one is open" {
+  play(() => {
+    add_season(next_winter)
+    outside = "You applied outside a season, so this application can't be granted."
+    in_march = page_with([700])
+    expect next_step(in_march) == [outside, "No season is open now."]
+    in_march.close()
+    skip_days(214)  // to October 1
+    tab = own_page("ann")
+    expect next_step(tab) == [
+      outside,
+      "Apply again for the season that's open, October 2027 to April 2028.",
+      "Apply again",
+    ]
+    tab.click("Apply again")
+    expect not tab.has_text(css("dialog"), "season")
+    tab.click("Replace it")
+    expect next_step(tab)[1] == "Hand in September 2027"
+  })
+}
+
+fn question_for(name: Str) -> Text {
+  tab = own_page(name)
+  tab.click("Apply again")
+  question = tab.texts(css("dialog")).join("")
+  tab.close()
+  question
+}
+
+test "the question before applying again warns just if that would leave the season" {
+  play(() => {
+    add_season(winter)
+    _ = applicant("ann")
+    skip_days(60)  // to April 30
+    expect not question_for("ann").contains("season")
+    skip_days(1)
+    leaving = "You would leave the season October 2026 to April 2027, and nothing more could be granted for it. Any award for it stays."
+    expect question_for("ann").contains("{leaving} No season is open, so the new application")
+    add_season(terms_of("2027-05", "2027-09", 10))
+    expect question_for("ann").contains("{leaving} Your periods will end with April 2027.")
   })
 }

@@ -30,6 +30,13 @@ pub fn Household.month_before(self, count: Int) -> YearMonth {
   @last_month.plus_months(-count) else panic("nobody applied in the year 0")
 }
 
+// By the office's clock as it was then, so a later change of time zone doesn't move it.
+pub fn Household.applied_in(self) -> YearMonth {
+  claim @last_month.months_until(result) == 1
+
+  @last_month.plus_months(1) else panic("nobody applied in the year 10000")
+}
+
 pub fn Household.covers(self, date: YearMonth) -> Bool {
   claim result
     == (date <= @last_month and (date.year + 1, date.month) > (@last_month.year, @last_month.month))

@@ -10,7 +10,7 @@ import ./layout { Shell }
 import ./period_cards { PeriodCards }
 import ./records { Records }
 import ./result { NextStep, ResultPanel }
-import ./words { month_name, short_month_name }
+import ./words { month_name, season_name, short_month_name }
 
 view HouseholdScreen() at "/household" in Shell {
   live mine = await Server.results.mine()
@@ -26,18 +26,19 @@ view HouseholdScreen() at "/household" in Shell {
 
 view OwnHousehold(application: Application, newer_month: YearMonth?) {
   var open_date: YearMonth? = none
+  live is_told_to_apply = application.timing is :expired(_) | :outside and application.open_season is not none
 
   <HouseholdHeader title="My household" application={application}/>
   <ResultPanel application={application}>
-    <NextStep application={application} on.open={@open_date = value}/>
+    <NextStep application={application} on.open={@open_date = value} on.apply_again={await ask_and_apply(application, newer_month)}/>
   </ResultPanel>
   <PeriodCards assessment={application.assessment}>
     view missing_month(date) {
       <button class="small" on.click={@open_date = date}>{short_month_name(date)}</button>
     }
   </PeriodCards>
-  if newer_month is some(newest) {
-    <ApplyAgain last_month={application.months[0].date} newest={newest}/>
+  if newer_month is not none and not @is_told_to_apply {
+    <ApplyAgain last_month={application.months[0].date} on.apply={await ask_and_apply(application, newer_month)}/>
   }
   <Records application={application}>
     view buttons(month) {
@@ -49,18 +50,33 @@ view OwnHousehold(application: Application, newer_month: YearMonth?) {
   }
 }
 
-view ApplyAgain(last_month: YearMonth, newest: YearMonth) {
-  fn ask_and_apply(offered: YearMonth) {
-    detail = "Your periods will end with {month_name(offered)}. You'll have no result until that month is accepted, and the new one may be lower. This can't be undone."
-    if await dialog.confirm("Replace your application?", detail: detail, accept: "Replace it") {
-      await Server.households.apply_again(offered)
-    }
-  }
-
+view ApplyAgain(last_month: YearMonth, on.apply) {
   <div class="alert renewal">
     <p>
       "Your periods end with {month_name(last_month)}. If your income has dropped since, apply again to count newer months."
     </p>
-    <button on.click={await ask_and_apply(newest)}>"Apply again"</button>
+    <button on.click={await on.apply()}>"Apply again"</button>
   </div>
+}
+
+fn ask_and_apply(application: Application, newer_month: YearMonth?) {
+  offered = newer_month else return
+  detail = "{season_warning(application)}Your periods will end with {month_name(offered)}. You'll have no result until that month is accepted, and the new one may be lower. This can't be undone."
+  if await dialog.confirm("Replace your application?", detail: detail, accept: "Replace it") {
+    await Server.households.apply_again(offered)
+  }
+}
+
+fn season_warning(application: Application) -> Text {
+  present = application.timing.season()
+  var warning = ""
+  if present is some(season) and application.open_season != season {
+    warning.add("You would leave the season {season_name(season)}, and nothing more could be granted for it. Any award for it stays. ")
+  }
+
+  if application.timing is not :no_seasons and application.open_season is none {
+    warning.add("No season is open, so the new application couldn't be granted. ")
+  }
+
+  warning
 }

@@ -5,7 +5,7 @@ import ../../share/bands { band_name }
 import ../../share/month { Month }
 import ../../share/periods { Period }
 import ../../src/results { Application }
-import ./words { dollars, month_count, month_name, people_count }
+import ./words { dollars, month_count, month_name, people_count, season_name }
 
 pub view ResultPanel(application: Application, children: view()) {
   live assessment = application.assessment
@@ -21,6 +21,9 @@ pub view ResultPanel(application: Application, children: view()) {
         :no_period | :no_bands => <h2>"No result yet"</h2>
       }
       <p class="why">{explanation(application)}</p>
+      if application.timing.season() is some(season) {
+        <p class="season muted">"Season: {season_name(season)}"</p>
+      }
     </div>
     children()
   </div>
@@ -40,8 +43,8 @@ fn explanation(application: Application) -> Text {
   "The lowest yearly figure is {dollars(best.yearly)}, from the {best.period.title.lower_ascii()}. {conclusion}"
 }
 
-pub view NextStep(application: Application, on.open: YearMonth) {
-  live advice = advise(application.assessment, application.months)
+pub view NextStep(application: Application, on.open: YearMonth, on.apply_again) {
+  live advice = advise(application.assessment, application.months, application.timing)
   live next = next_month(@advice, application.months)
 
   <div class="next">
@@ -54,6 +57,14 @@ pub view NextStep(application: Application, on.open: YearMonth) {
       <button class="primary" on.click={on.open(month.date)}>"Fix {month_name(month.date)}"</button>
     } else {
       <p class="advice">{advice_text(@advice)}</p>
+      if @advice is :has_expired | :is_outside_seasons {
+        if application.open_season is some(season) {
+          <p>"Apply again for the season that's open, {season_name(season)}."</p>
+          <button class="primary" on.click={await on.apply_again()}>"Apply again"</button>
+        } else {
+          <p class="muted">"No season is open now."</p>
+        }
+      }
       if @next is some(month) {
         <button class="primary" on.click={on.open(month.date)}>
           "Hand in {month_name(month.date)}"
@@ -75,6 +86,8 @@ fn why_to_fix(period: Period, missing: Size) -> Text {
 
 fn advice_text(advice: Advice) -> Text {
   match advice {
+    :has_expired => "Your application has expired, so it can't be granted any more."
+    :is_outside_seasons => "You applied outside a season, so this application can't be granted."
     :has_most_help => "Nothing more is needed. You already get the most help that the office gives."
     :hand_in(period, missing) =>
       "Hand in {month_count(missing.size)} to open up the {period.months}-month period."

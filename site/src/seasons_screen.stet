@@ -10,7 +10,7 @@ import ../../src/account
 import ../../src/seasons
 import ./bands_screen { Figure, records_at_a_time }
 import ./layout { Field, MoneyField, Shell }
-import ./words { dollars, month_name, months_from }
+import ./words { dollars, month_name, months_from, season_name }
 
 view SeasonsScreen() at "/seasons" in Shell {
   live calendar = await Server.seasons.calendar()
@@ -38,7 +38,7 @@ view SeasonsScreen() at "/seasons" in Shell {
     <Budgets is_admin={@is_admin}/>
   } else {
     <ul class="list">
-      for season in @calendar { <li>{months_from(season.first, season.last)}</li> }
+      for season in @calendar { <li>{season_name(season)}</li> }
     </ul>
   }
   if @is_staff { <SeasonRecords/> }

@@ -4,6 +4,7 @@ import time { YearMonth }
 import ../../share/money { Usd }
 import ../../share/month { Month }
 import ../../share/periods { Standing }
+import ../../share/season { Season }
 
 // Cents are shown only if there are some.
 pub fn dollars(amount: Usd) -> Text {
@@ -22,6 +23,8 @@ pub fn short_month_name(date: YearMonth) -> Text {
 pub fn months_from(first: YearMonth, last: YearMonth) -> Text {
   if first == last { month_name(first) } else { "{month_name(first)} to {month_name(last)}" }
 }
+
+pub fn season_name(season: Season) -> Text { months_from(season.first, season.last) }
 
 // A month's standing as a class, which gives it its color, and as a label.
 pub table standing_class(standing: Standing) -> Literal {
