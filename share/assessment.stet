@@ -92,7 +92,7 @@ pub fn standings(months: Months) -> TwelveMonths {
   months.map(month => month.standing)
 }
 
-fn outcome_of(best: Figure?, size: HouseholdSize, bands: [Band]) -> Outcome {
+pub fn outcome_of(best: Figure?, size: HouseholdSize, bands: [Band]) -> Outcome {
   figure = best else return :no_period
   highest = bands.last() else return :no_bands
   band = find_band(bands, size, figure.yearly) else return :over_limit(highest.limit(size))

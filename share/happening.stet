@@ -1,4 +1,5 @@
 import time { YearMonth }
+import ./award { AwardChange }
 import ./household { Details }
 import ./money { Amount }
 
@@ -10,11 +11,12 @@ pub type Happening =
   | accepted(YearMonth)
   | returned(date: YearMonth, reason: Text)
   | removed_document(date: YearMonth, document_id: Int)
+  | changed_award(season_id: Int, change: AwardChange)
 
 pub fn Happening.month(self) -> YearMonth? {
   match self {
     :handed_in(date, _) | :accepted(date) | :returned(date, _) | :removed_document(date, _) => date
-    :applied(_, _) | :changed_details(_) => none
+    :applied(_, _) | :changed_details(_) | :changed_award(_, _) => none
   }
 }
 

@@ -6,7 +6,10 @@ import server/backend { Tx, User }
 import server/private_rows { Private }
 import ../share/season { Season }
 import ./roles { Role }
-import ./state { BandChange, Document, Entry, Event, Folder, Household, SavedSeason, SeasonChange, State, max_lines_a_day }
+import ./state {
+  BandChange, Document, Entry, Event, Folder, Household, SavedAward, SavedSeason, SeasonChange,
+  State, max_lines_a_day,
+}
 
 pub fn is_staff(user: User) -> Bool { user.role >= Role.caseworker.rank() }
 
@@ -245,7 +248,8 @@ pub fn check_may_set_bands(tx: Tx) {
 // All that an applicant may know of the seasons, with the earliest first.
 pub fn calendar(db: State) -> List<Season> {
   rows = db.seasons.all().to_list()
-  seasons = rows.map(((id, saved)) => Season { id, first: saved.terms.first, last: saved.terms.last })
+  seasons =
+    rows.map(((id, saved)) => Season { id, first: saved.terms.first, last: saved.terms.last })
   seasons.sorted_by(it => it.first)
 }
 
@@ -263,4 +267,21 @@ pub fn season_changes(db: State, user: User, count: Size) -> List<(Int, SeasonCh
 
 pub fn check_may_set_seasons(tx: Tx) {
   if tx.role < Role.admin.rank() { fail calls.forbidden("Only an admin can set the seasons.") }
+}
+
+// Returns none if the household has no award for that season.
+pub fn award(db: State, user: User, season_id: Int, id: Str) -> SavedAward? {
+  stored = try db.awards.get((season_id, id))
+  saved = open(user, stored) else fail calls.not_found(no_household)
+  copy saved
+}
+
+pub fn check_may_change_award(tx: Tx, id: Str) {
+  if tx.role < Role.caseworker.rank() {
+    fail calls.forbidden("Only a caseworker can change an award or its payments.")
+  }
+
+  if tx.user_id == id {
+    fail calls.forbidden("Another caseworker has to handle your own household's award.")
+  }
 }

@@ -2,13 +2,15 @@ import calls { Edit, Seen }
 import server/access_test { Customer }
 import server/scenarios { TestClient, anonymous }
 import server/two_worlds
+import ../share/bands { example_bands }
 import ../share/household { Details }
 import ./account { joined, signed_in }
+import ./awards { earning, seen_offer }
 import ./documents { attach_named, attach_stub }
 import ./households { applicant, application_of, apply_early }
 import ./main { play }
 import ./months { february, hand_in_latest, hand_in_month, month_of }
-import ./office { set_example_bands }
+import ./office { save_bands, set_example_bands }
 import ./people { invited }
 import ./reviews { AllWaiting, Review, caseworker, seen_month }
 import ./seasons { add_season, winter }
@@ -29,6 +31,9 @@ fn play_with_early_applicants(scene: fn()) {
   play(() => {
     add_season(winter)
     apply_early(access_test.names.map(name => "early-{name}"))
+    admin = signed_in("admin")
+    save_bands(admin, example_bands[..1])
+    for name in access_test.names { _ = earning("awarded-{name}", 700, admin) }
     scene()
   })
 }
@@ -145,6 +150,8 @@ fn set_up_users(name: Str) -> Customer {
   expect signed_out.post("/_calls/sign_out", "").status() == 204
   ((clerk, _), (leaver, leaver_id)) =
     (invited("clerk-{name}", :caseworker), invited("left-{name}", :caseworker))
+  awarded = signed_in("awarded-{name}")
+  offer = seen_offer(clerk, awarded)
   early = signed_in("early-{name}")
   early.send(Server.households.apply_again(february))
   hand_in_latest(user, [700, 800, 900, 950])
@@ -155,14 +162,21 @@ fn set_up_users(name: Str) -> Customer {
   clerk.send(Server.reviews.accept(second))
   clerk.send(Server.reviews.send_back(third, "Is that all, {name}?"))
   clerk.send(Server.reviews.accept_all(Seen.of(AllWaiting { review: fourth.value })))
+  clerk.send(Server.awards.grant(offer))
   set_example_bands()
   Customer {
-    people: [user, early],
+    people: [user, early, awarded],
     staff: [copy admin, copy clerk],  // They may see every user's data.
     staff_only: [
-      "/_calls/people/*", "/_calls/office/set_bands", "/_calls/office/band_records",
-      "/_calls/reviews/*", "/_calls/results/for_review", "/_calls/caseload/*", "/households.csv",
+      "/_calls/people/*",
+      "/_calls/office/set_bands",
+      "/_calls/office/band_records",
+      "/_calls/reviews/*",
+      "/_calls/results/for_review",
+      "/_calls/caseload/*",
+      "/households.csv",
       "/_calls/seasons/* except /_calls/seasons/calendar",
+      "/_calls/awards/*",
     ],
     refused: [(signed_out, "/_calls/account/my_name"), (clerk, only_for_admins)],
     leavers: [(leaver, admin.new_call(Server.people.set_disabled(leaver_id, true)))],

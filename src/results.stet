@@ -2,8 +2,13 @@
 // can't fall behind its months or the bands.
 import time { YearMonth }
 import server/backend { Now, ServerZone, User }
-import ../share/assessment { Assessment, Months, assess }
+import ../share/assessment { Assessment, Months, assess, standings }
+import ../share/award { Award, award_for }
+import ../share/bands { Band }
+import ../share/basis { Basis, basis_of }
 import ../share/household { Details }
+import ../share/money { Amount }
+import ../share/month { Month }
 import ../share/season { Season }
 import ../share/timing { Timing, season_in, timing_of }
 import ./access
@@ -21,6 +26,7 @@ pub data Application {
   assessment: Assessment,
   timing: Timing,
   open_season: Season?,
+  awards: List<Award>,  // the latest season's first
 }
 
 // Whether it's worked out from the size and months that are saved under `id`, and the saved bands.
@@ -47,16 +53,40 @@ export query mine(user: User, db: State, now: Now, zone: ServerZone) -> Applicat
   application(db, user, user.id, month_at(now, zone))
 }
 
-pub data Case { application: Application, may_review: Bool }
+// All that a grant would rest on. A caseworker's page sends it back, so that nothing is granted
+// that they weren't shown. `awarded` and `revision` are the present award's, or 0.
+pub data Offer {
+  household_id: Text,
+  season_id: Int?,
+  basis: Basis,
+  months: List<Month>,
+  awarded: Amount,
+  revision: Int,
+}
+
+// Returns none if the result gives no help.
+pub fn offer_for(application: Application, bands: [Band]) -> Offer? {
+  (shown, season) = (application.months, application.timing.season())
+  basis = try basis_of(standings(shown), shown[0].date, application.details.size, bands)
+  present = award_for(application.awards, season?.id)
+  Offer {
+    household_id: application.id,
+    season_id: season?.id,
+    months: shown[..basis.period.months],
+    basis,
+    awarded: present?.amount else 0,
+    revision: present?.revision else 0,
+  }
+}
+
+pub data Case { application: Application, may_review: Bool, offer: Offer? }
 
 export query for_review(user: User, db: State, now: Now, zone: ServerZone, id: Text) -> Case {
   claim if succeeds { is_application_of(result.application, db, id) }
 
   access.check_is_staff(user)
-  Case {
-    application: application(db, user, id, month_at(now, zone)),
-    may_review: access.may_review(user, id),
-  }
+  shown = application(db, user, id, month_at(now, zone))
+  Case { offer: offer_for(shown, db.bands), application: shown, may_review: access.may_review(user, id) }
 }
 
 pub fn application(db: State, user: User, id: Str, this_month: YearMonth) -> Application {
@@ -74,5 +104,11 @@ pub fn application(db: State, user: User, id: Str, this_month: YearMonth) -> App
     assessment: assess(shown, household.details.size, db.bands),
     timing: timing_of(seasons, household.applied_in(), this_month),
     open_season: season_in(seasons, this_month),
+    awards: seasons.reversed().filter_map(season => award_in(db, user, id, season)),
   }
+}
+
+fn award_in(db: State, user: User, id: Str, season: Season) -> Award? {
+  saved = try access.award(db, user, season.id, id)
+  Award { season, amount: saved.amount, revision: saved.revision }
 }

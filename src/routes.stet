@@ -4,6 +4,7 @@ import server/http
 import server/verbs { Verbs }
 import ./account
 import ./account_mail
+import ./awards
 import ./caseload
 import ./documents
 import ./history
@@ -28,6 +29,7 @@ pub fn config() -> http.Config {
 // A file's add_routes serves its queries and mutations.
 pub fn add(edit router: backend.Router) {
   account.add_routes(edit router)
+  awards.add_routes(edit router)
   caseload.add_routes(edit router)
   documents.add_routes(edit router)
   history.add_routes(edit router)

@@ -20,6 +20,7 @@ pub State is saved_state.Stored {
       entries,
       folders,
       events,
+      awards,
     } = after
 
     only_own_name = names.all_changes(before.names, (member_id, _, _) => member_id == tx.user_id)
@@ -32,6 +33,10 @@ pub State is saved_state.Stored {
       and entries.all_changes(before.entries, ((id, _), _, row) => row?.owner == id)
       and folders.all_changes(before.folders, ((id, _), _, row) => row?.owner == id)
       and events.all_changes(before.events, ((id, _), _, row) => row?.owner == id)
+      and awards.all_changes(before.awards, ((season_id, id), _, row) => {
+        row?.owner == id and inside(row)?.season_id == season_id
+      })
+
     kept_filed =
       tx.keeps_rule("a household's rows belong to its applicant, and aren't removed", is_filed)
     proved require kept_filed
@@ -41,6 +46,8 @@ pub State is saved_state.Stored {
     guard_households(before, after, edit tx)
     guard_months(before, after, edit tx)
     guard_documents(before, after, edit tx)
+    guard_awards(before, after, edit tx)
+    guard_funds(before, after, edit tx)
     guard_history(before, after, edit tx)
   }
 }
@@ -359,7 +366,7 @@ fn evidence_for(before: State, id: Str, what: Happening) -> Evidence {
     :removed_document(date, document_id) => Evidence {
       documents: folder_of(before, id, date).documents.filter(it => it.id == document_id),
     }
-    :applied(_, _) | :changed_details(_) | :handed_in(_, _) => Evidence {}
+    :applied(_, _) | :changed_details(_) | :handed_in(_, _) | :changed_award(_, _) => Evidence {}
   }
 }
 
@@ -392,6 +399,10 @@ pub fn has_happened(before: State, after: State, id: Str, what: Happening) -> Bo
     :removed_document(date, document_id) => {
       lists_kept_document(before, id, date, document_id)
         and folder_of(after, id, date).documents.all(it => it.id != document_id)
+    }
+    :changed_award(season_id, change) => {
+      was = inside(before.awards.get((season_id, id))) else SavedAward { season_id }
+      inside(after.awards.get((season_id, id))) is some(now) and is_made_by(was, now, change)
     }
   }
 }

@@ -1,6 +1,7 @@
 // The seasons that an admin has set, their funds, and the record of each change to them.
 import calls { Edit }
 import server/backend { Tx, User }
+import ../share/money { in_dollars }
 import ../share/season { Budget, Season, Terms }
 import ./access
 import ./account
@@ -40,6 +41,15 @@ export mutation update(
   terms = change.over(saved.terms)
   if terms == saved.terms { return terms }
   check_months(db, id, terms)
+  is_extended = terms.first == saved.terms.first and terms.last >= saved.terms.last
+  if db.awards.count_under(id) > 0 and not is_extended {
+    fail calls.invalid("This season has an award, so it can only be extended at the end.")
+  }
+
+  if terms.fund < saved.awarded {
+    fail calls.invalid("The fund can't go below the {in_dollars(saved.awarded)} that's awarded.", field: "fund")
+  }
+
   db.seasons.put(id, SavedSeason { ..saved, terms })
   record(edit db, tx, id, saved.terms, terms)
   terms

@@ -1,6 +1,7 @@
 // What the server saves. Rows are held in memory, and each change is synced to a log on disk before
 // the reply is sent.
 part rules
+part money_rules
 
 import time { YearMonth }
 import server/attachments
@@ -9,11 +10,14 @@ import server/members
 import server/private_rows { Private }
 import server/saved_state
 import server/store
+import ../share/award { AwardChange }
 import ../share/bands { Band }
+import ../share/basis { Basis, basis_of }
 import ../share/happening { Happening }
 import ../share/household { Details }
-import ../share/money { Usd }
+import ../share/money { Amount, Usd }
 import ../share/month { Attachment, Reason, Report }
+import ../share/periods { Standing }
 import ../share/season { Terms }
 import ./roles { Role }
 
@@ -70,6 +74,8 @@ pub data BandChange { at: Moment, user_id: Text, before: List<Band>, after: List
 // `awarded` is what the season's awards add up to.
 pub data SavedSeason { terms: Terms, awarded: Usd = 0 }
 
+pub data SavedAward { season_id: Int, amount: Amount = 0, revision: Int = 0 }
+
 // A season that was added has no `before`.
 pub data SeasonChange { at: Moment, user_id: Text, season_id: Int, before: Terms?, after: Terms }
 
@@ -87,6 +93,8 @@ pub type State {
   pub entries: store.Table<(Text, YearMonth), Private<Entry>> = store.Table(),
   pub folders: store.Table<(Text, YearMonth), Private<Folder>> = store.Table(),
   pub events: store.Table<(Text, Int), Private<Event>> = store.Table(),  // numbered from 1
+  // by season and household
+  pub awards: store.Table<(Int, Text), Private<SavedAward>> = store.Table(),
 }
 
 pub State is store.Tables

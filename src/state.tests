@@ -2,6 +2,7 @@
 // would notice if a rule were weakened or removed. Each names the rule that refuses, so that
 // another can't stand in for it.
 import time
+import ../share/assessment { Estimate }
 import ../share/bands { example_bands }
 import ../share/money { Amount }
 import ./seasons { terms_of }
@@ -480,4 +481,122 @@ test "an applicant can't add to their history without limit" {
   expect broken_by_resizing("ann", 199, 0s) is none
   expect broken_by_resizing("ann", 200, 24h) is none
   expect broken_by_resizing("cara", 200, 0s) is none
+}
+
+// ## The rules in money_rules.stet
+
+// Ann and Cara applied in winter, and each has $100 accepted, which gives $900.
+fn with_results() -> State {
+  var db = in_winter()
+  set_season(edit db, 2, summer)
+  db.bands = example_bands
+  for id in ["ann", "cara"] {
+    put_household(edit db, id)
+    put_entry(edit db, id, last, :accepted)
+  }
+
+  db
+}
+
+const earned = Basis {
+  size: 2,
+  period: :one_month,
+  last_month: last,
+  amounts: [100],
+  yearly: 1200,
+  estimate: Estimate { band: 0, help: 900, limit: 16_000 },
+}
+
+const granted = SavedAward { season_id: 1, amount: 900, revision: 1 }
+
+// Saves an award and moves its season's total to match. It adds a line if there's a `change`.
+fn put_award(edit db: State, who: Str, award: SavedAward, change: AwardChange?, id: Str = "ann") {
+  rise = award.amount - (inside(db.awards.get((award.season_id, id)))?.amount else 0)
+  db.awards.put((award.season_id, id), Private(id, award))
+  _ = db.seasons.update(award.season_id, season => { season.awarded += rise })
+  if change is some(told) {
+    tell(edit db, id, who, :changed_award(award.season_id, told))
+  }
+}
+
+fn with_award(award: SavedAward = granted) -> State {
+  var db = with_results()
+  put_award(edit db, "cara", award, :granted(earned))
+  db
+}
+
+fn broken_by_granting(
+  award: SavedAward,
+  basis: Basis,
+  who: Str = "cara",
+  id: Str = "ann",
+) -> Text? {
+  broken_from(with_results(), who, db => put_award(edit db, who, award, :granted(basis), id: id))
+}
+
+test "only a caseworker changes an award, and never their own" {
+  expect broken_by_granting(granted, earned) is none
+  (who, id) = each(("ann", "ann"), ("bo", "ann"), ("cara", "cara"))
+  expect broken_by_granting(granted, earned, who: who, id: id)
+    == "only a caseworker changes an award, and never their own"
+}
+
+test "an award is filed under its household and season, and isn't removed" {
+  rule = "a household's rows belong to its applicant, and aren't removed"
+  expect broken_from(with_award(), "cara", db => db.awards.remove((1, "ann"))) == rule
+  (season_id, owner) = each((2, "ann"), (1, "bo"))
+  expect broken_from(with_results(), "cara", db => {
+    db.awards.put((season_id, "ann"), Private(owner, granted))
+  }) == rule
+}
+
+test "an award only changes with a line that tells what was done" {
+  expect broken_from(with_results(), "cara", db => put_award(edit db, "cara", granted, none))
+    == "each change to an award has its own line of history"
+  untold = each(SavedAward { ..granted, amount: 900.01 }, SavedAward { ..granted, revision: 0 })
+  expect broken_by_granting(untold, earned) == line_is_true
+  expect broken_from(with_award(), "cara", db => {
+    put_award(edit db, "cara", SavedAward { ..granted, revision: 2 }, :granted(earned))
+  }) == line_is_true
+}
+
+test "a grant is the help that the accepted months give, for the application's season" {
+  rule = "a grant is the help that the accepted months give, for the application's season"
+  untrue = each(
+    Basis { ..earned, size: 3 },
+    Basis { ..earned, period: :three_months },
+    Basis { ..earned, last_month: earlier },
+    Basis { ..earned, amounts: [101] },
+    Basis { ..earned, yearly: 100 },
+    Basis { ..earned, estimate: Estimate { ..earned.estimate, help: 950 } },
+    Basis { ..earned, estimate: Estimate { ..earned.estimate, limit: 1 } },
+  )
+  expect broken_by_granting(SavedAward { ..granted, amount: untrue.estimate.help }, untrue) == rule
+  expect broken_by_granting(SavedAward { ..granted, season_id: 2 }, earned) == rule
+
+  var unreviewed = with_results()
+  put_entry(edit unreviewed, "ann", last, :waiting)
+  expect broken_from(
+    unreviewed,
+    "cara",
+    db => put_award(edit db, "cara", granted, :granted(earned)),
+  ) == rule
+}
+
+test "a season's awards never exceed its fund, and fix its months" {
+  expect broken_from(with_award(), "cara", db => db.seasons.put(1, SavedSeason { terms: winter }))
+    == "a season's total is the sum of its awards"
+
+  rule = "a season's awards never exceed its fund"
+  short = Terms { ..winter, fund: 899.99 }
+  expect broken_from(with_award(), "ada", db => set_season(edit db, 1, short)) == rule
+  var poor = with_results()
+  set_season(edit poor, 1, short)
+  expect broken_from(poor, "cara", db => put_award(edit db, "cara", granted, :granted(earned)))
+    == rule
+
+  moved = each(terms_of("1969-09", "1970-04", 900), terms_of("1969-10", "1970-03", 900))
+  expect broken_from(with_results(), "ada", db => set_season(edit db, 1, moved)) is none
+  expect broken_from(with_award(), "ada", db => set_season(edit db, 1, moved))
+    == "a season that has an award is only extended at the end"
 }

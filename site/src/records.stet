@@ -1,13 +1,15 @@
 // The lower half of a household's screen, which has its months and its history.
 import locale
 import widgets/tabs
+import ../../share/award { Award, award_for }
+import ../../share/basis { Basis }
 import ../../share/month { Month }
 import ../../src/history { Line }
 import ../../src/results { Application }
 import ./attachments { AttachmentLink }
 import ./income_chart { IncomeChart }
 import ./month_list { MonthList }
-import ./words { dollars, month_name, people_count }
+import ./words { basis_lines, dollars, month_name, people_count }
 
 table Tab | title: Str {
   months  | "Months"
@@ -31,14 +33,14 @@ pub view Records(application: Application, buttons: view(Month)) {
       <IncomeChart months={application.months} best={application.assessment.best?.period}/>
       <MonthList household_id={application.id} months={application.months} buttons={buttons}/>
     } else {
-      <History id={application.id}/>
+      <History id={application.id} awards={application.awards}/>
     }
   </tabs.Panel>
 }
 
 const lines_at_a_time = 100
 
-view History(id: Text) {
+view History(id: Text, awards: List<Award>) {
   var count = lines_at_a_time
   live lines = Server.history.latest(id, @count)
 
@@ -47,8 +49,9 @@ view History(id: Text) {
       for line in lines {
         <li>
           <div>
-            <span><bdi>{line.who}</bdi>" "<Phrase household_id={id} line={line}/></span>
+            <span><bdi>{line.who}</bdi>" "<Phrase household_id={id} line={line} awards={awards}/></span>
             <Evidence household_id={id} line={line}/>
+            if line.what is :changed_award(_, :granted(basis)) { <GrantBasis basis={basis}/> }
             <small>{locale.date_time(line.at)}</small>
           </div>
         </li>
@@ -75,7 +78,19 @@ view Evidence(household_id: Str, line: Line) {
   </div>
 }
 
-view Phrase(household_id: Str, line: Line) {
+view GrantBasis(basis: Basis) {
+  <div class="evidence basis">
+    for line in basis_lines(basis) key line { <p>{line}</p> }
+  </div>
+}
+
+// A season goes by its first month here, since that can't change once it has an award.
+fn for_season(awards: [Award], season_id: Int) -> Text {
+  listed = award_for(awards, season_id) else return "for its season"
+  "for the {month_name(listed.season.first)} season"
+}
+
+view Phrase(household_id: Str, line: Line, awards: List<Award>) {
   match line.what {
     :applied(
       details, last_month,
@@ -92,6 +107,12 @@ view Phrase(household_id: Str, line: Line) {
         <bdi><AttachmentLink household_id={household_id} date={date} attachment={attachment}/></bdi>
       }
       " from {month_name(date)}."
+    }
+    :changed_award(season_id, change) => {
+      season = for_season(awards, season_id)
+      match change {
+        :granted(basis) => "granted {dollars(basis.estimate.help)} {season}."
+      }
     }
   }
 }

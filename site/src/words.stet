@@ -1,6 +1,8 @@
 // How figures and months are written.
 import locale
 import time { YearMonth }
+import ../../share/bands { band_name }
+import ../../share/basis { Basis }
 import ../../share/money { Usd }
 import ../../share/month { Month }
 import ../../share/periods { Standing }
@@ -44,4 +46,17 @@ pub table standing_label(standing: Standing) -> Str {
 pub fn income_text(month: Month) -> Text {
   amount = month.amount() else return "—"
   if amount == 0 { "No income" } else { dollars(amount) }
+}
+
+pub fn basis_lines(basis: Basis) -> List<Text> {
+  months = List.filled_by(basis.amounts.size, back => {
+    date = basis.last_month.plus_months(-back) else panic("nobody applied in the year 0")
+    "{month_name(date)}: {dollars(basis.amounts[back])}"
+  })
+
+  [
+    "{people_count(basis.size)} · {basis.period.title}",
+    months.join(" · "),
+    "{dollars(basis.yearly)} a year · {band_name(basis.estimate.band)}, with a limit of {dollars(basis.estimate.limit)}",
+  ]
 }

@@ -1,0 +1,157 @@
+// Each scene has the example bands, which give two people $900 up to $16,000, $600 up to $24,000
+// and $350 up to $32,000, and a season from October 2026 to April 2027 with a fund of $2,000.
+import test_tabs { css }
+import server/scenarios { TestClient, checkpoint, last_as_reply, wait }
+import ../share/money { Amount, Usd }
+import ../share/season { Terms }
+import ./account { signed_in }
+import ./households { applicant, application_of, resize }
+import ./main { play }
+import ./months { hand_in_latest, hand_in_month }
+import ./office { helping, save_bands, set_example_bands }
+import ./reviews { accept_waiting, caseworker, seen_month }
+import ./seasons { add_season, budget_of, change_season, terms_of, winter }
+
+with scenarios
+
+// The scene is given Cara, who is a caseworker.
+pub fn play_winter(scene: fn(TestClient)) {
+  play(() => {
+    set_example_bands()
+    add_season(winter)
+    scene(caseworker())
+  })
+}
+
+// Returns an applicant whose last month has been accepted with this amount.
+pub fn earning(name: Str, amount: Amount, staff: TestClient) -> TestClient {
+  owner = applicant(name)
+  hand_in_latest(owner, [amount])
+  accept_waiting(staff, owner)
+  owner
+}
+
+pub fn seen_offer(staff: TestClient, owner: TestClient) -> Seen<Offer> {
+  case = staff.send(Server.results.for_review(application_of(owner).id))
+  Seen.of(case.offer else panic("their result gives no help"))
+}
+
+pub fn grant_to(staff: TestClient, owner: TestClient) {
+  staff.send(Server.awards.grant(seen_offer(staff, owner)))
+}
+
+// Gives the latest season's first.
+pub fn amounts_awarded(owner: TestClient) -> List<Amount> {
+  application_of(owner).awards.map(it => it.amount)
+}
+
+pub fn left_to_award(staff: TestClient, id: Int = 1) -> Usd {
+  budget = budget_of(staff, id: id)
+  budget.terms.fund - budget.awarded
+}
+
+pub fn line_count(owner: TestClient) -> Size {
+  owner.send(Server.history.latest(application_of(owner).id, 999)).size
+}
+
+test "a better result needs another grant, which takes only the difference" with test_tabs {
+  play_winter(cara => {
+    ann = earning("ann", 1500, cara)
+    expect amounts_awarded(ann) == []
+    grant_to(cara, ann)
+    expect amounts_awarded(ann) == [600] and left_to_award(cara) == 1400
+
+    hand_in_month(ann, 1, 1000)
+    hand_in_month(ann, 2, 500)
+    accept_waiting(cara, ann)
+    expect application_of(ann).assessment.outcome.estimate()?.help == 900
+    expect amounts_awarded(ann) == [600]
+    grant_to(cara, ann)
+    expect grant_to(cara, ann) fails e
+      and e.message == "The result gives no more than the present award."
+    expect amounts_awarded(ann) == [900] and left_to_award(cara) == 1100
+
+    tab = ann.open_tab("/household")
+    tab.click("History")
+    expect tab.texts(css(".history li:has(.basis) :is(span, .basis p)")) == [
+      "cara granted $900 for the October 2026 season.",
+      "2 people · Last 3 months",
+      "February 2027: $1,500 · January 2027: $1,000 · December 2026: $500",
+      "$12,000 a year · Band 1, with a limit of $16,000",
+      "cara granted $600 for the October 2026 season.",
+      "2 people · Last month",
+      "February 2027: $1,500",
+      "$18,000 a year · Band 2, with a limit of $24,000",
+    ]
+  })
+}
+
+test "a grant waits for a fund that covers all of it, and a fund never falls below its awards" {
+  play_winter(cara => {
+    for name in ["ann", "bo"] { grant_to(cara, earning(name, 700, cara)) }
+    di = earning("di", 2500, cara)
+    expect grant_to(cara, di) fails e
+      and e.message == "That needs $350, and the fund has only $200 left."
+    expect line_count(di) == 3 and amounts_awarded(di) == []
+
+    expect change_season(Terms { ..winter, fund: 1799.99 }) fails e
+      and e.message == "The fund can't go below the $1,800 that's awarded."
+    change_season(Terms { ..winter, fund: 2150 })
+    expect cara.send(Server.seasons.records(9)).map(it => it.after.fund) == [2150, 2000]
+    grant_to(cara, di)
+    expect amounts_awarded(di) == [350] and left_to_award(cara) == 0
+  })
+}
+
+test "once a season has an award, its months can only be extended at the end" {
+  play_winter(cara => {
+    grant_to(cara, earning("ann", 700, cara))
+    for (first, last) in [("2026-09", "2027-04"), ("2026-11", "2027-05"), ("2026-10", "2027-03")] {
+      expect change_season(terms_of(first, last, 2000)) fails e
+        and e.message == "This season has an award, so it can only be extended at the end."
+    }
+
+    change_season(terms_of("2026-10", "2027-05", 900))
+    expect amounts_awarded(signed_in("ann")) == [900] and left_to_award(cara) == 0
+  })
+}
+
+type Switch = help | limit | size | another_period | accepted_anew
+
+test "a grant is refused if anything that it rests on has changed, even if the help hasn't" {
+  switch = each(Switch.all)
+  play_winter(cara => {
+    ann = earning("ann", 700, cara)
+    seen = seen_offer(cara, ann)
+    match switch {
+      :help => save_bands(signed_in("admin"), helping(800))
+      :limit => {
+        var wider = helping(900)
+        wider[0].limits[1] = 16_001
+        save_bands(signed_in("admin"), wider)
+      }
+      :size => resize(cara, ann, 3)
+      :another_period => for back in 1..=2 { hand_in_month(ann, back, 0) }
+      :accepted_anew => {
+        cara.send(Server.reviews.send_back(seen_month(ann), "Is that all?"))
+        hand_in_latest(ann, [700])
+      }
+    }
+
+    accept_waiting(cara, ann)
+    expect cara.send(Server.awards.grant(seen)) fails e and e.code == "changed_elsewhere"
+    expect amounts_awarded(ann) == [] and left_to_award(cara) == 2000
+  })
+}
+
+test "a grant sends the usual mail" {
+  play_winter(cara => {
+    ann = earning("ann", 700, cara)
+    wait(20m)
+    since = checkpoint()
+    grant_to(cara, ann)
+    wait(20m)
+    sent = since.outgoing_calls("MAIL ann@example.com")
+    expect sent.size == 1 and not last_as_reply(sent).body.contains("900")
+  })
+}

@@ -1,0 +1,95 @@
+// The rules about awards and funds, which rules.stet runs with the rest.
+part of state
+
+fn guard_awards(before: State, after: State, edit tx: saved_state.Tx) {
+  by_caseworker = after.awards.all_changes(before.awards, ((_, id), _, _) => {
+    tx.role >= Role.caseworker.rank() and id != tx.user_id
+  })
+
+  kept_decider =
+    tx.keeps_rule("only a caseworker changes an award, and never their own", by_caseworker)
+  proved require kept_decider
+
+  // Another rule has each new line tell the whole of what happened to its award.
+  is_recorded = after.awards.all_changes(before.awards, ((season_id, id), _, _) => {
+    count = after.events.count_under(id)
+    count > before.events.count_under(id)
+      and inside(after.events.get((id, count)))?.what is some(:changed_award(told, _))
+      and told == season_id
+  })
+
+  kept_recorded = tx.keeps_rule("each change to an award has its own line of history", is_recorded)
+  proved require kept_recorded
+
+  is_earned = after.events.all_changes(before.events, ((id, _), _, row) => {
+    some(:changed_award(season_id, :granted(basis))) = inside(row)?.what else return true
+    basis == basis_as_saved(before, id) and belongs_to(before, id, season_id)
+  })
+
+  kept_earned = tx.keeps_rule(
+    "a grant is the help that the accepted months give, for the application's season",
+    is_earned,
+  )
+  proved require kept_earned
+}
+
+fn guard_funds(before: State, after: State, edit tx: saved_state.Tx) {
+  adds_up = after.awards.totals_match(
+    before.awards,
+    key: row => inside(some(copy row))?.season_id else 0,
+    amount: row => inside(some(copy row))?.amount.units else 0,
+    totals: after.seasons,
+    totals_before: before.seasons,
+    total: season => season.awarded.units,
+  )
+
+  kept_total = tx.keeps_rule("a season's total is the sum of its awards", adds_up)
+  proved require kept_total
+
+  is_covered = after.seasons.all_changes(before.seasons, (_, _, row) => {
+    row is some(now) and now.awarded <= now.terms.fund
+  })
+
+  kept_covered = tx.keeps_rule("a season's awards never exceed its fund", is_covered)
+  proved require kept_covered
+
+  is_extended = after.seasons.all_changes(before.seasons, (id, old_row, row) => {
+    was = old_row?.terms else return true
+    after.awards.count_under(id) == 0
+      or (row is some(now) and now.terms.first == was.first and now.terms.last >= was.last)
+  })
+
+  kept_months = tx.keeps_rule("a season that has an award is only extended at the end", is_extended)
+  proved require kept_months
+}
+
+// Whether this change, and nothing else, turned one award into the other.
+pub fn is_made_by(was: SavedAward, now: SavedAward, change: AwardChange) -> Bool {
+  match change {
+    :granted(basis) => basis.estimate.help > was.amount
+      and now.revision > was.revision
+      and now == SavedAward { ..was, amount: basis.estimate.help, revision: now.revision }
+  }
+}
+
+pub fn basis_as_saved(db: State, id: Str) -> Basis? {
+  household = try inside(db.households.get(id))
+  months = List.filled_by(12, back => standing_as_saved(db, id, household.month_before(back)))
+  basis_of(months, household.last_month, household.details.size, db.bands)
+}
+
+pub fn standing_as_saved(db: State, id: Str, date: YearMonth) -> Standing {
+  entry = inside(db.entries.get((id, date))) else return :blank
+  match entry.status {
+    :waiting => :waiting(entry.report.amount)
+    :accepted => :accepted(entry.report.amount)
+    :returned(_) => :returned(entry.report.amount)
+  }
+}
+
+// Whether the household's application was made in this season.
+pub fn belongs_to(db: State, id: Str, season_id: Int) -> Bool {
+  inside(db.households.get(id)) is some(household)
+    and db.seasons.get(season_id) is some(season)
+    and season.terms.first <= household.applied_in() <= season.terms.last
+}
