@@ -276,6 +276,11 @@ pub fn award(db: State, user: User, season_id: Int, id: Str) -> SavedAward? {
   copy saved
 }
 
+pub fn award_to_change(db: State, user: User, tx: Tx, season_id: Int, id: Str) -> SavedAward {
+  check_may_change_award(tx, id)
+  award(db, user, season_id, id) else fail calls.not_found("We can't find that award.")
+}
+
 pub fn check_may_change_award(tx: Tx, id: Str) {
   if tx.role < Role.caseworker.rank() {
     fail calls.forbidden("Only a caseworker can change an award or its payments.")

@@ -5,7 +5,7 @@ import server/two_worlds
 import ../share/bands { example_bands }
 import ../share/household { Details }
 import ./account { joined, signed_in }
-import ./awards { earning, seen_offer }
+import ./awards { AwardShown, earning, seen_offer, to_valley_oil }
 import ./documents { attach_named, attach_stub }
 import ./households { applicant, application_of, apply_early }
 import ./main { play }
@@ -163,6 +163,11 @@ fn set_up_users(name: Str) -> Customer {
   clerk.send(Server.reviews.send_back(third, "Is that all, {name}?"))
   clerk.send(Server.reviews.accept_all(Seen.of(AllWaiting { review: fourth.value })))
   clerk.send(Server.awards.grant(offer))
+  household_id = offer.value.household_id
+  clerk.send(Server.awards.pay(household_id, 1, to_valley_oil(100, reference: "for-{name}")))
+  clerk.send(Server.awards.void(household_id, 1, 0, "It wasn't for {name}."))
+  shown = AwardShown { household_id, season_id: 1, amount: 900, revision: 1 }
+  clerk.send(Server.awards.lower(Seen.of(shown), 800, "Less for {name}."))
   set_example_bands()
   Customer {
     people: [user, early, awarded],

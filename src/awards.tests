@@ -2,6 +2,8 @@
 // and $350 up to $32,000, and a season from October 2026 to April 2027 with a fund of $2,000.
 import test_tabs { css }
 import server/scenarios { TestClient, checkpoint, last_as_reply, wait }
+import ../share/award { PaidAmount }
+import ../share/household { Details }
 import ../share/money { Amount, Usd }
 import ../share/season { Terms }
 import ./account { signed_in }
@@ -144,14 +146,139 @@ test "a grant is refused if anything that it rests on has changed, even if the h
   })
 }
 
-test "a grant sends the usual mail" {
+pub fn to_valley_oil(amount: PaidAmount, reference: Str = "1041") -> Payment {
+  Payment { amount, payee: "Valley Oil", reference }
+}
+
+// These are all about the award for the first season.
+pub fn pay_for(staff: TestClient, owner: TestClient, payment: Payment) {
+  staff.send(Server.awards.pay(application_of(owner).id, 1, payment))
+}
+
+pub fn void_for(staff: TestClient, owner: TestClient, position: Size) {
+  staff.send(Server.awards.void(application_of(owner).id, 1, position, "Wrong account"))
+}
+
+pub fn seen_award(owner: TestClient) -> Seen<AwardShown> {
+  shown = application_of(owner)
+  award = shown.awards.last() else panic("they have no award")
+  Seen.of(AwardShown {
+    household_id: shown.id,
+    season_id: award.season.id,
+    amount: award.amount,
+    revision: award.revision,
+  })
+}
+
+pub fn lower_for(staff: TestClient, owner: TestClient, amount: Amount) {
+  staff.send(Server.awards.lower(seen_award(owner), amount, "Moved away"))
+}
+
+// Returns an applicant who has been granted $900.
+pub fn granted(name: Str, staff: TestClient) -> TestClient {
+  owner = earning(name, 700, staff)
+  grant_to(staff, owner)
+  owner
+}
+
+fn amounts_paid(owner: TestClient) -> List<Usd> {
+  application_of(owner).awards.map(it => it.paid())
+}
+
+test "payments stay within the award, which stays above them, and each step has its line"
+    with test_tabs {
+  play_winter(cara => {
+    ann = granted("ann", cara)
+    pay_for(cara, ann, to_valley_oil(500))
+    expect pay_for(cara, ann, to_valley_oil(400.01)) fails e
+      and e.message == "This award has only $400 left."
+    pay_for(cara, ann, to_valley_oil(400, reference: "1042"))
+    void_for(cara, ann, 0)
+    expect void_for(cara, ann, 0) fails e and e.message == "That payment has been voided already."
+    expect void_for(cara, ann, 2) fails e and e.kind is :not_found
+    expect amounts_paid(ann) == [400] and left_to_award(cara) == 1100
+
+    expect lower_for(cara, ann, 399.99) fails e
+      and e.message == "It can't go below the $400 that's paid."
+    for amount in [Amount(900), 901] {
+      expect lower_for(cara, ann, amount) fails e
+        and e.message == "Enter less than the present $900."
+    }
+
+    lower_for(cara, ann, 400)
+    expect amounts_awarded(ann) == [400] and left_to_award(cara) == 1600
+
+    tab = ann.open_tab("/household")
+    tab.click("History")
+    expect tab.texts(css(".history :is(span, .evidence p)"))[..11] == [
+      "cara lowered the award for the October 2026 season from $900 to $400: “Moved away”",
+      "cara voided a payment of $500 for the October 2026 season: “Wrong account”",
+      "Paid to Valley Oil",
+      "Reference 1041",
+      "cara recorded a payment of $400 for the October 2026 season.",
+      "Paid to Valley Oil",
+      "Reference 1042",
+      "cara recorded a payment of $500 for the October 2026 season.",
+      "Paid to Valley Oil",
+      "Reference 1041",
+      "cara granted $900 for the October 2026 season.",
+    ]
+  })
+}
+
+test "a late grant doesn't undo a lowering, nor a late lowering a new grant" {
+  play_winter(cara => {
+    ann = granted("ann", cara)
+    lowering = Server.awards.lower(seen_award(ann), 0, "Moved away")
+    cara.send(lowering)
+    granting = Server.awards.grant(seen_offer(cara, ann))
+    cara.send(granting)
+    expect cara.send(lowering) fails e and e.code == "changed_elsewhere"
+    lower_for(cara, ann, 0)
+    expect cara.send(granting) fails e and e.code == "changed_elsewhere"
+    expect amounts_awarded(ann) == [0] and left_to_award(cara) == 2000
+    expect change_season(terms_of("2026-11", "2027-04", 2000)) fails e and e.kind is :invalid
+  })
+}
+
+test "a grant or a lowering sends the usual mail, and a payment or a voiding none" {
   play_winter(cara => {
     ann = earning("ann", 700, cara)
     wait(20m)
     since = checkpoint()
     grant_to(cara, ann)
     wait(20m)
+    pay_for(cara, ann, to_valley_oil(500))
+    void_for(cara, ann, 0)
+    wait(20m)
+    expect since.outgoing_calls("MAIL ann@example.com").size == 1
+    lower_for(cara, ann, 400)
+    wait(20m)
     sent = since.outgoing_calls("MAIL ann@example.com")
-    expect sent.size == 1 and not last_as_reply(sent).body.contains("900")
+    expect sent.size == 2 and not last_as_reply(sent).body.chars.any(c => c.is_digit())
+  })
+}
+
+test "nobody grants, lowers, pays or voids for their own household, and an applicant never does" {
+  play_winter(cara => {
+    (admin, ann) = (signed_in("admin"), applicant("ann"))
+    cara.send(Server.households.apply(Details { address: "9 Oak Street", size: 2 }))
+    hand_in_latest(cara, [700])
+    accept_waiting(admin, cara)
+    granting = Server.awards.grant(seen_offer(cara, cara))
+    for caller in [cara, ann] {
+      expect caller.send(granting) fails e and e.kind is :forbidden
+    }
+
+    admin.send(granting)
+    pay_for(admin, cara, to_valley_oil(100))
+    for caller in [cara, ann] {
+      expect lower_for(caller, cara, 100) fails e and e.kind is :forbidden
+      expect pay_for(caller, cara, to_valley_oil(1)) fails e and e.kind is :forbidden
+      expect void_for(caller, cara, 0) fails e and e.kind is :forbidden
+    }
+
+    expect amounts_awarded(cara) == [900] and amounts_paid(cara) == [100]
+    expect pay_for(cara, ann, to_valley_oil(1)) fails e and e.kind is :not_found
   })
 }

@@ -10,6 +10,13 @@ fn guard_awards(before: State, after: State, edit tx: saved_state.Tx) {
     tx.keeps_rule("only a caseworker changes an award, and never their own", by_caseworker)
   proved require kept_decider
 
+  is_within = after.awards.all_changes(before.awards, (_, _, row) => {
+    inside(row) is some(now) and total_paid(now.payments) <= now.amount
+  })
+
+  kept_within = tx.keeps_rule("payments never exceed their award", is_within)
+  proved require kept_within
+
   // Another rule has each new line tell the whole of what happened to its award.
   is_recorded = after.awards.all_changes(before.awards, ((season_id, id), _, _) => {
     count = after.events.count_under(id)
@@ -69,6 +76,19 @@ pub fn is_made_by(was: SavedAward, now: SavedAward, change: AwardChange) -> Bool
     :granted(basis) => basis.estimate.help > was.amount
       and now.revision > was.revision
       and now == SavedAward { ..was, amount: basis.estimate.help, revision: now.revision }
+    :lowered(from, to, _) => from == was.amount
+      and to < from
+      and now.revision > was.revision
+      and now == SavedAward { ..was, amount: to, revision: now.revision }
+    :paid(payment) => now.payments.last() is some(added)
+      and added == Recorded { at: added.at, payment }
+      and now == SavedAward { ..was, payments: was.payments + [added] }
+    :voided(position, payment, reason) => {
+      listed = was.payments.get(position) else return false
+      var voided = copy was
+      voided.payments[position].voided_for = reason
+      listed.payment == payment and listed.voided_for is none and now == voided
+    }
   }
 }
 

@@ -110,5 +110,5 @@ pub fn application(db: State, user: User, id: Str, this_month: YearMonth) -> App
 
 fn award_in(db: State, user: User, id: Str, season: Season) -> Award? {
   saved = try access.award(db, user, season.id, id)
-  Award { season, amount: saved.amount, revision: saved.revision }
+  Award { season, amount: saved.amount, revision: saved.revision, payments: saved.payments }
 }

@@ -10,7 +10,7 @@ import server/members
 import server/private_rows { Private }
 import server/saved_state
 import server/store
-import ../share/award { AwardChange }
+import ../share/award { AwardChange, Recorded, total_paid }
 import ../share/bands { Band }
 import ../share/basis { Basis, basis_of }
 import ../share/happening { Happening }
@@ -74,7 +74,12 @@ pub data BandChange { at: Moment, user_id: Text, before: List<Band>, after: List
 // `awarded` is what the season's awards add up to.
 pub data SavedSeason { terms: Terms, awarded: Usd = 0 }
 
-pub data SavedAward { season_id: Int, amount: Amount = 0, revision: Int = 0 }
+pub data SavedAward {
+  season_id: Int,
+  amount: Amount = 0,
+  revision: Int = 0,
+  payments: List<Recorded> = [],
+}
 
 // A season that was added has no `before`.
 pub data SeasonChange { at: Moment, user_id: Text, season_id: Int, before: Terms?, after: Terms }

@@ -3,6 +3,7 @@
 // another can't stand in for it.
 import time
 import ../share/assessment { Estimate }
+import ../share/award { Payment }
 import ../share/bands { example_bands }
 import ../share/money { Amount }
 import ./seasons { terms_of }
@@ -599,4 +600,50 @@ test "a season's awards never exceed its fund, and fix its months" {
   expect broken_from(with_results(), "ada", db => set_season(edit db, 1, moved)) is none
   expect broken_from(with_award(), "ada", db => set_season(edit db, 1, moved))
     == "a season that has an award is only extended at the end"
+}
+
+const payment = Payment { amount: 500, payee: "Valley Oil", reference: "1041" }
+const part_paid = SavedAward { ..granted, payments: [Recorded { at: now, payment }] }
+
+// Cara makes this of an award of $900, which has $500 paid.
+fn broken_by_making(award: SavedAward, change: AwardChange) -> Text? {
+  broken_from(with_award(award: part_paid), "cara", db => put_award(edit db, "cara", award, change))
+}
+
+fn with_payment(added: Payment) -> SavedAward {
+  SavedAward { ..part_paid, payments: part_paid.payments + [Recorded { at: now, payment: added }] }
+}
+
+fn lowered_to(amount: Amount) -> SavedAward { SavedAward { ..part_paid, amount, revision: 2 } }
+
+test "payments never exceed their award" {
+  (rest, more) = (Payment { ..payment, amount: 400 }, Payment { ..payment, amount: 400.01 })
+  expect broken_by_making(with_payment(rest), :paid(rest)) is none
+  expect broken_by_making(lowered_to(500), :lowered(900, 500, "Why")) is none
+  rule = "payments never exceed their award"
+  expect broken_by_making(with_payment(more), :paid(more)) == rule
+  expect broken_by_making(lowered_to(499.99), :lowered(900, 499.99, "Why")) == rule
+}
+
+test "a line about a lowering, a payment or a voiding tells all that was done" {
+  small = Payment { ..payment, amount: 1 }
+  voided = SavedAward { ..granted, payments: [Recorded { at: now, payment, voided_for: "Why" }] }
+  expect broken_by_making(voided, :voided(0, payment, "Why")) is none
+  (award, untrue) = each(
+    (lowered_to(901), AwardChange.lowered(900, 901, "Why")),
+    (lowered_to(600), AwardChange.lowered(900, 700, "Why")),
+    (lowered_to(600), AwardChange.lowered(800, 600, "Why")),
+    (SavedAward { ..lowered_to(600), payments: [] }, AwardChange.lowered(900, 600, "Why")),
+    (with_payment(small), AwardChange.paid(Payment { ..small, payee: "Another" })),
+    (SavedAward { ..with_payment(small), amount: 950 }, AwardChange.paid(small)),
+    (
+      SavedAward { ..granted, payments: [Recorded { at: now, payment: small }] },
+      AwardChange.paid(small),
+    ),
+    (granted, AwardChange.voided(0, payment, "Why")),
+    (voided, AwardChange.voided(0, small, "Why")),
+    (voided, AwardChange.voided(0, payment, "Why not")),
+    (voided, AwardChange.voided(1, payment, "Why")),
+  )
+  expect broken_by_making(award, untrue) == line_is_true
 }

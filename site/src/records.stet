@@ -1,8 +1,7 @@
 // The lower half of a household's screen, which has its months and its history.
 import locale
 import widgets/tabs
-import ../../share/award { Award, award_for }
-import ../../share/basis { Basis }
+import ../../share/award { Award, AwardChange, award_for }
 import ../../share/month { Month }
 import ../../src/history { Line }
 import ../../src/results { Application }
@@ -51,7 +50,7 @@ view History(id: Text, awards: List<Award>) {
           <div>
             <span><bdi>{line.who}</bdi>" "<Phrase household_id={id} line={line} awards={awards}/></span>
             <Evidence household_id={id} line={line}/>
-            if line.what is :changed_award(_, :granted(basis)) { <GrantBasis basis={basis}/> }
+            if line.what is :changed_award(_, change) { <AwardEvidence change={change}/> }
             <small>{locale.date_time(line.at)}</small>
           </div>
         </li>
@@ -78,10 +77,17 @@ view Evidence(household_id: Str, line: Line) {
   </div>
 }
 
-view GrantBasis(basis: Basis) {
-  <div class="evidence basis">
-    for line in basis_lines(basis) key line { <p>{line}</p> }
-  </div>
+view AwardEvidence(change: AwardChange) {
+  match change {
+    :granted(basis) => <div class="evidence basis">
+      for line in basis_lines(basis) key line { <p>{line}</p> }
+    </div>
+    :paid(payment) | :voided(_, payment, _) => <div class="evidence">
+      <p>"Paid to {payment.payee}"</p>
+      <p>"Reference {payment.reference}"</p>
+    </div>
+    :lowered(_, _, _) => {}
+  }
 }
 
 // A season goes by its first month here, since that can't change once it has an award.
@@ -112,6 +118,11 @@ view Phrase(household_id: Str, line: Line, awards: List<Award>) {
       season = for_season(awards, season_id)
       match change {
         :granted(basis) => "granted {dollars(basis.estimate.help)} {season}."
+        :lowered(was, now, reason) =>
+          "lowered the award {season} from {dollars(was)} to {dollars(now)}: “{reason}”"
+        :paid(payment) => "recorded a payment of {dollars(payment.amount)} {season}."
+        :voided(_, payment, reason) =>
+          "voided a payment of {dollars(payment.amount)} {season}: “{reason}”"
       }
     }
   }
