@@ -2,6 +2,7 @@
 import ./basis { Basis }
 import ./money { Amount, Usd }
 import ./season { Season }
+import ./timing { Timing }
 
 pub type PaidAmount = Usd where 0 < it <= 1_000_000, "Enter an amount above $0, up to what's left."
 
@@ -33,4 +34,11 @@ pub type AwardChange =
 
 pub fn award_for(awards: [Award], season_id: Int?) -> Award? {
   awards.first_where(it => it.season.id == season_id)
+}
+
+// Whether a result gives more than has been granted for its application's season.
+pub fn is_estimate(help: Usd?, timing: Timing, awards: [Award]) -> Bool {
+  timing is not :no_seasons
+    and help is some(amount)
+    and amount > (award_for(awards, timing.season()?.id)?.amount else 0)
 }

@@ -9,8 +9,9 @@ pub type Fund = Usd where 0 <= it <= 100_000_000, "Enter a fund from $0 to $100,
 pub data Terms { first: YearMonth, last: YearMonth, fund: Fund }
 
 pub fn Terms.overlaps(self, other: Terms) -> Bool {
-  claim result
-    == (any month: YearMonth { @first <= month <= @last and other.first <= month <= other.last })
+  claim result == (any month: YearMonth {
+    @first <= month <= @last and other.first <= month <= other.last
+  })
 
   max(@first, other.first) <= min(@last, other.last)
 }

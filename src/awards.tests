@@ -1,17 +1,18 @@
 // Each scene has the example bands, which give two people $900 up to $16,000, $600 up to $24,000
 // and $350 up to $32,000, and a season from October 2026 to April 2027 with a fund of $2,000.
-import test_tabs { css }
+import test_tabs { BrowserTab, css }
 import server/scenarios { TestClient, checkpoint, last_as_reply, wait }
 import ../share/award { PaidAmount }
 import ../share/household { Details }
 import ../share/money { Amount, Usd }
 import ../share/season { Terms }
 import ./account { signed_in }
-import ./households { applicant, application_of, resize }
+import ./households { applicant, application_of, resize, skip_days }
 import ./main { play }
 import ./months { hand_in_latest, hand_in_month }
 import ./office { helping, save_bands, set_example_bands }
-import ./reviews { accept_waiting, caseworker, seen_month }
+import ./results { Offer, next_step, own_page }
+import ./reviews { accept_waiting, caseworker, open_case, seen_month }
 import ./seasons { add_season, budget_of, change_season, terms_of, winter }
 
 with scenarios
@@ -280,5 +281,127 @@ test "nobody grants, lowers, pays or voids for their own household, and an appli
 
     expect amounts_awarded(cara) == [900] and amounts_paid(cara) == [100]
     expect pay_for(cara, ann, to_valley_oil(1)) fails e and e.kind is :not_found
+  })
+}
+
+// ## Through the page
+
+fn verdict(tab: BrowserTab) -> List<Text> { tab.texts(css(".verdict :is(.eyebrow, h2, .granted)")) }
+
+test "a result is called an estimate until a caseworker grants it" with test_tabs {
+  play_winter(cara => {
+    ann = earning("ann", 1500, cara)
+    (own, office) = (ann.open_tab("/household"), open_case(cara, ann))
+    expect verdict(own) == [
+      "Estimate of heating help",
+      "$600 Band 2",
+      "This is an estimate, and hasn't been granted.",
+    ]
+    office.click("Grant")
+    expect office.is_visible("Grant $600?")
+      and office.is_visible(
+        "2 people · Last month. February 2027: $1,500. $18,000 a year · Band 2, with a limit of $24,000."
+      )
+    office.click("Grant it")
+    wait(3s)
+    expect verdict(own) == ["Heating help", "$600 Band 2", "This has been granted."]
+    expect next_step(office) == ["There's nothing to grant."]
+
+    hand_in_month(ann, 1, 1000)
+    hand_in_month(ann, 2, 500)
+    accept_waiting(cara, ann)
+    wait(3s)
+    expect verdict(own)[1..] == ["$900 Band 1", "This is an estimate. The award is $600."]
+    expect next_step(own)[0].contains("Your estimate is already the most help")
+    expect next_step(office) == ["Granting this result takes $300 from the fund.", "Grant"]
+    office.click("Grant")
+    office.click("Grant it")
+    expect amounts_awarded(ann) == [900]
+  })
+}
+
+test "until there's a season, nothing is an estimate or can be granted" with test_tabs {
+  play(() => {
+    set_example_bands()
+    cara = caseworker()
+    ann = earning("ann", 700, cara)
+    office = open_case(cara, ann)
+    expect verdict(office) == ["Heating help", "$900 Band 1"] and next_step(office) == []
+    expect grant_to(cara, ann) fails e and e.kind is :invalid
+  })
+}
+
+test "new bands and a returned month change the result, but not the award or its line"
+    with test_tabs {
+  play_winter(cara => {
+    (ann, bo) = (granted("ann", cara), earning("bo", 700, cara))
+    (id, seen) = (application_of(ann).id, seen_offer(cara, bo))
+    line = copy ann.send(Server.history.latest(id, 1))[0]
+    save_bands(signed_in("admin"), helping(800))
+    expect cara.send(Server.awards.grant(seen)) fails e and e.code == "changed_elsewhere"
+    expect verdict(own_page("ann")) == ["Heating help", "$800 Band 1", "The award is still $900."]
+
+    cara.send(Server.reviews.send_back(seen_month(ann), "Tips are missing."))
+    expect verdict(own_page("ann")) == ["Heating help", "No result yet", "The award is still $900."]
+    expect ann.send(Server.history.latest(id, 2))[1] == line
+  })
+}
+
+type Meanwhile = new_help | new_size | returned | returned_and_lower
+
+test "Grant is stopped if the result changes behind its question" with test_tabs {
+  meanwhile = each(Meanwhile.all)
+  play_winter(cara => {
+    ann = earning("ann", 700, cara)
+    office = open_case(cara, ann)
+    office.click("Grant")
+    match meanwhile {
+      :new_help => save_bands(signed_in("admin"), helping(800))
+      :new_size => resize(cara, ann, 3)
+      :returned | :returned_and_lower => cara.send(Server.reviews.send_back(seen_month(ann), "No"))
+    }
+
+    wait(3s)
+    if meanwhile is :returned_and_lower {
+      hand_in_latest(ann, [1500])
+      accept_waiting(cara, ann)
+      wait(3s)
+    }
+
+    if meanwhile is :returned | :returned_and_lower {
+      expect office.count(css("dialog")) == 0  // The question went with the result.
+    } else {
+      office.click("Grant it")
+      expect office.screen().contains("changed since")
+    }
+
+    expect amounts_awarded(ann) == []
+  })
+}
+
+test "only an unexpired application from a season is granted, but any award is paid"
+    with test_tabs {
+  play_winter(cara => {
+    for name in ["ann", "bo"] { _ = earning(name, 700, cara) }
+    skip_days(61)  // to May 1
+    di = earning("di", 700, signed_in("cara"))
+    expect application_of(di).assessment.outcome.estimate()?.help == 900
+    outside = "This application was made outside a season, so it can't be granted."
+    expect grant_to(signed_in("cara"), di) fails e and e.message == outside
+    skip_days(30)  // to May 31
+    grant_to(signed_in("cara"), signed_in("ann"))
+
+    skip_days(1)
+    (staff, ann, bo) = (signed_in("cara"), signed_in("ann"), signed_in("bo"))
+    expired = "This application has expired, so it can't be granted."
+    expect grant_to(staff, bo) fails e and e.message == expired
+    expect next_step(open_case(staff, bo)) == [expired]
+    expect next_step(open_case(staff, signed_in("di"))) == [outside]
+    expect next_step(own_page("bo"))[0].starts_with("Your application has expired")
+    expect next_step(own_page("di"))[0].starts_with("You applied outside a season")
+    pay_for(staff, ann, to_valley_oil(900))
+    void_for(staff, ann, 0)
+    lower_for(staff, ann, 1)
+    expect amounts_awarded(ann) == [1] and left_to_award(staff) == 1999
   })
 }

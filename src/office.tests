@@ -19,7 +19,9 @@ pub fn save_bands(admin: TestClient, wanted: List<Band>) {
 }
 
 // The example, with other help for Band 1.
-pub fn helping(help: Amount) -> List<Band> { [Band { ..example_bands[0], help }] + example_bands[1..] }
+pub fn helping(help: Amount) -> List<Band> {
+  [Band { ..example_bands[0], help }] + example_bands[1..]
+}
 
 test "an admin adapts the example, and an applicant reads the bands" with scenarios, test_tabs {
   play(() => {

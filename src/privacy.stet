@@ -59,7 +59,13 @@ spec fn look_alike(user: User, one: State, other: State) -> Bool {
     }
 }
 
-pub fn own_page_is_alike(user: User, one: State, other: State, now: Now, zone: ServerZone) -> ProofOnly<Bool> fails nothing {
+pub fn own_page_is_alike(
+  user: User,
+  one: State,
+  other: State,
+  now: Now,
+  zone: ServerZone,
+) -> ProofOnly<Bool> fails nothing {
   claim result
 
   first = outcome(() => results.mine(user, one, now, zone))
@@ -90,8 +96,14 @@ pub fn newer_month_is_alike(
   proof_only(if look_alike(user, one, other) { identical(first, second) })
 }
 
-pub fn a_case_is_alike(user: User, one: State, other: State, now: Now, zone: ServerZone, id: Text) -> ProofOnly<Bool>
-    fails nothing {
+pub fn a_case_is_alike(
+  user: User,
+  one: State,
+  other: State,
+  now: Now,
+  zone: ServerZone,
+  id: Text,
+) -> ProofOnly<Bool> fails nothing {
   claim result
 
   first = outcome(() => results.for_review(user, one, now, zone, id))
@@ -99,7 +111,13 @@ pub fn a_case_is_alike(user: User, one: State, other: State, now: Now, zone: Ser
   proof_only(if look_alike(user, one, other) { identical(first, second) })
 }
 
-pub fn the_list_is_alike(user: User, one: State, other: State, now: Now, zone: ServerZone) -> ProofOnly<Bool> fails nothing {
+pub fn the_list_is_alike(
+  user: User,
+  one: State,
+  other: State,
+  now: Now,
+  zone: ServerZone,
+) -> ProofOnly<Bool> fails nothing {
   claim result
 
   first = outcome(() => caseload.list(user, one, now, zone))

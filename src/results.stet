@@ -86,7 +86,11 @@ export query for_review(user: User, db: State, now: Now, zone: ServerZone, id: T
 
   access.check_is_staff(user)
   shown = application(db, user, id, month_at(now, zone))
-  Case { offer: offer_for(shown, db.bands), application: shown, may_review: access.may_review(user, id) }
+  Case {
+    offer: offer_for(shown, db.bands),
+    application: shown,
+    may_review: access.may_review(user, id),
+  }
 }
 
 pub fn application(db: State, user: User, id: Str, this_month: YearMonth) -> Application {

@@ -47,7 +47,10 @@ export mutation update(
   }
 
   if terms.fund < saved.awarded {
-    fail calls.invalid("The fund can't go below the {in_dollars(saved.awarded)} that's awarded.", field: "fund")
+    fail calls.invalid(
+      "The fund can't go below the {in_dollars(saved.awarded)} that's awarded.",
+      field: "fund",
+    )
   }
 
   db.seasons.put(id, SavedSeason { ..saved, terms })

@@ -26,11 +26,16 @@ view HouseholdScreen() at "/household" in Shell {
 
 view OwnHousehold(application: Application, newer_month: YearMonth?) {
   var open_date: YearMonth? = none
-  live is_told_to_apply = application.timing is :expired(_) | :outside and application.open_season is not none
+  live is_told_to_apply =
+    application.timing is :expired(_) | :outside and application.open_season is not none
 
   <HouseholdHeader title="My household" application={application}/>
   <ResultPanel application={application}>
-    <NextStep application={application} on.open={@open_date = value} on.apply_again={await ask_and_apply(application, newer_month)}/>
+    <NextStep
+      application={application}
+      on.open={@open_date = value}
+      on.apply_again={await ask_and_apply(application, newer_month)}
+    />
   </ResultPanel>
   <PeriodCards assessment={application.assessment}>
     view missing_month(date) {
@@ -38,7 +43,10 @@ view OwnHousehold(application: Application, newer_month: YearMonth?) {
     }
   </PeriodCards>
   if newer_month is not none and not @is_told_to_apply {
-    <ApplyAgain last_month={application.months[0].date} on.apply={await ask_and_apply(application, newer_month)}/>
+    <ApplyAgain
+      last_month={application.months[0].date}
+      on.apply={await ask_and_apply(application, newer_month)}
+    />
   }
   <Records application={application}>
     view buttons(month) {
@@ -71,7 +79,9 @@ fn season_warning(application: Application) -> Text {
   present = application.timing.season()
   var warning = ""
   if present is some(season) and application.open_season != season {
-    warning.add("You would leave the season {season_name(season)}, and nothing more could be granted for it. Any award for it stays. ")
+    warning.add(
+      "You would leave the season {season_name(season)}, and nothing more could be granted for it. Any award for it stays. "
+    )
   }
 
   if application.timing is not :no_seasons and application.open_season is none {

@@ -48,7 +48,9 @@ view History(id: Text, awards: List<Award>) {
       for line in lines {
         <li>
           <div>
-            <span><bdi>{line.who}</bdi>" "<Phrase household_id={id} line={line} awards={awards}/></span>
+            <span>
+              <bdi>{line.who}</bdi>" "<Phrase household_id={id} line={line} awards={awards}/>
+            </span>
             <Evidence household_id={id} line={line}/>
             if line.what is :changed_award(_, change) { <AwardEvidence change={change}/> }
             <small>{locale.date_time(line.at)}</small>
@@ -118,11 +120,13 @@ view Phrase(household_id: Str, line: Line, awards: List<Award>) {
       season = for_season(awards, season_id)
       match change {
         :granted(basis) => "granted {dollars(basis.estimate.help)} {season}."
-        :lowered(was, now, reason) =>
-          "lowered the award {season} from {dollars(was)} to {dollars(now)}: “{reason}”"
+        :lowered(
+          was, now, reason,
+        ) => "lowered the award {season} from {dollars(was)} to {dollars(now)}: “{reason}”"
         :paid(payment) => "recorded a payment of {dollars(payment.amount)} {season}."
-        :voided(_, payment, reason) =>
-          "voided a payment of {dollars(payment.amount)} {season}: “{reason}”"
+        :voided(
+          _, payment, reason,
+        ) => "voided a payment of {dollars(payment.amount)} {season}: “{reason}”"
       }
     }
   }

@@ -8,6 +8,7 @@ p { margin: 0 }
 .verdict h2 { margin: 0; font-size: 2rem; line-height: 1.15 }
 .verdict .help { font-size: 3.25rem; color: var(--ember) }
 .help small { font-size: 1.15rem; letter-spacing: 0; color: var(--foreground) }
+.granted { font-weight: 600 }
 .why { max-width: 36rem }
 .eyebrow { font-size: .8rem; font-weight: 600; letter-spacing: .05em; text-transform: uppercase; color: var(--muted-foreground) }
 .next { flex: 1 1 16rem; display: grid; justify-items: start; gap: .5rem; padding: 1.1rem 1.25rem; border-radius: var(--radius); background: var(--card) }

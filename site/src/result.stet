@@ -1,10 +1,12 @@
 // The help that a household gets and why, and what its applicant should do next.
 import time { YearMonth }
 import ../../share/advice { Advice, advise }
+import ../../share/award { award_for, is_estimate }
 import ../../share/bands { band_name }
 import ../../share/month { Month }
 import ../../share/periods { Period }
-import ../../src/results { Application }
+import ../../src/results { Application, Offer }
+import ./grant_button { GrantButton }
 import ./words { dollars, month_count, month_name, people_count, season_name }
 
 pub view ResultPanel(application: Application, children: view()) {
@@ -12,7 +14,9 @@ pub view ResultPanel(application: Application, children: view()) {
 
   <div class="result">
     <div class="verdict" role="status">
-      <p class="eyebrow">"Heating help"</p>
+      <p class="eyebrow">
+        if shows_estimate(application) { "Estimate of heating help" } else { "Heating help" }
+      </p>
       match @assessment.outcome {
         :in_band(estimate) => <h2 class="help">
           "{dollars(estimate.help)} "<small>{band_name(estimate.band)}</small>
@@ -21,12 +25,31 @@ pub view ResultPanel(application: Application, children: view()) {
         :no_period | :no_bands => <h2>"No result yet"</h2>
       }
       <p class="why">{explanation(application)}</p>
+      if grant_status(application) is some(text) { <p class="granted">{text}</p> }
       if application.timing.season() is some(season) {
         <p class="season muted">"Season: {season_name(season)}"</p>
       }
     </div>
     children()
   </div>
+}
+
+fn shows_estimate(application: Application) -> Bool {
+  help = application.assessment.outcome.estimate()?.help
+  is_estimate(help, application.timing, application.awards)
+}
+
+// Says how the result stands to the award for the application's season.
+fn grant_status(application: Application) -> Text? {
+  awarded = award_for(application.awards, application.timing.season()?.id)?.amount
+  if shows_estimate(application) {
+    amount = awarded else return "This is an estimate, and hasn't been granted."
+    return "This is an estimate. The award is {dollars(amount)}."
+  }
+
+  amount = try awarded
+  if amount == application.assessment.outcome.estimate()?.help { return "This has been granted." }
+  "The award is still {dollars(amount)}."
 }
 
 fn explanation(application: Application) -> Text {
@@ -56,7 +79,7 @@ pub view NextStep(application: Application, on.open: YearMonth, on.apply_again) 
       <p class="muted">{why_to_fix(period, missing.size)}</p>
       <button class="primary" on.click={on.open(month.date)}>"Fix {month_name(month.date)}"</button>
     } else {
-      <p class="advice">{advice_text(@advice)}</p>
+      <p class="advice">{advice_text(@advice, shows_estimate(application))}</p>
       if @advice is :has_expired | :is_outside_seasons {
         if application.open_season is some(season) {
           <p>"Apply again for the season that's open, {season_name(season)}."</p>
@@ -74,6 +97,26 @@ pub view NextStep(application: Application, on.open: YearMonth, on.apply_again) 
   </div>
 }
 
+// What a caseworker has in place of the applicant's next step.
+pub view GrantStep(application: Application, offer: Offer?) {
+  if application.timing is :no_seasons { return }
+
+  <div class="next">
+    <p class="eyebrow">"What's next"</p>
+    if application.timing is :expired(_) {
+      <p class="advice">"This application has expired, so it can't be granted."</p>
+    } else if application.timing is :outside {
+      <p class="advice">"This application was made outside a season, so it can't be granted."</p>
+    } else if offer is some(shown) and shown.basis.estimate.help > shown.awarded {
+      rise = shown.basis.estimate.help - shown.awarded
+      <p class="advice">"Granting this result takes {dollars(rise)} from the fund."</p>
+      <GrantButton offer={shown}/>
+    } else {
+      <p class="advice">"There's nothing to grant."</p>
+    }
+  </div>
+}
+
 fn next_month(advice: Advice, months: [Month]) -> Month? {
   :hand_in(_, missing) = advice else return none
   months.first_where(month => month.date == missing.first())
@@ -84,10 +127,12 @@ fn why_to_fix(period: Period, missing: Size) -> Text {
   "It's one of {month_count(missing)} that the {period.months}-month period still needs."
 }
 
-fn advice_text(advice: Advice) -> Text {
+fn advice_text(advice: Advice, is_estimated: Bool) -> Text {
   match advice {
     :has_expired => "Your application has expired, so it can't be granted any more."
     :is_outside_seasons => "You applied outside a season, so this application can't be granted."
+    :has_most_help if is_estimated =>
+      "Nothing more is needed. Your estimate is already the most help that the office gives."
     :has_most_help => "Nothing more is needed. You already get the most help that the office gives."
     :hand_in(period, missing) =>
       "Hand in {month_count(missing.size)} to open up the {period.months}-month period."

@@ -6,7 +6,7 @@ import ./layout { Shell }
 import ./month_list { MonthList }
 import ./period_cards { PeriodCards }
 import ./records { Records }
-import ./result { ResultPanel }
+import ./result { GrantStep, ResultPanel }
 import ./review_buttons { AcceptAll, ReviewButtons }
 import ./words { people_count, short_month_name }
 
@@ -21,7 +21,11 @@ view ReviewScreen(id: Text) at "/caseload/{id}" in Shell {
     <p class="alert warning">"Another caseworker has to review your own household."</p>
   }
   if @case.may_review { <WaitingMonths application={@application}/> }
-  <ResultPanel application={@application}/>
+  <ResultPanel application={@application}>
+    if @case.may_review {
+      <GrantStep application={@application} offer={@case.offer}/>
+    }
+  </ResultPanel>
   <PeriodCards assessment={@application.assessment}>
     view missing_month(date) { <span class="badge">{short_month_name(date)}</span> }
   </PeriodCards>
