@@ -1,6 +1,7 @@
 // Each scene has the example bands, which give two people $900 up to $16,000, $600 up to $24,000
 // and $350 up to $32,000, and a season from October 2026 to April 2027 with a fund of $2,000.
 import test_tabs { BrowserTab, css }
+import time { YearMonth }
 import server/scenarios { TestClient, checkpoint, last_as_reply, wait }
 import ../share/award { PaidAmount }
 import ../share/household { Details }
@@ -13,7 +14,7 @@ import ./months { hand_in_latest, hand_in_month }
 import ./office { helping, save_bands, set_example_bands }
 import ./results { Offer, next_step, own_page }
 import ./reviews { accept_waiting, caseworker, open_case, seen_month }
-import ./seasons { add_season, budget_of, change_season, terms_of, winter }
+import ./seasons { add_season, budget_of, change_season, next_winter, terms_of, winter }
 
 with scenarios
 
@@ -403,5 +404,107 @@ test "only an unexpired application from a season is granted, but any award is p
     void_for(staff, ann, 0)
     lower_for(staff, ann, 1)
     expect amounts_awarded(ann) == [1] and left_to_award(staff) == 1999
+  })
+}
+
+fn award_figures(tab: BrowserTab) -> List<Text> { tab.texts(css(".award :is(h2, dd)")) }
+
+fn enter_payment(tab: BrowserTab, amount: Str, reference: Str) {
+  tab.type("Amount paid", amount)
+  tab.type("Who was paid", "Valley Oil")
+  tab.type("Payment reference", reference)
+  tab.click("Record it")
+}
+
+test "a caseworker pays, voids and lowers, and the applicant sees the same" with test_tabs {
+  play_winter(cara => {
+    ann = granted("ann", cara)
+    office = open_case(cara, ann)
+    expect office.is_visible("No payment has been recorded yet.")
+    office.click("Record a payment")
+    enter_payment(office, "0", "1041")
+    expect office.is_visible("Enter an amount above $0, up to what's left.")
+    enter_payment(office, "500", " ")
+    expect office.is_visible("Fill this in, with up to 500 characters.")
+    enter_payment(office, "500", "1041")
+    office.click("Record a payment")
+    enter_payment(office, "400.01", "1042")
+    expect office.is_visible("This award has only $400 left.")
+    enter_payment(office, "400", "1042")
+    expect not office.is_visible("Record a payment")
+    office.click("Void payment 1, of $500")
+    office.type("Reason, which the applicant sees", "Wrong account")
+    office.click("Void it")
+
+    own = ann.open_tab("/household")
+    for tab in [own, office] {
+      expect award_figures(tab) == ["Award for October 2026 to April 2027", "$900", "$400", "$500"]
+      expect tab.texts(css(".award td:nth-child(-n+5)")).join("|")
+        == "Mar 1, 2027|$500|Valley Oil|1041|Voided Wrong account|"
+          + "Mar 1, 2027|$400|Valley Oil|1042|Paid"
+    }
+
+    expect own.count(css(".award :is(.row, td) button")) == 0
+    office.click("Lower the award")
+    office.type("New award", "399.99")
+    office.type("Reason, which the applicant sees", "Moved away")
+    office.click("Lower it")
+    expect office.is_visible("It can't go below the $400 that's paid.")
+    office.type("New award", "400")
+    office.click("Lower it")
+    expect award_figures(office)[1..] == ["$400", "$400", "$0"]
+  })
+}
+
+test "every payment can be reached, and a caseworker has no buttons on their own award"
+    with test_tabs {
+  play_winter(cara => {
+    admin = signed_in("admin")
+    cara.send(Server.households.apply(Details { address: "9 Oak Street", size: 2 }))
+    hand_in_latest(cara, [700])
+    accept_waiting(admin, cara)
+    expect not open_case(cara, cara).is_visible("Grant")
+    grant_to(admin, cara)
+    for i in 1..=30 { pay_for(admin, cara, to_valley_oil(1, reference: "no. {i}")) }
+    own = open_case(cara, cara)
+    expect own.count(css(".award :is(.row, td) button")) == 0
+    own.click("Next page")
+    expect own.is_visible("no. 30")
+  })
+}
+
+test "applying again leaves an award alone, and the next season has its own" with test_tabs {
+  play_winter(cara => {
+    _ = granted("ann", cara)
+    skip_days(31)  // to April 1
+    var ann = signed_in("ann"), staff = signed_in("cara")
+    ann.send(Server.households.apply_again(YearMonth { year: 2027, month: 3 }))
+    hand_in_latest(ann, [0])
+    accept_waiting(staff, ann)
+    expect grant_to(staff, ann) fails e
+      and e.message == "The result gives no more than the present award."
+    expect add_season(terms_of("2027-04", "2027-09", 5000)) fails e and e.kind is :invalid
+    add_season(next_winter)
+
+    skip_days(183)  // to October 1
+    ann = signed_in("ann")
+    staff = signed_in("cara")
+    own = own_page("ann")
+    expect next_step(own)[1..]
+      == ["Apply again for the season that's open, October 2027 to April 2028.", "Apply again"]
+    own.click("Apply again")
+    own.click("Replace it")
+    hand_in_latest(ann, [1500])
+    accept_waiting(staff, ann)
+    wait(3s)
+    expect verdict(own)[1..] == ["$600 Band 2", "This is an estimate, and hasn't been granted."]
+    grant_to(staff, ann)
+    pay_for(staff, ann, to_valley_oil(250))
+    wait(3s)
+    expect award_figures(own) == [
+      "Award for October 2027 to April 2028", "$600", "$0", "$600",
+      "Award for October 2026 to April 2027", "$900", "$250", "$650",
+    ]
+    expect left_to_award(staff, id: 2) == 4400 and left_to_award(staff) == 1100
   })
 }

@@ -3,6 +3,7 @@ import time { YearMonth }
 import widgets/dialog
 import ../../src/households
 import ../../src/results { Application }
+import ./award_cards { AwardCards }
 import ./details_forms { ApplyForm }
 import ./hand_in { HandInButtons, HandInDialog }
 import ./household_header { HouseholdHeader }
@@ -37,6 +38,7 @@ view OwnHousehold(application: Application, newer_month: YearMonth?) {
       on.apply_again={await ask_and_apply(application, newer_month)}
     />
   </ResultPanel>
+  <AwardCards household_id={application.id} all={application.awards}/>
   <PeriodCards assessment={application.assessment}>
     view missing_month(date) {
       <button class="small" on.click={@open_date = date}>{short_month_name(date)}</button>

@@ -1,6 +1,7 @@
 // One household as a caseworker sees it.
 import icons { Icon }
 import ../../src/results { Application }
+import ./award_cards { AwardCards }
 import ./household_header { HouseholdHeader }
 import ./layout { Shell }
 import ./month_list { MonthList }
@@ -26,6 +27,7 @@ view ReviewScreen(id: Text) at "/caseload/{id}" in Shell {
       <GrantStep application={@application} offer={@case.offer}/>
     }
   </ResultPanel>
+  <AwardCards household_id={id} all={@application.awards} may_change={@case.may_review}/>
   <PeriodCards assessment={@application.assessment}>
     view missing_month(date) { <span class="badge">{short_month_name(date)}</span> }
   </PeriodCards>
