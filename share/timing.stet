@@ -30,3 +30,20 @@ pub fn timing_of(seasons: [Season], applied_in: YearMonth, this_month: YearMonth
   season = season_in(seasons, applied_in) else return :outside
   if season.last.months_until(this_month) > 1 { :expired(season) } else { :in_time(season) }
 }
+
+// The season that the office's list starts on: the latest that has begun, or else the next.
+pub fn usual_season(seasons: [Season], this_month: YearMonth) -> Season? {
+  claim (result is none) == seasons.is_empty()
+  claim if result is some(usual) {
+    seasons.has(usual) and every other in seasons {
+      if usual.first <= this_month {
+        other.first <= usual.first or other.first > this_month
+      } else {
+        other.first >= usual.first
+      }
+    }
+  }
+
+  begun = seasons.filter(it => it.first <= this_month)
+  if begun.is_empty() { seasons.min_by(it => it.first) } else { begun.max_by(it => it.first) }
+}

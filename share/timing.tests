@@ -21,3 +21,14 @@ test timing_at {
 }
 
 expect timing_of([], month("2020-01"), month("2030-01")) == :no_seasons
+
+fn usual_at(this_month: Str) -> Int? {
+  usual_season([spring, forever, autumn], month(this_month))?.id
+}
+
+test usual_at {
+  "2026-09" => autumn.id
+  "2026-12" => autumn.id
+  "2027-01" => spring.id
+  "2027-12" => spring.id
+}

@@ -4,28 +4,43 @@ import error
 import server/backend { Now, Request, ServerZone, Staff, User }
 import server/http
 import server/sheets
+import ../share/award { award_for, is_estimate }
 import ../share/bands { band_name }
+import ../share/season { Budget }
 import ../share/summary { Summary }
+import ../share/timing { usual_season }
+import ../share/work { Work, is_needed }
 import ./access
 import ./households { month_at }
 import ./results { Application }
+import ./seasons
 import ./state { State, database }
 
+// `budget` is the list's season, and is none until the office has one.
+pub data Caseload { budget: Budget?, households: List<Summary> }
+
 // Those who have waited longest for a caseworker come first.
-export query list(user: User, db: State, now: Now, zone: ServerZone) -> List<Summary> {
+export query list(user: User, db: State, now: Now, zone: ServerZone, season: Int?) -> Caseload {
   claim if succeeds {
-    every summary in result {
-      summary == summarize(results.application(db, user, summary.id, month_at(now, zone)))
+    every summary in result.households {
+      summary == summarize(
+        results.application(db, user, summary.id, month_at(now, zone)),
+        result.budget?.id,
+      )
     }
   }
 
-  this_month = month_at(now, zone)
-  summaries = access.household_ids(db, user)
-    .map(id => summarize(results.application(db, user, id, this_month)))
-  summaries.sorted_by(it => (it.waiting == 0, it.waiting_since else Moment.epoch()))
+  (ids, this_month) = (access.household_ids(db, user), month_at(now, zone))
+  chosen = if season is none { usual_season(access.calendar(db), this_month)?.id } else { season }
+  budget = if chosen is some(id) { some(seasons.budget(db, user, id)) } else { none }
+  summaries = ids.map(id => summarize(results.application(db, user, id, this_month), chosen))
+  Caseload {
+    budget,
+    households: summaries.sorted_by(it => (it.waiting == 0, it.waiting_since else Moment.epoch())),
+  }
 }
 
-fn summarize(application: Application) -> Summary {
+fn summarize(application: Application, season_id: Int?) -> Summary {
   claim result.id == application.id and result.size == application.details.size
   claim result.yearly == application.assessment.best?.yearly
   claim result.help
@@ -33,6 +48,8 @@ fn summarize(application: Application) -> Summary {
 
   waiting = application.months.filter(month => month.is_waiting())
   (best, outcome) = (application.assessment.best, application.assessment.outcome)
+  award = award_for(application.awards, season_id)
+  is_in_time = application.timing is :in_time(season) and season.id == season_id
   Summary {
     id: application.id,
     name: application.name,
@@ -49,22 +66,38 @@ fn summarize(application: Application) -> Summary {
       :no_period | :no_bands => "No result yet"
     },
     help: outcome.estimate()?.help,
+    is_estimate: is_estimate(outcome.estimate()?.help, application.timing, application.awards),
+    awarded: award?.amount,
+    paid: award?.paid(),
+    work: Work.all.filter(work => is_needed(work, outcome, is_in_time, award)),
   }
 }
 
-pub fn download(staff: Staff, request: Request, now: Now, zone: ServerZone) -> http.Response {
+pub data Wanted is http.Query { season: Int? }
+
+pub fn download(
+  staff: Staff,
+  request: Request,
+  now: Now,
+  zone: ServerZone,
+  wanted: Wanted,
+) -> http.Response {
   database.read(request, db => {
-    summaries = list(User.of_staff(staff), db, now, zone) catch refusal {
+    if wanted.season is some(id) and not db.seasons.has(id) { fail error.not_found() }
+    caseload = list(User.of_staff(staff), db, now, zone, wanted.season) catch refusal {
       fail error.other("{refusal}")
     }
 
     var sheet = csv.Writer.for_people(',', [:words, :words])
-    sheet.write_row([
+    var titles: List<Text> = [
       "Applicant", "Address", "People", "Months waiting", "Income up to", "Period", "Yearly figure",
       "Result", "Help",
-    ])
-    for summary in summaries { sheet.write_row(cells(summary)) }
-    sheets.download("households.csv", sheet)
+    ]
+    if caseload.budget is not none { titles.extend(["Awarded", "Paid"]) }
+    sheet.write_row(titles)
+    for summary in caseload.households { sheet.write_row(cells(summary)[..titles.size]) }
+    season = caseload.budget.map(it => "-{it.terms.first}") else ""
+    sheets.download("households{season}.csv", sheet)
   })
 }
 
@@ -80,5 +113,7 @@ fn cells(summary: Summary) -> List<Text> {
     summary.yearly?.text() else "",
     summary.outcome,
     summary.help?.text() else "",
+    summary.awarded?.text() else "",
+    summary.paid?.text() else "",
   ]
 }

@@ -1,10 +1,15 @@
-import test_tabs { css }
+import test_tabs { BrowserTab, css }
 import server/scenarios { TestClient, anonymous, wait }
-import ./households { applicant }
+import ./account { signed_in }
+import ./awards {
+  earning, grant_to, granted, lower_for, pay_for, play_winter, to_valley_oil, void_for,
+}
+import ./households { applicant, skip_days }
 import ./main { play }
 import ./months { hand_in_latest, hand_in_month }
-import ./office { set_example_bands }
+import ./office { helping, save_bands, set_example_bands }
 import ./reviews { accept_waiting, caseworker, seen_month }
+import ./seasons { add_season, next_winter, terms_of }
 
 with scenarios
 
@@ -69,6 +74,87 @@ test "the spreadsheet has the same figures, and only staff get either" {
     eve = applicant("eve")
     expect eve.get("/households.csv").status() == 403
     expect anonymous().get("/households.csv").status() == 401
-    expect eve.send(Server.caseload.list()) fails e and e.kind is :forbidden
+    expect eve.send(Server.caseload.list(none)) fails e and e.kind is :forbidden
+  })
+}
+
+// The names under To grant, Above result and To pay.
+fn work_of(staff: TestClient, season: Int? = none) -> List<Text> {
+  listed = staff.send(Server.caseload.list(season)).households
+  Work.all.map(work => listed.filter(it => it.work.has(work)).map(it => it.name).sorted().join(" "))
+}
+
+fn fund_figures(tab: BrowserTab) -> List<Text> { tab.texts(css(".fund dd")) }
+
+test "the list and the spreadsheet have the season's fund, awards and payments" with test_tabs {
+  play_winter(cara => {
+    (ann, _) = (granted("ann", cara), earning("bo", 700, cara))
+    pay_for(cara, ann, to_valley_oil(500))
+    pay_for(cara, ann, to_valley_oil(400, reference: "1042"))
+    expect work_of(cara) == ["bo", "", ""]
+    void_for(cara, ann, 0)
+
+    tab = cara.open_tab("/")
+    expect fund_figures(tab) == ["$2,000", "$900", "$400", "$1,100"]
+    expect not tab.is_visible("Help in all")
+    expect tab.texts(css("tbody td:nth-child(n+8)"))
+      == ["$900", "$900", "$400", "$900 estimate", "", ""]
+    for (filter, names) in [
+      ("To pay (1)", "ann"), ("To grant (1)", "bo"), ("Above result (0)", ""), ("All", "ann bo"),
+    ] {
+      tab.click(filter)
+      expect tab.texts(css(".row-link")).join(" ") == names
+    }
+
+    lower_for(cara, ann, 400)
+    wait(3s)
+    expect fund_figures(tab) == ["$2,000", "$400", "$400", "$1,600"]
+    expect cara.get("/households.csv").body.lines()[1..].join("\n") == """
+      ann,1 ann Street,2,0,2027-02,Last month,8400.00,Band 1,900.00,400.00,400.00
+      bo,1 bo Street,2,0,2027-02,Last month,8400.00,Band 1,900.00,,
+      """
+    expect cara.get("/households.csv").body.lines()[0].ends_with("Help,Awarded,Paid")
+  })
+}
+
+test "the filters follow each result, and only To pay outlasts the application" {
+  play_winter(cara => {
+    (ann, bo) = (earning("ann", 1500, cara), granted("bo", cara))
+    _ = (earning("cy", 9000, cara), applicant("di"))
+    expect work_of(cara) == ["ann", "", "bo"]
+    grant_to(cara, ann)
+    expect work_of(cara) == ["", "", "ann bo"]
+    hand_in_month(ann, 1, 1000)
+    hand_in_month(ann, 2, 500)
+    accept_waiting(cara, ann)
+    save_bands(signed_in("admin"), helping(800))
+    expect work_of(cara) == ["ann", "bo", "ann bo"]
+    cara.send(Server.reviews.send_back(seen_month(bo), "Tips are missing."))
+    expect work_of(cara) == ["ann", "bo", "ann bo"]
+
+    skip_days(91)  // to May 31
+    expect work_of(signed_in("cara")) == ["ann", "bo", "ann bo"]
+    skip_days(1)
+    expect work_of(signed_in("cara")) == ["", "", "ann bo"]
+  })
+}
+
+test "the list starts on the latest season that has begun, and its download follows the choice"
+    with test_tabs {
+  play_winter(cara => {
+    (_, _) = (granted("ann", cara), earning("bo", 700, cara))
+    add_season(next_winter)
+    add_season(terms_of("2025-10", "2026-04", 70))
+    tab = cara.open_tab("/caseload")
+    expect fund_figures(tab)[0] == "$2,000"
+    tab.type("Season", "October 2027 to April 2028")
+    expect fund_figures(tab) == ["$5,000", "$0", "$0", "$5,000"]
+    expect tab.texts(css(".row-link")) == ["ann", "bo"] and work_of(cara, season: 2) == ["", "", ""]
+
+    link = tab.attribute("Download", "href") else panic("it isn't a link")
+    expect cara.get(link).body.lines()[1].ends_with("Band 1,900.00,,")
+    expect cara.get("/households.csv?season=1").body.lines()[1].ends_with("900.00,900.00,0.00")
+    expect cara.get("/households.csv?season=4").status() == 404
+    expect cara.send(Server.caseload.list(4)) fails e and e.kind is :not_found
   })
 }

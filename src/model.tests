@@ -242,7 +242,8 @@ fn compare(home: Home, owner: TestClient, staff: TestClient) {
   }
 
   expect staff.send(Server.results.for_review(shown.id)).application == shown
-  listed = staff.send(Server.caseload.list()).filter(summary => summary.id == shown.id)
+  listed =
+    staff.send(Server.caseload.list(none)).households.filter(summary => summary.id == shown.id)
   expect listed.map(it => (it.help?.units, it.waiting))
     == [(home.help().map(dollars => dollars * 100), home.dates(12, [some(:waiting)]).size)]
 }

@@ -117,11 +117,12 @@ pub fn the_list_is_alike(
   other: State,
   now: Now,
   zone: ServerZone,
+  season: Int?,
 ) -> ProofOnly<Bool> fails nothing {
   claim result
 
-  first = outcome(() => caseload.list(user, one, now, zone))
-  second = outcome(() => caseload.list(user, other, now, zone))
+  first = outcome(() => caseload.list(user, one, now, zone, season))
+  second = outcome(() => caseload.list(user, other, now, zone, season))
   proof_only(if look_alike(user, one, other) { identical(first, second) })
 }
 

@@ -13,10 +13,12 @@ export query calendar(_user: User, db: State) -> List<Season> { access.calendar(
 
 export query budgets(user: User, db: State) -> List<Budget> {
   access.check_is_staff(user)
-  access.calendar(db).map(listed => {
-    saved = access.season(db, user, listed.id)
-    Budget { id: listed.id, terms: saved.terms, awarded: saved.awarded }
-  })
+  access.calendar(db).map(listed => budget(db, user, listed.id))
+}
+
+pub fn budget(db: State, user: User, id: Int) -> Budget {
+  saved = access.season(db, user, id)
+  Budget { id, terms: saved.terms, awarded: saved.awarded }
 }
 
 // allow(mass-assignment): all of a season's terms are the admin's to set.
