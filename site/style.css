@@ -29,9 +29,21 @@ bdi > .attachment { margin: 0; vertical-align: top }
 .evidence { margin-block: .35rem; padding-inline-start: .75rem; border-inline-start: 2px solid var(--border); font-size: .9rem }
 .evidence p { margin: .15rem 0; white-space: pre-line }
 .stats, .to-review { margin-bottom: 2rem }
+.fund dd { font-size: clamp(1.2rem, 2.3vw, 2rem) } /* Room for $99,999,999.99. */
 hgroup, .history, .alert { min-width: 0; overflow-wrap: anywhere }
 .form-dialog .alert, .attachments ul { margin: 0 }
 .form-dialog { width: 32rem }
+
+/* Room for the staff's five links, and for the list's ten columns. */
+@media (min-width: 48rem) and (max-width: 72rem) {
+  .shell > header nav svg, .account .wide-only { display: none }
+}
+@media (min-width: 48rem) and (max-width: 58rem) {
+  .shell > header .brand { flex: none; width: 1.75rem; overflow: hidden; white-space: nowrap }
+}
+@media (min-width: 48rem) {
+  .with-awards :is(th, td):not(:first-child) { padding-inline: .5rem }
+}
 
 /* Whatever shows a month takes its color from that month's standing. */
 .blank { --standing: var(--muted-foreground) }

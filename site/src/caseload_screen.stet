@@ -20,7 +20,7 @@ view CaseloadScreen(edit season: Int? = none, edit work: Work? = none) at "/case
   <header>
     <hgroup><h1>"Households"</h1><p>"Those who have waited longest come first."</p></hgroup>
     if @caseload.budget is some(budget) {
-      <select class="season" aria-label="Season" value={budget.id} on.change={@season = value}>
+      <select aria-label="Season" value={budget.id} on.change={@season = value}>
         for listed in @calendar.reversed() {
           <option value={listed.id}>{season_name(listed)}</option>
         }
@@ -85,7 +85,13 @@ view HouseholdsTable(households: List<Summary>, has_season: Bool, edit work: Wor
     "There's no such work."
   }
 
-  <DataTable table={@table} label="Households" empty={@empty} cell={Cell}>
+  <DataTable
+    table={@table}
+    label="Households"
+    class.with-awards={has_season}
+    empty={@empty}
+    cell={Cell}
+  >
     view filters() {
       if has_season {
         <div class="segmented" role="group" aria-label="Work">

@@ -65,6 +65,7 @@ view Budgets(is_admin: Bool) {
       }
     }
   </data_table.Table>
+  if @table.page_count > 1 { <data_table.Footer table={@table}/> }
   for budget in @budgets else [] if budget.id == @changing {
     <ChangeSeason budget={budget} on.close={@changing = none}/>
   }
