@@ -4,16 +4,17 @@ import server/scenarios { TestClient, anonymous }
 import server/two_worlds
 import ../share/bands { example_bands }
 import ../share/household { Details }
+import ../share/season { Terms }
 import ./account { joined, signed_in }
-import ./awards { AwardShown, earning, seen_offer, to_valley_oil }
+import ./awards { AwardShown, earning, grant_to, pay_for, seen_award, seen_offer, to_valley_oil }
 import ./documents { attach_named, attach_stub }
 import ./households { applicant, application_of, apply_early }
 import ./main { play }
 import ./months { february, hand_in_latest, hand_in_month, month_of }
 import ./office { save_bands, set_example_bands }
 import ./people { invited }
-import ./reviews { AllWaiting, Review, caseworker, seen_month }
-import ./seasons { add_season, winter }
+import ./reviews { AllWaiting, Review, accept_waiting, caseworker, seen_month }
+import ./seasons { add_season, change_season, winter }
 import ./history
 import ./results
 
@@ -117,6 +118,42 @@ test "an applicant can't tell what was decided for another, or why" with scenari
     _ = bo.get("/documents/{id}/2027-01/1")
     _ = bo.post_call(Server.history.latest(id, 9))
     _ = bo.post_call(Server.results.for_review(id))
+    bo.send(Server.households.apply_again(february))
+    hand_in_latest(bo, [20])
+    attach_stub(bo)
+  })
+}
+
+test "an applicant can't tell anything about the fund, or another's award" with scenarios {
+  set_time_limit(5m)
+  two_worlds.run(play, worlds => {
+    set_example_bands()
+    add_season(winter)
+    apply_early(["ann", "bo"])
+    (ann, bo, cara) = (signed_in("ann"), signed_in("bo"), caseworker())
+    for owner in [ann, bo] {
+      hand_in_latest(owner, [700])
+      accept_waiting(cara, owner)
+    }
+
+    grant_to(cara, bo)
+    (hers, his) = (seen_offer(cara, ann), seen_award(bo))
+    id = hers.value.household_id
+    _ = worlds.secretly(owner: ann, outsiders: [bo, anonymous()], () => {
+      cara.send(Server.awards.grant(hers))
+      pay_for(cara, ann, to_valley_oil(123))
+      change_season(Terms { ..winter, fund: 1876 })
+      cara.post_call(Server.awards.pay(id, 1, to_valley_oil(45)))
+    })
+
+    _ = bo.post_call(Server.awards.grant(hers))
+    _ = bo.post_call(Server.awards.lower(his, 1, "No"))
+    _ = bo.post_call(Server.awards.pay(id, 1, to_valley_oil(800)))
+    _ = bo.post_call(Server.awards.void(id, 1, 0, "No"))
+    _ = bo.post_call(Server.seasons.update(1, Edit.of(winter, Terms { ..winter, fund: 1000 })))
+    _ = bo.post_call(Server.reviews.send_back(seen_month(bo), "No"))
+    _ = bo.get("/households.csv?season=1")
+    _ = bo.get("/documents/{id}/2027-01/1")
     bo.send(Server.households.apply_again(february))
     hand_in_latest(bo, [20])
     attach_stub(bo)

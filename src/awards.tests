@@ -1,8 +1,10 @@
 // Each scene has the example bands, which give two people $900 up to $16,000, $600 up to $24,000
 // and $350 up to $32,000, and a season from October 2026 to April 2027 with a fund of $2,000.
+import calls { Edit }
+import tasks
 import test_tabs { BrowserTab, css }
 import time { YearMonth }
-import server/scenarios { TestClient, checkpoint, last_as_reply, wait }
+import server/scenarios { TestClient, checkpoint, kill, last_as_reply, start, wait }
 import ../share/award { PaidAmount }
 import ../share/household { Details }
 import ../share/money { Amount, Usd }
@@ -261,7 +263,8 @@ test "a grant or a lowering sends the usual mail, and a payment or a voiding non
   })
 }
 
-test "nobody grants, lowers, pays or voids for their own household, and an applicant never does" {
+test "nobody grants, lowers, pays or voids for their own household, and an applicant never does"
+    with test_tabs {
   play_winter(cara => {
     (admin, ann) = (signed_in("admin"), applicant("ann"))
     cara.send(Server.households.apply(Details { address: "9 Oak Street", size: 2 }))
@@ -272,7 +275,9 @@ test "nobody grants, lowers, pays or voids for their own household, and an appli
       expect caller.send(granting) fails e and e.kind is :forbidden
     }
 
+    page = ann.open_tab("/household").screen()
     admin.send(granting)
+    expect ann.open_tab("/household").screen() == page
     pay_for(admin, cara, to_valley_oil(100))
     for caller in [cara, ann] {
       expect lower_for(caller, cara, 100) fails e and e.kind is :forbidden
@@ -282,6 +287,95 @@ test "nobody grants, lowers, pays or voids for their own household, and an appli
 
     expect amounts_awarded(cara) == [900] and amounts_paid(cara) == [100]
     expect pay_for(cara, ann, to_valley_oil(1)) fails e and e.kind is :not_found
+  })
+}
+
+// ## People acting at once, and crashes
+
+test "of two grants that the fund can't both cover just one is saved, and so of two payments" {
+  set_time_limit(5m)
+  play_winter(cara => {
+    change_season(Terms { ..winter, fund: 1000 })
+    (staff, owners) =
+      ([cara, signed_in("admin")], [earning("ann", 700, cara), earning("bo", 700, cara)])
+    offers = owners.map(owner => seen_offer(cara, owner))
+    simulate(only: [], () => {
+      is_granted = tasks.map_index(2, i => {
+        staff[i].post_call(Server.awards.grant(offers[i])).status() == 200
+      })
+
+      expect is_granted[0] != is_granted[1]
+      winner = if is_granted[0] { 0 } else { 1 }
+      paying = Server.awards.pay(offers[winner].value.household_id, 1, to_valley_oil(500))
+      is_paid = tasks.map_index(2, i => staff[i].post_call(paying).status() == 200)
+      expect is_paid[0] != is_paid[1]
+
+      for is_restarted in [false, true] {
+        if is_restarted {
+          kill()
+          start([])
+        }
+
+        expect amounts_awarded(owners[winner]) == [900] and amounts_paid(owners[winner]) == [500]
+        expect amounts_awarded(owners[1 - winner]) == [] and left_to_award(cara) == 100
+      }
+    })
+  })
+}
+
+test "of a payment and a lowering below it at once, just one is saved" {
+  play_winter(cara => {
+    (ann, admin) = (granted("ann", cara), signed_in("admin"))
+    seen = seen_award(ann)
+    simulate(only: [], () => {
+      is_saved = tasks.map_index(2, i => match i {
+        0 => cara.post_call(Server.awards.pay(seen.value.household_id, 1, to_valley_oil(500)))
+            .status()
+          == 200
+        else => admin.post_call(Server.awards.lower(seen, 400, "Moved away")).status() == 200
+      })
+
+      expect is_saved[0] != is_saved[1]
+      expect amounts_awarded(ann) == [if is_saved[0] { 900 } else { 400 }]
+      expect amounts_paid(ann) == [if is_saved[0] { 500 } else { 0 }]
+    })
+  })
+}
+
+test "of a grant and a cut to the fund below it at once, just one is saved" {
+  play_winter(cara => {
+    (ann, admin) = (earning("ann", 700, cara), signed_in("admin"))
+    (seen, cut) = (seen_offer(cara, ann), Edit.of(winter, Terms { ..winter, fund: 899 }))
+    simulate(only: [], () => {
+      is_saved = tasks.map_index(2, i => match i {
+        0 => cara.post_call(Server.awards.grant(seen)).status() == 200
+        else => admin.post_call(Server.seasons.update(1, cut)).status() == 200
+      })
+
+      expect is_saved[0] != is_saved[1]
+      expect left_to_award(cara) == if is_saved[0] { 1100 } else { 899 }
+    })
+  })
+}
+
+test "a grant and a payment are each saved whole and once, even if the server crashes" {
+  set_time_limit(5m)
+  is_grant_hit = each(true, false)
+  play_winter(cara => {
+    ann = earning("ann", 700, cara)
+    seen = seen_offer(cara, ann)
+    granter = cara.with_header("idempotency-key", "grant")
+    payer = cara.with_header("idempotency-key", "payment")
+    paying = Server.awards.pay(seen.value.household_id, 1, to_valley_oil(100))
+    if is_grant_hit {
+      _ = simulate(() => granter.post_call(Server.awards.grant(seen)))
+    }
+
+    granter.send(Server.awards.grant(seen))
+    if not is_grant_hit { _ = simulate(() => payer.post_call(paying)) }
+    payer.send(paying)
+    expect amounts_awarded(ann) == [900] and amounts_paid(ann) == [100]
+    expect left_to_award(cara) == 1100 and line_count(ann) == 5
   })
 }
 
