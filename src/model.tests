@@ -1,15 +1,19 @@
 // Two households take generated steps on the real server and in a plain model, which is written
 // from SPEC.md and NOTES.md and shares no code with the calculation. They're compared after each.
+import calls { Seen }
 import time { YearMonth }
 import server/scenarios { TestClient }
 import ../share/money { Usd }
+import ../share/season { Terms }
 import ./account { signed_in }
+import ./awards { AwardShown, to_valley_oil }
 import ./documents { attach_named, contents_of }
 import ./households { applicant, application_of, resize, skip_days }
 import ./main { play }
 import ./months { hand_in_month, month_of }
 import ./office { set_example_bands }
 import ./reviews { accept_waiting, caseworker, seen_month }
+import ./seasons { add_season, change_season }
 import ./history
 import ./results
 import ./caseload
@@ -305,4 +309,216 @@ test "a whole year agrees with the model, as it's reopened and moves on" with sc
     :apply_a_month_later, :resize_own(1), :hand_in(0, :middle), :accept(0), :resize_by_staff(8),
   ]
   play_steps(year.flat_map(step => [(false, step), (true, Step.hand_in(0, :middle))]))
+}
+
+// ## Seasons, awards and payments
+
+// There are two seasons of one month each, so a few steps reach the end of both.
+table Term | id: Int | month: Int {
+  march    | 1       | 2027 * 12 + 2
+  april    | 2       | 2027 * 12 + 3
+}
+
+table Sum | cents: Int {
+  zero    | 0
+  a_cent  | 1
+  third   | 30_000
+  most    | 60_000
+  whole   | 90_000
+  plenty  | 180_000
+}
+
+type MoneyStep =
+  | earn(Income)
+  | lose_result
+  | apply_next_month
+  | grant
+  | lower(Term, Sum)
+  | pay(Term, Sum)
+  | void(Term, Back)
+  | set_fund(Term, Sum)
+
+// Each payment is its cents, and whether it counts.
+data Given { cents: Int = 0, changes: Int = 0, payments: List<(Int, Bool)> = [] }
+
+fn Given.paid(self) -> Int {
+  @payments.sum(((cents, counts)) => if counts { cents } else { 0 })
+}
+
+// An award's key is its season's id and the household's place in `homes`.
+data Office {
+  homes: List<Home> = [Home {}, Home {}],
+  this_month: Int = Term.march.month,
+  funds: Map<Int, Int> = Map.of(Term.all, term => (term.id, 150_000)),
+  awards: Map<(Int, Int), Given> = Map(),
+}
+
+fn Office.awarded(self, term: Term) -> Int {
+  [0, 1].sum(who => @awards.get((term.id, who))?.cents else 0)
+}
+
+fn Office.fund(self, term: Term) -> Int { @funds.get(term.id) else panic("each has one") }
+
+fn Office.is_in_time(self, who: Int, term: Term) -> Bool {
+  @homes[who].last + 1 == term.month and @this_month <= term.month + 1
+}
+
+// Takes a step that's about money, or returns false if it should be refused.
+fn Office.take_step(edit self, who: Int, step: MoneyStep) -> Bool {
+  match step {
+    :grant => {
+      term = Term.all.first_where(it => @is_in_time(who, it)) else return false
+      help = (@homes[who].help() else 0) * 100
+      rise = help - (@awards.get((term.id, who))?.cents else 0)
+      if rise <= 0 or @awarded(term) + rise > @fund(term) { return false }
+      edit given = @awards.get_or_insert((term.id, who), Given {})
+      given.cents = help
+      given.changes += 1
+    }
+    :lower(term, sum) => {
+      edit given = @awards.get((term.id, who)) else return false
+      if sum.cents >= given.cents or sum.cents < given.paid() { return false }
+      given.cents = sum.cents
+      given.changes += 1
+    }
+    :pay(term, sum) => {
+      edit given = @awards.get((term.id, who)) else return false
+      if given.paid() + sum.cents > given.cents { return false }
+      given.payments.push((sum.cents, true))
+    }
+    :void(term, position) => {
+      edit given = @awards.get((term.id, who)) else return false
+      if given.payments.get(position)?.1 != true { return false }
+      given.payments[position].1 = false
+    }
+    :set_fund(term, sum) => {
+      if sum.cents < @awarded(term) { return false }
+      @funds[term.id] = sum.cents
+      return true
+    }
+    :earn(_) | :lose_result | :apply_next_month => panic("that isn't about money")
+  }
+
+  @homes[who].lines += 1
+  true
+}
+
+fn terms_for(term: Term, cents: Int) -> Terms {
+  Terms { first: date_of(term.month), last: date_of(term.month), fund: Usd.units(cents) }
+}
+
+// `office` is the model as it was before the step.
+fn send_money_step(step: MoneyStep, office: Office, who: Int, id: Text, staff: TestClient) {
+  match step {
+    :grant => {
+      offer = staff.send(Server.results.for_review(id)).offer else fail calls.invalid("No button.")
+      staff.send(Server.awards.grant(Seen.of(offer)))
+    }
+    :lower(term, sum) => {
+      given = office.awards.get((term.id, who)) else Given {}
+      amount = Usd.units(given.cents)
+      shown = AwardShown { household_id: id, season_id: term.id, amount, revision: given.changes }
+      staff.send(Server.awards.lower(Seen.of(shown), Usd.units(sum.cents), "Why?"))
+    }
+    :pay(term, sum) =>
+      staff.send(Server.awards.pay(id, term.id, to_valley_oil(Usd.units(sum.cents))))
+    :void(term, position) => staff.send(Server.awards.void(id, term.id, position, "Why?"))
+    :set_fund(term, sum) => change_season(terms_for(term, sum.cents), id: term.id)
+    :earn(_) | :lose_result | :apply_next_month => panic("that isn't about money")
+  }
+}
+
+fn compare_money(office: Office, who: Int, owner: TestClient, staff: TestClient) {
+  shown = application_of(owner)
+  home = office.homes[who]
+  for term in Term.all {
+    given = office.awards.get((term.id, who))
+    award = shown.awards.first_where(it => it.season.id == term.id)
+    expect award?.amount.units == given?.cents
+    expect award?.payments.map(it => (it.payment.amount.units, it.voided_for is none))
+      == given?.payments
+
+    caseload = staff.send(Server.caseload.list(term.id))
+    expect caseload.budget?.terms == terms_for(term, office.fund(term))
+    expect caseload.budget?.awarded.units == office.awarded(term)
+    listed = caseload.households.first_where(it => it.id == shown.id) else panic("it isn't listed")
+    expect listed.awarded?.units == given?.cents and listed.paid?.units == given?.paid()
+
+    (help, cents, is_in_time) =
+      ((home.help() else 0) * 100, given?.cents else 0, office.is_in_time(who, term))
+    expect listed.work.has(:to_grant) == (is_in_time and help > cents)
+    expect listed.work.has(:above_result)
+      == (is_in_time and (cents > help or (given is not none and home.best() is none)))
+    expect listed.work.has(:to_pay) == (cents > (given?.paid() else 0))
+  }
+}
+
+// The steps of the first model that a step stands for, which are none if it's about money.
+fn household_steps(step: MoneyStep) -> List<Step> {
+  match step {
+    :earn(income) => [:send_back(0), :hand_in(0, income), :accept(0)]
+    :lose_result => [:send_back(0)]
+    :apply_next_month => [:apply_a_month_later]
+    else => []
+  }
+}
+
+fn play_money_steps(steps: [(Bool, MoneyStep)]) {
+  play(() => {
+    set_example_bands()
+    var office = Office {}
+    for term in Term.all { add_season(terms_for(term, office.fund(term))) }
+    var owners = [applicant("ann"), applicant("bo")], staff = caseworker()
+    for (is_bo, step) in steps {
+      if step is :pay(_, :zero) { continue }  // A payment's type can't hold it.
+      if step is :apply_next_month {
+        skip_days(31)
+        office.this_month += 1
+        owners = [signed_in("ann"), signed_in("bo")]
+        staff = signed_in("cara")
+      }
+
+      (who, newest) = (if is_bo { 1 } else { 0 }, office.this_month - 1)
+      for plain in household_steps(step) {
+        if office.homes[who].take_step(plain, newest) {
+          send(plain, office.homes[who], owners[who], staff, newest)
+        }
+      }
+
+      if household_steps(step).is_empty() {
+        (before, id) = (copy office, application_of(owners[who]).id)
+        if office.take_step(who, step) {
+          send_money_step(step, before, who, id, staff)
+        } else {
+          expect send_money_step(step, before, who, id, staff) fails e
+            and e.kind is :invalid | :not_found
+        }
+      }
+
+      compare(office.homes[who], owners[who], staff)
+      for i, owner in owners { compare_money(office, i, owner, staff) }
+    }
+  })
+}
+
+type MoneySteps = List<(Bool, MoneyStep)> where it.size <= 12
+
+test "awards and payments agree with the model" (steps: MoneySteps) with scenarios {
+  set_time_limit(5m)
+  first: List<(Bool, MoneyStep)> = [
+    (false, :earn(:middle)), (false, :grant), (false, :pay(:march, :third)), (true, :earn(:low)),
+  ]
+  play_money_steps(first + steps)
+}
+
+// Generated steps seldom get this far.
+test "two seasons agree with the model, to their expiry" with scenarios {
+  set_time_limit(5m)
+  year: List<MoneyStep> = [
+    :earn(:middle), :grant, :earn(:low), :grant, :pay(:march, :most), :lower(:march, :third),
+    :lose_result, :void(:march, 0), :lower(:march, :zero), :set_fund(:march, :zero),
+    :apply_next_month, :earn(:low), :grant, :earn(:high), :pay(:april, :whole), :apply_next_month,
+    :earn(:low), :grant,
+  ]
+  play_money_steps(year.flat_map(step => [(false, step), (true, step)]))
 }
