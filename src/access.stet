@@ -4,6 +4,7 @@ import calls
 import time { YearMonth }
 import server/backend { Tx, User }
 import server/private_rows { Private }
+import server/store
 import ../share/season { Season }
 import ./roles { Role }
 import ./state {
@@ -35,8 +36,11 @@ pub spec fn owns_rows(db: State, id: Str) -> Bool {
     and (every date: YearMonth {
       if db.entries.row((id, date)) is some(entry) { entry.owner == id }
     })
-    and every number: Int {
+    and (every number: Int {
       if db.events.row((id, number)) is some(event) { event.owner == id }
+    })
+    and every season_id: Int {
+      if db.awards.row((season_id, id)) is some(stored) { stored.owner == id }
     }
 }
 
@@ -245,12 +249,30 @@ pub fn check_may_set_bands(tx: Tx) {
   if tx.role < Role.admin.rank() { fail calls.forbidden("Only an admin can set the bands.") }
 }
 
-// All that an applicant may know of the seasons, with the earliest first.
+// All that an applicant may know of the seasons, in the order that they were added.
+pub spec fn calendar_of(seasons: store.Table<Int, SavedSeason>) -> [Season] {
+  seasons.entries().map(((id, saved)) => months_of(id, saved))
+}
+
+fn months_of(id: Int, saved: SavedSeason) -> Season {
+  Season { id, first: saved.terms.first, last: saved.terms.last }
+}
+
 pub fn calendar(db: State) -> List<Season> {
-  rows = db.seasons.all().to_list()
-  seasons =
-    rows.map(((id, saved)) => Season { id, first: saved.terms.first, last: saved.terms.last })
-  seasons.sorted_by(it => it.first)
+  claim result == calendar_of(db.seasons)
+  claim every listed in result {
+    db.seasons.row(listed.id) is some(saved)
+      and listed.first == saved.terms.first
+      and listed.last == saved.terms.last
+  }
+
+  claim every id: Int {
+    if db.seasons.row(id) is not none {
+      any listed in result { listed.id == id }
+    }
+  }
+
+  db.seasons.all().to_list().map(((id, saved)) => months_of(id, saved))
 }
 
 // Returns a season with its fund.
@@ -276,9 +298,12 @@ pub fn award(db: State, user: User, season_id: Int, id: Str) -> SavedAward? {
   copy saved
 }
 
-pub fn award_to_change(db: State, user: User, tx: Tx, season_id: Int, id: Str) -> SavedAward {
+// Returns none if the household has no award for that season.
+pub fn award_to_change(db: State, user: User, tx: Tx, season_id: Int, id: Str) -> SavedAward? {
   check_may_change_award(tx, id)
-  award(db, user, season_id, id) else fail calls.not_found("We can't find that award.")
+  saved = try award(db, user, season_id, id)
+  if saved.season_id != season_id { panic("a rule files each award under its own season") }
+  saved
 }
 
 pub fn check_may_change_award(tx: Tx, id: Str) {

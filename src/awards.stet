@@ -1,15 +1,19 @@
 // A caseworker grants a household its help for a season, lowers it, and records its payments.
 import calls { Seen }
+import time { YearMonth }
 import server/backend { ServerZone, Tx, User }
 import server/private_rows { Private }
+import ../share/assessment { Months, standings }
 import ../share/award { AwardChange, Payment, Recorded, Remark, total_paid }
+import ../share/basis { Basis }
 import ../share/money { Amount, in_dollars }
 import ./access
 import ./history
 import ./households { month_at }
+import ./months
 import ./results { Offer }
 import ./review_mail
-import ./state { SavedAward, SavedSeason, State }
+import ./state { SavedAward, SavedSeason, State, inside }
 
 export mutation grant(
   user: User,
@@ -18,9 +22,61 @@ export mutation grant(
   zone: ServerZone,
   seen: Seen<Offer>,
 ) {
+  spec shown = seen.value
+  claim if succeeds { state.totals_add_up(old db, db) }
+  claim if succeeds {
+    shown.season_id is some(granted_for)
+      and state.has_happened(
+        old db,
+        db,
+        shown.household_id,
+        :changed_award(granted_for, :granted(shown.basis)),
+      )
+      and (old db).seasons.row(granted_for)?.terms.last is some(last)
+      and last.months_until(month_at(tx.now, zone)) <= 1
+  }
+
   id = seen.value.household_id
   access.check_may_change_award(tx, id)
-  application = results.application(db, user, id, month_at(tx.now, zone))
+  (season_id, basis) = check_offer(db, user, month_at(tx.now, zone), seen)
+  was = access.award_to_change(db, user, tx, season_id, id) else SavedAward { season_id }
+  prove was.season_id == season_id and match inside(db.awards.row((season_id, id))) {
+    some(row) => identical(row, was)
+    none => was.amount == 0 and total_paid(was.payments) == 0
+  }
+
+  amount = basis.estimate.help
+  if amount <= was.amount {
+    fail calls.invalid("The result gives no more than the present award.")
+  }
+
+  saved = access.season(db, user, season_id)
+  (rise, left) = (amount - was.amount, saved.terms.fund - saved.awarded)
+  if rise > left {
+    fail calls.invalid(
+      "That needs {in_dollars(rise)}, and the fund has only {in_dollars(left)} left."
+    )
+  }
+
+  db.seasons.put(season_id, SavedSeason { ..saved, awarded: saved.awarded + rise })
+  save(edit db, tx, id, SavedAward { ..was, amount, revision: was.revision + 1 }, :granted(basis))
+  review_mail.notify(edit tx, id)
+}
+
+// Returns the season's id and what a grant would rest on, if all of that is as the caseworker saw
+// it.
+fn check_offer(db: State, user: User, this_month: YearMonth, seen: Seen<Offer>) -> (Int, Basis) {
+  spec shown = seen.value
+  claim if succeeds { shown.season_id == result.0 and shown.basis == result.1 }
+  claim if succeeds { result.1 == state.basis_as_saved(db, shown.household_id) }
+  claim if succeeds {
+    state.belongs_to(db, shown.household_id, result.0)
+      and db.seasons.row(result.0)?.terms.last is some(last)
+      and last.months_until(this_month) <= 1
+  }
+
+  id = seen.value.household_id
+  application = results.application(db, user, id, this_month)
   season = match application.timing {
     :in_time(season) => season
     :expired(_) => fail calls.invalid("This application has expired, so it can't be granted.")
@@ -31,24 +87,21 @@ export mutation grant(
   offer = results.offer_for(application, db.bands)
     else fail calls.invalid("This household has no result that gives help.")
   seen.check_unchanged(offer)
-  was = access.award(db, user, season.id, id) else SavedAward { season_id: season.id }
-  amount = offer.basis.estimate.help
-  if amount <= was.amount {
-    fail calls.invalid("The result gives no more than the present award.")
-  }
+  proof the_months_are_the_saved_ones(db, id, application.months)
+  (season.id, offer.basis)
+}
 
-  saved = access.season(db, user, season.id)
-  (rise, left) = (amount - was.amount, saved.terms.fund - saved.awarded)
-  if rise > left {
-    fail calls.invalid(
-      "That needs {in_dollars(rise)}, and the fund has only {in_dollars(left)} left."
-    )
-  }
+proof fn the_months_are_the_saved_ones(db: State, id: Str, shown: Months) {
+  spec saved = inside(db.households.row(id))
 
-  db.seasons.put(season.id, SavedSeason { ..saved, awarded: saved.awarded + rise })
-  granted = SavedAward { ..was, amount, revision: was.revision + 1 }
-  save(edit db, tx, id, granted, :granted(offer.basis))
-  review_mail.notify(edit tx, id)
+  require saved is some(household) and months.are_months_of(shown, db, id, household)
+
+  claim saved is some(household)
+    and shown[0].date == household.last_month
+    and identical(standings(shown), state.standings_as_saved(db, id, household.last_month))
+
+  household = saved else return
+  prove every back in 0..12 { shown[back].date == household.last_month.plus_months(-back) }
 }
 
 // The award that a caseworker had in front of them.
@@ -63,7 +116,7 @@ export mutation lower(
   reason: Remark,
 ) {
   (id, season_id) = (seen.value.household_id, seen.value.season_id)
-  was = access.award_to_change(db, user, tx, season_id, id)
+  was = existing(db, user, tx, season_id, id)
   seen.check_unchanged(AwardShown { ..seen.value, amount: was.amount, revision: was.revision })
   if amount >= was.amount {
     fail calls.invalid("Enter less than the present {in_dollars(was.amount)}.", field: "amount")
@@ -90,7 +143,7 @@ export mutation pay(
   season_id: Int,
   payment: Payment,
 ) {
-  var award = access.award_to_change(db, user, tx, season_id, id)
+  var award = existing(db, user, tx, season_id, id)
   left = award.amount - total_paid(award.payments)
   if payment.amount > left {
     fail calls.invalid("This award has only {in_dollars(left)} left.", field: "amount")
@@ -110,11 +163,18 @@ export mutation void(
   position: Size,
   reason: Remark,
 ) {
-  var award = access.award_to_change(db, user, tx, season_id, id)
+  var award = existing(db, user, tx, season_id, id)
   was = copy award.payments.get(position) else fail calls.not_found("We can't find that payment.")
   if was.voided_for is not none { fail calls.invalid("That payment has been voided already.") }
   award.payments[position].voided_for = reason
-  save(edit db, tx, id, award, :voided(position, was.payment, reason))
+  change = AwardChange.voided(position, was.payment, reason)
+  save(edit db, tx, id, award, change)
+  prove state.has_happened(old db, db, id, :changed_award(season_id, change))
+}
+
+fn existing(db: State, user: User, tx: Tx, season_id: Int, id: Str) -> SavedAward {
+  access.award_to_change(db, user, tx, season_id, id)
+    else fail calls.not_found("We can't find that award.")
 }
 
 fn save(edit db: State, tx: Tx, id: Str, award: SavedAward, change: AwardChange) {

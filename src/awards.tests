@@ -46,7 +46,6 @@ pub fn grant_to(staff: TestClient, owner: TestClient) {
   staff.send(Server.awards.grant(seen_offer(staff, owner)))
 }
 
-// Gives the latest season's first.
 pub fn amounts_awarded(owner: TestClient) -> List<Amount> {
   application_of(owner).awards.map(it => it.amount)
 }
@@ -165,7 +164,7 @@ pub fn void_for(staff: TestClient, owner: TestClient, position: Size) {
 
 pub fn seen_award(owner: TestClient) -> Seen<AwardShown> {
   shown = application_of(owner)
-  award = shown.awards.last() else panic("they have no award")
+  award = shown.awards.first() else panic("they have no award")
   Seen.of(AwardShown {
     household_id: shown.id,
     season_id: award.season.id,

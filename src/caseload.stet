@@ -34,6 +34,11 @@ export query list(user: User, db: State, now: Now, zone: ServerZone, season: Int
   chosen = if season is none { usual_season(access.calendar(db), this_month)?.id } else { season }
   budget = if chosen is some(id) { some(seasons.budget(db, user, id)) } else { none }
   summaries = ids.map(id => summarize(results.application(db, user, id, this_month), chosen))
+  prove budget?.id == chosen
+  prove every summary in summaries {
+    summary == summarize(results.application(db, user, summary.id, this_month), chosen)
+  }
+
   Caseload {
     budget,
     households: summaries.sorted_by(it => (it.waiting == 0, it.waiting_since else Moment.epoch())),
@@ -45,6 +50,9 @@ fn summarize(application: Application, season_id: Int?) -> Summary {
   claim result.yearly == application.assessment.best?.yearly
   claim result.help
     == if application.assessment.outcome is :in_band(estimate) { some(estimate.help) } else { none }
+
+  claim result.awarded == award_for(application.awards, season_id)?.amount
+  claim result.paid == award_for(application.awards, season_id)?.paid()
 
   waiting = application.months.filter(month => month.is_waiting())
   (best, outcome) = (application.assessment.best, application.assessment.outcome)

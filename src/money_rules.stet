@@ -10,8 +10,9 @@ fn guard_awards(before: State, after: State, edit tx: saved_state.Tx) {
     tx.keeps_rule("only a caseworker changes an award, and never their own", by_caseworker)
   proved require kept_decider
 
-  is_within = after.awards.all_changes(before.awards, (_, _, row) => {
-    inside(row) is some(now) and total_paid(now.payments) <= now.amount
+  // Each award begins within this limit. A proof doesn't know that, so it's asked to keep it there.
+  is_within = after.awards.all_changes(before.awards, (_, old_row, row) => {
+    is_overpaid(inside(old_row)) or not is_overpaid(inside(row))
   })
 
   kept_within = tx.keeps_rule("payments never exceed their award", is_within)
@@ -41,20 +42,12 @@ fn guard_awards(before: State, after: State, edit tx: saved_state.Tx) {
 }
 
 fn guard_funds(before: State, after: State, edit tx: saved_state.Tx) {
-  adds_up = after.awards.totals_match(
-    before.awards,
-    key: row => inside(some(copy row))?.season_id else 0,
-    amount: row => inside(some(copy row))?.amount.units else 0,
-    totals: after.seasons,
-    totals_before: before.seasons,
-    total: season => season.awarded.units,
-  )
-
-  kept_total = tx.keeps_rule("a season's total is the sum of its awards", adds_up)
+  kept_total =
+    tx.keeps_rule("a season's total is the sum of its awards", totals_add_up(before, after))
   proved require kept_total
 
-  is_covered = after.seasons.all_changes(before.seasons, (_, _, row) => {
-    row is some(now) and now.awarded <= now.terms.fund
+  is_covered = after.seasons.all_changes(before.seasons, (_, was, now) => {
+    is_overdrawn(was) or not is_overdrawn(now)
   })
 
   kept_covered = tx.keeps_rule("a season's awards never exceed its fund", is_covered)
@@ -68,6 +61,34 @@ fn guard_funds(before: State, after: State, edit tx: saved_state.Tx) {
 
   kept_months = tx.keeps_rule("a season that has an award is only extended at the end", is_extended)
   proved require kept_months
+}
+
+pub fn totals_add_up(before: State, after: State) -> Bool {
+  after.awards.totals_match(
+    before.awards,
+    key: row => season_of(row),
+    amount: row => cents_of(row),
+    totals: after.seasons,
+    totals_before: before.seasons,
+    total: season => season.awarded.units,
+  )
+}
+
+// A proof can't follow a total through the copy that `inside` makes.
+fn season_of(row: Private<SavedAward>) -> Int {
+  (row.read(private_rows.read_as(row.owner)) else never).season_id
+}
+
+fn cents_of(row: Private<SavedAward>) -> Int {
+  (row.read(private_rows.read_as(row.owner)) else never).amount.units
+}
+
+fn is_overpaid(row: SavedAward?) -> Bool {
+  row is some(award) and total_paid(award.payments) > award.amount
+}
+
+fn is_overdrawn(row: SavedSeason?) -> Bool {
+  row is some(season) and season.awarded > season.terms.fund
 }
 
 // Whether this change, and nothing else, turned one award into the other.
@@ -94,11 +115,20 @@ pub fn is_made_by(was: SavedAward, now: SavedAward, change: AwardChange) -> Bool
 
 pub fn basis_as_saved(db: State, id: Str) -> Basis? {
   household = try inside(db.households.get(id))
-  months = List.filled_by(12, back => standing_as_saved(db, id, household.month_before(back)))
+  months = standings_as_saved(db, id, household.last_month)
   basis_of(months, household.last_month, household.details.size, db.bands)
 }
 
-pub fn standing_as_saved(db: State, id: Str, date: YearMonth) -> Standing {
+pub fn standings_as_saved(db: State, id: Str, last_month: YearMonth) -> TwelveMonths {
+  claim every back in 0..12 {
+    result[back] == standing_as_saved(db, id, last_month.plus_months(-back))
+  }
+
+  List.filled_by(12, back => standing_as_saved(db, id, last_month.plus_months(-back)))
+}
+
+fn standing_as_saved(db: State, id: Str, month: YearMonth?) -> Standing {
+  date = month else return :blank
   entry = inside(db.entries.get((id, date))) else return :blank
   match entry.status {
     :waiting => :waiting(entry.report.amount)
@@ -111,5 +141,6 @@ pub fn standing_as_saved(db: State, id: Str, date: YearMonth) -> Standing {
 pub fn belongs_to(db: State, id: Str, season_id: Int) -> Bool {
   inside(db.households.get(id)) is some(household)
     and db.seasons.get(season_id) is some(season)
-    and season.terms.first <= household.applied_in() <= season.terms.last
+    and household.last_month < season.terms.last
+    and household.last_month.months_until(season.terms.first) <= 1
 }

@@ -4,18 +4,23 @@
 import calls { Edit, Seen }
 import time { YearMonth }
 import server/backend { Now, ServerZone, Tx, User }
+import ../share/award { Payment, Remark }
 import ../share/household { Details }
+import ../share/money { Amount }
 import ../share/month { Reason, Report }
+import ../share/season { Season, Terms }
 import ./access
+import ./awards { AwardShown }
 import ./caseload
 import ./documents
 import ./history
 import ./households
 import ./months
 import ./office
-import ./results
+import ./results { Offer }
 import ./reviews { AllWaiting, Review }
 import ./roles { Role }
+import ./seasons
 import ./state { State, inside }
 
 type Outcome<T, E> = replied(T) | refused(E)
@@ -38,15 +43,23 @@ spec fn is_filed(db: State) -> Bool {
     and (every key: (Text, Int) {
       if db.events.row(key) is some(row) { row.owner == key.0 }
     })
+    and (every key: (Int, Text) {
+      if db.awards.row(key) is some(row) { row.owner == key.1 }
+    })
 }
 
-// Other households may be there or not, with any details, months, decisions, documents and history.
-// The bands may have come about by any changes.
+// Other households may be there or not, with any details, months, decisions, documents, awards
+// and history. The seasons have the same months but any funds and totals, and they and the bands
+// may have come about by any changes.
 spec fn look_alike(user: User, one: State, other: State) -> Bool {
   user.role == Role.applicant.rank()
     and is_filed(one)
     and is_filed(other)
     and identical(one.bands, other.bands)
+    and identical(access.calendar_of(one.seasons), access.calendar_of(other.seasons))
+    and (every season_id: Int {
+      identical(one.awards.row((season_id, user.id)), other.awards.row((season_id, user.id)))
+    })
     and identical(one.names.row(user.id), other.names.row(user.id))
     and identical(one.households.row(user.id), other.households.row(user.id))
     and one.events.count_in(:under(user.id)) == other.events.count_in(:under(user.id))
@@ -77,9 +90,25 @@ pub fn own_page_is_alike(
       prove every i in 0..12 { identical(a.months[i].attachments, b.months[i].attachments) }
       prove every i in 0..12 { identical(a.months[i], b.months[i]) }
     }
+
+    proof awards_are_alike(user, one, other, access.calendar_of(one.seasons))
+    prove if look_alike(user, one, other) { identical(a.awards, b.awards) }
   }
 
   proof_only(if look_alike(user, one, other) { identical(first, second) })
+}
+
+proof fn awards_are_alike(user: User, one: State, other: State, listed: [Season]) {
+  claim if look_alike(user, one, other) {
+    identical(
+      results.awards_as_saved(one, user.id, listed),
+      results.awards_as_saved(other, user.id, listed),
+    )
+  }
+
+  if listed.size > 0 {
+    awards_are_alike(user, one, other, listed[..listed.size - 1])
+  }
 }
 
 pub fn newer_month_is_alike(
@@ -151,6 +180,23 @@ pub fn the_bands_are_alike(user: User, one: State, other: State, count: Size) ->
   second = (
     outcome(() => office.income_bands(user, other)),
     outcome(() => office.band_records(user, other, count)),
+  )
+  proof_only(if look_alike(user, one, other) { identical(first, second) })
+}
+
+pub fn the_seasons_are_alike(user: User, one: State, other: State, count: Size) -> ProofOnly<Bool>
+    fails nothing {
+  claim result
+
+  first = (
+    outcome(() => seasons.calendar(user, one)),
+    outcome(() => seasons.budgets(user, one)),
+    outcome(() => seasons.records(user, one, count)),
+  )
+  second = (
+    outcome(() => seasons.calendar(user, other)),
+    outcome(() => seasons.budgets(user, other)),
+    outcome(() => seasons.records(user, other, count)),
   )
   proof_only(if look_alike(user, one, other) { identical(first, second) })
 }
@@ -356,5 +402,105 @@ pub fn returning_is_alike(
     edit one,
     edit other,
     (db, tx) => reviews.send_back(user, edit db, edit tx, seen, reason),
+  )
+}
+
+pub fn granting_is_alike(
+  user: User,
+  edit one: World,
+  edit other: World,
+  zone: ServerZone,
+  seen: Seen<Offer>,
+) -> ProofOnly<Bool> fails nothing {
+  claim result
+
+  is_change_alike(
+    user,
+    edit one,
+    edit other,
+    (db, tx) => awards.grant(user, edit db, edit tx, zone, seen),
+  )
+}
+
+pub fn lowering_is_alike(
+  user: User,
+  edit one: World,
+  edit other: World,
+  seen: Seen<AwardShown>,
+  amount: Amount,
+  reason: Remark,
+) -> ProofOnly<Bool> fails nothing {
+  claim result
+
+  is_change_alike(
+    user,
+    edit one,
+    edit other,
+    (db, tx) => awards.lower(user, edit db, edit tx, seen, amount, reason),
+  )
+}
+
+pub fn paying_is_alike(
+  user: User,
+  edit one: World,
+  edit other: World,
+  id: Text,
+  season_id: Int,
+  payment: Payment,
+) -> ProofOnly<Bool> fails nothing {
+  claim result
+
+  is_change_alike(
+    user,
+    edit one,
+    edit other,
+    (db, tx) => awards.pay(user, edit db, edit tx, id, season_id, payment),
+  )
+}
+
+pub fn voiding_is_alike(
+  user: User,
+  edit one: World,
+  edit other: World,
+  id: Text,
+  season_id: Int,
+  position: Size,
+  reason: Remark,
+) -> ProofOnly<Bool> fails nothing {
+  claim result
+
+  is_change_alike(
+    user,
+    edit one,
+    edit other,
+    (db, tx) => awards.void(user, edit db, edit tx, id, season_id, position, reason),
+  )
+}
+
+pub fn adding_a_season_is_alike(
+  user: User,
+  edit one: World,
+  edit other: World,
+  terms: Terms,
+) -> ProofOnly<Bool> fails nothing {
+  claim result
+
+  is_change_alike(user, edit one, edit other, (db, tx) => seasons.add(edit db, edit tx, terms))
+}
+
+pub fn changing_a_season_is_alike(
+  user: User,
+  edit one: World,
+  edit other: World,
+  id: Int,
+  change: Edit<Terms>,
+) -> ProofOnly<Bool> fails nothing {
+  claim result
+
+  is_change_alike(
+    user,
+    edit one,
+    edit other,
+    (db, tx) => seasons.update(user, edit db, edit tx, id, change),
   )
 }

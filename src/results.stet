@@ -15,7 +15,7 @@ import ./access
 import ./account
 import ./households { month_at }
 import ./months
-import ./state { State, inside }
+import ./state { SavedAward, State, inside }
 
 pub data Application {
   id: Text,
@@ -26,7 +26,7 @@ pub data Application {
   assessment: Assessment,
   timing: Timing,
   open_season: Season?,
-  awards: List<Award>,  // the latest season's first
+  awards: List<Award>,
 }
 
 // Whether it's worked out from the size and months that are saved under `id`, and the saved bands.
@@ -38,9 +38,22 @@ pub spec fn is_application_of(shown: Application, db: State, id: Str) -> Bool {
     and shown.assessment == assess(shown.months, household.details.size, db.bands)
 }
 
+// Whether it has the season that it was made in, and just the awards that are saved under `id`.
+pub spec fn has_seasons_of(shown: Application, db: State, id: Str, this_month: YearMonth) -> Bool {
+  household = inside(db.households.row(id)) else return false
+  seasons = access.calendar(db)
+  shown.timing == timing_of(seasons, household.applied_in(), this_month)
+    and shown.open_season == season_in(seasons, this_month)
+    and shown.awards == awards_as_saved(db, id, seasons)
+}
+
 // Gives none until the user has applied.
 export query mine(user: User, db: State, now: Now, zone: ServerZone) -> Application? {
   claim if succeeds and result is some(shown) { is_application_of(shown, db, user.id) }
+  claim if succeeds and result is some(shown) {
+    has_seasons_of(shown, db, user.id, month_at(now, zone))
+  }
+
   claim if succeeds and result is some(shown) {
     every month in shown.months { months.lists_documents(month, db, user, user.id) }
   }
@@ -66,6 +79,10 @@ pub data Offer {
 
 // Returns none if the result gives no help.
 pub fn offer_for(application: Application, bands: [Band]) -> Offer? {
+  claim if application.assessment == assess(application.months, application.details.size, bands) {
+    result?.basis.estimate == application.assessment.outcome.estimate()
+  }
+
   (shown, season) = (application.months, application.timing.season())
   basis = try basis_of(standings(shown), shown[0].date, application.details.size, bands)
   present = award_for(application.awards, season?.id)
@@ -83,6 +100,9 @@ pub data Case { application: Application, may_review: Bool, offer: Offer? }
 
 export query for_review(user: User, db: State, now: Now, zone: ServerZone, id: Text) -> Case {
   claim if succeeds { is_application_of(result.application, db, id) }
+  claim if succeeds {
+    has_seasons_of(result.application, db, id, month_at(now, zone))
+  }
 
   access.check_is_staff(user)
   shown = application(db, user, id, month_at(now, zone))
@@ -95,6 +115,7 @@ export query for_review(user: User, db: State, now: Now, zone: ServerZone, id: T
 
 pub fn application(db: State, user: User, id: Str, this_month: YearMonth) -> Application {
   claim if succeeds { is_application_of(result, db, id) }
+  claim if succeeds { has_seasons_of(result, db, id, this_month) }
 
   household = access.household(db, user, id)
   shown = months.all_shown(db, user, id, household)
@@ -108,11 +129,27 @@ pub fn application(db: State, user: User, id: Str, this_month: YearMonth) -> App
     assessment: assess(shown, household.details.size, db.bands),
     timing: timing_of(seasons, household.applied_in(), this_month),
     open_season: season_in(seasons, this_month),
-    awards: seasons.reversed().filter_map(season => award_in(db, user, id, season)),
+    awards: awards_of(db, user, id, seasons),
   }
 }
 
-fn award_in(db: State, user: User, id: Str, season: Season) -> Award? {
-  saved = try access.award(db, user, season.id, id)
+fn awards_of(db: State, user: User, id: Str, seasons: [Season]) -> List<Award> {
+  claim if access.owns_rows(db, id) and id == user.id { succeeds }
+  claim if succeeds { result == awards_as_saved(db, id, seasons) }
+
+  seasons.filter_map(season => as_shown(season, access.award(db, user, season.id, id)))
+}
+
+pub spec fn awards_as_saved(db: State, id: Str, seasons: [Season]) -> [Award] {
+  seasons.filter_map(season => as_shown(season, inside(db.awards.row((season.id, id)))))
+}
+
+fn as_shown(season: Season, row: SavedAward?) -> Award? {
+  claim (result is none) == (row is none)
+  claim if result is some(shown) {
+    shown.season == season and shown.amount == row?.amount and shown.payments == row?.payments
+  }
+
+  saved = try row
   Award { season, amount: saved.amount, revision: saved.revision, payments: saved.payments }
 }

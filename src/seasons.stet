@@ -9,11 +9,13 @@ import ./roles { Role }
 import ./state { SavedSeason, SeasonChange, State }
 
 // Gives the earliest first.
-export query calendar(_user: User, db: State) -> List<Season> { access.calendar(db) }
+export query calendar(_user: User, db: State) -> List<Season> {
+  access.calendar(db).sorted_by(it => it.first)
+}
 
 export query budgets(user: User, db: State) -> List<Budget> {
   access.check_is_staff(user)
-  access.calendar(db).map(listed => budget(db, user, listed.id))
+  calendar(user, db).map(listed => budget(db, user, listed.id))
 }
 
 pub fn budget(db: State, user: User, id: Int) -> Budget {

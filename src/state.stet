@@ -17,7 +17,7 @@ import ../share/happening { Happening }
 import ../share/household { Details }
 import ../share/money { Amount, Usd }
 import ../share/month { Attachment, Reason, Report }
-import ../share/periods { Standing }
+import ../share/periods { Standing, TwelveMonths }
 import ../share/season { Terms }
 import ./roles { Role }
 

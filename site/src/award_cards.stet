@@ -11,7 +11,7 @@ import ./layout { Field, MoneyField }
 import ./words { dollars, season_name }
 
 pub view AwardCards(household_id: Text, all: List<Award>, may_change: Bool = false) {
-  for award in all key award.season.id {
+  for award in all.sorted_by(it => it.season.first).reversed() key award.season.id {
     <article class="award card stack">
       <div class="row">
         <h2>"Award for {season_name(award.season)}"</h2>
