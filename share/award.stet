@@ -15,6 +15,9 @@ pub data Payment { amount: PaidAmount, payee: Remark, reference: Remark }
 pub data Recorded { at: Moment, payment: Payment, voided_for: Remark? = none }
 
 pub fn total_paid(payments: [Recorded]) -> Usd {
+  claim result.units
+    == payments.filter(it => it.voided_for is none).sum(it => it.payment.amount.units)
+
   payments.sum(it => if it.voided_for is none { it.payment.amount } else { Usd.units(0) })
 }
 

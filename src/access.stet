@@ -300,6 +300,12 @@ pub fn award(db: State, user: User, season_id: Int, id: Str) -> SavedAward? {
 
 // Returns none if the household has no award for that season.
 pub fn award_to_change(db: State, user: User, tx: Tx, season_id: Int, id: Str) -> SavedAward? {
+  claim if succeeds {
+    identical(result, state.inside(db.awards.row((season_id, id))))
+  }
+
+  claim if succeeds and result is some(found) { found.season_id == season_id }
+
   check_may_change_award(tx, id)
   saved = try award(db, user, season_id, id)
   if saved.season_id != season_id { panic("a rule files each award under its own season") }

@@ -13,6 +13,7 @@ import ./households { month_at }
 import ./months
 import ./results { Offer }
 import ./review_mail
+import ./roles { Role }
 import ./state { SavedAward, SavedSeason, State, inside }
 
 export mutation grant(
@@ -39,12 +40,17 @@ export mutation grant(
   id = seen.value.household_id
   access.check_may_change_award(tx, id)
   (season_id, basis) = check_offer(db, user, month_at(tx.now, zone), seen)
-  was = access.award_to_change(db, user, tx, season_id, id) else SavedAward { season_id }
-  prove was.season_id == season_id and match inside(db.awards.row((season_id, id))) {
-    some(row) => identical(row, was)
-    none => was.amount == 0 and total_paid(was.payments) == 0
+  raise(user, edit db, tx, id, season_id, basis)
+  review_mail.notify(edit tx, id)
+}
+
+fn raise(user: User, edit db: State, tx: Tx, id: Str, season_id: Int, basis: Basis) {
+  claim if succeeds { state.totals_add_up(old db, db) }
+  claim if succeeds {
+    state.has_happened(old db, db, id, :changed_award(season_id, :granted(basis)))
   }
 
+  was = access.award_to_change(db, user, tx, season_id, id) else SavedAward { season_id }
   amount = basis.estimate.help
   if amount <= was.amount {
     fail calls.invalid("The result gives no more than the present award.")
@@ -60,7 +66,6 @@ export mutation grant(
 
   db.seasons.put(season_id, SavedSeason { ..saved, awarded: saved.awarded + rise })
   save(edit db, tx, id, SavedAward { ..was, amount, revision: was.revision + 1 }, :granted(basis))
-  review_mail.notify(edit tx, id)
 }
 
 // Returns the season's id and what a grant would rest on, if all of that is as the caseworker saw
@@ -115,6 +120,17 @@ export mutation lower(
   amount: Amount,
   reason: Remark,
 ) {
+  spec shown = seen.value
+  claim if succeeds {
+    inside(old db.awards.row((shown.season_id, shown.household_id)))?.revision == shown.revision
+      and state.has_happened(
+        old db,
+        db,
+        shown.household_id,
+        :changed_award(shown.season_id, :lowered(shown.amount, amount, reason)),
+      )
+  }
+
   (id, season_id) = (seen.value.household_id, seen.value.season_id)
   was = existing(db, user, tx, season_id, id)
   seen.check_unchanged(AwardShown { ..seen.value, amount: was.amount, revision: was.revision })
@@ -143,6 +159,19 @@ export mutation pay(
   season_id: Int,
   payment: Payment,
 ) {
+  claim if succeeds {
+    state.has_happened(old db, db, id, :changed_award(season_id, :paid(payment)))
+  }
+
+  // Nothing that becomes of the application or its result can keep an award from being paid.
+  claim if user.role == tx.role
+      and tx.role >= Role.caseworker.rank()
+      and tx.user_id != id
+      and inside(old db.awards.row((season_id, id))) is some(was)
+      and total_paid(was.payments) + payment.amount <= was.amount {
+    succeeds
+  }
+
   var award = existing(db, user, tx, season_id, id)
   left = award.amount - total_paid(award.payments)
   if payment.amount > left {
@@ -163,6 +192,16 @@ export mutation void(
   position: Size,
   reason: Remark,
 ) {
+  claim if succeeds {
+    inside(old db.awards.row((season_id, id)))?.payments.get(position) is some(listed)
+      and state.has_happened(
+        old db,
+        db,
+        id,
+        :changed_award(season_id, :voided(position, listed.payment, reason)),
+      )
+  }
+
   var award = existing(db, user, tx, season_id, id)
   was = copy award.payments.get(position) else fail calls.not_found("We can't find that payment.")
   if was.voided_for is not none { fail calls.invalid("That payment has been voided already.") }
