@@ -72,5 +72,7 @@ The records:
 - An account can save up to 5,000 times in a day.
 - Ten minutes after a caseworker's first decision, the applicant gets one mail for all of them. It has no figures or reasons. A grant or a lowering counts as a decision, and a payment or a voiding sends no mail.
 - There are one to eight bands. Each has higher limits and gives less help than the one before, and its limit never falls as a household grows.
+- Everyone reads the seasons' months under Seasons, where staff also have each fund and its changes, newest first. A save that changes nothing isn't recorded.
+- An applicant sees the reason for a lowering or a voiding. The history names a season by its first month.
 - Staff read the changes to the bands under Income bands, newest first, with the figures that changed marked. Bands are compared by their place in the list, so removing one and typing it in again as it was is no change.
 - Disabling an account stops its sign-in, its reset links and its mail about decisions. Its household and its result stay in the office's list.
