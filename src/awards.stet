@@ -205,9 +205,13 @@ export mutation void(
   var award = existing(db, user, tx, season_id, id)
   was = copy award.payments.get(position) else fail calls.not_found("We can't find that payment.")
   if was.voided_for is not none { fail calls.invalid("That payment has been voided already.") }
+  spec before = award
   award.payments[position].voided_for = reason
   change = AwardChange.voided(position, was.payment, reason)
+  prove state.is_made_by(before, award, change)
   save(edit db, tx, id, award, change)
+  prove identical(inside(old db.awards.row((season_id, id))), some(before))
+  prove identical(inside(db.awards.row((season_id, id))), some(award))
   prove state.has_happened(old db, db, id, :changed_award(season_id, change))
 }
 

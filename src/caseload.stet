@@ -1,6 +1,7 @@
 // The office's list of every household, on the screen and as a spreadsheet.
 import csv
 import error
+import time { YearMonth }
 import server/backend { Now, Request, ServerZone, Staff, User }
 import server/http
 import server/sheets
@@ -33,16 +34,19 @@ export query list(user: User, db: State, now: Now, zone: ServerZone, season: Int
   (ids, this_month) = (access.household_ids(db, user), month_at(now, zone))
   chosen = if season is none { usual_season(access.calendar(db), this_month)?.id } else { season }
   budget = if chosen is some(id) { some(seasons.budget(db, user, id)) } else { none }
-  summaries = ids.map(id => summarize(results.application(db, user, id, this_month), chosen))
-  prove budget?.id == chosen
-  prove every summary in summaries {
-    summary == summarize(results.application(db, user, summary.id, this_month), chosen)
-  }
-
+  summaries = ids.map(id => summary_of(db, user, id, this_month, budget?.id))
   Caseload {
     budget,
     households: summaries.sorted_by(it => (it.waiting == 0, it.waiting_since else Moment.epoch())),
   }
+}
+
+fn summary_of(db: State, user: User, id: Str, this_month: YearMonth, season_id: Int?) -> Summary {
+  claim if succeeds {
+    result == summarize(results.application(db, user, result.id, this_month), season_id)
+  }
+
+  summarize(results.application(db, user, id, this_month), season_id)
 }
 
 fn summarize(application: Application, season_id: Int?) -> Summary {
