@@ -17,7 +17,7 @@ Of the calculation, for any twelve months and any bands that can be saved (share
 - Once there's a result, the room that a period's missing months are given is exact to the cent. If its waiting months are accepted as they are, staying within the room gets at least the help that was held out. Going over it, or completing a period that was given none, gains nothing by that period.
 - The advice is only that nothing more is needed if no amounts for the rest of the twelve months could get more help. That says nothing about applying again.
 - An application is in the season that has the month in which it was made, and has expired just when the month after that season's last has ended. The advice says that it has expired, or is outside every season, just when that's so.
-- The office's list starts on the latest season that has begun, or else the next.
+- The season that's picked for the office's list is the latest that has begun, or else the next. That the list starts on it is only tested.
 
 Of what the server works out and saves (the claims in src/):
 - What an applicant or a caseworker is sent about a household comes from its own saved size and twelve months, latest first, and the saved bands. Each month has its saved amount, status and reason. The office's list has the same yearly figure and help, though its order and that it misses nobody are only tested.
