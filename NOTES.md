@@ -1,8 +1,7 @@
 # Notes
 
 ## Open questions
-- **Should a lowered award come back under To grant?** Lowering doesn't change the result, so by the ticket's rule it does, and any caseworker can grant it again. The reason, such as "Moved away", is in the history.
-- **Is an award that was lowered to $0 still an award?** It's treated as one. It keeps its season's months fixed, it's 0.00 in the spreadsheet, and with no result it stays under Above result until the application expires.
+- **What should Grant all do at the caseworker's own household?** Nobody grants their own, and the ticket doesn't mention it. So it isn't granted, but it keeps its place: its rise is held back from those who applied later, and Grant all stops there if the fund can't cover it. Nothing is set aside afterward, so Grant on a case can still use that money.
 
 ## Rules that always hold
 Who may see and do what:
@@ -27,6 +26,8 @@ The money:
 - A grant is exactly the help that the accepted months gave, and more than the award was. It takes the whole rise from the fund, or is refused.
 - A grant is for the season in which the application was made, by the office's clock. An application that's outside every season can't be granted, and nor can one once the month after its season's last has ended.
 - Lowering an award takes a reason, and gives the difference back to the fund.
+- Grant all never passes over an earlier application for lack of money.
+- Grant all never undoes a lowering.
 - A payment is above $0, and is never changed or removed. A voided one says why, stays listed and no longer counts.
 - Paying, voiding and lowering still work after the application has expired or been replaced.
 - Seasons never overlap, and a fund is at most $100,000,000. Once a season has an award, its months can only be extended at the end.
@@ -54,10 +55,16 @@ The records:
 - An applicant can apply again in a later month, to count newer months. The question warns if that would leave the application's season, or if no season is open.
 - New bands apply at once to every result, even one that has been granted.
 - A result is called an estimate while it gives more than the award for the application's season.
-- A grant is refused if its season, its figures, any month of its period or the present award has changed since the caseworker saw it. A lowering is refused if the award has. A payment that came in meanwhile stops neither, unless the award would fall below what's paid.
+- A grant on a case is refused if its season, its figures, any month of its period or the present award has changed since the caseworker saw it. A lowering is refused if the award has. A payment that came in meanwhile stops neither, unless the award would fall below what's paid.
 - A payment has to say who was paid and give a reference, and two may have the same reference. Those and the reasons take up to 500 characters, as a note does. A voiding can't be undone, so record the payment again.
 - The office's list is for a chosen season, at first the latest that has begun, or else the next. Its awards, payments and filters follow that season, but its results are always the present ones.
-- To grant and Above result take only that season's unexpired applications. A result that's over the limit gives $0. To pay takes any award that isn't fully paid.
+- To grant and Above result take only that season's unexpired applications. A result that's over the limit gives $0, and so does having none. To pay takes any award that isn't fully paid.
+- A lowered award stays out of To grant, whatever its result, until it's granted again on its case. Until then it shows the latest lowering's reason, to staff and to its applicant. The household's other seasons aren't affected.
+- An award of $0 is still an award, but is never under Above result. It keeps its season's months fixed, and is 0.00 in the spreadsheet.
+- Grant all is offered while To grant is chosen and isn't empty, and takes all of that season's households under it, whatever the search, sorting or page.
+- It goes by when each present application was made, earliest first, and stops at the first household whose rise the fund can't cover. A tie goes by name, without regard to case or accents. Grant on a case needn't follow that order.
+- It first asks, with how many households it would grant, what that takes and how many would be left, or else says why it can grant none. Afterward it says how many were granted and for how much, and who wasn't and why.
+- Its grants are saved together or not at all, each with the usual line and mail. If the households that it would grant, or any of their rises, have changed since it asked, none is granted, and the caseworker presses it again.
 - A month's income is from $0 to $1,000,000, in US dollars. There are no losses.
 - A yearly figure that's exactly on a band's limit is inside that band.
 - An applicant can correct a month while it waits, or hand a returned one in again, even unchanged. It can't be made blank again.
