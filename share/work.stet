@@ -13,9 +13,7 @@ pub fn is_needed(work: Work, outcome: Outcome, is_in_time: Bool, award: Award?) 
   help = outcome.estimate()?.help else 0
   match work {
     :to_grant => is_in_time and help > (award?.amount else 0)
-    :above_result => is_in_time
-      and award is some(granted)
-      and (granted.amount > help or outcome is :no_period | :no_bands)
+    :above_result => is_in_time and award is some(granted) and granted.amount > help
     :to_pay => award is some(granted) and granted.left() > 0
   }
 }

@@ -9,7 +9,7 @@ import ./main { play }
 import ./months { hand_in_latest, hand_in_month }
 import ./office { helping, save_bands, set_example_bands }
 import ./reviews { accept_waiting, caseworker, seen_month }
-import ./seasons { add_season, next_winter, terms_of }
+import ./seasons { add_season, change_season, next_winter, terms_of }
 
 with scenarios
 
@@ -136,6 +136,21 @@ test "the filters follow each result, and only To pay outlasts the application" 
     expect work_of(signed_in("cara")) == ["ann", "bo", "ann bo"]
     skip_days(1)
     expect work_of(signed_in("cara")) == ["", "", "ann bo"]
+  })
+}
+
+test "an award of $0 is still an award, but is never above its result" {
+  play_winter(cara => {
+    ann = granted("ann", cara)
+    cara.send(Server.reviews.send_back(seen_month(ann), "Tips are missing."))
+    expect work_of(cara) == ["", "ann", "ann"]
+    lower_for(cara, ann, 0.01)
+    expect work_of(cara) == ["", "ann", "ann"]
+    lower_for(cara, ann, 0)
+    expect work_of(cara) == ["", "", ""]
+    expect cara.get("/households.csv").body.lines()[1].ends_with("No result yet,,0.00,0.00")
+    expect change_season(terms_of("2026-11", "2027-04", 2000)) fails e
+      and e.message == "This season has an award, so it can only be extended at the end."
   })
 }
 

@@ -448,7 +448,7 @@ fn compare_money(office: Office, who: Int, owner: TestClient, staff: TestClient)
       ((home.help() else 0) * 100, given?.cents else 0, office.is_in_time(who, term))
     expect listed.work.has(:to_grant) == (is_in_time and help > cents)
     expect listed.work.has(:above_result)
-      == (is_in_time and (cents > help or (given is not none and home.best() is none)))
+      == (is_in_time and cents != 0 and (cents > help or home.best() is none))
     expect listed.work.has(:to_pay) == (cents > (given?.paid() else 0))
   }
 }
