@@ -22,8 +22,15 @@ pub fn total_paid(payments: [Recorded]) -> Usd {
 }
 
 // `revision` goes up with each change of the amount, so that an award that was changed and changed
-// back can be told from the one that someone saw.
-pub data Award { season: Season, amount: Amount, revision: Int, payments: List<Recorded> }
+// back can be told from the one that someone saw. `lowered_for` is the latest lowering's reason,
+// until the award is granted again.
+pub data Award {
+  season: Season,
+  amount: Amount,
+  revision: Int,
+  payments: List<Recorded>,
+  lowered_for: Remark?,
+}
 
 pub fn Award.paid(self) -> Usd { total_paid(@payments) }
 pub fn Award.left(self) -> Usd { @amount - @paid() }

@@ -12,7 +12,7 @@ pub table Work | title: Str {
 pub fn is_needed(work: Work, outcome: Outcome, is_in_time: Bool, award: Award?) -> Bool {
   help = outcome.estimate()?.help else 0
   match work {
-    :to_grant => is_in_time and help > (award?.amount else 0)
+    :to_grant => is_in_time and help > (award?.amount else 0) and award?.lowered_for is none
     :above_result => is_in_time and award is some(granted) and granted.amount > help
     :to_pay => award is some(granted) and granted.left() > 0
   }

@@ -5,6 +5,7 @@ import time { YearMonth }
 import server/backend { Tx, User }
 import server/private_rows { Private }
 import server/store
+import ../share/award { Remark }
 import ../share/season { Season }
 import ./roles { Role }
 import ./state {
@@ -296,6 +297,14 @@ pub fn award(db: State, user: User, season_id: Int, id: Str) -> SavedAward? {
   stored = try db.awards.get((season_id, id))
   saved = open(user, stored) else fail calls.not_found(no_household)
   copy saved
+}
+
+// Returns why an award was last lowered, unless it has been granted since. Only the history says
+// that, so it's also known of the lowerings that an earlier release saved.
+pub fn lowered_for(db: State, user: User, season_id: Int, id: Str) -> Remark? {
+  (_, latest) = try db.events.all_with_key(it => it.amount_changes, (season_id, id)).keys().last()
+  line = try event(db, user, id, latest)
+  if line.what is :changed_award(_, :lowered(_, _, reason)) { reason } else { none }
 }
 
 // Returns none if the household has no award for that season.

@@ -37,6 +37,15 @@ pub fn earning(name: Str, amount: Amount, staff: TestClient) -> TestClient {
   owner
 }
 
+// Has someone apply again, and Cara accept their new last month with this amount.
+pub fn apply_again_with(name: Str, amount: Amount) {
+  owner = signed_in(name)
+  newer = owner.send(Server.households.newer_month()) else panic("no other month has ended")
+  owner.send(Server.households.apply_again(newer))
+  hand_in_latest(owner, [amount])
+  accept_waiting(signed_in("cara"), owner)
+}
+
 pub fn seen_offer(staff: TestClient, owner: TestClient) -> Seen<Offer> {
   case = staff.send(Server.results.for_review(application_of(owner).id))
   Seen.of(case.offer else panic("their result gives no help"))
@@ -173,8 +182,8 @@ pub fn seen_award(owner: TestClient) -> Seen<AwardShown> {
   })
 }
 
-pub fn lower_for(staff: TestClient, owner: TestClient, amount: Amount) {
-  staff.send(Server.awards.lower(seen_award(owner), amount, "Moved away"))
+pub fn lower_for(staff: TestClient, owner: TestClient, amount: Amount, reason: Str = "Moved away") {
+  staff.send(Server.awards.lower(seen_award(owner), amount, reason))
 }
 
 // Returns an applicant who has been granted $900.
@@ -547,6 +556,30 @@ test "a caseworker pays, voids and lowers, and the applicant sees the same" with
     office.click("Lower it")
     expect award_figures(office)[1..] == ["$400", "$400", "$0"]
   })
+}
+
+test "an award shows its latest lowering's reason, until it's granted again" with test_tabs {
+  play_winter(cara => {
+    (ann, bo) = (granted("ann", cara), granted("bo", cara))
+    tabs = [ann.open_tab("/household"), open_case(cara, ann), open_case(cara, bo)]
+    expect reasons_shown(tabs) == ["", "", ""]
+    lower_for(cara, ann, 400)
+    expect reasons_shown(tabs) == ["Lowered Moved away", "Lowered Moved away", ""]
+    lower_for(cara, ann, 300, reason: "Heat is in the rent")
+    pay_for(cara, ann, to_valley_oil(100))
+    void_for(cara, ann, 0)
+    expect reasons_shown(tabs) == ["Lowered Heat is in the rent", "Lowered Heat is in the rent", ""]
+
+    grant_to(cara, ann)
+    expect reasons_shown(tabs) == ["", "", ""]
+    tabs[0].click("History")
+    expect tabs[0].has_text(css(".history"), "from $400 to $300: “Heat is in the rent”")
+  })
+}
+
+fn reasons_shown(tabs: [BrowserTab]) -> List<Text> {
+  wait(3s)
+  tabs.map(tab => tab.texts(css(".award .lowering")).join("|"))
 }
 
 test "every payment can be reached, and a caseworker has no buttons on their own award"

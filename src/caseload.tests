@@ -2,9 +2,10 @@ import test_tabs { BrowserTab, css }
 import server/scenarios { TestClient, anonymous, wait }
 import ./account { signed_in }
 import ./awards {
-  earning, grant_to, granted, lower_for, pay_for, play_winter, to_valley_oil, void_for,
+  apply_again_with, earning, grant_to, granted, lower_for, pay_for, play_winter, to_valley_oil,
+  void_for,
 }
-import ./households { applicant, skip_days }
+import ./households { applicant, application_of, skip_days }
 import ./main { play }
 import ./months { hand_in_latest, hand_in_month }
 import ./office { helping, save_bands, set_example_bands }
@@ -136,6 +137,31 @@ test "the filters follow each result, and only To pay outlasts the application" 
     expect work_of(signed_in("cara")) == ["ann", "bo", "ann bo"]
     skip_days(1)
     expect work_of(signed_in("cara")) == ["", "", "ann bo"]
+  })
+}
+
+test "a lowered award stays out of To grant until it's granted again, in its own season only" {
+  play_winter(cara => {
+    (ann, _) = (granted("ann", cara), granted("bo", cara))
+    lower_for(cara, ann, 400)
+    expect work_of(cara)[0] == ""
+    save_bands(signed_in("admin"), helping(950))
+    expect work_of(cara)[0] == "bo"
+    grant_to(cara, ann)
+    save_bands(signed_in("admin"), helping(1000))
+    expect work_of(cara)[0] == "ann bo"
+
+    lower_for(cara, ann, 0)
+    add_season(terms_of("2027-05", "2027-09", 2000))
+    skip_days(31)  // to April 1
+    apply_again_with("ann", 700)
+    expect work_of(signed_in("cara"))[0] == "bo"
+    skip_days(30)  // to May 1
+    apply_again_with("ann", 700)
+    expect work_of(signed_in("cara"), season: 2)[0] == "ann"
+    grant_to(signed_in("cara"), signed_in("ann"))
+    expect application_of(signed_in("ann")).awards.map(it => it.lowered_for)
+      == [some("Moved away"), none]
   })
 }
 

@@ -339,7 +339,12 @@ type MoneyStep =
   | set_fund(Term, Sum)
 
 // Each payment is its cents, and whether it counts.
-data Given { cents: Int = 0, changes: Int = 0, payments: List<(Int, Bool)> = [] }
+data Given {
+  cents: Int = 0,
+  changes: Int = 0,
+  lowered_for: Text? = none,
+  payments: List<(Int, Bool)> = [],
+}
 
 fn Given.paid(self) -> Int {
   @payments.sum(((cents, counts)) => if counts { cents } else { 0 })
@@ -373,12 +378,14 @@ fn Office.take_step(edit self, who: Int, step: MoneyStep) -> Bool {
       if rise <= 0 or @awarded(term) + rise > @fund(term) { return false }
       edit given = @awards.get_or_insert((term.id, who), Given {})
       given.cents = help
+      given.lowered_for = none
       given.changes += 1
     }
     :lower(term, sum) => {
       edit given = @awards.get((term.id, who)) else return false
       if sum.cents >= given.cents or sum.cents < given.paid() { return false }
       given.cents = sum.cents
+      given.lowered_for = sum.name
       given.changes += 1
     }
     :pay(term, sum) => {
@@ -418,7 +425,7 @@ fn send_money_step(step: MoneyStep, office: Office, who: Int, id: Text, staff: T
       given = office.awards.get((term.id, who)) else Given {}
       amount = Usd.units(given.cents)
       shown = AwardShown { household_id: id, season_id: term.id, amount, revision: given.changes }
-      staff.send(Server.awards.lower(Seen.of(shown), Usd.units(sum.cents), "Why?"))
+      staff.send(Server.awards.lower(Seen.of(shown), Usd.units(sum.cents), sum.name))
     }
     :pay(term, sum) =>
       staff.send(Server.awards.pay(id, term.id, to_valley_oil(Usd.units(sum.cents))))
@@ -434,7 +441,7 @@ fn compare_money(office: Office, who: Int, owner: TestClient, staff: TestClient)
   for term in Term.all {
     given = office.awards.get((term.id, who))
     award = shown.awards.first_where(it => it.season.id == term.id)
-    expect award?.amount.units == given?.cents
+    expect award?.amount.units == given?.cents and award?.lowered_for == given?.lowered_for
     expect award?.payments.map(it => (it.payment.amount.units, it.voided_for is none))
       == given?.payments
 
@@ -446,7 +453,8 @@ fn compare_money(office: Office, who: Int, owner: TestClient, staff: TestClient)
 
     (help, cents, is_in_time) =
       ((home.help() else 0) * 100, given?.cents else 0, office.is_in_time(who, term))
-    expect listed.work.has(:to_grant) == (is_in_time and help > cents)
+    expect listed.work.has(:to_grant)
+      == (is_in_time and help > cents and given?.lowered_for is none)
     expect listed.work.has(:above_result)
       == (is_in_time and cents != 0 and (cents > help or home.best() is none))
     expect listed.work.has(:to_pay) == (cents > (given?.paid() else 0))

@@ -144,3 +144,17 @@ pub fn belongs_to(db: State, id: Str, season_id: Int) -> Bool {
     and household.last_month < season.terms.last
     and household.last_month.months_until(season.terms.first) <= 1
 }
+
+// The reason on an award's latest grant or lowering in the history, if that's a lowering.
+pub spec fn lowering_of(db: State, season_id: Int, id: Str) -> Remark? {
+  lowering_within(db, season_id, id, db.events.count_in(:under(id)))
+}
+
+spec fn lowering_within(db: State, season_id: Int, id: Str, lines: Int) -> Remark? {
+  if lines <= 0 or lines > Int.max_value() { return none }
+  match inside(db.events.row((id, lines)))?.what {
+    some(:changed_award(told, :lowered(_, _, reason))) if told == season_id => reason
+    some(:changed_award(told, :granted(_))) if told == season_id => none
+    else => lowering_within(db, season_id, id, lines - 1)
+  }
+}

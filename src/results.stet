@@ -3,7 +3,7 @@
 import time { YearMonth }
 import server/backend { Now, ServerZone, User }
 import ../share/assessment { Assessment, Months, assess, standings }
-import ../share/award { Award, award_for }
+import ../share/award { Award, Remark, award_for }
 import ../share/bands { Band }
 import ../share/basis { Basis, basis_of }
 import ../share/household { Details }
@@ -137,19 +137,33 @@ fn awards_of(db: State, user: User, id: Str, seasons: [Season]) -> List<Award> {
   claim if access.owns_rows(db, id) and id == user.id { succeeds }
   claim if succeeds { result == awards_as_saved(db, id, seasons) }
 
-  seasons.filter_map(season => as_shown(season, access.award(db, user, season.id, id)))
+  seasons.filter_map(season => {
+    saved = try access.award(db, user, season.id, id)
+    as_shown(season, saved, access.lowered_for(db, user, season.id, id))
+  })
 }
 
 pub spec fn awards_as_saved(db: State, id: Str, seasons: [Season]) -> [Award] {
-  seasons.filter_map(season => as_shown(season, inside(db.awards.row((season.id, id)))))
+  seasons.filter_map(season => {
+    as_shown(season, inside(db.awards.row((season.id, id))), state.lowering_of(db, season.id, id))
+  })
 }
 
-fn as_shown(season: Season, row: SavedAward?) -> Award? {
+fn as_shown(season: Season, row: SavedAward?, lowered_for: Remark?) -> Award? {
   claim (result is none) == (row is none)
   claim if result is some(shown) {
-    shown.season == season and shown.amount == row?.amount and shown.payments == row?.payments
+    shown.season == season
+      and shown.amount == row?.amount
+      and shown.payments == row?.payments
+      and shown.lowered_for == lowered_for
   }
 
   saved = try row
-  Award { season, amount: saved.amount, revision: saved.revision, payments: saved.payments }
+  Award {
+    season,
+    amount: saved.amount,
+    revision: saved.revision,
+    payments: saved.payments,
+    lowered_for,
+  }
 }

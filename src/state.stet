@@ -10,7 +10,7 @@ import server/members
 import server/private_rows { Private }
 import server/saved_state
 import server/store
-import ../share/award { AwardChange, Recorded, total_paid }
+import ../share/award { AwardChange, Recorded, Remark, total_paid }
 import ../share/bands { Band }
 import ../share/basis { Basis, basis_of }
 import ../share/happening { Happening }
@@ -69,6 +69,19 @@ pub data Evidence { report: Report? = none, documents: List<Document> = [] }
 
 pub data Event { at: Moment, user_id: Text, what: Happening, evidence: Evidence = Evidence {} }
 
+// Finds the grants and lowerings of one award, by its season and household, however long the
+// history is.
+pub data EventIndexes { amount_changes: store.Index<(Int, Text)> }
+
+pub EventIndexes is store.Indexes<(Text, Int), Private<Event>> {
+  fn add_keys(edit self, key: (Text, Int), stored: Private<Event>) {
+    what = stored.read_for_index(@amount_changes).what
+    if what is :changed_award(season_id, :granted(_) | :lowered(_, _, _)) {
+      @amount_changes.add((season_id, key.0))
+    }
+  }
+}
+
 pub data BandChange { at: Moment, user_id: Text, before: List<Band>, after: List<Band> }
 
 // `awarded` is what the season's awards add up to.
@@ -97,7 +110,9 @@ pub type State {
   pub households: store.Table<Text, Private<Household>> = store.Table(),
   pub entries: store.Table<(Text, YearMonth), Private<Entry>> = store.Table(),
   pub folders: store.Table<(Text, YearMonth), Private<Folder>> = store.Table(),
-  pub events: store.Table<(Text, Int), Private<Event>> = store.Table(),  // numbered from 1
+  // numbered from 1
+  pub events: store.Table<(Text, Int), Private<Event>, store.InMemory, EventIndexes> =
+    store.Table(),
   // by season and household
   pub awards: store.Table<(Int, Text), Private<SavedAward>> = store.Table(),
 }

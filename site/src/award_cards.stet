@@ -24,6 +24,9 @@ pub view AwardCards(household_id: Text, all: List<Award>, may_change: Bool = fal
         <div><dt>"Paid"</dt><dd>{dollars(award.paid())}</dd></div>
         <div><dt>"Left"</dt><dd>{dollars(award.left())}</dd></div>
       </dl>
+      if award.lowered_for is some(reason) {
+        <p class="lowering"><span class="badge warning">"Lowered"</span>" {reason}"</p>
+      }
       if award.payments.is_empty() {
         <p class="muted">"No payment has been recorded yet."</p>
       } else {
