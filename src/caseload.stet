@@ -1,4 +1,4 @@
-// The office's list of every household, on the screen and as a spreadsheet.
+// The office's list of every household, on the screen and as a spreadsheet, and its queue to grant.
 import csv
 import error
 import time { YearMonth }
@@ -7,6 +7,7 @@ import server/http
 import server/sheets
 import ../share/award { award_for, is_estimate }
 import ../share/bands { band_name }
+import ../share/queue { Plan, Turn, plan_for }
 import ../share/season { Budget }
 import ../share/summary { Summary }
 import ../share/timing { usual_season }
@@ -82,6 +83,32 @@ fn summarize(application: Application, season_id: Int?) -> Summary {
     awarded: award?.amount,
     paid: award?.paid(),
     work: Work.all.filter(work => is_needed(work, outcome, is_in_time, award)),
+  }
+}
+
+// Says what Grant all would do now.
+export query grant_plan(user: User, db: State, now: Now, zone: ServerZone, season_id: Int) -> Plan {
+  plan_in(db, user, month_at(now, zone), season_id)
+}
+
+pub fn plan_in(db: State, user: User, this_month: YearMonth, season_id: Int) -> Plan {
+  season = access.season(db, user, season_id)
+  ids = access.household_ids(db, user)
+  turns = ids.filter_map(id => turn_of(db, user, id, this_month, season_id))
+  plan_for(turns, season.terms.fund - season.awarded)
+}
+
+// Returns none if the household isn't under To grant.
+fn turn_of(db: State, user: User, id: Str, this_month: YearMonth, season_id: Int) -> Turn? {
+  application = results.application(db, user, id, this_month)
+  summary = summarize(application, season_id)
+  if not summary.work.has(:to_grant) { return none }
+  Turn {
+    id,
+    name: application.name,
+    applied_at: application.applied_at,
+    rise: (try summary.help) - (summary.awarded else 0),
+    is_own: not access.may_review(user, id),
   }
 }
 

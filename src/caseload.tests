@@ -199,3 +199,25 @@ test "the list starts on the latest season that has begun, and its download foll
     expect cara.send(Server.caseload.list(4)) fails e and e.kind is :not_found
   })
 }
+
+test "the queue to grant has each rise under To grant, in the order of the applications" {
+  play_winter(cara => {
+    (di, bo) = (earning("di", 1500, cara), granted("bo", cara))
+    _ = (earning("cy", 700, cara), earning("ed", 9000, cara), earning("ann", 2500, cara))
+    grant_to(cara, di)
+    lower_for(cara, bo, 400)
+    for back in 1..=2 { hand_in_month(di, back, 0) }
+    accept_waiting(cara, di)
+    add_season(next_winter)
+
+    plan = cara.send(Server.caseload.grant_plan(1))
+    expect plan.covered.map(it => (it.name, it.rise)) == [("di", 300)] and plan.left == 700
+    expect plan.uncovered.map(it => (it.name, it.rise)) == [("cy", 900), ("ann", 350)]
+    expect cara.send(Server.caseload.grant_plan(2))
+      == Plan { covered: [], uncovered: [], left: 5000 }
+    expect cara.send(Server.caseload.grant_plan(3)) fails e and e.kind is :not_found
+    for season in [1, 3] {
+      expect di.send(Server.caseload.grant_plan(season)) fails e and e.kind is :forbidden
+    }
+  })
+}

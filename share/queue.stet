@@ -1,0 +1,35 @@
+// The order in which Grant all takes the households under To grant, and where the fund stops it.
+import extra/text_order
+import ./money { Usd }
+
+pub type Rise = Usd where 0 < it <= 1_000_000
+
+// `rise` is what granting the household takes from the fund. `is_own` marks the household of the
+// caseworker who is granting.
+pub data Turn { key id: Text, name: Text, applied_at: Moment, rise: Rise, is_own: Bool = false }
+
+// The fund reaches those who are `covered`, and then has `left`, which is too little for the first
+// who is `uncovered`.
+pub data Plan { covered: List<Turn>, uncovered: List<Turn>, left: Usd }
+
+// Nobody grants their own household. It still counts as covered, so that those who applied later
+// don't take its money before another caseworker comes to it.
+pub fn Plan.grants(self) -> List<Turn> { @covered.filter(it => not it.is_own) }
+
+pub fn Plan.total(self) -> Usd { @grants().sum(it => it.rise) }
+
+pub fn Plan.not_granted(self) -> List<Turn> { @covered.filter(it => it.is_own) + @uncovered }
+
+pub fn plan_for(turns: [Turn], available: Usd) -> Plan {
+  queue = turns.sorted_by(it => (it.applied_at, text_order.sort_key(it.name)))
+  var left = available
+  for count, turn in queue {
+    if turn.rise > left {
+      return Plan { covered: queue[..count], uncovered: queue[count..], left }
+    }
+
+    left -= turn.rise
+  }
+
+  Plan { covered: queue, uncovered: [], left }
+}
