@@ -20,6 +20,13 @@ pub fn Plan.total(self) -> Usd { @grants().sum(it => it.rise) }
 
 pub fn Plan.not_granted(self) -> List<Turn> { @covered.filter(it => it.is_own) + @uncovered }
 
+// What a caseworker agrees to: each household to grant, by its id, with its rise.
+pub data Batch { season_id: Int, rises: List<(Text, Rise)> }
+
+pub fn Plan.batch(self, season_id: Int) -> Batch {
+  Batch { season_id, rises: @grants().map(it => (it.id, it.rise)) }
+}
+
 pub fn plan_for(turns: [Turn], available: Usd) -> Plan {
   queue = turns.sorted_by(it => (it.applied_at, text_order.sort_key(it.name)))
   var left = available

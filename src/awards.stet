@@ -7,7 +7,9 @@ import ../share/assessment { Months, standings }
 import ../share/award { AwardChange, Payment, Recorded, Remark, total_paid }
 import ../share/basis { Basis }
 import ../share/money { Amount, in_dollars }
+import ../share/queue { Batch, Plan }
 import ./access
+import ./caseload
 import ./history
 import ./households { month_at }
 import ./months
@@ -42,6 +44,33 @@ export mutation grant(
   (season_id, basis) = check_offer(db, user, month_at(tx.now, zone), seen)
   raise(user, edit db, tx, id, season_id, basis)
   review_mail.notify(edit tx, id)
+}
+
+// Grants the households under To grant as far as the fund goes, and returns the plan that it
+// carried out.
+export mutation grant_all(
+  user: User,
+  edit db: State,
+  edit tx: Tx,
+  zone: ServerZone,
+  seen: Seen<Batch>,
+) -> Plan {
+  (season_id, this_month) = (seen.value.season_id, month_at(tx.now, zone))
+  plan = caseload.plan_in(db, user, this_month, season_id)
+  seen.check_unchanged(
+    plan.batch(season_id),
+    message: "The households to grant have changed since you were asked, so none was granted. Press Grant all again.",
+  )
+
+  before = copy db
+  for turn in plan.grants() {
+    offer = results.offer_for(results.application(before, user, turn.id, this_month), before.bands)
+      else panic("a household under To grant has a result that gives help")
+    raise(user, edit db, tx, turn.id, season_id, offer.basis)
+    review_mail.notify(edit tx, turn.id)
+  }
+
+  plan
 }
 
 fn raise(user: User, edit db: State, tx: Tx, id: Str, season_id: Int, basis: Basis) {

@@ -298,6 +298,100 @@ test "nobody grants, lowers, pays or voids for their own household, and an appli
   })
 }
 
+// ## Grant all
+
+// Returns applicants who applied a minute apart, each with that amount accepted.
+pub fn queued(amounts: [(Text, Amount)], staff: TestClient) -> List<TestClient> {
+  amounts.map(((name, amount)) => {
+    wait(1m)
+    earning(name, amount, staff)
+  })
+}
+
+pub fn seen_batch(staff: TestClient) -> Seen<Batch> {
+  Seen.of(staff.send(Server.caseload.grant_plan(1)).batch(1))
+}
+
+// Returns the names of those who were granted, and then of those who weren't.
+fn grant_all_by(staff: TestClient) -> List<Text> {
+  plan = staff.send(Server.awards.grant_all(seen_batch(staff)))
+  [plan.grants(), plan.not_granted()].map(turns => turns.map(it => it.name).join(" "))
+}
+
+pub fn each_award(owners: [TestClient]) -> List<Amount?> {
+  owners.map(owner => application_of(owner).awards.first()?.amount)
+}
+
+test "Grant all goes by the present application, and Grant on a case needn't" {
+  play_winter(cara => {
+    change_season(Terms { ..winter, fund: 1000 })
+    _ = queued([("ann", 700), ("bo", 700)], cara)
+    skip_days(31)  // to April 1
+    apply_again_with("ann", 700)
+    staff = signed_in("cara")
+    expect grant_all_by(staff) == ["bo", "ann"]
+    expect each_award([signed_in("ann"), signed_in("bo")]) == [none, some(900)]
+
+    change_season(Terms { ..winter, fund: 1250 })
+    di = earning("di", 2500, staff)
+    expect grant_all_by(staff) == ["", "ann di"]
+    grant_to(staff, di)
+    expect left_to_award(staff) == 0
+  })
+}
+
+test "Grant all keeps a caseworker's own household in its place, for another to grant" {
+  play_winter(cara => {
+    admin = signed_in("admin")
+    cara.send(Server.households.apply(Details { address: "9 Oak Street", size: 2 }))
+    hand_in_latest(cara, [700])
+    accept_waiting(admin, cara)
+    owners = [cara] + queued([("ann", 700), ("bo", 700)], cara)
+    admins = seen_batch(admin)
+    expect cara.send(Server.awards.grant_all(admins)) fails e and e.code == "changed_elsewhere"
+    expect owners[1].send(Server.awards.grant_all(admins)) fails e and e.kind is :forbidden
+
+    expect grant_all_by(cara) == ["ann", "cara bo"]
+    expect each_award(owners) == [none, some(900), none]
+    expect grant_all_by(admin) == ["cara", "bo"]
+    expect each_award(owners) == [some(900), some(900), none]
+  })
+}
+
+type Upset = new_help | returned | granted_on_its_case | lowered | newcomer | smaller_fund | expired
+
+test "Grant all grants nobody if what it would grant has changed since it asked" {
+  upset = each(Upset.all)
+  play_winter(cara => {
+    owners = queued([("ann", 700), ("bo", 1500)], cara)
+    seen = seen_batch(cara)
+    match upset {
+      :new_help => save_bands(signed_in("admin"), helping(950))
+      :returned => cara.send(Server.reviews.send_back(seen_month(owners[0]), "Is that all?"))
+      :granted_on_its_case | :lowered => grant_to(cara, owners[0])
+      :newcomer => _ = earning("di", 2500, cara)
+      :smaller_fund => change_season(Terms { ..winter, fund: 1499.99 })
+      :expired => skip_days(92)  // to June 1
+    }
+
+    if upset is :lowered { lower_for(cara, owners[0], 0) }
+    staff = signed_in("cara")
+    left = left_to_award(staff)
+    expect staff.send(Server.awards.grant_all(seen)) fails e and e.code == "changed_elsewhere"
+    expect left_to_award(staff) == left and amounts_awarded(signed_in("bo")) == []
+  })
+}
+
+test "Grant all isn't stopped by a change that only leaves one more household waiting" {
+  play_winter(cara => {
+    owners = queued([("ann", 700), ("bo", 1500)], cara)
+    seen = seen_batch(cara)
+    di = earning("di", 700, cara)
+    expect cara.send(Server.awards.grant_all(seen)).uncovered.map(it => it.name) == ["di"]
+    expect each_award(owners + [di]) == [some(900), some(600), none]
+  })
+}
+
 // ## People acting at once, and crashes
 
 test "of two grants that the fund can't both cover just one is saved, and so of two payments" {

@@ -8,6 +8,7 @@ import ../share/award { Payment, Remark }
 import ../share/household { Details }
 import ../share/money { Amount }
 import ../share/month { Reason, Report }
+import ../share/queue { Batch }
 import ../share/season { Season, Terms }
 import ./access
 import ./awards { AwardShown }
@@ -152,6 +153,21 @@ pub fn the_list_is_alike(
 
   first = outcome(() => caseload.list(user, one, now, zone, season))
   second = outcome(() => caseload.list(user, other, now, zone, season))
+  proof_only(if look_alike(user, one, other) { identical(first, second) })
+}
+
+pub fn the_queue_is_alike(
+  user: User,
+  one: State,
+  other: State,
+  now: Now,
+  zone: ServerZone,
+  season_id: Int,
+) -> ProofOnly<Bool> fails nothing {
+  claim result
+
+  first = outcome(() => caseload.grant_plan(user, one, now, zone, season_id))
+  second = outcome(() => caseload.grant_plan(user, other, now, zone, season_id))
   proof_only(if look_alike(user, one, other) { identical(first, second) })
 }
 
@@ -419,6 +435,23 @@ pub fn granting_is_alike(
     edit one,
     edit other,
     (db, tx) => awards.grant(user, edit db, edit tx, zone, seen),
+  )
+}
+
+pub fn granting_all_is_alike(
+  user: User,
+  edit one: World,
+  edit other: World,
+  zone: ServerZone,
+  seen: Seen<Batch>,
+) -> ProofOnly<Bool> fails nothing {
+  claim result
+
+  is_change_alike(
+    user,
+    edit one,
+    edit other,
+    (db, tx) => awards.grant_all(user, edit db, edit tx, zone, seen),
   )
 }
 
