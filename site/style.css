@@ -33,6 +33,8 @@ bdi > .attachment { margin: 0; vertical-align: top }
 hgroup, .history, .alert { min-width: 0; overflow-wrap: anywhere }
 .form-dialog .alert, .attachments ul { margin: 0 }
 .form-dialog { width: 32rem }
+.grant-answer { width: 40rem; overflow-wrap: anywhere }
+.grant-answer h2 { outline: none }
 
 /* Room for the staff's five links, and for the list's ten columns. */
 @media (min-width: 48rem) and (max-width: 72rem) {

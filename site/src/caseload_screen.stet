@@ -8,6 +8,7 @@ import ../../share/work { Work }
 import ../../src/caseload
 import ../../src/office
 import ../../src/seasons
+import ./grant_all { GrantAll }
 import ./layout { Shell }
 import ./words { dollars, month_count, season_name, short_month_name }
 
@@ -40,7 +41,7 @@ view CaseloadScreen(edit season: Int? = none, edit work: Work? = none) at "/case
   <Totals households={@caseload.households} budget={@caseload.budget}/>
   <HouseholdsTable
     households={@caseload.households}
-    has_season={@caseload.budget is not none}
+    season_id={@caseload.budget?.id}
     work={edit @work}
   />
 }
@@ -76,9 +77,10 @@ view Totals(households: List<Summary>, budget: Budget?) {
   }
 }
 
-view HouseholdsTable(households: List<Summary>, has_season: Bool, edit work: Work?) {
+view HouseholdsTable(households: List<Summary>, season_id: Int?, edit work: Work?) {
+  live has_season = season_id is not none
   live rows = households.filter(it => @work is not some(wanted) or it.work.has(wanted))
-  live table = data_table.table(@rows, it => it.id, columns(has_season))
+  live table = data_table.table(@rows, it => it.id, columns(@has_season))
   live empty = if households.is_empty() {
     "Nobody has applied yet."
   } else {
@@ -88,12 +90,12 @@ view HouseholdsTable(households: List<Summary>, has_season: Bool, edit work: Wor
   <DataTable
     table={@table}
     label="Households"
-    class.with-awards={has_season}
+    class.with-awards={@has_season}
     empty={@empty}
     cell={Cell}
   >
     view filters() {
-      if has_season {
+      if @has_season {
         <div class="segmented" role="group" aria-label="Work">
           <button aria-pressed={@work is none} on.click={@work = none}>"All"</button>
           for kind in Work.all {
@@ -102,6 +104,11 @@ view HouseholdsTable(households: List<Summary>, has_season: Bool, edit work: Wor
             </button>
           }
         </div>
+      }
+    }
+    view buttons() {
+      if season_id is some(id) {
+        <GrantAll season_id={id} is_offered={@work == :to_grant and not @rows.is_empty()}/>
       }
     }
   </DataTable>
