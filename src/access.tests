@@ -6,7 +6,9 @@ import ../share/bands { example_bands }
 import ../share/household { Details }
 import ../share/season { Terms }
 import ./account { joined, signed_in }
-import ./awards { AwardShown, earning, grant_to, pay_for, seen_award, seen_offer, to_valley_oil }
+import ./awards {
+  AwardShown, earning, grant_to, pay_for, seen_award, seen_batch, seen_offer, to_valley_oil,
+}
 import ./documents { attach_named, attach_stub }
 import ./households { applicant, application_of, apply_early }
 import ./main { play }
@@ -17,6 +19,7 @@ import ./reviews { AllWaiting, Review, accept_waiting, caseworker, seen_month }
 import ./seasons { add_season, change_season, winter }
 import ./history
 import ./results
+import ./caseload
 
 // This fails if a user can see or change what's another's, or use what's only for staff. It finds
 // each export by itself.
@@ -138,7 +141,7 @@ test "an applicant can't tell anything about the fund, or another's award" with 
 
     grant_to(cara, bo)
     (hers, his) = (seen_offer(cara, ann), seen_award(bo))
-    id = hers.value.household_id
+    (id, batch) = (hers.value.household_id, seen_batch(cara))
     _ = worlds.secretly(owner: ann, outsiders: [bo, anonymous()], () => {
       cara.send(Server.awards.grant(hers))
       pay_for(cara, ann, to_valley_oil(123))
@@ -147,6 +150,8 @@ test "an applicant can't tell anything about the fund, or another's award" with 
     })
 
     _ = bo.post_call(Server.awards.grant(hers))
+    _ = bo.post_call(Server.awards.grant_all(batch))
+    _ = bo.post_call(Server.caseload.grant_plan(1))
     _ = bo.post_call(Server.awards.lower(his, 1, "No"))
     _ = bo.post_call(Server.awards.pay(id, 1, to_valley_oil(800)))
     _ = bo.post_call(Server.awards.void(id, 1, 0, "No"))

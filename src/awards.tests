@@ -481,6 +481,59 @@ test "a grant and a payment are each saved whole and once, even if the server cr
   })
 }
 
+type Rival = another_grant_all | later_case | lowering | cut_to_the_fund
+
+test "of Grant all and a change to its queue at once, neither overdraws the fund or undoes the other" {
+  set_time_limit(5m)
+  rival = each(Rival.all)
+  play_winter(cara => {
+    (admin, owners) = (signed_in("admin"), queued([("ann", 1500), ("bo", 700), ("di", 700)], cara))
+    grant_to(cara, owners[0])
+    for back in 1..=2 { hand_in_month(owners[0], back, 0) }
+    accept_waiting(cara, owners[0])
+    (batch, offer, award) = (seen_batch(cara), seen_offer(cara, owners[2]), seen_award(owners[0]))
+    cut = Edit.of(winter, Terms { ..winter, fund: 1799 })
+    simulate(only: [], () => {
+      is_saved = tasks.map_index(2, i => {
+        reply = match (i, rival) {
+          (0, _) => cara.post_call(Server.awards.grant_all(batch))
+          (_, :another_grant_all) => admin.post_call(Server.awards.grant_all(batch))
+          (_, :later_case) => admin.post_call(Server.awards.grant(offer))
+          (_, :lowering) => admin.post_call(Server.awards.lower(award, 400, "Moved away"))
+          (_, :cut_to_the_fund) => admin.post_call(Server.seasons.update(1, cut))
+        }
+
+        reply.status() == 200
+      })
+
+      expect is_saved[0] != is_saved[1]
+      expected: (List<Amount?>, Usd) = match (is_saved[0], rival) {
+        (true, _) | (_, :another_grant_all) => ([900, 900, none], 200)
+        (_, :later_case) => ([600, none, 900], 500)
+        (_, :lowering) => ([400, none, none], 1600)
+        (_, :cut_to_the_fund) => ([600, none, none], 1199)
+      }
+
+      expect (each_award(owners), left_to_award(cara)) == expected
+    })
+  })
+}
+
+test "Grant all is saved whole and once, even if the server crashes" {
+  set_time_limit(5m)
+  play_winter(cara => {
+    owners = queued([("ann", 700), ("bo", 1500), ("di", 700)], cara)
+    (granter, seen) = (cara.with_header("idempotency-key", "grant all"), seen_batch(cara))
+    _ = simulate(() => granter.post_call(Server.awards.grant_all(seen)))
+    expect (each_award(owners), left_to_award(cara)) is ([none, none, none], 2000)
+      | ([some(900), some(600), none], 500)
+
+    expect granter.send(Server.awards.grant_all(seen)).total() == 1500
+    expect each_award(owners) == [some(900), some(600), none] and left_to_award(cara) == 500
+    expect owners.map(owner => line_count(owner)) == [4, 4, 3]
+  })
+}
+
 // ## Through the page
 
 fn verdict(tab: BrowserTab) -> List<Text> { tab.texts(css(".verdict :is(.eyebrow, h2, .granted)")) }

@@ -333,6 +333,7 @@ type MoneyStep =
   | lose_result
   | apply_next_month
   | grant
+  | grant_all(Term)
   | lower(Term, Sum)
   | pay(Term, Sum)
   | void(Term, Back)
@@ -350,9 +351,11 @@ fn Given.paid(self) -> Int {
   @payments.sum(((cents, counts)) => if counts { cents } else { 0 })
 }
 
-// An award's key is its season's id and the household's place in `homes`.
+// An award's key is its season's id and the household's place in `homes`. `applied` has those
+// places in the order of the present applications.
 data Office {
   homes: List<Home> = [Home {}, Home {}],
+  applied: List<Int> = [0, 1],
   this_month: Int = Term.march.month,
   funds: Map<Int, Int> = Map.of(Term.all, term => (term.id, 150_000)),
   awards: Map<(Int, Int), Given> = Map(),
@@ -368,6 +371,13 @@ fn Office.is_in_time(self, who: Int, term: Term) -> Bool {
   @homes[who].last + 1 == term.month and @this_month <= term.month + 1
 }
 
+fn Office.is_to_grant(self, who: Int, term: Term) -> Bool {
+  given = @awards.get((term.id, who)) else Given {}
+  @is_in_time(who, term)
+    and given.lowered_for is none
+    and (@homes[who].help() else 0) * 100 > given.cents
+}
+
 // Takes a step that's about money, or returns false if it should be refused.
 fn Office.take_step(edit self, who: Int, step: MoneyStep) -> Bool {
   match step {
@@ -380,6 +390,13 @@ fn Office.take_step(edit self, who: Int, step: MoneyStep) -> Bool {
       given.cents = help
       given.lowered_for = none
       given.changes += 1
+    }
+    :grant_all(term) => {
+      for next in copy @applied {
+        if @is_to_grant(next, term) and not @take_step(next, :grant) { break }
+      }
+
+      return true
     }
     :lower(term, sum) => {
       edit given = @awards.get((term.id, who)) else return false
@@ -421,6 +438,10 @@ fn send_money_step(step: MoneyStep, office: Office, who: Int, id: Text, staff: T
       offer = staff.send(Server.results.for_review(id)).offer else fail calls.invalid("No button.")
       staff.send(Server.awards.grant(Seen.of(offer)))
     }
+    :grant_all(term) => {
+      plan = staff.send(Server.caseload.grant_plan(term.id))
+      expect staff.send(Server.awards.grant_all(Seen.of(plan.batch(term.id)))) == plan
+    }
     :lower(term, sum) => {
       given = office.awards.get((term.id, who)) else Given {}
       amount = Usd.units(given.cents)
@@ -453,8 +474,7 @@ fn compare_money(office: Office, who: Int, owner: TestClient, staff: TestClient)
 
     (help, cents, is_in_time) =
       ((home.help() else 0) * 100, given?.cents else 0, office.is_in_time(who, term))
-    expect listed.work.has(:to_grant)
-      == (is_in_time and help > cents and given?.lowered_for is none)
+    expect listed.work.has(:to_grant) == office.is_to_grant(who, term)
     expect listed.work.has(:above_result)
       == (is_in_time and cents != 0 and (cents > help or home.best() is none))
     expect listed.work.has(:to_pay) == (cents > (given?.paid() else 0))
@@ -487,6 +507,7 @@ fn play_money_steps(steps: [(Bool, MoneyStep)]) {
       }
 
       (who, newest) = (if is_bo { 1 } else { 0 }, office.this_month - 1)
+      if step is :apply_next_month { office.applied = [1 - who, who] }
       for plain in household_steps(step) {
         if office.homes[who].take_step(plain, newest) {
           send(plain, office.homes[who], owners[who], staff, newest)
@@ -503,8 +524,10 @@ fn play_money_steps(steps: [(Bool, MoneyStep)]) {
         }
       }
 
-      compare(office.homes[who], owners[who], staff)
-      for i, owner in owners { compare_money(office, i, owner, staff) }
+      for i, owner in owners {
+        if i == who or step is :grant_all(_) { compare(office.homes[i], owner, staff) }
+        compare_money(office, i, owner, staff)
+      }
     }
   })
 }
@@ -529,4 +552,25 @@ test "two seasons agree with the model, to their expiry" with scenarios {
     :earn(:low), :grant,
   ]
   play_money_steps(year.flat_map(step => [(false, step), (true, step)]))
+}
+
+// These keep the two households competing for one fund.
+table QueueStep | step: MoneyStep {
+  earn_little   | :earn(:low)
+  earn_more     | :earn(:middle)
+  grant         | :grant
+  grant_all     | :grant_all(:march)
+  lower         | :lower(:march, :third)
+  small_fund    | :set_fund(:march, :most)
+  large_fund    | :set_fund(:march, :plenty)
+}
+
+type QueueSteps = List<(Bool, QueueStep)> where it.size <= 8
+
+test "Grant all agrees with the model" (steps: QueueSteps) with scenarios {
+  set_time_limit(5m)
+  first: List<(Bool, MoneyStep)> = [(false, :earn(:low)), (true, :earn(:middle))]
+  play_money_steps(
+    first + steps.map(((is_bo, it)) => (is_bo, it.step)) + [(false, MoneyStep.grant_all(:march))]
+  )
 }
