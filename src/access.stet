@@ -6,6 +6,7 @@ import server/backend { Tx, User }
 import server/private_rows { Private }
 import server/store
 import ../share/award { Remark }
+import ../share/money { Amount }
 import ../share/season { Season }
 import ./roles { Role }
 import ./state {
@@ -299,12 +300,13 @@ pub fn award(db: State, user: User, season_id: Int, id: Str) -> SavedAward? {
   copy saved
 }
 
-// Returns why an award was last lowered, unless it has been granted since. Only the history says
-// that, so it's also known of the lowerings that an earlier release saved.
-pub fn lowered_for(db: State, user: User, season_id: Int, id: Str) -> Remark? {
-  (_, latest) = try db.events.all_with_key(it => it.amount_changes, (season_id, id)).keys().last()
-  line = try event(db, user, id, latest)
-  if line.what is :changed_award(_, :lowered(_, _, reason)) { reason } else { none }
+// Returns why an award was last lowered, if its `amount` is still what that left. Only a grant can
+// have changed it since. This comes from the history, so it's known of an earlier release's too.
+pub fn lowered_for(db: State, user: User, season_id: Int, id: Str, amount: Amount) -> Remark? {
+  lines = db.events.all_with_key(it => it.lowerings, (season_id, id)).keys()
+  latest = try event(db, user, id, try lines.map(key => key.1).max())
+  :changed_award(_, :lowered(_, left, reason)) = latest.what else panic("only those are indexed")
+  if left == amount { reason } else { none }
 }
 
 // Returns none if the household has no award for that season.

@@ -145,16 +145,21 @@ pub fn belongs_to(db: State, id: Str, season_id: Int) -> Bool {
     and household.last_month.months_until(season.terms.first) <= 1
 }
 
-// The reason on an award's latest grant or lowering in the history, if that's a lowering.
+// The reason for an award's latest lowering, if the award is still what that left.
 pub spec fn lowering_of(db: State, season_id: Int, id: Str) -> Remark? {
-  lowering_within(db, season_id, id, db.events.count_in(:under(id)))
+  number = try latest_lowering(db, season_id, id)
+  line = try inside(db.events.row((id, number)))
+  :changed_award(_, :lowered(_, left, reason)) = line.what else return none
+  if inside(db.awards.row((season_id, id)))?.amount == left { reason } else { none }
 }
 
-spec fn lowering_within(db: State, season_id: Int, id: Str, lines: Int) -> Remark? {
-  if lines <= 0 or lines > Int.max_value() { return none }
-  match inside(db.events.row((id, lines)))?.what {
-    some(:changed_award(told, :lowered(_, _, reason))) if told == season_id => reason
-    some(:changed_award(told, :granted(_))) if told == season_id => none
-    else => lowering_within(db, season_id, id, lines - 1)
-  }
+// The number of its line in the household's history.
+pub spec fn latest_lowering(db: State, season_id: Int, id: Str) -> Int? {
+  keys = db.events.entries().map(((key, _)) => key)
+  keys.filter(key => key.0 == id and lowers(db, season_id, id, key.1)).map(key => key.1).max()
+}
+
+pub spec fn lowers(db: State, season_id: Int, id: Str, number: Int) -> Bool {
+  inside(db.events.row((id, number)))?.what is some(:changed_award(told, :lowered(_, _, _)))
+    and told == season_id
 }

@@ -139,7 +139,7 @@ fn awards_of(db: State, user: User, id: Str, seasons: [Season]) -> List<Award> {
 
   seasons.filter_map(season => {
     saved = try access.award(db, user, season.id, id)
-    as_shown(season, saved, access.lowered_for(db, user, season.id, id))
+    as_shown(season, saved, access.lowered_for(db, user, season.id, id, saved.amount))
   })
 }
 

@@ -69,15 +69,13 @@ pub data Evidence { report: Report? = none, documents: List<Document> = [] }
 
 pub data Event { at: Moment, user_id: Text, what: Happening, evidence: Evidence = Evidence {} }
 
-// Finds the grants and lowerings of one award, by its season and household, however long the
-// history is.
-pub data EventIndexes { amount_changes: store.Index<(Int, Text)> }
+// Finds an award's lowerings, by its season and household, however long the history is.
+pub data EventIndexes { lowerings: store.Index<(Int, Text)> }
 
 pub EventIndexes is store.Indexes<(Text, Int), Private<Event>> {
   fn add_keys(edit self, key: (Text, Int), stored: Private<Event>) {
-    what = stored.read_for_index(@amount_changes).what
-    if what is :changed_award(season_id, :granted(_) | :lowered(_, _, _)) {
-      @amount_changes.add((season_id, key.0))
+    if stored.read_for_index(@lowerings).what is :changed_award(season_id, :lowered(_, _, _)) {
+      @lowerings.add((season_id, key.0))
     }
   }
 }
