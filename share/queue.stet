@@ -28,9 +28,15 @@ pub fn Plan.batch(self, season_id: Int) -> Batch {
 }
 
 pub fn plan_for(turns: [Turn], available: Usd) -> Plan {
+  claim is_permutation(result.covered + result.uncovered, turns)
+  claim is_fair(result, available)
+
   queue = turns.sorted_by(it => (it.applied_at, text_order.sort_key(it.name)))
   var left = available
   for count, turn in queue {
+    invariant left.units == available.units - queue[..count].sum(it => it.rise.units)
+    invariant count == 0 or left >= 0
+
     if turn.rise > left {
       return Plan { covered: queue[..count], uncovered: queue[count..], left }
     }
@@ -39,4 +45,22 @@ pub fn plan_for(turns: [Turn], available: Usd) -> Plan {
   }
 
   Plan { covered: queue, uncovered: [], left }
+}
+
+// Whether it keeps to the order, spends no more than there is, and stops only where it has to.
+pub spec fn is_fair(plan: Plan, available: Usd) -> Bool {
+  (every ahead in plan.covered {
+    every behind in plan.uncovered { not comes_before(behind, ahead) }
+  })
+    and plan.left.units == available.units - plan.covered.sum(it => it.rise.units)
+    and (plan.covered.is_empty() or plan.left >= 0)
+    and if plan.uncovered.first() is some(stop) {
+      stop.rise > plan.left and every behind in plan.uncovered { not comes_before(behind, stop) }
+    }
+}
+
+spec fn comes_before(one: Turn, other: Turn) -> Bool {
+  one.applied_at < other.applied_at
+    or (one.applied_at == other.applied_at
+      and text_order.sort_key(one.name) < text_order.sort_key(other.name))
 }

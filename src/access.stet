@@ -303,10 +303,25 @@ pub fn award(db: State, user: User, season_id: Int, id: Str) -> SavedAward? {
 // Returns why an award was last lowered, if its `amount` is still what that left. Only a grant can
 // have changed it since. This comes from the history, so it's known of an earlier release's too.
 pub fn lowered_for(db: State, user: User, season_id: Int, id: Str, amount: Amount) -> Remark? {
+  claim if owns_rows(db, id) and id == user.id { succeeds }
+  claim if succeeds and state.inside(db.awards.row((season_id, id)))?.amount == amount {
+    result == state.lowering_of(db, season_id, id)
+  }
+
   lines = db.events.all_with_key(it => it.lowerings, (season_id, id)).keys()
-  latest = try event(db, user, id, try lines.map(key => key.1).max())
-  :changed_award(_, :lowered(_, left, reason)) = latest.what else panic("only those are indexed")
-  if left == amount { reason } else { none }
+  prove every key in lines { key.0 == id and state.lowers(db, season_id, id, key.1) }
+  prove every number: Int {
+    if state.lowers(db, season_id, id, number) { lines.has((id, number)) }
+  }
+
+  newest = lines.map(key => key.1).max()
+  prove newest == state.latest_lowering(db, season_id, id)
+  latest = try event(db, user, id, try newest)
+  if latest.what is :changed_award(_, :lowered(_, left, reason)) and left == amount {
+    reason
+  } else {
+    none
+  }
 }
 
 // Returns none if the household has no award for that season.

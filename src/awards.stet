@@ -1,9 +1,10 @@
 // A caseworker grants a household its help for a season, lowers it, and records its payments.
+part granted
+
 import calls { Seen }
 import time { YearMonth }
 import server/backend { ServerZone, Tx, User }
 import server/private_rows { Private }
-import ../share/assessment { Months, standings }
 import ../share/award { AwardChange, Payment, Recorded, Remark, total_paid }
 import ../share/basis { Basis }
 import ../share/money { Amount, in_dollars }
@@ -12,7 +13,6 @@ import ./access
 import ./caseload
 import ./history
 import ./households { month_at }
-import ./months
 import ./results { Offer }
 import ./review_mail
 import ./roles { Role }
@@ -55,6 +55,32 @@ export mutation grant_all(
   zone: ServerZone,
   seen: Seen<Batch>,
 ) -> Plan {
+  spec chosen = seen.value.season_id
+  claim if succeeds {
+    seen.value.rises == result.grants().map(turn => (turn.id, turn.rise))
+  }
+
+  claim if succeeds {
+    caseload.is_plan_of(result, old db, user, chosen, month_at(tx.now, zone))
+  }
+
+  claim if succeeds {
+    are_granted(old db, db, tx, chosen, result.grants().map(turn => turn.id))
+  }
+
+  claim if succeeds { undoes_no_lowering(old db, db) }
+  claim if succeeds {
+    passes_nobody_over(old db, db, user, chosen, month_at(tx.now, zone))
+  }
+
+  // The proofs of the rules know only what's claimed here.
+  claim if succeeds { only_spends(old db, db) and state.totals_add_up(old db, db) }
+  claim if succeeds {
+    every turn in result.grants() {
+      tx.role >= Role.caseworker.rank() and state.belongs_to(old db, turn.id, chosen)
+    }
+  }
+
   (season_id, this_month) = (seen.value.season_id, month_at(tx.now, zone))
   plan = caseload.plan_in(db, user, this_month, season_id)
   seen.check_unchanged(
@@ -62,21 +88,68 @@ export mutation grant_all(
     message: "The households to grant have changed since you were asked, so none was granted. Press Grant all again.",
   )
 
-  before = copy db
-  for turn in plan.grants() {
-    offer = results.offer_for(results.application(before, user, turn.id, this_month), before.bands)
-      else panic("a household under To grant has a result that gives help")
-    raise(user, edit db, tx, turn.id, season_id, offer.basis)
-    review_mail.notify(edit tx, turn.id)
-  }
-
+  ids = plan.grants().map(turn => turn.id)
+  spec before = db
+  raise_each(user, edit db, tx, this_month, season_id, ids)
+  proof the_plan_does_no_harm(before, db, user, tx, plan, season_id, this_month)
+  for id in ids { review_mail.notify(edit tx, id) }
   plan
 }
 
+fn raise_each(
+  user: User,
+  edit db: State,
+  tx: Tx,
+  this_month: YearMonth,
+  season_id: Int,
+  ids: [Text],
+) {
+  claim if succeeds { are_granted(old db, db, tx, season_id, ids) }
+  claim if succeeds { only_spends(old db, db) and state.totals_add_up(old db, db) }
+  claim if succeeds { ids.is_empty() or tx.role >= Role.caseworker.rank() }
+
+  before = copy db
+  for done, id in ids {
+    invariant are_granted(before, db, tx, season_id, ids[..done])
+    invariant only_spends(before, db) and state.totals_follow(before, db)
+    invariant done == 0 or tx.role >= Role.caseworker.rank()
+
+    raise(user, edit db, tx, id, season_id, basis_for(before, user, id, this_month))
+  }
+}
+
+fn basis_for(db: State, user: User, id: Str, this_month: YearMonth) -> Basis {
+  claim if succeeds { result == state.basis_as_saved(db, id) }
+
+  application = results.application(db, user, id, this_month)
+  proof results.the_months_are_the_saved_ones(db, id, application.months)
+  results.offer_for(application, db.bands)?.basis
+    else panic("a household under To grant has a result that gives help")
+}
+
 fn raise(user: User, edit db: State, tx: Tx, id: Str, season_id: Int, basis: Basis) {
-  claim if succeeds { state.totals_add_up(old db, db) }
+  claim if succeeds { state.totals_follow(old db, db) }
+
   claim if succeeds {
     state.has_happened(old db, db, id, :changed_award(season_id, :granted(basis)))
+  }
+
+  claim if succeeds {
+    tx.role >= Role.caseworker.rank()
+      and tx.user_id != id
+      and only_spends(old db, db)
+      and db.awards.differs_only_at(old db.awards, (season_id, id))
+      and db.awards.row((season_id, id))?.owner == id
+      and inside(db.awards.row((season_id, id)))?.season_id == season_id
+      and history.has_added(old db, db, tx, id, [
+        (:changed_award(season_id, :granted(basis)), state.Evidence {}),
+      ])
+  }
+
+  claim if succeeds {
+    every other: Text {
+      other == id or db.events.count_in(:under(other)) == (old db).events.count_in(:under(other))
+    }
   }
 
   was = access.award_to_change(db, user, tx, season_id, id) else SavedAward { season_id }
@@ -121,21 +194,8 @@ fn check_offer(db: State, user: User, this_month: YearMonth, seen: Seen<Offer>) 
   offer = results.offer_for(application, db.bands)
     else fail calls.invalid("This household has no result that gives help.")
   seen.check_unchanged(offer)
-  proof the_months_are_the_saved_ones(db, id, application.months)
+  proof results.the_months_are_the_saved_ones(db, id, application.months)
   (season.id, offer.basis)
-}
-
-proof fn the_months_are_the_saved_ones(db: State, id: Str, shown: Months) {
-  spec saved = inside(db.households.row(id))
-
-  require saved is some(household) and months.are_months_of(shown, db, id, household)
-
-  claim saved is some(household)
-    and shown[0].date == household.last_month
-    and identical(standings(shown), state.standings_as_saved(db, id, household.last_month))
-
-  household = saved else return
-  prove every back in 0..12 { shown[back].date == household.last_month.plus_months(-back) }
 }
 
 // The award that a caseworker had in front of them.

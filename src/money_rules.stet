@@ -74,6 +74,19 @@ pub fn totals_add_up(before: State, after: State) -> Bool {
   )
 }
 
+// The same, in a form that a proof can carry through a loop.
+pub spec fn totals_follow(before: State, after: State) -> Bool {
+  every id: Int {
+    after.awards.sum_change(before.awards, row => if season_of(row) == id {
+      cents_of(row)
+    } else {
+      0
+    })
+      == (after.seasons.row(id)?.awarded.units else 0)
+        - (before.seasons.row(id)?.awarded.units else 0)
+  }
+}
+
 // A proof can't follow a total through the copy that `inside` makes.
 fn season_of(row: Private<SavedAward>) -> Int {
   (row.read(private_rows.read_as(row.owner)) else never).season_id
@@ -155,8 +168,17 @@ pub spec fn lowering_of(db: State, season_id: Int, id: Str) -> Remark? {
 
 // The number of its line in the household's history.
 pub spec fn latest_lowering(db: State, season_id: Int, id: Str) -> Int? {
-  keys = db.events.entries().map(((key, _)) => key)
-  keys.filter(key => key.0 == id and lowers(db, season_id, id, key.1)).map(key => key.1).max()
+  claim if result is some(latest) {
+    Int.min_value() <= latest <= Int.max_value() and lowers(db, season_id, id, latest)
+  }
+
+  claim every number: Int {
+    if lowers(db, season_id, id, number) { result is some(latest) and number <= latest }
+  }
+
+  lines = db.events.entries()
+  at = try lines.find_last_where(((key, _)) => key.0 == id and lowers(db, season_id, id, key.1))
+  lines[at].0.1
 }
 
 pub spec fn lowers(db: State, season_id: Int, id: Str, number: Int) -> Bool {

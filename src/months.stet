@@ -105,6 +105,10 @@ export mutation hand_in(
   }
 
   claim db.entries.differs_only_at(old db.entries, key)
+  claim if succeeds and was is some(earlier) {
+    identical(db.entries, old db.entries)
+      or (inside(db.entries.row(key)) is some(entry) and entry.revision > earlier.revision)
+  }
 
   // An applicant can always hand in one of their twelve months that isn't accepted, unless the
   // day's changes are used up.

@@ -108,7 +108,29 @@ proof fn awards_are_alike(user: User, one: State, other: State, listed: [Season]
   }
 
   if listed.size > 0 {
+    lowerings_are_alike(user, one, other, listed[listed.size - 1].id)
     awards_are_alike(user, one, other, listed[..listed.size - 1])
+  }
+}
+
+proof fn lowerings_are_alike(user: User, one: State, other: State, season_id: Int) {
+  claim if look_alike(user, one, other) {
+    identical(
+      state.lowering_of(one, season_id, user.id),
+      state.lowering_of(other, season_id, user.id),
+    )
+  }
+
+  prove if look_alike(user, one, other) {
+    every number: Int {
+      state.lowers(one, season_id, user.id, number)
+        == state.lowers(other, season_id, user.id, number)
+    }
+  }
+
+  prove if look_alike(user, one, other) {
+    state.latest_lowering(one, season_id, user.id)
+      == state.latest_lowering(other, season_id, user.id)
   }
 }
 

@@ -96,6 +96,26 @@ pub fn offer_for(application: Application, bands: [Band]) -> Offer? {
   }
 }
 
+pub proof fn the_months_are_the_saved_ones(db: State, id: Str, shown: Months) {
+  spec saved = inside(db.households.row(id))
+
+  require saved is some(household) and months.are_months_of(shown, db, id, household)
+
+  claim saved is some(household)
+    and shown[0].date == household.last_month
+    and identical(standings(shown), state.standings_as_saved(db, id, household.last_month))
+
+  household = saved else return
+  prove every back in 0..12 { shown[back].date == household.last_month.plus_months(-back) }
+}
+
+pub proof fn the_result_is_the_saved_one(db: State, id: Str, shown: Application) {
+  require is_application_of(shown, db, id)
+  claim shown.assessment.outcome.estimate()?.help == state.basis_as_saved(db, id)?.estimate.help
+
+  the_months_are_the_saved_ones(db, id, shown.months)
+}
+
 pub data Case { application: Application, may_review: Bool, offer: Offer? }
 
 export query for_review(user: User, db: State, now: Now, zone: ServerZone, id: Text) -> Case {
@@ -116,6 +136,10 @@ export query for_review(user: User, db: State, now: Now, zone: ServerZone, id: T
 pub fn application(db: State, user: User, id: Str, this_month: YearMonth) -> Application {
   claim if succeeds { is_application_of(result, db, id) }
   claim if succeeds { has_seasons_of(result, db, id, this_month) }
+  claim if succeeds {
+    result.name == account.name_of(db, id)
+      and result.applied_at == inside(db.households.row(id))?.applied_at
+  }
 
   household = access.household(db, user, id)
   shown = months.all_shown(db, user, id, household)
@@ -147,6 +171,15 @@ pub spec fn awards_as_saved(db: State, id: Str, seasons: [Season]) -> [Award] {
   seasons.filter_map(season => {
     as_shown(season, inside(db.awards.row((season.id, id))), state.lowering_of(db, season.id, id))
   })
+}
+
+pub proof fn the_award_is_the_saved_one(db: State, id: Str, seasons: [Season], season_id: Int) {
+  spec shown = award_for(awards_as_saved(db, id, seasons), season_id)
+
+  claim if seasons.any(it => it.id == season_id) {
+    shown?.amount == inside(db.awards.row((season_id, id)))?.amount
+      and shown?.lowered_for == state.lowering_of(db, season_id, id)
+  }
 }
 
 fn as_shown(season: Season, row: SavedAward?, lowered_for: Remark?) -> Award? {

@@ -24,6 +24,7 @@ pub view GrantAll(season_id: Int, is_offered: Bool) {
     question = "Grant {household_count(plan.grants().size)}?"
     detail = "That takes {dollars(plan.total())} from the fund. {household_count(plan.not_granted().size)} would be left to grant."
     if await dialog.confirm(question, detail: detail, accept: "Grant them") {
+      // allow(unchecked-edit): the plan was fetched for this question, and no refresh changes it.
       @answer = :granted(await Server.awards.grant_all(Seen.of(plan.batch(chosen_id))))
     }
   }
@@ -42,7 +43,9 @@ pub view GrantAll(season_id: Int, is_offered: Bool) {
         }
         :granted(plan) => {
           // Otherwise a long list would open scrolled to its first button.
-          <h2 tabindex="-1" autofocus>"Granted {household_count(plan.grants().size)}, for {dollars(plan.total())}"</h2>
+          <h2 tabindex="-1" autofocus>
+            "Granted {household_count(plan.grants().size)}, for {dollars(plan.total())}"
+          </h2>
           if shortfall(plan) is some(text) { <p>{text}</p> }
           if plan.not_granted().is_empty() {
             <p>"Nobody was left out."</p>
