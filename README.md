@@ -1,6 +1,6 @@
 # Income for Heating Help
 
-Households hand in irregular earnings a month at a time, with pay stubs if they have them, and a caseworker accepts or returns each month. The app turns the last 1, 3 and 12 months into yearly figures, and uses the one that gets the household the most help with heating. It names the missing months that would open up another period, and says how little they'd have to come to for the help to rise. That result is an estimate until a caseworker grants it from a season's fund, and the award's payments are then recorded. For an auditor, the history keeps what each decision and grant rested on, and staff can read every change to the bands and the seasons. NOTES.md has the rules and the open questions.
+Households hand in irregular earnings a month at a time, with pay stubs if they have them, and a caseworker accepts or returns each month. The app turns the last 1, 3 and 12 months into yearly figures, and uses the one that gets the household the most help with heating. It names the missing months that would open up another period, and says how little they'd have to come to for the help to rise. That result is an estimate until a caseworker grants it from a season's fund, on its case or with Grant all on the office's list, and the award's payments are then recorded. For an auditor, the history keeps what each decision and grant rested on, and staff can read every change to the bands and the seasons. NOTES.md has the rules and the open questions.
 
     ADMIN_EMAIL=you@example.com ADMIN_PASSWORD=a-long-password stet run --watch
 
@@ -21,9 +21,11 @@ Of the calculation, for any twelve months and any bands that can be saved (share
 
 Of what the server works out and saves (the claims in src/):
 - What an applicant or a caseworker is sent about a household comes from its own saved size and twelve months, latest first, and the saved bands. Each month has its saved amount, status and reason. The office's list has the same yearly figure and help, though its order and that it misses nobody are only tested.
-- The awards and payments that an applicant or a caseworker is sent about a household are just its saved ones. The office's list has the same award for its season, and what's paid is the sum of the payments that aren't voided. The three filters, the fund's figures on the screen, and when a result is called an estimate are only tested.
+- The awards and payments that an applicant or a caseworker is sent about a household are just its saved ones. An award has its latest lowering's reason just while its amount is what that lowering left. The office's list has the same award for its season, and what's paid is the sum of the payments that aren't voided. The three filters, the fund's figures on the screen, and when a result is called an estimate are only tested.
 - The details, the amounts, the payments and the reasons for a lowering or a voiding that are saved are the ones that were sent. That's only tested of a season's months and fund.
-- A grant only goes through if the application hasn't expired, and its season and all that its line keeps are as the caseworker's page sent them. That a change to the present award, or a month that's accepted anew with the same amount, also stops it is only tested. A lowering only goes through if the award is as it was sent.
+- A grant on a case only goes through if the application hasn't expired, and its season and all that its line keeps are as the caseworker's page sent them. That a change to the present award, or a month that's accepted anew with the same amount, also stops it is only tested. A lowering only goes through if the award is as it was sent.
+- Grant all's queue has just the households whose unexpired application is that season's, whose result gives more than their award, and whose award isn't lowered. It covers the earliest, with ties by name, and stops just at the first rise that the fund can't cover.
+- Grant all never undoes a lowering. Nor does it grant a household while an earlier one in that queue goes without, unless that's the caseworker's own. It only goes through if the households and rises that it grants are the ones that the page sent, and it changes no other award. That it goes through when they are, that the page sends what it asked about, the figures in its question and its answer, and its mail are only tested.
 - A caseworker can always record a payment that fits in another household's award, whatever has become of the application.
 - A decision only goes through if the household's size and those months' amounts, notes, statuses and documents are still as the caseworker's page sent them, and it changes no other month. That the page sends what the caseworker had seen, and that Accept accepts and Return returns, are only tested.
 - Each line of history that's sent has the amount, note and document names that were saved on it. Each record of the bands or a season that's sent is as it was saved, and goes only to staff. Their order, and that none is left out, are only tested.
@@ -50,8 +52,8 @@ Of every change that the server can save (src/rules.stet and src/money_rules.ste
 These rules are about changes, so they say nothing of rows that another release saved.
 
 Of privacy (src/privacy.stet):
-- A query can only look inside a household's details, months, documents, awards or history through one function, which opens them just for their applicant and for staff.
-- No other household, and no fund, makes any difference to the reply or the refusal that an applicant gets when they read their own household or ask for a case, the office's list, another's history or document, or whether a document of their own is kept. Nor does it when they apply, apply again, change details, hand in a month, remove a document, or try to decide on a month, change an award or set a season. The lines in their own history are all their household's.
+- A query can only look inside a household's details, months, documents, awards or history through one function, which opens them just for their applicant and for staff. The rows' keys aren't hidden from a query, and nor is the index of which lines are lowerings.
+- No other household, and no fund, makes any difference to the reply or the refusal that an applicant gets when they read their own household or ask for a case, the office's list or its queue, another's history or document, or whether a document of their own is kept. Nor does it when they apply, apply again, change details, hand in a month, remove a document, or try to decide on a month, change an award, grant all or set a season. The lines in their own history are all their household's.
 - An applicant's reply about the bands or their records depends only on the present bands, and one about the seasons, their funds or their records only on the seasons' months.
 
 That trusts sign-in to say who is calling, and says nothing of how long a reply takes. Uploads, the sending of a document, the spreadsheet, the accounts' routes and any export that's added later are only tested for leaks, by src/access.tests.
@@ -62,7 +64,8 @@ These are checked on every save: an application's months have ended (to within a
 The rest is only tested. That includes all that the page shows and how it words the advice, which month an application ends with, which month it is by the office's clock, people acting at once, lost replies and crashes, the spreadsheet, a download's name, the limits on saves and files, and the mail. src/model.tests also compares the running server with a plain model, on generated steps.
 
 ## Limits
-- The office's list is worked out whole and paged in the browser. With 600 households that each had an award, that took 8 ms and 160 KB. The time grows in step with the list, which each change works out again for every caseworker who has it open. Past a few thousand, page it on the server.
+- The office's list is worked out whole and paged in the browser. With 4,500 households that nearly all had an award, that took about 50 ms and 1.3 MB. The time grows in step with the list, which each change works out again for every caseworker who has it open. Past a few thousand, page it on the server.
+- Grant all is one change, which other saves wait for. With 4,500 households, its question took 44 ms, and granting 4,420 of them took about 220 ms. From those sizes, its reply is too large to keep for a repeat past some 7,000 households under To grant. A lost reply would then go untold, though nobody is granted twice. One press can't grant more than some 45,000.
 - An award's payments are saved and sent together, so each takes longer than the last. With 1,500 of the longest on one award, the next took 15 to 25 ms, and the household's screen was 1.6 MB.
 - The app records payments and sends no money. It doesn't notice one that's entered twice, if both fit in the award.
 - An account has 500 MB or 1,000 files. Kept documents count toward that for good, once each, even after they're removed from their month. So do all the documents of a month that has left the twelve. Nobody can free that room, so an account that fills it can attach no more.
