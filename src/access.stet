@@ -331,6 +331,7 @@ pub fn award_to_change(db: State, user: User, tx: Tx, season_id: Int, id: Str) -
   }
 
   claim if succeeds and result is some(found) { found.season_id == season_id }
+  claim if succeeds { tx.role >= Role.caseworker.rank() and tx.user_id != id }
 
   check_may_change_award(tx, id)
   saved = try award(db, user, season_id, id)

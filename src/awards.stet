@@ -134,16 +134,18 @@ fn raise(user: User, edit db: State, tx: Tx, id: Str, season_id: Int, basis: Bas
     state.has_happened(old db, db, id, :changed_award(season_id, :granted(basis)))
   }
 
+  claim if succeeds { tx.role >= Role.caseworker.rank() and tx.user_id != id }
+  claim if succeeds { only_spends(old db, db) }
   claim if succeeds {
-    tx.role >= Role.caseworker.rank()
-      and tx.user_id != id
-      and only_spends(old db, db)
-      and db.awards.differs_only_at(old db.awards, (season_id, id))
+    db.awards.differs_only_at(old db.awards, (season_id, id))
       and db.awards.row((season_id, id))?.owner == id
       and inside(db.awards.row((season_id, id)))?.season_id == season_id
-      and history.has_added(old db, db, tx, id, [
-        (:changed_award(season_id, :granted(basis)), state.Evidence {}),
-      ])
+  }
+
+  claim if succeeds {
+    history.has_added(old db, db, tx, id, [
+      (:changed_award(season_id, :granted(basis)), state.Evidence {}),
+    ])
   }
 
   claim if succeeds {

@@ -46,6 +46,9 @@ pub fn record(edit db: State, tx: Tx, id: Str, what: Happening, evidence: Eviden
   claim has_added(old db, db, tx, id, [(what, evidence)])
     and state.is_among_new_lines(old db, db, id, what)
   claim identical(db, State { ..old db, events: db.events })
+  claim every other: Text {
+    other == id or db.events.count_in(:under(other)) == (old db).events.count_in(:under(other))
+  }
 
   number = db.events.count_under(id) + 1
   db.events.insert((id, number), Private(id, Event {
