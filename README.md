@@ -9,59 +9,78 @@ That needs Node 22.15 or later. Open http://127.0.0.1:8081, sign in, set the **I
 share/ works out a result, beginning with periods.stet. src/ is the server: state.stet has what's saved, rules.stet and money_rules.stet what no change may break, and access.stet who may see what. site/ is the page. To check it all, run `stet prove --thorough` and `stet test --thorough --scripts`.
 
 ## What's proved
-Of the calculation, for any twelve months and any bands that can be saved (share/):
+These proofs are about the calculation and the server. They trust sign-in to say who is calling and in what role, and "their own" means the same account's. What the page shows and sends is only tested, as is the rest of [What isn't proved](#what-isnt-proved).
+
+The calculation, for any twelve months and any bands that can be saved (share/):
 - A period counts exactly when all its months are accepted, so a blank month is never part of a result. Its yearly figure is its total times 12, 4 or 1.
 - The lowest figure is chosen, and a tie goes to the shorter period. Another accepted month never raises it.
-- The help is that of the first band whose limit, for the household's size, the figure is within. A lower figure or a larger household never gets less.
-- A result has each of the three periods once, with its own figure. Its missing months are exactly its blank and returned ones, and its waiting months exactly those that wait.
-- Once there's a result, the room that a period's missing months are given is exact to the cent. If its waiting months are accepted as they are, staying within the room gets at least the help that was held out. Going over it, or completing a period that was given none, gains nothing by that period.
-- The advice is only that nothing more is needed if no amounts for the rest of the twelve months could get more help. That says nothing about applying again.
-- An application is in the season that has the month in which it was made, and has expired just when the month after that season's last has ended. The advice says that it has expired, or is outside every season, just when that's so.
-- The season that's picked for the office's list is the latest that has begun, or else the next. That the list starts on it is only tested.
+- The help comes from the first band whose limit, for the household's size, the figure is within. A lower figure or a larger household never gets less.
+- A result has each of the three periods once, with its own figure. It names exactly the months that are missing (blank or returned), and those that wait for review.
+- Once there's a result, a period may say how much its missing months can add up to for the help to rise. That's exact to the cent, if its waiting months are accepted as they are. Staying within it gets at least the help that was named. If they go over it, or no such sum was given, that period gains nothing.
+- Nobody is told that nothing more is needed while the rest of their twelve months could get them more help. Applying again might still get them more.
+- An application belongs to the season in which it was made, and expires once the month after that season's last has ended. The advice says that it has expired, or is outside every season, exactly when that's so.
+- The usual season is the latest that has begun, or else the next. That the office's list starts on it is only tested.
 
-Of what the server works out and saves (the claims in src/):
-- What an applicant or a caseworker is sent about a household comes from its own saved size and twelve months, latest first, and the saved bands. Each month has its saved amount, status and reason. The office's list has the same yearly figure and help, though its order and that it misses nobody are only tested.
-- The awards and payments that an applicant or a caseworker is sent about a household are just its saved ones. An award has its latest lowering's reason just while its amount is what that lowering left. The office's list has the same award for its season, and what's paid is the sum of the payments that aren't voided. The three filters, the fund's figures on the screen, and when a result is called an estimate are only tested.
-- The details, the amounts, the payments and the reasons for a lowering or a voiding that are saved are the ones that were sent. That's only tested of a season's months and fund.
-- A grant on a case only goes through if the application hasn't expired, and its season and all that its line keeps are as the caseworker's page sent them. That a change to the present award, or a month that's accepted anew with the same amount, also stops it is only tested. A lowering only goes through if the award is as it was sent.
-- Grant all's queue has just the households whose unexpired application is that season's, whose result gives more than their award, and whose award isn't lowered. It covers the earliest, with ties by name, and stops just at the first rise that the fund can't cover.
-- Grant all never undoes a lowering. Nor does it grant a household while an earlier one in that queue goes without, unless that's the caseworker's own. It only goes through if the households and rises that it grants are the ones that the page sent, and it changes no other award. That it goes through when they are, that the page sends what it asked about, the figures in its question and its answer, and its mail are only tested.
-- A caseworker can always record a payment that fits in another household's award, whatever has become of the application.
-- A decision only goes through if the household's size and those months' amounts, notes, statuses and documents are still as the caseworker's page sent them, and it changes no other month. That the page sends what the caseworker had seen, and that Accept accepts and Return returns, are only tested.
-- Each line of history that's sent has the amount, note and document names that were saved on it. Each record of the bands or a season that's sent is as it was saved, and goes only to staff. Their order, and that none is left out, are only tested.
-- Any document that a line keeps is found by its month and number, for the applicant and for staff, whatever has become of the month. That its file stays on disk and is sent unchanged is only tested.
-- Someone who hasn't applied can apply, and an applicant can read their household and hand in any of its months that isn't accepted, from a screen that's up to date and within the daily limit below. That other valid requests go through is only tested.
+What the server sends (the claims in src/):
+- A household's result comes from its own saved size and twelve months, and the saved bands. Each month has its saved amount, status and reason for return.
+- A household's awards and payments are exactly its saved ones. A lowered award has the latest lowering's reason, until a grant changes its amount.
+- The office's list has the same yearly figure, help and award. Its order, that it misses nobody, its filters, its totals and what's called an estimate are only tested.
+- Payments are added up without the voided ones. That this sum is what the list and an award show as paid is only tested.
+- Each line of history, and each record of the bands or a season, is sent as it was saved. Those records go only to staff. Their order, and that none is left out, are only tested.
+- The applicant and staff can find any document that the history keeps, whatever has become of its month. That its file stays on disk and is sent unchanged is only tested.
 
-Of every change that the server can save (src/rules.stet and src/money_rules.stet):
+What the server does when it's asked (the claims in src/):
+- A household's details, a month's amount and note, a payment, a lowering and a voiding are saved as they were sent. That's only tested of the bands, a season, and the reason for a return.
+- Accepting or returning a month is refused unless the household's size and the month's amount, note, status and documents are as the caseworker's page had them. It changes no other month. That Accept accepts and Return returns is only tested.
+- A grant on a case is refused if the application has expired, or if its season or any figure behind the result isn't as the page had it. It's also refused if the award has changed, or a month was accepted anew with the same amount, but that's only tested.
+- A lowering is refused unless the award is as the page had it.
+- Grant all's queue has exactly the households that are due more: their application is that season's and hasn't expired, their result gives more than their award, and their award isn't lowered. That none is in it twice is only tested.
+- Grant all goes by each application's saved time, with ties by name, and stops at the first rise that the fund can't cover. It passes over nobody but the caseworker's own household. That the saved time is when they last applied is only tested.
+- Grant all never undoes a lowering. It grants exactly the households and rises that the page sent, or else none, and changes no other award.
+- Someone who hasn't applied can apply. An applicant can read their household, and hand in any of its months that isn't accepted, if their screen is up to date. A caseworker can record any payment that fits in another household's award, whatever has become of the application. Daily limits still apply, and that other valid requests go through is only tested.
+
+Every change that the server can save (src/rules.stet and src/money_rules.stet):
 - Only its applicant applies for a household, sets a month's amount or changes its documents.
-- Only a caseworker or an admin accepts or returns a month, and never their own.
+- Only a caseworker or an admin accepts or returns a month, or changes an award or its payments, and never their own.
 - Only an admin sets the bands. There are one to eight, each with higher limits and less help than the one before.
-- Each change to the bands adds one record of who made it, when, and the whole bands before and after. There's no record unless a figure changed, and none is rewritten or removed.
-- Only an admin adds or changes a season, and each change adds one true record, which is never rewritten. No season is removed or overlaps another, and one that has an award is only extended at the end.
+- Only an admin adds or changes a season. No season is removed or overlaps another, and one that has an award is only extended at the end.
+- Each change to the bands or a season adds one record of who made it, when, and the figures before and after. There's no record without a change, and none is rewritten or removed.
 - No change takes an award's payments over its amount, or a season's total over its fund. That total moves by just as much as the season's awards do.
-- Only a caseworker or an admin changes an award or its payments, and never their own. Each change is one grant, lowering, payment or voiding, and has a line that tells all of it. So nothing else changes an award, and no payment is rewritten or removed.
-- A grant raises the award to exactly the help that the saved size, accepted months and bands give, for the season in which the application was made. Its line keeps those figures.
+- An award changes only by a grant, a lowering, a payment or a voiding, and each has its line in the history. No payment is rewritten or removed. The date that's listed beside a payment is only tested.
+- A grant raises the award to exactly the help that the saved size, accepted months and bands give, for the application's season. Its line keeps those figures.
 - An accepted month and its documents don't change until it's returned, and a returned month isn't decided until it's handed in again.
 - No month outside the application is handed in, decided or given documents, and an application's last month never moves back.
 - Nobody changes the size of their own household while its last month is accepted.
 - Each change to a household or to a month's income or status adds a line to the history, which says what changed, who changed it and when. No line is added for something that didn't happen, and none is rewritten. That no line comes twice is only tested.
-- Each new acceptance or return keeps the month's amount, note and documents as they were. A document never changes, and a new one's number is higher than the last that its month gave out.
-- Removing a document adds a line, which keeps it, just when its month has been decided on since it was attached. That other documents are deleted is only tested.
+- The line for an acceptance or a return keeps the month's amount, note and documents as they were. A document never changes, and no other takes its number.
+- If a month has been decided on since a document was attached, removing that document adds a line, which keeps it. Removing any other adds no line. That it's then deleted is only tested.
 - An applicant can't hand in a month, change their details or remove a kept document while their history has gained 200 lines in the last 24 hours.
 
-These rules are about changes, so they say nothing of rows that another release saved.
+These rules are about changes, so they say nothing of what another release saved.
 
-Of privacy (src/privacy.stet):
-- A query can only look inside a household's details, months, documents, awards or history through one function, which opens them just for their applicant and for staff. The rows' keys aren't hidden from a query, and nor is the index of which lines are lowerings.
-- No other household, and no fund, makes any difference to the reply or the refusal that an applicant gets when they read their own household or ask for a case, the office's list or its queue, another's history or document, or whether a document of their own is kept. Nor does it when they apply, apply again, change details, hand in a month, remove a document, or try to decide on a month, change an award, grant all or set a season. The lines in their own history are all their household's.
-- An applicant's reply about the bands or their records depends only on the present bands, and one about the seasons, their funds or their records only on the seasons' months.
+Privacy (src/privacy.stet):
+- A query can read a household's details, months, documents, awards and history only for its applicant or for staff. Which of those rows exist, and which lines are lowerings, isn't hidden from the server's own code.
+- An applicant learns nothing about another household or a fund from the reply or the refusal to any of these:
+  - reading their own household, or whether a document of theirs is kept
+  - applying, applying again, changing details, handing in a month or removing a document
+  - asking for a case, the office's list, Grant all's queue, or another's history or document
+  - trying to decide on a month, change an award, grant all or set a season
+- An applicant's history has only their own household's lines.
+- An applicant learns only the present bands and the seasons' months, and nothing of how they were changed.
 
-That trusts sign-in to say who is calling, and says nothing of how long a reply takes. Uploads, the sending of a document, the spreadsheet, the accounts' routes and any export that's added later are only tested for leaks, by src/access.tests.
+That says nothing of how long a reply takes. Uploads, the sending of a document, the spreadsheet, the accounts' routes and any export that's added later are only tested for leaks, by src/access.tests.
 
 ## What isn't proved
 These are checked on every save: an application's months have ended (to within a day, for time zones), and only staff set someone else's name.
 
-The rest is only tested. That includes all that the page shows and how it words the advice, which month an application ends with, which month it is by the office's clock, people acting at once, lost replies and crashes, the spreadsheet, a download's name, the limits on saves and files, and the mail. src/model.tests also compares the running server with a plain model, on generated steps.
+The rest is only tested. That includes:
+- all that the page shows, such as the advice's wording and the figures in Grant all's question and answer, and that it sends what the caseworker saw
+- which month it is by the office's clock, and so which month an application is made in and ends with
+- who may give out roles, invite people and disable them
+- people acting at once, lost replies and crashes
+- the spreadsheet, a download's name, the limits on saves and files, and the mail
+
+src/model.tests also compares the running server with a plain model, on generated steps.
 
 ## Limits
 - The office's list is worked out whole and paged in the browser. With 4,500 households that nearly all had an award, that took about 50 ms and 1.3 MB. The time grows in step with the list, which each change works out again for every caseworker who has it open. Past a few thousand, page it on the server.
