@@ -27,3 +27,26 @@ I saw each of these. They follow the rules as written, or are gaps that README.m
 - **A caseworker's own household holds money back,** which is NOTES.md's open question. Grant all refused a later applicant $350 while the fund had $1,100.
 - **The same payment can be recorded twice.** Two of $300, with one payee and one reference, drew no warning.
 - **A very large Grant all can't repeat its answer.** With 8,000 under To grant, it granted 7,777 in 0.3 s. The same request again got 409 and granted nobody twice, so a lost reply would lose the list of who was left out.
+
+## 2027-01-08, at d55d578
+A second review of the same code, which looked where the first didn't. I found no new bug. The one above hasn't been fixed.
+
+### What I tried
+- **Upgrades.** Data from the first release (ef9a0f9) went straight to this one, and also by way of 548f03a and 6e0ec77, with kills and open pages. Months, history, documents and payments were kept, and awards that were already lowered had their latest reason and stayed out of To grant. A data file that had lost its last records was refused at the start.
+- **Documents, on the built server.** Empty and disguised files, odd names, 10 MB and a byte more, sixteen at once for one month, the same file in two households, a full account, and uploads that outlast their form. Each that I fetched came back unchanged, and a stranger got none.
+- **Mail, through a relay of my own** that deferred or refused some addresses, with a kill during the ten minutes. None came twice, and a stuck one held up no other.
+- **Accounts.** Inviting over someone else's account or invitation, joining while invited, People with 4,500 accounts, the 5,000 saves a day, and Back after signing out.
+- **The page, in Chromium and in scenes.** Two people editing the same bands, season, details or month; a change while a caseworker's tab is hidden or offline; a session that ends with a form open; sorting each column; widths from 320 to 1,280; nine languages; markup in names; and 30 runs of random steps.
+
+I couldn't try the Dockerfile or out/backup, since this toolchain lacks the tool that `stet deploy` needs.
+
+### For the owner to decide
+I saw each of these. None breaks a written rule, but each could hurt someone.
+- **A sign-in outlasts the browser, for 30 days.** Ann signed in and closed Chromium, and it reopened on her address and income. The code expects many applicants to use a library's computer, and the form doesn't warn them.
+- **An admin's invitations still work once that admin is disabled.** Eve invited a second address as an admin, was disabled, and then used the link to become an admin again. So whoever removes an admin has to withdraw their invitations too, and People doesn't say who sent one.
+- **An applicant can take a caseworker's name in the history.** One joined as "Cara". Her own change to 9 people and the real Cara's change to 8 both read "Cara changed the household", so an auditor can't tell who made which.
+- **Nobody can correct a name or an email address** once its account is in use, not even an admin. A mistyped name stays in the list and the spreadsheet.
+- **A full account stays full,** as README.md says. After 50 documents of 9.9 MB were returned and removed, the next was refused with "You don't have enough storage left for that", though no month had any. The limit doesn't start again with a new season.
+- **A mail that the relay refuses for good is dropped,** even for a full mailbox (552). Only the server's log says so, and the caseworker can't tell that the applicant never heard. The next decision's mail did arrive.
+- **The office's list doesn't mark an expired application.** A year after its season, one still counted under Months to review, as "1 month, since Mar 1" with no year. The longest waits come first, so those would head the list.
+- **The list's search misses some of what it shows.** "$900" and "Dec 2026" found nobody, though "8,400" and "2026-12" worked.
