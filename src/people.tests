@@ -1,3 +1,4 @@
+import tasks
 import test_tabs { open_tab }
 import server/scenarios { TestClient, anonymous, checkpoint, kill, start }
 import ./account { joined, mailed_code, signed_in }
@@ -22,9 +23,12 @@ fn link_from(sender: TestClient, name: Str, role: Role) -> Text {
 
 // Uses a link, and returns whether it worked.
 fn is_accepted(code: Str) -> Bool {
-  status = anonymous().post_call(Server.reset.set_password(code, "a-password")).status()
-  expect status is 200 | 403
-  status == 200
+  anonymous().send(Server.reset.set_password(code, "a-password")) catch refusal {
+    expect refusal.message == "This link has been used or has expired."
+    return false
+  }
+
+  true
 }
 
 fn id_of(staff: TestClient, name: Str) -> Text {
@@ -115,5 +119,120 @@ test "a demotion withdraws someone's invitations, and a promotion doesn't" with 
     expect is_accepted(link_from(admin, "gil", :caseworker))
     expect roles_under_people(admin)
       == ["Admin admin", "cara admin", "eve caseworker", "gil caseworker", "ivy applicant"]
+  })
+}
+
+// Both senders begin as admins. The first admin takes every step but theirs and the guests'.
+type Sender = eve | cara
+type Guest = gil | hal | ivy
+
+type Step =
+  | invite(Sender, Guest, Role)
+  | invite_by_first_admin(Guest)
+  | accept(Guest)
+  | withdraw(Guest)
+  | set_role(Sender, Role)
+  | set_disabled(Sender, Bool)
+  | restart
+
+type Steps = List<Step> where it.size <= 10
+
+// An account in the model. It has a `link` until that's accepted.
+data Account { role: Role, is_disabled: Bool = false, link: Link? = none }
+data Link { sender: Text, code: Text }
+
+// `codes` has every link that was mailed.
+data Office { accounts: Map<Text, Account>, codes: List<Text> = [] }
+
+fn Office.account(self, name: Str) -> Account { @accounts.get(name) else panic("they have one") }
+
+// Does nothing if the sender isn't allowed to, which other tests cover.
+fn Office.invite(edit self, sender: Str, name: Str, role: Role) {
+  (from, to) = (@account(sender), @accounts.get(name))
+  if from.is_disabled or from.role is :applicant or (to is some(it) and it.link is none) { return }
+  if from.role is :caseworker and [role, to?.role else role].any(it => it != :applicant) { return }
+  code = link_from(signed_in(sender), name, role)
+  @accounts[name] = Account { role, link: Link { sender, code } }
+  @codes.push(code)
+}
+
+// Takes a step both on the server and in the model.
+fn Office.take_step(edit self, step: Step, admin: TestClient) {
+  match step {
+    :invite(sender, guest, role) => @invite(sender.name, guest.name, role)
+    :invite_by_first_admin(guest) => @invite("admin", guest.name, :applicant)
+    :accept(guest) => if edit @accounts.get(guest.name) is some(invitee) {
+      if invitee.link.take() is some(link) { expect is_accepted(link.code) }
+    }
+    :withdraw(guest) => if @accounts.get(guest.name)?.link is not none {
+      admin.send(Server.people.withdraw(id_of(admin, guest.name)))
+      _ = @accounts.swap_remove(guest.name)
+    }
+    :set_role(sender, role) => {
+      admin.send(Server.people.set_role(id_of(admin, sender.name), role))
+      was = @account(sender.name)
+      @accounts[sender.name] = Account { ..was, role }
+      if Int(role) < Int(was.role) { @accounts.retain((_, it) => it.link?.sender != sender.name) }
+    }
+    :set_disabled(sender, is_disabled) => {
+      admin.send(Server.people.set_disabled(id_of(admin, sender.name), is_disabled))
+      @accounts[sender.name] = Account { ..@account(sender.name), is_disabled }
+      if is_disabled { @accounts.retain((_, it) => it.link?.sender != sender.name) }
+    }
+    :restart => {
+      kill()
+      start([])
+    }
+  }
+}
+
+test "a link works just until it's used, replaced or withdrawn, or its sender loses a right" (
+  steps: Steps,
+) with scenarios {
+  set_time_limit(5m)
+  play(() => {
+    for sender in Sender.all { _ = invited(sender.name, :admin) }
+    names: List<Text> = ["admin", "eve", "cara"]
+    var office = Office { accounts: Map.of(names, name => (name, Account { role: :admin })) }
+    first: List<Step> = [:invite(:eve, :gil, :admin), :invite(:cara, :hal, :applicant)]
+    admin = signed_in("admin")
+    for step in first + steps {
+      office.take_step(step, admin)
+      listed = admin.send(Server.people.list())
+      expect listed.map(it => (it.name.lower_ascii(), it.role.name, it.is_invited)).sorted()
+        == office.accounts.map((name, it) => (name, it.role.name, it.link is not none)).sorted()
+    }
+
+    for code in office.codes {
+      expect is_accepted(code) == office.accounts.any((_, it) => it.link?.code == code)
+    }
+  })
+}
+
+test "an invitation that's sent or accepted as its sender is removed leaves no working link"
+    with scenarios {
+  is_demoted = each(true, false)
+  play(() => {
+    (admin, (eve, eve_id)) = (signed_in("admin"), invited("eve", :admin))
+    hal = link_from(eve, "hal", :caseworker)
+    simulate(only: [], () => {
+      has_worked = tasks.map_index(3, i => match i {
+        0 => eve.post_call(Server.people.invite("gil", "gil@example.com", :admin)).status() == 200
+        1 => is_accepted(hal)
+        else => {
+          if is_demoted {
+            admin.send(Server.people.set_role(eve_id, :caseworker))
+          } else {
+            admin.send(Server.people.set_disabled(eve_id, true))
+          }
+
+          true
+        }
+      })
+
+      others = admin.send(Server.people.list()).filter(it => it.name is not "Admin" | "eve")
+      expect others.map(it => (it.name, it.is_invited))
+        == if has_worked[1] { [("hal", false)] } else { [] }
+    })
   })
 }
