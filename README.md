@@ -4,7 +4,7 @@ Households hand in irregular earnings a month at a time, with pay stubs if they 
 
     ADMIN_EMAIL=you@example.com ADMIN_PASSWORD=a-long-password stet run --watch
 
-That needs Node 22.15 or later. Open http://127.0.0.1:8081, sign in, set the **Income bands** and the **Seasons**, and invite caseworkers under **People**. Applicants create their own accounts, with a mailed code, which `stet run` prints. Any admin can demote or disable another.
+That needs Node 22.15 or later. Open http://127.0.0.1:8081, sign in, set the **Income bands** and the **Seasons**, and invite caseworkers under **People**. Applicants create their own accounts, with a mailed code, which `stet run` prints. Any admin can demote or disable another, which withdraws the invitations of theirs that haven't been accepted.
 
 share/ works out a result, beginning with periods.stet. src/ is the server: state.stet has what's saved, rules.stet and money_rules.stet what no change may break, and access.stet who may see what. site/ is the page. To check it all, run `stet prove --thorough` and `stet test --thorough --scripts`.
 
@@ -76,7 +76,7 @@ These are checked on every save: an application's months have ended (to within a
 The rest is only tested. That includes:
 - all that the page shows, such as the advice's wording and the figures in Grant all's question and answer, and that it sends what the caseworker saw
 - which month it is by the office's clock, and so which month an application is made in and ends with
-- who may give out roles, invite people and disable them
+- who may give out roles, invite people and disable them, and that an invitation is withdrawn when its sender is disabled or demoted
 - people acting at once, lost replies and crashes
 - the spreadsheet, a download's name, the limits on saves and files, and the mail
 
@@ -91,6 +91,7 @@ src/model.tests also compares the running server with a plain model, on generate
 - Decisions and bands from before they were kept can't be shown as they were. Such a decision's line has no amount, note or documents. All the documents that its month had at the upgrade count as kept, even one that came after the decision. If one is removed, it opens from the line that says so, and once the month has left the twelve, no screen lists the rest.
 - Removing a document, or opening one that was removed, searches the household's history. With 73,000 lines, which is a year at the daily limit, that took up to 43 ms.
 - An email address is enough to join, and every rule and limit goes by account. So the office has to see to it that its staff have one account each, or a caseworker could accept their own months. A stranger with many accounts could still fill the server.
+- An invitation from before the app saved its sender still works after they're disabled or demoted, until its week is up. Withdraw it under People, or send it again. Accounts that someone invited and that were accepted, and roles that they gave, stay too, so look through People when you remove an admin.
 - The history and the records of the bands and the seasons show people by name, and each admin that ADMIN_EMAIL adds is called Admin. So invite admins under their own names.
 - Nothing stops one home from applying twice, and each account can have its own award. A caseworker can search by address, and return a duplicate's last month.
 - A photo is kept as it came, so a caseworker may be able to tell where it was taken. The form says so.

@@ -236,3 +236,14 @@ test "an invitation that's sent or accepted as its sender is removed leaves no w
     })
   })
 }
+
+test "an invitee who was disabled or given another role is withdrawn too" with scenarios {
+  play(() => {
+    (admin, (cara, cara_id)) = (signed_in("admin"), invited("cara", :caseworker))
+    (gil, _) = (link_from(cara, "gil", :applicant), link_from(cara, "ivy", :applicant))
+    admin.send(Server.people.set_role(id_of(admin, "gil"), :admin))
+    cara.send(Server.people.set_disabled(id_of(admin, "ivy"), true))
+    admin.send(Server.people.set_disabled(cara_id, true))
+    expect not is_accepted(gil) and roles_under_people(admin) == ["Admin admin", "cara caseworker"]
+  })
+}

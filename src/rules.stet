@@ -12,6 +12,7 @@ pub State is saved_state.Stored {
     // A new table won't compile until it's listed here.
     State {
       names,
+      inviters: _,
       bands: _,
       band_changes: _,
       seasons: _,

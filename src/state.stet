@@ -101,6 +101,7 @@ pub const max_lines_a_day = 200
 // A household's id is its applicant's user id, and that's the owner of each of its private rows.
 pub type State {
   pub names: store.Table<Text, UserName> = store.Table(),  // by user id
+  pub inviters: store.Table<Text, Text> = store.Table(),  // who last invited each user, by their ids
   pub bands: List<Band> = [],
   pub band_changes: store.Table<Int, BandChange> = store.Table(),      // numbered from 1
   pub seasons: store.Table<Int, SavedSeason> = store.Table(),          // numbered from 1
