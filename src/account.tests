@@ -1,9 +1,10 @@
 // Scenes get their users from `joined`, `signed_in` and `join_by_form`, and from people.tests.
 import test_tabs { BrowserTab, css, open_tab }
 import server/scenarios {
-  Checkpoint, Reply, TestClient, anonymous, as_user, becomes_true, checkpoint, last_as_reply, wait,
+  Checkpoint, Reply, TestClient, anonymous, as_user, becomes_true, checkpoint, kill, last_as_reply,
+  start, wait,
 }
-import ./awards { earning, play_winter }
+import ./awards { earning, grant_to, play_winter }
 import ./documents { attach_stub }
 import ./households { applicant, application_of }
 import ./main { play }
@@ -132,6 +133,64 @@ test "a screen that's left open hides itself, and keeps what was typed" with sce
     expect tab.value("Home address") == "9 Oak"
     tab.click("Save")
     expect application_of(signed_in("ann")).details.address == "9 Oak"
+  })
+}
+
+// Each is left open with a form, a question or a menu over it, if it has one.
+table Place   | user: Str | address: Str              | button: Str? {
+  own_month   | "ann"     | "/household"              | "Enter income for January 2027"
+  own_account | "ann"     | "/account"                | none
+  list        | "cara"    | "/caseload?work=to_grant" | "Grant all"
+  case        | "cara"    | "/caseload"               | "ann"
+  people      | "admin"   | "/people"                 | "Change ann@example.com"
+  seasons     | "admin"   | "/seasons"                | "Add a season"
+  bands       | "admin"   | "/bands"                  | "Set the bands"
+}
+
+// None of these is a use of the page.
+type Meanwhile = nothing | a_grant | a_restart | hidden | offline
+
+test "any screen shows only the sign-in form after 30 minutes without use, and no sooner" (
+  place: Place,
+  meanwhile: Meanwhile,
+) with scenarios, test_tabs {
+  set_time_limit(5m)
+  play_winter(cara => {
+    ann = earning("ann", 700, cara)
+    tab = signed_in(place.user).open_tab(place.address)
+    if place.button is some(button) { tab.click(button) }
+    wait(15m)
+    match meanwhile {
+      :nothing => {}
+      :a_grant => grant_to(cara, ann)
+      :a_restart => {
+        kill()
+        start([])
+      }
+      :hidden => tab.hide()
+      :offline => tab.set_network(:offline)
+    }
+
+    wait(14m)
+    expect not tab.is_visible("Sign in")
+    wait(2m)
+    if meanwhile is :hidden { tab.show() }
+    expect tab.is_visible("Sign in") and tab.title() == "Sign in again"
+    expect tab.texts(css(":is(h1, h2, p, a, td, label, button):not(.sign-in-again *)"))
+      .all(it => it == "Dismiss")
+  })
+}
+
+test "typing and clicking count as use, though nothing is saved" with scenarios, test_tabs {
+  play(() => {
+    tab = applicant("ann").open_tab("/household")
+    wait(25m)
+    tab.click("Edit details")
+    wait(25m)
+    tab.type("Home address", "9 Oak")
+    wait(25m)
+    tab.click("Save")
+    expect tab.has_text(css("hgroup"), "9 Oak") and not tab.is_visible("Sign in")
   })
 }
 
