@@ -10,6 +10,7 @@ Who may see and do what:
 - Only a household's own applicant applies, hands in its months and attaches documents.
 - A caseworker sees every household, each fund, and every change to the bands and the seasons. They accept or return months, grant and lower awards, and record and void payments. Nobody does any of those for their own household.
 - An admin is a caseworker who also sets the bands and the seasons, and gives out roles. Nobody else can.
+- A sign-in ends after 30 minutes without use, for every role. A screen that's left open then hides what it showed.
 - An invitation never works after its sender is disabled or demoted. README.md gives the limit for those that an earlier release sent.
 
 The result:
@@ -83,5 +84,8 @@ The records:
 - Everyone reads the seasons' months under Seasons, where staff also have each fund and its changes, newest first. A save that changes nothing isn't recorded.
 - An applicant sees the reason for a lowering or a voiding. The history names a season by its first month.
 - Staff read the changes to the bands under Income bands, newest first, with the figures that changed marked. Bands are compared by their place in the list, so removing one and typing it in again as it was is no change.
+- Opening a screen or a document, saving, clicking, typing and scrolling all count as use, in any of a browser's tabs. Other people's changes arriving on a screen don't.
+- A screen that has hidden itself keeps what was typed for when the same person signs in on it again. It's lost if the page is reloaded or closed, or someone else signs in. A screen that can't reach the server hides itself after the 30 minutes too.
+- The sign-in form gives the 30 minutes, and tells people to sign out on a shared computer.
 - An invitation belongs to whoever sent it last. Disabling them, or lowering their role, withdraws each of theirs that hasn't been accepted, whatever role it was for. Enabling them brings none back, and accepted ones stay.
 - Disabling an account stops its sign-in, its reset links and its mail about decisions. Its household and its result stay in the office's list.

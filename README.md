@@ -77,6 +77,7 @@ The rest is only tested. That includes:
 - all that the page shows, such as the advice's wording and the figures in Grant all's question and answer, and that it sends what the caseworker saw
 - which month it is by the office's clock, and so which month an application is made in and ends with
 - who may give out roles, invite people and disable them, and that an invitation is withdrawn when its sender is disabled or demoted
+- that a sign-in ends after 30 minutes without use, and that its screen then hides
 - people acting at once, lost replies and crashes
 - the spreadsheet, a download's name, the limits on saves and files, and the mail
 
@@ -91,6 +92,8 @@ src/model.tests also compares the running server with a plain model, on generate
 - Decisions and bands from before they were kept can't be shown as they were. Such a decision's line has no amount, note or documents. All the documents that its month had at the upgrade count as kept, even one that came after the decision. If one is removed, it opens from the line that says so, and once the month has left the twelve, no screen lists the rest.
 - Removing a document, or opening one that was removed, searches the household's history. With 73,000 lines, which is a year at the daily limit, that took up to 43 ms.
 - An email address is enough to join, and every rule and limit goes by account. So the office has to see to it that its staff have one account each, or a caseworker could accept their own months. A stranger with many accounts could still fill the server.
+- Closing the browser doesn't end a sign-in, so for 30 minutes the next person at a shared computer can still use it, unless its owner signed out. A document that's open in a tab of its own, or was downloaded, isn't hidden.
+- A sign-in from before the 30-minute limit runs its course, which is up to 30 days from when it began.
 - An invitation from before the app saved its sender still works after they're disabled or demoted, until its week is up. Withdraw it under People, or send it again. Accounts that someone invited and that were accepted, and roles that they gave, stay too, so look through People when you remove an admin.
 - The history and the records of the bands and the seasons show people by name, and each admin that ADMIN_EMAIL adds is called Admin. So invite admins under their own names.
 - Nothing stops one home from applying twice, and each account can have its own award. A caseworker can search by address, and return a duplicate's last month.

@@ -85,7 +85,7 @@ hgroup, .history, .alert { min-width: 0; overflow-wrap: anywhere }
 }
 
 .sign-in { width: 100%; max-width: 24rem; margin-inline: auto }
-.signed-out { visibility: hidden }
+.signed-out, .signed-out dialog { visibility: hidden } /* A modal dialog doesn't inherit this. */
 .sign-in-again { width: 26rem; border: 0; background: none; box-shadow: none }
 .sign-in-again[open] { display: grid; gap: 1rem }
 .sign-in-again > .row { order: -1 }

@@ -181,6 +181,24 @@ test "any screen shows only the sign-in form after 30 minutes without use, and n
   })
 }
 
+test "staff's forms keep what was typed too" with scenarios, test_tabs {
+  (address, buttons, field) = each(
+    ("/seasons", "Change October 2026 to April 2027", "Fund"),
+    ("/caseload", "ann|Record a payment", "Who was paid"),
+    ("/caseload", "ann|Return February 2027", "What should they fix?"),
+    ("/account", "People", "Their name"),
+  )
+  play_winter(cara => {
+    grant_to(cara, earning("ann", 700, cara))
+    tab = signed_in("admin").open_tab(address)
+    for button in buttons.split('|') { tab.click(button) }
+    tab.type(field, "1234")
+    wait(35m)
+    sign_in_by_form(tab, "admin", "a-password")
+    expect tab.value(field) == "1234"
+  })
+}
+
 test "typing and clicking count as use, though nothing is saved" with scenarios, test_tabs {
   play(() => {
     tab = applicant("ann").open_tab("/household")
@@ -191,6 +209,34 @@ test "typing and clicking count as use, though nothing is saved" with scenarios,
     wait(25m)
     tab.click("Save")
     expect tab.has_text(css("hgroup"), "9 Oak") and not tab.is_visible("Sign in")
+  })
+}
+
+test "a tab that's left open stays while another is used, and doesn't keep the sign-in alive"
+    with scenarios, test_tabs {
+  play(() => {
+    ann = applicant("ann")
+    (left, used) = (ann.open_tab("/household"), ann.open_tab("/household"))
+    wait(20m)
+    used.click("Income bands")
+    wait(29m)
+    expect left.is_visible("Edit details")
+    wait(2m)
+    expect left.is_visible("Sign in") and used.is_visible("Sign in")
+  })
+}
+
+test "a screen that hid itself offline also keeps what was typed" with scenarios, test_tabs {
+  play(() => {
+    tab = applicant("ann").open_tab("/household")
+    tab.click("Edit details")
+    tab.type("Home address", "9 Oak")
+    tab.set_network(:offline)
+    wait(35m)
+    expect not tab.screen().contains(ann_address)
+    tab.set_network(:ok)
+    sign_in_by_form(tab, "ann", "a-password")
+    expect tab.value("Home address") == "9 Oak" and not tab.is_visible("Sign in")
   })
 }
 

@@ -31,10 +31,10 @@ fn busy_caseworker() -> TestClient {
   hand_in_latest(di, [10, 20])
   cara.send(Server.reviews.send_back(seen_month(di, 1), "Is that all?"))
   wait(24h)
-  hand_in_month(bo, 1, 0)
+  hand_in_month(signed_in("bo"), 1, 0)
   wait(1s)
-  hand_in_month(di, 2, 30)
-  cara
+  hand_in_month(signed_in("di"), 2, 30)
+  signed_in("cara")
 }
 
 test "a caseworker lands on every household, with the longest wait first" with test_tabs {
@@ -240,7 +240,7 @@ test "Grant all asks, and then gives each household its award, its line and its 
     var owners = queued([("ann", 700), ("bo", 1500), ("di", 2500), ("ed", 9000)], cara)
     owners.push(applicant("flo"))
     hand_in_latest(owners[4], [700])
-    wait(1h)
+    wait(20m)  // for the mail about their months
     (tab, since) = (cara.open_tab("/caseload"), checkpoint())
     for filter in ["Above result (0)", "All"] {
       tab.click(filter)

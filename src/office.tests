@@ -74,12 +74,14 @@ test "only a save that changes the bands is recorded, and only staff get the rec
     with scenarios {
   play(() => {
     set_example_bands()
-    (ann, cara, admin) = (applicant("ann"), caseworker(), signed_in("admin"))
+    var ann = applicant("ann"), cara = caseworker()
     hand_in_latest(ann, [700])
     accept_waiting(cara, ann)
     expect application_of(ann).assessment.outcome.estimate()?.help == 900
 
     wait(1h)
+    (ann, cara) = (signed_in("ann"), signed_in("cara"))
+    admin = signed_in("admin")
     save_bands(admin, helping(950))
     save_bands(admin, helping(950))
     save_bands(admin, helping(950).map(band => Band { ..band, id: band.id + 10 }))

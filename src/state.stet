@@ -15,6 +15,7 @@ import ../share/bands { Band }
 import ../share/basis { Basis, basis_of }
 import ../share/happening { Happening }
 import ../share/household { Details }
+import ../share/idle { idle_limit }
 import ../share/money { Amount, Usd }
 import ../share/month { Attachment, Reason, Report }
 import ../share/periods { Standing, TwelveMonths }
@@ -101,7 +102,8 @@ pub const max_lines_a_day = 200
 // A household's id is its applicant's user id, and that's the owner of each of its private rows.
 pub type State {
   pub names: store.Table<Text, UserName> = store.Table(),  // by user id
-  pub inviters: store.Table<Text, Text> = store.Table(),  // who last invited each user, by their ids
+  // who last invited each user, by their ids
+  pub inviters: store.Table<Text, Text> = store.Table(),
   pub bands: List<Band> = [],
   pub band_changes: store.Table<Int, BandChange> = store.Table(),      // numbered from 1
   pub seasons: store.Table<Int, SavedSeason> = store.Table(),          // numbered from 1
@@ -125,6 +127,7 @@ pub const store_options: saved_state.Options = saved_state.Options {
   members: members.Options {
     token_transport: :cookie,
     names: :confirmed_emails,
+    idle_timeout: idle_limit,
     // So that an admin who leaves can be removed by another. Any admin can then demote or disable
     // the rest, so say that in your README.
     top_role: Role.admin.rank(),

@@ -6,22 +6,25 @@ import widgets/dialog
 import widgets/toasts
 import ../../src/account
 import ../../src/seasons
+import ./activity { CutOffWatch }
 import ./sign_in { SignInAgain }
 
 // Goes around every screen, including the sign-in form.
 pub view Layout(children: view()) {
+  live has_ended = Server.session_ended or activity.is_cut_off
+
   <title>"Heating Help"</title>
-  if Server.session_ended { <SignInAgain/> }
+  if @has_ended { <SignInAgain/> }
 
   // Many applicants use a library's computer, so what they type isn't kept on the device.
-  <div class.signed-out={Server.session_ended} data-never-store="">
+  <div class.signed-out={@has_ended} data-never-store="">
     children()
     <dialog.ConfirmDialog/>
     <toasts.ToastList/>
   </div>
 
   // The last title wins, and the screen's may be private.
-  if Server.session_ended { <title>"Sign in again"</title> }
+  if @has_ended { <title>"Sign in again"</title> }
 }
 
 // Goes around the short forms that need no account.
@@ -36,7 +39,14 @@ pub view Shell(children: view()) in Layout {
 
   task live { await Server.follow_changes() }
 
-  <div class="shell">
+  <CutOffWatch/>
+  <div
+    class="shell"
+    on.pointerdown={activity.report_use()}
+    on.click={activity.report_use()}
+    on.input={activity.report_use()}
+    on.wheel={activity.report_use()}
+  >
     <header>
       <a class="brand" href="/"><Icon name={icons.flame}/>"Heating Help"</a>
       <nav>

@@ -1,5 +1,6 @@
 // Signing in and joining. Either one loads the page afresh, at the same address.
 import calls
+import ../../share/idle { idle_minutes }
 import ../../share/joining { anyone_may_join }
 import ../../src/account
 import ./layout { Field }
@@ -31,6 +32,9 @@ pub view SignInForm() {
         if @is_joining { "Back" } else { "Create an account" }
       </button>
     }
+    <small class="muted">
+      "You're signed out after {idle_minutes} minutes without use. On a shared computer, sign out before you leave."
+    </small>
   </div>
 }
 
