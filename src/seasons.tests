@@ -4,6 +4,9 @@ import time { YearMonth }
 import server/scenarios { TestClient, anonymous, kill, start }
 import ../share/season { Fund }
 import ./account { joined, signed_in }
+import ./awards { amounts_awarded, earning, grant_to, left_to_award, play_winter }
+import ./caseload
+import ./households { skip_days }
 import ./main { play }
 import ./people { invited }
 import ./reviews { caseworker }
@@ -155,5 +158,45 @@ test "the seasons' records are shown ten at a time" with test_tabs {
     expect tab.count(css(".season-records article")) == 10
     tab.click("Show older")
     expect tab.count(css(".season-records article")) == 11 and not tab.is_visible("Show older")
+  })
+}
+
+// ## Shortening a season that has an award
+
+pub const rule_for_months = "This season has an award, so its first month is fixed, and it can only be shortened to end in the present month or later."
+
+test "a mistyped last month can be corrected after an award, but not to the past" with test_tabs {
+  play_winter(cara => {
+    mistyped = terms_of("2026-10", "9999-12", 2000)
+    change_season(mistyped)
+    ann = earning("ann", 700, cara)
+    grant_to(cara, ann)
+    for (first, last) in [("2026-10", "2027-02"), ("2026-11", "9999-12"), ("2026-10", "2026-09")] {
+      expect change_season(terms_of(first, last, 2000)) fails e and e.message == rule_for_months
+    }
+
+    expect cara.send(Server.seasons.records(9)).map(it => it.after) == [mistyped, winter]
+
+    tab = signed_in("admin").open_tab("/seasons")
+    tab.click("Change October 2026 to December 9999")
+    tab.type("Last month", "2027-03")
+    tab.click("Save the season")
+    expect tab.texts(css(".terms dd"))[..3]
+      == ["October 2026", "was December 9999 now March 2027", "$2,000"]
+    expect amounts_awarded(ann) == [900] and left_to_award(cara) == 1100
+    add_season(next_winter)
+  })
+}
+
+test "a season can't be shortened past an application of the present month" {
+  play_winter(cara => {
+    grant_to(cara, earning("ann", 700, cara))
+    skip_days(40)  // to April 10
+    staff = signed_in("cara")
+    _ = earning("bo", 700, staff)
+    expect change_season(terms_of("2026-10", "2027-03", 2000)) fails e
+      and e.message == rule_for_months
+    listed = staff.send(Server.caseload.list(1)).households
+    expect listed.filter(it => it.work.has(:to_grant)).map(it => it.name) == ["bo"]
   })
 }
