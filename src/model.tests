@@ -313,7 +313,7 @@ test "a whole year agrees with the model, as it's reopened and moves on" with sc
 
 // ## Seasons, awards and payments
 
-// There are two seasons of one month each, so a few steps reach the end of both.
+// The two seasons begin with one month each, so a few steps reach the end of both.
 table Term | id: Int | month: Int {
   march    | 1       | 2027 * 12 + 2
   april    | 2       | 2027 * 12 + 3
@@ -328,6 +328,14 @@ table Sum | cents: Int {
   plenty  | 180_000
 }
 
+// The months that the second season may be made to end in.
+table Ending | month: Int {
+  april      | 2027 * 12 + 3
+  may        | 2027 * 12 + 4
+  june       | 2027 * 12 + 5
+  mistyped   | 9999 * 12 + 11
+}
+
 type MoneyStep =
   | earn(Income)
   | lose_result
@@ -338,6 +346,7 @@ type MoneyStep =
   | pay(Term, Sum)
   | void(Term, Back)
   | set_fund(Term, Sum)
+  | end_second_season(Ending)
 
 // Each payment is its cents, and whether it counts.
 data Given {
@@ -357,6 +366,7 @@ data Office {
   homes: List<Home> = [Home {}, Home {}],
   applied: List<Int> = [0, 1],
   this_month: Int = Term.march.month,
+  second_ends: Int = Term.april.month,
   funds: Map<Int, Int> = Map.of(Term.all, term => (term.id, 150_000)),
   awards: Map<(Int, Int), Given> = Map(),
 }
@@ -367,8 +377,12 @@ fn Office.awarded(self, term: Term) -> Int {
 
 fn Office.fund(self, term: Term) -> Int { @funds.get(term.id) else panic("each has one") }
 
+fn Office.last(self, term: Term) -> Int {
+  if term is :april { @second_ends } else { term.month }
+}
+
 fn Office.is_in_time(self, who: Int, term: Term) -> Bool {
-  @homes[who].last + 1 == term.month and @this_month <= term.month + 1
+  term.month <= @homes[who].last + 1 <= @last(term) and @this_month <= @last(term) + 1
 }
 
 fn Office.is_to_grant(self, who: Int, term: Term) -> Bool {
@@ -420,6 +434,12 @@ fn Office.take_step(edit self, who: Int, step: MoneyStep) -> Bool {
       @funds[term.id] = sum.cents
       return true
     }
+    :end_second_season(ending) => {
+      has_award = @awards.any((key, _) => key.0 == Term.april.id)
+      if has_award and ending.month < @second_ends and ending.month < @this_month { return false }
+      @second_ends = ending.month
+      return true
+    }
     :earn(_) | :lose_result | :apply_next_month => panic("that isn't about money")
   }
 
@@ -427,8 +447,8 @@ fn Office.take_step(edit self, who: Int, step: MoneyStep) -> Bool {
   true
 }
 
-fn terms_for(term: Term, cents: Int) -> Terms {
-  Terms { first: date_of(term.month), last: date_of(term.month), fund: Usd.units(cents) }
+fn Office.terms(self, term: Term) -> Terms {
+  Terms { first: date_of(term.month), last: date_of(@last(term)), fund: Usd.units(@fund(term)) }
 }
 
 // `office` is the model as it was before the step.
@@ -451,7 +471,12 @@ fn send_money_step(step: MoneyStep, office: Office, who: Int, id: Text, staff: T
     :pay(term, sum) =>
       staff.send(Server.awards.pay(id, term.id, to_valley_oil(Usd.units(sum.cents))))
     :void(term, position) => staff.send(Server.awards.void(id, term.id, position, "Why?"))
-    :set_fund(term, sum) => change_season(terms_for(term, sum.cents), id: term.id)
+    :set_fund(term, sum) =>
+      change_season(Terms { ..office.terms(term), fund: Usd.units(sum.cents) }, id: term.id)
+    :end_second_season(ending) => change_season(
+      Terms { ..office.terms(:april), last: date_of(ending.month) },
+      id: Term.april.id,
+    )
     :earn(_) | :lose_result | :apply_next_month => panic("that isn't about money")
   }
 }
@@ -467,7 +492,7 @@ fn compare_money(office: Office, who: Int, owner: TestClient, staff: TestClient)
       == given?.payments
 
     caseload = staff.send(Server.caseload.list(term.id))
-    expect caseload.budget?.terms == terms_for(term, office.fund(term))
+    expect caseload.budget?.terms == office.terms(term)
     expect caseload.budget?.awarded.units == office.awarded(term)
     listed = caseload.households.first_where(it => it.id == shown.id) else panic("it isn't listed")
     expect listed.awarded?.units == given?.cents and listed.paid?.units == given?.paid()
@@ -495,7 +520,7 @@ fn play_money_steps(steps: [(Bool, MoneyStep)]) {
   play(() => {
     set_example_bands()
     var office = Office {}
-    for term in Term.all { add_season(terms_for(term, office.fund(term))) }
+    for term in Term.all { add_season(office.terms(term)) }
     var owners = [applicant("ann"), applicant("bo")], staff = caseworker()
     for (is_bo, step) in steps {
       if step is :pay(_, :zero) { continue }  // A payment's type can't hold it.
@@ -552,6 +577,24 @@ test "two seasons agree with the model, to their expiry" with scenarios {
     :earn(:low), :grant,
   ]
   play_money_steps(year.flat_map(step => [(false, step), (true, step)]))
+}
+
+// These move the end of a season that has an award, as the months go by.
+table EndStep | step: MoneyStep {
+  next_month  | :apply_next_month
+  earn        | :earn(:low)
+  april       | :end_second_season(:april)
+  may         | :end_second_season(:may)
+  june        | :end_second_season(:june)
+  mistyped    | :end_second_season(:mistyped)
+}
+
+type EndSteps = List<EndStep> where it.size <= 6
+
+test "a season's end agrees with the model" (steps: EndSteps) with scenarios {
+  set_time_limit(5m)
+  first: List<MoneyStep> = [:end_second_season(:mistyped), :apply_next_month, :earn(:low), :grant]
+  play_money_steps(first.map(step => (false, step)) + steps.map(it => (true, it.step)))
 }
 
 // These keep the two households competing for one fund.

@@ -547,6 +547,7 @@ pub fn changing_a_season_is_alike(
   user: User,
   edit one: World,
   edit other: World,
+  zone: ServerZone,
   id: Int,
   change: Edit<Terms>,
 ) -> ProofOnly<Bool> fails nothing {
@@ -556,6 +557,6 @@ pub fn changing_a_season_is_alike(
     user,
     edit one,
     edit other,
-    (db, tx) => seasons.update(user, edit db, edit tx, id, change),
+    (db, tx) => seasons.update(user, edit db, edit tx, zone, id, change),
   )
 }

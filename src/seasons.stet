@@ -1,12 +1,14 @@
 // The seasons that an admin has set, their funds, and the record of each change to them.
 import calls { Edit }
-import server/backend { Tx, User }
+import time { YearMonth }
+import server/backend { ServerZone, Tx, User }
 import ../share/money { in_dollars }
 import ../share/season { Budget, Season, Terms }
 import ./access
 import ./account
+import ./households { month_at }
 import ./roles { Role }
-import ./state { SavedSeason, SeasonChange, State }
+import ./state { SavedSeason, SeasonChange, State, inside }
 
 // Gives the earliest first.
 export query calendar(_user: User, db: State) -> List<Season> {
@@ -37,9 +39,41 @@ export mutation update(
   user: User,
   edit db: State,
   edit tx: Tx,
+  zone: ServerZone,
   id: Int,
   change: Edit<Terms>,
 ) -> Terms {
+  spec this_month = month_at((old tx).now, zone)
+  spec was = (old db).seasons.row(id)
+
+  // An admin can always bring a season's end forward, as far as the present month.
+  claim if user.role == tx.role
+      and tx.role >= Role.admin.rank()
+      and was is some(season)
+      and season.awarded <= season.terms.fund
+      and not state.overlaps_another(old db, id, season.terms)
+      and nobody_applied_after(old db, this_month)
+      and change.over(season.terms) returns wanted
+      and wanted == Terms { ..season.terms, last: wanted.last }
+      and max(wanted.first, this_month) <= wanted.last < season.terms.last {
+    succeeds and db.seasons.row(id)?.terms == wanted
+  }
+
+  claim identical(db.awards, old db.awards)
+
+  // Once it has an award, it loses no application, and none that was in time expires.
+  claim if succeeds and db.awards.count_in(:under(id)) > 0 {
+    every household_id: Text {
+      if state.belongs_to(old db, household_id, id) { state.belongs_to(db, household_id, id) }
+    }
+  }
+
+  claim if succeeds and db.awards.count_in(:under(id)) > 0 {
+    was is some(earlier)
+      and db.seasons.row(id) is some(later)
+      and (later.terms.last >= earlier.terms.last or later.terms.last >= this_month)
+  }
+
   access.check_may_set_seasons(tx)
   saved = access.season(db, user, id)
   terms = change.over(saved.terms)
@@ -60,6 +94,12 @@ export mutation update(
   db.seasons.put(id, SavedSeason { ..saved, terms })
   record(edit db, tx, id, saved.terms, terms)
   terms
+}
+
+spec fn nobody_applied_after(db: State, month: YearMonth) -> Bool {
+  every id: Text {
+    if inside(db.households.row(id)) is some(household) { household.last_month < month }
+  }
 }
 
 fn check_months(db: State, id: Int, terms: Terms) {
