@@ -32,7 +32,8 @@ The money:
 - Grant all never undoes a lowering.
 - A payment is above $0, and is never changed or removed. A voided one says why, stays listed and no longer counts.
 - Paying, voiding and lowering still work after the application has expired or been replaced.
-- Seasons never overlap, and a fund is at most $100,000,000. Once a season has an award, its months can only be extended at the end.
+- Seasons never overlap, and a fund is at most $100,000,000. Once a season has an award, its first month is fixed.
+- Shortening a season that has an award never takes an application out of it, makes one expire on the spot, or changes an award.
 
 The records:
 - A caseworker never changes an amount, and decides only on what they were shown.
@@ -53,6 +54,7 @@ The records:
 - An account has one household. No household is deleted, and caseworkers look out for duplicates.
 - Until there's a season, no application expires, nothing is called an estimate, and the list and the spreadsheet have no awards.
 - A season can't be removed, and may be in the past. Adding or changing one takes in the applications that were already made in its months, so extending it can revive those that had expired.
+- A season that has an award can be extended at the end, or shortened to end in the present month or later, by the office's clock. If that clock has been set back, it also has to keep any later month that has an application.
 - A season is open from its first month to its last. If an application has expired or is outside every season, the next step says so in place of any other, and to apply again if a season is open.
 - An applicant can apply again in a later month, to count newer months. The question warns if that would leave the application's season, or if no season is open.
 - New bands apply at once to every result, even one that has been granted.
@@ -62,7 +64,7 @@ The records:
 - The office's list is for a chosen season, at first the latest that has begun, or else the next. Its awards, payments and filters follow that season, but its results are always the present ones.
 - To grant and Above result take only that season's unexpired applications. A result that's over the limit gives $0, and so does having none. To pay takes any award that isn't fully paid.
 - A lowered award stays out of To grant, whatever its result, until it's granted again on its case. Until then it shows the latest lowering's reason, to staff and to its applicant. The household's other seasons aren't affected.
-- An award of $0 is still an award, but is never under Above result. It keeps its season's months fixed, and is 0.00 in the spreadsheet.
+- An award of $0 is still an award, but is never under Above result. It limits changes to its season's months like any other, and is 0.00 in the spreadsheet.
 - Grant all is offered while To grant is chosen and isn't empty, and takes all of that season's households under it, whatever the search, sorting or page.
 - It goes by when each present application was made, earliest first, and stops at the first household whose rise the fund can't cover. A tie goes by name, without regard to case or accents. Grant on a case needn't follow that order.
 - It first asks, with how many households it would grant, what that takes and how many would be left, or else says why it can grant none. Afterward it says how many were granted and for how much, and who wasn't and why.

@@ -37,13 +37,14 @@ What the server does when it's asked (the claims in src/):
 - Grant all's queue has exactly the households that are due more: their application is that season's and hasn't expired, their result gives more than their award, and their award isn't lowered. That none is in it twice is only tested.
 - Grant all goes by each application's saved time, with ties by name, and stops at the first rise that the fund can't cover. It passes over nobody but the caseworker's own household. That the saved time is when they last applied is only tested.
 - Grant all never undoes a lowering. It grants exactly the households and rises that the page sent, or else none, and changes no other award.
+- An admin can shorten a season to end in the present month or later, unless a clock that was set back has left an application in a later month. If it has an award, it can't be shortened to any earlier month, so no application expires on the spot. Changing a season changes no award.
 - Someone who hasn't applied can apply. An applicant can read their household, and hand in any of its months that isn't accepted, if their screen is up to date. A caseworker can record any payment that fits in another household's award, whatever has become of the application. Daily limits still apply, and that other valid requests go through is only tested.
 
 Every change that the server can save (src/rules.stet and src/money_rules.stet):
 - Only its applicant applies for a household, sets a month's amount or changes its documents.
 - Only a caseworker or an admin accepts or returns a month, or changes an award or its payments, and never their own.
 - Only an admin sets the bands. There are one to eight, each with higher limits and less help than the one before.
-- Only an admin adds or changes a season. No season is removed or overlaps another, and one that has an award is only extended at the end.
+- Only an admin adds or changes a season. No season is removed or overlaps another, and one that has an award keeps its first month and every application.
 - Each change to the bands or a season adds one record of who made it, when, and the figures before and after. There's no record without a change, and none is rewritten or removed.
 - No change takes an award's payments over its amount, or a season's total over its fund. That total moves by just as much as the season's awards do.
 - An award changes only by a grant, a lowering, a payment or a voiding, and each has its line in the history. No payment is rewritten or removed. The date that's listed beside a payment is only tested.
@@ -71,7 +72,7 @@ Privacy (src/privacy.stet):
 That says nothing of how long a reply takes. Uploads, the sending of a document, the spreadsheet, the accounts' routes and any export that's added later are only tested for leaks, by src/access.tests.
 
 ## What isn't proved
-These are checked on every save: an application's months have ended (to within a day, for time zones), and only staff set someone else's name.
+These are checked on every save: an application's months have ended, a season that has an award isn't shortened into the past (both to within a day, for time zones), and only staff set someone else's name.
 
 The rest is only tested. That includes:
 - all that the page shows, such as the advice's wording and the figures in Grant all's question and answer, and that it sends what the caseworker saw

@@ -16,7 +16,9 @@ import ./months { hand_in_latest, hand_in_month }
 import ./office { helping, save_bands, set_example_bands }
 import ./results { Offer, next_step, own_page }
 import ./reviews { accept_waiting, caseworker, open_case, seen_month }
-import ./seasons { add_season, budget_of, change_season, next_winter, terms_of, winter }
+import ./seasons {
+  add_season, budget_of, change_season, next_winter, rule_for_months, terms_of, winter,
+}
 
 with scenarios
 
@@ -117,12 +119,11 @@ test "a grant waits for a fund that covers all of it, and a fund never falls bel
   })
 }
 
-test "once a season has an award, its months can only be extended at the end" {
+test "once a season has an award, its first month is fixed and its last can't move into the past" {
   play_winter(cara => {
     grant_to(cara, earning("ann", 700, cara))
-    for (first, last) in [("2026-09", "2027-04"), ("2026-11", "2027-05"), ("2026-10", "2027-03")] {
-      expect change_season(terms_of(first, last, 2000)) fails e
-        and e.message == "This season has an award, so it can only be extended at the end."
+    for (first, last) in [("2026-09", "2027-04"), ("2026-11", "2027-05"), ("2026-10", "2027-02")] {
+      expect change_season(terms_of(first, last, 2000)) fails e and e.message == rule_for_months
     }
 
     change_season(terms_of("2026-10", "2027-05", 900))

@@ -12,7 +12,7 @@ import ./main { play }
 import ./months { hand_in_latest, hand_in_month }
 import ./office { helping, save_bands, set_example_bands }
 import ./reviews { accept_waiting, caseworker, open_case, seen_month }
-import ./seasons { add_season, change_season, next_winter, terms_of, winter }
+import ./seasons { add_season, change_season, next_winter, rule_for_months, terms_of, winter }
 
 with scenarios
 
@@ -178,7 +178,7 @@ test "an award of $0 is still an award, but is never above its result" {
     expect work_of(cara) == ["", "", ""]
     expect cara.get("/households.csv").body.lines()[1].ends_with("No result yet,,0.00,0.00")
     expect change_season(terms_of("2026-11", "2027-04", 2000)) fails e
-      and e.message == "This season has an award, so it can only be extended at the end."
+      and e.message == rule_for_months
   })
 }
 

@@ -53,14 +53,38 @@ fn guard_funds(before: State, after: State, edit tx: saved_state.Tx) {
   kept_covered = tx.keeps_rule("a season's awards never exceed its fund", is_covered)
   proved require kept_covered
 
-  is_extended = after.seasons.all_changes(before.seasons, (id, old_row, row) => {
+  loses_nobody = after.seasons.all_changes(before.seasons, (id, old_row, row) => {
     was = old_row?.terms else return true
     after.awards.count_under(id) == 0
-      or (row is some(now) and now.terms.first == was.first and now.terms.last >= was.last)
+      or (row?.terms is some(now)
+        and now.first == was.first
+        and not loses_application(after, was, now))
   })
 
-  kept_months = tx.keeps_rule("a season that has an award is only extended at the end", is_extended)
+  kept_months = tx.keeps_rule(
+    "a season that has an award keeps its first month and its applications",
+    loses_nobody,
+  )
   proved require kept_months
+
+  // A rule doesn't know the office's time zone, which may be up to a day behind UTC.
+  is_not_over = after.seasons.all_changes(before.seasons, (id, old_row, row) => {
+    (some(was), some(now)) = (old_row?.terms, row?.terms) else return true
+    after.awards.count_under(id) == 0
+      or now.last >= min(was.last, time.date(tx.now - 24h).year_month())
+  })
+
+  tx.guard_rule("a season that has an award isn't shortened into the past", is_not_over)
+}
+
+pub fn loses_application(db: State, was: Terms, now: Terms) -> Bool {
+  claim result == (any id: Text {
+    inside(db.households.row(id)) is some(household) and household.falls_out(was, now)
+  })
+
+  now.last < was.last and db.households.all().keys().any(id => {
+    inside(db.households.get(id)) is some(household) and household.falls_out(was, now)
+  })
 }
 
 pub fn totals_add_up(before: State, after: State) -> Bool {

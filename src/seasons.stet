@@ -78,12 +78,11 @@ export mutation update(
   saved = access.season(db, user, id)
   terms = change.over(saved.terms)
   if terms == saved.terms { return terms }
-  check_months(db, id, terms)
-  is_extended = terms.first == saved.terms.first and terms.last >= saved.terms.last
-  if db.awards.count_under(id) > 0 and not is_extended {
-    fail calls.invalid("This season has an award, so it can only be extended at the end.")
+  if db.awards.count_under(id) > 0 {
+    check_keeps_applications(db, user, saved.terms, terms, month_at(tx.now, zone))
   }
 
+  check_months(db, id, terms)
   if terms.fund < saved.awarded {
     fail calls.invalid(
       "The fund can't go below the {in_dollars(saved.awarded)} that's awarded.",
@@ -99,6 +98,31 @@ export mutation update(
 spec fn nobody_applied_after(db: State, month: YearMonth) -> Bool {
   every id: Text {
     if inside(db.households.row(id)) is some(household) { household.last_month < month }
+  }
+}
+
+fn check_keeps_applications(db: State, user: User, was: Terms, now: Terms, this_month: YearMonth) {
+  claim if succeeds {
+    now.first == was.first and now.last >= min(was.last, this_month)
+  }
+
+  claim if succeeds { not state.loses_application(db, was, now) }
+  claim if access.is_staff(user)
+      and now.first == was.first
+      and now.last >= this_month
+      and nobody_applied_after(db, this_month) {
+    succeeds
+  }
+
+  rule = "This season has an award, so its first month is fixed, and it can only be shortened to end in the present month or later."
+  if now.first != was.first or now.last < min(was.last, this_month) { fail calls.invalid(rule) }
+  if now.last >= was.last { return }
+
+  // An application is later than the present month if the clock or its zone has been set back.
+  for id in access.household_ids(db, user) {
+    if access.household(db, user, id).falls_out(was, now) {
+      fail calls.invalid("{rule} It also has to keep each month that has an application.")
+    }
   }
 }
 

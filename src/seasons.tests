@@ -6,7 +6,7 @@ import ../share/season { Fund }
 import ./account { joined, signed_in }
 import ./awards { amounts_awarded, earning, grant_to, left_to_award, play_winter }
 import ./caseload
-import ./households { skip_days }
+import ./households { applicant, skip_days }
 import ./main { play }
 import ./people { invited }
 import ./reviews { caseworker }
@@ -198,5 +198,26 @@ test "a season can't be shortened past an application of the present month" {
       and e.message == rule_for_months
     listed = staff.send(Server.caseload.list(1)).households
     expect listed.filter(it => it.work.has(:to_grant)).map(it => it.name) == ["bo"]
+  })
+}
+
+test "the present month is the office's, and setting its clock back loses no application" {
+  has_applied = each(true, false)
+  play_winter(cara => {
+    grant_to(cara, earning("ann", 700, cara))
+    skip_days(31)  // to April 1
+    if has_applied { _ = applicant("bo") }
+    shorter = terms_of("2026-10", "2027-03", 2000)
+    expect change_season(shorter) fails e and e.message == rule_for_months
+    kill()
+    start(["TZ=HST10"])  // It's still March 31 in Hawaii.
+    if has_applied {
+      expect change_season(shorter) fails e
+        and e.message == "{rule_for_months} It also has to keep each month that has an application."
+    } else {
+      change_season(shorter)
+    }
+
+    expect budget_of(signed_in("cara")).terms == if has_applied { winter } else { shorter }
   })
 }

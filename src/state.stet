@@ -49,6 +49,11 @@ pub fn Household.covers(self, date: YearMonth) -> Bool {
   0 <= date.months_until(@last_month) < 12
 }
 
+// Whether it applied in one of the months that a season loses at its end.
+pub fn Household.falls_out(self, was: Terms, now: Terms) -> Bool {
+  now.last <= @last_month < was.last
+}
+
 pub type Status = waiting | accepted | returned(Reason)
 
 // A month that has been handed in. A blank month has no entry.

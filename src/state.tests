@@ -596,10 +596,30 @@ test "a season's awards never exceed its fund, and fix its months" {
   expect broken_from(poor, "cara", db => put_award(edit db, "cara", granted, :granted(earned)))
     == rule
 
-  moved = each(terms_of("1969-09", "1970-04", 900), terms_of("1969-10", "1970-03", 900))
+  moved = terms_of(each("1969-09", "1969-11"), "1970-04", 900)
   expect broken_from(with_results(), "ada", db => set_season(edit db, 1, moved)) is none
-  expect broken_from(with_award(), "ada", db => set_season(edit db, 1, moved))
-    == "a season that has an award is only extended at the end"
+  expect broken_from(with_award(), "ada", db => set_season(edit db, 1, moved)) == keeps_applications
+}
+
+const keeps_applications = "a season that has an award keeps its first month and its applications"
+
+fn broken_by_ending(before: State, month: Str) -> Text? {
+  broken_from(before, "ada", db => set_season(edit db, 1, terms_of("1969-10", month, 2000)))
+}
+
+// Ann and Cara applied in December 1969.
+test "a season that has an award is shortened no further than its applications and the present" {
+  // It's still 1969 in Hawaii.
+  expect broken_by_ending(with_award(), each("1970-01", "1969-12")) is none
+  expect broken_by_ending(with_award(), "1969-11") == keeps_applications
+
+  var earlier_applications = with_award()
+  for id in ["ann", "cara"] {
+    put_household(edit earlier_applications, id, last_month: earlier)
+  }
+
+  expect broken_by_ending(earlier_applications, "1969-11")
+    == "a season that has an award isn't shortened into the past"
 }
 
 const payment = Payment { amount: 500, payee: "Valley Oil", reference: "1041" }

@@ -116,7 +116,9 @@ view ChangeSeason(budget: Budget, on.close) {
     >
       <hgroup>
         <h2>"Change the season"</h2>
-        <p>"Once a season has an award, its months can only be extended at the end."</p>
+        <p>
+          "Once a season has an award, its first month is fixed, and it can only be shortened to end in the present month or later."
+        </p>
       </hgroup>
       <TermsFields terms={edit @draft} on.cancel={on.close()}/>
     </form>
