@@ -2,7 +2,7 @@ import test_tabs { BrowserTab, css }
 import server/scenarios { TestClient, anonymous, checkpoint, kill, start, wait }
 import ../share/household { Details }
 import ../share/season { Terms }
-import ./account { signed_in }
+import ./account { joined, signed_in }
 import ./awards {
   apply_again_with, each_award, left_to_award, queued, earning, grant_to, granted, lower_for,
   pay_for, play_winter, to_valley_oil, void_for,
@@ -301,6 +301,34 @@ test "Grant all stops at the first rise that the fund can't cover, and says so" 
     tab.click("Grant all")
     expect said_after(tab, "Grant them")[0] == "Granted 2 households, for $1,250"
     expect each_award(owners) == [some(600), some(900), some(350)] and left_to_award(cara) == 0
+  })
+}
+
+test "To grant is in Grant all's order, and the rest of the list too once no month waits"
+    with test_tabs {
+  play_winter(cara => {
+    change_season(Terms { ..winter, fund: 1000 })
+    (ann, bo, di, ed) = (joined("ann"), joined("bo"), joined("di"), joined("ed"))
+    for owner in [ed, bo, ann, di] {
+      wait(1m)
+      owner.send(Server.households.apply(Details { address: "1 Elm", size: 2 }))
+      hand_in_latest(owner, [if application_of(owner).name == "ed" { 9000 } else { 700 }])
+      accept_waiting(cara, owner)
+    }
+
+    hand_in_month(di, 1, 700)
+    tab = cara.open_tab("/caseload")
+    expect tab.texts(css(".row-link")) == ["di", "ed", "bo", "ann"]
+    expect cara.get("/households.csv").body.lines()[1..].map(line => Text(line.cut(',').0))
+      == ["di", "ed", "bo", "ann"]
+    tab.click("To grant (3)")
+    expect tab.texts(css(".row-link")) == ["bo", "ann", "di"]
+    tab.click("Applicant")
+    expect tab.texts(css(".row-link")) == ["ann", "bo", "di"]
+
+    tab.click("Grant all")
+    expect said_after(tab, "Grant them")[1].starts_with("The fund stopped at ann,")
+    expect each_award([bo, ann, di]) == [some(900), none, none]
   })
 }
 
