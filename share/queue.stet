@@ -30,6 +30,7 @@ pub fn Plan.batch(self, season_id: Int) -> Batch {
 pub fn plan_for(turns: [Turn], available: Usd) -> Plan {
   claim is_permutation(result.covered + result.uncovered, turns)
   claim is_fair(result, available)
+  claim is_in_order((result.covered + result.uncovered).map(it => (it.applied_at, it.name, it.id)))
 
   queue = turns.sorted_by(it => (it.applied_at, text_order.sort_key(it.name)))
   var left = available
@@ -63,4 +64,15 @@ spec fn comes_before(one: Turn, other: Turn) -> Bool {
   one.applied_at < other.applied_at
     or (one.applied_at == other.applied_at
       and text_order.sort_key(one.name) < text_order.sort_key(other.name))
+}
+
+// Whether these households, each with its application's time, its name and its id, are in Grant
+// all's order. The id settles a full tie, so any households have just one such order.
+pub spec fn is_in_order(queue: [(Moment, Text, Text)]) -> Bool {
+  every i in 1..queue.size {
+    ((time, name, id), (next_time, next_name, next_id)) = (queue[i - 1], queue[i])
+    (key, next_key) = (text_order.sort_key(name), text_order.sort_key(next_name))
+    time < next_time
+      or (time == next_time and (key < next_key or (key == next_key and id <= next_id)))
+  }
 }

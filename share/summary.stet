@@ -1,6 +1,7 @@
 import fields
 import time { YearMonth }
 import ./money { Usd }
+import ./queue { is_in_order }
 import ./work { Work }
 
 // One household's line in the office's list. `waiting` counts the months that need a review.
@@ -10,6 +11,7 @@ pub data Summary {
   name: Text,
   address: Text,
   size: Int,
+  applied_at: Moment,
   waiting: Int,
   waiting_since: Moment?,
   last_month: YearMonth,
@@ -24,3 +26,29 @@ pub data Summary {
 }
 
 pub Summary is fields.Fields
+
+// Whether those with a month to review come first, by the longest wait, and the rest, like any who
+// have waited equally long, are in Grant all's order.
+pub spec fn is_in_list_order(households: [Summary]) -> Bool {
+  every i in 1..households.size {
+    (one, next) = (households[i - 1], households[i])
+    if one.waiting_since == next.waiting_since {
+      is_in_order([one, next].map(it => (it.applied_at, it.name, it.id)))
+    } else {
+      one.waiting_since is some(since) and (next.waiting_since is not some(later) or since < later)
+    }
+  }
+}
+
+// The rows that the list shows when this work is chosen, or All if it's none.
+pub fn listed_under(households: [Summary], work: Work?) -> List<Summary> {
+  spec wanted = households.filter(it => work is not some(kind) or it.work.has(kind))
+  claim if work == :to_grant {
+    is_permutation(result, wanted)
+      and is_in_order(result.map(it => (it.applied_at, it.name, it.id)))
+  } else {
+    result == wanted
+  }
+
+  households.filter(it => work is not some(kind) or it.work.has(kind))
+}

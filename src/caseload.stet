@@ -9,7 +9,7 @@ import ../share/award { award_for, is_estimate }
 import ../share/bands { band_name }
 import ../share/queue { Plan, Turn, is_fair, plan_for }
 import ../share/season { Budget }
-import ../share/summary { Summary }
+import ../share/summary { Summary, is_in_list_order }
 import ../share/timing { timing_of, usual_season }
 import ../share/work { Work, is_needed }
 import ./access
@@ -33,6 +33,8 @@ export query list(user: User, db: State, now: Now, zone: ServerZone, season: Int
     }
   }
 
+  claim if succeeds { is_in_list_order(result.households) }
+
   (ids, this_month) = (access.household_ids(db, user), month_at(now, zone))
   chosen = if season is none { usual_season(access.calendar(db), this_month)?.id } else { season }
   budget = if chosen is some(id) { some(seasons.budget(db, user, id)) } else { none }
@@ -53,6 +55,7 @@ fn summary_of(db: State, user: User, id: Str, this_month: YearMonth, season_id: 
 
 fn summarize(application: Application, season_id: Int?) -> Summary {
   claim result.id == application.id and result.size == application.details.size
+  claim result.applied_at == application.applied_at and result.name == application.name
   claim result.yearly == application.assessment.best?.yearly
   claim result.help
     == if application.assessment.outcome is :in_band(estimate) { some(estimate.help) } else { none }
@@ -74,6 +77,7 @@ fn summarize(application: Application, season_id: Int?) -> Summary {
     name: application.name,
     address: application.details.address,
     size: application.details.size,
+    applied_at: application.applied_at,
     waiting: waiting.size,
     waiting_since: waiting.filter_map(month => month.handed_in_at).min(),
     last_month: application.months[0].date,

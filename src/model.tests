@@ -494,6 +494,9 @@ fn compare_money(office: Office, who: Int, owner: TestClient, staff: TestClient)
     caseload = staff.send(Server.caseload.list(term.id))
     expect caseload.budget?.terms == office.terms(term)
     expect caseload.budget?.awarded.units == office.awarded(term)
+
+    // No month is left waiting in this model.
+    expect caseload.households.find_where(it => it.id == shown.id) == office.applied.find(who)
     listed = caseload.households.first_where(it => it.id == shown.id) else panic("it isn't listed")
     expect listed.awarded?.units == given?.cents and listed.paid?.units == given?.paid()
 

@@ -3,7 +3,7 @@ import icons { Icon }
 import locale
 import extra/data_table { DataTable }
 import ../../share/season { Budget }
-import ../../share/summary { Summary }
+import ../../share/summary { Summary, listed_under }
 import ../../share/work { Work }
 import ../../src/caseload
 import ../../src/office
@@ -79,7 +79,7 @@ view Totals(households: List<Summary>, budget: Budget?) {
 
 view HouseholdsTable(households: List<Summary>, season_id: Int?, edit work: Work?) {
   live has_season = season_id is not none
-  live rows = households.filter(it => @work is not some(wanted) or it.work.has(wanted))
+  live rows = listed_under(households, @work)
   live table = data_table.table(@rows, it => it.id, columns(@has_season))
   live empty = if households.is_empty() {
     "Nobody has applied yet."
