@@ -1,7 +1,7 @@
 # Notes
 
 ## Open questions
-- **What should Grant all do at the caseworker's own household?** Nobody grants their own, and the ticket doesn't mention it. So it isn't granted, but it keeps its place: its rise is held back from those who applied later, and Grant all stops there if the fund can't cover it. Nothing is set aside afterward, so Grant on a case can still use that money.
+None.
 
 ## Rules that always hold
 Who may see and do what:
@@ -30,6 +30,7 @@ The money:
 - Lowering an award takes a reason, and gives the difference back to the fund.
 - Grant all never passes over an earlier application for lack of money.
 - Grant all never undoes a lowering.
+- To grant, unless it's sorted by a column, is in the order that Grant all follows.
 - A payment is above $0, and is never changed or removed. A voided one says why, stays listed and no longer counts.
 - Paying, voiding and lowering still work after the application has expired or been replaced.
 - Seasons never overlap, and a fund is at most $100,000,000. Once a season has an award, its first month is fixed.
@@ -62,11 +63,13 @@ The records:
 - A grant on a case is refused if its season, its figures, any month of its period or the present award has changed since the caseworker saw it. A lowering is refused if the award has. A payment that came in meanwhile stops neither, unless the award would fall below what's paid.
 - A payment has to say who was paid and give a reference, and two may have the same reference. Those and the reasons take up to 500 characters, as a note does. A voiding can't be undone, so record the payment again.
 - The office's list is for a chosen season, at first the latest that has begun, or else the next. Its awards, payments and filters follow that season, but its results are always the present ones.
+- Under All, Above result and To pay, and in the spreadsheet, households with a month to review come first, by the longest wait. The others follow in Grant all's order. Under To grant, a waiting month makes no difference.
 - To grant and Above result take only that season's unexpired applications. A result that's over the limit gives $0, and so does having none. To pay takes any award that isn't fully paid.
 - A lowered award stays out of To grant, whatever its result, until it's granted again on its case. Until then it shows the latest lowering's reason, to staff and to its applicant. The household's other seasons aren't affected.
 - An award of $0 is still an award, but is never under Above result. It limits changes to its season's months like any other, and is 0.00 in the spreadsheet.
 - Grant all is offered while To grant is chosen and isn't empty, and takes all of that season's households under it, whatever the search, sorting or page.
 - It goes by when each present application was made, earliest first, and stops at the first household whose rise the fund can't cover. A tie goes by name, without regard to case or accents. Grant on a case needn't follow that order.
+- It skips the caseworker's own household, which keeps its place: its rise is held back from those who applied later, and Grant all stops there if the fund can't cover it. Nothing is set aside afterward, so Grant on a case can still use that money.
 - It first asks, with how many households it would grant, what that takes and how many would be left, or else says why it can grant none. Afterward it says how many were granted and for how much, and who wasn't and why.
 - Its grants are saved together or not at all, each with the usual line and mail. If the households that it would grant, or any of their rises, have changed since it asked, none is granted, and the caseworker presses it again.
 - A month's income is from $0 to $1,000,000, in US dollars. There are no losses.

@@ -19,12 +19,13 @@ The calculation, for any twelve months and any bands that can be saved (share/):
 - Once there's a result, a period may say how much its missing months can add up to for the help to rise. That's exact to the cent, if its waiting months are accepted as they are. Staying within it gets at least the help that was named. If they go over it, or no such sum was given, that period gains nothing.
 - Nobody is told that nothing more is needed while the rest of their twelve months could get them more help. Applying again might still get them more.
 - An application belongs to the season in which it was made, and expires once the month after that season's last has ended. The advice says that it has expired, or is outside every season, exactly when that's so.
+- The rows for To grant are put in the same order as Grant all's queue, with none lost or added. That the table draws them so is only tested.
 - The usual season is the latest that has begun, or else the next. That the office's list starts on it is only tested.
 
 What the server sends (the claims in src/):
 - A household's result comes from its own saved size and twelve months, and the saved bands. Each month has its saved amount, status and reason for return.
 - A household's awards and payments are exactly its saved ones. A lowered award has the latest lowering's reason, until a grant changes its amount.
-- The office's list has the same yearly figure, help and award. Its order, that it misses nobody, its filters, its totals and what's called an estimate are only tested.
+- The office's list has the same yearly figure, help and award. Households with a month to review come first, by the longest wait, and the others follow in Grant all's order. How long each has waited, that the list misses nobody, its filters, its totals and what's called an estimate are only tested.
 - Payments are added up without the voided ones. That this sum is what the list and an award show as paid is only tested.
 - Each line of history, and each record of the bands or a season, is sent as it was saved. Those records go only to staff. Their order, and that none is left out, are only tested.
 - The applicant and staff can find any document that the history keeps, whatever has become of its month. That its file stays on disk and is sent unchanged is only tested.

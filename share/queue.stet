@@ -32,7 +32,7 @@ pub fn plan_for(turns: [Turn], available: Usd) -> Plan {
   claim is_fair(result, available)
   claim is_in_order((result.covered + result.uncovered).map(it => (it.applied_at, it.name, it.id)))
 
-  queue = turns.sorted_by(it => (it.applied_at, text_order.sort_key(it.name)))
+  queue = turns.sorted_by(it => (it.applied_at, text_order.sort_key(it.name), it.id))
   var left = available
   for count, turn in queue {
     invariant left.units == available.units - queue[..count].sum(it => it.rise.units)

@@ -1,5 +1,6 @@
 import fields
 import time { YearMonth }
+import extra/text_order
 import ./money { Usd }
 import ./queue { is_in_order }
 import ./work { Work }
@@ -27,6 +28,20 @@ pub data Summary {
 
 pub Summary is fields.Fields
 
+pub fn in_list_order(households: [Summary]) -> List<Summary> {
+  claim is_permutation(result, households) and is_in_list_order(result)
+
+  households.sorted_by(
+    it => (
+      it.waiting_since is none,
+      it.waiting_since else Moment.epoch(),
+      it.applied_at,
+      text_order.sort_key(it.name),
+      it.id,
+    )
+  )
+}
+
 // Whether those with a month to review come first, by the longest wait, and the rest, like any who
 // have waited equally long, are in Grant all's order.
 pub spec fn is_in_list_order(households: [Summary]) -> Bool {
@@ -50,5 +65,10 @@ pub fn listed_under(households: [Summary], work: Work?) -> List<Summary> {
     result == wanted
   }
 
-  households.filter(it => work is not some(kind) or it.work.has(kind))
+  rows = households.filter(it => work is not some(kind) or it.work.has(kind))
+  if work == :to_grant {
+    rows.sorted_by(it => (it.applied_at, text_order.sort_key(it.name), it.id))
+  } else {
+    rows
+  }
 }

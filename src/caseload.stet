@@ -9,7 +9,7 @@ import ../share/award { award_for, is_estimate }
 import ../share/bands { band_name }
 import ../share/queue { Plan, Turn, is_fair, plan_for }
 import ../share/season { Budget }
-import ../share/summary { Summary, is_in_list_order }
+import ../share/summary { Summary, in_list_order, is_in_list_order }
 import ../share/timing { timing_of, usual_season }
 import ../share/work { Work, is_needed }
 import ./access
@@ -22,7 +22,6 @@ import ./state { State, database, inside }
 // `budget` is the list's season, and is none until the office has one.
 pub data Caseload { budget: Budget?, households: List<Summary> }
 
-// Those who have waited longest for a caseworker come first.
 export query list(user: User, db: State, now: Now, zone: ServerZone, season: Int?) -> Caseload {
   claim if succeeds {
     every summary in result.households {
@@ -39,10 +38,7 @@ export query list(user: User, db: State, now: Now, zone: ServerZone, season: Int
   chosen = if season is none { usual_season(access.calendar(db), this_month)?.id } else { season }
   budget = if chosen is some(id) { some(seasons.budget(db, user, id)) } else { none }
   summaries = ids.map(id => summary_of(db, user, id, this_month, budget?.id))
-  Caseload {
-    budget,
-    households: summaries.sorted_by(it => (it.waiting == 0, it.waiting_since else Moment.epoch())),
-  }
+  Caseload { budget, households: in_list_order(summaries) }
 }
 
 fn summary_of(db: State, user: User, id: Str, this_month: YearMonth, season_id: Int?) -> Summary {

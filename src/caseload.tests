@@ -323,6 +323,7 @@ test "To grant is in Grant all's order, and the rest of the list too once no mon
       == ["di", "ed", "bo", "ann"]
     tab.click("To grant (3)")
     expect tab.texts(css(".row-link")) == ["bo", "ann", "di"]
+    expect tab.is_visible("The earliest applications come first.")
     tab.click("Applicant")
     expect tab.texts(css(".row-link")) == ["ann", "bo", "di"]
 

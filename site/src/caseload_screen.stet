@@ -19,7 +19,7 @@ view CaseloadScreen(edit season: Int? = none, edit work: Work? = none) at "/case
 
   <title>"Households"</title>
   <header>
-    <hgroup><h1>"Households"</h1><p>"Those who have waited longest come first."</p></hgroup>
+    <hgroup><h1>"Households"</h1><p>{order_of(@work)}</p></hgroup>
     if @caseload.budget is some(budget) {
       <select aria-label="Season" value={budget.id} on.change={@season = value}>
         for listed in @calendar.reversed() {
@@ -44,6 +44,11 @@ view CaseloadScreen(edit season: Int? = none, edit work: Work? = none) at "/case
     season_id={@caseload.budget?.id}
     work={edit @work}
   />
+}
+
+table order_of(work: Work?) -> Str {
+  some(:to_grant) => "The earliest applications come first."
+  else            => "The longest waits for review come first, then the earliest applications."
 }
 
 fn sheet_for(budget: Budget?) -> Href {
