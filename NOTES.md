@@ -13,6 +13,9 @@ Who may see and do what:
 - A sign-in ends after 30 minutes without use, for every role. A screen that's left open then hides what it showed.
 - An invitation never works after its sender is disabled or demoted. README.md gives the limit for those that an earlier release sent.
 
+What's shown:
+- Nothing that someone types reverses or reorders the app's own words or figures, on any screen. Arabic and Hebrew names still read properly.
+
 The result:
 - A period is the last one, three or twelve months, counted back from the last that had ended when the household applied. It counts only when all of its months are accepted.
 - A blank month is never read as zero. A month with no income is handed in as $0, and accepted like any other.
@@ -93,4 +96,5 @@ The records:
 - A screen that has hidden itself keeps what was typed for when the same person signs in on it again. It's lost if the page is reloaded or closed, or someone else signs in. A screen that can't reach the server hides itself after the 30 minutes too.
 - The sign-in form gives the 30 minutes, and tells people to sign out on a shared computer.
 - An invitation belongs to whoever sent it last. Disabling them, or lowering their role, withdraws each of theirs that hasn't been accepted, whatever role it was for. Enabling them brings none back, and accepted ones stay.
+- What's typed is saved as it came. Inside one of the app's sentences it's drawn by itself, in the direction of its first letter, and without any marks that force a direction.
 - Disabling an account stops its sign-in, its reset links and its mail about decisions. Its household and its result stay in the office's list.

@@ -76,7 +76,7 @@ That says nothing of how long a reply takes. Uploads, the sending of a document,
 These are checked on every save: an application's months have ended, a season that has an award isn't shortened into the past (both to within a day, for time zones), and only staff set someone else's name.
 
 The rest is only tested. That includes:
-- all that the page shows, such as the advice's wording and the figures in Grant all's question and answer, and that it sends what the caseworker saw
+- all that the page shows, such as the advice's wording and the figures in Grant all's question and answer, that nothing typed garbles them, and that it sends what the caseworker saw
 - which month it is by the office's clock, and so which month an application is made in and ends with
 - who may give out roles, invite people and disable them, and that an invitation is withdrawn when its sender is disabled or demoted
 - that a sign-in ends after 30 minutes without use, and that its screen then hides
@@ -99,6 +99,7 @@ src/model.tests also compares the running server with a plain model, on generate
 - An invitation from before the app saved its sender still works after they're disabled or demoted, until its week is up. Withdraw it under People, or send it again. Accounts that someone invited and that were accepted, and roles that they gave, stay too, so look through People when you remove an admin.
 - The history and the records of the bands and the seasons show people by name, and each admin that ADMIN_EMAIL adds is called Admin. So invite admins under their own names.
 - Nothing stops one home from applying twice, and each account can have its own award. A caseworker can search by address, and return a duplicate's last month.
+- If a form goes away before it's saved, Stet's own notice ends by quoting what was typed in it, as it was typed. A mark in that can move the closing quotation mark, but none of the notice's words.
 - A photo is kept as it came, so a caseworker may be able to tell where it was taken. The form says so.
 
 ## Stet's parts

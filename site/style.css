@@ -16,6 +16,7 @@
 .brand svg { color: white; background: #d4600f }
 .account { display: flex; align-items: center; gap: .5rem; color: inherit; text-decoration: none }
 .field { display: grid; gap: .25rem; align-content: start }
+.text-notices { margin-top: -.75rem }
 .apply { width: 100%; max-width: 34rem; margin: 2rem auto }
 .ember { color: var(--ember) }
 bdi { display: inline-block } /* A box of its own, which no mark in a name can reach out of. */

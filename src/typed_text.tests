@@ -65,7 +65,7 @@ table Piece | text: Str {
   figure    | " (12)"
 }
 
-type Pieces = List<Piece> where 1 <= it.size <= 4
+type Pieces = List<Piece> where 1 <= it.size <= 2
 
 // The elements whose text is drawn as one run. A bdi is a box of its own, by style.css.
 const runs = "body *:not(:has(:not(span, strong, bdi, bdi *, svg, svg *))), .field-error"

@@ -5,6 +5,7 @@ import uploads
 import widgets/dialog
 import ../../share/month { Attachment, Month }
 import ../../src/documents
+import ./words { isolated }
 
 pub view AttachmentLink(household_id: Str, date: YearMonth, attachment: Attachment) {
   <a
@@ -26,7 +27,11 @@ action attach(file: File, date: YearMonth) {
 fn remove(date: YearMonth, attachment: Attachment) {
   if await Server.documents.is_kept(date, attachment.id) {
     detail = "The office keeps its copy, since a caseworker has decided on this month. Your history will show that you removed it."
-    if not await dialog.confirm("Remove {attachment.name}?", detail: detail, accept: "Remove it") {
+    if not await dialog.confirm(
+      "Remove {isolated(attachment.name)}?",
+      detail: detail,
+      accept: "Remove it",
+    ) {
       return
     }
   }

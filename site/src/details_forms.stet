@@ -3,7 +3,7 @@ import editing { Draft }
 import widgets/dialog
 import ../../share/household { Details }
 import ../../src/households
-import ./layout { Field }
+import ./layout { Field, TextNotices }
 
 pub view ApplyForm() {
   var draft = Draft<Details>.blank()
@@ -46,7 +46,14 @@ pub view DetailsDialog(id: Text, details: Details, on.close) {
 }
 
 view DetailsFields(edit details: Draft<Details>) {
-  <Field label="Home address" value={edit @details.address} required autocomplete="street-address"/>
+  <Field
+    label="Home address"
+    value={edit @details.address}
+    required
+    autocomplete="street-address"
+    aria-describedby="address-notices"
+  />
+  <TextNotices field="address"/>
   <Field
     label="People in the household"
     hint="Count everyone who lives there, including children."

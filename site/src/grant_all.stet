@@ -6,7 +6,7 @@ import widgets/dialog
 import ../../share/queue { Plan, Turn }
 import ../../src/awards
 import ../../src/caseload
-import ./words { dollars }
+import ./words { dollars, isolated }
 
 type Answer = none_to_grant(Plan) | granted(Plan)
 
@@ -68,7 +68,7 @@ fn shortfall(plan: Plan) -> Text? {
   first = try plan.uncovered.first()
   own = plan.covered.first_where(it => it.is_own)
   after = own.map(it => " after {dollars(it.rise)} for your own household") else ""
-  "The fund stopped at {first.name}, who needs {dollars(first.rise)}. Only {dollars(plan.left)} is left{after}."
+  "The fund stopped at {isolated(first.name)}, who needs {dollars(first.rise)}. Only {dollars(plan.left)} is left{after}."
 }
 
 data Omission { id: Text, name: Text, why: Text }
@@ -79,7 +79,8 @@ fn omission(turn: Turn, why: Str) -> Omission { Omission { id: turn.id, name: tu
 fn omissions(plan: Plan) -> List<Omission> {
   own = plan.covered.filter(it => it.is_own).map(it => omission(it, own_household))
   stop = plan.uncovered.first() else return own
-  later = plan.uncovered[1..].map(it => omission(it, "Comes after {stop.name}."))
+  why: Text = "Comes after {isolated(stop.name)}."
+  later = plan.uncovered[1..].map(it => omission(it, why))
   own + [omission(stop, "Needs more than is left.")] + later
 }
 

@@ -7,7 +7,7 @@ import widgets/toasts
 import ../../share/month { Month, Report }
 import ../../src/months
 import ./attachments { AttachmentsField }
-import ./layout { MoneyField }
+import ./layout { MoneyField, TextNotices }
 import ./words { month_name }
 
 pub view HandInButtons(month: Month, on.open) {
@@ -62,9 +62,11 @@ pub view HandInDialog(household_id: Str, month: Month, on.close) {
         "Note for the caseworker (optional)"
         <textarea
           value={edit @draft.note}
+          aria-describedby="note-notices"
           placeholder="Where it came from, or why it was unusual"
         ></textarea>
       </label>
+      <TextNotices field="note"/>
       <AttachmentsField household_id={household_id} month={month}/>
       <footer>
         <button type="button" on.click={on.close()}>"Cancel"</button>

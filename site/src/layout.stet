@@ -1,6 +1,7 @@
 // What the screens share.
 import avatar { Avatar }
 import icons { Icon }
+import notices { Notices }
 import router
 import widgets/dialog
 import widgets/toasts
@@ -8,6 +9,7 @@ import ../../src/account
 import ../../src/seasons
 import ./activity { CutOffWatch }
 import ./sign_in { SignInAgain }
+import ./words { with_quote_isolated }
 
 // Goes around every screen, including the sign-in form.
 pub view Layout(children: view()) {
@@ -85,6 +87,18 @@ pub view Field(label: Str, hint: Str = "", ...input) {
     <label>{label} <input .../></label>
     if not hint.is_empty() { <small class="muted">{hint}</small> }
   </div>
+}
+
+// The messages for a text that others can change too. Stet's own would quote their change as it is.
+pub view TextNotices(field: Literal) {
+  <Notices field={field} id="{field}-notices" class="text-notices">
+    view show(notice) {
+      <small class="field-error">
+        "{with_quote_isolated(notice.text)} "
+        <notices.Buttons notice={notice}/>
+      </small>
+    }
+  </Notices>
 }
 
 pub view MoneyField(label: Str, ...input) {

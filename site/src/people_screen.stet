@@ -8,6 +8,7 @@ import ../../src/account
 import ../../src/people { Person }
 import ../../src/roles { Role }
 import ./layout { Field, Shell }
+import ./words { isolated }
 
 data Row { name: Text, email: Text, role: Text }
 Row is fields.Fields
@@ -97,7 +98,7 @@ action give_role(person: Person, role: Role) {
   queue if running
 
   if await dialog.confirm(
-    "Change the role of {person.email} to {role.name}?",
+    "Change the role of {isolated(person.email)} to {role.name}?",
     detail: powers(role),
     accept: "Change it",
   ) {

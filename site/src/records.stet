@@ -8,7 +8,7 @@ import ../../src/results { Application }
 import ./attachments { AttachmentLink }
 import ./income_chart { IncomeChart }
 import ./month_list { MonthList }
-import ./words { basis_lines, dollars, month_name, people_count }
+import ./words { basis_lines, dollars, isolated, month_name, people_count }
 
 table Tab | title: Str {
   months  | "Months"
@@ -105,10 +105,10 @@ view Phrase(household_id: Str, line: Line, awards: List<Award>) {
     ) => "applied for {people_count(details.size)}, with income up to {month_name(last_month)}."
     :changed_details(
       details
-    ) => "changed the household to {people_count(details.size)} at {details.address}."
+    ) => "changed the household to {people_count(details.size)} at {isolated(details.address)}."
     :handed_in(date, amount) => "handed in {dollars(amount)} for {month_name(date)}."
     :accepted(date) => "accepted {month_name(date)}."
-    :returned(date, reason) => "returned {month_name(date)}: “{reason}”"
+    :returned(date, reason) => "returned {month_name(date)}: “{isolated(reason)}”"
     :removed_document(date, _) => {
       "removed "
       for attachment in line.attachments {
@@ -122,11 +122,11 @@ view Phrase(household_id: Str, line: Line, awards: List<Award>) {
         :granted(basis) => "granted {dollars(basis.estimate.help)} {season}."
         :lowered(
           was, now, reason,
-        ) => "lowered the award {season} from {dollars(was)} to {dollars(now)}: “{reason}”"
+        ) => "lowered the award {season} from {dollars(was)} to {dollars(now)}: “{isolated(reason)}”"
         :paid(payment) => "recorded a payment of {dollars(payment.amount)} {season}."
         :voided(
           _, payment, reason,
-        ) => "voided a payment of {dollars(payment.amount)} {season}: “{reason}”"
+        ) => "voided a payment of {dollars(payment.amount)} {season}: “{isolated(reason)}”"
       }
     }
   }

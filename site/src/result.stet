@@ -7,7 +7,7 @@ import ../../share/month { Month }
 import ../../share/periods { Period }
 import ../../src/results { Application, Offer }
 import ./grant_button { GrantButton }
-import ./words { dollars, month_count, month_name, people_count, season_name }
+import ./words { dollars, isolated, month_count, month_name, people_count, season_name }
 
 pub view ResultPanel(application: Application, children: view()) {
   live assessment = application.assessment
@@ -75,7 +75,7 @@ pub view NextStep(application: Application, on.open: YearMonth, on.apply_again) 
     if @advice is :hand_in(period, missing)
         and @next is some(month)
         and month.standing is :returned(_) {
-      <p class="advice">"{month_name(month.date)} was returned: “{month.reason}”"</p>
+      <p class="advice">"{month_name(month.date)} was returned: “{isolated(month.reason)}”"</p>
       <p class="muted">{why_to_fix(period, missing.size)}</p>
       <button class="primary" on.click={on.open(month.date)}>"Fix {month_name(month.date)}"</button>
     } else {
