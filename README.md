@@ -86,8 +86,9 @@ The rest is only tested. That includes:
 src/model.tests also compares the running server with a plain model, on generated steps.
 
 ## Limits
-- The office's list is worked out whole and paged in the browser. With 4,500 households that nearly all had an award, that took about 50 ms and 1.3 MB. The time grows in step with the list, which each change works out again for every caseworker who has it open. Past a few thousand, page it on the server.
+- The office's list is worked out whole and paged in the browser. With 4,500 households that nearly all had an award, that took about 50 ms and 1.4 MB. The time grows in step with the list, which each change works out again for every caseworker who has it open. Past a few thousand, page it on the server.
 - Grant all is one change, which other saves wait for. With 4,500 households, its question took 44 ms, and granting 4,420 of them took about 220 ms. From those sizes, its reply is too large to keep for a repeat past some 7,000 households under To grant. A lost reply would then go untold, though nobody is granted twice. One press can't grant more than some 45,000.
+- Disabling or demoting someone withdraws their invitations in the same change, which other saves wait for. With 4,990 of them, which is about a day's most, that took about 90 ms.
 - An award's payments are saved and sent together, so each takes longer than the last. With 1,500 of the longest on one award, the next took 15 to 25 ms, and the household's screen was 1.6 MB.
 - The app records payments and sends no money. It doesn't notice one that's entered twice, if both fit in the award.
 - An account has 500 MB or 1,000 files. Kept documents count toward that for good, once each, even after they're removed from their month. So do all the documents of a month that has left the twelve. Nobody can free that room, so an account that fills it can attach no more.
@@ -103,7 +104,7 @@ src/model.tests also compares the running server with a plain model, on generate
 - A photo is kept as it came, so a caseworker may be able to tell where it was taken. The form says so.
 
 ## Stet's parts
-The page uses the starter's look, data_table, dialog, menus, tabs, toasts, uploads, avatar and icons. There's no part for charts. It leaves:
+The page uses the starter's look, data_table, dialog, menus, tabs, toasts, notices, uploads, avatar and icons. There's no part for charts. It leaves:
 - data_table for the twelve months, which are a fixed list with notes, links and forms in its rows, and nothing to sort or search.
 - data_table's grid for editing the bands, which are only valid together, and so are one form.
 - diff_view for the changes to the bands and the seasons. It compares lines or paragraphs, and these are figures, so each is marked where it stands.
