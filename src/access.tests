@@ -5,21 +5,22 @@ import server/two_worlds
 import ../share/bands { example_bands }
 import ../share/household { Details }
 import ../share/season { Terms }
-import ./account { joined, signed_in }
-import ./awards {
-  AwardShown, earning, grant_to, pay_for, seen_award, seen_batch, seen_offer, to_valley_oil,
-}
-import ./documents { attach_named, attach_stub }
-import ./households { applicant, application_of, apply_early }
-import ./main { play }
-import ./months { february, hand_in_latest, hand_in_month, month_of }
-import ./office { save_bands, set_example_bands }
-import ./people { invited }
-import ./reviews { AllWaiting, Review, accept_waiting, caseworker, seen_month }
-import ./seasons { add_season, change_season, winter }
-import ./history
-import ./results
+import ./awards { AwardShown }
 import ./caseload
+import ./documents
+import ./history
+import ./households
+import ./main { play }
+import ./people
+import ./results
+import ./reviews { AllWaiting, Review }
+import ./scenes {
+  accept_waiting, add_season, applicant, application_of, apply_early, attach_named, attach_stub,
+  caseworker, change_season, earning, february, grant_to, hand_in_latest, hand_in_month, invited,
+  joined, month_of, pay_for, save_bands, seen_award, seen_batch, seen_month, seen_offer,
+  set_example_bands, signed_in, to_valley_oil, winter,
+}
+import ./seasons
 
 // This fails if a user can see or change what's another's, or use what's only for staff. It finds
 // each export by itself.

@@ -5,70 +5,21 @@ import tasks
 import test_tabs { BrowserTab, css }
 import time { YearMonth }
 import server/scenarios { TestClient, checkpoint, kill, last_as_reply, start, wait }
-import ../share/award { PaidAmount }
 import ../share/household { Details }
 import ../share/money { Amount, Usd }
 import ../share/season { Terms }
-import ./account { signed_in }
-import ./households { applicant, application_of, resize, skip_days }
-import ./main { play }
-import ./months { hand_in_latest, hand_in_month }
-import ./office { helping, save_bands, set_example_bands }
-import ./results { Offer, next_step, own_page }
-import ./reviews { accept_waiting, caseworker, open_case, seen_month }
-import ./seasons {
-  add_season, budget_of, change_season, next_winter, rule_for_months, terms_of, winter,
+import ./main { play, play_winter }
+import ./reviews
+import ./scenes {
+  accept_waiting, add_season, amounts_awarded, applicant, application_of, apply_again_with,
+  caseworker, change_season, each_award, earning, grant_to, granted, hand_in_latest, hand_in_month,
+  helping, left_to_award, line_count, lower_for, next_step, next_winter, open_case, own_page,
+  pay_for, queued, resize, rule_for_months, save_bands, seen_award, seen_batch, seen_month,
+  seen_offer, set_example_bands, signed_in, skip_days, terms_of, to_valley_oil, void_for, winter,
 }
+import ./seasons
 
 with scenarios
-
-// The scene is given Cara, who is a caseworker.
-pub fn play_winter(scene: fn(TestClient)) {
-  play(() => {
-    set_example_bands()
-    add_season(winter)
-    scene(caseworker())
-  })
-}
-
-// Returns an applicant whose last month has been accepted with this amount.
-pub fn earning(name: Str, amount: Amount, staff: TestClient) -> TestClient {
-  owner = applicant(name)
-  hand_in_latest(owner, [amount])
-  accept_waiting(staff, owner)
-  owner
-}
-
-// Has someone apply again, and Cara accept their new last month with this amount.
-pub fn apply_again_with(name: Str, amount: Amount) {
-  owner = signed_in(name)
-  newer = owner.send(Server.households.newer_month()) else panic("no other month has ended")
-  owner.send(Server.households.apply_again(newer))
-  hand_in_latest(owner, [amount])
-  accept_waiting(signed_in("cara"), owner)
-}
-
-pub fn seen_offer(staff: TestClient, owner: TestClient) -> Seen<Offer> {
-  case = staff.send(Server.results.for_review(application_of(owner).id))
-  Seen.of(case.offer else panic("their result gives no help"))
-}
-
-pub fn grant_to(staff: TestClient, owner: TestClient) {
-  staff.send(Server.awards.grant(seen_offer(staff, owner)))
-}
-
-pub fn amounts_awarded(owner: TestClient) -> List<Amount> {
-  application_of(owner).awards.map(it => it.amount)
-}
-
-pub fn left_to_award(staff: TestClient, id: Int = 1) -> Usd {
-  budget = budget_of(staff, id: id)
-  budget.terms.fund - budget.awarded
-}
-
-pub fn line_count(owner: TestClient) -> Size {
-  owner.send(Server.history.latest(application_of(owner).id, 999)).size
-}
 
 test "a better result needs another grant, which takes only the difference" with test_tabs {
   play_winter(cara => {
@@ -157,41 +108,6 @@ test "a grant is refused if anything that it rests on has changed, even if the h
     expect cara.send(Server.awards.grant(seen)) fails e and e.code == "changed_elsewhere"
     expect amounts_awarded(ann) == [] and left_to_award(cara) == 2000
   })
-}
-
-pub fn to_valley_oil(amount: PaidAmount, reference: Str = "1041") -> Payment {
-  Payment { amount, payee: "Valley Oil", reference }
-}
-
-// These are all about the award for the first season.
-pub fn pay_for(staff: TestClient, owner: TestClient, payment: Payment) {
-  staff.send(Server.awards.pay(application_of(owner).id, 1, payment))
-}
-
-pub fn void_for(staff: TestClient, owner: TestClient, position: Size) {
-  staff.send(Server.awards.void(application_of(owner).id, 1, position, "Wrong account"))
-}
-
-pub fn seen_award(owner: TestClient) -> Seen<AwardShown> {
-  shown = application_of(owner)
-  award = shown.awards.first() else panic("they have no award")
-  Seen.of(AwardShown {
-    household_id: shown.id,
-    season_id: award.season.id,
-    amount: award.amount,
-    revision: award.revision,
-  })
-}
-
-pub fn lower_for(staff: TestClient, owner: TestClient, amount: Amount, reason: Str = "Moved away") {
-  staff.send(Server.awards.lower(seen_award(owner), amount, reason))
-}
-
-// Returns an applicant who has been granted $900.
-pub fn granted(name: Str, staff: TestClient) -> TestClient {
-  owner = earning(name, 700, staff)
-  grant_to(staff, owner)
-  owner
 }
 
 fn amounts_paid(owner: TestClient) -> List<Usd> {
@@ -301,26 +217,10 @@ test "nobody grants, lowers, pays or voids for their own household, and an appli
 
 // ## Grant all
 
-// Returns applicants who applied a minute apart, each with that amount accepted.
-pub fn queued(amounts: [(Text, Amount)], staff: TestClient) -> List<TestClient> {
-  amounts.map(((name, amount)) => {
-    wait(1m)
-    earning(name, amount, staff)
-  })
-}
-
-pub fn seen_batch(staff: TestClient) -> Seen<Batch> {
-  Seen.of(staff.send(Server.caseload.grant_plan(1)).batch(1))
-}
-
 // Returns the names of those who were granted, and then of those who weren't.
 fn grant_all_by(staff: TestClient) -> List<Text> {
   plan = staff.send(Server.awards.grant_all(seen_batch(staff)))
   [plan.grants(), plan.not_granted()].map(turns => turns.map(it => it.name).join(" "))
-}
-
-pub fn each_award(owners: [TestClient]) -> List<Amount?> {
-  owners.map(owner => application_of(owner).awards.first()?.amount)
 }
 
 test "Grant all goes by the present application, and Grant on a case needn't" {

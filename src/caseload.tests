@@ -2,17 +2,15 @@ import test_tabs { BrowserTab, css }
 import server/scenarios { TestClient, anonymous, checkpoint, kill, start, wait }
 import ../share/household { Details }
 import ../share/season { Terms }
-import ./account { joined, signed_in }
-import ./awards {
-  apply_again_with, each_award, left_to_award, queued, earning, grant_to, granted, lower_for,
-  pay_for, play_winter, to_valley_oil, void_for,
+import ./main { play, play_winter }
+import ./reviews
+import ./scenes {
+  accept_waiting, add_season, applicant, application_of, apply_again_with, caseworker,
+  change_season, each_award, earning, fund_figures, grant_to, granted, hand_in_latest,
+  hand_in_month, helping, joined, left_to_award, lower_for, next_winter, open_case, pay_for, queued,
+  rule_for_months, save_bands, seen_month, set_example_bands, signed_in, skip_days, terms_of,
+  to_valley_oil, void_for, winter,
 }
-import ./households { applicant, application_of, skip_days }
-import ./main { play }
-import ./months { hand_in_latest, hand_in_month }
-import ./office { helping, save_bands, set_example_bands }
-import ./reviews { accept_waiting, caseworker, open_case, seen_month }
-import ./seasons { add_season, change_season, next_winter, rule_for_months, terms_of, winter }
 
 with scenarios
 
@@ -86,8 +84,6 @@ fn work_of(staff: TestClient, season: Int? = none) -> List<Text> {
   listed = staff.send(Server.caseload.list(season)).households
   Work.all.map(work => listed.filter(it => it.work.has(work)).map(it => it.name).sorted().join(" "))
 }
-
-fn fund_figures(tab: BrowserTab) -> List<Text> { tab.texts(css(".fund dd")) }
 
 test "the list and the spreadsheet have the season's fund, awards and payments" with test_tabs {
   play_winter(cara => {

@@ -5,38 +5,15 @@ import server/saved_state
 import server/scenarios { TestClient, anonymous, kill, start, wait }
 import ../share/household { Details }
 import ../share/month { Report }
-import ./state { Entry, Event, Folder, Household }
-import ./account { signed_in }
-import ./households { applicant, application_of, skip_days }
 import ./main { play }
-import ./months { february, hand_in_latest, month_of }
-import ./reviews { accept_waiting, caseworker, open_case, seen_month }
+import ./reviews
+import ./scenes {
+  accept_waiting, applicant, application_of, attach_named, attach_stub, caseworker, february,
+  hand_in_latest, month_of, open_case, pdf, seen_month, signed_in, skip_days,
+}
+import ./state { Entry, Event, Folder, Household }
 
 with scenarios
-
-const pdf = "%PDF-1.4 A pay stub"
-
-pub fn attach_stub(
-  client: TestClient,
-  contents: [u8] = pdf.bytes,
-  name: Str = "stub.pdf",
-  date: YearMonth = february,
-) {
-  file = calls.Upload<10_000_000> {
-    client_file_name: name,
-    client_content_type: "application/pdf",
-    bytes: contents,
-  }
-
-  client.send(Server.documents.attach(date, file))
-}
-
-// Each has its own contents, so that one can't be taken for another.
-pub fn attach_named(client: TestClient, name: Str, date: YearMonth = february) {
-  attach_stub(client, contents_of(name), name: name, date: date)
-}
-
-pub fn contents_of(name: Str) -> Text { "{pdf} {name}" }
 
 test "an applicant attaches two stubs and removes one, and a caseworker opens the other"
     with test_tabs {

@@ -4,13 +4,16 @@ import test_tabs { BrowserTab, css }
 import time { YearMonth }
 import server/scenarios { TestClient, anonymous, kill, start }
 import ../share/month { Report }
-import ./account { signed_in }
-import ./documents { attach_named, contents_of }
-import ./households { applicant, application_of, resize, skip_days }
+import ./documents
+import ./households
 import ./main { play }
-import ./months { february, hand_in_latest, hand_in_month, month_of }
-import ./office { set_example_bands }
-import ./reviews { accept_waiting, caseworker, open_case, seen_month }
+import ./months
+import ./reviews
+import ./scenes {
+  accept_waiting, applicant, application_of, attach_named, caseworker, contents_of, february,
+  hand_in_latest, hand_in_month, line_count, month_of, open_case, resize, seen_month,
+  set_example_bands, signed_in, skip_days,
+}
 
 with scenarios, test_tabs
 
@@ -101,10 +104,6 @@ test "a stub that was questioned and removed can still be seen, but only by thos
 
     expect anonymous().get("{folder}/1").status() == 401
   })
-}
-
-fn line_count(owner: TestClient) -> Int {
-  owner.send(Server.history.latest(application_of(owner).id, 1))[0].number
 }
 
 test "a document that was never part of a decision is deleted, with no line" {

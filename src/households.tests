@@ -2,35 +2,15 @@ import tasks
 import test_tabs { BrowserTab, css, open_tab }
 import unicode
 import server/scenarios { TestClient, anonymous, checkpoint, kill, start, wait }
-import ./account { join_by_form, joined, mailed_code, signed_in }
 import ./main { play }
-import ./months { february, hand_in_latest, month_of }
-import ./office { set_example_bands }
 import ./people
 import ./reset
-import ./results { Application }
-import ./reviews { accept_waiting, caseworker, open_case, seen_month }
-
-// Returns someone who has joined and applied. A scene starts on March 1, 2027, so their last month
-// is February.
-pub fn applicant(name: Str, size: Int = 2) -> TestClient {
-  client = joined(name)
-  client.send(Server.households.apply(Details { address: "1 {name} Street", size }))
-  client
-}
-
-// Has these people apply with January as their last month, so they can apply again for February.
-// They do it in a time zone where it's still February 28, so no time has to pass.
-pub fn apply_early(names: [Text]) {
-  kill()
-  start(["TZ=AOE12"])
-  for name in names { _ = applicant(name) }
-  kill()
-  start(["TZ=UTC0"])
-}
-
-pub fn application_of(client: TestClient) -> Application {
-  client.send(Server.results.mine()) else panic("they haven't applied")
+import ./results
+import ./reviews
+import ./scenes {
+  accept_waiting, applicant, application_of, caseworker, february, hand_in_latest, join_by_form,
+  joined, mailed_code, month_of, open_case, resize, seen_month, set_example_bands, signed_in,
+  skip_days,
 }
 
 test "a newcomer joins and applies, after a mistake is explained" with scenarios, test_tabs {
@@ -56,12 +36,6 @@ test "an account has one household, which is its own" with scenarios {
     expect joined("bo").send(Server.results.mine()) is none
     expect anonymous().send(Server.results.mine()) fails e and e.kind is :signed_out
   })
-}
-
-pub fn resize(caller: TestClient, owner: TestClient, size: Int) {
-  shown = application_of(owner)
-  change = Edit.of(shown.details, Details { ..shown.details, size })
-  _ = caller.send(Server.households.update(shown.id, change))
 }
 
 test "once there's a result, only a caseworker changes the size, which moves the band"
@@ -136,13 +110,6 @@ test "one account can't fill the server with replies to saves that change nothin
     expect 4990 <= saved <= 5000
     hand_in_latest(applicant("bo"), [700])
   })
-}
-
-// The server is stopped meanwhile, which makes the wait cheap to simulate.
-pub fn skip_days(days: Int) {
-  kill()
-  wait(24h * days)
-  start([])
 }
 
 test "a result stays as the months go by, until its applicant applies again"

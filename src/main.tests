@@ -1,6 +1,7 @@
 // Scenes run the real main on a simulated network, disk and clock.
-import server/scenarios
-import ./account { joined }  // so that stet eval has it
+import server/scenarios { TestClient }
+import ./scenes { add_season, caseworker, set_example_bands, winter }
+import ./scenes { joined }  // so that stet eval has it
 
 // Starts the server and runs a scene. Put any settings that the server needs here, as in "LIMIT=5".
 pub fn play(scene: fn()) {
@@ -13,4 +14,13 @@ pub fn play(scene: fn()) {
   ]
 
   scenarios.run(main, settings: settings, scene)
+}
+
+// Starts with the example bands and the winter season, and gives the scene Cara, a caseworker.
+pub fn play_winter(scene: fn(TestClient)) {
+  play(() => {
+    set_example_bands()
+    add_season(winter)
+    scene(caseworker())
+  })
 }

@@ -5,18 +5,19 @@ import time { YearMonth }
 import server/scenarios { TestClient }
 import ../share/money { Usd }
 import ../share/season { Terms }
-import ./account { signed_in }
-import ./awards { AwardShown, to_valley_oil }
-import ./documents { attach_named, contents_of }
-import ./households { applicant, application_of, resize, skip_days }
-import ./main { play }
-import ./months { hand_in_month, month_of }
-import ./office { set_example_bands }
-import ./reviews { accept_waiting, caseworker, seen_month }
-import ./seasons { add_season, change_season }
-import ./history
-import ./results
+import ./awards { AwardShown }
 import ./caseload
+import ./documents
+import ./history
+import ./households
+import ./main { play }
+import ./results
+import ./reviews
+import ./scenes {
+  accept_waiting, add_season, applicant, application_of, attach_named, caseworker, change_season,
+  contents_of, hand_in_month, month_of, resize, seen_month, set_example_bands, signed_in, skip_days,
+  to_valley_oil,
+}
 
 type Back = Int where 0 <= it < 4
 type People = Int where 1 <= it <= 8

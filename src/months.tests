@@ -1,25 +1,11 @@
 import test_tabs { css }
 import server/scenarios { TestClient, kill, start, wait }
 import ../share/money { Amount }
-import ./account { joined }
-import ./households { applicant, application_of }
 import ./main { play }
-import ./reviews { accept_waiting, caseworker, seen_month }
-
-pub const february = YearMonth { year: 2027, month: 2 }
-
-// `back` counts from the application's last month, which is 0.
-pub fn month_of(client: TestClient, back: Int = 0) -> Month {
-  copy application_of(client).months[back]
-}
-
-pub fn hand_in_month(client: TestClient, back: Int, amount: Amount) {
-  month = month_of(client, back)
-  _ = client.send(Server.months.hand_in(month.date, Edit.of(month.report(), Report { amount })))
-}
-
-pub fn hand_in_latest(client: TestClient, amounts: [Amount]) {
-  for back, amount in amounts { hand_in_month(client, back, amount) }
+import ./reviews
+import ./scenes {
+  accept_waiting, applicant, application_of, caseworker, february, hand_in_latest, joined, month_of,
+  seen_month,
 }
 
 fn first_report(amount: Amount) -> Edit<Report?> { Edit<Report?>.of(none, Report { amount }) }

@@ -3,24 +3,10 @@ import test_tabs { BrowserTab, css }
 import server/scenarios { TestClient, anonymous, kill, start, wait }
 import ../share/money { Amount, Usd }
 import ../share/bands { example_bands }
-import ./account { joined, signed_in }
-import ./households { applicant, application_of }
 import ./main { play }
-import ./months { hand_in_latest }
-import ./people { invited }
-import ./reviews { accept_waiting, caseworker }
-
-// For two people, these give $900 up to $16,000, $600 up to $24,000 and $350 up to $32,000.
-pub fn set_example_bands() { save_bands(signed_in("admin"), example_bands) }
-
-pub fn save_bands(admin: TestClient, wanted: List<Band>) {
-  change = Edit.of(admin.send(Server.office.income_bands()), wanted)
-  _ = admin.send(Server.office.set_bands(change))
-}
-
-// The example, with other help for Band 1.
-pub fn helping(help: Amount) -> List<Band> {
-  [Band { ..example_bands[0], help }] + example_bands[1..]
+import ./scenes {
+  accept_waiting, applicant, application_of, caseworker, hand_in_latest, helping, invited, joined,
+  save_bands, set_example_bands, signed_in,
 }
 
 test "an admin adapts the example, and an applicant reads the bands" with scenarios, test_tabs {

@@ -1,40 +1,11 @@
 import tasks
 import test_tabs { open_tab }
 import server/scenarios { TestClient, anonymous, checkpoint, kill, start }
-import ./account { joined, mailed_code, signed_in }
 import ./main { play }
 import ./people
 import ./reset
 import ./roles { Role }
-
-// Returns someone whom the admin has invited, and their account's id.
-pub fn invited(name: Str, role: Role = :applicant) -> (TestClient, Text) {
-  admin = signed_in("admin")
-  expect is_accepted(link_from(admin, name, role))
-  (signed_in(name), id_of(admin, name))
-}
-
-// Invites someone, and returns the code in their link.
-fn link_from(sender: TestClient, name: Str, role: Role) -> Text {
-  since = checkpoint()
-  sender.send(Server.people.invite(name, "{name}@example.com", role))
-  mailed_code(name, since)
-}
-
-// Uses a link, and returns whether it worked.
-fn is_accepted(code: Str) -> Bool {
-  anonymous().send(Server.reset.set_password(code, "a-password")) catch refusal {
-    expect refusal.message == "This link has been used or has expired."
-    return false
-  }
-
-  true
-}
-
-fn id_of(staff: TestClient, name: Str) -> Text {
-  everyone = staff.send(Server.people.list())
-  copy (everyone.first_where(it => it.email == "{name}@example.com") else panic("not listed")).id
-}
+import ./scenes { accept_link, id_of, invited, joined, link_from, mailed_code, signed_in }
 
 test "an admin invites someone as staff, demotes them, and disables them"
     with scenarios, test_tabs {
@@ -90,19 +61,19 @@ test "disabling someone withdraws the invitations that are still theirs, for goo
     (admin, (eve, eve_id)) = (signed_in("admin"), invited("eve", :admin))
     (gil, hal) = (link_from(eve, "gil", :admin), link_from(eve, "hal", :caseworker))
     (ivy, _) = (link_from(eve, "ivy", :applicant), link_from(eve, "jo", :applicant))
-    expect is_accepted(hal)
+    expect accept_link(hal)
     jo = link_from(admin, "jo", :applicant)
     kill()
     start([])
 
     admin.send(Server.people.set_disabled(eve_id, true))
-    expect not is_accepted(gil) and not is_accepted(ivy)
+    expect not accept_link(gil) and not accept_link(ivy)
     expect roles_under_people(signed_in("hal"))
       == ["Admin admin", "eve admin", "hal caseworker", "jo applicant"]
-    expect is_accepted(jo)
+    expect accept_link(jo)
 
     admin.send(Server.people.set_disabled(eve_id, false))
-    expect not is_accepted(gil)
+    expect not accept_link(gil)
     expect joined("ivy").send(Server.account.my_name()) == "ivy"
   })
 }
@@ -114,9 +85,9 @@ test "a demotion withdraws someone's invitations, and a promotion doesn't" with 
     admin = signed_in("admin")
     admin.send(Server.people.set_role(eve_id, :caseworker))
     admin.send(Server.people.set_role(cara_id, :admin))
-    expect not is_accepted(gil) and is_accepted(ivy)
+    expect not accept_link(gil) and accept_link(ivy)
 
-    expect is_accepted(link_from(admin, "gil", :caseworker))
+    expect accept_link(link_from(admin, "gil", :caseworker))
     expect roles_under_people(admin)
       == ["Admin admin", "cara admin", "eve caseworker", "gil caseworker", "ivy applicant"]
   })
@@ -162,7 +133,7 @@ fn Office.take_step(edit self, step: Step, admin: TestClient) {
     :invite(sender, guest, role) => @invite(sender.name, guest.name, role)
     :invite_by_first_admin(guest) => @invite("admin", guest.name, :applicant)
     :accept(guest) => if edit @accounts.get(guest.name) is some(invitee) {
-      if invitee.link.take() is some(link) { expect is_accepted(link.code) }
+      if invitee.link.take() is some(link) { expect accept_link(link.code) }
     }
     :withdraw(guest) => if @accounts.get(guest.name)?.link is not none {
       admin.send(Server.people.withdraw(id_of(admin, guest.name)))
@@ -204,7 +175,7 @@ test "a link works just until it's used, replaced or withdrawn, or its sender lo
     }
 
     for code in office.codes {
-      expect is_accepted(code) == office.accounts.any((_, it) => it.link?.code == code)
+      expect accept_link(code) == office.accounts.any((_, it) => it.link?.code == code)
     }
   })
 }
@@ -218,7 +189,7 @@ test "an invitation that's sent or accepted as its sender is removed leaves no w
     simulate(only: [], () => {
       has_worked = tasks.map_index(3, i => match i {
         0 => eve.post_call(Server.people.invite("gil", "gil@example.com", :admin)).status() == 200
-        1 => is_accepted(hal)
+        1 => accept_link(hal)
         else => {
           if is_demoted {
             admin.send(Server.people.set_role(eve_id, :caseworker))
@@ -244,6 +215,6 @@ test "an invitee who was disabled or given another role is withdrawn too" with s
     admin.send(Server.people.set_role(id_of(admin, "gil"), :admin))
     cara.send(Server.people.set_disabled(id_of(admin, "ivy"), true))
     admin.send(Server.people.set_disabled(cara_id, true))
-    expect not is_accepted(gil) and roles_under_people(admin) == ["Admin admin", "cara caseworker"]
+    expect not accept_link(gil) and roles_under_people(admin) == ["Admin admin", "cara caseworker"]
   })
 }

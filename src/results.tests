@@ -3,13 +3,13 @@
 import test_tabs { BrowserTab, css }
 import server/scenarios { becomes_true, kill, start }
 import ../share/money { Amount }
-import ./account { signed_in }
-import ./households { applicant, application_of, skip_days }
 import ./main { play }
-import ./months { hand_in_latest, hand_in_month }
-import ./office { set_example_bands }
-import ./reviews { accept_waiting, caseworker, seen_month }
-import ./seasons { add_season, change_season, next_winter, terms_of, winter }
+import ./reviews
+import ./scenes {
+  accept_waiting, add_season, applicant, application_of, caseworker, change_season, hand_in_latest,
+  hand_in_month, next_step, next_winter, own_page, seen_month, set_example_bands, signed_in,
+  skip_days, terms_of, winter,
+}
 
 with scenarios, test_tabs
 
@@ -76,8 +76,6 @@ test "twelve blank months give no result, where one month of nothing gives the m
       and verdict(tab)[2].contains("already get the most help")
   })
 }
-
-pub fn next_step(tab: BrowserTab) -> List<Text> { tab.texts(css(".next > :not(.eyebrow)")) }
 
 test "a next step that was returned says so and why, and a blank one doesn't" {
   play(() => {
@@ -164,8 +162,6 @@ test "the chart draws each month to scale, and tells a blank one from one with n
     expect tab.texts(css(".bracket.chosen")) == ["Last 3 months"]
   })
 }
-
-pub fn own_page(name: Str) -> BrowserTab { signed_in(name).open_tab("/household") }
 
 test "an application keeps its result when it expires, by the office's clock" {
   play(() => {

@@ -1,8 +1,7 @@
 import server/scenarios { checkpoint, kill, last_as_reply, start, wait }
-import ./households { applicant }
 import ./main { play }
-import ./months { hand_in_latest }
-import ./reviews { accept_waiting, caseworker, seen_month }
+import ./reviews
+import ./scenes { accept_waiting, applicant, caseworker, hand_in_latest, seen_month }
 
 test "one sitting sends one mail, with nothing private in it, even after a restart" with scenarios {
   play(() => {

@@ -4,28 +4,15 @@ import test_tabs { BrowserTab, css }
 import server/scenarios { TestClient, wait }
 import ../share/month { Report }
 import ../share/household { Details }
-import ./documents { attach_stub }
-import ./households { applicant, application_of, resize }
+import ./documents
+import ./households
 import ./main { play }
-import ./months { february, hand_in_latest, hand_in_month, month_of }
-import ./office { set_example_bands }
-import ./people { invited }
+import ./scenes {
+  accept_waiting, applicant, attach_stub, caseworker, february, hand_in_latest, hand_in_month,
+  month_of, open_case, resize, seen_month, set_example_bands,
+}
 
 with scenarios
-
-pub fn caseworker(name: Str = "cara") -> TestClient { invited(name, :caseworker).0 }
-
-// What a caseworker would see now of one of the owner's months.
-pub fn seen_month(owner: TestClient, back: Int = 0) -> Seen<Review> {
-  shown = application_of(owner)
-  Seen.of(Review { household_id: shown.id, size: shown.details.size, months: [shown.months[back]] })
-}
-
-pub fn accept_waiting(staff: TestClient, owner: TestClient) {
-  waiting = application_of(owner).months.filter(month => month.standing is :waiting(_))
-  if waiting.is_empty() { return }
-  staff.send(Server.reviews.accept(Seen.of(Review { ..seen_month(owner).value, months: waiting })))
-}
 
 test "an accepted month is locked until it's returned, and then waits again" {
   play(() => {
@@ -142,10 +129,6 @@ test "a decision is saved whole and once, even if the server crashes or its disk
 }
 
 // ## Through the page
-
-pub fn open_case(staff: TestClient, owner: TestClient) -> BrowserTab {
-  staff.open_tab("/caseload/{application_of(owner).id}")
-}
 
 test "a caseworker accepts one month, returns another, and accepts the rest" with test_tabs {
   play(() => {

@@ -1,40 +1,16 @@
 import tasks
 import test_tabs { css }
-import time { YearMonth }
 import server/scenarios { TestClient, anonymous, kill, start }
 import ../share/season { Fund }
-import ./account { joined, signed_in }
-import ./awards { amounts_awarded, earning, grant_to, left_to_award, play_winter }
 import ./caseload
-import ./households { applicant, skip_days }
-import ./main { play }
-import ./people { invited }
-import ./reviews { caseworker }
+import ./main { play, play_winter }
+import ./scenes {
+  add_season, amounts_awarded, applicant, budget_of, caseworker, change_season, earning, grant_to,
+  invited, joined, left_to_award, next_winter, rule_for_months, signed_in, skip_days, terms_of,
+  winter,
+}
 
 with scenarios
-
-pub fn terms_of(first: Str, last: Str, fund: Fund) -> Terms {
-  Terms {
-    first: YearMonth.parse(first) else panic("that isn't a month"),
-    last: YearMonth.parse(last) else panic("that isn't a month"),
-    fund,
-  }
-}
-
-// A scene starts in this season, which gets the id 1 if it's added first.
-pub const winter = terms_of("2026-10", "2027-04", 2000)
-pub const next_winter = terms_of("2027-10", "2028-04", 5000)
-
-pub fn add_season(terms: Terms) { signed_in("admin").send(Server.seasons.add(terms)) }
-
-pub fn budget_of(staff: TestClient, id: Int = 1) -> Budget {
-  staff.send(Server.seasons.budgets()).first_where(it => it.id == id) else panic("it isn't listed")
-}
-
-pub fn change_season(terms: Terms, id: Int = 1) {
-  admin = signed_in("admin")
-  _ = admin.send(Server.seasons.update(id, Edit.of(budget_of(admin, id: id).terms, terms)))
-}
 
 test "seasons may touch, but never overlap or run backward" {
   play(() => {
@@ -162,8 +138,6 @@ test "the seasons' records are shown ten at a time" with test_tabs {
 }
 
 // ## Shortening a season that has an award
-
-pub const rule_for_months = "This season has an award, so its first month is fixed, and it can only be shortened to end in the present month or later."
 
 test "a mistyped last month can be corrected after an award, but not to the past" with test_tabs {
   play_winter(cara => {

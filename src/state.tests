@@ -6,7 +6,7 @@ import ../share/assessment { Estimate }
 import ../share/award { Payment }
 import ../share/bands { example_bands }
 import ../share/money { Amount }
-import ./seasons { terms_of }
+import ./scenes { terms_of }
 
 const now = Moment.epoch()
 const last = YearMonth { year: 1969, month: 11 }

@@ -7,15 +7,18 @@ import ../share/award { Payment }
 import ../share/household { Details }
 import ../share/month { Report }
 import ../share/season { Terms }
-import ./account { mailed_code, signed_in }
-import ./awards { earning, grant_to, pay_for, play_winter, seen_award }
-import ./documents { attach_named }
-import ./households { application_of }
-import ./months { february, hand_in_latest, month_of }
+import ./awards
+import ./households
+import ./main { play_winter }
+import ./months
 import ./people
 import ./reset
-import ./reviews { accept_waiting, open_case, seen_month }
-import ./seasons { change_season, winter }
+import ./reviews
+import ./scenes {
+  accept_waiting, application_of, attach_named, change_season, earning, february, grant_to,
+  hand_in_latest, mailed_code, month_of, open_case, pay_for, seen_award, seen_month, signed_in,
+  winter,
+}
 
 with scenarios, test_tabs
 
