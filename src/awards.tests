@@ -13,9 +13,10 @@ import ./reviews
 import ./scenes {
   accept_waiting, add_season, amounts_awarded, applicant, application_of, apply_again_with,
   caseworker, change_season, each_award, earning, grant_to, granted, hand_in_latest, hand_in_month,
-  helping, left_to_award, line_count, lower_for, next_step, next_winter, open_case, own_page,
-  pay_for, queued, resize, rule_for_months, save_bands, seen_award, seen_batch, seen_month,
-  seen_offer, set_example_bands, signed_in, skip_days, terms_of, to_valley_oil, void_for, winter,
+  hand_in_own, helping, left_to_award, line_count, lower_for, next_step, next_winter, open_case,
+  own_page, pay_for, queued, resize, rule_for_months, save_bands, seen_award, seen_batch,
+  seen_month, seen_offer, set_example_bands, signed_in, skip_days, terms_of, to_valley_oil,
+  void_for, winter,
 }
 import ./seasons
 
@@ -192,8 +193,7 @@ test "nobody grants, lowers, pays or voids for their own household, and an appli
     with test_tabs {
   play_winter(cara => {
     (admin, ann) = (signed_in("admin"), applicant("ann"))
-    cara.send(Server.households.apply(Details { address: "9 Oak Street", size: 2 }))
-    hand_in_latest(cara, [700])
+    hand_in_own(cara, [700])
     accept_waiting(admin, cara)
     granting = Server.awards.grant(seen_offer(cara, cara))
     for caller in [cara, ann] {
@@ -244,8 +244,7 @@ test "Grant all goes by the present application, and Grant on a case needn't" {
 test "Grant all keeps a caseworker's own household in its place, for another to grant" {
   play_winter(cara => {
     admin = signed_in("admin")
-    cara.send(Server.households.apply(Details { address: "9 Oak Street", size: 2 }))
-    hand_in_latest(cara, [700])
+    hand_in_own(cara, [700])
     accept_waiting(admin, cara)
     owners = [cara] + queued([("ann", 700), ("bo", 700)], cara)
     admins = seen_batch(admin)
@@ -437,13 +436,16 @@ test "Grant all is saved whole and once, even if the server crashes" {
 
 // ## Through the page
 
-fn verdict(tab: BrowserTab) -> List<Text> { tab.texts(css(".verdict :is(.eyebrow, h2, .granted)")) }
+// The result's heading, its help, and how that stands to the award.
+fn grant_status(tab: BrowserTab) -> List<Text> {
+  tab.texts(css(".verdict :is(.eyebrow, h2, .granted)"))
+}
 
 test "a result is called an estimate until a caseworker grants it" with test_tabs {
   play_winter(cara => {
     ann = earning("ann", 1500, cara)
     (own, office) = (ann.open_tab("/household"), open_case(cara, ann))
-    expect verdict(own) == [
+    expect grant_status(own) == [
       "Estimate of heating help",
       "$600 Band 2",
       "This is an estimate, and hasn't been granted.",
@@ -455,14 +457,14 @@ test "a result is called an estimate until a caseworker grants it" with test_tab
       )
     office.click("Grant it")
     wait(3s)
-    expect verdict(own) == ["Heating help", "$600 Band 2", "This has been granted."]
+    expect grant_status(own) == ["Heating help", "$600 Band 2", "This has been granted."]
     expect next_step(office) == ["There's nothing to grant."]
 
     hand_in_month(ann, 1, 1000)
     hand_in_month(ann, 2, 500)
     accept_waiting(cara, ann)
     wait(3s)
-    expect verdict(own)[1..] == ["$900 Band 1", "This is an estimate. The award is $600."]
+    expect grant_status(own)[1..] == ["$900 Band 1", "This is an estimate. The award is $600."]
     expect next_step(own)[0].contains("Your estimate is already the most help")
     expect next_step(office) == ["Granting this result takes $300 from the fund.", "Grant"]
     office.click("Grant")
@@ -477,7 +479,7 @@ test "until there's a season, nothing is an estimate or can be granted" with tes
     cara = caseworker()
     ann = earning("ann", 700, cara)
     office = open_case(cara, ann)
-    expect verdict(office) == ["Heating help", "$900 Band 1"] and next_step(office) == []
+    expect grant_status(office) == ["Heating help", "$900 Band 1"] and next_step(office) == []
     expect grant_to(cara, ann) fails e and e.kind is :invalid
   })
 }
@@ -490,10 +492,12 @@ test "new bands and a returned month change the result, but not the award or its
     line = copy ann.send(Server.history.latest(id, 1))[0]
     save_bands(signed_in("admin"), helping(800))
     expect cara.send(Server.awards.grant(seen)) fails e and e.code == "changed_elsewhere"
-    expect verdict(own_page("ann")) == ["Heating help", "$800 Band 1", "The award is still $900."]
+    expect grant_status(own_page("ann"))
+      == ["Heating help", "$800 Band 1", "The award is still $900."]
 
     cara.send(Server.reviews.send_back(seen_month(ann), "Tips are missing."))
-    expect verdict(own_page("ann")) == ["Heating help", "No result yet", "The award is still $900."]
+    expect grant_status(own_page("ann"))
+      == ["Heating help", "No result yet", "The award is still $900."]
     expect ann.send(Server.history.latest(id, 2))[1] == line
   })
 }
@@ -634,8 +638,7 @@ test "every payment can be reached, and a caseworker has no buttons on their own
     with test_tabs {
   play_winter(cara => {
     admin = signed_in("admin")
-    cara.send(Server.households.apply(Details { address: "9 Oak Street", size: 2 }))
-    hand_in_latest(cara, [700])
+    hand_in_own(cara, [700])
     accept_waiting(admin, cara)
     expect not open_case(cara, cara).is_visible("Grant")
     grant_to(admin, cara)
@@ -671,7 +674,8 @@ test "applying again leaves an award alone, and the next season has its own" wit
     hand_in_latest(ann, [1500])
     accept_waiting(staff, ann)
     wait(3s)
-    expect verdict(own)[1..] == ["$600 Band 2", "This is an estimate, and hasn't been granted."]
+    expect grant_status(own)[1..]
+      == ["$600 Band 2", "This is an estimate, and hasn't been granted."]
     grant_to(staff, ann)
     pay_for(staff, ann, to_valley_oil(250))
     wait(3s)

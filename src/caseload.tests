@@ -7,9 +7,9 @@ import ./reviews
 import ./scenes {
   accept_waiting, add_season, applicant, application_of, apply_again_with, caseworker,
   change_season, each_award, earning, fund_figures, grant_to, granted, hand_in_latest,
-  hand_in_month, helping, joined, left_to_award, lower_for, next_winter, open_case, pay_for, queued,
-  rule_for_months, save_bands, seen_month, set_example_bands, signed_in, skip_days, terms_of,
-  to_valley_oil, void_for, winter,
+  hand_in_month, hand_in_own, helping, joined, left_to_award, lower_for, next_winter, open_case,
+  pay_for, queued, rule_for_months, save_bands, seen_month, set_example_bands, signed_in, skip_days,
+  terms_of, to_valley_oil, void_for, winter,
 }
 
 with scenarios
@@ -399,8 +399,7 @@ test "Grant all takes every household, whatever the search or the page" with tes
 
 test "Grant all says why it leaves a caseworker's own household" with test_tabs {
   play_winter(cara => {
-    cara.send(Server.households.apply(Details { address: "9 Oak Street", size: 2 }))
-    hand_in_latest(cara, [700])
+    hand_in_own(cara, [700])
     accept_waiting(signed_in("admin"), cara)
     (tab, own) = (to_grant(cara), "Another caseworker has to grant your own household.")
     expect said_after(tab, "Grant all") == ["No household can be granted", own]

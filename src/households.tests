@@ -9,8 +9,7 @@ import ./results
 import ./reviews
 import ./scenes {
   accept_waiting, applicant, application_of, caseworker, february, hand_in_latest, join_by_form,
-  joined, mailed_code, month_of, open_case, resize, seen_month, set_example_bands, signed_in,
-  skip_days,
+  joined, month_of, open_case, resize, seen_month, set_example_bands, signed_in, skip_days,
 }
 
 test "a newcomer joins and applies, after a mistake is explained" with scenarios, test_tabs {
@@ -151,39 +150,5 @@ test "a month ends by the office's clock" with scenarios {
     kill()
     start(["TZ=HST10"])  // It's still February 28 in Hawaii.
     expect month_of(applicant("ann")).date == YearMonth { year: 2027, month: 1 }
-  })
-}
-
-// A browser draws the rest of a line backward after this, as it does for Arabic or Hebrew.
-const reversal = "\u{202e}"
-
-// Whether any of the app's own words follow a reversal, in what's drawn as one run of text.
-fn is_garbled(tab: BrowserTab) -> Bool {
-  runs = tab.texts(css(":is(h1, h2, p, a, span, small):not(:has(bdi))"))
-  runs.any(
-    run => run.cut_text(reversal).1 is some(rest) and rest.chars.any(c => unicode.is_letter(c))
-  )
-}
-
-test "a name or an address can't garble the size, the history or a question"
-    with scenarios, test_tabs {
-  play(() => {
-    (admin, since) = (signed_in("admin"), checkpoint())
-    admin.send(Server.people.invite("Ann{reversal}", "ann@example.com", :applicant))
-    anonymous().send(Server.reset.set_password(mailed_code("ann", since), "a-password"))
-    ann = signed_in("ann")
-    ann.send(Server.households.apply(Details { address: "4 Elm Street{reversal}", size: 10 }))
-    resize(ann, ann, 12)
-
-    tab = open_case(admin, ann)
-    expect not is_garbled(tab)
-    tab.click("History")
-    expect tab.count(css(".history li")) == 2 and not is_garbled(tab)
-    tab.click("Households")
-    expect not is_garbled(tab)
-    tab.visit("/people")
-    tab.click("Change ann@example.com")
-    tab.click("Make caseworker")
-    expect not tab.texts(css("dialog")).join("").contains(reversal)
   })
 }

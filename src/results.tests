@@ -23,12 +23,13 @@ fn page_with(accepted: [Amount], waiting: [Amount] = []) -> BrowserTab {
   ann.open_tab("/household")
 }
 
-fn verdict(tab: BrowserTab) -> List<Text> { tab.texts(css(".verdict h2, .why, .advice")) }
+// The help, the reason for it, and the advice.
+fn result_of(tab: BrowserTab) -> List<Text> { tab.texts(css(".verdict h2, .why, .advice")) }
 
 test "three lean months beat a busy last one, and the year's missing months are named" {
   play(() => {
     tab = page_with([3000, 0, 2000.25], waiting: [1000])
-    expect verdict(tab) == [
+    expect result_of(tab) == [
       "$600 Band 2",
       "The lowest yearly figure is $20,001, from the last 3 months. Band 2 goes up to $24,000 for 2 people.",
       "Hand in 8 months to open up the 12-month period.",
@@ -53,15 +54,15 @@ test "a steady income is a tie, which the last month wins" {
   play(() => {
     tab = page_with([2000; 12])
     expect tab.texts(css(".figure")) == ["$24,000 a year", "$24,000 a year", "$24,000 a year"]
-    expect tab.texts(css(".best h3")) == ["Last month"] and verdict(tab)[0] == "$600 Band 2"
-    expect verdict(tab)[2] == "Nothing more is needed. No other period could get you more help."
+    expect tab.texts(css(".best h3")) == ["Last month"] and result_of(tab)[0] == "$600 Band 2"
+    expect result_of(tab)[2] == "Nothing more is needed. No other period could get you more help."
   })
 }
 
 test "twelve blank months give no result, where one month of nothing gives the most help" {
   play(() => {
     tab = page_with([])
-    expect verdict(tab) == [
+    expect result_of(tab) == [
       "No result yet",
       "Every period includes February 2027, so that month has to be accepted first.",
       "Hand in 1 month to open up the 1-month period.",
@@ -72,8 +73,8 @@ test "twelve blank months give no result, where one month of nothing gives the m
 
   play(() => {
     tab = page_with([0])
-    expect verdict(tab)[0] == "$900 Band 1"
-      and verdict(tab)[2].contains("already get the most help")
+    expect result_of(tab)[0] == "$900 Band 1"
+      and result_of(tab)[2].contains("already get the most help")
   })
 }
 
@@ -117,7 +118,7 @@ test "of a blank month and a returned one, the later is the next step" {
 test "someone who is over the limit is told what their waiting months would do" {
   play(() => {
     tab = page_with([5000], waiting: [1500, 1500, 24_000.01])
-    expect verdict(tab) == [
+    expect result_of(tab) == [
       "Over the income limit",
       "The lowest yearly figure is $60,000, from the last month. The highest band ends at $32,000 for 2 people.",
       "Nothing for now. A caseworker has 3 months to review.",
@@ -135,11 +136,11 @@ test "an open page follows new bands, and a month that's returned stops counting
     hand_in_latest(ann, [2500, 0, 0])
     accept_waiting(cara, ann)
     tab = ann.open_tab("/household")
-    expect verdict(tab)[1].ends_with("The office hasn't set its bands yet.")
+    expect result_of(tab)[1].ends_with("The office hasn't set its bands yet.")
     set_example_bands()
-    expect becomes_true(5s, () => verdict(tab)[0] == "$900 Band 1")
+    expect becomes_true(5s, () => result_of(tab)[0] == "$900 Band 1")
     cara.send(Server.reviews.send_back(seen_month(ann, 2), "Your employer reports pay."))
-    expect becomes_true(5s, () => verdict(tab)[0] == "$350 Band 3")
+    expect becomes_true(5s, () => result_of(tab)[0] == "$350 Band 3")
     expect tab.texts(css(".three_months .missing button")) == ["Dec 2026"]
     expect tab.is_visible(
       "If the missing month comes to $3,500 or less, the help rises to at least $600."
@@ -171,7 +172,7 @@ test "an application keeps its result when it expires, by the office's clock" {
     in_march.close()  // or it would call the stopped server all through the wait
     skip_days(92)     // to June 1
     tab = own_page("ann")
-    expect verdict(tab)[0] == "$900 Band 1"
+    expect result_of(tab)[0] == "$900 Band 1"
     expect next_step(tab) == [
       "Your application has expired, so it can't be granted any more.",
       "No season is open now.",

@@ -9,7 +9,7 @@ import ./households
 import ./main { play }
 import ./scenes {
   accept_waiting, applicant, attach_stub, caseworker, february, hand_in_latest, hand_in_month,
-  month_of, open_case, resize, seen_month, set_example_bands,
+  hand_in_own, month_of, open_case, resize, seen_month, set_example_bands,
 }
 
 with scenarios
@@ -56,9 +56,8 @@ test "a decision can't be about no month, or about one twice" {
 test "an applicant can't decide on a month, and nor can a caseworker on their own" {
   play(() => {
     (ann, bo, cara) = (applicant("ann"), applicant("bo"), caseworker())
-    cara.send(Server.households.apply(Details { address: "9 Oak Street", size: 1 }))
     hand_in_latest(ann, [700])
-    hand_in_latest(cara, [700])
+    hand_in_own(cara, [700])
     for (caller, owner) in [(ann, ann), (bo, ann), (cara, cara)] {
       expect caller.send(Server.reviews.accept(seen_month(owner))) fails e and e.kind is :forbidden
       all = Seen.of(AllWaiting { review: seen_month(owner).value })
@@ -289,8 +288,7 @@ test "a caseworker is told beside the buttons if the size has changed" with test
 test "an applicant can't open a case, and a caseworker has no buttons on their own" with test_tabs {
   play(() => {
     cara = caseworker()
-    cara.send(Server.households.apply(Details { address: "9 Oak Street", size: 1 }))
-    hand_in_latest(cara, [700, 800])
+    hand_in_own(cara, [700, 800])
     own = open_case(cara, cara)
     expect own.is_visible("Another caseworker has to review your own household.")
     expect own.count(css(".months button, .result button")) == 0

@@ -233,6 +233,12 @@ pub fn earning(name: Str, amount: Amount, staff: TestClient) -> TestClient {
   owner
 }
 
+// Has a caseworker apply for their own household, and hand in its latest months.
+pub fn hand_in_own(staff: TestClient, amounts: [Amount]) {
+  staff.send(Server.households.apply(Details { address: "9 Oak Street", size: 2 }))
+  hand_in_latest(staff, amounts)
+}
+
 // Returns applicants who applied a minute apart, each with that amount accepted.
 pub fn queued(amounts: [(Text, Amount)], staff: TestClient) -> List<TestClient> {
   amounts.map(((name, amount)) => {

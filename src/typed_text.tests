@@ -9,15 +9,15 @@ import ../share/month { Report }
 import ../share/season { Terms }
 import ./awards
 import ./households
-import ./main { play_winter }
+import ./main { play, play_winter }
 import ./months
 import ./people
 import ./reset
 import ./reviews
 import ./scenes {
   accept_waiting, application_of, attach_named, change_season, earning, february, grant_to,
-  hand_in_latest, mailed_code, month_of, open_case, pay_for, seen_award, seen_month, signed_in,
-  winter,
+  hand_in_latest, mailed_code, month_of, open_case, pay_for, resize, seen_award, seen_month,
+  signed_in, winter,
 }
 
 with scenarios, test_tabs
@@ -71,7 +71,8 @@ table Piece | text: Str {
 type Pieces = List<Piece> where 1 <= it.size <= 2
 
 // The elements whose text is drawn as one run. A bdi is a box of its own, by style.css.
-const runs = "body *:not(:has(:not(span, strong, bdi, bdi *, svg, svg *))), .field-error"
+const runs = "body *:not(:has(:not(span, strong, bdi, bdi *, svg, svg *))), .field-error, "
+  + ":is(h1, h2, p, a, span, small):not(:has(bdi))"
 
 // In these tests, all that's typed begins with qq and ends with zz. Returns the runs in which the
 // app's words follow such a text, and it's neither plain nor shut in.
@@ -104,6 +105,24 @@ fn expect_legible_after(tab: BrowserTab, buttons: [Str]) {
   }
 
   expect tab.screen().contains("qq")
+}
+
+test "a name or an address can't garble the size, the history or a question" {
+  reversal = "\u{202e}"
+  play(() => {
+    admin = signed_in("admin")
+    ann = applicant_named("qqAnn{reversal}zz", admin, address: "qq4 Elm Street{reversal}zz")
+    resize(admin, ann, 12)
+
+    tab = open_case(admin, ann)
+    expect garbled(tab) == []
+    expect_legible_after(tab, ["History"])
+    expect tab.count(css(".history li")) == 4
+    expect_legible_after(tab, ["Households"])
+    tab.visit("/people")
+    expect_legible_after(tab, ["Change ann@example.com", "Make caseworker"])
+    expect not tab.texts(css("dialog")).join("").contains(reversal)
+  })
 }
 
 test "nothing that's typed reaches the words after it, on any screen" (pieces: Pieces) {
