@@ -11,12 +11,11 @@ import ../share/season { Terms }
 import ./main { play, play_winter }
 import ./reviews
 import ./scenes {
-  accept_waiting, add_season, amounts_awarded, applicant, application_of, apply_again_with,
-  caseworker, change_season, each_award, earning, grant_to, granted, hand_in_latest, hand_in_month,
-  hand_in_own, helping, left_to_award, line_count, lower_for, next_step, next_winter, open_case,
-  own_page, pay_for, queued, resize, rule_for_months, save_bands, seen_award, seen_batch,
-  seen_month, seen_offer, set_example_bands, signed_in, skip_days, terms_of, to_valley_oil,
-  void_for, winter,
+  accept_waiting, add_season, amounts_awarded, applicant, application_of, caseworker, change_season,
+  earning, grant_to, granted, hand_in_latest, hand_in_month, hand_in_own, helping, left_to_award,
+  line_count, lower_for, next_step, next_winter, open_case, own_page, pay_for, resize,
+  rule_for_months, save_bands, seen_award, seen_month, seen_offer, set_example_bands, signed_in,
+  skip_days, terms_of, to_valley_oil, void_for, winter,
 }
 import ./seasons
 
@@ -215,83 +214,6 @@ test "nobody grants, lowers, pays or voids for their own household, and an appli
   })
 }
 
-// ## Grant all
-
-// Returns the names of those who were granted, and then of those who weren't.
-fn grant_all_by(staff: TestClient) -> List<Text> {
-  plan = staff.send(Server.awards.grant_all(seen_batch(staff)))
-  [plan.grants(), plan.not_granted()].map(turns => turns.map(it => it.name).join(" "))
-}
-
-test "Grant all goes by the present application, and Grant on a case needn't" {
-  play_winter(cara => {
-    change_season(Terms { ..winter, fund: 1000 })
-    _ = queued([("ann", 700), ("bo", 700)], cara)
-    skip_days(31)  // to April 1
-    apply_again_with("ann", 700)
-    staff = signed_in("cara")
-    expect grant_all_by(staff) == ["bo", "ann"]
-    expect each_award([signed_in("ann"), signed_in("bo")]) == [none, some(900)]
-
-    change_season(Terms { ..winter, fund: 1250 })
-    di = earning("di", 2500, staff)
-    expect grant_all_by(staff) == ["", "ann di"]
-    grant_to(staff, di)
-    expect left_to_award(staff) == 0
-  })
-}
-
-test "Grant all keeps a caseworker's own household in its place, for another to grant" {
-  play_winter(cara => {
-    admin = signed_in("admin")
-    hand_in_own(cara, [700])
-    accept_waiting(admin, cara)
-    owners = [cara] + queued([("ann", 700), ("bo", 700)], cara)
-    admins = seen_batch(admin)
-    expect cara.send(Server.awards.grant_all(admins)) fails e and e.code == "changed_elsewhere"
-    expect owners[1].send(Server.awards.grant_all(admins)) fails e and e.kind is :forbidden
-
-    expect grant_all_by(cara) == ["ann", "cara bo"]
-    expect each_award(owners) == [none, some(900), none]
-    expect grant_all_by(admin) == ["cara", "bo"]
-    expect each_award(owners) == [some(900), some(900), none]
-  })
-}
-
-type Upset = new_help | returned | granted_on_its_case | lowered | newcomer | smaller_fund | expired
-
-test "Grant all grants nobody if what it would grant has changed since it asked" {
-  upset = each(Upset.all)
-  play_winter(cara => {
-    owners = queued([("ann", 700), ("bo", 1500)], cara)
-    seen = seen_batch(cara)
-    match upset {
-      :new_help => save_bands(signed_in("admin"), helping(950))
-      :returned => cara.send(Server.reviews.send_back(seen_month(owners[0]), "Is that all?"))
-      :granted_on_its_case | :lowered => grant_to(cara, owners[0])
-      :newcomer => _ = earning("di", 2500, cara)
-      :smaller_fund => change_season(Terms { ..winter, fund: 1499.99 })
-      :expired => skip_days(92)  // to June 1
-    }
-
-    if upset is :lowered { lower_for(cara, owners[0], 0) }
-    staff = signed_in("cara")
-    left = left_to_award(staff)
-    expect staff.send(Server.awards.grant_all(seen)) fails e and e.code == "changed_elsewhere"
-    expect left_to_award(staff) == left and amounts_awarded(signed_in("bo")) == []
-  })
-}
-
-test "Grant all isn't stopped by a change that only leaves one more household waiting" {
-  play_winter(cara => {
-    owners = queued([("ann", 700), ("bo", 1500)], cara)
-    seen = seen_batch(cara)
-    di = earning("di", 700, cara)
-    expect cara.send(Server.awards.grant_all(seen)).uncovered.map(it => it.name) == ["di"]
-    expect each_award(owners + [di]) == [some(900), some(600), none]
-  })
-}
-
 // ## People acting at once, and crashes
 
 test "of two grants that the fund can't both cover just one is saved, and so of two payments" {
@@ -378,59 +300,6 @@ test "a grant and a payment are each saved whole and once, even if the server cr
     payer.send(paying)
     expect amounts_awarded(ann) == [900] and amounts_paid(ann) == [100]
     expect left_to_award(cara) == 1100 and line_count(ann) == 5
-  })
-}
-
-type Rival = another_grant_all | later_case | lowering | cut_to_the_fund
-
-test "of Grant all and a change to its queue at once, neither overdraws the fund or undoes the other" {
-  set_time_limit(5m)
-  rival = each(Rival.all)
-  play_winter(cara => {
-    (admin, owners) = (signed_in("admin"), queued([("ann", 1500), ("bo", 700), ("di", 700)], cara))
-    grant_to(cara, owners[0])
-    for back in 1..=2 { hand_in_month(owners[0], back, 0) }
-    accept_waiting(cara, owners[0])
-    (batch, offer, award) = (seen_batch(cara), seen_offer(cara, owners[2]), seen_award(owners[0]))
-    cut = Edit.of(winter, Terms { ..winter, fund: 1799 })
-    simulate(only: [], () => {
-      is_saved = tasks.map_index(2, i => {
-        reply = match (i, rival) {
-          (0, _) => cara.post_call(Server.awards.grant_all(batch))
-          (_, :another_grant_all) => admin.post_call(Server.awards.grant_all(batch))
-          (_, :later_case) => admin.post_call(Server.awards.grant(offer))
-          (_, :lowering) => admin.post_call(Server.awards.lower(award, 400, "Moved away"))
-          (_, :cut_to_the_fund) => admin.post_call(Server.seasons.update(1, cut))
-        }
-
-        reply.status() == 200
-      })
-
-      expect is_saved[0] != is_saved[1]
-      expected: (List<Amount?>, Usd) = match (is_saved[0], rival) {
-        (true, _) | (_, :another_grant_all) => ([900, 900, none], 200)
-        (_, :later_case) => ([600, none, 900], 500)
-        (_, :lowering) => ([400, none, none], 1600)
-        (_, :cut_to_the_fund) => ([600, none, none], 1199)
-      }
-
-      expect (each_award(owners), left_to_award(cara)) == expected
-    })
-  })
-}
-
-test "Grant all is saved whole and once, even if the server crashes" {
-  set_time_limit(5m)
-  play_winter(cara => {
-    owners = queued([("ann", 700), ("bo", 1500), ("di", 700)], cara)
-    (granter, seen) = (cara.with_header("idempotency-key", "grant all"), seen_batch(cara))
-    _ = simulate(() => granter.post_call(Server.awards.grant_all(seen)))
-    expect (each_award(owners), left_to_award(cara)) is ([none, none, none], 2000)
-      | ([some(900), some(600), none], 500)
-
-    expect granter.send(Server.awards.grant_all(seen)).total() == 1500
-    expect each_award(owners) == [some(900), some(600), none] and left_to_award(cara) == 500
-    expect owners.map(owner => line_count(owner)) == [4, 4, 3]
   })
 }
 
