@@ -10,15 +10,15 @@ import ./caseload
 import ./documents
 import ./history
 import ./households
-import ./main { play }
+import ./main { play, play_winter }
 import ./people
 import ./results
 import ./reviews { AllWaiting, Review }
 import ./scenes {
   accept_waiting, add_season, applicant, application_of, apply_early, attach_named, attach_stub,
-  caseworker, change_season, earning, february, grant_to, hand_in_latest, hand_in_month, invited,
-  joined, month_of, pay_for, save_bands, seen_award, seen_batch, seen_month, seen_offer,
-  set_example_bands, signed_in, to_valley_oil, winter,
+  caseworker, change_season, earning, february, grant_to, hand_in_latest, hand_in_month,
+  hand_in_own, invited, joined, month_of, pay_for, save_bands, seen_award, seen_batch, seen_month,
+  seen_offer, set_example_bands, signed_in, to_valley_oil, winter,
 }
 import ./seasons
 
@@ -176,6 +176,27 @@ test "only staff can tell what a member's email address is" with scenarios {
       () => admin.post_call(Server.people.invite("Ann", "ann@example.com", :applicant)),
       () => admin.post_call(Server.people.invite("Ann", "amy@example.com", :applicant)),
     )
+  })
+}
+
+test "each refusal says who may do it" with scenarios {
+  play_winter(cara => {
+    ann = applicant("ann")
+    hand_in_own(cara, [700])
+    accepting = Server.reviews.accept(seen_month(cara))
+    expect cara.send(accepting) fails e
+      and e.message == "Another caseworker has to review your own household."
+    expect ann.send(accepting) fails e
+      and e.message == "Only a caseworker can accept or return a month."
+    signed_in("admin").send(accepting)
+
+    granting = Server.awards.grant(seen_offer(cara, cara))
+    expect cara.send(granting) fails e
+      and e.message == "Another caseworker has to handle your own household's award."
+    expect ann.send(granting) fails e
+      and e.message == "Only a caseworker can change an award or its payments."
+    expect cara.send(Server.people.invite("dev", "dev@example.com", :caseworker)) fails e
+      and e.message == "You aren't allowed to do that."
   })
 }
 

@@ -84,6 +84,31 @@ test "a screen that's left open hides itself, and keeps what was typed" with sce
   })
 }
 
+test "what was typed comes back for the same person, and never for the next"
+    with scenarios, test_tabs {
+  set_time_limit(2m)
+  (amount, note) = ("Income before tax", "Note for the caseworker (optional)")
+  play_winter(cara => {
+    (tab, _) = (earning("ann", 700, cara).open_tab("/household"), applicant("bo"))
+    tab.click("Enter income for January 2027")
+    tab.type(amount, "1234")
+    tab.type(note, "Night shifts")
+    wait(35m)
+    sign_in_by_form(tab, "ann", "a-password")
+    expect tab.value(amount) == "1234" and tab.value(note) == "Night shifts"
+
+    wait(35m)
+    sign_in_by_form(tab, "bo", "a-password")
+    expect tab.screen().contains("1 bo Street") and tab.count(css("dialog")) == 0
+    for hers in [ann_address, "$700", "1234", "Night shifts"] {
+      expect not tab.screen().contains(hers)
+    }
+
+    tab.click("Enter income for January 2027")
+    expect tab.value(amount) == "" and tab.value(note) == ""
+  })
+}
+
 // Each is left open with a form, a question or a menu over it, if it has one.
 table Place   | user: Str | address: Str              | button: Str? {
   own_month   | "ann"     | "/household"              | "Enter income for January 2027"

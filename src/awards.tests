@@ -5,7 +5,6 @@ import tasks
 import test_tabs { BrowserTab, css }
 import time { YearMonth }
 import server/scenarios { TestClient, checkpoint, kill, last_as_reply, start, wait }
-import ../share/household { Details }
 import ../share/money { Amount, Usd }
 import ../share/season { Terms }
 import ./main { play, play_winter }

@@ -1,14 +1,13 @@
 import test_tabs { BrowserTab, css }
 import server/scenarios { TestClient, anonymous, checkpoint, kill, start, wait }
 import ../share/household { Details }
-import ../share/season { Terms }
 import ./main { play, play_winter }
 import ./reviews
 import ./scenes {
   accept_waiting, add_season, applicant, application_of, apply_again_with, caseworker,
   change_season, earning, fund_figures, grant_to, granted, hand_in_latest, hand_in_month, helping,
-  lower_for, next_winter, pay_for, rule_for_months, save_bands, seen_month, set_example_bands,
-  signed_in, skip_days, terms_of, to_valley_oil, void_for,
+  joined, lower_for, next_winter, pay_for, queued, rule_for_months, save_bands, seen_month,
+  set_example_bands, signed_in, skip_days, terms_of, to_valley_oil, void_for, winter,
 }
 
 with scenarios
@@ -50,6 +49,32 @@ test "a caseworker lands on every household, with the longest wait first" with t
     expect tab.texts(css(".row-link")) == ["bo"]
     tab.click("bo")
     expect tab.is_visible("Accept January 2027")
+  })
+}
+
+// Opens the list, and returns its names under this filter.
+fn names_under(filter: Str, staff: TestClient) -> List<Text> {
+  tab = staff.open_tab("/caseload")
+  tab.click(filter)
+  tab.texts(css(".row-link"))
+}
+
+test "a correction starts a month's wait again, and a return ends it" with test_tabs {
+  play_winter(cara => {
+    [_, bo, di] = queued([("ann", 700), ("bo", 700), ("di", 700)], cara) else panic("it has three")
+    hand_in_month(di, 1, 500)
+    wait(1m)
+    hand_in_month(bo, 1, 500)
+    expect names_under("All", cara) == ["di", "bo", "ann"]
+    wait(1m)
+    hand_in_month(di, 1, 550)
+    expect names_under("All", cara) == ["bo", "di", "ann"]
+
+    cara.send(Server.reviews.send_back(seen_month(bo, 1), "Is that all?"))
+    expect names_under("All", cara) == ["di", "ann", "bo"]
+    expect cara.get("/households.csv").body.lines()[1..].map(line => Text(line.cut(',').0))
+      == ["di", "ann", "bo"]
+    expect names_under("To grant (3)", cara) == ["ann", "bo", "di"]
   })
 }
 
@@ -194,5 +219,25 @@ test "the list starts on the latest season that has begun, and its download foll
     expect cara.get("/households.csv?season=1").body.lines()[1].ends_with("900.00,900.00,0.00")
     expect cara.get("/households.csv?season=4").status() == 404
     expect cara.send(Server.caseload.list(4)) fails e and e.kind is :not_found
+  })
+}
+
+test "the spreadsheet is named for its season, has its columns, and runs no formula" {
+  play(() => {
+    set_example_bands()
+    (ann, cara) = (joined("ann"), caseworker())
+    ann.send(Server.households.apply(Details { address: `=1+1, "Rear"`, size: 2 }))
+    hand_in_latest(ann, [700])
+    accept_waiting(cara, ann)
+    titles = "Applicant,Address,People,Months waiting,Income up to,Period,Yearly figure,Result,Help"
+    row = `"ann","'=1+1, ""Rear""","2","0","2027-02","Last month","8400.00","Band 1","900.00"`
+    plain = cara.get("/households.csv")
+    expect plain.header("content-disposition").contains(`filename="households.csv"`)
+    expect plain.body.lines() == [titles, row]
+
+    add_season(winter)
+    seasonal = cara.get("/households.csv")
+    expect seasonal.header("content-disposition").contains(`filename="households-2026-10.csv"`)
+    expect seasonal.body.lines() == ["{titles},Awarded,Paid", row + `,"",""`]
   })
 }

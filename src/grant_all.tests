@@ -302,6 +302,34 @@ test "Grant all takes only the rise of an award" with test_tabs {
   })
 }
 
+test "Grant all, the list, Seasons and a case agree on what's left, to the cent" with test_tabs {
+  play_winter(cara => {
+    ann = earning("ann", 1500, cara)
+    grant_to(cara, ann)
+    hand_in_month(ann, 1, 1000)
+    hand_in_month(ann, 2, 500)
+    accept_waiting(cara, ann)
+    owners = [ann] + queued([("bo", 700)], cara)
+    change_season(Terms { ..winter, fund: 1799.99 })
+
+    tab = to_grant(cara)
+    tab.click("Grant all")
+    expect said_after(tab, "Grant them")[..2] == [
+      "Granted 1 household, for $300",
+      "The fund stopped at bo, who needs $900. Only $899.99 is left.",
+    ]
+    tab.click("Close")
+    expect fund_figures(tab)[3] == "$899.99"
+    expect cara.open_tab("/seasons").texts(css("tbody td"))[3] == "$899.99"
+
+    office = open_case(cara, owners[1])
+    office.click("Grant")
+    office.click("Grant it")
+    expect office.screen().contains("That needs $900, and the fund has only $899.99 left.")
+    expect each_award(owners) == [some(900), none]
+  })
+}
+
 test "Grant all leaves a lowered award to its case" with test_tabs {
   play_winter(cara => {
     owners = queued([("ann", 700), ("bo", 700)], cara)

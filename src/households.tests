@@ -1,10 +1,7 @@
 import tasks
 import test_tabs { BrowserTab, css, open_tab }
-import unicode
 import server/scenarios { TestClient, anonymous, checkpoint, kill, start, wait }
 import ./main { play }
-import ./people
-import ./reset
 import ./results
 import ./reviews
 import ./scenes {

@@ -3,9 +3,7 @@ import tasks
 import test_tabs { BrowserTab, css }
 import server/scenarios { TestClient, wait }
 import ../share/month { Report }
-import ../share/household { Details }
 import ./documents
-import ./households
 import ./main { play }
 import ./scenes {
   accept_waiting, applicant, attach_stub, caseworker, february, hand_in_latest, hand_in_month,

@@ -1,13 +1,13 @@
 import tasks
 import test_tabs { css }
-import server/scenarios { TestClient, anonymous, kill, start }
-import ../share/season { Fund }
+import server/scenarios { TestClient, anonymous, kill, start, wait }
+import ../share/money { Usd }
 import ./caseload
 import ./main { play, play_winter }
 import ./scenes {
   add_season, amounts_awarded, applicant, budget_of, caseworker, change_season, earning, grant_to,
-  invited, joined, left_to_award, next_winter, rule_for_months, signed_in, skip_days, terms_of,
-  winter,
+  helping, invited, joined, left_to_award, next_winter, rule_for_months, save_bands, signed_in,
+  skip_days, terms_of, winter,
 }
 
 with scenarios
@@ -135,6 +135,28 @@ test "the seasons' records are shown ten at a time" with test_tabs {
     tab.click("Show older")
     expect tab.count(css(".season-records article")) == 11 and not tab.is_visible("Show older")
   })
+}
+
+test "an open screen offers older records once there are eleven, of the bands or the seasons"
+    with test_tabs {
+  set_time_limit(2m)
+  (address, oldest) =
+    each(("/bands", "Admin set the first bands"), ("/seasons", "Admin added a season"))
+  play_winter(cara => {
+    for count in 1..=9 { change_bands_and_fund(count) }
+    tab = cara.open_tab(address)
+    expect tab.count(css("article")) == 10 and not tab.is_visible("Show older")
+    change_bands_and_fund(10)
+    wait(3s)
+    expect tab.count(css("article")) == 10 and tab.is_visible("Show older")
+    tab.click("Show older")
+    expect tab.count(css("article")) == 11 and tab.texts(css("article h3")).last() == oldest
+  })
+}
+
+fn change_bands_and_fund(cents: Int) {
+  save_bands(signed_in("admin"), helping(Usd.units(90_000 + cents)))
+  change_season(Terms { ..winter, fund: Usd.units(200_000 + cents) })
 }
 
 // ## Shortening a season that has an award
