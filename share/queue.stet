@@ -4,6 +4,13 @@ import ./money { Usd }
 
 pub type Rise = Usd where 0 < it <= 1_000_000
 
+// What Grant all sorts by: the earliest application, then the name as people sort it, then the id.
+// The office's list sorts by this too, so that it shows the order that Grant all will follow. It's
+// inline so that the proofs about those sorts can see into it.
+pub inline fn place_in_queue(applied_at: Moment, name: Text, id: Text) -> (Moment, Text, Text) {
+  (applied_at, text_order.sort_key(name), id)
+}
+
 // `rise` is what granting the household takes from the fund. `is_own` marks the household of the
 // caseworker who is granting.
 pub data Turn { key id: Text, name: Text, applied_at: Moment, rise: Rise, is_own: Bool = false }
@@ -30,9 +37,8 @@ pub fn Plan.batch(self, season_id: Int) -> Batch {
 pub fn plan_for(turns: [Turn], available: Usd) -> Plan {
   claim is_permutation(result.covered + result.uncovered, turns)
   claim is_fair(result, available)
-  claim is_in_order((result.covered + result.uncovered).map(it => (it.applied_at, it.name, it.id)))
 
-  queue = turns.sorted_by(it => (it.applied_at, text_order.sort_key(it.name), it.id))
+  queue = turns.sorted_by(it => place_in_queue(it.applied_at, it.name, it.id))
   var left = available
   for count, turn in queue {
     invariant left.units == available.units - queue[..count].sum(it => it.rise.units)
@@ -50,29 +56,22 @@ pub fn plan_for(turns: [Turn], available: Usd) -> Plan {
 
 // Whether it keeps to the order, spends no more than there is, and stops only where it has to.
 pub spec fn is_fair(plan: Plan, available: Usd) -> Bool {
-  (every ahead in plan.covered {
-    every behind in plan.uncovered { not comes_before(behind, ahead) }
-  })
+  is_in_order((plan.covered + plan.uncovered).map(it => (it.applied_at, it.name, it.id)))
     and plan.left.units == available.units - plan.covered.sum(it => it.rise.units)
     and (plan.covered.is_empty() or plan.left >= 0)
-    and if plan.uncovered.first() is some(stop) {
-      stop.rise > plan.left and every behind in plan.uncovered { not comes_before(behind, stop) }
-    }
-}
-
-spec fn comes_before(one: Turn, other: Turn) -> Bool {
-  one.applied_at < other.applied_at
-    or (one.applied_at == other.applied_at
-      and text_order.sort_key(one.name) < text_order.sort_key(other.name))
+    and if plan.uncovered.first() is some(stop) { stop.rise > plan.left }
 }
 
 // Whether these households, each with its application's time, its name and its id, are in Grant
-// all's order. The id settles a full tie, so any households have just one such order.
+// all's order. The id settles a full tie, so any households have just one such order. This checks
+// `place_in_queue`, so it mustn't call that.
 pub spec fn is_in_order(queue: [(Moment, Text, Text)]) -> Bool {
-  every i in 1..queue.size {
-    ((time, name, id), (next_time, next_name, next_id)) = (queue[i - 1], queue[i])
-    (key, next_key) = (text_order.sort_key(name), text_order.sort_key(next_name))
-    time < next_time
-      or (time == next_time and (key < next_key or (key == next_key and id <= next_id)))
+  every behind in 0..queue.size {
+    every ahead in 0..behind {
+      ((time, name, id), (later_time, later_name, later_id)) = (queue[ahead], queue[behind])
+      (key, later_key) = (text_order.sort_key(name), text_order.sort_key(later_name))
+      time < later_time
+        or (time == later_time and (key < later_key or (key == later_key and id <= later_id)))
+    }
   }
 }

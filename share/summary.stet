@@ -1,8 +1,7 @@
 import fields
 import time { YearMonth }
-import extra/text_order
 import ./money { Usd }
-import ./queue { is_in_order }
+import ./queue { is_in_order, place_in_queue }
 import ./work { Work }
 
 // One household's line in the office's list. `waiting` counts the months that need a review.
@@ -35,9 +34,7 @@ pub fn in_list_order(households: [Summary]) -> List<Summary> {
     it => (
       it.waiting_since is none,
       it.waiting_since else Moment.epoch(),
-      it.applied_at,
-      text_order.sort_key(it.name),
-      it.id,
+      place_in_queue(it.applied_at, it.name, it.id),
     )
   )
 }
@@ -67,7 +64,7 @@ pub fn listed_under(households: [Summary], work: Work?) -> List<Summary> {
 
   rows = households.filter(it => work is not some(kind) or it.work.has(kind))
   if work == :to_grant {
-    rows.sorted_by(it => (it.applied_at, text_order.sort_key(it.name), it.id))
+    rows.sorted_by(it => place_in_queue(it.applied_at, it.name, it.id))
   } else {
     rows
   }
