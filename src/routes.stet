@@ -17,6 +17,7 @@ import ./results
 import ./review_mail
 import ./reviews
 import ./seasons
+import ./spreadsheet
 import ./state { database }
 
 // To keep one user from filling the server, add `calls_per_tenant` (`stet doc OVERLOAD`).
@@ -41,7 +42,7 @@ pub fn add(edit router: backend.Router) {
   results.add_routes(edit router)
   reviews.add_routes(edit router)
   seasons.add_routes(edit router)
-  router.read("GET /households.csv", caseload.download)
+  router.read("GET /households.csv", spreadsheet.download)
   router.stream("GET /documents/:household/:date/:id", documents.send)
   backend.add_sign_out(edit router, database)
   router.background(() => account_mail.send_codes(database))
