@@ -22,3 +22,5 @@ pub data Season { key id: Int, first: YearMonth, last: YearMonth }
 pub data Budget { key id: Int, terms: Terms, awarded: Usd }
 
 pub Budget is fields.Fields
+
+pub fn Budget.left_to_award(self) -> Usd { @terms.fund - @awarded }

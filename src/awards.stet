@@ -161,7 +161,7 @@ fn raise(user: User, edit db: State, tx: Tx, id: Str, season_id: Int, basis: Bas
   }
 
   saved = access.season(db, user, season_id)
-  (rise, left) = (amount - was.amount, saved.terms.fund - saved.awarded)
+  (rise, left) = (amount - was.amount, saved.budget(season_id).left_to_award())
   if rise > left {
     fail calls.invalid(
       "That needs {in_dollars(rise)}, and the fund has only {in_dollars(left)} left."

@@ -14,7 +14,6 @@ import ./access
 import ./account
 import ./households { month_at }
 import ./results { Application }
-import ./seasons
 import ./state { State, inside }
 
 // `budget` is the list's season, and is none until the office has one.
@@ -34,7 +33,7 @@ export query list(user: User, db: State, now: Now, zone: ServerZone, season: Int
 
   (ids, this_month) = (access.household_ids(db, user), month_at(now, zone))
   chosen = if season is none { usual_season(access.calendar(db), this_month)?.id } else { season }
-  budget = if chosen is some(id) { some(seasons.budget(db, user, id)) } else { none }
+  budget = if chosen is some(id) { some(access.season(db, user, id).budget(id)) } else { none }
   summaries = ids.map(id => summary_of(db, user, id, this_month, budget?.id))
   Caseload { budget, households: in_list_order(summaries) }
 }

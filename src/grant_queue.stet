@@ -12,7 +12,7 @@ export query grant_plan(user: User, db: State, now: Now, zone: ServerZone, seaso
 pub fn plan_in(db: State, user: User, this_month: YearMonth, season_id: Int) -> Plan {
   claim if succeeds { is_plan_of(result, db, user, season_id, this_month) }
 
-  season = access.season(db, user, season_id)
+  budget = access.season(db, user, season_id).budget(season_id)
   ids = access.household_ids(db, user)
   turns = ids.filter_map(id => turn_of(db, user, id, this_month, season_id))
   prove every turn in turns { is_turn_of(turn, db, user, season_id, this_month) }
@@ -26,7 +26,7 @@ pub fn plan_in(db: State, user: User, this_month: YearMonth, season_id: Int) -> 
     }
   }
 
-  plan = plan_for(turns, season.terms.fund - season.awarded)
+  plan = plan_for(turns, budget.left_to_award())
   prove every turn in plan.covered + plan.uncovered { turns.has(turn) }
   prove every turn in turns { (plan.covered + plan.uncovered).has(turn) }
   plan

@@ -17,12 +17,7 @@ export query calendar(_user: User, db: State) -> List<Season> {
 
 export query budgets(user: User, db: State) -> List<Budget> {
   access.check_is_staff(user)
-  calendar(user, db).map(listed => budget(db, user, listed.id))
-}
-
-pub fn budget(db: State, user: User, id: Int) -> Budget {
-  saved = access.season(db, user, id)
-  Budget { id, terms: saved.terms, awarded: saved.awarded }
+  calendar(user, db).map(listed => access.season(db, user, listed.id).budget(listed.id))
 }
 
 // allow(mass-assignment): all of a season's terms are the admin's to set.

@@ -19,7 +19,7 @@ import ../share/idle { idle_limit }
 import ../share/money { Amount, Usd }
 import ../share/month { Attachment, Reason, Report }
 import ../share/periods { Standing, TwelveMonths }
-import ../share/season { Terms }
+import ../share/season { Budget, Terms }
 import ./roles { Role }
 
 // A form shows the message that follows each `where`.
@@ -90,6 +90,8 @@ pub data BandChange { at: Moment, user_id: Text, before: List<Band>, after: List
 
 // `awarded` is what the season's awards add up to.
 pub data SavedSeason { terms: Terms, awarded: Usd = 0 }
+
+pub fn SavedSeason.budget(self, id: Int) -> Budget { Budget { id, terms: @terms, awarded: @awarded } }
 
 pub data SavedAward {
   season_id: Int,

@@ -76,7 +76,7 @@ view Totals(households: List<Summary>, budget: Budget?) {
         <dt>"Paid"</dt><dd>{dollars(households.filter_map(it => it.paid).sum(paid => paid))}</dd>
       </div>
       <div>
-        <dt>"Left to award"</dt><dd class="ember">{dollars(shown.terms.fund - shown.awarded)}</dd>
+        <dt>"Left to award"</dt><dd class="ember">{dollars(shown.left_to_award())}</dd>
       </div>
     </dl>
   }

@@ -58,7 +58,7 @@ view Budgets(is_admin: Bool) {
         "terms.first" => <strong>{name}</strong>
         "terms.fund" => "{dollars(budget.terms.fund)}"
         "awarded" => "{dollars(budget.awarded)}"
-        "left" => "{dollars(budget.terms.fund - budget.awarded)}"
+        "left" => "{dollars(budget.left_to_award())}"
         else => <button class="small" aria-label="Change {name}" on.click={@changing = budget.id}>
           "Change"
         </button>
