@@ -6,7 +6,6 @@ import server/backend { Tx, User }
 import server/private_rows { Private }
 import server/store
 import ../share/award { Remark }
-import ../share/money { Amount }
 import ../share/season { Season }
 import ./roles { Role }
 import ./state {
@@ -46,7 +45,7 @@ pub spec fn owns_rows(db: State, id: Str) -> Bool {
     }
 }
 
-spec fn owns_folder(db: State, id: Str, date: YearMonth) -> Bool {
+pub spec fn owns_folder(db: State, id: Str, date: YearMonth) -> Bool {
   if db.folders.row((id, date)) is some(stored) { stored.owner == id }
 }
 
@@ -90,28 +89,6 @@ pub fn entry(db: State, user: User, id: Str, date: YearMonth) -> Entry? {
   copy saved
 }
 
-// Returns one of the caller's own months, if they may still change it.
-pub fn entry_to_hand_in(db: State, user: User, tx: Tx, date: YearMonth) -> Entry? {
-  check_covers(household(db, user, tx.user_id), date)
-  saved = try entry(db, user, tx.user_id, date)
-  if saved.status is :accepted {
-    fail calls.invalid("That month has been accepted. To change it, ask the office to return it.")
-  }
-
-  saved
-}
-
-// Returns a month that's waiting or accepted.
-pub fn entry_to_review(db: State, user: User, id: Str, date: YearMonth) -> Entry {
-  check_covers(household(db, user, id), date)
-  saved = entry(db, user, id, date) else fail calls.invalid("That month hasn't been handed in.")
-  if saved.status is :returned(_) {
-    fail calls.invalid("That month has been returned, and has to be handed in again.")
-  }
-
-  saved
-}
-
 // Someone else's folder looks empty, so a stranger can't tell whether there's anything in it.
 pub fn folder(db: State, user: User, id: Str, date: YearMonth) -> Folder {
   whole_folder(db, user, id, date) catch _ { Folder {} }
@@ -124,77 +101,7 @@ pub fn whole_folder(db: State, user: User, id: Str, date: YearMonth) -> Folder {
   copy saved
 }
 
-// A month's documents can change just when its income can.
-pub fn folder_to_change(db: State, user: User, tx: Tx, date: YearMonth) -> Folder {
-  _ = entry_to_hand_in(db, user, tx, date)
-  whole_folder(db, user, tx.user_id, date)
-}
-
-// Returns a document that's in a month, or that the history has kept. Someone else's gets the same
-// answer as one that never existed.
-pub fn document(db: State, user: User, id: Str, date: YearMonth, document_id: Int) -> Document? {
-  claim if succeeds and result is some(found) {
-    found.id == document_id
-      and (state.folder_of(db, id, date).documents.has(found)
-        or any number: Int { kept_by_line(db, id, date, number).has(found) })
-  }
-
-  // Whatever a line keeps is found for its applicant and for staff, whatever became of its month.
-  claim if owns_rows(db, id)
-      and db.households.row(id) is not none
-      and (id == user.id or user.role >= Role.caseworker.rank()) {
-    succeeds and every number in 1..db.events.count_in(:under(id)) + 1 {
-      every kept in kept_by_line(db, id, date, number) {
-        kept.id != document_id or result is not none
-      }
-    }
-  }
-
-  _ = try find_household(db, user, id)
-  listed = folder(db, user, id, date).documents
-  if listed.first_where(it => it.id == document_id) is some(found) { return found }
-
-  for number in reverse 1..db.events.count_under(id) + 1 {
-    line = event(db, user, id, number) else continue
-    if line.what.month() != date { continue }
-    if line.evidence.documents.first_where(it => it.id == document_id) is some(kept) { return kept }
-  }
-
-  none
-}
-
-spec fn kept_by_line(db: State, id: Str, date: YearMonth, number: Int) -> [Document] {
-  if number > Int.max_value() { return [] }
-  line = state.inside(db.events.row((id, number))) else return []
-  if line.what.month() == date { line.evidence.documents } else { [] }
-}
-
-// Whether the month has this document, and a caseworker has decided on it since that was attached.
-pub fn is_kept(db: State, user: User, id: Str, date: YearMonth, document_id: Int) -> Bool {
-  claim if owns_folder(db, id, date) and owns_rows(db, id) and id == user.id { succeeds }
-  claim if succeeds { result == state.has_kept_document(db, id, date, document_id) }
-
-  for listed in whole_folder(db, user, id, date).documents {
-    if listed.id == document_id and is_decided_since(db, user, id, date, listed) { return true }
-  }
-
-  false
-}
-
-fn is_decided_since(db: State, user: User, id: Str, date: YearMonth, attached: Document) -> Bool {
-  claim if owns_rows(db, id) and id == user.id { succeeds }
-  claim if succeeds {
-    result == state.has_decision_since(db, id, date, attached.lines_before)
-  }
-
-  for before in attached.lines_before..db.events.count_under(id) {
-    if event(db, user, id, before + 1) is some(line) and line.what.decides_on(date) { return true }
-  }
-
-  false
-}
-
-fn event(db: State, user: User, id: Str, number: Int) -> Event? {
+pub fn event(db: State, user: User, id: Str, number: Int) -> Event? {
   stored = try db.events.get((id, number))
   saved = open(user, stored) else fail calls.not_found(no_household)
   copy saved
@@ -211,23 +118,8 @@ pub fn events(db: State, user: User, id: Str, count: Size) -> List<(Int, Event)>
   rows.filter_map(((key, stored)) => (key.1, copy try open(user, stored)))
 }
 
-// Each change is kept forever in the history, so an applicant may only make so many in a day.
-pub fn check_may_add_line(db: State, user: User, tx: Tx, id: Str) {
-  if id != tx.user_id { return }
-  number = db.events.count_under(id) + 1 - max_lines_a_day
-  if number < 1 { return }
-  stored = db.events.get((id, number)) else return
-  earlier = open(user, stored) else fail calls.not_found(no_household)
-  if tx.now - earlier.at < 24h {
-    fail calls.invalid("Your household has had too many changes in one day. Try again tomorrow.")
-  }
-}
-
-fn check_covers(applied: Household, date: YearMonth) {
-  if not applied.covers(date) {
-    fail calls.invalid("That month isn't one of this application's twelve.")
-  }
-}
+// Only an applicant's changes to their own household are limited, and not a caseworker's.
+pub fn has_daily_limit(tx: Tx, id: Str) -> Bool { id == tx.user_id }
 
 pub fn may_review(user: User, id: Str) -> Bool { is_staff(user) and user.id != id }
 
@@ -298,30 +190,6 @@ pub fn award(db: State, user: User, season_id: Int, id: Str) -> SavedAward? {
   stored = try db.awards.get((season_id, id))
   saved = open(user, stored) else fail calls.not_found(no_household)
   copy saved
-}
-
-// Returns why an award was last lowered, if its `amount` is still what that left. Only a grant can
-// have changed it since. This comes from the history, so it's known of an earlier release's too.
-pub fn lowered_for(db: State, user: User, season_id: Int, id: Str, amount: Amount) -> Remark? {
-  claim if owns_rows(db, id) and id == user.id { succeeds }
-  claim if succeeds and state.inside(db.awards.row((season_id, id)))?.amount == amount {
-    result == state.lowering_of(db, season_id, id)
-  }
-
-  lines = db.events.all_with_key(it => it.lowerings, (season_id, id)).keys()
-  prove every key in lines { key.0 == id and state.lowers(db, season_id, id, key.1) }
-  prove every number: Int {
-    if state.lowers(db, season_id, id, number) { lines.has((id, number)) }
-  }
-
-  newest = lines.map(key => key.1).max()
-  prove newest == state.latest_lowering(db, season_id, id)
-  latest = try event(db, user, id, try newest)
-  if latest.what is :changed_award(_, :lowered(_, left, reason)) and left == amount {
-    reason
-  } else {
-    none
-  }
 }
 
 // Returns none if the household has no award for that season.

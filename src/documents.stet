@@ -7,7 +7,9 @@ import server/http
 import server/private_rows { Private }
 import ./access
 import ./history
-import ./state { Document, Evidence, State, database }
+import ./history_search
+import ./months
+import ./state { Document, Evidence, Folder, State, database }
 
 const max_per_month = 10
 
@@ -35,7 +37,7 @@ data NewDocument { date: YearMonth, file: calls.Upload<10_000_000> }
 
 NewDocument is backend_uploads.Change {
   fn save(self, user: User, edit db: State, edit tx: Tx, file: SavedFile) {
-    var folder = access.folder_to_change(db, user, tx, @date)
+    var folder = folder_to_change(db, user, tx, @date)
     if ending_for(file.media_type) is none { fail calls.invalid("Choose a photo or a PDF.") }
     if folder.documents.size >= max_per_month {
       fail calls.invalid("A month can have up to {max_per_month} documents.")
@@ -51,7 +53,7 @@ NewDocument is backend_uploads.Change {
 // Whether the office would keep its copy if the user removed this document of theirs.
 export query is_kept(user: User, db: State, date: YearMonth, id: Int) -> Bool {
   _ = access.household(db, user, user.id)
-  access.is_kept(db, user, user.id, date, id)
+  history_search.is_kept(db, user, user.id, date, id)
 }
 
 // A document never changes and its id is never used again, so the id says all that was seen.
@@ -61,10 +63,10 @@ export mutation remove(user: User, edit db: State, edit tx: Tx, date: YearMonth,
       == state.folder_of(old db, tx.user_id, date).documents.filter(it => it.id != id)
   }
 
-  var folder = access.folder_to_change(db, user, tx, date)
-  adds_line = access.is_kept(db, user, tx.user_id, date, id)
+  var folder = folder_to_change(db, user, tx, date)
+  adds_line = history_search.is_kept(db, user, tx.user_id, date, id)
   if adds_line {
-    access.check_may_add_line(db, user, tx, tx.user_id)
+    history.check_daily_limit(db, user, tx, tx.user_id)
     evidence = Evidence { documents: folder.documents.filter(document => document.id == id) }
     history.record(edit db, tx, tx.user_id, :removed_document(date, id), evidence: evidence)
   }
@@ -74,6 +76,12 @@ export mutation remove(user: User, edit db: State, edit tx: Tx, date: YearMonth,
   prove if adds_line {
     state.has_happened(old db, db, tx.user_id, :removed_document(date, id))
   }
+}
+
+// A month's documents can change just when its income can.
+fn folder_to_change(db: State, user: User, tx: Tx, date: YearMonth) -> Folder {
+  _ = months.entry_to_hand_in(db, user, tx, date)
+  access.whole_folder(db, user, tx.user_id, date)
 }
 
 pub fn send(
@@ -91,7 +99,8 @@ pub fn send(
     database.upload_folder(),
     edit out,
     (db, user) => {
-      file = access.document(db, user, household, date, id)?.file else fail calls.not_found()
+      file =
+        history_search.document(db, user, household, date, id)?.file else fail calls.not_found()
       SavedFile { ..file, name: name_to_save_as(file) }
     },
   )

@@ -101,7 +101,7 @@ test "a document is kept even if its month was returned before lines had any pro
   expect history.latest(ann, db, "ann", 9)
       .map(line => (line.what, line.report, line.attachments.size))
     == [(:removed_document(february, 1), none, 1), (:returned(february, "Why?"), none, 0)]
-  expect access.document(db, ann, "ann", february, 1)?.file == file
+  expect history_search.document(db, ann, "ann", february, 1)?.file == file
 }
 
 test "kept documents count toward an account's 1,000 files, and deleted ones don't" {

@@ -1,11 +1,12 @@
 // The record of what has happened to a household, which its applicant can read too.
+import calls
 import server/backend { Tx, User }
 import server/private_rows { Private }
 import ../share/happening { Happening }
 import ../share/month { Attachment, Report }
 import ./access
 import ./account
-import ./state { Event, Evidence, State, inside }
+import ./state { Event, Evidence, State, inside, max_lines_a_day }
 
 // A decision's `report` and `attachments` are the month's, as they were then. A removal's one
 // attachment is the document that was removed.
@@ -40,6 +41,17 @@ export query latest(user: User, db: State, id: Text, count: Size) -> List<Line> 
     report: event.evidence.report,
     attachments: event.evidence.documents.map(document => document.attachment()),
   })
+}
+
+// Each change is kept forever in the history, so an applicant may only make so many in a day.
+pub fn check_daily_limit(db: State, user: User, tx: Tx, id: Str) {
+  if not access.has_daily_limit(tx, id) { return }
+  number = db.events.count_under(id) + 1 - max_lines_a_day
+  if number < 1 { return }
+  earlier = access.event(db, user, id, number) else return
+  if tx.now - earlier.at < 24h {
+    fail calls.invalid("Your household has had too many changes in one day. Try again tomorrow.")
+  }
 }
 
 pub fn record(edit db: State, tx: Tx, id: Str, what: Happening, evidence: Evidence = Evidence {}) {

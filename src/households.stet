@@ -35,7 +35,7 @@ export mutation update(
   details = change.over(saved.details)
   if details == saved.details { return details }
   if details.size != saved.details.size { access.check_may_resize(db, user, tx, id, saved) }
-  access.check_may_add_line(db, user, tx, id)
+  history.check_daily_limit(db, user, tx, id)
   db.households.put(id, Private(id, Household { ..saved, details }))
   history.record(edit db, tx, id, :changed_details(details))
   details

@@ -127,17 +127,34 @@ export mutation hand_in(
     succeeds
   }
 
-  saved = access.entry_to_hand_in(db, user, tx, date)
+  saved = entry_to_hand_in(db, user, tx, date)
   report = change.over(saved?.report)
     else fail calls.invalid("Enter this month's income. If there was none, enter 0.")
 
   // Saving the form as it was mustn't cost the month its place in the queue.
   if saved is some(entry) and entry.status is :waiting and entry.report == report { return report }
 
-  access.check_may_add_line(db, user, tx, tx.user_id)
+  history.check_daily_limit(db, user, tx, tx.user_id)
   revision = (saved?.revision else 0) + 1
   handed_in = Entry { report, status: :waiting, handed_in_at: tx.now, revision }
   db.entries.put((tx.user_id, date), Private(tx.user_id, handed_in))
   history.record(edit db, tx, tx.user_id, :handed_in(date, report.amount))
   report
+}
+
+// Returns one of the caller's own months, if they may still change it.
+pub fn entry_to_hand_in(db: State, user: User, tx: Tx, date: YearMonth) -> Entry? {
+  check_covers(access.household(db, user, tx.user_id), date)
+  saved = try access.entry(db, user, tx.user_id, date)
+  if saved.status is :accepted {
+    fail calls.invalid("That month has been accepted. To change it, ask the office to return it.")
+  }
+
+  saved
+}
+
+pub fn check_covers(applied: Household, date: YearMonth) {
+  if not applied.covers(date) {
+    fail calls.invalid("That month isn't one of this application's twelve.")
+  }
 }

@@ -15,6 +15,7 @@ import ./awards { AwardShown }
 import ./caseload
 import ./documents
 import ./history
+import ./history_search
 import ./households
 import ./months
 import ./office
@@ -249,8 +250,8 @@ pub fn anothers_document_is_alike(
 ) -> ProofOnly<Bool> fails nothing {
   claim result
 
-  first = outcome(() => access.document(one, user, id, date, document_id))
-  second = outcome(() => access.document(other, user, id, date, document_id))
+  first = outcome(() => history_search.document(one, user, id, date, document_id))
+  second = outcome(() => history_search.document(other, user, id, date, document_id))
   proof_only(if look_alike(user, one, other) and id != user.id { identical(first, second) })
 }
 

@@ -13,6 +13,7 @@ import ../share/season { Season }
 import ../share/timing { Timing, season_in, timing_of }
 import ./access
 import ./account
+import ./history_search
 import ./households { month_at }
 import ./months
 import ./state { SavedAward, State, inside }
@@ -163,7 +164,7 @@ fn awards_of(db: State, user: User, id: Str, seasons: [Season]) -> List<Award> {
 
   seasons.filter_map(season => {
     saved = try access.award(db, user, season.id, id)
-    as_shown(season, saved, access.lowered_for(db, user, season.id, id, saved.amount))
+    as_shown(season, saved, history_search.lowered_for(db, user, season.id, id, saved.amount))
   })
 }
 

@@ -116,11 +116,23 @@ fn set_status(user: User, edit db: State, id: Str, dates: [YearMonth], status: S
   for done, date in dates {
     invariant are_decided(before, db, id, dates[..done], status)
 
-    entry = access.entry_to_review(before, user, id, date)
+    entry = entry_to_review(before, user, id, date)
     if entry.status == status { fail calls.invalid("That month has been accepted already.") }
     decided = Entry { ..entry, status, revision: entry.revision + 1 }
     db.entries.put((id, date), Private(id, decided))
   }
+}
+
+// Returns a month that's waiting or accepted.
+fn entry_to_review(db: State, user: User, id: Str, date: YearMonth) -> Entry {
+  months.check_covers(access.household(db, user, id), date)
+  saved =
+    access.entry(db, user, id, date) else fail calls.invalid("That month hasn't been handed in.")
+  if saved.status is :returned(_) {
+    fail calls.invalid("That month has been returned, and has to be handed in again.")
+  }
+
+  saved
 }
 
 fn as_it_stands(db: State, user: User, review: Review) -> Review {

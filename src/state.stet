@@ -91,7 +91,9 @@ pub data BandChange { at: Moment, user_id: Text, before: List<Band>, after: List
 // `awarded` is what the season's awards add up to.
 pub data SavedSeason { terms: Terms, awarded: Usd = 0 }
 
-pub fn SavedSeason.budget(self, id: Int) -> Budget { Budget { id, terms: @terms, awarded: @awarded } }
+pub fn SavedSeason.budget(self, id: Int) -> Budget {
+  Budget { id, terms: @terms, awarded: @awarded }
+}
 
 pub data SavedAward {
   season_id: Int,
