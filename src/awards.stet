@@ -40,7 +40,7 @@ export mutation grant(
   }
 
   id = seen.value.household_id
-  access.check_may_change_award(tx, id)
+  access.check_may_decide(tx, id, :award)
   (season_id, basis) = check_offer(db, user, month_at(tx.now, zone), seen)
   raise(user, edit db, tx, id, season_id, basis)
   review_mail.notify(edit tx, id)

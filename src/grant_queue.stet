@@ -52,7 +52,7 @@ fn turn_of(db: State, user: User, id: Str, this_month: YearMonth, season_id: Int
     name: application.name,
     applied_at: application.applied_at,
     rise: (try summary.help) - (summary.awarded else 0),
-    is_own: not access.may_review(user, id),
+    is_own: not access.may_decide(user, id),
   }
 }
 

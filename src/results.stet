@@ -130,7 +130,7 @@ export query for_review(user: User, db: State, now: Now, zone: ServerZone, id: T
   Case {
     offer: offer_for(shown, db.bands),
     application: shown,
-    may_review: access.may_review(user, id),
+    may_review: access.may_decide(user, id),
   }
 }
 

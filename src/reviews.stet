@@ -71,7 +71,7 @@ fn decide(user: User, edit db: State, edit tx: Tx, seen: Seen<Review>, status: S
   claim identical(db, State { ..old db, entries: db.entries, events: db.events })
 
   id = seen.value.household_id
-  access.check_may_review(tx, id)
+  access.check_may_decide(tx, id, :month)
   seen.check_unchanged(as_it_stands(db, user, seen.value))
 
   dates = seen.value.months.map(month => month.date)
