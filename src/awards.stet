@@ -1,5 +1,5 @@
 // A caseworker grants a household its help for a season, lowers it, and records its payments.
-part granted
+part grant_all_proofs
 
 import calls { Seen }
 import time { YearMonth }
@@ -12,7 +12,7 @@ import ../share/queue { Batch, Plan }
 import ./access
 import ./caseload
 import ./history
-import ./households { month_at }
+import ./office_clock { month_at }
 import ./results { Offer }
 import ./review_mail
 import ./roles { Role }

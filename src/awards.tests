@@ -7,6 +7,7 @@ import time { YearMonth }
 import server/scenarios { TestClient, checkpoint, kill, last_as_reply, start, wait }
 import ../share/money { Amount, Usd }
 import ../share/season { Terms }
+import ./households
 import ./main { play, play_winter }
 import ./reviews
 import ./scenes {

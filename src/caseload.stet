@@ -12,7 +12,7 @@ import ../share/timing { timing_of, usual_season }
 import ../share/work { Work, is_needed }
 import ./access
 import ./account
-import ./households { month_at }
+import ./office_clock { month_at }
 import ./results { Application }
 import ./state { State, inside }
 

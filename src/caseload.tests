@@ -1,6 +1,7 @@
 import test_tabs { BrowserTab, css }
 import server/scenarios { TestClient, anonymous, checkpoint, kill, start, wait }
 import ../share/household { Details }
+import ./households
 import ./main { play, play_winter }
 import ./reviews
 import ./scenes {

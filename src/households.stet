@@ -6,6 +6,7 @@ import server/private_rows { Private }
 import ../share/household { Details }
 import ./access
 import ./history
+import ./office_clock { last_full_month }
 import ./state { Household, State, inside }
 
 export mutation apply(edit db: State, edit tx: Tx, zone: ServerZone, details: Details) {
@@ -70,11 +71,4 @@ export mutation apply_again(
 
   db.households.put(id, Private(id, Household { ..saved, applied_at: tx.now, last_month }))
   history.record(edit db, tx, id, :applied(saved.details, last_month))
-}
-
-// The month that it is where the office is.
-pub fn month_at(now: Moment, zone: ServerZone) -> YearMonth { zone.to_local(now).date.year_month() }
-
-fn last_full_month(now: Moment, zone: ServerZone) -> YearMonth {
-  month_at(now, zone).plus_months(-1) else panic("the clock is in the year 0")
 }

@@ -1,4 +1,4 @@
-// The rules about awards and funds, which rules.stet runs with the rest.
+// The rules about awards, funds and awarded seasons, which rules.stet runs with the rest.
 part of state
 
 fn guard_awards(before: State, after: State, edit tx: saved_state.Tx) {
@@ -52,7 +52,10 @@ fn guard_funds(before: State, after: State, edit tx: saved_state.Tx) {
 
   kept_covered = tx.keeps_rule("a season's awards never exceed its fund", is_covered)
   proved require kept_covered
+}
 
+// How far the months of a season that has an award may change.
+fn guard_awarded_seasons(before: State, after: State, edit tx: saved_state.Tx) {
   loses_nobody = after.seasons.all_changes(before.seasons, (id, old_row, row) => {
     was = old_row?.terms else return true
     after.awards.count_under(id) == 0
@@ -178,8 +181,7 @@ fn standing_as_saved(db: State, id: Str, month: YearMonth?) -> Standing {
 pub fn belongs_to(db: State, id: Str, season_id: Int) -> Bool {
   inside(db.households.get(id)) is some(household)
     and db.seasons.get(season_id) is some(season)
-    and household.last_month < season.terms.last
-    and household.last_month.months_until(season.terms.first) <= 1
+    and season.terms.first <= household.applied_in() <= season.terms.last
 }
 
 // The reason for an award's latest lowering, if the award is still what that left.

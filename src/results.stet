@@ -14,8 +14,8 @@ import ../share/timing { Timing, season_in, timing_of }
 import ./access
 import ./account
 import ./history_search
-import ./households { month_at }
 import ./months
+import ./office_clock { month_at }
 import ./state { SavedAward, State, inside }
 
 pub data Application {

@@ -1,5 +1,5 @@
 // A caseworker accepts or returns the months that were handed in.
-part decided
+part review_proofs
 
 import calls { Seen }
 import time { YearMonth }

@@ -49,6 +49,7 @@ pub State is saved_state.Stored {
     guard_documents(before, after, edit tx)
     guard_awards(before, after, edit tx)
     guard_funds(before, after, edit tx)
+    guard_awarded_seasons(before, after, edit tx)
     guard_history(before, after, edit tx)
   }
 }

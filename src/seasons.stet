@@ -6,7 +6,7 @@ import ../share/money { in_dollars }
 import ../share/season { Budget, Season, Terms }
 import ./access
 import ./account
-import ./households { month_at }
+import ./office_clock { month_at }
 import ./roles { Role }
 import ./state { SavedSeason, SeasonChange, State, inside }
 
@@ -92,7 +92,7 @@ export mutation update(
 
 spec fn nobody_applied_after(db: State, month: YearMonth) -> Bool {
   every id: Text {
-    if inside(db.households.row(id)) is some(household) { household.last_month < month }
+    if inside(db.households.row(id)) is some(household) { household.applied_in() <= month }
   }
 }
 

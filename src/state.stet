@@ -51,7 +51,7 @@ pub fn Household.covers(self, date: YearMonth) -> Bool {
 
 // Whether it applied in one of the months that a season loses at its end.
 pub fn Household.falls_out(self, was: Terms, now: Terms) -> Bool {
-  now.last <= @last_month < was.last
+  now.last < @applied_in() <= was.last
 }
 
 pub type Status = waiting | accepted | returned(Reason)

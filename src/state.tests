@@ -584,7 +584,7 @@ test "a grant is the help that the accepted months give, for the application's s
   ) == rule
 }
 
-test "a season's awards never exceed its fund, and fix its months" {
+test "a season's awards add up to its total, and never exceed its fund" {
   expect broken_from(with_award(), "cara", db => db.seasons.put(1, SavedSeason { terms: winter }))
     == "a season's total is the sum of its awards"
 
@@ -595,13 +595,15 @@ test "a season's awards never exceed its fund, and fix its months" {
   set_season(edit poor, 1, short)
   expect broken_from(poor, "cara", db => put_award(edit db, "cara", granted, :granted(earned)))
     == rule
+}
 
+const keeps_applications = "a season that has an award keeps its first month and its applications"
+
+test "a season that has an award keeps its first month" {
   moved = terms_of(each("1969-09", "1969-11"), "1970-04", 900)
   expect broken_from(with_results(), "ada", db => set_season(edit db, 1, moved)) is none
   expect broken_from(with_award(), "ada", db => set_season(edit db, 1, moved)) == keeps_applications
 }
-
-const keeps_applications = "a season that has an award keeps its first month and its applications"
 
 fn broken_by_ending(before: State, month: Str) -> Text? {
   broken_from(before, "ada", db => set_season(edit db, 1, terms_of("1969-10", month, 2000)))
