@@ -200,15 +200,15 @@ test "each refusal says who may do it" with scenarios {
   })
 }
 
-// List what a lower role may use after `except`, so that a route that's added later is refused too.
+// What a caseworker may use follows `except`, so a route that's added later is refused too.
 const only_for_admins = """
   /_calls/office/* /_calls/people/* /_calls/seasons/* except /_calls/office/income_bands /_calls/people/list
   /_calls/office/band_records /_calls/people/invite /_calls/people/withdraw /_calls/people/set_disabled
   /_calls/seasons/calendar /_calls/seasons/budgets /_calls/seasons/records
   """
 
-// This is called for each of two users, on one server. If the test can't make an export work, it
-// prints a line to add here, and a release waits for that.
+// This is called for each of two users, on one server. It uses each export that the test can't make
+// work by itself.
 fn set_up_users(name: Str) -> Customer {
   (user, signed_out, admin) = (applicant(name), joined("old-{name}"), signed_in("admin"))
   expect signed_out.post("/_calls/sign_out", "").status() == 204

@@ -3,7 +3,7 @@ import server/scenarios { TestClient }
 import ./scenes { add_season, caseworker, set_example_bands, winter }
 import ./scenes { joined }  // so that stet eval has it
 
-// Starts the server and runs a scene. Put any settings that the server needs here, as in "LIMIT=5".
+// Starts an empty server, with its first admin and a mail relay, and runs a scene.
 pub fn play(scene: fn()) {
   settings: [Str] = [
     "ADMIN_EMAIL=admin@example.com",

@@ -3,7 +3,7 @@
 
 pub type Role = applicant | caseworker | admin
 
-// The gap is for roles that you add later, since a saved rank can't change its meaning.
+// Each account saves its rank, so these numbers can never change.
 pub table Role.rank(self) -> Int {
   :applicant  => 0
   :caseworker => 1

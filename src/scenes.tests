@@ -10,7 +10,6 @@ import server/scenarios {
 import ../share/award { PaidAmount, Payment }
 import ../share/bands { Band, example_bands }
 import ../share/household { Details }
-import ../share/joining { anyone_may_join }
 import ../share/money { Amount, Usd }
 import ../share/month { Month, Report }
 import ../share/queue { Batch }
@@ -35,7 +34,6 @@ import ./seasons
 // `Server.FILE.NAME(…)` makes the call that the page would. A client's `send` sends it and returns
 // the result, or fails as it would on the page. `post_call` returns the whole reply.
 pub fn joined(name: Str) -> TestClient {
-  if not anyone_may_join { return invited(name).0 }
   since = checkpoint()
   _ = post_join(name, none)
   as_user(name).with_login(post_join(name, mailed_code(name, since)))
@@ -92,11 +90,6 @@ pub fn id_of(staff: TestClient, name: Str) -> Text {
 }
 
 pub fn join_by_form(tab: BrowserTab, name: Str) {
-  if not anyone_may_join {
-    _ = invited(name)
-    return sign_in_by_form(tab, name, "a-password")
-  }
-
   tab.click("Create an account")
   tab.type("Email", "{name}@example.com")
   tab.type("Name", name)

@@ -138,7 +138,7 @@ pub const store_options: saved_state.Options = saved_state.Options {
     names: :confirmed_emails,
     idle_timeout: idle_limit,
     // So that an admin who leaves can be removed by another. Any admin can then demote or disable
-    // the rest, so say that in your README.
+    // the rest.
     top_role: Role.admin.rank(),
   },
   // Anyone can join, so nobody may fill the disk.
