@@ -3,4 +3,4 @@
 .lowering { overflow-wrap: anywhere }
 .terms dd { font-size: 1.6rem; font-weight: 650 }
 
-@media print { button { display: none } }
+@media print { button, .award :global(.form-dialog footer button) { display: none } }

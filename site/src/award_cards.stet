@@ -3,10 +3,10 @@ import calls
 import fields
 import locale
 import extra/data_table
-import widgets/dialog
 import widgets/toasts
 import ../../share/award { Award, Recorded }
 import ../../src/awards { AwardShown }
+import ./form_dialog { FormButtons, FormDialog }
 import ./layout { Field, MoneyField }
 import ./words { dollars, season_name }
 
@@ -79,10 +79,9 @@ view Payments(household_id: Text, award: Award, may_change: Bool) {
   </data_table.Table>
   if @table.page_count > 1 { <data_table.Footer table={@table}/> }
   for row in @rows if row.position == @voiding key row.position {
-    <FormDialog
-      title="Void the payment of {dollars(row.listed.payment.amount)}"
-      on.close={@voiding = none}
-    >
+    title = "Void the payment of {dollars(row.listed.payment.amount)}"
+    <FormDialog label={title} on.close={@voiding = none}>
+      <h2>{title}</h2>
       <form
         on.submit={
           await Server.awards.void(household_id, award.season.id, row.position, form)
@@ -92,7 +91,7 @@ view Payments(household_id: Text, award: Award, may_change: Bool) {
       >
         <p>"It stays listed, but no longer counts. This can't be undone."</p>
         <Reason/>
-        <Buttons accept="Void it" on.cancel={@voiding = none}/>
+        <FormButtons accept="Void it" on.cancel={@voiding = none}/>
       </form>
     </FormDialog>
   }
@@ -129,7 +128,9 @@ view AwardButtons(household_id: Text, award: Award) {
     </div>
   }
   if @open == :paying {
-    <FormDialog title="Payment for {season_name(award.season)}" on.close={@open = none}>
+    title = "Payment for {season_name(award.season)}"
+    <FormDialog label={title} on.close={@open = none}>
+      <h2>{title}</h2>
       <form
         on.submit={
           await Server.awards.pay(household_id, award.season.id, form)
@@ -141,12 +142,14 @@ view AwardButtons(household_id: Text, award: Award) {
         <MoneyField label="Amount paid" name="amount" required autofocus/>
         <Field label="Who was paid" name="payee" required/>
         <Field label="Payment reference" name="reference" required autocomplete="off"/>
-        <Buttons accept="Record it" on.cancel={@open = none}/>
+        <FormButtons accept="Record it" on.cancel={@open = none}/>
       </form>
     </FormDialog>
   }
   if @open == :lowering {
-    <FormDialog title="Lower the award of {dollars(award.amount)}" on.close={@open = none}>
+    title = "Lower the award of {dollars(award.amount)}"
+    <FormDialog label={title} on.close={@open = none}>
+      <h2>{title}</h2>
       <form
         on.submit={
           await Server.awards.lower(@decision.seen, form)
@@ -157,26 +160,12 @@ view AwardButtons(household_id: Text, award: Award) {
         <p>"{dollars(award.paid())} of it is paid. The difference goes back to the fund."</p>
         <MoneyField label="New award" name="amount" required autofocus/>
         <Reason/>
-        <Buttons accept="Lower it" on.cancel={@open = none}/>
+        <FormButtons accept="Lower it" on.cancel={@open = none}/>
       </form>
     </FormDialog>
   }
 }
 
-view FormDialog(title: Str, children: view(), on.close) {
-  <dialog.AlertDialog class="form-dialog" aria-label={title} on.close={on.close()}>
-    <h2>{title}</h2>
-    children()
-  </dialog.AlertDialog>
-}
-
 view Reason() {
   <label>"Reason, which the applicant sees" <textarea name="reason" required></textarea></label>
-}
-
-view Buttons(accept: Str, on.cancel) {
-  <footer>
-    <button type="button" on.click={on.cancel()}>"Cancel"</button>
-    <button class="primary">{accept}</button>
-  </footer>
 }

@@ -1,8 +1,8 @@
 // The forms for a household's address and size.
 import editing { Draft }
-import widgets/dialog
 import ../../share/household { Details }
 import ../../src/households
+import ./form_dialog { FormButtons, FormDialog }
 import ./layout { Field, TextNotices }
 
 pub view ApplyForm() {
@@ -26,7 +26,7 @@ pub view ApplyForm() {
 pub view DetailsDialog(id: Text, details: Details, on.close) {
   var draft = Draft.of(details)
 
-  <dialog.AlertDialog class="form-dialog" aria-label="Household details" on.close={on.close()}>
+  <FormDialog label="Household details" on.close={on.close()}>
     <form
       edits={edit @draft}
       key={id}
@@ -37,12 +37,9 @@ pub view DetailsDialog(id: Text, details: Details, on.close) {
     >
       <h2>"Household details"</h2>
       <DetailsFields details={edit @draft}/>
-      <footer>
-        <button type="button" on.click={on.close()}>"Cancel"</button>
-        <button class="primary">"Save"</button>
-      </footer>
+      <FormButtons accept="Save" on.cancel={on.close()}/>
     </form>
-  </dialog.AlertDialog>
+  </FormDialog>
 }
 
 view DetailsFields(edit details: Draft<Details>) {

@@ -2,11 +2,11 @@
 import calls { Edit }
 import editing { Draft }
 import uploads
-import widgets/dialog
 import widgets/toasts
 import ../../share/month { Month, Report }
 import ../../src/months
 import ./attachments { AttachmentsField }
+import ./form_dialog { FormButtons, FormDialog }
 import ./layout { MoneyField, TextNotices }
 import ./words { month_name }
 
@@ -42,7 +42,7 @@ pub view HandInDialog(household_id: Str, month: Month, on.close) {
   live name = month_name(month.date)
   var draft = Draft.of(month.report())
 
-  <dialog.AlertDialog class="form-dialog" aria-label="Income for {@name}" on.close={on.close()}>
+  <FormDialog label="Income for {@name}" on.close={on.close()}>
     <form
       edits={edit @draft}
       key={month.date}
@@ -68,10 +68,11 @@ pub view HandInDialog(household_id: Str, month: Month, on.close) {
       </label>
       <TextNotices field="note"/>
       <AttachmentsField household_id={household_id} month={month}/>
-      <footer>
-        <button type="button" on.click={on.close()}>"Cancel"</button>
-        <button class="primary" disabled={uploads.is_sending("{month.date}")}>"Hand in"</button>
-      </footer>
+      <FormButtons
+        accept="Hand in"
+        is_blocked={uploads.is_sending("{month.date}")}
+        on.cancel={on.close()}
+      />
     </form>
-  </dialog.AlertDialog>
+  </FormDialog>
 }

@@ -7,6 +7,7 @@ import widgets/toasts
 import ../../share/month { Month }
 import ../../src/results { Application }
 import ../../src/reviews { AllWaiting, Review }
+import ./form_dialog { FormButtons, FormDialog }
 import ./words { income_text, month_name, people_count, short_month_name }
 
 fn review_of(application: Application, months: List<Month>) -> Review {
@@ -36,11 +37,7 @@ pub view ReviewButtons(application: Application, month: Month) {
     </button>
   }
   if @is_returning {
-    <dialog.AlertDialog
-      class="form-dialog"
-      aria-label="Returning {@name}"
-      on.close={@is_returning = false}
-    >
+    <FormDialog label="Returning {@name}" on.close={@is_returning = false}>
       <form
         on.submit={
           await Server.reviews.send_back(@decision.seen, form)
@@ -55,12 +52,9 @@ pub view ReviewButtons(application: Application, month: Month) {
         <label>
           "What should they fix?" <textarea name="reason" required autofocus></textarea>
         </label>
-        <footer>
-          <button type="button" on.click={@is_returning = false}>"Cancel"</button>
-          <button class="primary">"Return the month"</button>
-        </footer>
+        <FormButtons accept="Return the month" on.cancel={@is_returning = false}/>
       </form>
-    </dialog.AlertDialog>
+    </FormDialog>
   }
 }
 

@@ -3,12 +3,12 @@ import editing { Draft }
 import icons { Icon }
 import locale
 import extra/data_table
-import widgets/dialog
 import widgets/toasts
 import ../../share/season { Budget, Terms }
 import ../../src/account
 import ../../src/seasons
 import ./bands_screen { Figure, records_at_a_time }
+import ./form_dialog { FormButtons, FormDialog }
 import ./layout { Field, MoneyField, Shell }
 import ./words { dollars, month_name, months_from, season_name }
 
@@ -85,7 +85,7 @@ fn budget_columns(is_admin: Bool) -> List<data_table.Column> {
 view AddSeason(on.close) {
   var draft = Draft<Terms>.blank()
 
-  <dialog.AlertDialog class="form-dialog" aria-label="New season" on.close={on.close()}>
+  <FormDialog label="New season" on.close={on.close()}>
     <form
       edits={edit @draft}
       key={0}
@@ -98,13 +98,13 @@ view AddSeason(on.close) {
       <h2>"New season"</h2>
       <TermsFields terms={edit @draft} on.cancel={on.close()}/>
     </form>
-  </dialog.AlertDialog>
+  </FormDialog>
 }
 
 view ChangeSeason(budget: Budget, on.close) {
   var draft = Draft.of(budget.terms)
 
-  <dialog.AlertDialog class="form-dialog" aria-label="Change the season" on.close={on.close()}>
+  <FormDialog label="Change the season" on.close={on.close()}>
     <form
       edits={edit @draft}
       key={budget.id}
@@ -122,7 +122,7 @@ view ChangeSeason(budget: Budget, on.close) {
       </hgroup>
       <TermsFields terms={edit @draft} on.cancel={on.close()}/>
     </form>
-  </dialog.AlertDialog>
+  </FormDialog>
 }
 
 // The placeholder is for the browsers that have no picker for a month.
@@ -130,10 +130,7 @@ view TermsFields(edit terms: Draft<Terms>, on.cancel) {
   <Field label="First month" type="month" placeholder="YYYY-MM" value={edit @terms.first} required/>
   <Field label="Last month" type="month" placeholder="YYYY-MM" value={edit @terms.last} required/>
   <MoneyField label="Fund" value={edit @terms.fund} required/>
-  <footer>
-    <button type="button" on.click={on.cancel()}>"Cancel"</button>
-    <button class="primary">"Save the season"</button>
-  </footer>
+  <FormButtons accept="Save the season" on.cancel={on.cancel()}/>
 }
 
 view SeasonRecords() {
