@@ -1,11 +1,11 @@
 // The office's income bands, which everyone who is signed in can read, and their changes, for
 // staff.
 import fields
-import locale
 import extra/data_table
 import ../../share/bands { Band, band_name, listed_sizes }
 import ../../src/account
 import ../../src/office
+import ./change_records { ChangeRecord, ChangeRecords, Figure, records_at_a_time }
 import ./layout { Shell }
 import ./welcome { HowItWorks }
 import ./words { dollars, people_count }
@@ -37,36 +37,28 @@ view BandsScreen() at "/bands" in Shell {
   if @is_staff { <BandRecords/> }
 }
 
-pub const records_at_a_time = 10
-
 view BandRecords() {
   var count = records_at_a_time
   live records = Server.office.band_records(@count)
 
-  <section class="band-records">
-    <h2>"Changes to the bands"</h2>
-    if @records is some(records) {
-      if records.is_empty() { <p class="empty">"No change has been recorded yet."</p> }
-      for record in records {
-        <article class="stack">
-          <hgroup>
-            <h3>
-              <bdi>{record.who}</bdi>
-              if record.before.is_empty() { " set the first bands" } else { " changed the bands" }
-            </h3>
-            <p>
-              {locale.date_time(record.at)}
-              if record.before.is_empty() { " · There were none before." }
-            </p>
-          </hgroup>
-          <BandsTable label="Change {record.number}" before={record.before} after={record.after}/>
-        </article>
-      }
-      if records.last() is some(oldest) and oldest.number > 1 {
-        <button on.click={@count += records_at_a_time}>"Show older"</button>
-      }
+  <ChangeRecords
+    class="band-records"
+    title="Changes to the bands"
+    numbers={@records?.map(it => it.number)}
+    count={edit @count}
+  >
+    for record in @records else [] {
+      is_first = record.before.is_empty()
+      <ChangeRecord
+        who={record.who}
+        did={if is_first { "set the first bands" } else { "changed the bands" }}
+        at={record.at}
+        remark={if is_first { "There were none before." } else { none }}
+      >
+        <BandsTable label="Change {record.number}" before={record.before} after={record.after}/>
+      </ChangeRecord>
     }
-  </section>
+  </ChangeRecords>
 }
 
 data BandRow { position: Size, name: Text }
@@ -96,17 +88,6 @@ view BandsTable(label: Str, before: List<Band>, after: List<Band>) {
       }
     }
   </data_table.Table>
-}
-
-pub view Figure(was: Text?, now: Text?, is_help: Bool = false) {
-  if was != now {
-    <span class="changed">
-      if was is some(text) { <del><span class="sr-only">"was "</span>{text}</del> }
-      if now is some(text) { <ins><span class="sr-only">" now "</span>{text}</ins> }
-    </span>
-  } else if now is some(text) {
-    if is_help { <strong class="ember">{text}</strong> } else { "{text}" }
-  }
 }
 
 fn figure(saved: [Band], position: Size, field: Str) -> Text? {

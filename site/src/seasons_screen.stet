@@ -1,13 +1,12 @@
 // The seasons. Everyone who is signed in can read their months, and staff their funds and changes.
 import editing { Draft }
 import icons { Icon }
-import locale
 import extra/data_table
 import widgets/toasts
 import ../../share/season { Budget, Terms }
 import ../../src/account
 import ../../src/seasons
-import ./bands_screen { Figure, records_at_a_time }
+import ./change_records { ChangeRecord, ChangeRecords, Figure, records_at_a_time }
 import ./form_dialog { FormButtons, FormDialog }
 import ./layout { Field, MoneyField, Shell }
 import ./words { dollars, month_name, months_from, season_name }
@@ -137,27 +136,19 @@ view SeasonRecords() {
   var count = records_at_a_time
   live records = Server.seasons.records(@count)
 
-  <section class="season-records">
-    <h2>"Changes to the seasons"</h2>
-    if @records is some(records) {
-      if records.is_empty() { <p class="empty">"No change has been recorded yet."</p> }
-      for record in records {
-        <article class="stack">
-          <hgroup>
-            <h3>
-              <bdi>{record.who}</bdi>
-              if record.before is none { " added a season" } else { " changed a season" }
-            </h3>
-            <p>{locale.date_time(record.at)}</p>
-          </hgroup>
-          <ChangedTerms was={record.before} now={record.after}/>
-        </article>
-      }
-      if records.last() is some(oldest) and oldest.number > 1 {
-        <button on.click={@count += records_at_a_time}>"Show older"</button>
-      }
+  <ChangeRecords
+    class="season-records"
+    title="Changes to the seasons"
+    numbers={@records?.map(it => it.number)}
+    count={edit @count}
+  >
+    for record in @records else [] {
+      did = if record.before is none { "added a season" } else { "changed a season" }
+      <ChangeRecord who={record.who} did={did} at={record.at}>
+        <ChangedTerms was={record.before} now={record.after}/>
+      </ChangeRecord>
     }
-  </section>
+  </ChangeRecords>
 }
 
 view ChangedTerms(was: Terms?, now: Terms) {
