@@ -5,7 +5,7 @@ import uploads
 import widgets/dialog
 import ../../share/month { Attachment, Month }
 import ../../src/documents
-import ./words { isolated }
+import ./typed_text { isolated }
 
 pub view AttachmentLink(household_id: Str, date: YearMonth, attachment: Attachment) {
   <a

@@ -6,7 +6,8 @@ import widgets/dialog
 import ../../share/queue { Plan, Turn }
 import ../../src/awards
 import ../../src/caseload
-import ./words { dollars, isolated }
+import ./typed_text { isolated }
+import ./words { dollars }
 
 type Answer = none_to_grant(Plan) | granted(Plan)
 

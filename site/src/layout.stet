@@ -9,7 +9,7 @@ import ../../src/account
 import ../../src/seasons
 import ./activity { CutOffWatch }
 import ./sign_in { SignInAgain }
-import ./words { with_quote_isolated }
+import ./typed_text { with_quote_isolated }
 
 // Goes around every screen, including the sign-in form.
 pub view Layout(children: view()) {

@@ -8,7 +8,7 @@ import ../../src/account
 import ../../src/people { Person }
 import ../../src/roles { Role }
 import ./layout { Field, Shell }
-import ./words { isolated }
+import ./typed_text { isolated }
 
 data Row { name: Text, email: Text, role: Text }
 Row is fields.Fields

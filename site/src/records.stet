@@ -8,7 +8,8 @@ import ../../src/results { Application }
 import ./attachments { AttachmentLink }
 import ./income_chart { IncomeChart }
 import ./month_list { MonthList }
-import ./words { basis_lines, dollars, isolated, month_name, people_count }
+import ./typed_text { isolated }
+import ./words { basis_lines, dollars, month_name, people_count }
 
 table Tab | title: Str {
   months  | "Months"

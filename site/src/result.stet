@@ -7,7 +7,8 @@ import ../../share/month { Month }
 import ../../share/periods { Period }
 import ../../src/results { Application, Offer }
 import ./grant_button { GrantButton }
-import ./words { dollars, isolated, month_count, month_name, people_count, season_name }
+import ./typed_text { isolated }
+import ./words { dollars, month_count, month_name, people_count, season_name }
 
 pub view ResultPanel(application: Application, children: view()) {
   live assessment = application.assessment

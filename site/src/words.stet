@@ -1,7 +1,6 @@
-// How figures, months and typed text are written.
+// How figures and months are written.
 import locale
 import time { YearMonth }
-import unicode
 import ../../share/bands { band_name }
 import ../../share/basis { Basis }
 import ../../share/money { Usd }
@@ -12,31 +11,6 @@ import ../../share/season { Season }
 // Cents are shown only if there are some.
 pub fn dollars(amount: Usd) -> Text {
   locale.money(amount, "USD", decimals: if amount.units % 100 == 0 { 0 } else { 2 })
-}
-
-// For what someone typed, wherever the app's own words or punctuation follow it. A browser draws
-// what's between U+2068 and U+2069 by itself, in the direction of its first letter.
-pub fn isolated(typed: Str) -> Text {
-  var text = ""
-  for c in typed.chars {
-    match c {
-      // These force a direction, or end one.
-      '\u{202a}'..='\u{202e}' | '\u{2066}'..='\u{2069}' => {}
-      // A break would end the isolation.
-      '\n' | '\r' | '\u{1c}'..='\u{1e}' | '\u{85}' | '\u{2028}' | '\u{2029}' => text.push(' ')
-      else => text.push_char(c)
-    }
-  }
-
-  if text.bytes.all(byte => byte < 128) { text } else { "\u{2068}{text}\u{2069}" }
-}
-
-// For a message that quotes what someone typed, which may have quotation marks of its own.
-pub fn with_quote_isolated(message: Str) -> Text {
-  (before, some(rest)) = message.cut_text("“") else return message
-  (quoted, after) = unicode.split_suffix_where(rest, c => c != '”')
-  typed = quoted.strip_suffix("”") else return message
-  "{before}“{isolated(typed)}”{after}"
 }
 
 pub fn people_count(size: Int) -> Text { size.with_noun("person", "people") }
