@@ -62,6 +62,21 @@ pub spec fn is_fair(plan: Plan, available: Usd) -> Bool {
     and if plan.uncovered.first() is some(stop) { stop.rise > plan.left }
 }
 
+// So a later application is never covered ahead of an earlier one.
+pub proof fn the_earliest_are_covered(plan: Plan, available: Usd) {
+  require is_fair(plan, available)
+  claim every ahead in plan.covered {
+    every behind in plan.uncovered { ahead.applied_at <= behind.applied_at }
+  }
+
+  spec queue = plan.covered + plan.uncovered
+  prove every i in 0..plan.covered.size {
+    every j in 0..plan.uncovered.size {
+      queue[i].applied_at <= queue[plan.covered.size + j].applied_at
+    }
+  }
+}
+
 // Whether these households, each with its application's time, its name and its id, are in Grant
 // all's order. The id settles a full tie, so any households have just one such order. This checks
 // `place_in_queue`, so it mustn't call that.

@@ -115,6 +115,9 @@ const no_household = "We can't find that household."
 
 // Returns none if there's no such row, and refuses one that's someone else's.
 fn contents<T: Copy + Owned>(user: User, row: Private<T>?) -> T? {
+  claim succeeds == (row is not some(found) or found.owner == user.id or is_staff(user))
+  claim if succeeds { identical(result, state.inside(row)) }
+
   stored = try row
   saved = open(user, stored) else fail calls.not_found(no_household)
   copy saved

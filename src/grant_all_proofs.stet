@@ -103,6 +103,8 @@ proof fn the_plan_does_no_harm(
   claim passes_nobody_over(before, after, user, season_id, this_month)
   claim every turn in plan.grants() { state.belongs_to(before, turn.id, season_id) }
 
+  season = before.seasons.row(season_id) else return
+  queue.the_earliest_are_covered(plan, season.terms.fund - season.awarded)
   prove every turn in plan.covered {
     caseload.rise_due(before, season_id, turn.id, this_month) is not none
   }

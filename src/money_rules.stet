@@ -181,7 +181,8 @@ fn standing_as_saved(db: State, id: Str, month: YearMonth?) -> Standing {
 pub fn belongs_to(db: State, id: Str, season_id: Int) -> Bool {
   inside(db.households.get(id)) is some(household)
     and db.seasons.get(season_id) is some(season)
-    and season.terms.first <= household.applied_in() <= season.terms.last
+    and household.applied_in() is some(month)
+    and season.terms.first <= month <= season.terms.last
 }
 
 // The reason for an award's latest lowering, if the award is still what that left.

@@ -42,8 +42,9 @@ pub spec fn is_application_of(shown: Application, db: State, id: Str) -> Bool {
 // Whether it has the season that it was made in, and just the awards that are saved under `id`.
 pub spec fn has_seasons_of(shown: Application, db: State, id: Str, this_month: YearMonth) -> Bool {
   household = inside(db.households.row(id)) else return false
+  applied_in = household.applied_in() else return false
   seasons = access.calendar(db)
-  shown.timing == timing_of(seasons, household.applied_in(), this_month)
+  shown.timing == timing_of(seasons, applied_in, this_month)
     and shown.open_season == season_in(seasons, this_month)
     and shown.awards == awards_as_saved(db, id, seasons)
 }
@@ -144,6 +145,7 @@ pub fn application(db: State, user: User, id: Str, this_month: YearMonth) -> App
 
   household = access.household(db, user, id)
   shown = months.all_shown(db, user, id, household)
+  applied_in = household.applied_in() else panic("nobody applied in the year 10000")
   seasons = access.calendar(db)
   Application {
     id,
@@ -152,7 +154,7 @@ pub fn application(db: State, user: User, id: Str, this_month: YearMonth) -> App
     applied_at: household.applied_at,
     months: shown,
     assessment: assess(shown, household.details.size, db.bands),
-    timing: timing_of(seasons, household.applied_in(), this_month),
+    timing: timing_of(seasons, applied_in, this_month),
     open_season: season_in(seasons, this_month),
     awards: awards_of(db, user, id, seasons),
   }

@@ -92,7 +92,9 @@ export mutation update(
 
 spec fn nobody_applied_after(db: State, month: YearMonth) -> Bool {
   every id: Text {
-    if inside(db.households.row(id)) is some(household) { household.applied_in() <= month }
+    if inside(db.households.row(id)) is some(household) {
+      household.applied_in() is some(applied) and applied <= month
+    }
   }
 }
 

@@ -35,11 +35,13 @@ pub fn Household.month_before(self, count: Int) -> YearMonth {
   @last_month.plus_months(-count) else panic("nobody applied in the year 0")
 }
 
-// By the office's clock as it was then, so a later change of time zone doesn't move it.
-pub fn Household.applied_in(self) -> YearMonth {
-  claim @last_month.months_until(result) == 1
+// By the office's clock as it was then, so a later change of time zone doesn't move it. It's none
+// only past the year 9999. A panic there would keep the rules that call this from being proved.
+pub fn Household.applied_in(self) -> YearMonth? {
+  claim if result is some(month) { @last_month.months_until(month) == 1 }
+  claim (result is none) == (@last_month == YearMonth { year: 9999, month: 12 })
 
-  @last_month.plus_months(1) else panic("nobody applied in the year 10000")
+  @last_month.plus_months(1)
 }
 
 pub fn Household.covers(self, date: YearMonth) -> Bool {
@@ -51,7 +53,7 @@ pub fn Household.covers(self, date: YearMonth) -> Bool {
 
 // Whether it applied in one of the months that a season loses at its end.
 pub fn Household.falls_out(self, was: Terms, now: Terms) -> Bool {
-  now.last < @applied_in() <= was.last
+  @applied_in() is some(month) and now.last < month <= was.last
 }
 
 pub type Status = waiting | accepted | returned(Reason)
